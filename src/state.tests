@@ -1,0 +1,40 @@
+// These tests break each rule in `State.rules` on purpose. The routes never do, so nothing else
+// would notice if a rule were weakened or removed.
+
+// Returns whether the rules let `user_id` make this edit, when Ann hosts the playlist "trip".
+fn is_allowed(user_id: Str, make_edit: fn(edit State)) -> Bool {
+  before = state_with_trip()
+  var after = copy before, tx = saved_state.fake_tx(user_id, Moment.epoch())
+  make_edit(edit after)
+  saved_state.run_rules(before, after, edit tx)
+  tx.broken_rule is none
+}
+
+fn state_with_trip() -> State {
+  var state = State {}
+  add_playlist(edit state, "trip", "ann")
+  state
+}
+
+fn add_playlist(edit state: State, id: Str, host: Str) {
+  state.playlists.put(id, Playlist { name: "Songs", host })
+}
+
+test "only its host manages a playlist" {
+  expect is_allowed("ann", state => state.remove_playlist("trip"))
+  expect not is_allowed("bo", state => state.remove_playlist("trip"))
+  expect not is_allowed("bo", state => add_playlist(edit state, "trip", "bo"))
+  expect not is_allowed("bo", state => add_playlist(edit state, "party", "ann"))
+}
+
+test "a member hosts at most 20 playlists" {
+  expect is_allowed("ann", state => for i in 1..20 { add_playlist(edit state, "{i}", "ann") })
+  expect not is_allowed("ann", state => for i in 1..21 { add_playlist(edit state, "{i}", "ann") })
+}
+
+test "a removed member's playlists are deleted, and nobody else's are" {
+  var state = state_with_trip(), tx = saved_state.fake_tx("ann", Moment.epoch())
+  add_playlist(edit state, "party", "bo")
+  state.remove_member(edit tx, "ann")
+  expect state.playlists.all().keys() == ["party"]
+}
