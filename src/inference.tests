@@ -1,7 +1,5 @@
 import random
-
-// Each letter is a song.
-fn songs(letters: Str) -> List<Song> { letters.char_list().map(letter => Song("{letter}")) }
+import ./letters { songs }
 
 fn listed(letters: Str) -> List<Fetched> { songs(letters).map(song => Fetched { song }) }
 

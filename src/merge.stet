@@ -1,0 +1,134 @@
+// Applies what a player did to the version that it fetched to today's list.
+import diff
+import ./inference { Fetched, Song, Step }
+import ./tracks { Changes, Plan, Slot, Spot, Tracks }
+
+// `sender` is a member's id, and `steps` say what they did to the version `base`.
+pub data Upload { sender: Text, base: Int, steps: List<Step> }
+
+// This is the slow part of an upload. A version never changes, so the result is still good if other
+// uploads are merged before it is.
+pub fn interpret(tracks: Tracks, sender: Str, base: Int, songs: [Song]) -> Upload {
+  listed = Set.of(tracks.entries().map(entry => entry.id))
+  fetched = tracks.slots.filter(slot => slot.is_in(base)).map(slot => {
+    Fetched {
+      song: slot.entry.song,
+      standing: if listed.has(slot.entry.id) { :listed } else { :gone },
+    }
+  })
+
+  Upload { sender, base, steps: inference.infer(fetched, songs) }
+}
+
+pub fn merge(edit tracks: Tracks, upload: Upload) -> Changes {
+  tracks.apply(plan_for(tracks, upload), upload.sender)
+}
+
+fn plan_for(tracks: Tracks, upload: Upload) -> Plan {
+  seen = seen_slots(tracks, upload.base)
+  var plan = Plan { removals: left_out(tracks, seen, upload.steps) }
+
+  // A track goes just before the next one that stays. So it follows whatever others have put in the
+  // same gap, and songs that friends append at the same time are in the order that they arrived.
+  anchors = find_anchors(tracks, seen, upload)
+  var before = tracks.slots.size
+  for position, step in reverse upload.steps {
+    if anchors[position] is some(anchor) {
+      before = anchor
+    } else if step is :move(from) {
+      plan.moves[tracks.slots[seen[from]].entry.id] = Spot { before, position }
+    } else if step is :add(song) {
+      plan.additions.push((song, Spot { before, position }))
+    }
+  }
+
+  plan.additions.reverse()
+  plan
+}
+
+// The index of the slot at each position of a version.
+fn seen_slots(tracks: Tracks, version: Int) -> List<Size> {
+  var seen = List<Size>()
+  for at, slot in tracks.slots {
+    if slot.is_in(version) { seen.push(at) }
+  }
+
+  seen
+}
+
+// The ids of the entries that the sender saw, and that no step accounts for.
+fn left_out(tracks: Tracks, seen: [Size], steps: [Step]) -> Set<Int> {
+  var sent = Set<Size>(), ids = Set<Int>()
+  for step in steps {
+    if step is :keep(from) | :move(from) { sent.add(from) }
+  }
+
+  for from, at in seen {
+    if not sent.has(from) { ids.add(tracks.slots[at].entry.id) }
+  }
+
+  ids
+}
+
+// For each step that needs nothing done, returns the index of the slot that stands for it. Those
+// are the steps that keep an entry, and those that repeat what was done since the sender's version.
+fn find_anchors(tracks: Tracks, seen: [Size], upload: Upload) -> List<Size?> {
+  positions = positions_by_id(tracks, seen)
+  var anchors: List<Size?> = List.filled(upload.steps.size, none)
+  for position, step in upload.steps {
+    if step is :keep(from) { anchors[position] = seen[from] }
+  }
+
+  for gap in gaps_between(anchors, tracks.slots.size) {
+    var done = List<Step>(), done_at = List<Size>()
+    for at in gap.first_slot..gap.end_slot {
+      if repeatable_step(tracks.slots[at], upload, positions) is some(step) {
+        done.push(step)
+        done_at.push(at)
+      }
+    }
+
+    for change in diff.items(done, upload.steps[gap.first_step..gap.end_step]) {
+      if change is :same(earlier, step) { anchors[gap.first_step + step] = done_at[earlier] }
+    }
+  }
+
+  anchors
+}
+
+fn positions_by_id(tracks: Tracks, seen: [Size]) -> Map<Int, Size> {
+  var positions = Map<Int, Size>()
+  for from, at in seen { positions[tracks.slots[at].entry.id] = from }
+  positions
+}
+
+// A run of additions and moves, and the slots between the kept entries on either side of it.
+data Gap { first_step: Size, end_step: Size, first_slot: Size, end_slot: Size }
+
+fn gaps_between(kept: [Size?], slot_count: Size) -> List<Gap> {
+  var gaps = List<Gap>(), first_step = 0, first_slot = 0
+  for end_step in 0..=kept.size {
+    end_slot = if end_step == kept.size { slot_count } else { kept[end_step] else continue }
+    if first_step < end_step {
+      gaps.push(Gap { first_step, end_step, first_slot, end_slot })
+    }
+
+    (first_step, first_slot) = (end_step + 1, end_slot + 1)
+  }
+
+  gaps
+}
+
+// The step by which this upload would only fill the slot again, if there's one. That's a move that
+// a friend has made too, or anything that the sender did, as when their player missed the reply and
+// tries again. Their own step counts even if it has been undone since, so a retry doesn't redo it.
+fn repeatable_step(slot: Slot, upload: Upload, positions: Map<Int, Size>) -> Step? {
+  if slot.filled.version <= upload.base { return none }
+
+  is_own = slot.filled.by == upload.sender
+  match positions.get(slot.entry.id) {
+    some(from) if is_own or slot.is_current() => :move(from)
+    none if is_own => :add(slot.entry.song)
+    else => none
+  }
+}

@@ -1,0 +1,101 @@
+import ./letters { send, spelled, tracks_of }
+import ./tracks { Entry }
+
+// Ann and Bo both fetch `base`, and Ann's upload arrives first.
+fn merged(base: Str, ann: Str, bo: Str) -> Text {
+  var tracks = tracks_of(base)
+  send(edit tracks, "ann", 1, ann)
+  send(edit tracks, "bo", 1, bo)
+  spelled(tracks)
+}
+
+test "an upload leaves the tracks that its sender hadn't seen" {
+  expect merged("abc", "axbc", "") == "x"
+  expect merged("ab", "aba", "b") == "ba"
+}
+
+test "removing one appearance of a song leaves the others" {
+  var tracks = tracks_of("abaca")
+  expect send(edit tracks, "ann", 1, "abca") == Changes { removed: 1 }
+  expect tracks.entries().map(entry => entry.id) == [1, 2, 4, 5]
+  expect merged("abaca", "abca", "abca") == "abca"
+  expect merged("abaca", "baca", "abac") == "bac"
+  expect merged("aa", "a", "a") == "a"
+}
+
+test "an old list doesn't undo what others have done" {
+  expect merged("abcd", "acd", "abcdx") == "acdx"
+  expect merged("abcd", "dabc", "axbcd") == "daxbc"
+  expect merged("abcdef", "bcadef", "abcfde") == "bcafde"
+}
+
+test "an addition keeps its place when its neighbors have gone" {
+  expect merged("abcd", "ad", "abxcd") == "axd"
+}
+
+test "additions to the same place are in the order that they arrived" {
+  expect merged("a", "axy", "azx") == "axyzx"
+}
+
+test "the later of two moves wins, and a removal beats a move" {
+  expect merged("abcde", "cabde", "abdec") == "abdec"
+  expect merged("abcde", "abde", "abdec") == "abde"
+  expect merged("abcde", "abdec", "abde") == "abde"
+}
+
+test "a move that a friend has made too changes nothing" {
+  var tracks = tracks_of("abcd")
+  send(edit tracks, "ann", 1, "bcda")
+  expect send(edit tracks, "bo", 1, "bcda") == Changes {} and tracks.version == 2
+}
+
+test "a player that goes on from its old version doesn't add its songs twice" {
+  var tracks = tracks_of("a")
+  for letters in ["axy", "axyx", "ayxyx"] {
+    send(edit tracks, "ann", 1, letters)
+    expect spelled(tracks) == letters
+  }
+}
+
+test "a late retry doesn't redo what a friend has undone" {
+  var tracks = tracks_of("abcd")
+  send(edit tracks, "ann", 1, "bcdax")
+  send(edit tracks, "bo", 2, "abcd")
+  expect send(edit tracks, "ann", 1, "bcdax") == Changes {}
+}
+
+type Letter = a | b | c
+type Friend = ann | bo
+data Sent { sender: Friend, age: u8, letters: List<Letter> }
+
+fn appearances(entries: [Entry], song: Str) -> Int { entries.count(entry => entry.song == song) }
+
+test "any uploads from any versions keep the rules" (uploads: [Sent]) {
+  var tracks = Tracks(), versions: List<List<Entry>> = [[]], used_ids = Set<Int>()
+  for sent in uploads {
+    base = tracks.version - Int(sent.age) % versions.size
+    word = sent.letters.map(letter => letter.name).join("")
+    (seen, before, was_latest) = (versions[base], tracks.entries(), base == tracks.version)
+    changes = send(edit tracks, sent.sender.name, base, word)
+    after = tracks.entries()
+    if was_latest { expect spelled(tracks) == word }
+
+    removed = before.filter(entry => not after.has(entry))
+    expect removed.size == changes.removed and removed.all(entry => seen.has(entry))
+    added = after.filter(entry => not before.has(entry))
+    expect added.size == changes.added and after.size == before.size + added.size - removed.size
+    for entry in added { expect used_ids.add(entry.id) }
+
+    for letter in Letter.all {
+      growth = word.count(letter.name) - appearances(seen, letter.name)
+      expect appearances(removed, letter.name) <= max(-growth, 0)
+      expect appearances(added, letter.name) <= max(growth, 0)
+    }
+
+    if tracks.version == versions.size { versions.push(after) } else { expect after == before }
+  }
+
+  for version, entries in versions {
+    expect tracks.slots.filter(slot => slot.is_in(version)).map(slot => slot.entry) == entries
+  }
+}

@@ -1,0 +1,79 @@
+// A playlist's entries, in every version that a player may still hold.
+//
+// All the versions share one list of slots. An entry that's removed or moved leaves its old slot
+// behind, marked with the version that vacated it. So any version is a filter of the slots, and
+// "between these two tracks" still means something after both have gone.
+import ./inference { Song }
+
+// One appearance of a song. It keeps its id when it moves, and no other entry ever gets that id.
+pub data Entry { id: Int, song: Song }
+
+// A version, and the id of the member whose upload made it.
+pub data Stamp { version: Int, by: Text }
+
+pub data Slot { entry: Entry, filled: Stamp, vacated: Stamp? = none }
+
+pub fn Slot.is_current(self) -> Bool { @vacated is none }
+
+pub fn Slot.is_in(self, version: Int) -> Bool {
+  @filled.version <= version and not (@vacated is some(stamp) and stamp.version <= version)
+}
+
+pub type Tracks {
+  pub readonly slots: List<Slot> = [],
+  pub readonly version: Int = 0,
+  pub readonly next_id: Int = 1,
+}
+
+pub fn Tracks.new() -> Tracks { Tracks {} }
+
+// Today's list.
+pub fn Tracks.entries(self) -> List<Entry> {
+  @slots.filter(slot => slot.is_current()).map(slot => slot.entry)
+}
+
+// Where a new slot goes: just before the slot at `before`, or at the end if there's none. Those
+// that go to the same place are in the order of `position`, which is their index in the uploaded
+// list.
+pub data Spot { before: Size, position: Size }
+
+// Changes to today's list. `removals` and `moves` name entries by id.
+pub data Plan {
+  removals: Set<Int> = Set(),
+  moves: Map<Int, Spot> = Map(),
+  additions: List<(Song, Spot)> = [],
+}
+
+pub data Changes { added: Int = 0, removed: Int = 0, moved: Int = 0 }
+
+// Carries out the plan, except for entries that are gone. If that changes anything, it makes a new
+// version.
+pub fn Tracks.apply(edit self, plan: Plan, sender: Str) -> Changes {
+  stamp = Stamp { version: @version + 1, by: sender }
+  var placed = List<(Spot, Slot)>(), changes = Changes { added: plan.additions.size }
+  for (song, spot) in plan.additions {
+    placed.push((spot, Slot { entry: Entry { id: @next_id, song }, filled: stamp }))
+    @next_id += 1
+  }
+
+  for at, slot in @slots {
+    here = Spot { before: at, position: after_the_new_slots }
+    if slot.is_current() and plan.removals.has(slot.entry.id) {
+      placed.push((here, Slot { ..slot, vacated: stamp }))
+      changes.removed += 1
+    } else if slot.is_current() and plan.moves.get(slot.entry.id) is some(spot) {
+      placed.push((here, Slot { ..slot, vacated: stamp }))
+      placed.push((spot, Slot { entry: slot.entry, filled: stamp }))
+      changes.moved += 1
+    } else {
+      placed.push((here, slot))
+    }
+  }
+
+  placed.sort_by(((spot, _)) => (spot.before, spot.position))
+  @slots = placed.map(((_, slot)) => slot)
+  if changes != Changes {} { @version = stamp.version }
+  changes
+}
+
+const after_the_new_slots = Size.largest()
