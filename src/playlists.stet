@@ -12,7 +12,7 @@ data PlaylistResponse is Json { id: Text, name: Text }
 fn create(caller: SignedIn<Text>, request: Request, new: NewPlaylist) -> Response {
   database.write(request, caller, (state, tx) => {
     id = tx.new_id()
-    state.playlists.insert(id, Playlist { name: new.name, host: tx.user_id })
+    state.add_playlist(id, Playlist { name: new.name, host: tx.user_id })
     Created(PlaylistResponse { id, name: new.name }).respond()
   })
 }

@@ -1,6 +1,8 @@
 // The stored data, and the rules that every change to it has to pass.
+import server/private_rows { Private }
 import server/saved_state { Tx }
 import server/store
+import ./tracks { Tracks }
 
 const max_hosted = 20
 
@@ -15,8 +17,10 @@ pub PlaylistIndexes is store.Indexes<Text, Playlist> {
   fn add_keys(edit self, _id: Text, playlist: Playlist) { @host.add(playlist.host) }
 }
 
+// Each key begins with a playlist's id, which is also the owner of a `Private` row.
 pub type State {
   pub playlists: store.Table<Text, Playlist, store.InMemory, PlaylistIndexes> = store.Table(),
+  pub tracks: store.Table<Text, Private<Frozen<Tracks>>> = store.Table(),
 }
 
 pub State is store.Tables
@@ -28,9 +32,19 @@ pub fn State.remove_member(edit self, edit tx: Tx, _member_id: Str) {
   for id in @playlists.all_with_key(it => it.host, tx.user_id).keys() { @remove_playlist(id) }
 }
 
+pub fn State.add_playlist(edit self, id: Str, take playlist: Playlist) {
+  @playlists.insert(id, playlist)
+  @tracks.insert(id, Private(id, Frozen.of(Tracks())))
+}
+
 pub fn State.remove_playlist(edit self, id: Str) {
-  State { playlists: _ } = self  // A new table won't compile until it's listed here.
+  State { playlists: _, tracks: _ } = self  // A new table won't compile until it's listed here.
   @playlists.remove(id)
+  @tracks.remove(id)
+}
+
+fn State.shares(self, playlist_id: Str, member_id: Str) -> Bool {
+  @playlists.get(playlist_id) is some(playlist) and playlist.host == member_id
 }
 
 pub State is saved_state.Stored {
@@ -38,11 +52,17 @@ pub State is saved_state.Stored {
 
   fn rules(before: State, after: State, edit tx: Tx) {
     // A new table won't compile until it's listed here.
-    State { playlists } = after
+    State { playlists, tracks } = after
 
     by_host = playlists.all_old_rows(before.playlists, playlist => playlist.host == tx.user_id)
       and playlists.all_new_values(before.playlists, it => it.host, host => host == tx.user_id)
     tx.guard_rule("only its host manages a playlist", by_host)
+
+    by_member = tracks.all_changes(before.tracks, (id, _, _) => {
+      before.shares(id, tx.user_id) or after.shares(id, tx.user_id)
+    })
+
+    tx.guard_rule("only those who share a playlist change its tracks", by_member)
 
     tx.guard_rule(
       "a member hosts a limited number of playlists",

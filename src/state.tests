@@ -1,6 +1,8 @@
 // These tests break each rule in `State.rules` on purpose. The routes never do, so nothing else
 // would notice if a rule were weakened or removed.
 
+import ./letters { tracks_of }
+
 // Returns whether the rules let `user_id` make this edit, when Ann hosts the playlist "trip".
 fn is_allowed(user_id: Str, make_edit: fn(edit State)) -> Bool {
   before = state_with_trip()
@@ -17,14 +19,26 @@ fn state_with_trip() -> State {
 }
 
 fn add_playlist(edit state: State, id: Str, host: Str) {
-  state.playlists.put(id, Playlist { name: "Songs", host })
+  state.add_playlist(id, Playlist { name: "Songs", host })
 }
 
 test "only its host manages a playlist" {
   expect is_allowed("ann", state => state.remove_playlist("trip"))
   expect not is_allowed("bo", state => state.remove_playlist("trip"))
-  expect not is_allowed("bo", state => add_playlist(edit state, "trip", "bo"))
+  expect not is_allowed("bo", state => {
+    _ = state.playlists.update("trip", trip => trip.host = "bo")
+  })
+
   expect not is_allowed("bo", state => add_playlist(edit state, "party", "ann"))
+}
+
+fn set_tracks(edit state: State, take tracks: Tracks) {
+  state.tracks.put("trip", Private("trip", Frozen.of(tracks)))
+}
+
+test "only those who share a playlist change its tracks" {
+  expect is_allowed("ann", state => set_tracks(edit state, tracks_of("a")))
+  expect not is_allowed("eve", state => set_tracks(edit state, tracks_of("a")))
 }
 
 test "a member hosts at most 20 playlists" {
@@ -36,5 +50,5 @@ test "a removed member's playlists are deleted, and nobody else's are" {
   var state = state_with_trip(), tx = saved_state.fake_tx("ann", Moment.epoch())
   add_playlist(edit state, "party", "bo")
   state.remove_member(edit tx, "ann")
-  expect state.playlists.all().keys() == ["party"]
+  expect state.playlists.all().keys() == ["party"] and state.tracks.all().keys() == ["party"]
 }

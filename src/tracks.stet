@@ -3,6 +3,7 @@
 // All the versions share one list of slots. An entry that's removed or moved leaves its old slot
 // behind, marked with the version that vacated it. So any version is a filter of the slots, and
 // "between these two tracks" still means something after both have gone.
+import server/store
 import ./inference { Song }
 
 // One appearance of a song. It keeps its id when it moves, and no other entry ever gets that id.
@@ -25,11 +26,19 @@ pub type Tracks {
   pub readonly next_id: Int = 1,
 }
 
+pub Tracks is store.Row
+
 pub fn Tracks.new() -> Tracks { Tracks {} }
 
 // Today's list.
 pub fn Tracks.entries(self) -> List<Entry> {
   @slots.filter(slot => slot.is_current()).map(slot => slot.entry)
+}
+
+pub fn Tracks.has_version(self, version: Int) -> Bool { 0 <= version <= @version }
+
+pub fn Tracks.songs_in(self, version: Int) -> List<Song> {
+  @slots.filter(slot => slot.is_in(version)).map(slot => slot.entry.song)
 }
 
 // Where a new slot goes: just before the slot at `before`, or at the end if there's none. Those

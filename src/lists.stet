@@ -1,0 +1,79 @@
+// The two routes that a simple player needs: fetching the whole list, and uploading it.
+import error
+import json { Json }
+import xxh
+import server/http { Request, Response, SignedIn }
+import server/verbs { Verbs }
+import ./access
+import ./inference { Song }
+import ./merge
+import ./state { database }
+import ./tracks { Changes, Tracks }
+
+const max_entries = 10_000
+
+pub fn add_routes(edit router: http.Router<Text>) {
+  router.read("GET /playlists/:id/songs", fetch)
+
+  // The longest list fits even if JSON escapes every byte of it.
+  router.with(http.Options { max_body: 16 << 20, cpu: 2s }, group => {
+    group.write("PUT /playlists/:id/songs", upload)
+  })
+}
+
+// What players know a version by. Beside its number it has a hash of its songs, so a tag that was
+// miscounted, is another playlist's or is newer than a restored backup can't pass for a list that
+// the player never saw.
+fn version_tag(version: Int, songs: [Song]) -> Text {
+  "{version}-{xxh.xxh64(json.encode(songs)).hex(16)}"
+}
+
+fn tagged_version(tracks: Tracks, tag: Str) -> Int {
+  if tag.cut('-').0.to_int() is some(version)
+      and tracks.has_version(version)
+      and tag == version_tag(version, tracks.songs_in(version)) {
+    return version
+  }
+
+  fail error.conflict("That version isn't known. Fetch the list again.", code: "unknown_version")
+}
+
+type Songs = List<Song> where it.size <= max_entries
+
+data WholeList is Json { version: Text, songs: Songs }
+
+fn latest_list(tracks: Tracks) -> WholeList {
+  songs = tracks.songs_in(tracks.version)
+  WholeList { version: version_tag(tracks.version, songs), songs }
+}
+
+fn fetch(caller: SignedIn<Text>, request: Request, id: Str) -> WholeList {
+  database.read(
+    request,
+    state => latest_list(access.viewer_for(state, caller.id, id).tracks(state)),
+  )
+}
+
+// A tag is only ever sent with its songs, since uploading it says that the player has seen them.
+data UploadResponse is Json { version: Text, songs: Songs, changes: Changes }
+
+fn upload(caller: SignedIn<Text>, request: Request, id: Str, sent: WholeList) -> Response {
+  // Other writers don't wait for this part.
+  inferred = database.read(request, state => {
+    tracks = access.viewer_for(state, caller.id, id).tracks(state)
+    merge.interpret(tracks, caller.id, tagged_version(tracks, sent.version), sent.songs)
+  })
+
+  database.write(request, caller, (state, tx) => {
+    viewer = access.viewer_for(state, tx.user_id, id)
+    var tracks = viewer.tracks(state).value
+    changes = merge.merge(edit tracks, inferred)
+    if tracks.entries().size > max_entries {
+      fail error.conflict("With what others have added, the list would be too long.", code: "full")
+    }
+
+    WholeList { version, songs } = latest_list(tracks)
+    if changes != Changes {} { viewer.save_tracks(edit state, tracks) }
+    http.json_of(200, UploadResponse { version, songs, changes })
+  })
+}

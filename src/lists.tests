@@ -1,0 +1,55 @@
+import tasks
+import server/scenarios { power_loss, start }
+import ./players { host_playlist, with_server, word_in }
+
+test "a version that was fetched before a power failure can be uploaded after it" with scenarios {
+  with_server(() => {
+    ann = host_playlist("ann", "abacd")
+    fetched = ann.version()
+    ann.set_list("abacdx")
+    power_loss()
+    start([])
+
+    reply = ann.upload(fetched, "dabyc")
+    expect word_in(reply) == "dabycx" and reply.text_at("version") == ann.version()
+    expect reply.json_at("changes") == `{"added":1,"removed":1,"moved":1}`
+  })
+}
+
+test "a version that was never handed out is refused" with scenarios {
+  with_server(() => {
+    ann = host_playlist("ann", "ab")
+    miscounted = "2" + ann.version().trim_prefix("1")
+    ann.set_list("abc")
+    another_lists = host_playlist("bo", "xy").version()
+    for tag in [miscounted, another_lists, "2", "", "-1", "99999999999999999999-0"] {
+      reply = ann.upload(tag, "a")
+      expect reply.status() == 409 and reply.contains("unknown_version")
+    }
+
+    expect word_in(ann.fetch()) == "abc"
+  })
+}
+
+test "a list has at most 10,000 entries, counting what others have added" with scenarios {
+  with_server(() => {
+    ann = host_playlist("ann", "")
+    empty = ann.version()
+    expect ann.upload(empty, "a".repeat(10_001)).status() == 400
+    expect ann.upload(empty, "a".repeat(10_000)).status() == 200
+    expect ann.upload(empty, "b").status() == 409
+    expect ann.fetch().int_at("songs.size") == 10_000
+  })
+}
+
+test "whatever fails, an acknowledged upload is kept and a retry adds nothing twice"
+    with scenarios {
+  with_server(() => {
+    ann = host_playlist("ann", "ab")
+    fetched = ann.version()
+    first_try = simulate(() => ann.upload(fetched, "bax"))
+    saved = word_in(ann.fetch())
+    expect saved == "bax" or (saved == "ab" and first_try.end is not :status(200))
+    expect word_in(ann.upload(fetched, "bax")) == "bax"
+  })
+}

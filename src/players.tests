@@ -1,0 +1,36 @@
+// Helpers for tests that run the real server on a simulated network, disk and clock. Each letter of
+// a word is a song.
+import json
+import server/scenarios { Reply, TestClient, anonymous, as_user }
+import ./letters
+import ./main
+
+pub fn with_server(scenario: fn()) { scenarios.run(main.main, scenario) }
+
+pub fn sign_up(name: Str) -> TestClient {
+  as_user(name).with_login(anonymous().post("/join", "name={name}&password={name}+password", :form))
+}
+
+// A member, and the path of the playlist that they use.
+pub data Player { client: TestClient, path: Text }
+
+pub fn host_playlist(name: Str, word: Str) -> Player {
+  client = sign_up(name)
+  id = client.post("/playlists", json.object().put("name", "{name}'s trip").finish()).text_at("id")
+  host = Player { client, path: "/playlists/{id}" }
+  host.set_list(word)
+  host
+}
+
+pub fn Player.fetch(self) -> Reply { @client.get("{@path}/songs") }
+
+pub fn Player.version(self) -> Text { @fetch().text_at("version") }
+
+pub fn Player.upload(self, version: Str, word: Str) -> Reply {
+  body = json.object().put("version", version).put("songs", letters.songs(word)).finish()
+  @client.put("{@path}/songs", body)
+}
+
+pub fn Player.set_list(self, word: Str) { expect word_in(@upload(@version(), word)) == word }
+
+pub fn word_in(reply: Reply) -> Text { json.decode<List<Text>>(reply.json_at("songs")).join("") }
