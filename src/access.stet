@@ -1,17 +1,32 @@
 // Who may do what. Handlers reach a playlist's contents only through a Viewer.
 import error
 import server/private_rows { Private, Reader }
-import ./state { State }
+import ./state { Playlist, State }
 import ./tracks { Tracks }
 
 // A member who shares a playlist.
-pub check Viewer { reader: Reader }
+pub check Viewer { pub readonly playlist: Playlist, member_id: Text, reader: Reader }
 
 // To anyone else, the playlist doesn't exist.
 pub fn viewer_for(state: State, member_id: Str, playlist_id: Str) -> Viewer {
+  claim if succeeds {
+    state.playlists.get(result.reader.owner) is some(row)
+      and (row.host == member_id or row.friends.has(member_id))
+  }
+
   playlist = error.found(state.playlists.get(playlist_id))
-  if playlist.host != member_id { fail error.not_found() }
-  Viewer { reader: private_rows.read_as(playlist_id) }
+  if not playlist.is_shared_by(member_id) { fail error.not_found() }
+  Viewer { playlist, member_id, reader: private_rows.read_as(playlist_id) }
+}
+
+pub fn Viewer.require_host(self) {
+  if @member_id != @playlist.host {
+    fail error.forbidden("Only the host can do that.", code: "not_host")
+  }
+}
+
+pub fn Viewer.require_self_or_host(self, member_id: Str) {
+  if @member_id != member_id { @require_host() }
 }
 
 pub fn Viewer.tracks(self, state: State) -> Frozen<Tracks> {

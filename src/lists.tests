@@ -53,3 +53,15 @@ test "whatever fails, an acknowledged upload is kept and a retry adds nothing tw
     expect word_in(ann.upload(fetched, "bax")) == "bax"
   })
 }
+
+test "friends who upload at the same time all get their changes" with scenarios {
+  with_server(() => {
+    ann = host_playlist("ann", "abacde")
+    friends = [ann, ann.invite("bo"), ann.invite("cy")]
+    (fetched, words) = (ann.version(), ["abcde", "eabacd", "axbacde"])
+    replies =
+      simulate(only: [], () => tasks.map_index(3, i => friends[i].upload(fetched, words[i])))
+    expect replies.all(reply => reply.status() == 200)
+    expect word_in(ann.fetch()) == "eaxbcd"
+  })
+}

@@ -2,6 +2,7 @@
 import server/access_test { Customer }
 import server/request_search
 import server/scenarios { TestClient, anonymous, as_user, day, kill, start, wait }
+import server/two_worlds
 import ./players { host_playlist, sign_up, with_server }
 
 fn log_in(name: Str) -> TestClient {
@@ -32,14 +33,36 @@ test "an old session needs the password to delete the account" with scenarios {
 // that route one here.
 fn set_up_customer(name: Str) -> Customer {
   (host, spare) = (host_playlist(name, "aba"), log_in(name))
-  Customer { people: [host.client], leavers: [(spare, spare.new_request("POST", "/logout", ""))] }
+  (friend, leaver) = (host.invite("{name}_friend"), host.invite("{name}_leaver"))
+  Customer {
+    people: [host.client, friend.client],
+    refused: [(friend.client, "DELETE /playlists/:id")],
+    leavers: [
+      (spare, spare.new_request("POST", "/logout", "")),
+      (leaver.client, host.client.new_request("DELETE", "{host.path}/friends/{name}_leaver", "")),
+    ],
+  }
 }
 
 test "each route keeps customers apart" with scenarios {
   set_time_limit(5m)
-  access_test.run(with_server, set_up_customer)
+
+  // Naming any member is how a host shares a playlist with them.
+  adding_a_friend = "PUT /playlists/:id/friends/:name"
+  access_test.run(with_server, set_up_customer, [:shared_input(adding_a_friend, "name")])
 }
 
 test "no sequence of requests breaks a rule" (seed: request_search.Seed) with scenarios {
   request_search.run(with_server, seed, set_up_customer)
+}
+
+test "nobody else can tell that Ann has a playlist" with scenarios {
+  two_worlds.run(with_server, worlds => {
+    (ann, bo) = (set_up_customer("ann").people[0], set_up_customer("bo").people[0])
+    _ = worlds.secretly(
+      owner: ann,
+      outsiders: [bo, anonymous()],
+      () => ann.post("/playlists", `{"name":"Lullabies"}`),
+    )
+  })
 }

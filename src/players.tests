@@ -22,6 +22,12 @@ pub fn host_playlist(name: Str, word: Str) -> Player {
   host
 }
 
+pub fn Player.invite(self, name: Str) -> Player {
+  client = sign_up(name)
+  expect @client.put("{@path}/friends/{name}", "").status() == 204
+  Player { client, path: @path }
+}
+
 pub fn Player.fetch(self) -> Reply { @client.get("{@path}/songs") }
 
 pub fn Player.version(self) -> Text { @fetch().text_at("version") }

@@ -8,13 +8,21 @@ const max_hosted = 20
 
 pub type Name = Text where 1 <= it.size <= 200
 
-// `host` is a member's id.
-pub data Playlist { name: Name, host: Text }
+// `host` and `friends` are members' ids.
+pub data Playlist { name: Name, host: Text, friends: List<Text> = [] }
 
-pub data PlaylistIndexes { host: store.Index<Text> }
+pub fn Playlist.is_shared_by(self, member_id: Str) -> Bool {
+  @host == member_id or @friends.has(member_id)
+}
+
+pub data PlaylistIndexes { host: store.Index<Text>, member: store.Index<Text> }
 
 pub PlaylistIndexes is store.Indexes<Text, Playlist> {
-  fn add_keys(edit self, _id: Text, playlist: Playlist) { @host.add(playlist.host) }
+  fn add_keys(edit self, _id: Text, playlist: Playlist) {
+    @host.add(playlist.host)
+    @member.add(playlist.host)
+    for friend in playlist.friends { @member.add(friend) }
+  }
 }
 
 // Each key begins with a playlist's id, which is also the owner of a `Private` row.
@@ -30,6 +38,9 @@ pub const database = saved_state.Database<State>.new()
 // Deletes what a removed member leaves behind. The library calls it as that member.
 pub fn State.remove_member(edit self, edit tx: Tx, _member_id: Str) {
   for id in @playlists.all_with_key(it => it.host, tx.user_id).keys() { @remove_playlist(id) }
+  for id in @playlists.all_with_key(it => it.member, tx.user_id).keys() {
+    @remove_friend(id, tx.user_id)
+  }
 }
 
 pub fn State.add_playlist(edit self, id: Str, take playlist: Playlist) {
@@ -43,8 +54,16 @@ pub fn State.remove_playlist(edit self, id: Str) {
   @tracks.remove(id)
 }
 
+pub fn State.add_friend(edit self, id: Str, member_id: Str) {
+  _ = @playlists.update(id, playlist => playlist.friends.push(member_id))
+}
+
+pub fn State.remove_friend(edit self, id: Str, member_id: Str) {
+  _ = @playlists.update(id, playlist => playlist.friends.retain(friend => friend != member_id))
+}
+
 fn State.shares(self, playlist_id: Str, member_id: Str) -> Bool {
-  @playlists.get(playlist_id) is some(playlist) and playlist.host == member_id
+  @playlists.get(playlist_id) is some(playlist) and playlist.is_shared_by(member_id)
 }
 
 pub State is saved_state.Stored {
@@ -54,9 +73,9 @@ pub State is saved_state.Stored {
     // A new table won't compile until it's listed here.
     State { playlists, tracks } = after
 
-    by_host = playlists.all_old_rows(before.playlists, playlist => playlist.host == tx.user_id)
-      and playlists.all_new_values(before.playlists, it => it.host, host => host == tx.user_id)
-    tx.guard_rule("only its host manages a playlist", by_host)
+    by_host =
+      playlists.all_changes(before.playlists, (_, was, now) => may_manage(tx.user_id, was, now))
+    tx.guard_rule("only its host manages a playlist, though a friend may leave", by_host)
 
     by_member = tracks.all_changes(before.tracks, (id, _, _) => {
       before.shares(id, tx.user_id) or after.shares(id, tx.user_id)
@@ -70,4 +89,10 @@ pub State is saved_state.Stored {
       message: "You host too many playlists.",
     )
   }
+}
+
+fn may_manage(member_id: Str, was: Playlist?, now: Playlist?) -> Bool {
+  playlist = was else return now?.host == member_id
+  if playlist.host == member_id { return now is none or now?.host == member_id }
+  now == Playlist { ..playlist, friends: playlist.friends.filter(friend => friend != member_id) }
 }

@@ -3,7 +3,7 @@
 
 import ./letters { tracks_of }
 
-// Returns whether the rules let `user_id` make this edit, when Ann hosts the playlist "trip".
+// Returns whether the rules let `user_id` make this edit, when Ann shares "trip" with Bo.
 fn is_allowed(user_id: Str, make_edit: fn(edit State)) -> Bool {
   before = state_with_trip()
   var after = copy before, tx = saved_state.fake_tx(user_id, Moment.epoch())
@@ -15,6 +15,7 @@ fn is_allowed(user_id: Str, make_edit: fn(edit State)) -> Bool {
 fn state_with_trip() -> State {
   var state = State {}
   add_playlist(edit state, "trip", "ann")
+  state.add_friend("trip", "bo")
   state
 }
 
@@ -32,12 +33,18 @@ test "only its host manages a playlist" {
   expect not is_allowed("bo", state => add_playlist(edit state, "party", "ann"))
 }
 
+test "a friend may leave, but not let anyone in or put anyone out" {
+  expect is_allowed("bo", state => state.remove_friend("trip", "bo"))
+  expect not is_allowed("eve", state => state.remove_friend("trip", "bo"))
+  expect not is_allowed(each("bo", "eve"), state => state.add_friend("trip", "eve"))
+}
+
 fn set_tracks(edit state: State, take tracks: Tracks) {
   state.tracks.put("trip", Private("trip", Frozen.of(tracks)))
 }
 
 test "only those who share a playlist change its tracks" {
-  expect is_allowed("ann", state => set_tracks(edit state, tracks_of("a")))
+  expect is_allowed(each("ann", "bo"), state => set_tracks(edit state, tracks_of("a")))
   expect not is_allowed("eve", state => set_tracks(edit state, tracks_of("a")))
 }
 
@@ -49,6 +56,8 @@ test "a member hosts at most 20 playlists" {
 test "a removed member's playlists are deleted, and nobody else's are" {
   var state = state_with_trip(), tx = saved_state.fake_tx("ann", Moment.epoch())
   add_playlist(edit state, "party", "bo")
+  state.add_friend("party", "ann")
   state.remove_member(edit tx, "ann")
+  expect not state.shares("party", "ann")
   expect state.playlists.all().keys() == ["party"] and state.tracks.all().keys() == ["party"]
 }

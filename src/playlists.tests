@@ -1,0 +1,52 @@
+import server/scenarios { becomes_true, stored_rows }
+import ./players { host_playlist, Player, sign_up, with_server, word_in }
+
+test "a friend shares the playlist from when they're added until they're removed" with scenarios {
+  with_server(() => {
+    ann = host_playlist("ann", "ab")
+    bo = Player { client: sign_up("bo"), path: ann.path }
+    expect bo.fetch().status() == 404
+
+    for _ in 0..2 {
+      expect ann.client.put("{ann.path}/friends/bo", "").status() == 204
+    }
+
+    expect bo.client.get(bo.path).json_at("friends") == `["bo"]`
+    expect bo.client.get("/playlists").text_at("playlists.0.name") == "ann's trip"
+    bo.set_list("abc")
+
+    expect each(ann, bo).client.delete("{ann.path}/friends/bo").status() == 204
+    expect bo.upload(ann.version(), "").status() == 404
+    expect bo.client.get("/playlists").int_at("playlists.size") == 0
+    expect word_in(ann.fetch()) == "abc"
+  })
+}
+
+test "only the host adds friends, removes others or deletes the playlist" with scenarios {
+  with_server(() => {
+    ann = host_playlist("ann", "ab")
+    (bo, _, _) = (ann.invite("bo"), ann.invite("cy"), sign_up("eve"))
+    expect bo.client.put("{bo.path}/friends/eve", "").status() == 403
+    expect bo.client.delete("{bo.path}/friends/cy").status() == 403
+    expect bo.client.delete(bo.path).status() == 403
+
+    expect ann.client.put("{ann.path}/friends/nobody", "").status() == 404
+    expect ann.client.delete("{ann.path}/friends/ann").status() == 404
+    expect ann.client.delete(ann.path).status() == 204
+    expect bo.fetch().status() == 404
+  })
+}
+
+test "a playlist outlasts a friend's account, but not its host's" with scenarios {
+  with_server(() => {
+    ann = host_playlist("ann", "a")
+    (bo, cy) = (ann.invite("bo"), ann.invite("cy"))
+    bo.set_list("ab")
+    expect bo.client.delete("/me").status() == 204
+    expect ann.client.get(ann.path).json_at("friends") == `["cy"]` and word_in(cy.fetch()) == "ab"
+
+    expect ann.client.delete("/me").status() == 204
+    expect becomes_true(1m, () => cy.fetch().status() == 404)
+    expect stored_rows("tracks").is_empty()
+  })
+}
