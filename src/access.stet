@@ -1,6 +1,7 @@
 // Who may do what. Handlers reach a playlist's contents only through a Viewer.
 import error
 import server/private_rows { Private, Reader }
+import ./round { Order, Round }
 import ./state { Playlist, State }
 import ./tracks { Tracks }
 
@@ -29,11 +30,27 @@ pub fn Viewer.require_self_or_host(self, member_id: Str) {
   if @member_id != member_id { @require_host() }
 }
 
+fn Viewer.open<T: Copy + Owned>(self, stored: Private<T>) -> T {
+  stored.read(@reader) else panic("a row belongs to the playlist that it's saved under")
+}
+
 pub fn Viewer.tracks(self, state: State) -> Frozen<Tracks> {
-  stored = state.tracks.get(@reader.owner) else panic("every playlist has tracks")
-  stored.read(@reader) else panic("tracks belong to the playlist that they're saved under")
+  @open(state.tracks.get(@reader.owner) else panic("every playlist has tracks"))
 }
 
 pub fn Viewer.save_tracks(self, edit state: State, take tracks: Tracks) {
   state.tracks.put(@reader.owner, Private(@reader.owner, Frozen.of(tracks)))
+}
+
+// A viewer only ever gets their own round.
+pub fn Viewer.round(self, state: State, order: Order) -> Round {
+  @open(state.rounds.get(@round_key(order)) else return Round())
+}
+
+pub fn Viewer.save_round(self, edit state: State, order: Order, take round: Round) {
+  state.rounds.put(@round_key(order), Private(@reader.owner, round))
+}
+
+fn Viewer.round_key(self, order: Order) -> (Text, Text, Text) {
+  (@reader.owner, @member_id, order.name)
 }

@@ -11,6 +11,7 @@ import server/private_rows
 import server/saved_state
 import ./access
 import ./accounts
+import ./listening
 import ./lists
 import ./playlists
 import ./state { database }
@@ -22,6 +23,7 @@ fn add_routes(edit router: http.Router<Text>) {
   accounts.add_routes(edit router)
   playlists.add_routes(edit router)
   lists.add_routes(edit router)
+  listening.add_routes(edit router)
   router.health("/healthz", () => true)
 }
 

@@ -34,6 +34,7 @@ test "an old session needs the password to delete the account" with scenarios {
 fn set_up_customer(name: Str) -> Customer {
   (host, spare) = (host_playlist(name, "aba"), log_in(name))
   (friend, leaver) = (host.invite("{name}_friend"), host.invite("{name}_leaver"))
+  for listener in [host, friend] { _ = listener.next(:shuffled) }
   Customer {
     people: [host.client, friend.client],
     refused: [(friend.client, "DELETE /playlists/:id")],

@@ -4,6 +4,7 @@ import json
 import server/scenarios { Reply, TestClient, anonymous, as_user }
 import ./letters
 import ./main
+import ./round { Order }
 
 pub fn with_server(scenario: fn()) { scenarios.run(main.main, scenario) }
 
@@ -38,5 +39,9 @@ pub fn Player.upload(self, version: Str, word: Str) -> Reply {
 }
 
 pub fn Player.set_list(self, word: Str) { expect word_in(@upload(@version(), word)) == word }
+
+pub fn Player.next(self, order: Order) -> Reply {
+  @client.post("{@path}/rounds/{order.name}/next", "")
+}
 
 pub fn word_in(reply: Reply) -> Text { json.decode<List<Text>>(reply.json_at("songs")).join("") }

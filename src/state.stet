@@ -2,6 +2,7 @@
 import server/private_rows { Private }
 import server/saved_state { Tx }
 import server/store
+import ./round { Round }
 import ./tracks { Tracks }
 
 const max_hosted = 20
@@ -29,6 +30,9 @@ pub PlaylistIndexes is store.Indexes<Text, Playlist> {
 pub type State {
   pub playlists: store.Table<Text, Playlist, store.InMemory, PlaylistIndexes> = store.Table(),
   pub tracks: store.Table<Text, Private<Frozen<Tracks>>> = store.Table(),
+
+  // By playlist, listener and order.
+  pub rounds: store.Table<(Text, Text, Text), Private<Round>> = store.Table(),
 }
 
 pub State is store.Tables
@@ -49,9 +53,11 @@ pub fn State.add_playlist(edit self, id: Str, take playlist: Playlist) {
 }
 
 pub fn State.remove_playlist(edit self, id: Str) {
-  State { playlists: _, tracks: _ } = self  // A new table won't compile until it's listed here.
+  // A new table won't compile until it's listed here.
+  State { playlists: _, tracks: _, rounds: _ } = self
   @playlists.remove(id)
   @tracks.remove(id)
+  _ = @rounds.remove_range(:under(id))
 }
 
 pub fn State.add_friend(edit self, id: Str, member_id: Str) {
@@ -60,6 +66,7 @@ pub fn State.add_friend(edit self, id: Str, member_id: Str) {
 
 pub fn State.remove_friend(edit self, id: Str, member_id: Str) {
   _ = @playlists.update(id, playlist => playlist.friends.retain(friend => friend != member_id))
+  _ = @rounds.remove_range(:under((id, member_id)))
 }
 
 fn State.shares(self, playlist_id: Str, member_id: Str) -> Bool {
@@ -71,7 +78,7 @@ pub State is saved_state.Stored {
 
   fn rules(before: State, after: State, edit tx: Tx) {
     // A new table won't compile until it's listed here.
-    State { playlists, tracks } = after
+    State { playlists, tracks, rounds } = after
 
     by_host =
       playlists.all_changes(before.playlists, (_, was, now) => may_manage(tx.user_id, was, now))
@@ -82,6 +89,12 @@ pub State is saved_state.Stored {
     })
 
     tx.guard_rule("only those who share a playlist change its tracks", by_member)
+
+    by_listener = rounds.all_changes(before.rounds, ((id, listener, _), _, now) => {
+      if after.shares(id, listener) { listener == tx.user_id } else { now is none }
+    })
+
+    tx.guard_rule("only a listener moves their own place", by_listener)
 
     tx.guard_rule(
       "a member hosts a limited number of playlists",

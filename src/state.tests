@@ -48,6 +48,16 @@ test "only those who share a playlist change its tracks" {
   expect not is_allowed("eve", state => set_tracks(edit state, tracks_of("a")))
 }
 
+fn start_round(edit state: State, listener: Str) {
+  state.rounds.put(("trip", listener, "shuffled"), Private("trip", Round()))
+}
+
+test "only a listener moves their own place" {
+  expect is_allowed("bo", state => start_round(edit state, "bo"))
+  expect not is_allowed("ann", state => start_round(edit state, "bo"))
+  expect not is_allowed("eve", state => start_round(edit state, "eve"))
+}
+
 test "a member hosts at most 20 playlists" {
   expect is_allowed("ann", state => for i in 1..20 { add_playlist(edit state, "{i}", "ann") })
   expect not is_allowed("ann", state => for i in 1..21 { add_playlist(edit state, "{i}", "ann") })

@@ -41,6 +41,17 @@ pub fn Tracks.songs_in(self, version: Int) -> List<Song> {
   @slots.filter(slot => slot.is_in(version)).map(slot => slot.entry.song)
 }
 
+// For each entry's id, the index of the slot that it's in, or was removed from.
+pub fn Tracks.latest_slots(self) -> Map<Int, Size> {
+  var latest = Map<Int, Size>()
+  for at, slot in @slots {
+    edit known = latest.get_or_insert(slot.entry.id, at)
+    if @slots[known].filled.version < slot.filled.version { known = at }
+  }
+
+  latest
+}
+
 // Where a new slot goes: just before the slot at `before`, or at the end if there's none. Those
 // that go to the same place are in the order of `position`, which is their index in the uploaded
 // list.

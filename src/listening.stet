@@ -1,0 +1,50 @@
+// The routes for listening. Each listener has a round of their own for each order.
+import json { Json }
+import server/http { Request, Response, SignedIn }
+import server/verbs { Verbs }
+import ./access
+import ./round { Order, Round }
+import ./state { database }
+import ./tracks { Entry, Tracks }
+
+pub fn add_routes(edit router: http.Router<Text>) {
+  router.read("GET /playlists/:id/rounds/:order", show)
+  router.write("POST /playlists/:id/rounds/:order/next", play_next)
+  router.write("DELETE /playlists/:id/rounds/:order", start_again)
+}
+
+data RoundResponse { playing: Entry?, heard: Int, remaining: Int }
+RoundResponse is Json { writes_null = true }
+
+fn describe(round: Round, tracks: Tracks) -> RoundResponse {
+  RoundResponse {
+    playing: round.playing,
+    heard: round.heard.size,
+    remaining: round.remaining(tracks),
+  }
+}
+
+fn show(caller: SignedIn<Text>, request: Request, id: Str, order: Order) -> RoundResponse {
+  database.read(request, state => {
+    viewer = access.viewer_for(state, caller.id, id)
+    describe(viewer.round(state, order), viewer.tracks(state))
+  })
+}
+
+fn play_next(caller: SignedIn<Text>, request: Request, id: Str, order: Order) -> Response {
+  database.write(request, caller, (state, tx) => {
+    viewer = access.viewer_for(state, tx.user_id, id)
+    tracks = viewer.tracks(state)
+    var round = viewer.round(state, order)
+    round.advance(tracks, order)
+    viewer.save_round(edit state, order, round)
+    http.json_of(200, describe(round, tracks))
+  })
+}
+
+fn start_again(caller: SignedIn<Text>, request: Request, id: Str, order: Order) -> Response {
+  database.write(request, caller, (state, tx) => {
+    access.viewer_for(state, tx.user_id, id).save_round(edit state, order, Round())
+    http.empty(204)
+  })
+}

@@ -1,0 +1,64 @@
+// One listener's way through a playlist, in which each entry plays once.
+//
+// A round stores what has been heard, and not what's to come. So nothing in it has to be mended
+// when the list changes.
+import json { Json }
+import server/store
+import ./tracks { Entry, Tracks }
+
+pub type Order = ordered | shuffled
+pub Order is Json
+
+pub type Round {
+  pub readonly heard: List<Int> = [],  // Entries' ids, in the order that they played.
+  pub readonly playing: Entry? = none,
+}
+
+pub Round is store.Row
+
+pub fn Round.new() -> Round { Round {} }
+
+// Plays an entry that this round hasn't heard, or nothing if there's none left.
+pub fn Round.advance(edit self, tracks: Tracks, order: Order) {
+  unheard = @unheard_slots(tracks)
+  if unheard.is_empty() {
+    @playing = none
+    return
+  }
+
+  pick = match order {
+    :shuffled => Random.below(unheard.size)
+    :ordered => {
+      // Past the end of the list, go back for what was added or moved behind the listener.
+      place = @place(tracks)
+      unheard.find_where(at => at >= place) else 0
+    }
+  }
+
+  entry = tracks.slots[unheard[pick]].entry
+  @heard.push(entry.id)
+  @playing = entry
+}
+
+pub fn Round.remaining(self, tracks: Tracks) -> Size { @unheard_slots(tracks).size }
+
+fn Round.unheard_slots(self, tracks: Tracks) -> List<Size> {
+  heard = Set.of(@heard)
+  var unheard = List<Size>()
+  for at, slot in tracks.slots {
+    if slot.is_current() and not heard.has(slot.entry.id) { unheard.push(at) }
+  }
+
+  unheard
+}
+
+// The index of the slot after the entry that was heard last, wherever that has been moved, or
+// wherever it was when it was removed.
+fn Round.place(self, tracks: Tracks) -> Int {
+  latest = tracks.latest_slots()
+  for id in reverse @heard {
+    if latest.get(id) is some(at) { return at + 1 }
+  }
+
+  0
+}
