@@ -54,3 +54,10 @@ pub fn Viewer.save_round(self, edit state: State, order: Order, take round: Roun
 fn Viewer.round_key(self, order: Order) -> (Text, Text, Text) {
   (@reader.owner, @member_id, order.name)
 }
+
+// This is for `State.rules`, which has to look at a row whoever changed it.
+pub fn have_same_pins(was: Private<Frozen<Tracks>>?, now: Private<Frozen<Tracks>>?) -> Bool {
+  (some(before), some(after)) = (was, now) else return false
+  reader = private_rows.read_as(before.owner)
+  before.read(reader)?.pinned == after.read(reader)?.pinned
+}

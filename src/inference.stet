@@ -11,6 +11,7 @@ pub type Song = Text where 1 <= it.size <= 200
 pub table Standing | weight: Int {
   gone             | 0
   listed           | 1
+  pinned           | 2
 }
 
 pub data Fetched { song: Song, standing: Standing = :listed }

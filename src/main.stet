@@ -11,19 +11,21 @@ import server/private_rows
 import server/saved_state
 import ./access
 import ./accounts
+import ./hosting
 import ./listening
 import ./lists
 import ./playlists
 import ./state { database }
 
 // A playlist's contents can only be read after checking who shares it.
-claim never uses private_rows.read_as except [access.viewer_for]
+claim never uses private_rows.read_as except [access.viewer_for, access.have_same_pins]
 
 fn add_routes(edit router: http.Router<Text>) {
   accounts.add_routes(edit router)
   playlists.add_routes(edit router)
   lists.add_routes(edit router)
   listening.add_routes(edit router)
+  hosting.add_routes(edit router)
   router.health("/healthz", () => true)
 }
 

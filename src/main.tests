@@ -35,9 +35,13 @@ fn set_up_customer(name: Str) -> Customer {
   (host, spare) = (host_playlist(name, "aba"), log_in(name))
   (friend, leaver) = (host.invite("{name}_friend"), host.invite("{name}_leaver"))
   for listener in [host, friend] { _ = listener.next(:shuffled) }
+  _ = host.client.put("{host.path}/entries/1/pin", "")
   Customer {
     people: [host.client, friend.client],
-    refused: [(friend.client, "DELETE /playlists/:id")],
+    refused: [
+      (friend.client, "DELETE /playlists/:id"),
+      (friend.client, "PUT DELETE /playlists/:id/entries/*"),
+    ],
     leavers: [
       (spare, spare.new_request("POST", "/logout", "")),
       (leaver.client, host.client.new_request("DELETE", "{host.path}/friends/{name}_leaver", "")),

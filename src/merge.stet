@@ -1,6 +1,6 @@
 // Applies what a player did to the version that it fetched to today's list.
 import diff
-import ./inference { Fetched, Song, Step }
+import ./inference { Fetched, Song, Standing, Step }
 import ./tracks { Changes, Plan, Slot, Spot, Tracks }
 
 // `sender` is a member's id, and `steps` say what they did to the version `base`.
@@ -11,10 +11,16 @@ pub data Upload { sender: Text, base: Int, steps: List<Step> }
 pub fn interpret(tracks: Tracks, sender: Str, base: Int, songs: [Song]) -> Upload {
   listed = Set.of(tracks.entries().map(entry => entry.id))
   fetched = tracks.slots.filter(slot => slot.is_in(base)).map(slot => {
-    Fetched {
-      song: slot.entry.song,
-      standing: if listed.has(slot.entry.id) { :listed } else { :gone },
+    id = slot.entry.id
+    standing: Standing = if tracks.pinned.has(id) {
+      :pinned
+    } else if listed.has(id) {
+      :listed
+    } else {
+      :gone
     }
+
+    Fetched { song: slot.entry.song, standing }
   })
 
   Upload { sender, base, steps: inference.infer(fetched, songs) }

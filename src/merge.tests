@@ -64,21 +64,45 @@ test "a late retry doesn't redo what a friend has undone" {
   expect send(edit tracks, "ann", 1, "bcdax") == Changes {}
 }
 
+// The host pins the entry with this id after Bo has fetched `base`.
+fn past_a_pin(base: Str, id: Int, bo: Str) -> Text {
+  var tracks = tracks_of(base)
+  expect tracks.set_pinned(id, true)
+  send(edit tracks, "bo", 1, bo)
+  spelled(tracks)
+}
+
+test "a pinned entry stays, and the rest of the upload is applied" {
+  expect past_a_pin("abcd", 2, "adx") == "abdx"
+  expect past_a_pin("abcd", 1, "bcdax") == "abcdx"
+}
+
+test "an upload that could have left a pin alone is read that way" {
+  expect past_a_pin("aa", each(1, 2), "a") == "a"
+  expect past_a_pin("abab", each(1, 2, 3, 4), "ab") == "ab"
+  expect past_a_pin("ab", each(1, 2), "ba") == "ba"
+}
+
 type Letter = a | b | c
 type Friend = ann | bo
-data Sent { sender: Friend, age: u8, letters: List<Letter> }
+data Sent { sender: Friend, age: u8, letters: List<Letter>, pin: u8 }
 
 fn appearances(entries: [Entry], song: Str) -> Int { entries.count(entry => entry.song == song) }
 
 test "any uploads from any versions keep the rules" (uploads: [Sent]) {
   var tracks = Tracks(), versions: List<List<Entry>> = [[]], used_ids = Set<Int>()
   for sent in uploads {
+    _ = tracks.set_pinned(sent.pin, not tracks.pinned.has(sent.pin))
     base = tracks.version - Int(sent.age) % versions.size
     word = sent.letters.map(letter => letter.name).join("")
     (seen, before, was_latest) = (versions[base], tracks.entries(), base == tracks.version)
     changes = send(edit tracks, sent.sender.name, base, word)
     after = tracks.entries()
-    if was_latest { expect spelled(tracks) == word }
+    if was_latest and tracks.pinned.is_empty() { expect spelled(tracks) == word }
+    expect tracks.pinned.all(id => after.any(entry => entry.id == id))
+
+    // A retry changes nothing.
+    expect send(edit tracks, sent.sender.name, base, word) == Changes {}
 
     removed = before.filter(entry => not after.has(entry))
     expect removed.size == changes.removed and removed.all(entry => seen.has(entry))

@@ -2,6 +2,7 @@
 import server/private_rows { Private }
 import server/saved_state { Tx }
 import server/store
+import ./access
 import ./round { Round }
 import ./tracks { Tracks }
 
@@ -89,6 +90,12 @@ pub State is saved_state.Stored {
     })
 
     tx.guard_rule("only those who share a playlist change its tracks", by_member)
+
+    pinned_by_host = tracks.all_changes(before.tracks, (id, was, now) => {
+      now is none or playlists.get(id)?.host == tx.user_id or access.have_same_pins(was, now)
+    })
+
+    tx.guard_rule("only the host pins and unpins", pinned_by_host)
 
     by_listener = rounds.all_changes(before.rounds, ((id, listener, _), _, now) => {
       if after.shares(id, listener) { listener == tx.user_id } else { now is none }

@@ -48,6 +48,13 @@ test "only those who share a playlist change its tracks" {
   expect not is_allowed("eve", state => set_tracks(edit state, tracks_of("a")))
 }
 
+test "only the host pins and unpins" {
+  var tracks = tracks_of("a")
+  expect tracks.set_pinned(1, true)
+  expect is_allowed("ann", state => set_tracks(edit state, tracks))
+  expect not is_allowed("bo", state => set_tracks(edit state, tracks))
+}
+
 fn start_round(edit state: State, listener: Str) {
   state.rounds.put(("trip", listener, "shuffled"), Private("trip", Round()))
 }

@@ -24,6 +24,7 @@ pub type Tracks {
   pub readonly slots: List<Slot> = [],
   pub readonly version: Int = 0,
   pub readonly next_id: Int = 1,
+  pub readonly pinned: Set<Int> = Set(),  // Entries' ids.
 }
 
 pub Tracks is store.Row
@@ -52,6 +53,13 @@ pub fn Tracks.latest_slots(self) -> Map<Int, Size> {
   latest
 }
 
+// Returns false if today's list has no such entry.
+pub fn Tracks.set_pinned(edit self, id: Int, is_pinned: Bool) -> Bool {
+  if not @slots.any(slot => slot.is_current() and slot.entry.id == id) { return false }
+  if is_pinned { @pinned.add(id) } else { @pinned.swap_remove(id) }
+  true
+}
+
 // Where a new slot goes: just before the slot at `before`, or at the end if there's none. Those
 // that go to the same place are in the order of `position`, which is their index in the uploaded
 // list.
@@ -66,8 +74,8 @@ pub data Plan {
 
 pub data Changes { added: Int = 0, removed: Int = 0, moved: Int = 0 }
 
-// Carries out the plan, except for entries that are gone. If that changes anything, it makes a new
-// version.
+// Carries out the plan, except for entries that are pinned or gone. If that changes anything, it
+// makes a new version.
 pub fn Tracks.apply(edit self, plan: Plan, sender: Str) -> Changes {
   stamp = Stamp { version: @version + 1, by: sender }
   var placed = List<(Spot, Slot)>(), changes = Changes { added: plan.additions.size }
@@ -78,10 +86,11 @@ pub fn Tracks.apply(edit self, plan: Plan, sender: Str) -> Changes {
 
   for at, slot in @slots {
     here = Spot { before: at, position: after_the_new_slots }
-    if slot.is_current() and plan.removals.has(slot.entry.id) {
+    is_free = slot.is_current() and not @pinned.has(slot.entry.id)
+    if is_free and plan.removals.has(slot.entry.id) {
       placed.push((here, Slot { ..slot, vacated: stamp }))
       changes.removed += 1
-    } else if slot.is_current() and plan.moves.get(slot.entry.id) is some(spot) {
+    } else if is_free and plan.moves.get(slot.entry.id) is some(spot) {
       placed.push((here, Slot { ..slot, vacated: stamp }))
       placed.push((spot, Slot { entry: slot.entry, filled: stamp }))
       changes.moved += 1
