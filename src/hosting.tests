@@ -10,7 +10,11 @@ test "a pin holds against every upload until the host lifts it" with scenarios {
     expect ann.client.put(pin_path, "").status() == 204
     expect bo.client.delete(pin_path).status() == 403
 
-    for player in [bo, ann] { expect word_in(player.upload(player.version(), "")) == "a" }
+    for player in [bo, ann] {
+      reply = player.upload(player.version(), "")
+      expect word_in(reply) == "a" and reply.text_at("conflicts.0.kind") == "removed_pinned"
+    }
+
     expect bo.client.get("{bo.path}/entries").json_at("entries")
       == `[{"id":3,"song":"a","pinned":true}]`
 

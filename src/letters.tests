@@ -8,7 +8,7 @@ pub fn songs(letters: Str) -> List<Song> { letters.char_list().map(letter => Son
 pub fn spelled(tracks: Tracks) -> Text { tracks.entries().map(entry => entry.song).join("") }
 
 pub fn send(edit tracks: Tracks, sender: Str, base: Int, letters: Str) -> ignorable Changes {
-  merge.merge(edit tracks, merge.interpret(tracks, sender, base, songs(letters)))
+  merge.merge(edit tracks, merge.interpret(tracks, sender, base, songs(letters))).changes
 }
 
 // A playlist at version 1, whose entries have the ids 1, 2, 3 and so on.

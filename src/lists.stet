@@ -5,10 +5,11 @@ import xxh
 import server/http { Request, Response, SignedIn }
 import server/verbs { Verbs }
 import ./access
+import ./conflicts { Kind }
 import ./inference { Song }
 import ./merge
 import ./state { database }
-import ./tracks { Changes, Tracks }
+import ./tracks { Changes, Entry, Tracks }
 
 const max_entries = 10_000
 
@@ -54,8 +55,15 @@ fn fetch(caller: SignedIn<Text>, request: Request, id: Str) -> WholeList {
   )
 }
 
+data ConflictSummary { kind: Kind, entry: Entry }
+
 // A tag is only ever sent with its songs, since uploading it says that the player has seen them.
-data UploadResponse is Json { version: Text, songs: Songs, changes: Changes }
+data UploadResponse is Json {
+  version: Text,
+  songs: Songs,
+  changes: Changes,
+  conflicts: List<ConflictSummary>,
+}
 
 fn upload(caller: SignedIn<Text>, request: Request, id: Str, sent: WholeList) -> Response {
   // Other writers don't wait for this part.
@@ -67,13 +75,14 @@ fn upload(caller: SignedIn<Text>, request: Request, id: Str, sent: WholeList) ->
   database.write(request, caller, (state, tx) => {
     viewer = access.viewer_for(state, tx.user_id, id)
     var tracks = viewer.tracks(state).value
-    changes = merge.merge(edit tracks, inferred)
+    merge.Outcome { changes, conflicts: found } = merge.merge(edit tracks, inferred)
     if tracks.entries().size > max_entries {
       fail error.conflict("With what others have added, the list would be too long.", code: "full")
     }
 
     WholeList { version, songs } = latest_list(tracks)
     if changes != Changes {} { viewer.save_tracks(edit state, tracks) }
-    http.json_of(200, UploadResponse { version, songs, changes })
+    summaries = found.map(it => ConflictSummary { kind: it.kind, entry: it.entry })
+    http.json_of(200, UploadResponse { version, songs, changes, conflicts: summaries })
   })
 }

@@ -1,5 +1,6 @@
 // Applies what a player did to the version that it fetched to today's list.
 import diff
+import ./conflicts { Conflict }
 import ./inference { Fetched, Song, Standing, Step }
 import ./tracks { Changes, Plan, Slot, Spot, Tracks }
 
@@ -26,14 +27,19 @@ pub fn interpret(tracks: Tracks, sender: Str, base: Int, songs: [Song]) -> Uploa
   Upload { sender, base, steps: inference.infer(fetched, songs) }
 }
 
-pub fn merge(edit tracks: Tracks, upload: Upload) -> Changes {
-  tracks.apply(plan_for(tracks, upload), upload.sender)
+pub data Outcome { changes: Changes, conflicts: List<Conflict> }
+
+pub fn merge(edit tracks: Tracks, upload: Upload) -> Outcome {
+  seen = seen_slots(tracks, upload.base)
+  sent = sent_ids(tracks, seen, upload.steps)
+  var plan = Plan { removals: left_out(tracks, upload.base, sent) }
+  place_arrivals(edit plan, tracks, seen, upload)
+  found = conflicts.find(tracks, plan, upload.base, sent)
+  Outcome { changes: tracks.apply(plan, upload.sender), conflicts: found }
 }
 
-fn plan_for(tracks: Tracks, upload: Upload) -> Plan {
-  seen = seen_slots(tracks, upload.base)
-  var plan = Plan { removals: left_out(tracks, seen, upload.steps) }
-
+// Adds the upload's moves and additions to the plan.
+fn place_arrivals(edit plan: Plan, tracks: Tracks, seen: [Size], upload: Upload) {
   // A track goes just before the next one that stays. So it follows whatever others have put in the
   // same gap, and songs that friends append at the same time are in the order that they arrived.
   anchors = find_anchors(tracks, seen, upload)
@@ -49,7 +55,6 @@ fn plan_for(tracks: Tracks, upload: Upload) -> Plan {
   }
 
   plan.additions.reverse()
-  plan
 }
 
 // The index of the slot at each position of a version.
@@ -62,15 +67,20 @@ fn seen_slots(tracks: Tracks, version: Int) -> List<Size> {
   seen
 }
 
-// The ids of the entries that the sender saw, and that no step accounts for.
-fn left_out(tracks: Tracks, seen: [Size], steps: [Step]) -> Set<Int> {
-  var sent = Set<Size>(), ids = Set<Int>()
-  for step in steps {
-    if step is :keep(from) | :move(from) { sent.add(from) }
-  }
+// The ids of the entries that the steps keep or move, in their order.
+fn sent_ids(tracks: Tracks, seen: [Size], steps: [Step]) -> List<Int> {
+  steps.filter_map(step => match step {
+    :keep(from) | :move(from) => some(tracks.slots[seen[from]].entry.id)
+    :add(_) => none
+  })
+}
 
-  for from, at in seen {
-    if not sent.has(from) { ids.add(tracks.slots[at].entry.id) }
+// The ids of the entries that the sender saw in the version `base`, and didn't send back.
+fn left_out(tracks: Tracks, base: Int, sent: [Int]) -> Set<Int> {
+  sent_back = Set.of(sent)
+  var ids = Set<Int>()
+  for slot in tracks.slots {
+    if slot.is_in(base) and not sent_back.has(slot.entry.id) { ids.add(slot.entry.id) }
   }
 
   ids

@@ -1,0 +1,81 @@
+import ./letters { songs, send, spelled, tracks_of }
+import ./merge
+
+fn conflicts_of(edit tracks: Tracks, base: Int, bo: Str) -> List<Conflict> {
+  merge.merge(edit tracks, merge.interpret(tracks, "bo", base, songs(bo))).conflicts
+}
+
+// Ann and Bo both fetch "abcdef", and Ann's upload arrives first.
+fn between(ann: Str, bo: Str) -> List<Conflict> {
+  var tracks = tracks_of("abcdef")
+  send(edit tracks, "ann", 1, ann)
+  conflicts_of(edit tracks, 1, bo)
+}
+
+const c = Entry { id: 3, song: "c" }
+
+fn with_ann(kind: Kind, found_at: Size?, wanted_at: Size?) -> Conflict {
+  Conflict { kind, entry: c, crossed: none, rival: "ann", found_at, wanted_at }
+}
+
+test "a move contradicts another move or a removal of the same entry" {
+  expect between("cabdef", "abdefc") == [with_ann(:moved_twice, 0, 5)]
+  expect between("abdef", "abdefc") == [with_ann(:moved_after_removal, none, 5)]
+  expect between("abdefc", "abdef") == [with_ann(:removed_after_move, 5, none)]
+}
+
+test "putting each of two entries after the other is a contradiction" {
+  crossed = Entry { id: 6, song: "f" }
+  expect between("abcfde", "abdefc") == [Conflict { ..with_ann(:crossed, 2, 5), crossed }]
+}
+
+test "so are moves that together give an order that neither friend wanted" {
+  expect between("bcadef", "adbcef").map(it => it.kind) == [:crossed]
+}
+
+test "changes that agree, or have nothing to do with each other, aren't reported" {
+  expect between("cabdef", "cabdef").is_empty()
+  expect between("abdef", "abdef").is_empty()
+  expect between("bcadef", "abcfde").is_empty()
+  expect between("bcdefa", "acdefb").is_empty()
+  expect between("bcdaef", "dabcef").is_empty()
+  expect between("fedcba", "abcxdef").is_empty()
+}
+
+test "undoing a move that one has seen isn't a contradiction" {
+  var tracks = tracks_of("abcd")
+  send(edit tracks, "ann", 1, "dabc")
+  expect conflicts_of(edit tracks, 2, "abcd").is_empty()
+}
+
+test "moving different appearances of a song isn't a contradiction" {
+  var tracks = tracks_of("abcdefa")
+  send(edit tracks, "ann", 1, "bcadefa")
+  expect conflicts_of(edit tracks, 1, "abcdaef").is_empty() and spelled(tracks) == "bcadaef"
+}
+
+test "a change that a pin stopped is reported" {
+  var tracks = tracks_of("abc")
+  expect tracks.set_pinned(1, true)
+  expect conflicts_of(edit tracks, 1, "bca").map(it => it.kind) == [:moved_pinned]
+  expect conflicts_of(edit tracks, 1, "bc").map(it => it.kind) == [:removed_pinned]
+}
+
+fn dragged(from: Size, count: Size, to: Size) -> Text {
+  word = "abcdef"
+  rest = word[..from] + word[from + count..]
+  rest[..to] + word[from..from + count] + rest[to..]
+}
+
+test "dragging the same tracks in opposite directions is reported, however it's inferred" {
+  for count in 1..=2 {
+    for from in 0..=6 - count {
+      for up in 0..from {
+        for down in from + 1..=6 - count {
+          (raised, lowered) = (dragged(from, count, up), dragged(from, count, down))
+          expect not between(raised, lowered).is_empty() and not between(lowered, raised).is_empty()
+        }
+      }
+    }
+  }
+}
