@@ -1,6 +1,8 @@
 // Who may do what. Handlers reach a playlist's contents only through a Viewer.
 import error
 import server/private_rows { Private, Reader }
+import ./conflicts { Conflict }
+import ./report { Report }
 import ./round { Order, Round }
 import ./state { Playlist, State }
 import ./tracks { Tracks }
@@ -40,6 +42,22 @@ pub fn Viewer.tracks(self, state: State) -> Frozen<Tracks> {
 
 pub fn Viewer.save_tracks(self, edit state: State, take tracks: Tracks) {
   state.tracks.put(@reader.owner, Private(@reader.owner, Frozen.of(tracks)))
+}
+
+pub fn Viewer.report(self, state: State) -> Frozen<Report> {
+  @require_host()
+  @stored_report(state)
+}
+
+// A friend's upload adds to the report, though they can't read it.
+pub fn Viewer.add_to_report(self, edit state: State, found: [Conflict], now: Moment) {
+  var report = @stored_report(state).value
+  report.add(found, @member_id, now)
+  state.reports.put(@reader.owner, Private(@reader.owner, Frozen.of(report)))
+}
+
+fn Viewer.stored_report(self, state: State) -> Frozen<Report> {
+  @open(state.reports.get(@reader.owner) else panic("every playlist has a report"))
 }
 
 // A viewer only ever gets their own round.

@@ -4,12 +4,17 @@ import json { Json }
 import server/http { Request, Response, SignedIn }
 import server/verbs { Verbs }
 import ./access
+import ./accounts
+import ./conflicts { Conflict, Kind }
+import ./report { Incident }
 import ./state { database }
+import ./tracks { Entry }
 
 pub fn add_routes(edit router: http.Router<Text>) {
   router.read("GET /playlists/:id/entries", list_entries)
   router.write("PUT /playlists/:id/entries/:entry/pin", pin)
   router.write("DELETE /playlists/:id/entries/:entry/pin", unpin)
+  router.read("GET /playlists/:id/conflicts", show_report)
 }
 
 data EntryResponse { id: Int, song: Text, pinned: Bool }
@@ -50,4 +55,49 @@ fn set_pinned(
     viewer.save_tracks(edit state, tracks)
     http.empty(204)
   })
+}
+
+type PageSize = Int where 1 <= it <= 1_000
+data Wanted is http.Query { after: Int = 0, limit: PageSize = 100 }
+
+// `sender` and `rival` are names, which a member who has deleted their account no longer has.
+data IncidentResponse {
+  number: Int,
+  at: Moment,
+  kind: Kind,
+  entry: Entry,
+  crossed: Entry?,
+  sender: Text?,
+  rival: Text?,
+  found_at: Size?,
+  wanted_at: Size?,
+}
+
+IncidentResponse is Json { writes_null = true }
+
+data ReportResponse is Json { conflicts: List<IncidentResponse>, more: Bool }
+
+fn show_report(caller: SignedIn<Text>, id: Str, wanted: Wanted) -> ReportResponse {
+  state = database.state()
+  report = access.viewer_for(state, caller.id, id).report(state)
+  unread = report.incidents[report.incidents.partition_point(it => it.number <= wanted.after)..]
+  ReportResponse {
+    conflicts: unread.first_items(wanted.limit).map(describe),
+    more: unread.size > wanted.limit,
+  }
+}
+
+fn describe(incident: Incident) -> IncidentResponse {
+  Conflict { kind, entry, crossed, rival, found_at, wanted_at } = incident.conflict
+  IncidentResponse {
+    number: incident.number,
+    at: incident.at,
+    kind,
+    entry,
+    crossed,
+    sender: accounts.name_of(incident.sender),
+    rival: if rival is some(member_id) { accounts.name_of(member_id) } else { none },
+    found_at,
+    wanted_at,
+  }
 }

@@ -23,3 +23,31 @@ test "a pin holds against every upload until the host lifts it" with scenarios {
     expect ann.client.put(pin_path, "").status() == 404
   })
 }
+
+test "the host, and only the host, gets a report of who contradicted whom" with scenarios {
+  with_server(() => {
+    ann = host_playlist("ann", "abcde")
+    (bo, cy, fetched) = (ann.invite("bo"), ann.invite("cy"), ann.version())
+    report_path = "{ann.path}/conflicts"
+    expect word_in(bo.upload(fetched, "cabde")) == "cabde"
+    expect ann.client.get(report_path).body == `{"conflicts":[],"more":false}`
+    expect word_in(cy.upload(fetched, "abdec")) == "abdec"
+    expect word_in(ann.upload(fetched, "abde")) == "abde"
+    scenarios.power_loss()
+    scenarios.start([])
+
+    first = ann.client.get("{report_path}?limit=1")
+    expect first.body.ends_with(
+      `"kind":"moved_twice","entry":{"id":3,"song":"c"},"crossed":null,`
+        + `"sender":"cy","rival":"bo","found_at":0,"wanted_at":4}],"more":true}`
+    )
+
+    rest = ann.client.get("{report_path}?after={first.int_at("conflicts.0.number")}")
+    expect rest.text_at("conflicts.0.kind") == "removed_after_move"
+      and rest.json_at("more") == "false"
+    expect bo.client.get(report_path).status() == 403
+
+    expect bo.client.delete("/me").status() == 204
+    expect ann.client.get(report_path).json_at("conflicts.0.rival") == "null"
+  })
+}

@@ -36,10 +36,12 @@ fn set_up_customer(name: Str) -> Customer {
   (friend, leaver) = (host.invite("{name}_friend"), host.invite("{name}_leaver"))
   for listener in [host, friend] { _ = listener.next(:shuffled) }
   _ = host.client.put("{host.path}/entries/1/pin", "")
+  _ = friend.upload(friend.version(), "ba")
   Customer {
     people: [host.client, friend.client],
     refused: [
       (friend.client, "DELETE /playlists/:id"),
+      (friend.client, "GET /playlists/:id/conflicts"),
       (friend.client, "PUT DELETE /playlists/:id/entries/*"),
     ],
     leavers: [
@@ -51,10 +53,13 @@ fn set_up_customer(name: Str) -> Customer {
 
 test "each route keeps customers apart" with scenarios {
   set_time_limit(5m)
+  access_test.run(with_server, set_up_customer, [
+    // Naming any member is how a host shares a playlist with them.
+    :shared_input("PUT /playlists/:id/friends/:name", "name"),
 
-  // Naming any member is how a host shares a playlist with them.
-  adding_a_friend = "PUT /playlists/:id/friends/:name"
-  access_test.run(with_server, set_up_customer, [:shared_input(adding_a_friend, "name")])
+    // Each playlist numbers its entries from 1, so another's number names one of your own too.
+    :shared_input("PUT DELETE /playlists/:id/entries/:entry/pin", "entry"),
+  ])
 }
 
 test "no sequence of requests breaks a rule" (seed: request_search.Seed) with scenarios {

@@ -3,6 +3,7 @@ import server/private_rows { Private }
 import server/saved_state { Tx }
 import server/store
 import ./access
+import ./report { Report }
 import ./round { Round }
 import ./tracks { Tracks }
 
@@ -31,6 +32,7 @@ pub PlaylistIndexes is store.Indexes<Text, Playlist> {
 pub type State {
   pub playlists: store.Table<Text, Playlist, store.InMemory, PlaylistIndexes> = store.Table(),
   pub tracks: store.Table<Text, Private<Frozen<Tracks>>> = store.Table(),
+  pub reports: store.Table<Text, Private<Frozen<Report>>> = store.Table(),
 
   // By playlist, listener and order.
   pub rounds: store.Table<(Text, Text, Text), Private<Round>> = store.Table(),
@@ -51,13 +53,15 @@ pub fn State.remove_member(edit self, edit tx: Tx, _member_id: Str) {
 pub fn State.add_playlist(edit self, id: Str, take playlist: Playlist) {
   @playlists.insert(id, playlist)
   @tracks.insert(id, Private(id, Frozen.of(Tracks())))
+  @reports.insert(id, Private(id, Frozen.of(Report())))
 }
 
 pub fn State.remove_playlist(edit self, id: Str) {
   // A new table won't compile until it's listed here.
-  State { playlists: _, tracks: _, rounds: _ } = self
+  State { playlists: _, tracks: _, reports: _, rounds: _ } = self
   @playlists.remove(id)
   @tracks.remove(id)
+  @reports.remove(id)
   _ = @rounds.remove_range(:under(id))
 }
 
@@ -79,7 +83,7 @@ pub State is saved_state.Stored {
 
   fn rules(before: State, after: State, edit tx: Tx) {
     // A new table won't compile until it's listed here.
-    State { playlists, tracks, rounds } = after
+    State { playlists, tracks, reports, rounds } = after
 
     by_host =
       playlists.all_changes(before.playlists, (_, was, now) => may_manage(tx.user_id, was, now))
@@ -90,6 +94,12 @@ pub State is saved_state.Stored {
     })
 
     tx.guard_rule("only those who share a playlist change its tracks", by_member)
+
+    reported_by_member = reports.all_changes(before.reports, (id, _, _) => {
+      before.shares(id, tx.user_id) or after.shares(id, tx.user_id)
+    })
+
+    tx.guard_rule("only those who share a playlist change its report", reported_by_member)
 
     pinned_by_host = tracks.all_changes(before.tracks, (id, was, now) => {
       now is none or playlists.get(id)?.host == tx.user_id or access.have_same_pins(was, now)

@@ -48,6 +48,10 @@ test "only those who share a playlist change its tracks" {
   expect not is_allowed("eve", state => set_tracks(edit state, tracks_of("a")))
 }
 
+test "only those who share a playlist change its report" {
+  expect not is_allowed("eve", state => state.reports.remove("trip"))
+}
+
 test "only the host pins and unpins" {
   var tracks = tracks_of("a")
   expect tracks.set_pinned(1, true)
@@ -77,4 +81,5 @@ test "a removed member's playlists are deleted, and nobody else's are" {
   state.remove_member(edit tx, "ann")
   expect not state.shares("party", "ann")
   expect state.playlists.all().keys() == ["party"] and state.tracks.all().keys() == ["party"]
+  expect state.reports.all().keys() == ["party"]
 }
