@@ -36,7 +36,11 @@ fn tagged_version(tracks: Tracks, tag: Str) -> Int {
     return version
   }
 
-  fail error.conflict("That version isn't known. Fetch the list again.", code: "unknown_version")
+  fail unknown_version()
+}
+
+fn unknown_version() -> error.Error {
+  error.conflict("That version isn't known. Fetch the list again.", code: "unknown_version")
 }
 
 type Songs = List<Song> where it.size <= max_entries
@@ -75,6 +79,10 @@ fn upload(caller: SignedIn<Text>, request: Request, id: Str, sent: WholeList) ->
   database.write(request, caller, (state, tx) => {
     viewer = access.viewer_for(state, tx.user_id, id)
     var tracks = viewer.tracks(state).value
+
+    // Another upload may have pushed the version out of the history in the meantime.
+    if not tracks.has_version(inferred.base) { fail unknown_version() }
+
     merge.Outcome { changes, conflicts: found } = merge.merge(edit tracks, inferred)
     if tracks.entries().size > max_entries {
       fail error.conflict("With what others have added, the list would be too long.", code: "full")

@@ -65,3 +65,20 @@ test "friends who upload at the same time all get their changes" with scenarios 
     expect word_in(ann.fetch()) == "eaxbcd"
   })
 }
+
+test "a version is refused once over 20,000 entries have been moved or removed since"
+    with scenarios {
+  with_server(() => {
+    ann = host_playlist("ann", "x")
+    fetched = ann.version()
+    for _ in 0..2 {
+      ann.set_list("")
+      ann.set_list("a".repeat(10_000))
+    }
+
+    ann.set_list("a")
+    expect word_in(ann.upload(fetched, "xy")) == "ay"
+    ann.set_list("y")
+    expect ann.upload(fetched, "xz").contains("unknown_version")
+  })
+}

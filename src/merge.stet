@@ -4,12 +4,17 @@ import ./conflicts { Conflict }
 import ./inference { Fetched, Song, Standing, Step }
 import ./tracks { Changes, Plan, Slot, Spot, Tracks }
 
+// A version can be uploaded until more than this many entries have been moved or removed since.
+const max_history = 20_000
+
 // `sender` is a member's id, and `steps` say what they did to the version `base`.
 pub data Upload { sender: Text, base: Int, steps: List<Step> }
 
 // This is the slow part of an upload. A version never changes, so the result is still good if other
 // uploads are merged before it is.
 pub fn interpret(tracks: Tracks, sender: Str, base: Int, songs: [Song]) -> Upload {
+  require tracks.has_version(base)
+
   listed = Set.of(tracks.entries().map(entry => entry.id))
   fetched = tracks.slots.filter(slot => slot.is_in(base)).map(slot => {
     id = slot.entry.id
@@ -30,12 +35,16 @@ pub fn interpret(tracks: Tracks, sender: Str, base: Int, songs: [Song]) -> Uploa
 pub data Outcome { changes: Changes, conflicts: List<Conflict> }
 
 pub fn merge(edit tracks: Tracks, upload: Upload) -> Outcome {
+  require tracks.has_version(upload.base)
+
   seen = seen_slots(tracks, upload.base)
   sent = sent_ids(tracks, seen, upload.steps)
   var plan = Plan { removals: left_out(tracks, upload.base, sent) }
   place_arrivals(edit plan, tracks, seen, upload)
   found = conflicts.find(tracks, plan, upload.base, sent)
-  Outcome { changes: tracks.apply(plan, upload.sender), conflicts: found }
+  changes = tracks.apply(plan, upload.sender)
+  tracks.forget_old_versions(max_history)
+  Outcome { changes, conflicts: found }
 }
 
 // Adds the upload's moves and additions to the plan.

@@ -30,6 +30,14 @@ test "a listener goes on from where their track was removed" {
   expect rest_after("abc", "de", "abxde") == "xde"
 }
 
+test "once that removal is forgotten, they go on from the track that they heard before it" {
+  var tracks = tracks_of("abcd"), round = Round()
+  expect round.play(tracks, :ordered, 2) == "ab"
+  send(edit tracks, "ann", 1, "xacd")
+  tracks.forget_old_versions(0)
+  expect round.play(tracks, :ordered, 9) == "cdx"
+}
+
 test "a listener follows their track when it's moved" {
   expect rest_after("a", "bcde", "cdeab") == "bcde"
 }

@@ -17,12 +17,17 @@ pub data Slot { entry: Entry, filled: Stamp, vacated: Stamp? = none }
 pub fn Slot.is_current(self) -> Bool { @vacated is none }
 
 pub fn Slot.is_in(self, version: Int) -> Bool {
-  @filled.version <= version and not (@vacated is some(stamp) and stamp.version <= version)
+  @filled.version <= version and not @is_vacated_by(version)
+}
+
+fn Slot.is_vacated_by(self, version: Int) -> Bool {
+  @vacated is some(stamp) and stamp.version <= version
 }
 
 pub type Tracks {
   pub readonly slots: List<Slot> = [],
   pub readonly version: Int = 0,
+  oldest_version: Int = 0,
   pub readonly next_id: Int = 1,
   pub readonly pinned: Set<Int> = Set(),  // Entries' ids.
 }
@@ -36,7 +41,7 @@ pub fn Tracks.entries(self) -> List<Entry> {
   @slots.filter(slot => slot.is_current()).map(slot => slot.entry)
 }
 
-pub fn Tracks.has_version(self, version: Int) -> Bool { 0 <= version <= @version }
+pub fn Tracks.has_version(self, version: Int) -> Bool { @oldest_version <= version <= @version }
 
 pub fn Tracks.songs_in(self, version: Int) -> List<Song> {
   @slots.filter(slot => slot.is_in(version)).map(slot => slot.entry.song)
@@ -106,3 +111,11 @@ pub fn Tracks.apply(edit self, plan: Plan, sender: Str) -> Changes {
 }
 
 const after_the_new_slots = Size.largest()
+
+// Forgets as few of the oldest versions as will leave at most `max_vacated` vacated slots.
+pub fn Tracks.forget_old_versions(edit self, max_vacated: Size) {
+  vacated_in = @slots.filter_map(slot => slot.vacated?.version).sorted()
+  oldest = vacated_in.get(vacated_in.size - max_vacated - 1) else return
+  @slots.retain(slot => not slot.is_vacated_by(oldest))
+  @oldest_version = oldest
+}
