@@ -1,14 +1,24 @@
-// A check of the built server, with real sockets and files. It runs in an empty folder, with the
-// program's path in PROGRAM, a free port in PORT, and its address in URL.
+// Sends the largest lists through the built server, with real sockets and files, and prints how
+// long each step takes. It runs in an empty folder, with the program's path in PROGRAM, a free port
+// in PORT, and its address in URL.
 import exec
 import json { Json }
+import random
 import settings
+import tasks
 import unix
 import web
 
 data Login is Json { name: Text, password: Text }
 data Joined is Json { token: Text }
 data Created is Json { id: Text }
+data WholeList is Json { version: Text, songs: List<Text> }
+data Round is Json { remaining: Int }
+data Incident { number: Int }
+data Report is Json { conflicts: List<Incident> }
+
+const longest_list = 10_000
+const longest_song = 200
 
 // Starts the server, and waits until it says that it's ready.
 fn start() -> exec.Child {
@@ -19,6 +29,31 @@ fn start() -> exec.Child {
   server
 }
 
+fn timed<T: Owned, E>(label: Str, step: fn() -> T fails E) -> T fails E {
+  began = Clock.monotonic()
+  outcome = step()
+  Console.print("{label}: {(Clock.monotonic() - began).ms()} ms")
+  outcome
+}
+
+// The longest list, in which `variety` different songs each appear equally often.
+fn shuffled_songs(variety: Int, seed: Int) -> List<Text> {
+  var songs = List.filled_by(longest_list, at => (at % variety).zero_pad(longest_song))
+  var rng = random.new(seed)
+  rng.shuffle(edit songs)
+  songs
+}
+
+fn fetch(api: web.Client, id: Str) -> WholeList { api.get_json<WholeList>("/playlists/{id}/songs") }
+
+fn upload(api: web.Client, id: Str, version: Str, songs: [Text]) -> WholeList {
+  body = json.encode(WholeList { version, songs })
+  api.request("/playlists/{id}/songs", web.Request {
+    method: "PUT",
+    body: :json(body),
+  }).parse_json<WholeList>()
+}
+
 fn main() {
   url = settings.url("URL") else panic("URL isn't set")
   var api = web.Client { site: web.site(url) }, server = start()
@@ -26,10 +61,52 @@ fn main() {
   token = api.post_json<Joined>("/join", json.encode(login)).token
   api.auth = web.bearer_from_secret(copy token, url)
 
-  // The session is really on the disk.
+  id = api.post_json<Created>("/playlists", `{"name":"Road trip"}`).id
+
+  // Complete reshuffles are the slowest to infer, and fill the history.
+  var latest = fetch(api, id)
+  for variety in [2, 100, longest_list] {
+    for seed in 0..2 {
+      songs = shuffled_songs(variety, seed)
+      latest =
+        timed("upload of {variety} different songs", () => upload(api, id, latest.version, songs))
+      if latest.songs != songs { panic("the list isn't what was uploaded") }
+    }
+  }
+
+  // These contradict each other in nearly every move, which fills the report. A fourth would find
+  // that their moves had pushed its version out of the history.
+  timed("three uploads at once", () => {
+    _ = tasks.map_index(
+      3,
+      i => upload(api, id, latest.version, shuffled_songs(longest_list, i + 2)),
+    )
+  })
+
+  merged = timed("fetch", () => fetch(api, id))
+  if merged.songs.sorted() != latest.songs.sorted() { panic("a move added or lost a song") }
+
+  one_moved = merged.songs[1..] + merged.songs[..1]
+  latest = timed("upload with one move", () => upload(api, id, merged.version, one_moved))
+  entries = timed("entries", () => api.get("/playlists/{id}/entries"))
+  first = entries.json().at("entries").item(0).at("id").int()
+  _ = timed("pin", () => api.request("/playlists/{id}/entries/{first}/pin", web.Request {
+    method: "PUT",
+  }))
+
+  for order in ["ordered", "shuffled"] {
+    _ = timed("next, {order}", () => api.post("/playlists/{id}/rounds/{order}/next", :empty))
+  }
+
+  // All of it is really on the disk.
   _ = exec.stop(server, :kill, 0s)
-  server = start()
-  _ = api.post_json<Created>("/playlists", `{"name":"Road trip"}`)
+  server = timed("restart", start)
+  if fetch(api, id) != latest { panic("the list is lost") }
+  round = api.get_json<Round>("/playlists/{id}/rounds/shuffled")
+  if round.remaining != longest_list - 1 { panic("the listener's place is lost") }
+  report = timed("report", () => api.get_json<Report>("/playlists/{id}/conflicts?limit=1000"))
+  if report.conflicts.size != 1_000 { panic("the report is lost") }
+  _ = timed("delete", () => api.request("/playlists/{id}", web.Request { method: "DELETE" }))
 
   // On Windows, :term is a kill.
   stopped = exec.stop(server, :term, 10s)
