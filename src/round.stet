@@ -20,6 +20,18 @@ pub fn Round.new() -> Round { Round {} }
 
 // Plays an entry that this round hasn't heard, or nothing if there's none left.
 pub fn Round.advance(edit self, tracks: Tracks, order: Order) {
+  // What plays is in today's list and hasn't played before, and nothing heard is forgotten.
+  claim if @playing is some(entry) {
+    tracks.lists(entry) and not (old @heard).has(entry.id) and @heard == old @heard + [entry.id]
+  }
+
+  // The round only ends once all of today's list has been heard.
+  claim if @playing is none {
+    @heard == old @heard and every entry: Entry {
+      if tracks.lists(entry) { @heard.has(entry.id) }
+    }
+  }
+
   unheard = @unheard_slots(tracks)
   if unheard.is_empty() {
     @playing = none

@@ -36,8 +36,15 @@ pub Tracks is store.Row
 
 pub fn Tracks.new() -> Tracks { Tracks {} }
 
+// Whether the entry is in today's list.
+pub spec fn Tracks.lists(self, entry: Entry) -> Bool {
+  any slot in @slots { slot.vacated is none and slot.entry == entry }
+}
+
 // Today's list.
 pub fn Tracks.entries(self) -> List<Entry> {
+  claim every entry: Entry { result.has(entry) == @lists(entry) }
+
   @slots.filter(slot => slot.is_current()).map(slot => slot.entry)
 }
 
