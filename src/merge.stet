@@ -2,7 +2,7 @@
 import diff
 import ./conflicts { Conflict }
 import ./inference { Fetched, Song, Standing, Step }
-import ./tracks { Changes, Plan, Slot, Spot, Tracks }
+import ./tracks { Changes, Entry, Plan, Slot, Spot, Tracks }
 
 // A version can be uploaded until more than this many entries have been moved or removed since.
 const max_history = 20_000
@@ -32,10 +32,44 @@ pub fn interpret(tracks: Tracks, sender: Str, base: Int, songs: [Song]) -> Uploa
   Upload { sender, base, steps: inference.infer(fetched, songs) }
 }
 
+spec fn was_filled(slot: Slot, version: Int) -> Bool {
+  slot.filled.version <= version and (if slot.vacated is some(stamp) { version < stamp.version })
+}
+
+spec fn was_seen(tracks: Tracks, version: Int, id: Int) -> Bool {
+  any slot in tracks.slots { slot.entry.id == id and was_filled(slot, version) }
+}
+
+spec fn was_sent(tracks: Tracks, upload: Upload, id: Int) -> Bool {
+  fetched = tracks.slots.filter(slot => was_filled(slot, upload.base))
+  any step in upload.steps {
+    step is :keep(from) | :move(from) and from < fetched.size and fetched[from].entry.id == id
+  }
+}
+
 pub data Outcome { changes: Changes, conflicts: List<Conflict> }
 
 pub fn merge(edit tracks: Tracks, upload: Upload) -> Outcome {
   require tracks.has_version(upload.base)
+
+  // An entry that the sender hadn't seen stays, whatever the steps are.
+  claim every entry: Entry {
+    if (old tracks).lists(entry) and not was_seen(old tracks, upload.base, entry.id) {
+      tracks.lists(entry)
+    }
+  }
+
+  // So does each one that they kept or moved, whatever became of its song's other appearances.
+  claim every entry: Entry {
+    if (old tracks).lists(entry) and was_sent(old tracks, upload, entry.id) { tracks.lists(entry) }
+  }
+
+  // A pinned entry stays in its slot, and stays pinned.
+  claim every slot in old tracks.slots {
+    if slot.vacated is none and tracks.pinned.has(slot.entry.id) { tracks.slots.has(slot) }
+  }
+
+  claim identical(tracks.pinned, old tracks.pinned)
 
   seen = seen_slots(tracks, upload.base)
   sent = sent_ids(tracks, seen, upload.steps)
@@ -68,6 +102,9 @@ fn place_arrivals(edit plan: Plan, tracks: Tracks, seen: [Size], upload: Upload)
 
 // The index of the slot at each position of a version.
 fn seen_slots(tracks: Tracks, version: Int) -> List<Size> {
+  claim every at in result { at < tracks.slots.size }
+  claim result.map(at => tracks.slots[at]) == tracks.slots.filter(slot => was_filled(slot, version))
+
   var seen = List<Size>()
   for at, slot in tracks.slots {
     if slot.is_in(version) { seen.push(at) }
@@ -78,6 +115,10 @@ fn seen_slots(tracks: Tracks, version: Int) -> List<Size> {
 
 // The ids of the entries that the steps keep or move, in their order.
 fn sent_ids(tracks: Tracks, seen: [Size], steps: [Step]) -> List<Int> {
+  claim every step in steps {
+    if step is :keep(from) | :move(from) { result.has(tracks.slots[seen[from]].entry.id) }
+  }
+
   steps.filter_map(step => match step {
     :keep(from) | :move(from) => some(tracks.slots[seen[from]].entry.id)
     :add(_) => none
@@ -86,6 +127,10 @@ fn sent_ids(tracks: Tracks, seen: [Size], steps: [Step]) -> List<Int> {
 
 // The ids of the entries that the sender saw in the version `base`, and didn't send back.
 fn left_out(tracks: Tracks, base: Int, sent: [Int]) -> Set<Int> {
+  claim every id: Int {
+    result.has(id) == (was_seen(tracks, base, id) and not sent.has(id))
+  }
+
   sent_back = Set.of(sent)
   var ids = Set<Int>()
   for slot in tracks.slots {

@@ -89,6 +89,18 @@ pub data Changes { added: Int = 0, removed: Int = 0, moved: Int = 0 }
 // Carries out the plan, except for entries that are pinned or gone. If that changes anything, it
 // makes a new version.
 pub fn Tracks.apply(edit self, plan: Plan, sender: Str) -> Changes {
+  // Only what the plan removes can leave the list.
+  claim every slot in old @slots {
+    if slot.vacated is none and not plan.removals.has(slot.entry.id) { @lists(slot.entry) }
+  }
+
+  // A pinned entry's slot isn't touched.
+  claim every slot in old @slots {
+    if @pinned.has(slot.entry.id) { @slots.has(slot) }
+  }
+
+  claim identical(@pinned, old @pinned)
+
   stamp = Stamp { version: @version + 1, by: sender }
   var placed = List<(Spot, Slot)>(), changes = Changes { added: plan.additions.size }
   for (song, spot) in plan.additions {
@@ -97,6 +109,18 @@ pub fn Tracks.apply(edit self, plan: Plan, sender: Str) -> Changes {
   }
 
   for at, slot in @slots {
+    invariant every done in @slots[..at] {
+      if done.vacated is none and not plan.removals.has(done.entry.id) {
+        any item in placed { item.1.vacated is none and item.1.entry == done.entry }
+      }
+    }
+
+    invariant every done in @slots[..at] {
+      if @pinned.has(done.entry.id) {
+        any item in placed { item.1 == done }
+      }
+    }
+
     here = Spot { before: at, position: after_the_new_slots }
     is_free = slot.is_current() and not @pinned.has(slot.entry.id)
     if is_free and plan.removals.has(slot.entry.id) {
@@ -111,16 +135,26 @@ pub fn Tracks.apply(edit self, plan: Plan, sender: Str) -> Changes {
     }
   }
 
-  placed.sort_by(((spot, _)) => (spot.before, spot.position))
-  @slots = placed.map(((_, slot)) => slot)
+  @slots = in_order(placed)
   if changes != Changes {} { @version = stamp.version }
   changes
 }
 
 const after_the_new_slots = Size.largest()
 
+fn in_order(take placed: List<(Spot, Slot)>) -> List<Slot> {
+  claim every item in old placed { result.has(item.1) }
+
+  placed.sort_by(((spot, _)) => (spot.before, spot.position))
+  placed.map(((_, slot)) => slot)
+}
+
 // Forgets as few of the oldest versions as will leave at most `max_vacated` vacated slots.
 pub fn Tracks.forget_old_versions(edit self, max_vacated: Size) {
+  claim every slot in old @slots {
+    if slot.vacated is none { @slots.has(slot) }
+  }
+
   vacated_in = @slots.filter_map(slot => slot.vacated?.version).sorted()
   oldest = vacated_in.get(vacated_in.size - max_vacated - 1) else return
   @slots.retain(slot => not slot.is_vacated_by(oldest))
