@@ -7,8 +7,6 @@ import ./access
 import ./accounts
 import ./state { database, Name, Playlist }
 
-const max_friends = 200
-
 pub fn add_routes(edit router: http.Router<Text>) {
   router.write("POST /playlists", create)
   router.read("GET /playlists", list)
@@ -68,13 +66,7 @@ fn add_friend(caller: SignedIn<Text>, request: Request, id: Str, name: Str) -> R
     viewer = access.viewer_for(state, tx.user_id, id)
     viewer.require_host()
     friend = error.found(tx.members.by_name(name))
-    if not viewer.playlist.is_shared_by(friend.id) {
-      if viewer.playlist.friends.size >= max_friends {
-        fail error.conflict("This playlist has too many friends.", code: "full")
-      }
-
-      state.add_friend(id, friend.id)
-    }
+    if not viewer.playlist.is_shared_by(friend.id) { state.add_friend(id, friend.id) }
 
     http.empty(204)
   })

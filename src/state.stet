@@ -8,6 +8,7 @@ import ./round { Round }
 import ./tracks { Tracks }
 
 const max_hosted = 20
+const max_friends = 200
 
 pub type Name = Text where 1 <= it.size <= 200
 
@@ -117,6 +118,16 @@ pub State is saved_state.Stored {
       "a member hosts a limited number of playlists",
       playlists.count_by(it => it.host, tx.user_id) <= max_hosted,
       message: "You host too many playlists.",
+    )
+
+    tx.guard_rule(
+      "a playlist has a limited number of friends",
+      playlists.all_new_values(
+        before.playlists,
+        it => it.friends.size,
+        count => count <= max_friends,
+      ),
+      message: "This playlist has too many friends.",
     )
   }
 }

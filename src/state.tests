@@ -74,6 +74,11 @@ test "a member hosts at most 20 playlists" {
   expect not is_allowed("ann", state => for i in 1..21 { add_playlist(edit state, "{i}", "ann") })
 }
 
+test "a playlist has at most 200 friends" {
+  expect is_allowed("ann", state => for i in 1..200 { state.add_friend("trip", "{i}") })
+  expect not is_allowed("ann", state => for i in 1..201 { state.add_friend("trip", "{i}") })
+}
+
 test "a removed member's playlists are deleted, and nobody else's are" {
   var state = state_with_trip(), tx = saved_state.fake_tx("ann", Moment.epoch())
   add_playlist(edit state, "party", "bo")
