@@ -16,10 +16,10 @@ const max_entries = 10_000
 pub fn add_routes(edit router: http.Router<Text>) {
   router.read("GET /playlists/:id/songs", fetch)
 
-  // The longest list fits even if JSON escapes every byte of it.
-  router.with(http.Options { max_body: 16 << 20, cpu: 2s }, group => {
-    group.write("PUT /playlists/:id/songs", upload)
-  })
+  // The longest list fits even if JSON escapes every byte of it. Unknown fields are ignored, so
+  // that a player can edit an upload's reply and send it straight back.
+  options = http.Options { max_body: 16 << 20, cpu: 2s, ignores_unknown_names: true }
+  router.with(options, group => { group.write("PUT /playlists/:id/songs", upload) })
 }
 
 // What players know a version by. Beside its number it has a hash of its songs, so a tag that was

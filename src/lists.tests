@@ -1,3 +1,4 @@
+import json
 import tasks
 import server/scenarios { power_loss, start }
 import ./players { host_playlist, with_server, word_in }
@@ -28,6 +29,19 @@ test "a version that was never handed out is refused" with scenarios {
     }
 
     expect word_in(ann.fetch()) == "abc"
+  })
+}
+
+test "a reply can be uploaded as it is, but missing songs aren't taken for an empty list"
+    with scenarios {
+  with_server(() => {
+    ann = host_playlist("ann", "a")
+    reply = ann.upload(ann.version(), "ab")
+    expect word_in(ann.client.put("{ann.path}/songs", reply.body)) == "ab"
+    for songs in ["", `,"songs":null`, `,"tracks":["a"]`, `,"songs":[""]`] {
+      body = `{"version":` + json.quote(ann.version()) + songs + "}"
+      expect ann.client.put("{ann.path}/songs", body).status() == 400
+    }
   })
 }
 
