@@ -32,6 +32,7 @@ pub fn interpret(tracks: Tracks, sender: Str, base: Int, songs: [Song]) -> Uploa
   Upload { sender, base, steps: inference.infer(fetched, songs) }
 }
 
+// This is kept apart from `Slot.is_in`, so that a slip there can't change the claims too.
 spec fn was_filled(slot: Slot, version: Int) -> Bool {
   slot.filled.version <= version and (if slot.vacated is some(stamp) { version < stamp.version })
 }

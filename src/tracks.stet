@@ -28,7 +28,7 @@ pub type Tracks {
   pub readonly slots: List<Slot> = [],
   pub readonly version: Int = 0,
   oldest_version: Int = 0,
-  pub readonly next_id: Int = 1,
+  next_id: Int = 1,
   pub readonly pinned: Set<Int> = Set(),  // Entries' ids.
 }
 
