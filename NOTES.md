@@ -18,3 +18,26 @@ An *entry* is one appearance of a song in a playlist.
 5. No upload removes or moves a pinned entry.
 6. The host is told of moves that contradicted each other.
 7. Only the host and their friends see or change a playlist, and only I move my place in it.
+
+## Other rules
+
+Uploads:
+- A song that leaves one place and turns up in another in the same upload was moved. One that's removed, and added again by a later upload, is a new entry, which plays again.
+- Where two readings of an upload need equally few moves, the service prefers to leave pinned entries alone, and to take a removal as being of an entry that's already gone. Otherwise, of two appearances side by side, the second is the one added or removed.
+- An added or moved track goes where its neighbors were in the sender's version, even if they've since moved or gone, and after anything that others have put there.
+- If a member adds a song or makes a move in the same place as they already have since that version, it's taken for a retry and does nothing, even if a friend has undone it. The same song from two members is two entries.
+- A conflict doesn't refuse an upload: the rest of it is applied. Pins hold against the host's uploads too.
+- A version can be uploaded until over 20,000 entries have been moved or removed since. After that, or for a version that the playlist never had, the reply is 409 `unknown_version`, and the player has to fetch again.
+
+Listening:
+- Each member has one round in order and one shuffled, which all their players share.
+- In order too, an entry plays once in a round. A listener follows their track if it's moved, and goes on from where it was if it's removed.
+- A new entry joins the rounds that are under way, or that have finished. A round never starts again by itself.
+
+Sharing:
+- A host adds a friend by name, without asking them. To anyone else, the playlist gives 404.
+- A friend who leaves or is removed loses their rounds, and their songs stay. Deleting an account deletes the playlists that it hosts.
+
+Limits:
+- A playlist has at most 10,000 entries and 200 friends, and a member hosts at most 20. A song's identifier and a playlist's name are 1 to 200 bytes, and identifiers are compared exactly.
+- The report keeps the latest 10,000 conflicts.
