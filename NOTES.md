@@ -13,7 +13,7 @@ An *entry* is one appearance of a song in a playlist.
 
 1. When I remove one appearance of a song, its other appearances stay.
 2. My upload never removes a track that I hadn't seen.
-3. If nobody else has changed the list and no pin is in the way, it becomes just what I uploaded, by the fewest moves.
+3. If the list hasn't changed since I fetched it and no pin is in the way, it becomes just what I uploaded, by the fewest moves.
 4. Within one shuffle, I hear no entry twice and miss none that's still in the list, however it changes.
 5. No upload removes or moves a pinned entry.
 6. The host is told of moves that contradicted each other.
@@ -26,6 +26,7 @@ Uploads:
 - Where two readings of an upload need equally few moves, the service prefers to leave pinned entries alone, and to take a removal as being of an entry that's already gone. Otherwise, of two appearances side by side, the second is the one added or removed.
 - An added or moved track goes where its neighbors were in the sender's version, even if they've since moved or gone, and after anything that others have put there.
 - If a member adds a song or makes a move in the same place as they already have since that version, it's taken for a retry and does nothing, even if a friend has undone it. The same song from two members is two entries.
+- An upload needs no idempotency key. If it's repeated under one and its reply was too long to store, the repeat gets 409 `already_done`.
 - A conflict doesn't refuse an upload: the rest of it is applied. Pins hold against the host's uploads too.
 - A version can be uploaded until over 20,000 entries have been moved or removed since. After that, or for a version that the playlist never had, the reply is 409 `unknown_version`, and the player has to fetch again.
 
