@@ -22,18 +22,24 @@ pub fn add_routes(edit router: http.Router<Text>) {
   router.with(options, group => { group.write("PUT /playlists/:id/songs", upload) })
 }
 
-// What players know a version by. Beside its number it has a hash of its songs, so a tag that was
-// miscounted, is another playlist's or is newer than a restored backup can't pass for a list that
-// the player never saw.
-fn version_tag(version: Int, songs: [Song]) -> Text {
-  "{version}-{xxh.xxh64(json.encode(songs)).hex(16)}"
+// What players know a version by. Beside its number it has a hash of its songs and its playlist's
+// id, so a tag that was miscounted, is another playlist's or is newer than a restored backup can't
+// pass for a list that the player never saw.
+fn version_tag(version: Int, songs: [Song], seed: u64) -> Text {
+  "{version}-{xxh.xxh64(json.encode(songs), seed).hex(16)}"
 }
 
-fn tagged_version(tracks: Tracks, tag: Str) -> Int {
-  if tag.cut('-').0.to_int() is some(version)
-      and tracks.has_version(version)
-      and tag == version_tag(version, tracks.songs_in(version)) {
-    return version
+fn seed_of(playlist_id: Str) -> u64 { xxh.xxh64(playlist_id) }
+
+// Players may still hold tags from the first release, which left the playlist's id out.
+const first_releases_seed: u64 = 0
+
+fn tagged_version(playlist_id: Str, tracks: Tracks, tag: Str) -> Int {
+  if tag.cut('-').0.to_int() is some(version) and tracks.has_version(version) {
+    songs = tracks.songs_in(version)
+    for seed in [seed_of(playlist_id), first_releases_seed] {
+      if tag == version_tag(version, songs, seed) { return version }
+    }
   }
 
   fail unknown_version()
@@ -47,15 +53,15 @@ type Songs = List<Song> where it.size <= max_entries
 
 data WholeList is Json { version: Text, songs: Songs }
 
-fn latest_list(tracks: Tracks) -> WholeList {
+fn latest_list(playlist_id: Str, tracks: Tracks) -> WholeList {
   songs = tracks.songs_in(tracks.version)
-  WholeList { version: version_tag(tracks.version, songs), songs }
+  WholeList { version: version_tag(tracks.version, songs, seed_of(playlist_id)), songs }
 }
 
 fn fetch(caller: SignedIn<Text>, request: Request, id: Str) -> WholeList {
   database.read(
     request,
-    state => latest_list(access.viewer_for(state, caller.id, id).tracks(state)),
+    state => latest_list(id, access.viewer_for(state, caller.id, id).tracks(state)),
   )
 }
 
@@ -73,7 +79,7 @@ fn upload(caller: SignedIn<Text>, request: Request, id: Str, sent: WholeList) ->
   // Other writers don't wait for this part.
   inferred = database.read(request, state => {
     tracks = access.viewer_for(state, caller.id, id).tracks(state)
-    merge.interpret(tracks, caller.id, tagged_version(tracks, sent.version), sent.songs)
+    merge.interpret(tracks, caller.id, tagged_version(id, tracks, sent.version), sent.songs)
   })
 
   database.write(request, caller, (state, tx) => {
@@ -88,7 +94,7 @@ fn upload(caller: SignedIn<Text>, request: Request, id: Str, sent: WholeList) ->
       fail error.conflict("With what others have added, the list would be too long.", code: "full")
     }
 
-    WholeList { version, songs } = latest_list(tracks)
+    WholeList { version, songs } = latest_list(id, tracks)
     if changes != Changes {} { viewer.save_tracks(edit state, tracks) }
     if not found.is_empty() { viewer.add_to_report(edit state, found, tx.now) }
 

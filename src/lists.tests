@@ -32,6 +32,19 @@ test "a version that was never handed out is refused" with scenarios {
   })
 }
 
+test "so is another playlist's, even if it has the same songs" with scenarios {
+  with_server(() => {
+    (ann, bo) = (host_playlist("ann", "ab"), host_playlist("bo", "ab"))
+    expect ann.upload(bo.version(), "a").contains("unknown_version")
+  })
+}
+
+test "a version that the first release handed out can still be uploaded" with scenarios {
+  with_server(() => {
+    expect word_in(host_playlist("ann", "abc").upload("1-9a3aa8b34355c324", "ac")) == "ac"
+  })
+}
+
 test "a reply can be uploaded as it is, but missing songs aren't taken for an empty list"
     with scenarios {
   with_server(() => {
