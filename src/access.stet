@@ -50,9 +50,13 @@ pub fn Viewer.report(self, state: State) -> Frozen<Report> {
 }
 
 // A friend's upload adds to the report, though they can't read it.
-pub fn Viewer.add_to_report(self, edit state: State, found: [Conflict], now: Moment) {
-  var report = @stored_report(state).value
-  report.add(found, @member_id, now)
+pub fn Viewer.add_to_report(self, edit state: State, found: [Conflict], base: Int, now: Moment) {
+  stored = @stored_report(state)
+  news = stored.unreported(found, @member_id, base)
+  if news.is_empty() { return }
+
+  var report = stored.value
+  report.add(news, @member_id, base, now)
   state.reports.put(@reader.owner, Private(@reader.owner, Frozen.of(report)))
 }
 

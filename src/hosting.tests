@@ -51,3 +51,40 @@ test "the host, and only the host, gets a report of who contradicted whom" with 
     expect ann.client.get(report_path).json_at("conflicts.0.rival") == "null"
   })
 }
+
+test "a retry doesn't report its conflict again, even after a power failure" with scenarios {
+  with_server(() => {
+    ann = host_playlist("ann", "abcdef")
+    (bo, cy, fetched) = (ann.invite("bo"), ann.invite("cy"), ann.version())
+    expect word_in(bo.upload(fetched, "abdef")) == "abdef"
+    for _ in 0..2 { expect word_in(cy.upload(fetched, "abdefc")) == "abdef" }
+    scenarios.power_loss()
+    scenarios.start([])
+
+    expect word_in(cy.upload(fetched, "abdefc")) == "abdef"
+    expect ann.report() == ["moved_after_removal c by cy"]
+
+    // Nor does a player that goes on from its old version, but another friend's move is news.
+    expect word_in(cy.upload(fetched, "abdefcx")) == "abdefx"
+    expect word_in(ann.upload(fetched, "abdefc")) == "abdefx"
+    expect ann.report() == ["moved_after_removal c by cy", "moved_after_removal c by ann"]
+  })
+}
+
+test "a change that a pin stops is reported once for each version" with scenarios {
+  with_server(() => {
+    ann = host_playlist("ann", "abc")
+    bo = ann.invite("bo")
+    (word, line) = each(("bc", "removed_pinned a by bo"), ("bca", "moved_pinned a by bo"))
+    expect ann.client.put("{ann.path}/entries/1/pin", "").status() == 204
+    for _ in 0..3 {
+      expect bo.upload(bo.version(), word).int_at("conflicts.size") == 1
+    }
+
+    expect ann.report() == [line]
+
+    ann.set_list("abcx")
+    expect word_in(bo.upload(bo.version(), "{word}x")) == "abcx"
+    expect ann.report() == [line, line]
+  })
+}

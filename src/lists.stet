@@ -96,7 +96,9 @@ fn upload(caller: SignedIn<Text>, request: Request, id: Str, sent: WholeList) ->
 
     WholeList { version, songs } = latest_list(id, tracks)
     if changes != Changes {} { viewer.save_tracks(edit state, tracks) }
-    if not found.is_empty() { viewer.add_to_report(edit state, found, tx.now) }
+    if not found.is_empty() {
+      viewer.add_to_report(edit state, found, inferred.base, tx.now)
+    }
 
     summaries = found.map(it => ConflictSummary { kind: it.kind, entry: it.entry })
     http.json_of(200, UploadResponse { version, songs, changes, conflicts: summaries })

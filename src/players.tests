@@ -45,3 +45,13 @@ pub fn Player.next(self, order: Order) -> Reply {
 }
 
 pub fn word_in(reply: Reply) -> Text { json.decode<List<Text>>(reply.json_at("songs")).join("") }
+
+// A line for each conflict in the host's report.
+pub fn Player.report(self) -> List<Text> {
+  reply = @client.get("{@path}/conflicts")
+  List.filled_by(reply.int_at("conflicts.size"), at => {
+    row = "conflicts.{at}"
+    (kind, song) = (reply.text_at("{row}.kind"), reply.text_at("{row}.entry.song"))
+    "{kind} {song} by {reply.text_at("{row}.sender")}"
+  })
+}

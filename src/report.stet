@@ -1,24 +1,50 @@
 // The conflicts that a playlist's uploads have met, kept for its host.
 import server/store
-import ./conflicts { Conflict }
+import ./conflicts { Conflict, Kind }
 
 // An upload has at most one conflict for each entry, so the latest upload's always fit.
 const max_incidents = 10_000
 
 // A playlist's incidents are numbered from 1. `sender` is the id of the member who sent the later
-// upload.
-pub data Incident { number: Int, at: Moment, sender: Text, conflict: Conflict }
+// upload, and `base` is the version that they had fetched, which the first release didn't save.
+pub data Incident { number: Int, at: Moment, sender: Text, conflict: Conflict, base: Int? = none }
 
 pub type Report { pub readonly incidents: List<Incident> = [] }
 pub Report is store.Row
 
 pub fn Report.new() -> Report { Report {} }
 
+// What a sender asked of an entry, and what stood in the way.
+data Attempt { kind: Kind, id: Int, wanted_at: Size? }
+
+fn attempt_in(conflict: Conflict) -> Attempt {
+  Attempt { kind: conflict.kind, id: conflict.entry.id, wanted_at: conflict.wanted_at }
+}
+
+// Whether the sender's change was left undone. That leaves no mark in the list, so a retry runs
+// into the same conflict again.
+table is_refusal(kind: Kind) -> Bool {
+  :moved_after_removal or :moved_pinned or :removed_pinned => true
+  :moved_twice or :crossed or :removed_after_move          => false
+}
+
+// The conflicts in `found` that the host hasn't been told of yet.
+pub fn Report.unreported(self, found: [Conflict], sender: Str, base: Int) -> List<Conflict> {
+  var told = Set<Attempt>()
+  for incident in @incidents {
+    if incident.sender == sender and incident.base == base {
+      told.add(attempt_in(incident.conflict))
+    }
+  }
+
+  found.filter(conflict => not (is_refusal(conflict.kind) and told.has(attempt_in(conflict))))
+}
+
 // The oldest incidents make way, so that a host who never reads them doesn't block uploads.
-pub fn Report.add(edit self, found: [Conflict], sender: Str, at: Moment) {
+pub fn Report.add(edit self, found: [Conflict], sender: Str, base: Int, at: Moment) {
   for conflict in found {
     number = (@incidents.last()?.number else 0) + 1
-    @incidents.push(Incident { number, at, sender, conflict })
+    @incidents.push(Incident { number, at, sender, conflict, base })
   }
 
   if @incidents.size > max_incidents { @incidents.remove_range(0, @incidents.size - max_incidents) }
