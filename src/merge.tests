@@ -57,6 +57,15 @@ test "a player that goes on from its old version doesn't add its songs twice" {
   }
 }
 
+test "a song is added even where its sender has since moved a friend's entry of it" {
+  var tracks = tracks_of("abc")
+  (adder, expected) = each(("bo", "xxabc"), ("ann", "xabc"))
+  send(edit tracks, adder, 1, "abcx")
+  send(edit tracks, "ann", 2, "xabc")
+  send(edit tracks, "ann", 1, "xabc")
+  expect spelled(tracks) == expected
+}
+
 test "a late retry doesn't redo what a friend has undone" {
   var tracks = tracks_of("abcd")
   send(edit tracks, "ann", 1, "bcdax")
