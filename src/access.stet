@@ -3,6 +3,7 @@ import error
 import server/private_rows { Private, Reader }
 import ./conflicts { Conflict }
 import ./report { Report }
+import ./retries { Receipts }
 import ./round { Order, Round }
 import ./state { Playlist, State }
 import ./tracks { Tracks }
@@ -75,6 +76,14 @@ pub fn Viewer.save_round(self, edit state: State, order: Order, take round: Roun
 
 fn Viewer.round_key(self, order: Order) -> (Text, Text, Text) {
   (@reader.owner, @member_id, order.name)
+}
+
+pub fn Viewer.receipts(self, state: State) -> Receipts {
+  @open(state.receipts.get((@reader.owner, @member_id)) else return Receipts())
+}
+
+pub fn Viewer.save_receipts(self, edit state: State, take receipts: Receipts) {
+  state.receipts.put((@reader.owner, @member_id), Private(@reader.owner, receipts))
 }
 
 // This is for `State.rules`, which has to look at a row whoever changed it.

@@ -8,6 +8,7 @@ import ./access
 import ./conflicts { Kind }
 import ./inference { Song }
 import ./merge
+import ./retries
 import ./state { database }
 import ./tracks { Changes, Entry, Tracks }
 
@@ -77,6 +78,7 @@ data UploadResponse is Json {
 
 fn upload(caller: SignedIn<Text>, request: Request, id: Str, sent: WholeList) -> Response {
   // Other writers don't wait for this part.
+  digest = retries.digest_of(sent.songs)
   inferred = database.read(request, state => {
     tracks = access.viewer_for(state, caller.id, id).tracks(state)
     merge.interpret(tracks, caller.id, tagged_version(id, tracks, sent.version), sent.songs)
@@ -84,17 +86,18 @@ fn upload(caller: SignedIn<Text>, request: Request, id: Str, sent: WholeList) ->
 
   database.write(request, caller, (state, tx) => {
     viewer = access.viewer_for(state, tx.user_id, id)
-    var tracks = viewer.tracks(state).value
+    var tracks = viewer.tracks(state).value, receipts = viewer.receipts(state)
 
     // Another upload may have pushed the version out of the history in the meantime.
     if not tracks.has_version(inferred.base) { fail unknown_version() }
 
-    merge.Outcome { changes, conflicts: found } = merge.merge(edit tracks, inferred)
+    merge.Outcome { changes, conflicts: found } = receipts.merge_once(edit tracks, inferred, digest)
     if tracks.entries().size > max_entries {
       fail error.conflict("With what others have added, the list would be too long.", code: "full")
     }
 
     WholeList { version, songs } = latest_list(id, tracks)
+    if tracks.version != inferred.base { viewer.save_receipts(edit state, receipts) }
     if changes != Changes {} { viewer.save_tracks(edit state, tracks) }
     if not found.is_empty() {
       viewer.add_to_report(edit state, found, inferred.base, tx.now)

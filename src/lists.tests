@@ -1,6 +1,6 @@
 import json
 import tasks
-import server/scenarios { power_loss, start }
+import server/scenarios { power_loss, start, stored_rows }
 import ./players { host_playlist, with_server, word_in }
 
 test "a version that was fetched before a power failure can be uploaded after it" with scenarios {
@@ -78,6 +78,35 @@ test "whatever fails, an acknowledged upload is kept and a retry adds nothing tw
     saved = word_in(ann.fetch())
     expect saved == "bax" or (saved == "ab" and first_try.end is not :status(200))
     expect word_in(ann.upload(fetched, "bax")) == "bax"
+  })
+}
+
+test "a retry is known after a friend's upload and a power failure" with scenarios {
+  with_server(() => {
+    ann = host_playlist("ann", "abcdea")
+    (bo, fetched) = (ann.invite("bo"), ann.version())
+    expect word_in(bo.upload(fetched, "deabc")) == "deabc"
+    ann.set_list("dea")
+    power_loss()
+    start([])
+    expect word_in(bo.upload(fetched, "deabc")) == "dea" and ann.report().is_empty()
+
+    // What it's known by goes with the sender's share in the playlist.
+    expect ann.client.delete("{ann.path}/friends/bo").status() == 204
+    expect stored_rows("receipts").size == 1
+    expect ann.client.delete(ann.path).status() == 204
+    expect stored_rows("receipts").is_empty()
+  })
+}
+
+test "an upload that races its own retries is merged and reported once" with scenarios {
+  with_server(() => {
+    ann = host_playlist("ann", "abcdef")
+    (bo, fetched) = (ann.invite("bo"), ann.version())
+    ann.set_list("abdef")
+    replies = simulate(only: [], () => tasks.map_index(3, _ => bo.upload(fetched, "xabdefc")))
+    expect replies.all(reply => word_in(reply) == "xabdef")
+    expect ann.report() == ["moved_after_removal c by bo"]
   })
 }
 

@@ -4,6 +4,7 @@ import server/saved_state { Tx }
 import server/store
 import ./access
 import ./report { Report }
+import ./retries { Receipts }
 import ./round { Round }
 import ./tracks { Tracks }
 
@@ -37,6 +38,9 @@ pub type State {
 
   // By playlist, listener and order.
   pub rounds: store.Table<(Text, Text, Text), Private<Round>> = store.Table(),
+
+  // By playlist and sender.
+  pub receipts: store.Table<(Text, Text), Private<Receipts>> = store.Table(),
 }
 
 pub State is store.Tables
@@ -59,11 +63,12 @@ pub fn State.add_playlist(edit self, id: Str, take playlist: Playlist) {
 
 pub fn State.remove_playlist(edit self, id: Str) {
   // A new table won't compile until it's listed here.
-  State { playlists: _, tracks: _, reports: _, rounds: _ } = self
+  State { playlists: _, tracks: _, reports: _, rounds: _, receipts: _ } = self
   @playlists.remove(id)
   @tracks.remove(id)
   @reports.remove(id)
   _ = @rounds.remove_range(:under(id))
+  _ = @receipts.remove_range(:under(id))
 }
 
 pub fn State.add_friend(edit self, id: Str, member_id: Str) {
@@ -73,6 +78,7 @@ pub fn State.add_friend(edit self, id: Str, member_id: Str) {
 pub fn State.remove_friend(edit self, id: Str, member_id: Str) {
   _ = @playlists.update(id, playlist => playlist.friends.retain(friend => friend != member_id))
   _ = @rounds.remove_range(:under((id, member_id)))
+  @receipts.remove((id, member_id))
 }
 
 fn State.shares(self, playlist_id: Str, member_id: Str) -> Bool {
@@ -84,7 +90,7 @@ pub State is saved_state.Stored {
 
   fn rules(before: State, after: State, edit tx: Tx) {
     // A new table won't compile until it's listed here.
-    State { playlists, tracks, reports, rounds } = after
+    State { playlists, tracks, reports, rounds, receipts } = after
 
     by_host =
       playlists.all_changes(before.playlists, (_, was, now) => may_manage(tx.user_id, was, now))
@@ -113,6 +119,12 @@ pub State is saved_state.Stored {
     })
 
     tx.guard_rule("only a listener moves their own place", by_listener)
+
+    by_sender = receipts.all_changes(before.receipts, ((id, sender), _, now) => {
+      if after.shares(id, sender) { sender == tx.user_id } else { now is none }
+    })
+
+    tx.guard_rule("only a sender changes their own receipts", by_sender)
 
     tx.guard_rule(
       "a member hosts a limited number of playlists",

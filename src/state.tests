@@ -69,6 +69,16 @@ test "only a listener moves their own place" {
   expect not is_allowed("eve", state => start_round(edit state, "eve"))
 }
 
+fn clear_receipts(edit state: State, sender: Str) {
+  state.receipts.put(("trip", sender), Private("trip", Receipts()))
+}
+
+test "only a sender changes their own receipts" {
+  expect is_allowed("bo", state => clear_receipts(edit state, "bo"))
+  expect not is_allowed("ann", state => clear_receipts(edit state, "bo"))
+  expect not is_allowed("eve", state => clear_receipts(edit state, "eve"))
+}
+
 test "a member hosts at most 20 playlists" {
   expect is_allowed("ann", state => for i in 1..20 { add_playlist(edit state, "{i}", "ann") })
   expect not is_allowed("ann", state => for i in 1..21 { add_playlist(edit state, "{i}", "ann") })

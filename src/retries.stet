@@ -1,0 +1,40 @@
+// Knows an upload that has been merged before.
+//
+// The merge skips the steps that a sender has already taken, but that isn't enough. What friends do
+// in between can change how an upload is read, and then a retry could remove another appearance.
+import json
+import xxh
+import server/store
+import ./inference { Song }
+import ./merge { Outcome, Upload }
+import ./tracks { Changes, Tracks }
+
+const max_receipts = 100
+
+pub fn digest_of(songs: [Song]) -> u64 { xxh.xxh64(json.encode(songs)) }
+
+data Receipt { base: Int, digest: u64 }
+
+// One member's latest uploads to one playlist, oldest first.
+pub type Receipts { latest: List<Receipt> = [] }
+pub Receipts is store.Row
+
+pub fn Receipts.new() -> Receipts { Receipts {} }
+
+// Merges the upload, unless it's a retry. `digest` is that of its songs.
+pub fn Receipts.merge_once(edit self, edit tracks: Tracks, upload: Upload, digest: u64) -> Outcome {
+  require tracks.has_version(upload.base)
+
+  receipt = Receipt { base: upload.base, digest }
+  if @latest.has(receipt) { return Outcome { changes: Changes {}, conflicts: [] } }
+  outcome = merge.merge(edit tracks, upload)
+
+  // A player that's given the same version back may mean it when it sends the same list again, as
+  // when the host has lifted a pin.
+  if tracks.version != upload.base {
+    if @latest.size >= max_receipts { @latest.remove(0) }
+    @latest.push(receipt)
+  }
+
+  outcome
+}
