@@ -2,7 +2,7 @@
 import diff
 import ./conflicts { Conflict }
 import ./inference { Fetched, Song, Standing, Step }
-import ./tracks { Changes, Entry, Plan, Slot, Spot, Stamp, Tracks }
+import ./tracks { Changes, Entry, Plan, Slot, Spot, Tracks }
 
 // A version can be uploaded until more than this many entries have been moved or removed since.
 const max_history = 20_000
@@ -144,7 +144,7 @@ fn left_out(tracks: Tracks, base: Int, sent: [Int]) -> Set<Int> {
 // For each step that needs nothing done, returns the index of the slot that stands for it. Those
 // are the steps that keep an entry, and those that repeat what was done since the sender's version.
 fn find_anchors(tracks: Tracks, seen: [Size], upload: Upload) -> List<Size?> {
-  (positions, own_ids) = (positions_by_id(tracks, seen), own_additions(tracks, upload))
+  (positions, left) = (positions_by_id(tracks, seen), departures(tracks, upload.base))
   var anchors: List<Size?> = List.filled(upload.steps.size, none)
   for position, step in upload.steps {
     if step is :keep(from) { anchors[position] = seen[from] }
@@ -153,7 +153,7 @@ fn find_anchors(tracks: Tracks, seen: [Size], upload: Upload) -> List<Size?> {
   for gap in gaps_between(anchors, tracks.slots.size) {
     var done = List<Step>(), done_at = List<Size>()
     for at in gap.first_slot..gap.end_slot {
-      if repeatable_step(tracks.slots[at], upload, positions, own_ids) is some(step) {
+      if repeatable_step(tracks.slots[at], upload, positions, left) is some(step) {
         done.push(step)
         done_at.push(at)
       }
@@ -173,16 +173,16 @@ fn positions_by_id(tracks: Tracks, seen: [Size]) -> Map<Int, Size> {
   positions
 }
 
-// Of the entries that came after the sender's version, these are the ones that the sender added.
-fn own_additions(tracks: Tracks, upload: Upload) -> Set<Int> {
-  var first_filled = Map<Int, Stamp>()
+// The id and the version of each time that an entry has left a slot since the version `base`.
+fn departures(tracks: Tracks, base: Int) -> Set<(Int, Int)> {
+  var left = Set<(Int, Int)>()
   for slot in tracks.slots {
-    if slot.filled.version <= upload.base { continue }
-    edit first = first_filled.get_or_insert(slot.entry.id, slot.filled)
-    if slot.filled.version < first.version { first = slot.filled }
+    if slot.vacated is some(stamp) and stamp.version > base {
+      left.add((slot.entry.id, stamp.version))
+    }
   }
 
-  Set.of(first_filled.filter_map((id, stamp) => if stamp.by == upload.sender { id } else { none }))
+  left
 }
 
 // A run of additions and moves, and the slots between the kept entries on either side of it.
@@ -209,14 +209,15 @@ fn repeatable_step(
   slot: Slot,
   upload: Upload,
   positions: Map<Int, Size>,
-  own_ids: Set<Int>,
+  left: Set<(Int, Int)>,
 ) -> Step? {
   if slot.filled.version <= upload.base { return none }
 
   is_own = slot.filled.by == upload.sender
+  was_moved_here = left.has((slot.entry.id, slot.filled.version))
   match positions.get(slot.entry.id) {
     some(from) if is_own or slot.is_current() => :move(from)
-    none if is_own and own_ids.has(slot.entry.id) => :add(slot.entry.song)
+    none if is_own and not was_moved_here => :add(slot.entry.song)
     else => none
   }
 }

@@ -57,13 +57,19 @@ test "a player that goes on from its old version doesn't add its songs twice" {
   }
 }
 
-test "a song is added even where its sender has since moved a friend's entry of it" {
+test "a song is added even where its sender has since moved another entry of it" {
   var tracks = tracks_of("abc")
-  (adder, expected) = each(("bo", "xxabc"), ("ann", "xabc"))
-  send(edit tracks, adder, 1, "abcx")
+  send(edit tracks, each("bo", "ann"), 1, "abcx")
   send(edit tracks, "ann", 2, "xabc")
   send(edit tracks, "ann", 1, "xabc")
-  expect spelled(tracks) == expected
+  expect spelled(tracks) == "xxabc"
+}
+
+test "one earlier addition doesn't stand for two, though it has been in both places" {
+  var tracks = tracks_of("abc")
+  send(edit tracks, "ann", 1, "abcx")
+  send(edit tracks, "ann", 2, "xabc")
+  expect send(edit tracks, "ann", 1, "xabcx") == Changes { added: 1 }
 }
 
 test "a late retry doesn't redo what a friend has undone" {

@@ -1,0 +1,218 @@
+// Friends edit old versions of a list with many repeated songs, and each upload is checked against
+// a plain record of every version and of who did what. The record knows nothing of slots.
+import random
+import ./conflicts { Conflict }
+import ./inference { Fetched, Song, Standing, Step }
+import ./letters { songs, tracks_of }
+import ./merge
+import ./tracks { Changes, Entry, Tracks }
+
+type Action = added | moved | removed
+data Deed { version: Int, by: Text, action: Action, entry: Entry }
+
+// One upload, with all that's known of it from outside. `since` is what was done after the version
+// that the sender had `seen`, oldest first.
+data Turn {
+  sender: Text,
+  seen: List<Entry>,
+  steps: List<Step>,
+  since: List<Deed>,
+  pinned: Set<Int>,
+  before: List<Entry>,
+  after: List<Entry>,
+  conflicts: List<Conflict>,
+}
+
+fn Turn.step_for(self, entry: Entry) -> Step? {
+  @steps.first_where(step => step is :keep(from) | :move(from) and @seen[from] == entry)
+}
+
+fn Turn.leaves_out(self, entry: Entry) -> Bool { @seen.has(entry) and @step_for(entry) is none }
+
+fn Turn.is_free(self, entry: Entry) -> Bool { @before.has(entry) and not @pinned.has(entry.id) }
+
+fn Turn.last_to(self, action: Action, entry: Entry) -> Text? {
+  @since.last_where(deed => deed.action == action and deed.entry == entry)?.by
+}
+
+fn Turn.own_deeds(self, action: Action) -> List<Entry> {
+  @since.filter(deed => deed.by == @sender and deed.action == action).map(deed => deed.entry)
+}
+
+fn Turn.conflict_on(self, entry: Entry) -> Conflict? {
+  @conflicts.first_where(conflict => conflict.entry == entry)
+}
+
+// An entry that was moved since may only be moved again if that's reported. Otherwise it has to be
+// where the sender wants it already.
+fn Turn.moves(self, entry: Entry) -> Bool {
+  @step_for(entry) is some(:move(_))
+    and @is_free(entry)
+    and (@last_to(:moved, entry) is none or @conflict_on(entry) is not none)
+}
+
+fn Turn.added(self) -> List<Entry> { @after.filter(entry => not @before.has(entry)) }
+
+fn Turn.removed(self) -> List<Entry> { @before.filter(entry => not @after.has(entry)) }
+
+fn Turn.moved(self) -> List<Entry> { @before.filter(entry => @moves(entry)) }
+
+fn Turn.expect_removals_and_additions(self) {
+  expect @removed() == @before.filter(entry => @leaves_out(entry) and @is_free(entry))
+  for song in songs(alphabet) {
+    asked = @steps.count(step => step == :add(song))
+    made = @added().count(entry => entry.song == song)
+    expect asked - @own_deeds(:added).count(entry => entry.song == song) <= made <= asked
+  }
+}
+
+// The entry that has to be where the step at `position` put it, if there is one.
+fn Turn.placed_by(self, position: Size) -> Entry? {
+  match @steps[position] {
+    :keep(from) => if @after.has(@seen[from]) and @last_to(:moved, @seen[from]) is none {
+      @seen[from]
+    } else {
+      none
+    }
+    :move(from) => {
+      entry = @seen[from]
+      is_agreed = @conflict_on(entry) is none and not @own_deeds(:moved).has(entry)
+      if @moves(entry) or is_agreed { entry } else { none }
+    }
+    :add(song) => {
+      if @own_deeds(:added).any(entry => entry.song == song) { return none }
+      earlier = @steps[..position].count(step => step == :add(song))
+      @added().filter(entry => entry.song == song)[earlier]
+    }
+  }
+}
+
+fn Turn.expect_order(self) {
+  // What the upload didn't move, which includes whatever is pinned, keeps its order.
+  unmoved = @before.filter(entry => @after.has(entry) and not @moves(entry))
+  expect @after.filter(entry => unmoved.has(entry)) == unmoved
+
+  placed = List.filled_by(@steps.size, position => @placed_by(position))
+  wanted = placed.filter_map(entry => entry)
+  expect @after.filter(entry => wanted.has(entry)) == wanted
+
+  // What arrives goes after whatever others have put in the same gap.
+  for position, item in placed {
+    if item is some(entry)
+        and not unmoved.has(entry)
+        and (position + 1 == placed.size or placed[position + 1] is not none) {
+      expect @after.get(index_in(@after, entry) + 1) == (placed.get(position + 1) else none)
+    }
+  }
+}
+
+fn index_in(entries: [Entry], entry: Entry) -> Size {
+  entries.find(entry) else panic("the list has no entry {entry.id}")
+}
+
+const alphabet = "abcde"
+
+fn edited(edit rng: random.Rng, seen: [Entry]) -> List<Song> {
+  var list = seen.map(entry => entry.song)
+  for _ in 0..rng.below(4) {
+    if list.is_empty() or rng.below(list.size + 4) < 3 {
+      list.insert(rng.below(list.size + 1), songs(alphabet)[rng.below(alphabet.size)])
+    } else {
+      song = list.remove(rng.below(list.size))
+      if rng.below(3) > 0 { list.insert(rng.below(list.size + 1), song) }
+    }
+  }
+
+  list
+}
+
+type Session {
+  tracks: Tracks,
+  versions: List<List<Entry>>,
+  deeds: List<Deed> = [],
+  pinned: Set<Int> = Set(),
+}
+
+fn Session.new(word: Str) -> Session {
+  tracks = tracks_of(word)
+  Session { tracks, versions: [[], tracks.entries()] }
+}
+
+fn Session.standing(self, entry: Entry) -> Standing {
+  if @pinned.has(entry.id) { return :pinned }
+  if @versions[@versions.size - 1].has(entry) { :listed } else { :gone }
+}
+
+fn Session.upload(edit self, sender: Str, base: Int, list: [Song]) -> Turn {
+  (seen, before) = (@versions[base], @versions[@versions.size - 1])
+  fetched = seen.map(entry => Fetched { song: entry.song, standing: @standing(entry) })
+  outcome = merge.merge(edit @tracks, merge.interpret(@tracks, sender, base, list))
+  turn = Turn {
+    sender,
+    seen,
+    steps: inference.infer(fetched, list),
+    since: @deeds.filter(deed => deed.version > base),
+    pinned: @pinned,
+    before,
+    after: @tracks.entries(),
+    conflicts: outcome.conflicts,
+  }
+
+  (added, removed, moved) = (turn.added(), turn.removed(), turn.moved())
+  expect outcome.changes == Changes { added: added.size, removed: removed.size, moved: moved.size }
+  for (action, entries) in [
+    (Action.added, added),
+    (Action.removed, removed),
+    (Action.moved, moved),
+  ] {
+    for entry in entries {
+      @deeds.push(Deed { version: @versions.size, by: sender, action, entry })
+    }
+  }
+
+  if outcome.changes != Changes {} { @versions.push(turn.after) }
+  turn
+}
+
+fn Session.toggle_pin(edit self, entry: Entry) {
+  is_pinned = @pinned.add(entry.id)
+  if not is_pinned { @pinned.swap_remove(entry.id) }
+  expect @tracks.set_pinned(entry.id, is_pinned)
+}
+
+fn Session.expect_history(self) {
+  expect @tracks.version == @versions.size - 1 and @tracks.has_version(@tracks.version)
+  for version, entries in @versions {
+    if @tracks.has_version(version) {
+      expect @tracks.slots.filter(slot => slot.is_in(version)).map(slot => slot.entry) == entries
+    }
+  }
+}
+
+// Three friends upload edits of recent versions, while pins come and go and versions are forgotten.
+fn drawn_turns(seed: u64) -> List<Turn> {
+  var rng = random.new(seed), session = Session("abacbdae"), turns = List<Turn>()
+  for _ in 0..30 {
+    if rng.below(4) == 0 and rng.choice(session.tracks.entries()) is some(entry) {
+      session.toggle_pin(entry)
+    }
+
+    if rng.below(8) == 0 { session.tracks.forget_old_versions(rng.below(8)) }
+    base = session.tracks.version - rng.below(6)
+    if session.tracks.has_version(base) {
+      sender = ["ann", "bo", "cy"][rng.below(3)]
+      turns.push(session.upload(sender, base, edited(edit rng, session.versions[base])))
+    }
+
+    session.expect_history()
+  }
+
+  turns
+}
+
+test "an upload of any version takes effect, and disturbs nothing else" (seed: u64) {
+  for turn in drawn_turns(seed) {
+    turn.expect_removals_and_additions()
+    turn.expect_order()
+  }
+}
