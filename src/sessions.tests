@@ -1,7 +1,7 @@
 // Friends edit old versions of a list with many repeated songs, and each upload is checked against
 // a plain record of every version and of who did what. The record knows nothing of slots.
 import random
-import ./conflicts { Conflict }
+import ./conflicts { Conflict, Kind }
 import ./inference { Fetched, Song, Standing, Step }
 import ./letters { songs, tracks_of }
 import ./merge
@@ -102,6 +102,64 @@ fn Turn.expect_order(self) {
         and not unmoved.has(entry)
         and (position + 1 == placed.size or placed[position + 1] is not none) {
       expect @after.get(index_in(@after, entry) + 1) == (placed.get(position + 1) else none)
+    }
+  }
+}
+
+// What the sender's move or removal of this entry ran into, and whose change that was.
+fn Turn.obstacle(self, entry: Entry) -> (Kind, Text?)? {
+  (is_pinned, mover) = (@pinned.has(entry.id), @last_to(:moved, entry))
+  if @step_for(entry) is some(:move(_)) {
+    if is_pinned { return (:moved_pinned, none) }
+    if not @before.has(entry) { return (:moved_after_removal, @last_to(:removed, entry)) }
+    if mover is not none { return (:moved_twice, mover) }
+  } else if @leaves_out(entry) and @before.has(entry) {
+    if is_pinned { return (:removed_pinned, none) }
+    if mover is not none { return (:removed_after_move, mover) }
+  }
+
+  none
+}
+
+// Whether the sender's move may have been made already: by them, or by whoever moved the entry
+// last. In the second case, `expect_order` holds it to the sender's place.
+fn Turn.may_repeat(self, entry: Entry) -> Bool {
+  @step_for(entry) is some(:move(_))
+    and (@own_deeds(:moved).has(entry)
+      or (@before.has(entry) and @last_to(:moved, entry) is not none))
+}
+
+// The entries that others have moved, and whose order with this one isn't what both friends wanted.
+fn Turn.crossed_by(self, entry: Entry) -> List<Entry> {
+  sent =
+    @steps.filter_map(step => if step is :keep(from) | :move(from) { @seen[from] } else { none })
+  (wanted, found) = (sent.filter(it => @before.has(it)), @before.filter(it => sent.has(it)))
+  wanted.filter(other => {
+    gaps = [wanted, found, @after].map(list => index_in(list, other) - index_in(list, entry))
+    @last_to(:moved, other) is not none
+      and @conflict_on(other) is none
+      and (gaps[0].abs() == 1 or gaps[1].abs() == 1)
+      and not gaps.all(gap => gap.sign() == gaps[0].sign())
+  })
+}
+
+fn Turn.expect_conflicts(self) {
+  expect @conflicts.size == @seen.count(entry => @conflict_on(entry) is not none)
+  for entry in @seen {
+    obstacle = @obstacle(entry)
+    crossed = if obstacle is none and @moves(entry) { @crossed_by(entry) } else { List<Entry>() }
+    if @conflict_on(entry) is some(conflict) {
+      step = @step_for(entry)
+      expect conflict.found_at == @before.find(entry)
+      expect conflict.wanted_at == @steps.find_where(it => step == it)
+      if conflict.crossed is some(other) {
+        expect conflict.kind == :crossed and crossed.has(other)
+        expect conflict.rival == @last_to(:moved, other)
+      } else {
+        expect obstacle == (conflict.kind, conflict.rival)
+      }
+    } else {
+      expect crossed.is_empty() and (obstacle is none or @may_repeat(entry))
     }
   }
 }
@@ -215,4 +273,22 @@ test "an upload of any version takes effect, and disturbs nothing else" (seed: u
     turn.expect_removals_and_additions()
     turn.expect_order()
   }
+}
+
+test "each move or removal that was overruled is reported, and nothing else is" (seed: u64) {
+  for turn in drawn_turns(seed) { turn.expect_conflicts() }
+}
+
+test "the drawn uploads meet each kind of conflict, on songs that are repeated" {
+  var kinds = Set<Kind>()
+  for seed in 0..100 {
+    for turn in drawn_turns(u64(seed)) {
+      turn.expect_conflicts()
+      for conflict in turn.conflicts {
+        if turn.seen.count(it => it.song == conflict.entry.song) > 1 { kinds.add(conflict.kind) }
+      }
+    }
+  }
+
+  expect kinds == Set.of(Kind.all)
 }
