@@ -20,12 +20,74 @@ pub data Fetched { song: Song, standing: Standing = :listed }
 // a position that no step names was removed.
 pub type Step = keep(Size) | move(Size) | add(Song)
 
+// Whether one of the steps keeps or moves the fetched song at this position.
+pub spec fn names(steps: [Step], position: Int) -> Bool {
+  any step in steps { step is :keep(from) | :move(from) and from == position }
+}
+
+// Each step stands for the uploaded song at its position.
+pub spec fn spells(steps: [Step], fetched: [Song], uploaded: [Song]) -> Bool {
+  steps.size == uploaded.size and every at, step in steps {
+    match step {
+      :keep(from) | :move(from) => from < fetched.size and fetched[from] == uploaded[at]
+      :add(song) => song == uploaded[at]
+    }
+  }
+}
+
+// No two steps name the same appearance, and those that are kept are in their old order.
+pub spec fn is_orderly(steps: [Step]) -> Bool {
+  every j in 0..steps.size {
+    every i in 0..j {
+      if steps[i] is :keep(a) | :move(a) and steps[j] is :keep(b) | :move(b) {
+        a != b and (if steps[i] is :keep(_) and steps[j] is :keep(_) { a < b })
+      }
+    }
+  }
+}
+
+// No song is both removed and added.
+pub spec fn is_thrifty(steps: [Step], fetched: [Song]) -> Bool {
+  every at, song in fetched { names(steps, at) or not steps.has(:add(song)) }
+}
+
 // Returns a step for each uploaded song, with the fewest moves that can explain the upload.
 pub fn infer(fetched: [Fetched], uploaded: [Song]) -> List<Step> {
+  claim spells(result, fetched.map(item => item.song), uploaded)
+  claim is_orderly(result)
+  claim is_thrifty(result, fetched.map(item => item.song))
+
   kept = align(fetched, uploaded)
-  var spare = spare_positions(fetched, Set.of(kept.filter_map(from => from)))
+  kept_positions = Set.of(kept.filter_map(from => from))
+  prove every from: Size { kept_positions.has(from) == kept.has(from) }
+  var spare = spare_positions(fetched, kept_positions)
   var steps = List<Step>()
   for at, song in uploaded {
+    invariant steps.size == at
+    invariant every i, step in steps {
+      match step {
+        :keep(from) => kept[i] == from
+        :move(from) => kept[i] is none
+          and not kept_positions.has(from)
+          and from < fetched.size
+          and fetched[from].song == uploaded[i]
+        :add(added) => kept[i] is none and added == uploaded[i] and queue(spare, added).size == 0
+      }
+    }
+
+    invariant every j in 0..steps.size {
+      every i in 0..j {
+        if steps[i] is :move(_) { steps[i] != steps[j] }
+      }
+    }
+
+    invariant every other: Text {
+      every from: Size {
+        queue(spare, other).count_of(from)
+          == Int(is_spare(fetched, kept_positions, other, from) and not steps.has(:move(from)))
+      }
+    }
+
     if kept[at] is some(from) {
       steps.push(:keep(from))
     } else if edit spare.get(song) is some(positions) and positions.pop_front() is some(from) {
@@ -38,11 +100,47 @@ pub fn infer(fetched: [Fetched], uploaded: [Song]) -> List<Step> {
   steps
 }
 
+spec fn queue(spare: Map<Text, Deque<Size>>, song: Str) -> [Size] {
+  if spare.get(song) is some(positions) { positions.items() } else { [] }
+}
+
+spec fn is_spare(fetched: [Fetched], kept: Set<Size>, song: Str, at: Size) -> Bool {
+  at < fetched.size and fetched[at].song == song and not kept.has(at)
+}
+
 // Each song's appearances that didn't keep their order. Those that can still be moved come first.
 fn spare_positions(fetched: [Fetched], kept: Set<Size>) -> Map<Text, Deque<Size>> {
+  claim every song: Text {
+    every from: Size {
+      queue(result, song).count_of(from) == Int(is_spare(fetched, kept, song, from))
+    }
+  }
+
   var spare = Map<Text, Deque<Size>>()
-  for is_movable in [true, false] {
+  for pass, is_movable in [true, false] {
+    invariant every song: Text {
+      every from: Size {
+        queue(spare, song).count_of(from) == Int(
+          is_spare(fetched, kept, song, from)
+            and (pass == 2 or (pass == 1 and fetched[from].standing is :listed))
+        )
+      }
+    }
+
     for at, item in fetched {
+      invariant every song: Text {
+        every from: Size {
+          queue(spare, song).count_of(from) == Int(
+            is_spare(fetched, kept, song, from)
+              and (if fetched[from].standing is :listed {
+                pass == 1 or from < at
+              } else {
+                pass == 1 and from < at
+              })
+          )
+        }
+      }
+
       if not kept.has(at) and (item.standing is :listed) == is_movable {
         spare.get_or_insert(item.song, Deque()).push_back(at)
       }
@@ -55,14 +153,31 @@ fn spare_positions(fetched: [Fetched], kept: Set<Size>) -> Map<Text, Deque<Size>
 // For each uploaded song, returns its position in `fetched` if it's in the heaviest of the two
 // lists' longest common subsequences.
 fn align(fetched: [Fetched], uploaded: [Song]) -> List<Size?> {
+  claim result.size == uploaded.size
+  claim every at, item in result {
+    if item is some(from) { from < fetched.size and fetched[from].song == uploaded[at] }
+  }
+
+  claim every j in 0..result.size {
+    every i in 0..j {
+      if result[i] is some(a) and result[j] is some(b) { a < b }
+    }
+  }
+
   band = fill_band(fetched, uploaded)
   var kept: List<Size?> = List.filled(uploaded.size, none)
   var row = fetched.size - 1, column = uploaded.size - 1
   while row >= 0 and column >= 0 {
+    invariant every at, item in kept {
+      if item is some(from) { at > column and from > row }
+    }
+
     match band.choice(row, column) {
       :skip_fetched => row -= 1
       :skip_uploaded => column -= 1
       :pair => {
+        // With this check, nothing that's claimed of a reading rests on the table.
+        if fetched[row].song != uploaded[column] { panic("only equal songs are paired") }
         kept[column] = row
         row -= 1
         column -= 1
