@@ -2,7 +2,7 @@
 import diff
 import ./conflicts { Conflict }
 import ./inference { Fetched, Song, Standing, Step }
-import ./tracks { Changes, Entry, Plan, Slot, Spot, Tracks }
+import ./tracks { Changes, Entry, Plan, Slot, Spot, Tracks, was_filled }
 
 // A version can be uploaded until more than this many entries have been moved or removed since.
 const max_history = 20_000
@@ -30,11 +30,6 @@ pub fn interpret(tracks: Tracks, sender: Str, base: Int, songs: [Song]) -> Uploa
   })
 
   Upload { sender, base, steps: inference.infer(fetched, songs) }
-}
-
-// This is kept apart from `Slot.is_in`, so that a slip there can't change the claims too.
-spec fn was_filled(slot: Slot, version: Int) -> Bool {
-  slot.filled.version <= version and (if slot.vacated is some(stamp) { version < stamp.version })
 }
 
 spec fn was_seen(tracks: Tracks, version: Int, id: Int) -> Bool {

@@ -3,6 +3,8 @@
 // All the versions share one list of slots. An entry that's removed or moved leaves its old slot
 // behind, marked with the version that vacated it. So any version is a filter of the slots, and
 // "between these two tracks" still means something after both have gone.
+part proofs/tracks
+
 import server/store
 import ./inference { Song }
 
@@ -31,10 +33,89 @@ pub type Tracks {
   next_id: Int = 1,
   pub readonly pinned: Set<Int> = Set(),  // Entries' ids.
 }
+  // `is_valid` isn't claimed outright, since a reader would then test every two slots of each row.
+  claim every method {
+    if (old self).is_valid() { @is_valid() and @follows(old self) }
+  }
 
 pub Tracks is store.Row
 
-pub fn Tracks.new() -> Tracks { Tracks {} }
+pub fn Tracks.new() -> Tracks {
+  claim result.is_valid()
+
+  Tracks {}
+}
+
+// This is kept apart from `Slot.is_in`, so that a slip there can't change the claims too.
+pub spec fn was_filled(slot: Slot, version: Int) -> Bool {
+  slot.filled.version <= version and (if slot.vacated is some(stamp) { version < stamp.version })
+}
+
+pub spec fn Tracks.list_in(self, version: Int) -> [Entry] {
+  @slots.filter(slot => was_filled(slot, version)).map(slot => slot.entry)
+}
+
+pub spec fn Tracks.is_valid(self) -> Bool {
+  @oldest_version <= @version
+    and (every slot in @slots {
+      slot.entry.id < @next_id and is_dated(slot, @oldest_version, @version)
+    })
+    and are_compatible(@slots)
+}
+
+spec fn is_dated(slot: Slot, oldest: Int, latest: Int) -> Bool {
+  slot.filled.version <= latest
+    and (if slot.vacated is some(stamp) {
+      max(slot.filled.version, oldest) < stamp.version <= latest
+    })
+}
+
+spec fn are_compatible(slots: [Slot]) -> Bool {
+  every j in 0..slots.size {
+    every i in 0..j { can_coexist(slots[i], slots[j]) }
+  }
+}
+
+// Slots with the same id hold the same entry, and it left one before it filled the other.
+spec fn can_coexist(a: Slot, b: Slot) -> Bool {
+  if a.entry.id == b.entry.id { a.entry == b.entry and (led_to(a, b) or led_to(b, a)) }
+}
+
+spec fn led_to(earlier: Slot, later: Slot) -> Bool {
+  earlier.vacated is some(stamp) and stamp.version <= later.filled.version
+}
+
+// Whether these tracks are `earlier` after any number of changes. Each version that's remembered
+// holds just what it did then, and an entry with an id that had been used by then is one that was
+// still listed.
+pub spec fn Tracks.follows(self, earlier: Tracks) -> Bool {
+  @oldest_version >= earlier.oldest_version
+    and @version >= earlier.version
+    and @next_id >= earlier.next_id
+    and (every version: Int {
+      if @oldest_version <= version <= earlier.version {
+        @list_in(version) == earlier.list_in(version)
+      }
+    })
+    and (every entry: Entry {
+      if @lists(entry) and entry.id < earlier.next_id { earlier.lists(entry) }
+    })
+}
+
+// So what each method claims holds over any number of them.
+pub proof fn follows_is_transitive(first: Tracks, second: Tracks, third: Tracks) {
+  require second.follows(first), third.follows(second)
+
+  claim third.follows(first)
+}
+
+// An id that was once in the list never names another entry, and never comes back once it has gone.
+pub proof fn id_is_used_once(first: Tracks, second: Tracks, third: Tracks, was: Entry, now: Entry) {
+  require first.is_valid(), second.follows(first), third.follows(second)
+  require first.lists(was), third.lists(now), was.id == now.id
+
+  claim was == now and second.lists(was)
+}
 
 // Whether the entry is in today's list.
 pub spec fn Tracks.lists(self, entry: Entry) -> Bool {
@@ -45,12 +126,19 @@ pub spec fn Tracks.lists(self, entry: Entry) -> Bool {
 pub fn Tracks.entries(self) -> List<Entry> {
   claim every entry: Entry { result.has(entry) == @lists(entry) }
 
+  // It's what the latest version holds, and no two of its entries have the same id.
+  claim if @is_valid() {
+    result == @list_in(@version) and result.all_distinct(entry => entry.id)
+  }
+
   @slots.filter(slot => slot.is_current()).map(slot => slot.entry)
 }
 
 pub fn Tracks.has_version(self, version: Int) -> Bool { @oldest_version <= version <= @version }
 
 pub fn Tracks.songs_in(self, version: Int) -> List<Song> {
+  claim result == @list_in(version).map(entry => entry.song)
+
   @slots.filter(slot => slot.is_in(version)).map(slot => slot.entry.song)
 }
 
@@ -101,9 +189,13 @@ pub fn Tracks.apply(edit self, plan: Plan, sender: Str) -> Changes {
 
   claim identical(@pinned, old @pinned)
 
+  spec was = self
   stamp = Stamp { version: @version + 1, by: sender }
   var placed = List<(Spot, Slot)>(), changes = Changes { added: plan.additions.size }
-  for (song, spot) in plan.additions {
+  for at, (song, spot) in plan.additions {
+    invariant @next_id == was.next_id + at and placed.size == at
+    invariant every i, item in placed { is_addition(was, plan, stamp, i, item) }
+
     placed.push((spot, Slot { entry: Entry { id: @next_id, song }, filled: stamp }))
     @next_id += 1
   }
@@ -118,6 +210,23 @@ pub fn Tracks.apply(edit self, plan: Plan, sender: Str) -> Changes {
     invariant every done in @slots[..at] {
       if @pinned.has(done.entry.id) {
         any item in placed { item.1 == done }
+      }
+    }
+
+    invariant every item in placed { comes_from(was, plan, stamp, at, item) }
+    invariant changes.added == plan.additions.size and changes.moved >= 0 and changes.removed >= 0
+    invariant if changes == Changes {} {
+      every item in placed { was.slots.has(item.1) }
+    }
+
+    invariant if was.is_valid() {
+      are_compatible_items(placed) and keeps_old_order(placed, was.version)
+    }
+
+    invariant every version: Int {
+      if version <= was.version and was.is_valid() {
+        placed.filter(item => was_filled(item.1, version)).map(item => item.1.entry)
+          == @slots[..at].filter(done => was_filled(done, version)).map(done => done.entry)
       }
     }
 
@@ -137,6 +246,11 @@ pub fn Tracks.apply(edit self, plan: Plan, sender: Str) -> Changes {
 
   @slots = in_order(placed)
   if changes != Changes {} { @version = stamp.version }
+  prove if was.is_valid() { @is_valid() }
+  prove every version: Int {
+    if version <= was.version and was.is_valid() { @list_in(version) == was.list_in(version) }
+  }
+
   changes
 }
 
@@ -145,7 +259,33 @@ const after_the_new_slots = Size.largest()
 fn in_order(take placed: List<(Spot, Slot)>) -> List<Slot> {
   claim every item in old placed { result.has(item.1) }
 
+  claim every slot in result {
+    any item in old placed { item.1 == slot }
+  }
+
+  claim if are_compatible_items(old placed) { are_compatible(result) }
+  claim every latest: Int {
+    every version: Int {
+      if version <= latest and keeps_old_order(old placed, latest) {
+        result.filter(slot => was_filled(slot, version)).map(slot => slot.entry)
+          == (old placed).filter(item => was_filled(item.1, version)).map(item => item.1.entry)
+      }
+    }
+  }
+
   placed.sort_by(((spot, _)) => (spot.before, spot.position))
+  prove is_permutation(placed, old placed) and is_sorted_by_spot(placed)
+  prove every latest: Int {
+    every version: Int {
+      if version <= latest and keeps_old_order(old placed, latest) {
+        placed.map(item => item.1).filter(slot => was_filled(slot, version)).map(slot => slot.entry)
+          == (old placed).filter(item => was_filled(item.1, version)).map(item => item.1.entry)
+      }
+    }
+  } by {
+    sorting_keeps_version(old placed, placed, latest, version)
+  }
+
   placed.map(((_, slot)) => slot)
 }
 
@@ -157,6 +297,15 @@ pub fn Tracks.forget_old_versions(edit self, max_vacated: Size) {
 
   vacated_in = @slots.filter_map(slot => slot.vacated?.version).sorted()
   oldest = vacated_in.get(vacated_in.size - max_vacated - 1) else return
+  spec was = @slots
   @slots.retain(slot => not slot.is_vacated_by(oldest))
   @oldest_version = oldest
+  prove every version: Int {
+    if oldest <= version {
+      @slots.filter(slot => was_filled(slot, version))
+        == was.filter(slot => was_filled(slot, version))
+    }
+  } by {
+    forgetting_keeps_version(was, oldest, version)
+  }
 }

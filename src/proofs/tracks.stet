@@ -1,0 +1,113 @@
+// The terms and lemmas for proving what `Tracks.apply` does. An *item* is a slot with its spot.
+part of tracks
+
+spec fn is_addition(was: Tracks, plan: Plan, stamp: Stamp, at: Int, item: (Spot, Slot)) -> Bool {
+  0 <= at < plan.additions.size
+    and item.0 == plan.additions[at].1
+    and item.1.entry.id == was.next_id + at
+    and item.1.entry.song == plan.additions[at].0
+    and item.1.filled == stamp
+    and item.1.vacated is none
+}
+
+spec fn is_free(was: Tracks, slot: Slot) -> Bool {
+  slot.vacated is none and not was.pinned.has(slot.entry.id)
+}
+
+// The item is the old slot at `at`, vacated if the plan takes its entry away.
+spec fn is_old_slot(was: Tracks, plan: Plan, stamp: Stamp, at: Int, item: (Spot, Slot)) -> Bool {
+  if not (0 <= at < was.slots.size) { return false }
+  slot = was.slots[at]
+  leaves =
+    is_free(was, slot) and (plan.removals.has(slot.entry.id) or plan.moves.has(slot.entry.id))
+  item.0.before == at
+    and item.0.position == after_the_new_slots
+    and item.1 == if leaves { Slot { ..slot, vacated: stamp } } else { slot }
+}
+
+// The item is the new slot to which the plan moves the entry at `at`.
+spec fn is_move(was: Tracks, plan: Plan, stamp: Stamp, at: Int, item: (Spot, Slot)) -> Bool {
+  if not (0 <= at < was.slots.size) { return false }
+  slot = was.slots[at]
+  is_free(was, slot)
+    and not plan.removals.has(slot.entry.id)
+    and plan.moves.get(slot.entry.id) == item.0
+    and item.1 == Slot { entry: slot.entry, filled: stamp }
+}
+
+// The item is an addition, or comes from one of the first `count` slots.
+spec fn comes_from(was: Tracks, plan: Plan, stamp: Stamp, count: Int, item: (Spot, Slot)) -> Bool {
+  is_addition(was, plan, stamp, item.1.entry.id - was.next_id, item)
+    or (item.0.before < count and is_old_slot(was, plan, stamp, item.0.before, item))
+    or any at in 0..count { is_move(was, plan, stamp, at, item) }
+}
+
+spec fn are_compatible_items(items: [(Spot, Slot)]) -> Bool {
+  every j in 0..items.size {
+    every i in 0..j { can_coexist(items[i].1, items[j].1) }
+  }
+}
+
+spec fn is_before(a: Spot, b: Spot) -> Bool {
+  a.before < b.before or (a.before == b.before and a.position < b.position)
+}
+
+spec fn is_sorted_by_spot(items: [(Spot, Slot)]) -> Bool {
+  every j in 0..items.size {
+    every i in 0..j { not is_before(items[j].0, items[i].0) }
+  }
+}
+
+// The items that were filled by the version `latest` are already in the order of their spots.
+spec fn keeps_old_order(items: [(Spot, Slot)], latest: Int) -> Bool {
+  every j in 0..items.size {
+    every i in 0..j {
+      if items[i].1.filled.version <= latest and items[j].1.filled.version <= latest {
+        is_before(items[i].0, items[j].0)
+      }
+    }
+  }
+}
+
+proof fn sorting_keeps_version(
+  items: [(Spot, Slot)],
+  sorted: [(Spot, Slot)],
+  latest: Int,
+  version: Int,
+) {
+  require is_permutation(sorted, items), is_sorted_by_spot(sorted)
+  require version <= latest, keeps_old_order(items, latest)
+  claim sorted.map(item => item.1).filter(slot => was_filled(slot, version)).map(slot => slot.entry)
+    == items.filter(item => was_filled(item.1, version)).map(item => item.1.entry)
+
+  a = sorted.filter(item => was_filled(item.1, version))
+  b = items.filter(item => was_filled(item.1, version))
+  permutation_filter(sorted, items, item => was_filled(item.1, version))
+  prove is_sorted_by_spot(a)
+  prove every j in 0..b.size {
+    every i in 0..j { is_before(b[i].0, b[j].0) }
+  }
+
+  permutation_sorted(a, b, (x, y) => is_before(x.0, y.0))
+  filter_through_items(sorted, version)
+}
+
+proof fn filter_through_items(items: [(Spot, Slot)], version: Int) {
+  claim items.map(item => item.1).filter(slot => was_filled(slot, version)).map(slot => slot.entry)
+    == items.filter(item => was_filled(item.1, version)).map(item => item.1.entry)
+
+  if items.size > 0 {
+    filter_through_items(items[..items.size - 1], version)
+    prove items == items[..items.size - 1] + [items[items.size - 1]]
+    prove items.map(item => item.1)
+      == items[..items.size - 1].map(item => item.1) + [items[items.size - 1].1]
+  }
+}
+
+proof fn forgetting_keeps_version(slots: [Slot], oldest: Int, version: Int) {
+  require oldest <= version
+  claim slots
+      .filter(slot => not slot.is_vacated_by(oldest))
+      .filter(slot => was_filled(slot, version))
+    == slots.filter(slot => was_filled(slot, version))
+}
