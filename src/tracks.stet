@@ -174,6 +174,42 @@ pub data Plan {
 
 pub data Changes { added: Int = 0, removed: Int = 0, moved: Int = 0 }
 
+// Whether the entry with the id `first` comes before the one with the id `second` in today's list.
+pub spec fn Tracks.precedes(self, first: Int, second: Int) -> Bool {
+  any j in 0..@slots.size {
+    holds(@slots[j], second) and any i in 0..j { holds(@slots[i], first) }
+  }
+}
+
+pub spec fn holds(slot: Slot, id: Int) -> Bool { slot.vacated is none and slot.entry.id == id }
+
+// The id that an entry gets if `count` others are added before it.
+pub spec fn Tracks.new_id(self, count: Int) -> Int { @next_id + count }
+
+pub spec fn is_before(a: Spot, b: Spot) -> Bool {
+  a.before < b.before or (a.before == b.before and a.position < b.position)
+}
+
+// Whether the plan leaves the entry with this id at this spot.
+pub spec fn Tracks.puts(self, plan: Plan, id: Int, spot: Spot) -> Bool {
+  nth = id - @next_id
+  (0 <= nth < plan.additions.size and plan.additions[nth].1 == spot) or any at, slot in @slots {
+    holds(slot, id)
+      and if @pinned.has(id) or not (plan.removals.has(id) or plan.moves.has(id)) {
+        spot.before == at and spot.position == after_the_new_slots
+      } else {
+        not plan.removals.has(id) and plan.moves.get(id) == spot
+      }
+  }
+}
+
+// Whether the entry is in the list once the plan has been carried out.
+pub spec fn Tracks.will_list(self, plan: Plan, entry: Entry) -> Bool {
+  nth = entry.id - @next_id
+  (0 <= nth < plan.additions.size and plan.additions[nth].0 == entry.song)
+    or (@lists(entry) and (@pinned.has(entry.id) or not plan.removals.has(entry.id)))
+}
+
 // Carries out the plan, except for entries that are pinned or gone. If that changes anything, it
 // makes a new version.
 pub fn Tracks.apply(edit self, plan: Plan, sender: Str) -> Changes {
@@ -188,6 +224,28 @@ pub fn Tracks.apply(edit self, plan: Plan, sender: Str) -> Changes {
   }
 
   claim identical(@pinned, old @pinned)
+
+  // The list has just the entries that the plan calls for, in the order of their spots.
+  claim every entry: Entry { @lists(entry) == (old self).will_list(plan, entry) }
+  claim every nth in 0..plan.additions.size {
+    any slot in @slots { holds(slot, (old self).new_id(nth)) }
+  }
+
+  claim every a: Int {
+    every b: Int {
+      every first: Spot {
+        every second: Spot {
+          if (old self).puts(plan, a, first)
+              and (old self).puts(plan, b, second)
+              and is_before(first, second) {
+            @precedes(a, b)
+          }
+        }
+      }
+    }
+  }
+
+  claim (result == Changes {}) == (@version == old @version)
 
   spec was = self
   stamp = Stamp { version: @version + 1, by: sender }
@@ -214,6 +272,20 @@ pub fn Tracks.apply(edit self, plan: Plan, sender: Str) -> Changes {
     }
 
     invariant every item in placed { comes_from(was, plan, stamp, at, item) }
+    invariant placed.size >= plan.additions.size
+    invariant every i in 0..plan.additions.size { is_addition(was, plan, stamp, i, placed[i]) }
+    invariant every i in 0..at {
+      any item in placed { is_old_slot(was, plan, stamp, i, item) }
+    }
+
+    invariant every i in 0..at {
+      if is_free(was, @slots[i])
+          and not plan.removals.has(@slots[i].entry.id)
+          and plan.moves.has(@slots[i].entry.id) {
+        any item in placed { is_move(was, plan, stamp, i, item) }
+      }
+    }
+
     invariant changes.added == plan.additions.size and changes.moved >= 0 and changes.removed >= 0
     invariant if changes == Changes {} {
       every item in placed { was.slots.has(item.1) }
@@ -244,6 +316,14 @@ pub fn Tracks.apply(edit self, plan: Plan, sender: Str) -> Changes {
     }
   }
 
+  prove every id: Int {
+    every spot: Spot {
+      if was.puts(plan, id, spot) {
+        any item in placed { item.0 == spot and holds(item.1, id) }
+      }
+    }
+  }
+
   @slots = in_order(placed)
   if changes != Changes {} { @version = stamp.version }
   prove if was.is_valid() { @is_valid() }
@@ -261,6 +341,12 @@ fn in_order(take placed: List<(Spot, Slot)>) -> List<Slot> {
 
   claim every slot in result {
     any item in old placed { item.1 == slot }
+  }
+
+  claim every a in old placed {
+    every b in old placed {
+      if is_before(a.0, b.0) { appears_before(result, a.1, b.1) }
+    }
   }
 
   claim if are_compatible_items(old placed) { are_compatible(result) }
@@ -294,6 +380,15 @@ pub fn Tracks.forget_old_versions(edit self, max_vacated: Size) {
   claim every slot in old @slots {
     if slot.vacated is none { @slots.has(slot) }
   }
+
+  claim every entry: Entry { @lists(entry) == (old self).lists(entry) }
+  claim every a: Int {
+    every b: Int {
+      if (old self).precedes(a, b) { @precedes(a, b) }
+    }
+  }
+
+  claim @version == old @version and identical(@pinned, old @pinned)
 
   vacated_in = @slots.filter_map(slot => slot.vacated?.version).sorted()
   oldest = vacated_in.get(vacated_in.size - max_vacated - 1) else return

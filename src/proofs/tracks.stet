@@ -48,10 +48,6 @@ spec fn are_compatible_items(items: [(Spot, Slot)]) -> Bool {
   }
 }
 
-spec fn is_before(a: Spot, b: Spot) -> Bool {
-  a.before < b.before or (a.before == b.before and a.position < b.position)
-}
-
 spec fn is_sorted_by_spot(items: [(Spot, Slot)]) -> Bool {
   every j in 0..items.size {
     every i in 0..j { not is_before(items[j].0, items[i].0) }
