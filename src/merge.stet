@@ -1,8 +1,12 @@
 // Applies what a player did to the version that it fetched to today's list.
+part proofs/merge
+
 import diff
 import ./conflicts { Conflict }
-import ./inference { Fetched, Song, Standing, Step }
-import ./tracks { Changes, Entry, Plan, Slot, Spot, Tracks, was_filled }
+import ./inference { Fetched, Song, Standing, Step, is_orderly }
+import ./tracks {
+  Changes, Entry, Plan, Slot, Spot, Tracks, after_the_new_slots, holds, is_before, was_filled,
+}
 
 // A version can be uploaded until more than this many entries have been moved or removed since.
 const max_history = 20_000
@@ -32,14 +36,68 @@ pub fn interpret(tracks: Tracks, sender: Str, base: Int, songs: [Song]) -> Uploa
   Upload { sender, base, steps: inference.infer(fetched, songs) }
 }
 
-spec fn was_seen(tracks: Tracks, version: Int, id: Int) -> Bool {
+pub spec fn was_seen(tracks: Tracks, version: Int, id: Int) -> Bool {
   any slot in tracks.slots { slot.entry.id == id and was_filled(slot, version) }
 }
 
-spec fn was_sent(tracks: Tracks, upload: Upload, id: Int) -> Bool {
-  fetched = tracks.slots.filter(slot => was_filled(slot, upload.base))
+// The slots of the sender's version, which the steps name by position.
+pub spec fn fetched_slots(tracks: Tracks, upload: Upload) -> [Slot] {
+  tracks.slots.filter(slot => was_filled(slot, upload.base))
+}
+
+pub spec fn was_sent(tracks: Tracks, upload: Upload, id: Int) -> Bool {
+  fetched = fetched_slots(tracks, upload)
   any step in upload.steps {
     step is :keep(from) | :move(from) and from < fetched.size and fetched[from].entry.id == id
+  }
+}
+
+pub spec fn was_dragged(tracks: Tracks, upload: Upload, id: Int) -> Bool {
+  fetched = fetched_slots(tracks, upload)
+  any step in upload.steps {
+    step is :move(from) and from < fetched.size and fetched[from].entry.id == id
+  }
+}
+
+pub spec fn was_left_out(tracks: Tracks, upload: Upload, id: Int) -> Bool {
+  was_seen(tracks, upload.base, id) and not was_sent(tracks, upload, id)
+}
+
+// Whether the upload has to leave the entry where it is.
+pub spec fn must_stay(tracks: Tracks, upload: Upload, id: Int) -> Bool {
+  tracks.pinned.has(id) or not (was_dragged(tracks, upload, id) or was_left_out(tracks, upload, id))
+}
+
+// The sender has added and moved nothing since their version, so no step can be taken for a retry.
+pub spec fn is_first_try(tracks: Tracks, upload: Upload) -> Bool {
+  every slot in tracks.slots {
+    slot.filled.version <= upload.base or slot.filled.by != upload.sender
+  }
+}
+
+// The id of the entry whose place the step decides. A step that keeps an entry has no say once a
+// friend has moved or removed it, and one that moves an entry has none if it's gone or pinned.
+pub spec fn placed_by(tracks: Tracks, upload: Upload, position: Int) -> Int? {
+  fetched = fetched_slots(tracks, upload)
+  match try upload.steps.get(position) {
+    :keep(from) => {
+      slot = try fetched.get(from)
+      if slot.vacated is none { slot.entry.id } else { none }
+    }
+    :move(from) => {
+      entry = (try fetched.get(from)).entry
+      if tracks.lists(entry) and not tracks.pinned.has(entry.id) { entry.id } else { none }
+    }
+    :add(_) => tracks.new_id(additions_in(upload.steps[..position]))
+  }
+}
+
+pub spec fn additions_in(steps: [Step]) -> Int { steps.count(step => step is :add(_)) }
+
+// Whether one of the steps adds this entry.
+pub spec fn is_added(tracks: Tracks, upload: Upload, entry: Entry) -> Bool {
+  any position, step in upload.steps {
+    step == :add(entry.song) and placed_by(tracks, upload, position) == entry.id
   }
 }
 
@@ -67,42 +125,168 @@ pub fn merge(edit tracks: Tracks, upload: Upload) -> Outcome {
 
   claim identical(tracks.pinned, old tracks.pinned)
 
+  // An entry that the sender left out goes, unless it's pinned.
+  claim every entry: Entry {
+    if (old tracks).is_valid()
+        and was_left_out(old tracks, upload, entry.id)
+        and not tracks.pinned.has(entry.id) {
+      not tracks.lists(entry)
+    }
+  }
+
+  // Entries that are pinned, or that the sender didn't move, keep their order.
+  claim every a: Int {
+    every b: Int {
+      if (old tracks).precedes(a, b)
+          and must_stay(old tracks, upload, a)
+          and must_stay(old tracks, upload, b) {
+        tracks.precedes(a, b)
+      }
+    }
+  }
+
+  // On a first try, the new entries are just those that the steps add, and all that the steps
+  // place ends up in the order of the upload.
+  spec is_plain =
+    (old tracks).is_valid() and is_orderly(upload.steps) and is_first_try(old tracks, upload)
+  claim every entry: Entry {
+    if is_plain and not (old tracks).lists(entry) {
+      tracks.lists(entry) == is_added(old tracks, upload, entry)
+    }
+  }
+
+  claim every position in 0..upload.steps.size {
+    if is_plain and placed_by(old tracks, upload, position) is some(id) {
+      any slot in tracks.slots { holds(slot, id) }
+    }
+  }
+
+  claim every j in 0..upload.steps.size {
+    every i in 0..j {
+      if is_plain
+          and placed_by(old tracks, upload, i) is some(a)
+          and placed_by(old tracks, upload, j) is some(b) {
+        tracks.precedes(a, b)
+      }
+    }
+  }
+
+  claim if (old tracks).is_valid() { tracks.is_valid() and tracks.follows(old tracks) }
+
   seen = seen_slots(tracks, upload.base)
   sent = sent_ids(tracks, seen, upload.steps)
+  prove every id: Int { sent.has(id) == was_sent(tracks, upload, id) }
+  anchors = find_anchors(tracks, seen, upload)
+  spots = find_spots(anchors, tracks.slots.size)
   var plan = Plan { removals: left_out(tracks, upload.base, sent) }
-  place_arrivals(edit plan, tracks, seen, upload)
+  place_arrivals(edit plan, tracks, seen, upload.steps, anchors, spots)
+  prove every id: Int {
+    if plan.moves.has(id) { was_dragged(tracks, upload, id) }
+  }
+
+  prove every a: Int {
+    every b: Int {
+      if tracks.precedes(a, b) and must_stay(tracks, upload, a) and must_stay(tracks, upload, b) {
+        any first: Spot {
+          any second: Spot {
+            tracks.puts(plan, a, first)
+              and tracks.puts(plan, b, second)
+              and is_before(first, second)
+          }
+        }
+      }
+    }
+  } by {
+    stayers_keep_order(tracks, plan, a, b)
+  }
+
+  prove every position in 0..upload.steps.size {
+    if is_plain and placed_by(tracks, upload, position) is some(id) {
+      tracks.puts(plan, id, spots[position])
+    }
+  } by {
+    step_is_planned(tracks, upload, seen, anchors, spots, plan, position)
+  }
+
+  prove every entry: Entry {
+    if is_plain and not tracks.lists(entry) {
+      tracks.will_list(plan, entry) == is_added(tracks, upload, entry)
+    }
+  } by {
+    additions_are_planned(tracks, upload, seen, anchors, spots, plan, entry)
+  }
+
   found = conflicts.find(tracks, plan, upload.base, sent)
   changes = tracks.apply(plan, upload.sender)
   tracks.forget_old_versions(max_history)
   Outcome { changes, conflicts: found }
 }
 
-// Adds the upload's moves and additions to the plan.
-fn place_arrivals(edit plan: Plan, tracks: Tracks, seen: [Size], upload: Upload) {
-  // A track goes just before the next one that stays. So it follows whatever others have put in the
-  // same gap, and songs that friends append at the same time are in the order that they arrived.
-  anchors = find_anchors(tracks, seen, upload)
-  var before = tracks.slots.size
-  for position, step in reverse upload.steps {
-    if anchors[position] is some(anchor) {
-      before = anchor
-    } else if step is :move(from) {
-      plan.moves[tracks.slots[seen[from]].entry.id] = Spot { before, position }
-    } else if step is :add(song) {
-      plan.additions.push((song, Spot { before, position }))
+// Where each step's entry goes. A track goes just before the next one that stays. So it follows
+// whatever others have put in the same gap, and songs that friends append at the same time are in
+// the order that they arrived.
+fn find_spots(anchors: [Size?], slot_count: Size) -> List<Spot> {
+  claim are_spots(result, anchors)
+
+  var spots = List.filled(anchors.size, Spot { before: 0, position: 0 }), before = slot_count
+  for position, anchor in reverse anchors {
+    invariant are_spots(spots[position..], anchors[position..])
+    invariant every i in position..anchors.size {
+      spots[i].before > before or (spots[i].before == before and spots[i].position >= position)
+    }
+
+    if anchor is some(at) {
+      if at >= before { panic("the anchors are in the order of their slots") }
+      before = at
+    }
+
+    spots[position] = Spot {
+      before,
+      position: if anchor is none { position } else { after_the_new_slots },
     }
   }
 
-  plan.additions.reverse()
+  spots
+}
+
+// Adds the moves and additions that have no anchor to the plan.
+fn place_arrivals(
+  edit plan: Plan,
+  tracks: Tracks,
+  seen: [Size],
+  steps: [Step],
+  anchors: [Size?],
+  spots: [Spot],
+) {
+  proved require plan.moves.is_empty() and plan.additions.is_empty()
+  proved require anchors.size == steps.size and spots.size == steps.size
+  claim identical(plan.removals, old plan.removals)
+  claim has_moves(plan, tracks, seen, steps, anchors, spots, steps.size)
+  claim has_additions(plan, steps, anchors, spots, steps.size)
+
+  for position, step in steps {
+    invariant has_moves(plan, tracks, seen, steps, anchors, spots, position)
+    invariant has_additions(plan, steps, anchors, spots, position)
+
+    if anchors[position] is not none { continue }
+    if step is :move(from) {
+      plan.moves[tracks.slots[seen[from]].entry.id] = spots[position]
+    } else if step is :add(song) {
+      plan.additions.push((song, spots[position]))
+    }
+  }
 }
 
 // The index of the slot at each position of a version.
 fn seen_slots(tracks: Tracks, version: Int) -> List<Size> {
-  claim every at in result { at < tracks.slots.size }
-  claim result.map(at => tracks.slots[at]) == tracks.slots.filter(slot => was_filled(slot, version))
+  claim are_seen(result, tracks, version)
 
   var seen = List<Size>()
   for at, slot in tracks.slots {
+    invariant every i in seen { i < at }
+    invariant seen.map(i => tracks.slots[i])
+      == tracks.slots[..at].filter(done => was_filled(done, version))
+
     if slot.is_in(version) { seen.push(at) }
   }
 
@@ -113,6 +297,16 @@ fn seen_slots(tracks: Tracks, version: Int) -> List<Size> {
 fn sent_ids(tracks: Tracks, seen: [Size], steps: [Step]) -> List<Int> {
   claim every step in steps {
     if step is :keep(from) | :move(from) { result.has(tracks.slots[seen[from]].entry.id) }
+  }
+
+  claim every step in steps {
+    if step is :keep(from) | :move(from) { from < seen.size }
+  }
+
+  claim every id in result {
+    any step in steps {
+      step is :keep(from) | :move(from) and tracks.slots[seen[from]].entry.id == id
+    }
   }
 
   steps.filter_map(step => match step {
@@ -139,6 +333,8 @@ fn left_out(tracks: Tracks, base: Int, sent: [Int]) -> Set<Int> {
 // For each step that needs nothing done, returns the index of the slot that stands for it. Those
 // are the steps that keep an entry, and those that repeat what was done since the sender's version.
 fn find_anchors(tracks: Tracks, seen: [Size], upload: Upload) -> List<Size?> {
+  claim are_anchors(result, tracks, seen, upload)
+
   (positions, left) = (positions_by_id(tracks, seen), departures(tracks, upload.base))
   var anchors: List<Size?> = List.filled(upload.steps.size, none)
   for position, step in upload.steps {
@@ -146,8 +342,15 @@ fn find_anchors(tracks: Tracks, seen: [Size], upload: Upload) -> List<Size?> {
   }
 
   for gap in gaps_between(anchors, tracks.slots.size) {
+    invariant are_anchors(anchors, tracks, seen, upload)
+
     var done = List<Step>(), done_at = List<Size>()
     for at in gap.first_slot..gap.end_slot {
+      invariant done.size == done_at.size
+      invariant every i, step in done {
+        stands_for(done_at[i], step, tracks, seen, upload) and step is not :keep(_)
+      }
+
       if repeatable_step(tracks.slots[at], upload, positions, left) is some(step) {
         done.push(step)
         done_at.push(at)
@@ -155,7 +358,13 @@ fn find_anchors(tracks: Tracks, seen: [Size], upload: Upload) -> List<Size?> {
     }
 
     for change in diff.items(done, upload.steps[gap.first_step..gap.end_step]) {
-      if change is :same(earlier, step) { anchors[gap.first_step + step] = done_at[earlier] }
+      invariant are_anchors(anchors, tracks, seen, upload)
+
+      if change is :same(earlier, step) {
+        position = gap.first_step + step
+        if done[earlier] != upload.steps[position] { panic("the diff only pairs equal steps") }
+        anchors[position] = done_at[earlier]
+      }
     }
   }
 
@@ -163,6 +372,10 @@ fn find_anchors(tracks: Tracks, seen: [Size], upload: Upload) -> List<Size?> {
 }
 
 fn positions_by_id(tracks: Tracks, seen: [Size]) -> Map<Int, Size> {
+  claim every id, from in result {
+    from < seen.size and seen[from] < tracks.slots.size and tracks.slots[seen[from]].entry.id == id
+  }
+
   var positions = Map<Int, Size>()
   for from, at in seen { positions[tracks.slots[at].entry.id] = from }
   positions

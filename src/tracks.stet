@@ -109,6 +109,12 @@ pub proof fn follows_is_transitive(first: Tracks, second: Tracks, third: Tracks)
   claim third.follows(first)
 }
 
+pub proof fn Tracks.version_has_distinct_ids(self, version: Int) {
+  require @is_valid()
+
+  claim @slots.filter(slot => was_filled(slot, version)).all_distinct(slot => slot.entry.id)
+}
+
 // An id that was once in the list never names another entry, and never comes back once it has gone.
 pub proof fn id_is_used_once(first: Tracks, second: Tracks, third: Tracks, was: Entry, now: Entry) {
   require first.is_valid(), second.follows(first), third.follows(second)
@@ -334,7 +340,8 @@ pub fn Tracks.apply(edit self, plan: Plan, sender: Str) -> Changes {
   changes
 }
 
-const after_the_new_slots = Size.largest()
+// The `position` of a slot that was there already.
+pub const after_the_new_slots = Size.largest()
 
 fn in_order(take placed: List<(Spot, Slot)>) -> List<Slot> {
   claim every item in old placed { result.has(item.1) }

@@ -1,0 +1,181 @@
+// The terms and lemmas for proving that a merge's plan is what the steps ask for.
+part of merge
+
+// `seen` has the index of each slot of the version.
+spec fn are_seen(seen: [Size], tracks: Tracks, version: Int) -> Bool {
+  (every at in seen { at < tracks.slots.size })
+    and seen.map(at => tracks.slots[at]) == tracks.slots.filter(slot => was_filled(slot, version))
+}
+
+// Whether the step's work is done by the slot at `at`.
+spec fn stands_for(at: Size, step: Step, tracks: Tracks, seen: [Size], upload: Upload) -> Bool {
+  if step is :keep(from) { return seen.get(from) == at }
+  slot = tracks.slots.get(at) else return false
+  slot.filled.version > upload.base
+    and (slot.filled.by == upload.sender
+      or (step is :move(from) and id_at(tracks, seen, from) is some(id) and holds(slot, id)))
+}
+
+spec fn id_at(tracks: Tracks, seen: [Size], from: Size) -> Int? {
+  (try tracks.slots.get(try seen.get(from))).entry.id
+}
+
+spec fn are_anchors(anchors: [Size?], tracks: Tracks, seen: [Size], upload: Upload) -> Bool {
+  anchors.size == upload.steps.size and every position, step in upload.steps {
+    if anchors[position] is some(at) {
+      stands_for(at, step, tracks, seen, upload)
+    } else {
+      step is not :keep(_)
+    }
+  }
+}
+
+// The spots are in order, and an anchor's is that of its own slot.
+spec fn are_spots(spots: [Spot], anchors: [Size?]) -> Bool {
+  spots.size == anchors.size
+    and (every position, anchor in anchors {
+      if anchor is some(at) {
+        spots[position] == Spot { before: at, position: after_the_new_slots }
+      }
+    })
+    and every j in 0..spots.size {
+      every i in 0..j { is_before(spots[i], spots[j]) }
+    }
+}
+
+// The plan has just the moves of those of the first `count` steps that have no anchor.
+spec fn has_moves(
+  plan: Plan,
+  tracks: Tracks,
+  seen: [Size],
+  steps: [Step],
+  anchors: [Size?],
+  spots: [Spot],
+  count: Int,
+) -> Bool {
+  0 <= count <= steps.size
+    and anchors.size == steps.size
+    and spots.size == steps.size
+    and (every i in 0..count {
+      if anchors[i] is none and steps[i] is :move(from) {
+        id_at(tracks, seen, from) is some(id) and plan.moves.has(id)
+      }
+    })
+    and every id, spot in plan.moves {
+      any i in 0..count {
+        anchors[i] is none
+          and steps[i] is :move(from)
+          and id_at(tracks, seen, from) == id
+          and spots[i] == spot
+      }
+    }
+}
+
+// If no addition has an anchor, the plan has just those of the first `count` steps.
+spec fn has_additions(
+  plan: Plan,
+  steps: [Step],
+  anchors: [Size?],
+  spots: [Spot],
+  count: Int,
+) -> Bool {
+  0 <= count <= steps.size
+    and anchors.size == steps.size
+    and spots.size == steps.size
+    and if every i, step in steps { step is not :add(_) or anchors[i] is none } {
+      plan.additions.size == additions_in(steps[..count])
+        and (every i in 0..count {
+          if steps[i] is :add(song) {
+            plan.additions.get(additions_in(steps[..i])) == (song, spots[i])
+          }
+        })
+        and every nth in 0..plan.additions.size {
+          any i in 0..count { steps[i] is :add(_) and additions_in(steps[..i]) == nth }
+        }
+    }
+}
+
+spec fn is_planned(
+  tracks: Tracks,
+  upload: Upload,
+  seen: [Size],
+  anchors: [Size?],
+  spots: [Spot],
+  plan: Plan,
+) -> Bool {
+  are_seen(seen, tracks, upload.base)
+    and are_anchors(anchors, tracks, seen, upload)
+    and are_spots(spots, anchors)
+    and has_moves(plan, tracks, seen, upload.steps, anchors, spots, upload.steps.size)
+    and has_additions(plan, upload.steps, anchors, spots, upload.steps.size)
+    and every id in plan.removals { not was_sent(tracks, upload, id) }
+}
+
+proof fn stayers_keep_order(tracks: Tracks, plan: Plan, a: Int, b: Int) {
+  require tracks.precedes(a, b)
+  require tracks.pinned.has(a) or not (plan.removals.has(a) or plan.moves.has(a))
+  require tracks.pinned.has(b) or not (plan.removals.has(b) or plan.moves.has(b))
+  claim any first: Spot {
+    any second: Spot {
+      tracks.puts(plan, a, first) and tracks.puts(plan, b, second) and is_before(first, second)
+    }
+  }
+
+  prove every j in 0..tracks.slots.size {
+    every i in 0..j {
+      if holds(tracks.slots[i], a) and holds(tracks.slots[j], b) {
+        first = Spot { before: i, position: after_the_new_slots }
+        second = Spot { before: j, position: after_the_new_slots }
+        tracks.puts(plan, a, first) and tracks.puts(plan, b, second) and is_before(first, second)
+      }
+    }
+  }
+}
+
+proof fn step_is_planned(
+  tracks: Tracks,
+  upload: Upload,
+  seen: [Size],
+  anchors: [Size?],
+  spots: [Spot],
+  plan: Plan,
+  position: Int,
+) {
+  require tracks.is_valid(), is_orderly(upload.steps), is_first_try(tracks, upload)
+  require is_planned(tracks, upload, seen, anchors, spots, plan), 0 <= position < upload.steps.size
+  claim if placed_by(tracks, upload, position) is some(id) {
+    tracks.puts(plan, id, spots[position])
+  }
+
+  fetched = fetched_slots(tracks, upload)
+  tracks.version_has_distinct_ids(upload.base)
+  prove every from in 0..seen.size { fetched[from] == tracks.slots[seen[from]] }
+  prove every i, step in upload.steps { step is not :add(_) or anchors[i] is none }
+  if upload.steps[position] is :keep(from) | :move(from) and from < fetched.size {
+    id = fetched[from].entry.id
+    prove not plan.removals.has(id)
+    prove every i, step in upload.steps {
+      if step is :move(other) and id_at(tracks, seen, other) == id { i == position }
+    }
+
+    prove if plan.moves.get(id) is some(spot) {
+      anchors[position] is none and spot == spots[position]
+    }
+  }
+}
+
+proof fn additions_are_planned(
+  tracks: Tracks,
+  upload: Upload,
+  seen: [Size],
+  anchors: [Size?],
+  spots: [Spot],
+  plan: Plan,
+  entry: Entry,
+) {
+  require is_first_try(tracks, upload), is_planned(tracks, upload, seen, anchors, spots, plan)
+  require not tracks.lists(entry)
+  claim tracks.will_list(plan, entry) == is_added(tracks, upload, entry)
+
+  prove every i, step in upload.steps { step is not :add(_) or anchors[i] is none }
+}
