@@ -22,9 +22,45 @@ pub data Conflict {
   wanted_at: Size?,  // Its position in the uploaded list, unless that left it out.
 }
 
+pub spec fn reports(found: [Conflict], kind: Kind, entry: Entry) -> Bool {
+  any conflict in found { conflict.kind == kind and conflict.entry == entry }
+}
+
+// Whether it's reported that the upload undid the move which filled this slot, and whose that was.
+pub spec fn reports_undoing(found: [Conflict], slot: Slot) -> Bool {
+  any conflict in found {
+    conflict.kind is :moved_twice | :removed_after_move
+      and conflict.entry == slot.entry
+      and conflict.rival == slot.filled.by
+  }
+}
+
 // `tracks` is as it was before `plan`, which came from an upload of the version `base`. `sent` has
 // the ids of the entries that the upload kept or moved, in its order.
 pub fn find(tracks: Tracks, plan: Plan, base: Int, sent: [Int]) -> List<Conflict> {
+  claim every slot in tracks.slots {
+    id = slot.entry.id
+    if tracks.is_valid()
+        and slot.vacated is none
+        and (plan.moves.has(id) or plan.removals.has(id)) {
+      if tracks.pinned.has(id) {
+        reports(
+          result,
+          if plan.moves.has(id) { :moved_pinned } else { :removed_pinned },
+          slot.entry,
+        )
+      } else if slot.filled.version > base {
+        reports_undoing(result, slot)
+      }
+    }
+  }
+
+  claim every slot in tracks.slots {
+    if tracks.is_valid() and plan.moves.has(slot.entry.id) and not tracks.lists(slot.entry) {
+      reports(result, :moved_after_removal, slot.entry)
+    }
+  }
+
   (uploaded, today) = (Ranking(sent), Ranking(tracks.entries().map(entry => entry.id)))
   comparison = Comparison {
     tracks,
@@ -33,6 +69,10 @@ pub fn find(tracks: Tracks, plan: Plan, base: Int, sent: [Int]) -> List<Conflict
     latest: tracks.latest_slots(),
     wanted: uploaded.shared_with(today),
     found: today.shared_with(uploaded),
+  }
+
+  prove every at, slot in tracks.slots {
+    if tracks.is_valid() and slot.vacated is none { comparison.latest.get(slot.entry.id) == at }
   }
 
   comparison.latest.filter_map((id, at) => {

@@ -2,7 +2,7 @@
 part proofs/merge
 
 import diff
-import ./conflicts { Conflict }
+import ./conflicts { Conflict, reports, reports_undoing }
 import ./inference { Fetched, Song, Standing, Step, is_orderly }
 import ./tracks {
   Changes, Entry, Plan, Slot, Spot, Tracks, after_the_new_slots, holds, is_before, was_filled,
@@ -171,6 +171,33 @@ pub fn merge(edit tracks: Tracks, upload: Upload) -> Outcome {
     }
   }
 
+  // No move that the sender hadn't seen is undone without a report.
+  claim every slot in old tracks.slots {
+    if (old tracks).is_valid() and slot.vacated is none and slot.filled.version > upload.base {
+      tracks.slots.has(slot) or reports_undoing(result.conflicts, slot)
+    }
+  }
+
+  // Nor is one of their removals or moves refused without one. A move that has been made already,
+  // by them or by a friend, isn't refused.
+  claim every entry: Entry {
+    if (old tracks).is_valid()
+        and was_left_out(old tracks, upload, entry.id)
+        and tracks.lists(entry) {
+      reports(result.conflicts, :removed_pinned, entry)
+    }
+  }
+
+  claim every slot in fetched_slots(old tracks, upload) {
+    if is_plain and was_dragged(old tracks, upload, slot.entry.id) {
+      if not (old tracks).lists(slot.entry) {
+        reports(result.conflicts, :moved_after_removal, slot.entry)
+      } else if tracks.pinned.has(slot.entry.id) and slot.vacated is none {
+        reports(result.conflicts, :moved_pinned, slot.entry)
+      }
+    }
+  }
+
   claim if (old tracks).is_valid() { tracks.is_valid() and tracks.follows(old tracks) }
 
   seen = seen_slots(tracks, upload.base)
@@ -214,6 +241,14 @@ pub fn merge(edit tracks: Tracks, upload: Upload) -> Outcome {
     }
   } by {
     additions_are_planned(tracks, upload, seen, anchors, spots, plan, entry)
+  }
+
+  prove every slot in fetched_slots(tracks, upload) {
+    if is_plain
+        and was_dragged(tracks, upload, slot.entry.id)
+        and (slot.vacated is none or not tracks.lists(slot.entry)) {
+      plan.moves.has(slot.entry.id)
+    }
   }
 
   found = conflicts.find(tracks, plan, upload.base, sent)

@@ -61,6 +61,9 @@ pub spec fn Tracks.is_valid(self) -> Bool {
       slot.entry.id < @next_id and is_dated(slot, @oldest_version, @version)
     })
     and are_compatible(@slots)
+    and every id in @pinned {
+      any slot in @slots { holds(slot, id) }
+    }
 }
 
 spec fn is_dated(slot: Slot, oldest: Int, latest: Int) -> Bool {
@@ -150,6 +153,11 @@ pub fn Tracks.songs_in(self, version: Int) -> List<Song> {
 
 // For each entry's id, the index of the slot that it's in, or was removed from.
 pub fn Tracks.latest_slots(self) -> Map<Int, Size> {
+  claim every id, at in result { at < @slots.size and @slots[at].entry.id == id }
+  claim every slot in @slots {
+    result.get(slot.entry.id) is some(at) and @slots[at].filled.version >= slot.filled.version
+  }
+
   var latest = Map<Int, Size>()
   for at, slot in @slots {
     edit known = latest.get_or_insert(slot.entry.id, at)
@@ -224,9 +232,10 @@ pub fn Tracks.apply(edit self, plan: Plan, sender: Str) -> Changes {
     if slot.vacated is none and not plan.removals.has(slot.entry.id) { @lists(slot.entry) }
   }
 
-  // A pinned entry's slot isn't touched.
+  // An entry's slot isn't touched if it's pinned, or if the plan doesn't name it.
   claim every slot in old @slots {
-    if @pinned.has(slot.entry.id) { @slots.has(slot) }
+    id = slot.entry.id
+    if @pinned.has(id) or not (plan.removals.has(id) or plan.moves.has(id)) { @slots.has(slot) }
   }
 
   claim identical(@pinned, old @pinned)
