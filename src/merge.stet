@@ -3,7 +3,7 @@ part proofs/merge
 
 import diff
 import ./conflicts { Conflict, reports, reports_undoing }
-import ./inference { Fetched, Song, Standing, Step, is_orderly }
+import ./inference { Fetched, Song, Standing, Step, is_orderly, is_thrifty, spells }
 import ./tracks {
   Changes, Entry, Plan, Slot, Spot, Tracks, after_the_new_slots, holds, is_before, was_filled,
 }
@@ -18,6 +18,12 @@ pub data Upload { sender: Text, base: Int, steps: List<Step> }
 // uploads are merged before it is.
 pub fn interpret(tracks: Tracks, sender: Str, base: Int, songs: [Song]) -> Upload {
   require tracks.has_version(base)
+
+  spec seen = tracks.list_in(base).map(entry => entry.song)
+  claim result.sender == sender and result.base == base
+  claim spells(result.steps, seen, songs)
+    and is_orderly(result.steps)
+    and is_thrifty(result.steps, seen)
 
   listed = Set.of(tracks.entries().map(entry => entry.id))
   fetched = tracks.slots.filter(slot => slot.is_in(base)).map(slot => {

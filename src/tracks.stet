@@ -55,6 +55,8 @@ pub spec fn Tracks.list_in(self, version: Int) -> [Entry] {
   @slots.filter(slot => was_filled(slot, version)).map(slot => slot.entry)
 }
 
+pub spec fn Tracks.today(self) -> [Entry] { @list_in(@version) }
+
 pub spec fn Tracks.is_valid(self) -> Bool {
   @oldest_version <= @version
     and (every slot in @slots {
@@ -118,6 +120,25 @@ pub proof fn Tracks.version_has_distinct_ids(self, version: Int) {
   claim @slots.filter(slot => was_filled(slot, version)).all_distinct(slot => slot.entry.id)
 }
 
+pub proof fn Tracks.today_is_in_order(self) {
+  require @is_valid()
+
+  claim @today().map(entry => entry.id).strictly_sorted((a, b) => @precedes(a, b))
+
+  filled = @slots.filter(slot => was_filled(slot, @version))
+  prove every j in 0..filled.size {
+    every i in 0..j { appears_before(@slots, filled[i], filled[j]) }
+  }
+
+  prove every j in 0..filled.size {
+    every i in 0..j { @precedes(filled[i].entry.id, filled[j].entry.id) }
+  }
+
+  prove every a: Int {
+    every b: Int { not (@precedes(a, b) and @precedes(b, a)) }
+  }
+}
+
 // An id that was once in the list never names another entry, and never comes back once it has gone.
 pub proof fn id_is_used_once(first: Tracks, second: Tracks, third: Tracks, was: Entry, now: Entry) {
   require first.is_valid(), second.follows(first), third.follows(second)
@@ -137,7 +158,7 @@ pub fn Tracks.entries(self) -> List<Entry> {
 
   // It's what the latest version holds, and no two of its entries have the same id.
   claim if @is_valid() {
-    result == @list_in(@version) and result.all_distinct(entry => entry.id)
+    result == @today() and result.all_distinct(entry => entry.id)
   }
 
   @slots.filter(slot => slot.is_current()).map(slot => slot.entry)

@@ -1,0 +1,201 @@
+// What a sender can rely on, in terms of just the list that they fetched and the songs that they
+// uploaded. Nothing calls this: it's here to be proved.
+import ./conflicts { reports }
+import ./inference { Song, Step, is_orderly, is_thrifty, names, spells }
+import ./merge {
+  Outcome, Upload, fetched_slots, is_added, is_first_try, placed_by, was_dragged, was_left_out,
+}
+import ./tracks { Entry, Tracks, holds, was_filled }
+
+// The player fetches the list, the route reads its upload some time later, and merges it later
+// still. Anything may happen to the playlist in between.
+pub fn fetch_and_upload(
+  when_fetched: Tracks,
+  when_read: Tracks,
+  edit tracks: Tracks,
+  sender: Str,
+  songs: [Song],
+) -> Outcome {
+  proved require when_fetched.is_valid() and tracks.is_valid()
+  proved require when_read.follows(when_fetched) and tracks.follows(when_read)
+  proved require tracks.has_version(when_fetched.version)
+
+  // A song loses no more appearances than the upload lacks.
+  claim every song: Song {
+    lost = (old tracks).today().count(entry => entry.song == song and not tracks.lists(entry))
+    lost <= max(when_fetched.today().count(entry => entry.song == song) - songs.count_of(song), 0)
+  }
+
+  // An entry that wasn't in the fetched list stays.
+  claim every entry: Entry {
+    if (old tracks).lists(entry) and not when_fetched.lists(entry) { tracks.lists(entry) }
+  }
+
+  // If the list hasn't changed, it becomes just what was uploaded, unless a pin is in the way.
+  claim if old tracks.version == when_fetched.version {
+    tracks.today().map(entry => entry.song) == songs or any entry in (old tracks).today() {
+      tracks.pinned.has(entry.id) and is_pin_reported(result, entry)
+    }
+  }
+
+  upload = merge.interpret(when_read, sender, when_fetched.version, songs)
+  spec was = tracks
+  spec fetched = when_fetched.today()
+  prove was.list_in(upload.base) == fetched
+  prove fetched_slots(was, upload).map(slot => slot.entry) == fetched
+  proof was.version_has_distinct_ids(upload.base)
+  proof was.version_has_distinct_ids(was.version)
+  outcome = merge.merge(edit tracks, upload)
+  prove every entry in was.today() {
+    if not tracks.lists(entry) {
+      any at in 0..fetched.size { fetched[at] == entry and not names(upload.steps, at) }
+    }
+  }
+
+  prove every song: Song {
+    lost = was.today().count(entry => entry.song == song and not tracks.lists(entry))
+    lost <= max(fetched.count(entry => entry.song == song) - songs.count_of(song), 0)
+  } by {
+    loses_no_more(was.today(), tracks, fetched, songs, upload.steps, song)
+  }
+
+  spec is_clear = was.version == upload.base
+    and not (any entry in was.today() {
+      tracks.pinned.has(entry.id) and is_pin_reported(outcome, entry)
+    })
+
+  prove if is_clear { is_first_try(was, upload) }
+  prove if is_clear {
+    every slot in fetched_slots(was, upload) {
+      slot.vacated is none and was.lists(slot.entry) and was.today().has(slot.entry)
+    }
+  }
+
+  prove every step in upload.steps {
+    if is_clear and step is :move(from) {
+      was_dragged(was, upload, fetched[from].id) and not was.pinned.has(fetched[from].id)
+    }
+  }
+
+  prove every position in 0..songs.size {
+    if is_clear { placed_by(was, upload, position) is not none }
+  }
+
+  prove every entry: Entry {
+    if is_clear and tracks.lists(entry) and was.lists(entry) {
+      not was_left_out(was, upload, entry.id)
+    }
+  }
+
+  prove every entry: Entry {
+    if is_clear and tracks.lists(entry) {
+      any position in 0..songs.size {
+        placed_by(was, upload, position) == entry.id and songs[position] == entry.song
+      }
+    }
+  }
+
+  prove if is_clear { tracks.today().map(entry => entry.song) == songs } by {
+    order_decides_list(
+      tracks,
+      range_list(0, songs.size).map(position => placed_by(was, upload, position) else 0),
+      songs,
+    )
+  }
+
+  outcome
+}
+
+spec fn is_pin_reported(outcome: Outcome, entry: Entry) -> Bool {
+  reports(outcome.conflicts, :moved_pinned, entry)
+    or reports(outcome.conflicts, :removed_pinned, entry)
+}
+
+// A list is known once its entries and their order are.
+proof fn order_decides_list(tracks: Tracks, ids: [Int], songs: [Song]) {
+  require tracks.is_valid(), ids.size == songs.size
+  require every id in ids {
+    any slot in tracks.slots { holds(slot, id) }
+  }
+
+  require every j in 0..ids.size {
+    every i in 0..j { tracks.precedes(ids[i], ids[j]) }
+  }
+
+  require every entry: Entry {
+    if tracks.lists(entry) {
+      any at in 0..ids.size { ids[at] == entry.id and songs[at] == entry.song }
+    }
+  }
+
+  claim tracks.today().map(entry => entry.song) == songs
+
+  today = tracks.today()
+  tracks.today_is_in_order()
+  prove every entry in today { tracks.lists(entry) }
+  prove every id in ids { today.map(entry => entry.id).has(id) }
+  same_members_sorted(today.map(entry => entry.id), ids, (a, b) => tracks.precedes(a, b))
+  prove every at in 0..ids.size { today[at].id == ids[at] and today[at].song == songs[at] }
+}
+
+proof fn loses_no_more(
+  before: [Entry],
+  after: Tracks,
+  fetched: [Entry],
+  songs: [Song],
+  steps: [Step],
+  song: Song,
+) {
+  require before.all_distinct(entry => entry.id)
+  require spells(steps, fetched.map(entry => entry.song), songs), is_orderly(steps)
+  require is_thrifty(steps, fetched.map(entry => entry.song))
+  require every entry in before {
+    if not after.lists(entry) {
+      any at in 0..fetched.size { fetched[at] == entry and not names(steps, at) }
+    }
+  }
+
+  claim before.count(entry => entry.song == song and not after.lists(entry))
+    <= max(fetched.count(entry => entry.song == song) - songs.count_of(song), 0)
+
+  places = range_list(0, fetched.size)
+  dropped = places.filter(at => fetched[at].song == song and not names(steps, at))
+  named = places.filter(at => fetched[at].song == song and names(steps, at))
+  prove dropped.size + named.size == fetched.count(entry => entry.song == song)
+
+  lost = before.filter(entry => entry.song == song and not after.lists(entry))
+  prove lost.all_distinct(entry => entry.id)
+  prove every entry in lost {
+    any at in dropped { fetched[at] == entry }
+  }
+
+  prove every entry in lost { dropped.map(at => fetched[at].id).has(entry.id) }
+  pigeonhole(lost, entry => entry.id, dropped.map(at => fetched[at].id))
+
+  if dropped.size > 0 {
+    prove not steps.has(:add(song))
+    sent = range_list(0, songs.size).filter(at => songs[at] == song)
+    prove sent.size == songs.count_of(song)
+    prove every at in 0..songs.size {
+      from = source_of(steps, at)
+      if songs[at] == song {
+        0 <= from < fetched.size and fetched[from].song == song and names(steps, from)
+      }
+    }
+
+    prove every from in 0..fetched.size {
+      if fetched[from].song == song and names(steps, from) {
+        places[from] == from and named.has(from)
+      }
+    }
+
+    prove every at in sent { 0 <= at < songs.size and songs[at] == song }
+    prove every at in sent { named.has(source_of(steps, at)) }
+    prove sent.all_distinct(at => source_of(steps, at))
+    pigeonhole(sent, at => source_of(steps, at), named)
+  }
+}
+
+spec fn source_of(steps: [Step], at: Int) -> Int {
+  if steps.get(at) is some(:keep(from) | :move(from)) { from } else { -1 }
+}
