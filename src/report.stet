@@ -28,8 +28,25 @@ table is_refusal(kind: Kind) -> Bool {
   :moved_twice or :crossed or :removed_after_move          => false
 }
 
+spec fn Report.tells_of(self, conflict: Conflict, sender: Str, base: Int) -> Bool {
+  any incident in @incidents {
+    incident.sender == sender
+      and incident.base == base
+      and incident.conflict.kind == conflict.kind
+      and incident.conflict.entry.id == conflict.entry.id
+      and incident.conflict.wanted_at == conflict.wanted_at
+  }
+}
+
 // The conflicts in `found` that the host hasn't been told of yet.
 pub fn Report.unreported(self, found: [Conflict], sender: Str, base: Int) -> List<Conflict> {
+  // One is only left out if the report has it already, and a refusal that it has is always left
+  // out.
+  claim every conflict in found { result.has(conflict) or @tells_of(conflict, sender, base) }
+  claim every conflict in result {
+    found.has(conflict) and not (is_refusal(conflict.kind) and @tells_of(conflict, sender, base))
+  }
+
   var told = Set<Attempt>()
   for incident in @incidents {
     if incident.sender == sender and incident.base == base {
@@ -42,10 +59,29 @@ pub fn Report.unreported(self, found: [Conflict], sender: Str, base: Int) -> Lis
 
 // The oldest incidents make way, so that a host who never reads them doesn't block uploads.
 pub fn Report.add(edit self, found: [Conflict], sender: Str, base: Int, at: Moment) {
-  for conflict in found {
+  // It has the latest 10,000 conflicts, in order, and these are known by their sender and version.
+  spec all = (old @incidents).map(it => it.conflict) + found
+  claim @incidents.map(it => it.conflict) == all[max(all.size - 10_000, 0)..]
+  claim every conflict in found {
+    if found.size <= 10_000 { @tells_of(conflict, sender, base) }
+  }
+
+  for done, conflict in found {
+    invariant @incidents.size == (old @incidents).size + done
+    invariant every i in 0..done {
+      incident = @incidents[(old @incidents).size + i]
+      incident.conflict == found[i] and incident.sender == sender and incident.base == base
+    }
+
     number = (@incidents.last()?.number else 0) + 1
     @incidents.push(Incident { number, at, sender, conflict, base })
   }
 
   if @incidents.size > max_incidents { @incidents.remove_range(0, @incidents.size - max_incidents) }
+  prove every i in 0..found.size {
+    if found.size <= 10_000 {
+      incident = @incidents[@incidents.size - found.size + i]
+      incident.conflict == found[i] and incident.sender == sender and incident.base == base
+    }
+  }
 }

@@ -21,9 +21,29 @@ pub Receipts is store.Row
 
 pub fn Receipts.new() -> Receipts { Receipts {} }
 
+spec fn Receipts.knows(self, base: Int, digest: u64) -> Bool {
+  any receipt in @latest { receipt.base == base and receipt.digest == digest }
+}
+
 // Merges the upload, unless it's a retry. `digest` is that of its songs.
 pub fn Receipts.merge_once(edit self, edit tracks: Tracks, upload: Upload, digest: u64) -> Outcome {
   require tracks.has_version(upload.base)
+
+  // A retry does nothing, and anything else is merged.
+  claim if (old self).knows(upload.base, digest) {
+    identical(tracks, old tracks) and result.changes == Changes {} and result.conflicts.is_empty()
+  } else {
+    merge.merge.calls.size == 1
+      and any merge.merge(_, merged) returned outcome { merged == upload and outcome == result }
+  }
+
+  // Unless the sender gets their own version back, the next one will be known for a retry.
+  claim tracks.version == upload.base or @knows(upload.base, digest)
+
+  // No other upload will be.
+  claim every receipt in @latest {
+    (old @latest).has(receipt) or receipt == Receipt { base: upload.base, digest }
+  }
 
   receipt = Receipt { base: upload.base, digest }
   if @latest.has(receipt) { return Outcome { changes: Changes {}, conflicts: [] } }
