@@ -18,6 +18,17 @@ pub fn viewer_for(state: State, member_id: Str, playlist_id: Str) -> Viewer {
       and (row.host == member_id or row.friends.has(member_id))
   }
 
+  // It's for that member and that playlist, and nobody who shares it is turned away.
+  claim if state.playlists.get(playlist_id) is some(row)
+      and (row.host == member_id or row.friends.has(member_id)) {
+    succeeds
+      and result.member_id == member_id
+      and result.playlist == row
+      and result.reader.owner == playlist_id
+  } else {
+    fails
+  }
+
   playlist = error.found(state.playlists.get(playlist_id))
   if not playlist.is_shared_by(member_id) { fail error.not_found() }
   Viewer { playlist, member_id, reader: private_rows.read_as(playlist_id) }
@@ -46,6 +57,8 @@ pub fn Viewer.save_tracks(self, edit state: State, take tracks: Tracks) {
 }
 
 pub fn Viewer.report(self, state: State) -> Frozen<Report> {
+  claim if succeeds { @member_id == @playlist.host }
+
   @require_host()
   @stored_report(state)
 }

@@ -45,6 +45,8 @@ pub fn Receipts.merge_once(edit self, edit tracks: Tracks, upload: Upload, diges
     (old @latest).has(receipt) or receipt == Receipt { base: upload.base, digest }
   }
 
+  claim identical(tracks.pinned, old tracks.pinned)
+
   receipt = Receipt { base: upload.base, digest }
   if @latest.has(receipt) { return Outcome { changes: Changes {}, conflicts: [] } }
   outcome = merge.merge(edit tracks, upload)

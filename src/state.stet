@@ -24,6 +24,14 @@ pub data PlaylistIndexes { host: store.Index<Text>, member: store.Index<Text> }
 
 pub PlaylistIndexes is store.Indexes<Text, Playlist> {
   fn add_keys(edit self, _id: Text, playlist: Playlist) {
+    claim every key: Text {
+      @host.has(key) == ((old @host).has(key) or key == playlist.host)
+    }
+
+    claim every key: Text {
+      @member.has(key) == ((old @member).has(key) or playlist.is_shared_by(key))
+    }
+
     @host.add(playlist.host)
     @member.add(playlist.host)
     for friend in playlist.friends { @member.add(friend) }
@@ -49,7 +57,18 @@ pub const database = saved_state.Database<State>.new()
 
 // Deletes what a removed member leaves behind. The library calls it as that member.
 pub fn State.remove_member(edit self, edit tx: Tx, _member_id: Str) {
-  for id in @playlists.all_with_key(it => it.host, tx.user_id).keys() { @remove_playlist(id) }
+  hosted = @playlists.all_with_key(it => it.host, tx.user_id).keys()
+  prove every id in hosted { @shares(id, tx.user_id) }
+  for id in hosted {
+    invariant every other: Text {
+      hosted.has(other)
+        or (identical(@tracks.row(other), (old @tracks).row(other))
+          and identical(@reports.row(other), (old @reports).row(other)))
+    }
+
+    @remove_playlist(id)
+  }
+
   for id in @playlists.all_with_key(it => it.member, tx.user_id).keys() {
     @remove_friend(id, tx.user_id)
   }
@@ -94,19 +113,24 @@ pub State is saved_state.Stored {
 
     by_host =
       playlists.all_changes(before.playlists, (_, was, now) => may_manage(tx.user_id, was, now))
-    tx.guard_rule("only its host manages a playlist, though a friend may leave", by_host)
+    kept_by_host =
+      tx.keeps_rule("only its host manages a playlist, though a friend may leave", by_host)
+    proved require kept_by_host
 
     by_member = tracks.all_changes(before.tracks, (id, _, _) => {
       before.shares(id, tx.user_id) or after.shares(id, tx.user_id)
     })
 
-    tx.guard_rule("only those who share a playlist change its tracks", by_member)
+    kept_by_member = tx.keeps_rule("only those who share a playlist change its tracks", by_member)
+    proved require kept_by_member
 
     reported_by_member = reports.all_changes(before.reports, (id, _, _) => {
       before.shares(id, tx.user_id) or after.shares(id, tx.user_id)
     })
 
-    tx.guard_rule("only those who share a playlist change its report", reported_by_member)
+    kept_reported_by_member =
+      tx.keeps_rule("only those who share a playlist change its report", reported_by_member)
+    proved require kept_reported_by_member
 
     pinned_by_host = tracks.all_changes(before.tracks, (id, was, now) => {
       now is none or playlists.get(id)?.host == tx.user_id or access.have_same_pins(was, now)
@@ -118,13 +142,15 @@ pub State is saved_state.Stored {
       if after.shares(id, listener) { listener == tx.user_id } else { now is none }
     })
 
-    tx.guard_rule("only a listener moves their own place", by_listener)
+    kept_by_listener = tx.keeps_rule("only a listener moves their own place", by_listener)
+    proved require kept_by_listener
 
     by_sender = receipts.all_changes(before.receipts, ((id, sender), _, now) => {
       if after.shares(id, sender) { sender == tx.user_id } else { now is none }
     })
 
-    tx.guard_rule("only a sender changes their own receipts", by_sender)
+    kept_by_sender = tx.keeps_rule("only a sender changes their own receipts", by_sender)
+    proved require kept_by_sender
 
     tx.guard_rule(
       "a member hosts a limited number of playlists",
