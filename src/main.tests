@@ -3,7 +3,7 @@ import server/access_test { Customer }
 import server/request_search
 import server/scenarios { TestClient, anonymous, as_user, day, kill, start, wait }
 import server/two_worlds
-import ./players { host_playlist, sign_up, with_server }
+import ./players { host_playlist, Player, sign_up, with_server }
 
 fn log_in(name: Str) -> TestClient {
   as_user(name)
@@ -74,5 +74,45 @@ test "nobody else can tell that Ann has a playlist" with scenarios {
       outsiders: [bo, anonymous()],
       () => ann.post("/playlists", `{"name":"Lullabies"}`),
     )
+  })
+}
+
+test "nobody else can tell what's in Ann's playlist, even with its id and a version"
+    with scenarios {
+  two_worlds.run(with_server, worlds => {
+    (ann, bo) = (host_playlist("ann", "aba"), host_playlist("bo", "aba"))
+    (leaver, fetched) = (ann.invite("cy"), ann.version())
+    expect ann.client.delete("{ann.path}/friends/cy").status() == 204
+    _ = worlds.secretly(
+      owner: ann.client,
+      outsiders: [bo.client, leaver.client, anonymous()],
+      () => ann.upload(fetched, "bx"),
+    )
+
+    for client in [bo.client, leaver.client] {
+      _ = Player { client, path: ann.path }.upload(fetched, "baa")
+    }
+  })
+}
+
+test "even the host can't tell what a friend has heard" with scenarios {
+  two_worlds.run(with_server, worlds => {
+    ann = host_playlist("ann", "aba")
+    (bo, cy) = (ann.invite("bo"), ann.invite("cy"))
+    _ = worlds.secretly(
+      owner: bo.client,
+      outsiders: [ann.client, cy.client],
+      () => bo.next(:ordered),
+    )
+  })
+}
+
+test "a friend can't tell what's in the host's report" with scenarios {
+  two_worlds.run(with_server, worlds => {
+    ann = host_playlist("ann", "aba")
+    (bo, fetched) = (ann.invite("bo"), ann.version())
+    expect ann.client.put("{ann.path}/entries/2/pin", "").status() == 204
+    _ = worlds.secretly(owner: ann.client, outsiders: [bo.client], () => ann.upload(fetched, "aa"))
+    expect bo.upload(fetched, "aa").int_at("conflicts.size") == 1
   })
 }
