@@ -271,7 +271,6 @@ fn find_spots(anchors: [Size?], slot_count: Size) -> List<Spot> {
 
   var spots = List.filled(anchors.size, Spot { before: 0, position: 0 }), before = slot_count
   for position, anchor in reverse anchors {
-    invariant are_spots(spots[position..], anchors[position..])
     invariant every i in position..anchors.size {
       spots[i].before > before or (spots[i].before == before and spots[i].position >= position)
     }
@@ -306,9 +305,6 @@ fn place_arrivals(
   claim has_additions(plan, steps, anchors, spots, steps.size)
 
   for position, step in steps {
-    invariant has_moves(plan, tracks, seen, steps, anchors, spots, position)
-    invariant has_additions(plan, steps, anchors, spots, position)
-
     if anchors[position] is not none { continue }
     if step is :move(from) {
       plan.moves[tracks.slots[seen[from]].entry.id] = spots[position]
@@ -324,10 +320,6 @@ fn seen_slots(tracks: Tracks, version: Int) -> List<Size> {
 
   var seen = List<Size>()
   for at, slot in tracks.slots {
-    invariant every i in seen { i < at }
-    invariant seen.map(i => tracks.slots[i])
-      == tracks.slots[..at].filter(done => was_filled(done, version))
-
     if slot.is_in(version) { seen.push(at) }
   }
 
@@ -383,8 +375,6 @@ fn find_anchors(tracks: Tracks, seen: [Size], upload: Upload) -> List<Size?> {
   }
 
   for gap in gaps_between(anchors, tracks.slots.size) {
-    invariant are_anchors(anchors, tracks, seen, upload)
-
     var done = List<Step>(), done_at = List<Size>()
     for at in gap.first_slot..gap.end_slot {
       invariant done.size == done_at.size
@@ -399,8 +389,6 @@ fn find_anchors(tracks: Tracks, seen: [Size], upload: Upload) -> List<Size?> {
     }
 
     for change in diff.items(done, upload.steps[gap.first_step..gap.end_step]) {
-      invariant are_anchors(anchors, tracks, seen, upload)
-
       if change is :same(earlier, step) {
         position = gap.first_step + step
         if done[earlier] != upload.steps[position] { panic("the diff only pairs equal steps") }

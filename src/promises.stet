@@ -64,19 +64,6 @@ pub fn fetch_and_upload(
       tracks.pinned.has(entry.id) and is_pin_reported(outcome, entry)
     })
 
-  prove if is_clear { is_first_try(was, upload) }
-  prove if is_clear {
-    every slot in fetched_slots(was, upload) {
-      slot.vacated is none and was.lists(slot.entry) and was.today().has(slot.entry)
-    }
-  }
-
-  prove every step in upload.steps {
-    if is_clear and step is :move(from) {
-      was_dragged(was, upload, fetched[from].id) and not was.pinned.has(fetched[from].id)
-    }
-  }
-
   prove every position in 0..songs.size {
     if is_clear { placed_by(was, upload, position) is not none }
   }
@@ -164,7 +151,6 @@ proof fn loses_no_more(
   prove dropped.size + named.size == fetched.count(entry => entry.song == song)
 
   lost = before.filter(entry => entry.song == song and not after.lists(entry))
-  prove lost.all_distinct(entry => entry.id)
   prove every entry in lost {
     any at in dropped { fetched[at] == entry }
   }

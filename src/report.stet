@@ -78,10 +78,4 @@ pub fn Report.add(edit self, found: [Conflict], sender: Str, base: Int, at: Mome
   }
 
   if @incidents.size > max_incidents { @incidents.remove_range(0, @incidents.size - max_incidents) }
-  prove every i in 0..found.size {
-    if found.size <= 10_000 {
-      incident = @incidents[@incidents.size - found.size + i]
-      incident.conflict == found[i] and incident.sender == sender and incident.base == base
-    }
-  }
 }

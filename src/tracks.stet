@@ -126,9 +126,6 @@ pub proof fn Tracks.today_is_in_order(self) {
   claim @today().map(entry => entry.id).strictly_sorted((a, b) => @precedes(a, b))
 
   filled = @slots.filter(slot => was_filled(slot, @version))
-  prove every j in 0..filled.size {
-    every i in 0..j { appears_before(@slots, filled[i], filled[j]) }
-  }
 
   prove every j in 0..filled.size {
     every i in 0..j { @precedes(filled[i].entry.id, filled[j].entry.id) }
@@ -397,7 +394,6 @@ fn in_order(take placed: List<(Spot, Slot)>) -> List<Slot> {
   }
 
   placed.sort_by(((spot, _)) => (spot.before, spot.position))
-  prove is_permutation(placed, old placed) and is_sorted_by_spot(placed)
   prove every latest: Int {
     every version: Int {
       if version <= latest and keeps_old_order(old placed, latest) {

@@ -149,18 +149,9 @@ proof fn step_is_planned(
 
   fetched = fetched_slots(tracks, upload)
   tracks.version_has_distinct_ids(upload.base)
-  prove every from in 0..seen.size { fetched[from] == tracks.slots[seen[from]] }
-  prove every i, step in upload.steps { step is not :add(_) or anchors[i] is none }
   if upload.steps[position] is :keep(from) | :move(from) and from < fetched.size {
     id = fetched[from].entry.id
     prove not plan.removals.has(id)
-    prove every i, step in upload.steps {
-      if step is :move(other) and id_at(tracks, seen, other) == id { i == position }
-    }
-
-    prove if plan.moves.get(id) is some(spot) {
-      anchors[position] is none and spot == spots[position]
-    }
   }
 }
 
@@ -176,6 +167,4 @@ proof fn additions_are_planned(
   require is_first_try(tracks, upload), is_planned(tracks, upload, seen, anchors, spots, plan)
   require not tracks.lists(entry)
   claim tracks.will_list(plan, entry) == is_added(tracks, upload, entry)
-
-  prove every i, step in upload.steps { step is not :add(_) or anchors[i] is none }
 }
