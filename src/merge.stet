@@ -1,5 +1,5 @@
 // Applies what a player did to the version that it fetched to today's list.
-part proofs/merge
+part merge_terms, proofs/merge
 
 import diff
 import ./conflicts { Conflict, reports, reports_undoing }
@@ -40,71 +40,6 @@ pub fn interpret(tracks: Tracks, sender: Str, base: Int, songs: [Song]) -> Uploa
   })
 
   Upload { sender, base, steps: inference.infer(fetched, songs) }
-}
-
-pub spec fn was_seen(tracks: Tracks, version: Int, id: Int) -> Bool {
-  any slot in tracks.slots { slot.entry.id == id and was_filled(slot, version) }
-}
-
-// The slots of the sender's version, which the steps name by position.
-pub spec fn fetched_slots(tracks: Tracks, upload: Upload) -> [Slot] {
-  tracks.slots.filter(slot => was_filled(slot, upload.base))
-}
-
-pub spec fn was_sent(tracks: Tracks, upload: Upload, id: Int) -> Bool {
-  fetched = fetched_slots(tracks, upload)
-  any step in upload.steps {
-    step is :keep(from) | :move(from) and from < fetched.size and fetched[from].entry.id == id
-  }
-}
-
-pub spec fn was_dragged(tracks: Tracks, upload: Upload, id: Int) -> Bool {
-  fetched = fetched_slots(tracks, upload)
-  any step in upload.steps {
-    step is :move(from) and from < fetched.size and fetched[from].entry.id == id
-  }
-}
-
-pub spec fn was_left_out(tracks: Tracks, upload: Upload, id: Int) -> Bool {
-  was_seen(tracks, upload.base, id) and not was_sent(tracks, upload, id)
-}
-
-// Whether the upload has to leave the entry where it is.
-pub spec fn must_stay(tracks: Tracks, upload: Upload, id: Int) -> Bool {
-  tracks.pinned.has(id) or not (was_dragged(tracks, upload, id) or was_left_out(tracks, upload, id))
-}
-
-// The sender has added and moved nothing since their version, so no step can be taken for a retry.
-pub spec fn is_first_try(tracks: Tracks, upload: Upload) -> Bool {
-  every slot in tracks.slots {
-    slot.filled.version <= upload.base or slot.filled.by != upload.sender
-  }
-}
-
-// The id of the entry whose place the step decides. A step that keeps an entry has no say once a
-// friend has moved or removed it, and one that moves an entry has none if it's gone or pinned.
-pub spec fn placed_by(tracks: Tracks, upload: Upload, position: Int) -> Int? {
-  fetched = fetched_slots(tracks, upload)
-  match try upload.steps.get(position) {
-    :keep(from) => {
-      slot = try fetched.get(from)
-      if slot.vacated is none { slot.entry.id } else { none }
-    }
-    :move(from) => {
-      entry = (try fetched.get(from)).entry
-      if tracks.lists(entry) and not tracks.pinned.has(entry.id) { entry.id } else { none }
-    }
-    :add(_) => tracks.new_id(additions_in(upload.steps[..position]))
-  }
-}
-
-pub spec fn additions_in(steps: [Step]) -> Int { steps.count(step => step is :add(_)) }
-
-// Whether one of the steps adds this entry.
-pub spec fn is_added(tracks: Tracks, upload: Upload, entry: Entry) -> Bool {
-  any position, step in upload.steps {
-    step == :add(entry.song) and placed_by(tracks, upload, position) == entry.id
-  }
 }
 
 pub data Outcome { changes: Changes, conflicts: List<Conflict> }
@@ -152,24 +87,24 @@ pub fn merge(edit tracks: Tracks, upload: Upload) -> Outcome {
   }
 
   // On a first try, the new entries are just those that the steps add, and all that the steps
-  // place ends up in the order of the upload.
-  spec is_plain =
+  // place is listed, in the order of the upload.
+  spec is_first =
     (old tracks).is_valid() and is_orderly(upload.steps) and is_first_try(old tracks, upload)
   claim every entry: Entry {
-    if is_plain and not (old tracks).lists(entry) {
+    if is_first and not (old tracks).lists(entry) {
       tracks.lists(entry) == is_added(old tracks, upload, entry)
     }
   }
 
   claim every position in 0..upload.steps.size {
-    if is_plain and placed_by(old tracks, upload, position) is some(id) {
+    if is_first and placed_by(old tracks, upload, position) is some(id) {
       any slot in tracks.slots { holds(slot, id) }
     }
   }
 
   claim every j in 0..upload.steps.size {
     every i in 0..j {
-      if is_plain
+      if is_first
           and placed_by(old tracks, upload, i) is some(a)
           and placed_by(old tracks, upload, j) is some(b) {
         tracks.precedes(a, b)
@@ -195,7 +130,7 @@ pub fn merge(edit tracks: Tracks, upload: Upload) -> Outcome {
   }
 
   claim every slot in fetched_slots(old tracks, upload) {
-    if is_plain and was_dragged(old tracks, upload, slot.entry.id) {
+    if is_first and was_dragged(old tracks, upload, slot.entry.id) {
       if not (old tracks).lists(slot.entry) {
         reports(result.conflicts, :moved_after_removal, slot.entry)
       } else if tracks.pinned.has(slot.entry.id) and slot.vacated is none {
@@ -213,50 +148,7 @@ pub fn merge(edit tracks: Tracks, upload: Upload) -> Outcome {
   spots = find_spots(anchors, tracks.slots.size)
   var plan = Plan { removals: left_out(tracks, upload.base, sent) }
   place_arrivals(edit plan, tracks, seen, upload.steps, anchors, spots)
-  prove every id: Int {
-    if plan.moves.has(id) { was_dragged(tracks, upload, id) }
-  }
-
-  prove every a: Int {
-    every b: Int {
-      if tracks.precedes(a, b) and must_stay(tracks, upload, a) and must_stay(tracks, upload, b) {
-        any first: Spot {
-          any second: Spot {
-            tracks.puts(plan, a, first)
-              and tracks.puts(plan, b, second)
-              and is_before(first, second)
-          }
-        }
-      }
-    }
-  } by {
-    stayers_keep_order(tracks, plan, a, b)
-  }
-
-  prove every position in 0..upload.steps.size {
-    if is_plain and placed_by(tracks, upload, position) is some(id) {
-      tracks.puts(plan, id, spots[position])
-    }
-  } by {
-    step_is_planned(tracks, upload, seen, anchors, spots, plan, position)
-  }
-
-  prove every entry: Entry {
-    if is_plain and not tracks.lists(entry) {
-      tracks.will_list(plan, entry) == is_added(tracks, upload, entry)
-    }
-  } by {
-    additions_are_planned(tracks, upload, seen, anchors, spots, plan, entry)
-  }
-
-  prove every slot in fetched_slots(tracks, upload) {
-    if is_plain
-        and was_dragged(tracks, upload, slot.entry.id)
-        and (slot.vacated is none or not tracks.lists(slot.entry)) {
-      plan.moves.has(slot.entry.id)
-    }
-  }
-
+  proof plan_follows_steps(tracks, upload, seen, anchors, spots, plan)
   found = conflicts.find(tracks, plan, upload.base, sent)
   changes = tracks.apply(plan, upload.sender)
   tracks.forget_old_versions(max_history)

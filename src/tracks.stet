@@ -3,7 +3,7 @@
 // All the versions share one list of slots. An entry that's removed or moved leaves its old slot
 // behind, marked with the version that vacated it. So any version is a filter of the slots, and
 // "between these two tracks" still means something after both have gone.
-part proofs/tracks
+part tracks_terms, proofs/tracks
 
 import server/store
 import ./inference { Song }
@@ -46,94 +46,11 @@ pub fn Tracks.new() -> Tracks {
   Tracks {}
 }
 
-// This is kept apart from `Slot.is_in`, so that a slip there can't change the claims too.
-pub spec fn was_filled(slot: Slot, version: Int) -> Bool {
-  slot.filled.version <= version and (if slot.vacated is some(stamp) { version < stamp.version })
-}
-
-pub spec fn Tracks.list_in(self, version: Int) -> [Entry] {
-  @slots.filter(slot => was_filled(slot, version)).map(slot => slot.entry)
-}
-
-pub spec fn Tracks.today(self) -> [Entry] { @list_in(@version) }
-
-pub spec fn Tracks.is_valid(self) -> Bool {
-  @oldest_version <= @version
-    and (every slot in @slots {
-      slot.entry.id < @next_id and is_dated(slot, @oldest_version, @version)
-    })
-    and are_compatible(@slots)
-    and every id in @pinned {
-      any slot in @slots { holds(slot, id) }
-    }
-}
-
-spec fn is_dated(slot: Slot, oldest: Int, latest: Int) -> Bool {
-  slot.filled.version <= latest
-    and (if slot.vacated is some(stamp) {
-      max(slot.filled.version, oldest) < stamp.version <= latest
-    })
-}
-
-spec fn are_compatible(slots: [Slot]) -> Bool {
-  every j in 0..slots.size {
-    every i in 0..j { can_coexist(slots[i], slots[j]) }
-  }
-}
-
-// Slots with the same id hold the same entry, and it left one before it filled the other.
-spec fn can_coexist(a: Slot, b: Slot) -> Bool {
-  if a.entry.id == b.entry.id { a.entry == b.entry and (led_to(a, b) or led_to(b, a)) }
-}
-
-spec fn led_to(earlier: Slot, later: Slot) -> Bool {
-  earlier.vacated is some(stamp) and stamp.version <= later.filled.version
-}
-
-// Whether these tracks are `earlier` after any number of changes. Each version that's remembered
-// holds just what it did then, and an entry with an id that had been used by then is one that was
-// still listed.
-pub spec fn Tracks.follows(self, earlier: Tracks) -> Bool {
-  @oldest_version >= earlier.oldest_version
-    and @version >= earlier.version
-    and @next_id >= earlier.next_id
-    and (every version: Int {
-      if @oldest_version <= version <= earlier.version {
-        @list_in(version) == earlier.list_in(version)
-      }
-    })
-    and (every entry: Entry {
-      if @lists(entry) and entry.id < earlier.next_id { earlier.lists(entry) }
-    })
-}
-
 // So what each method claims holds over any number of them.
 pub proof fn follows_is_transitive(first: Tracks, second: Tracks, third: Tracks) {
   require second.follows(first), third.follows(second)
 
   claim third.follows(first)
-}
-
-pub proof fn Tracks.version_has_distinct_ids(self, version: Int) {
-  require @is_valid()
-
-  claim @slots.filter(slot => was_filled(slot, version)).all_distinct(slot => slot.entry.id)
-}
-
-pub proof fn Tracks.today_is_in_order(self) {
-  require @is_valid()
-
-  claim @today().map(entry => entry.id).strictly_sorted((a, b) => @precedes(a, b))
-
-  filled = @slots.filter(slot => was_filled(slot, @version))
-
-  prove every j in 0..filled.size {
-    every i in 0..j { @precedes(filled[i].entry.id, filled[j].entry.id) }
-  }
-
-  prove every a: Int {
-    every b: Int { not (@precedes(a, b) and @precedes(b, a)) }
-  }
 }
 
 // An id that was once in the list never names another entry, and never comes back once it has gone.
@@ -142,11 +59,6 @@ pub proof fn id_is_used_once(first: Tracks, second: Tracks, third: Tracks, was: 
   require first.lists(was), third.lists(now), was.id == now.id
 
   claim was == now and second.lists(was)
-}
-
-// Whether the entry is in today's list.
-pub spec fn Tracks.lists(self, entry: Entry) -> Bool {
-  any slot in @slots { slot.vacated is none and slot.entry == entry }
 }
 
 // Today's list.
@@ -206,42 +118,6 @@ pub data Plan {
 
 pub data Changes { added: Int = 0, removed: Int = 0, moved: Int = 0 }
 
-// Whether the entry with the id `first` comes before the one with the id `second` in today's list.
-pub spec fn Tracks.precedes(self, first: Int, second: Int) -> Bool {
-  any j in 0..@slots.size {
-    holds(@slots[j], second) and any i in 0..j { holds(@slots[i], first) }
-  }
-}
-
-pub spec fn holds(slot: Slot, id: Int) -> Bool { slot.vacated is none and slot.entry.id == id }
-
-// The id that an entry gets if `count` others are added before it.
-pub spec fn Tracks.new_id(self, count: Int) -> Int { @next_id + count }
-
-pub spec fn is_before(a: Spot, b: Spot) -> Bool {
-  a.before < b.before or (a.before == b.before and a.position < b.position)
-}
-
-// Whether the plan leaves the entry with this id at this spot.
-pub spec fn Tracks.puts(self, plan: Plan, id: Int, spot: Spot) -> Bool {
-  nth = id - @next_id
-  (0 <= nth < plan.additions.size and plan.additions[nth].1 == spot) or any at, slot in @slots {
-    holds(slot, id)
-      and if @pinned.has(id) or not (plan.removals.has(id) or plan.moves.has(id)) {
-        spot.before == at and spot.position == after_the_new_slots
-      } else {
-        not plan.removals.has(id) and plan.moves.get(id) == spot
-      }
-  }
-}
-
-// Whether the entry is in the list once the plan has been carried out.
-pub spec fn Tracks.will_list(self, plan: Plan, entry: Entry) -> Bool {
-  nth = entry.id - @next_id
-  (0 <= nth < plan.additions.size and plan.additions[nth].0 == entry.song)
-    or (@lists(entry) and (@pinned.has(entry.id) or not plan.removals.has(entry.id)))
-}
-
 // Carries out the plan, except for entries that are pinned or gone. If that changes anything, it
 // makes a new version.
 pub fn Tracks.apply(edit self, plan: Plan, sender: Str) -> Changes {
@@ -292,33 +168,7 @@ pub fn Tracks.apply(edit self, plan: Plan, sender: Str) -> Changes {
   }
 
   for at, slot in @slots {
-    invariant every done in @slots[..at] {
-      if done.vacated is none and not plan.removals.has(done.entry.id) {
-        any item in placed { item.1.vacated is none and item.1.entry == done.entry }
-      }
-    }
-
-    invariant every done in @slots[..at] {
-      if @pinned.has(done.entry.id) {
-        any item in placed { item.1 == done }
-      }
-    }
-
-    invariant every item in placed { comes_from(was, plan, stamp, at, item) }
-    invariant placed.size >= plan.additions.size
-    invariant every i in 0..plan.additions.size { is_addition(was, plan, stamp, i, placed[i]) }
-    invariant every i in 0..at {
-      any item in placed { is_old_slot(was, plan, stamp, i, item) }
-    }
-
-    invariant every i in 0..at {
-      if is_free(was, @slots[i])
-          and not plan.removals.has(@slots[i].entry.id)
-          and plan.moves.has(@slots[i].entry.id) {
-        any item in placed { is_move(was, plan, stamp, i, item) }
-      }
-    }
-
+    invariant is_laid_out(was, plan, stamp, at, placed)
     invariant changes.added == plan.additions.size and changes.moved >= 0 and changes.removed >= 0
     invariant if changes == Changes {} {
       every item in placed { was.slots.has(item.1) }
@@ -329,12 +179,10 @@ pub fn Tracks.apply(edit self, plan: Plan, sender: Str) -> Changes {
     }
 
     invariant every version: Int {
-      if version <= was.version and was.is_valid() {
-        placed.filter(item => was_filled(item.1, version)).map(item => item.1.entry)
-          == @slots[..at].filter(done => was_filled(done, version)).map(done => done.entry)
-      }
+      if version <= was.version and was.is_valid() { has_version_of(placed, @slots[..at], version) }
     }
 
+    spec earlier = placed
     here = Spot { before: at, position: after_the_new_slots }
     is_free = slot.is_current() and not @pinned.has(slot.entry.id)
     if is_free and plan.removals.has(slot.entry.id) {
@@ -346,6 +194,14 @@ pub fn Tracks.apply(edit self, plan: Plan, sender: Str) -> Changes {
       changes.moved += 1
     } else {
       placed.push((here, slot))
+    }
+
+    prove every version: Int {
+      if version <= was.version and was.is_valid() {
+        has_version_of(placed, @slots[..at + 1], version)
+      }
+    } by {
+      version_grows(earlier, placed, @slots, at, version)
     }
   }
 
@@ -387,8 +243,7 @@ fn in_order(take placed: List<(Spot, Slot)>) -> List<Slot> {
   claim every latest: Int {
     every version: Int {
       if version <= latest and keeps_old_order(old placed, latest) {
-        result.filter(slot => was_filled(slot, version)).map(slot => slot.entry)
-          == (old placed).filter(item => was_filled(item.1, version)).map(item => item.1.entry)
+        has_version_of(old placed, result, version)
       }
     }
   }
@@ -397,8 +252,7 @@ fn in_order(take placed: List<(Spot, Slot)>) -> List<Slot> {
   prove every latest: Int {
     every version: Int {
       if version <= latest and keeps_old_order(old placed, latest) {
-        placed.map(item => item.1).filter(slot => was_filled(slot, version)).map(slot => slot.entry)
-          == (old placed).filter(item => was_filled(item.1, version)).map(item => item.1.entry)
+        has_version_of(old placed, placed.map(item => item.1), version)
       }
     }
   } by {

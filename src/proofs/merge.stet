@@ -168,3 +168,61 @@ proof fn additions_are_planned(
   require not tracks.lists(entry)
   claim tracks.will_list(plan, entry) == is_added(tracks, upload, entry)
 }
+
+// All that `merge` needs to know of its plan.
+proof fn plan_follows_steps(
+  tracks: Tracks,
+  upload: Upload,
+  seen: [Size],
+  anchors: [Size?],
+  spots: [Spot],
+  plan: Plan,
+) {
+  require is_planned(tracks, upload, seen, anchors, spots, plan)
+  require every id in plan.removals { was_left_out(tracks, upload, id) }
+
+  spec is_first = tracks.is_valid() and is_orderly(upload.steps) and is_first_try(tracks, upload)
+  claim every id: Int {
+    if plan.moves.has(id) { was_dragged(tracks, upload, id) }
+  }
+
+  claim every a: Int {
+    every b: Int {
+      if tracks.precedes(a, b) and must_stay(tracks, upload, a) and must_stay(tracks, upload, b) {
+        any first: Spot {
+          any second: Spot {
+            tracks.puts(plan, a, first)
+              and tracks.puts(plan, b, second)
+              and is_before(first, second)
+          }
+        }
+      }
+    }
+  } by {
+    stayers_keep_order(tracks, plan, a, b)
+  }
+
+  claim every position in 0..upload.steps.size {
+    if is_first and placed_by(tracks, upload, position) is some(id) {
+      tracks.puts(plan, id, spots[position])
+    }
+  } by {
+    step_is_planned(tracks, upload, seen, anchors, spots, plan, position)
+  }
+
+  claim every entry: Entry {
+    if is_first and not tracks.lists(entry) {
+      tracks.will_list(plan, entry) == is_added(tracks, upload, entry)
+    }
+  } by {
+    additions_are_planned(tracks, upload, seen, anchors, spots, plan, entry)
+  }
+
+  claim every slot in fetched_slots(tracks, upload) {
+    if is_first
+        and was_dragged(tracks, upload, slot.entry.id)
+        and (slot.vacated is none or not tracks.lists(slot.entry)) {
+      plan.moves.has(slot.entry.id)
+    }
+  }
+}

@@ -73,8 +73,7 @@ proof fn sorting_keeps_version(
 ) {
   require is_permutation(sorted, items), is_sorted_by_spot(sorted)
   require version <= latest, keeps_old_order(items, latest)
-  claim sorted.map(item => item.1).filter(slot => was_filled(slot, version)).map(slot => slot.entry)
-    == items.filter(item => was_filled(item.1, version)).map(item => item.1.entry)
+  claim has_version_of(items, sorted.map(item => item.1), version)
 
   a = sorted.filter(item => was_filled(item.1, version))
   b = items.filter(item => was_filled(item.1, version))
@@ -105,4 +104,76 @@ proof fn forgetting_keeps_version(slots: [Slot], oldest: Int, version: Int) {
       .filter(slot => not slot.is_vacated_by(oldest))
       .filter(slot => was_filled(slot, version))
     == slots.filter(slot => was_filled(slot, version))
+}
+
+pub proof fn Tracks.version_has_distinct_ids(self, version: Int) {
+  require @is_valid()
+
+  claim @slots.filter(slot => was_filled(slot, version)).all_distinct(slot => slot.entry.id)
+}
+
+pub proof fn Tracks.today_is_in_order(self) {
+  require @is_valid()
+
+  claim @today().map(entry => entry.id).strictly_sorted((a, b) => @precedes(a, b))
+
+  filled = @slots.filter(slot => was_filled(slot, @version))
+
+  prove every j in 0..filled.size {
+    every i in 0..j { @precedes(filled[i].entry.id, filled[j].entry.id) }
+  }
+
+  prove every a: Int {
+    every b: Int { not (@precedes(a, b) and @precedes(b, a)) }
+  }
+}
+
+// The items are just the additions, and what becomes of the first `count` slots.
+spec fn is_laid_out(
+  was: Tracks,
+  plan: Plan,
+  stamp: Stamp,
+  count: Int,
+  items: [(Spot, Slot)],
+) -> Bool {
+  0 <= count <= was.slots.size
+    and items.size >= plan.additions.size
+    and (every item in items { comes_from(was, plan, stamp, count, item) })
+    and (every i in 0..plan.additions.size { is_addition(was, plan, stamp, i, items[i]) })
+    and (every i in 0..count {
+      any item in items { is_old_slot(was, plan, stamp, i, item) }
+    })
+    and every i in 0..count {
+      id = was.slots[i].entry.id
+      if is_free(was, was.slots[i]) and not plan.removals.has(id) and plan.moves.has(id) {
+        any item in items { is_move(was, plan, stamp, i, item) }
+      }
+    }
+}
+
+// The items and the slots have the same list in this version.
+spec fn has_version_of(items: [(Spot, Slot)], slots: [Slot], version: Int) -> Bool {
+  items.filter(item => was_filled(item.1, version)).map(item => item.1.entry)
+    == slots.filter(slot => was_filled(slot, version)).map(slot => slot.entry)
+}
+
+// `items` has one more old slot than `earlier`, and perhaps a new one after it.
+proof fn version_grows(
+  earlier: [(Spot, Slot)],
+  items: [(Spot, Slot)],
+  slots: [Slot],
+  at: Int,
+  version: Int,
+) {
+  require 0 <= at < slots.size, has_version_of(earlier, slots[..at], version)
+  require earlier.size < items.size <= earlier.size + 2, items[..earlier.size] == earlier
+  require items[earlier.size].1.entry == slots[at].entry
+  require was_filled(items[earlier.size].1, version) == was_filled(slots[at], version)
+  require items.size == earlier.size + 1 or not was_filled(items[earlier.size + 1].1, version)
+  claim has_version_of(items, slots[..at + 1], version)
+
+  one_more = earlier + [items[earlier.size]]
+  prove slots[..at + 1] == slots[..at] + [slots[at]]
+  prove has_version_of(one_more, slots[..at + 1], version)
+  prove items == one_more or items == one_more + [items[earlier.size + 1]]
 }

@@ -1,0 +1,67 @@
+// The terms in which claims speak of an upload. None of this runs.
+part of merge
+
+pub spec fn was_seen(tracks: Tracks, version: Int, id: Int) -> Bool {
+  any slot in tracks.slots { slot.entry.id == id and was_filled(slot, version) }
+}
+
+// The slots of the sender's version, which the steps name by position.
+pub spec fn fetched_slots(tracks: Tracks, upload: Upload) -> [Slot] {
+  tracks.slots.filter(slot => was_filled(slot, upload.base))
+}
+
+pub spec fn was_sent(tracks: Tracks, upload: Upload, id: Int) -> Bool {
+  fetched = fetched_slots(tracks, upload)
+  any step in upload.steps {
+    step is :keep(from) | :move(from) and from < fetched.size and fetched[from].entry.id == id
+  }
+}
+
+pub spec fn was_dragged(tracks: Tracks, upload: Upload, id: Int) -> Bool {
+  fetched = fetched_slots(tracks, upload)
+  any step in upload.steps {
+    step is :move(from) and from < fetched.size and fetched[from].entry.id == id
+  }
+}
+
+pub spec fn was_left_out(tracks: Tracks, upload: Upload, id: Int) -> Bool {
+  was_seen(tracks, upload.base, id) and not was_sent(tracks, upload, id)
+}
+
+// Whether the upload has to leave the entry where it is.
+pub spec fn must_stay(tracks: Tracks, upload: Upload, id: Int) -> Bool {
+  tracks.pinned.has(id) or not (was_dragged(tracks, upload, id) or was_left_out(tracks, upload, id))
+}
+
+// The sender has added and moved nothing since their version, so no step can be taken for a retry.
+pub spec fn is_first_try(tracks: Tracks, upload: Upload) -> Bool {
+  every slot in tracks.slots {
+    slot.filled.version <= upload.base or slot.filled.by != upload.sender
+  }
+}
+
+// The id of the entry whose place the step decides. A step that keeps an entry has no say once a
+// friend has moved or removed it, and one that moves an entry has none if it's gone or pinned.
+pub spec fn placed_by(tracks: Tracks, upload: Upload, position: Int) -> Int? {
+  fetched = fetched_slots(tracks, upload)
+  match try upload.steps.get(position) {
+    :keep(from) => {
+      slot = try fetched.get(from)
+      if slot.vacated is none { slot.entry.id } else { none }
+    }
+    :move(from) => {
+      entry = (try fetched.get(from)).entry
+      if tracks.lists(entry) and not tracks.pinned.has(entry.id) { entry.id } else { none }
+    }
+    :add(_) => tracks.new_id(additions_in(upload.steps[..position]))
+  }
+}
+
+pub spec fn additions_in(steps: [Step]) -> Int { steps.count(step => step is :add(_)) }
+
+// Whether one of the steps adds this entry.
+pub spec fn is_added(tracks: Tracks, upload: Upload, entry: Entry) -> Bool {
+  any position, step in upload.steps {
+    step == :add(entry.song) and placed_by(tracks, upload, position) == entry.id
+  }
+}

@@ -1,0 +1,105 @@
+// The terms in which claims speak of a playlist's tracks. None of this runs.
+part of tracks
+
+// Whether the entry is in today's list.
+pub spec fn Tracks.lists(self, entry: Entry) -> Bool {
+  any slot in @slots { slot.vacated is none and slot.entry == entry }
+}
+
+// This is kept apart from `Slot.is_in`, so that a slip there can't change the claims too.
+pub spec fn was_filled(slot: Slot, version: Int) -> Bool {
+  slot.filled.version <= version and (if slot.vacated is some(stamp) { version < stamp.version })
+}
+
+pub spec fn Tracks.list_in(self, version: Int) -> [Entry] {
+  @slots.filter(slot => was_filled(slot, version)).map(slot => slot.entry)
+}
+
+pub spec fn Tracks.today(self) -> [Entry] { @list_in(@version) }
+
+// What holds of a new playlist, and after every change to one.
+pub spec fn Tracks.is_valid(self) -> Bool {
+  @oldest_version <= @version
+    and (every slot in @slots {
+      slot.entry.id < @next_id and is_dated(slot, @oldest_version, @version)
+    })
+    and are_compatible(@slots)
+    and every id in @pinned {
+      any slot in @slots { holds(slot, id) }
+    }
+}
+
+spec fn is_dated(slot: Slot, oldest: Int, latest: Int) -> Bool {
+  slot.filled.version <= latest
+    and (if slot.vacated is some(stamp) {
+      max(slot.filled.version, oldest) < stamp.version <= latest
+    })
+}
+
+spec fn are_compatible(slots: [Slot]) -> Bool {
+  every j in 0..slots.size {
+    every i in 0..j { can_coexist(slots[i], slots[j]) }
+  }
+}
+
+// Slots with the same id hold the same entry, and it left one before it filled the other.
+spec fn can_coexist(a: Slot, b: Slot) -> Bool {
+  if a.entry.id == b.entry.id { a.entry == b.entry and (led_to(a, b) or led_to(b, a)) }
+}
+
+spec fn led_to(earlier: Slot, later: Slot) -> Bool {
+  earlier.vacated is some(stamp) and stamp.version <= later.filled.version
+}
+
+// Whether these tracks are `earlier` after any number of changes. Each version that's remembered
+// holds just what it did then, and an entry with an id that had been used by then is one that was
+// still listed.
+pub spec fn Tracks.follows(self, earlier: Tracks) -> Bool {
+  @oldest_version >= earlier.oldest_version
+    and @version >= earlier.version
+    and @next_id >= earlier.next_id
+    and (every version: Int {
+      if @oldest_version <= version <= earlier.version {
+        @list_in(version) == earlier.list_in(version)
+      }
+    })
+    and (every entry: Entry {
+      if @lists(entry) and entry.id < earlier.next_id { earlier.lists(entry) }
+    })
+}
+
+// Whether the entry with the id `first` comes before the one with the id `second` in today's list.
+pub spec fn Tracks.precedes(self, first: Int, second: Int) -> Bool {
+  any j in 0..@slots.size {
+    holds(@slots[j], second) and any i in 0..j { holds(@slots[i], first) }
+  }
+}
+
+pub spec fn holds(slot: Slot, id: Int) -> Bool { slot.vacated is none and slot.entry.id == id }
+
+// The id that an entry gets if `count` others are added before it.
+pub spec fn Tracks.new_id(self, count: Int) -> Int { @next_id + count }
+
+pub spec fn is_before(a: Spot, b: Spot) -> Bool {
+  a.before < b.before or (a.before == b.before and a.position < b.position)
+}
+
+// Whether the plan leaves the entry with this id at this spot.
+pub spec fn Tracks.puts(self, plan: Plan, id: Int, spot: Spot) -> Bool {
+  nth = id - @next_id
+  (0 <= nth < plan.additions.size and plan.additions[nth].1 == spot) or any at, slot in @slots {
+    holds(slot, id)
+      and if @pinned.has(id) or not (plan.removals.has(id) or plan.moves.has(id)) {
+        spot.before == at and spot.position == after_the_new_slots
+      } else {
+        not plan.removals.has(id) and plan.moves.get(id) == spot
+      }
+  }
+}
+
+// Whether the entry is in the list once the plan has been carried out.
+pub spec fn Tracks.will_list(self, plan: Plan, entry: Entry) -> Bool {
+  nth = entry.id - @next_id
+  (0 <= nth < plan.additions.size and plan.additions[nth].0 == entry.song)
+    or (@lists(entry) and (@pinned.has(entry.id) or not plan.removals.has(entry.id)))
+}
