@@ -57,6 +57,11 @@ pub const database = saved_state.Database<State>.new()
 
 // Deletes what a removed member leaves behind. The library calls it as that member.
 pub fn State.remove_member(edit self, edit tx: Tx, _member_id: Str) {
+  // It leaves the lists that they had no share in.
+  claim every id: Text {
+    (old self).shares(id, tx.user_id) or identical(@tracks.row(id), (old @tracks).row(id))
+  }
+
   hosted = @playlists.all_with_key(it => it.host, tx.user_id).keys()
   prove every id in hosted { @shares(id, tx.user_id) }
   for id in hosted {

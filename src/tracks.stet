@@ -99,6 +99,14 @@ pub fn Tracks.latest_slots(self) -> Map<Int, Size> {
 
 // Returns false if today's list has no such entry.
 pub fn Tracks.set_pinned(edit self, id: Int, is_pinned: Bool) -> Bool {
+  // It changes that entry's pin, and nothing else.
+  claim result == any slot in @slots { holds(slot, id) }
+  claim every other: Int {
+    @pinned.has(other) == if result and other == id { is_pinned } else { (old @pinned).has(other) }
+  }
+
+  claim @slots == old @slots and @version == old @version
+
   if not @slots.any(slot => slot.is_current() and slot.entry.id == id) { return false }
   if is_pinned { @pinned.add(id) } else { @pinned.swap_remove(id) }
   true
