@@ -2,7 +2,6 @@
 //
 // The merge skips the steps that a sender has already taken, but that isn't enough. What friends do
 // in between can change how an upload is read, and then a retry could remove another appearance.
-import json
 import xxh
 import server/store
 import ./inference { Song }
@@ -11,7 +10,11 @@ import ./tracks { Changes, Tracks }
 
 const max_receipts = 100
 
-pub fn digest_of(songs: [Song]) -> u64 { xxh.xxh64(json.encode(songs)) }
+pub fn digest_of(songs: [Song]) -> u64 {
+  var digest: u64 = 0
+  for song in songs { digest = xxh.xxh64(song, digest) }
+  digest
+}
 
 data Receipt { base: Int, digest: u64 }
 

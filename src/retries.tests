@@ -36,6 +36,11 @@ test "other songs, or the same songs from another version, aren't a retry" {
   }
 }
 
+test "a digest depends on the songs' order, and on where each one ends" {
+  lists: List<List<Song>> = [[], ["a"], ["a", "a"], ["a", "b"], ["b", "a"], ["ab"]]
+  expect Set.of(lists.map(list => digest_of(list))).size == lists.size
+}
+
 test "an upload that a pin stopped can be sent again once it's lifted" {
   var tracks = tracks_of("ab"), receipts = Receipts()
   for (is_pinned, expected) in [(true, "ab"), (false, "b")] {
