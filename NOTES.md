@@ -18,6 +18,7 @@ An *entry* is one appearance of a song in a playlist.
 5. No upload removes or moves a pinned entry.
 6. The host is told of moves that contradicted each other.
 7. Only the host and their friends see or change a playlist, and only I move my place in it.
+8. A retry of my upload changes nothing, and tells the host nothing twice.
 
 ## Other rules
 
