@@ -147,26 +147,7 @@ proof fn step_is_planned(
     tracks.puts(plan, id, spots[position])
   }
 
-  fetched = fetched_slots(tracks, upload)
   tracks.version_has_distinct_ids(upload.base)
-  if upload.steps[position] is :keep(from) | :move(from) and from < fetched.size {
-    id = fetched[from].entry.id
-    prove not plan.removals.has(id)
-  }
-}
-
-proof fn additions_are_planned(
-  tracks: Tracks,
-  upload: Upload,
-  seen: [Size],
-  anchors: [Size?],
-  spots: [Spot],
-  plan: Plan,
-  entry: Entry,
-) {
-  require is_first_try(tracks, upload), is_planned(tracks, upload, seen, anchors, spots, plan)
-  require not tracks.lists(entry)
-  claim tracks.will_list(plan, entry) == is_added(tracks, upload, entry)
 }
 
 // All that `merge` needs to know of its plan.
@@ -214,8 +195,6 @@ proof fn plan_follows_steps(
     if is_first and not tracks.lists(entry) {
       tracks.will_list(plan, entry) == is_added(tracks, upload, entry)
     }
-  } by {
-    additions_are_planned(tracks, upload, seen, anchors, spots, plan, entry)
   }
 
   claim every slot in fetched_slots(tracks, upload) {

@@ -81,7 +81,6 @@ proof fn loses_no_more(
     }
 
     prove every at in sent { 0 <= at < songs.size and songs[at] == song }
-    prove every at in sent { named.has(source_of(steps, at)) }
     prove sent.all_distinct(at => source_of(steps, at))
     pigeonhole(sent, at => source_of(steps, at), named)
   }

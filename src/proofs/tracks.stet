@@ -77,7 +77,6 @@ proof fn sorting_keeps_version(
 
   a = sorted.filter(item => was_filled(item.1, version))
   b = items.filter(item => was_filled(item.1, version))
-  prove is_sorted_by_spot(a)
   prove every j in 0..b.size {
     every i in 0..j { is_before(b[i].0, b[j].0) }
   }
