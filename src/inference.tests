@@ -30,6 +30,11 @@ test "a removal that could be of an entry that's already gone is read that way" 
   expect infer(fetched + listed("bc"), songs("bca")) == [:keep(2), :keep(3), :move(1)]
 }
 
+test "so is one that could be of a pinned entry instead" {
+  fetched = [Fetched { song: "a", standing: :gone }, Fetched { song: "a", standing: :pinned }]
+  expect infer(fetched + listed("bc"), songs("bca")) == [:keep(2), :keep(3), :move(1)]
+}
+
 // The most songs that can keep their order, and the most that they can weigh, from the whole table.
 fn best_kept(fetched: [Fetched], uploaded: [Song]) -> (Int, Int) {
   var above = List.filled(uploaded.size + 1, (0, 0))

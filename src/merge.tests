@@ -23,6 +23,17 @@ test "removing one appearance of a song leaves the others" {
   expect merged("aa", "a", "a") == "a"
 }
 
+test "a removal that's sent again doesn't take the song's other appearance" {
+  var tracks = tracks_of("abcdea")
+  send(edit tracks, "ann", 1, "deabc")
+  send(edit tracks, "bo", 2, "dea")
+
+  // Cy has made the same edit as Ann, or Ann's player missed its reply and she has added a song.
+  (sender, word, expected) = each(("cy", "deabc", "dea"), ("ann", "xdeabc", "xdea"))
+  send(edit tracks, sender, 1, word)
+  expect spelled(tracks) == expected
+}
+
 test "an old list doesn't undo what others have done" {
   expect merged("abcd", "acd", "abcdx") == "acdx"
   expect merged("abcd", "dabc", "axbcd") == "daxbc"
@@ -96,6 +107,14 @@ test "an upload that could have left a pin alone is read that way" {
   expect past_a_pin("aa", each(1, 2), "a") == "a"
   expect past_a_pin("abab", each(1, 2, 3, 4), "ab") == "ab"
   expect past_a_pin("ab", each(1, 2), "ba") == "ba"
+}
+
+test "it's read that way even if the pin's neighbors have gone" {
+  var tracks = tracks_of("abcdef")
+  expect tracks.set_pinned(1, true)
+  send(edit tracks, "ann", 1, "adef")
+  send(edit tracks, "bo", 1, "defabc")
+  expect spelled(tracks) == "defa"
 }
 
 type Letter = a | b | c
