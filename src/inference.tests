@@ -89,3 +89,97 @@ test "so is one that's too different for the library's diff to be exact" {
   fetched = List.filled_by(900, _ => Fetched { song: "{rng.below(variety)}" })
   expect_best_reading(fetched, List.filled_by(800, _ => Song("{rng.below(variety)}")))
 }
+
+// A fetched list and an upload that are short enough to try every reading of.
+data Case { fetched: List<Fetched>, uploaded: List<Song> }
+
+fn drawn_case(edit rng: random.Rng) -> Case {
+  alphabet = songs("abcdef").first_items(2 + rng.below(5))
+  fetched = List.filled_by(3 + rng.below(6), _ => {
+    Fetched { song: alphabet[rng.below(alphabet.size)], standing: Standing.all[rng.below(3)] }
+  })
+
+  var uploaded = fetched.map(item => item.song)
+  rng.shuffle(edit uploaded)
+  uploaded.truncate(uploaded.size - rng.below(3))
+  if rng.below(4) == 0 { uploaded.push(alphabet[0]) }
+  Case { fetched, uploaded }
+}
+
+// The fetched entries that keep their order, for each reading that has the fewest moves.
+fn Case.shortest_readings(self) -> List<List<Fetched>> {
+  var readings: List<List<Fetched>> = [[]]
+  for item in @fetched {
+    longer = readings.map(kept => kept + [item]).filter(kept => @is_in_order(kept))
+    readings.append(longer)
+  }
+
+  most = readings.map(kept => kept.size).max()
+  readings.filter(kept => kept.size == most)
+}
+
+fn Case.is_in_order(self, kept: [Fetched]) -> Bool {
+  var found = 0
+  for song in @uploaded {
+    if kept.get(found)?.song == song { found += 1 }
+  }
+
+  found == kept.size
+}
+
+fn still_there(items: [Fetched], song: Song) -> Int {
+  items.count(item => item.song == song and item.standing is not :gone)
+}
+
+fn Case.sent(self, song: Song) -> Int { @uploaded.count(it => it == song) }
+
+// Whether friends have removed more of the song than the upload does, but not all of it.
+fn Case.is_contested(self, song: Song) -> Bool {
+  0 < still_there(@fetched, song) < @sent(song) < @fetched.count(item => item.song == song)
+}
+
+// How many entries of today's list a reading removes, of other songs and of contested ones, and how
+// many pins it runs into. `named` has the entries that it keeps or moves.
+fn Case.harm(self, kept: [Fetched], named: [Fetched]) -> (Int, Int, Int) {
+  var lost = [0, 0]
+  for song in Set.of(@fetched.map(item => item.song)) {
+    lost[Int(@is_contested(song))] += still_there(@fetched, song) - still_there(named, song)
+  }
+
+  pins = [@fetched[..], kept].map(items => items.count(item => item.standing is :pinned))
+  (lost[0], lost[1], pins[0] - pins[1])
+}
+
+// At best, what the upload has besides the kept entries are moves of entries that are still there.
+fn Case.least_harm(self, kept: [Fetched]) -> (Int, Int, Int) {
+  var named = copy kept
+  for song in @uploaded {
+    if named.count(item => item.song == song) < @sent(song)
+        and still_there(named, song) < still_there(@fetched, song) {
+      named.push(Fetched { song })
+    }
+  }
+
+  @harm(kept, named)
+}
+
+test "no equally short reading would remove fewer tracks, or run into fewer pins" (seed: u64) {
+  var rng = random.new(seed)
+  for _ in 0..50 {
+    case = drawn_case(edit rng)
+    var kept = List<Fetched>(), named = List<Fetched>()
+    for step in infer(case.fetched, case.uploaded) {
+      if step is :keep(from) { kept.push(case.fetched[from]) }
+      if step is :keep(from) | :move(from) { named.push(case.fetched[from]) }
+    }
+
+    harm = case.harm(kept, named)
+    least = case.shortest_readings().map(other => case.least_harm(other)).sorted()[0]
+
+    // Weighing contested songs against each other, or against pins, would take a search like this.
+    contested = Set.of(case.uploaded).count(song => case.is_contested(song))
+    expect harm.0 == least.0
+    if contested <= 1 { expect harm.1 == least.1 }
+    if contested == 0 { expect harm.2 == least.2 }
+  }
+}
