@@ -24,7 +24,7 @@ An *entry* is one appearance of a song in a playlist.
 
 Uploads:
 - A song that leaves one place and turns up in another in the same upload was moved. One that's removed, and added again by a later upload, is a new entry, which plays again.
-- Where two readings of an upload need equally few moves, the service prefers to leave pinned entries alone, and to take a removal as being of an entry that's already gone. Otherwise, of two appearances side by side, the second is the one added or removed.
+- Where two readings of an upload need equally few moves, the service takes a removal as being of an entry that's already gone, and after that it leaves pinned entries alone. Otherwise, of two appearances side by side, the second is the one added or removed.
 - An added or moved track goes where its neighbors were in the sender's version, even if they've since moved or gone, and after anything that others have put there.
 - A member's upload of the same songs from the same version is a retry, for their latest 100 uploads. Its reply has today's list, and no changes or conflicts. But if the first reply gave that same version back, the upload is tried afresh, since a pin may have been lifted.
 - In any other upload, if a member adds a song or makes a move in the same place as they already have since that version, it's taken for a retry and does nothing, even if a friend has undone it. The same song from two members is two entries.

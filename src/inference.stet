@@ -6,13 +6,9 @@ import diff
 
 pub type Song = Text where 1 <= it.size <= 200
 
-// What has become of a fetched entry since. Where several readings of an upload need equally few
-// moves, the one that leaves the most weight in place wins.
-pub table Standing | weight: Int {
-  gone             | 0
-  listed           | 1
-  pinned           | 2
-}
+// What has become of a fetched entry since. If some of a song's appearances were moved and others
+// removed, those that were moved are taken in this order.
+pub type Standing = listed | pinned | gone
 
 pub data Fetched { song: Song, standing: Standing = :listed }
 
@@ -108,7 +104,7 @@ spec fn is_spare(fetched: [Fetched], kept: Set<Size>, song: Str, at: Size) -> Bo
   at < fetched.size and fetched[at].song == song and not kept.has(at)
 }
 
-// Each song's appearances that didn't keep their order. Those that can still be moved come first.
+// Each song's appearances that didn't keep their order, by their standing.
 fn spare_positions(fetched: [Fetched], kept: Set<Size>) -> Map<Text, Deque<Size>> {
   claim every song: Text {
     every from: Size {
@@ -117,13 +113,11 @@ fn spare_positions(fetched: [Fetched], kept: Set<Size>) -> Map<Text, Deque<Size>
   }
 
   var spare = Map<Text, Deque<Size>>()
-  for pass, is_movable in [true, false] {
+  for pass in 0..Standing.all.size {
     invariant every song: Text {
       every from: Size {
-        queue(spare, song).count_of(from) == Int(
-          is_spare(fetched, kept, song, from)
-            and (pass == 2 or (pass == 1 and fetched[from].standing is :listed))
-        )
+        queue(spare, song).count_of(from)
+          == Int(is_spare(fetched, kept, song, from) and Int(fetched[from].standing) < pass)
       }
     }
 
@@ -132,16 +126,12 @@ fn spare_positions(fetched: [Fetched], kept: Set<Size>) -> Map<Text, Deque<Size>
         every from: Size {
           queue(spare, song).count_of(from) == Int(
             is_spare(fetched, kept, song, from)
-              and (if fetched[from].standing is :listed {
-                pass == 1 or from < at
-              } else {
-                pass == 1 and from < at
-              })
+              and Int(fetched[from].standing) < (if from < at { pass + 1 } else { pass })
           )
         }
       }
 
-      if not kept.has(at) and (item.standing is :listed) == is_movable {
+      if not kept.has(at) and Int(item.standing) == pass {
         spare.get_or_insert(item.song, Deque()).push_back(at)
       }
     }
@@ -188,6 +178,34 @@ fn align(fetched: [Fetched], uploaded: [Song]) -> List<Size?> {
   kept
 }
 
+// How often a song is in the upload, and how many of its fetched entries are still there or gone.
+data Tally { uploaded: Int = 0, still_there: Int = 0, gone: Int = 0 }
+
+// What it's worth to keep each fetched entry in its place, where readings need equally few moves.
+//
+// To keep an entry that's gone can mean removing another appearance of its song instead, which is
+// worse than running into a pin. So each weight counts for more than all the lesser ones together.
+fn weigh(fetched: [Fetched], uploaded: [Song]) -> List<Int> {
+  var tallies = Map<Text, Tally>()
+  for song in uploaded { tallies.get_or_insert(song, Tally {}).uploaded += 1 }
+  for item in fetched {
+    edit tally = tallies.get_or_insert(item.song, Tally {})
+    if item.standing is :gone { tally.gone += 1 } else { tally.still_there += 1 }
+  }
+
+  (will_cost_a_track, may_cost_a_track) = (-fetched.size * fetched.size, -fetched.size)
+  fetched.map(item => {
+    tally = tallies[item.song]
+    match item.standing {
+      :listed => 0
+      :pinned => 1
+      :gone if tally.still_there == 0 or tally.uploaded >= tally.still_there + tally.gone => 0
+      :gone if tally.uploaded > tally.still_there => may_cost_a_track
+      :gone => will_cost_a_track
+    }
+  })
+}
+
 type Choice = skip_fetched | skip_uploaded | pair
 
 // The usual table for a longest common subsequence, with a row for each fetched song and a column
@@ -229,13 +247,14 @@ fn fill_band(fetched: [Fetched], uploaded: [Song]) -> Band {
   columns = uploaded.map(song => numbers.get_or_insert(song, numbers.size))
 
   // One more pair is worth more than all the weights together.
-  pair_score = fetched.sum(item => item.standing.weight) + 1
+  weights = weigh(fetched, uploaded)
+  pair_score = weights.sum(weight => weight.abs()) + 1
 
   // The best score so far on each diagonal.
   var scores = List.filled(band.width(), 0) + [outside]
   for row, item in fetched {
     number = numbers.get(item.song)
-    gain = pair_score + item.standing.weight
+    gain = pair_score + weights[row]
     var left = if row < band.behind { 0 } else { outside }
     for column in max(row - band.behind, 0)..min(row + band.ahead + 1, columns.size) {
       diagonal = band.diagonal(row, column)

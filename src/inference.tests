@@ -37,12 +37,13 @@ test "so is one that could be of a pinned entry instead" {
 
 // The most songs that can keep their order, and the most that they can weigh, from the whole table.
 fn best_kept(fetched: [Fetched], uploaded: [Song]) -> (Int, Int) {
+  weights = weigh(fetched, uploaded)
   var above = List.filled(uploaded.size + 1, (0, 0))
-  for item in fetched {
+  for from, item in fetched {
     var row: List<(Int, Int)> = [(0, 0)]
     for at, song in uploaded {
       var best = if row[at] < above[at + 1] { above[at + 1] } else { row[at] }
-      paired = (above[at].0 + 1, above[at].1 + item.standing.weight)
+      paired = (above[at].0 + 1, above[at].1 + weights[from])
       if song == item.song and best < paired { best = paired }
       row.push(best)
     }
@@ -70,7 +71,8 @@ fn expect_best_reading(fetched: [Fetched], uploaded: [Song]) {
   }
 
   expect spelled == uploaded and kept.is_sorted()
-  expect (kept.size, kept.sum(at => fetched[at].standing.weight)) == best_kept(fetched, uploaded)
+  weights = weigh(fetched, uploaded)
+  expect (kept.size, kept.sum(at => weights[at])) == best_kept(fetched, uploaded)
 
   // No song is both removed and added, so it loses no more appearances than the upload lacks.
   for at, item in fetched { expect used.has(at) or not added.has(item.song) }
