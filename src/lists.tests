@@ -122,6 +122,18 @@ test "friends who upload at the same time all get their changes" with scenarios 
   })
 }
 
+test "an upload that races a pin ends as if one of them had come first" with scenarios {
+  with_server(() => {
+    ann = host_playlist("ann", "aa")
+    (bo, fetched) = (ann.invite("bo"), ann.version())
+    _ = simulate(only: [], () => {
+      tasks.all(() => bo.upload(fetched, "a"), () => ann.client.put("{ann.path}/entries/2/pin", ""))
+    })
+
+    expect word_in(ann.fetch()) == "a"
+  })
+}
+
 test "a version is refused once over 20,000 entries have been moved or removed since"
     with scenarios {
   with_server(() => {
