@@ -1,8 +1,10 @@
 // The proofs are about the logic in memory. This checks that the routes give it the right values
 // and save what it returns, by running the same actions on the server and on that logic alone.
 import json { Json }
+import random
+import tasks
 import server/scenarios { power_loss, start }
-import ./letters { songs, spelled, tracks_of }
+import ./letters { send, songs, spelled, tracks_of }
 import ./merge
 import ./players { host_playlist, Player, with_server, word_in }
 import ./report { Report }
@@ -121,13 +123,19 @@ fn Mirror.act(edit self, action: Action) {
   }
 }
 
+fn Player.listed(self) -> List<Listed> {
+  json.decode<List<Listed>>(@client.get("{@path}/entries").json_at("entries"))
+}
+
+fn listed_in(tracks: Tracks) -> List<Listed> {
+  tracks.entries().map(entry => {
+    Listed { id: entry.id, song: entry.song, pinned: tracks.pinned.has(entry.id) }
+  })
+}
+
 fn Mirror.expect_same(self) {
   host = @players[0]
-  listed = json.decode<List<Listed>>(host.client.get("{host.path}/entries").json_at("entries"))
-  expect listed == @tracks.entries().map(entry => {
-    Listed { id: entry.id, song: entry.song, pinned: @tracks.pinned.has(entry.id) }
-  })
-
+  expect host.listed() == listed_in(@tracks)
   expect host.report() == @report.incidents.map(it => {
     "{it.conflict.kind.name} {it.conflict.entry.song} by {it.sender}"
   })
@@ -144,6 +152,73 @@ test "the server does what its logic does, and each round plays each entry once"
 
     for (listener, order) in mirror.heard.keys() {
       while mirror.play(listener, order) {}
+    }
+  })
+}
+
+type Racer = upload(Text) | pin(Int)
+
+// Shuffles of few songs can often be read in several ways.
+fn drawn_upload(edit rng: random.Rng, word: Str) -> Racer {
+  var list = songs(word)
+  rng.shuffle(edit list)
+  :upload(list[1..].map(song => Text(song)).join(""))
+}
+
+fn Player.race(self, version: Str, racer: Racer) -> Int {
+  match racer {
+    :upload(word) => @upload(version, word).status()
+    :pin(id) => @client.put("{@path}/entries/{id}/pin", "").status()
+  }
+}
+
+fn one_by_one(word: Str, racers: [(Friend, Racer)]) -> List<Listed> {
+  var tracks = tracks_of(word)
+  for (sender, racer) in racers {
+    match racer {
+      :upload(sent) => send(edit tracks, sender.name, 1, sent)
+      :pin(id) => _ = tracks.set_pinned(id, true)
+    }
+  }
+
+  listed_in(tracks)
+}
+
+test "requests at the same time end as if they had come one by one" (seed: u64) with scenarios {
+  var rng = random.new(seed), words = List<Text>(), pairs = List<List<(Friend, Racer)>>()
+  for _ in 0..12 {
+    word = List.filled_by(2 + rng.below(5), _ => Text(["a", "b"][rng.below(2)])).join("")
+    by_host = if rng.below(3) == 0 {
+      Racer.pin(1 + rng.below(word.size))
+    } else {
+      drawn_upload(edit rng, word)
+    }
+
+    pairs.push([(:bo, drawn_upload(edit rng, word)), (:ann, by_host)])
+    words.push(word)
+  }
+
+  with_server(() => {
+    ann = host_playlist("ann", "")
+    bo = ann.invite("bo")
+    hosts = words.map(word => {
+      id = ann.client.post("/playlists", `{"name":"Another"}`).text_at("id")
+      host = Player { ..ann, path: "/playlists/{id}" }
+      expect host.client.put("{host.path}/friends/bo", "").status() == 204
+      host.set_list(word)
+      host
+    })
+
+    simulate(only: [], () => {
+      for at, host in hosts {
+        (players, fetched) = ([host, Player { ..bo, path: host.path }], host.version())
+        _ = tasks.map_index(2, i => players[Int(pairs[at][i].0)].race(fetched, pairs[at][i].1))
+      }
+    })
+
+    for at, host in hosts {
+      orders = [pairs[at], pairs[at].reversed()]
+      expect orders.map(order => one_by_one(words[at], order)).has(host.listed())
     }
   })
 }
