@@ -29,6 +29,7 @@ Uploads:
 - A member's upload of the same songs from the same version is a retry, for their latest 100 uploads. Its reply has today's list, and no changes or conflicts. But if the first reply gave that same version back, the upload is tried afresh, since a pin may have been lifted.
 - In any other upload, if a member adds a song or makes a move in the same place as they already have since that version, it's taken for a retry and does nothing, even if a friend has undone it. The same song from two members is two entries.
 - An upload needs no idempotency key. If it's repeated under one and its reply was too long to store, the repeat gets 409 `already_done`.
+- A playlist's uploads and pins take turns. One that has waited for 25 seconds gets 503 `busy`, and has done nothing.
 - A conflict doesn't refuse an upload: the rest of it is applied. Pins hold against the host's uploads too.
 - A move or removal that was refused is reported once, however often that member asks for it from that version. A move to another position counts as another move.
 - A version can be uploaded until over 20,000 entries have been moved or removed since. After that, or for a version that the playlist never had, the reply is 409 `unknown_version`, and the player has to fetch again.

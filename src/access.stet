@@ -7,6 +7,7 @@ import ./retries { Receipts }
 import ./round { Order, Round }
 import ./state { Playlist, State }
 import ./tracks { Tracks }
+import ./turns { Turn }
 
 // A member who shares a playlist.
 pub check Viewer { pub readonly playlist: Playlist, member_id: Text, reader: Reader }
@@ -52,7 +53,9 @@ pub fn Viewer.tracks(self, state: State) -> Frozen<Tracks> {
   @open(state.tracks.get(@reader.owner) else panic("every playlist has tracks"))
 }
 
-pub fn Viewer.save_tracks(self, edit state: State, take tracks: Tracks) {
+pub fn Viewer.save_tracks(self, edit state: State, turn: Turn, take tracks: Tracks) {
+  require turn.playlist_id == @reader.owner
+
   state.tracks.put(@reader.owner, Private(@reader.owner, Frozen.of(tracks)))
 }
 

@@ -9,6 +9,7 @@ import ./conflicts { Conflict, Kind }
 import ./report { Incident }
 import ./state { database }
 import ./tracks { Entry }
+import ./turns
 
 pub fn add_routes(edit router: http.Router<Text>) {
   router.read("GET /playlists/:id/entries", list_entries)
@@ -47,13 +48,15 @@ fn set_pinned(
   entry: Int,
   is_pinned: Bool,
 ) -> Response {
-  database.write(request, caller, (state, tx) => {
-    viewer = access.viewer_for(state, tx.user_id, id)
-    viewer.require_host()
-    var tracks = viewer.tracks(state).value
-    if not tracks.set_pinned(entry, is_pinned) { fail error.not_found() }
-    viewer.save_tracks(edit state, tracks)
-    http.empty(204)
+  turns.take_turn(caller.id, id, turn => {
+    database.write(request, caller, (state, tx) => {
+      viewer = access.viewer_for(state, tx.user_id, id)
+      viewer.require_host()
+      var tracks = viewer.tracks(state).value
+      if not tracks.set_pinned(entry, is_pinned) { fail error.not_found() }
+      viewer.save_tracks(edit state, turn, tracks)
+      http.empty(204)
+    })
   })
 }
 

@@ -11,6 +11,7 @@ import ./merge
 import ./retries
 import ./state { database }
 import ./tracks { Changes, Entry, Tracks }
+import ./turns { Turn }
 
 const max_entries = 10_000
 
@@ -43,11 +44,7 @@ fn tagged_version(playlist_id: Str, tracks: Tracks, tag: Str) -> Int {
     }
   }
 
-  fail unknown_version()
-}
-
-fn unknown_version() -> error.Error {
-  error.conflict("That version isn't known. Fetch the list again.", code: "unknown_version")
+  fail error.conflict("That version isn't known. Fetch the list again.", code: "unknown_version")
 }
 
 type Songs = List<Song> where it.size <= max_entries
@@ -77,7 +74,18 @@ data UploadResponse is Json {
 }
 
 fn upload(caller: SignedIn<Text>, request: Request, id: Str, sent: WholeList) -> Response {
-  // Other writers don't wait for this part.
+  turns.take_turn(caller.id, id, turn => read_and_merge(caller, request, turn, sent))
+}
+
+fn read_and_merge(
+  caller: SignedIn<Text>,
+  request: Request,
+  turn: Turn,
+  sent: WholeList,
+) -> Response {
+  id = turn.playlist_id
+
+  // The store's other writers don't wait for this part.
   digest = retries.digest_of(sent.songs)
   inferred = database.read(request, state => {
     tracks = access.viewer_for(state, caller.id, id).tracks(state)
@@ -87,10 +95,6 @@ fn upload(caller: SignedIn<Text>, request: Request, id: Str, sent: WholeList) ->
   database.write(request, caller, (state, tx) => {
     viewer = access.viewer_for(state, tx.user_id, id)
     var tracks = viewer.tracks(state).value, receipts = viewer.receipts(state)
-
-    // Another upload may have pushed the version out of the history in the meantime.
-    if not tracks.has_version(inferred.base) { fail unknown_version() }
-
     merge.Outcome { changes, conflicts: found } = receipts.merge_once(edit tracks, inferred, digest)
     if tracks.entries().size > max_entries {
       fail error.conflict("With what others have added, the list would be too long.", code: "full")
@@ -98,7 +102,7 @@ fn upload(caller: SignedIn<Text>, request: Request, id: Str, sent: WholeList) ->
 
     WholeList { version, songs } = latest_list(id, tracks)
     if tracks.version != inferred.base { viewer.save_receipts(edit state, receipts) }
-    if changes != Changes {} { viewer.save_tracks(edit state, tracks) }
+    if changes != Changes {} { viewer.save_tracks(edit state, turn, tracks) }
     if not found.is_empty() {
       viewer.add_to_report(edit state, found, inferred.base, tx.now)
     }

@@ -14,8 +14,8 @@ const max_history = 20_000
 // `sender` is a member's id, and `steps` say what they did to the version `base`.
 pub data Upload { sender: Text, base: Int, steps: List<Step> }
 
-// This is the slow part of an upload. A version never changes, so the result is still good if other
-// uploads are merged before it is.
+// This is the slow part of an upload. Where it can be read in several ways, the choice depends on
+// which entries are pinned or gone today.
 pub fn interpret(tracks: Tracks, sender: Str, base: Int, songs: [Song]) -> Upload {
   require tracks.has_version(base)
 
