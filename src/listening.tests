@@ -69,6 +69,17 @@ test "whatever fails, asking again under the same key skips no track" with scena
   })
 }
 
+test "a friend who has been removed can't get a track by repeating a key" with scenarios {
+  with_server(() => {
+    ann = host_playlist("ann", "a")
+    bo = ann.invite("bo")
+    keyed = Player { ..bo, client: bo.client.with_header("idempotency-key", "first") }
+    expect keyed.play(:ordered, 1) == "a"
+    expect ann.client.delete("{ann.path}/friends/bo").status() == 204
+    expect keyed.next(:ordered).status() == 404
+  })
+}
+
 test "a listener's rounds are deleted with their share in the playlist" with scenarios {
   with_server(() => {
     ann = host_playlist("ann", "a")
