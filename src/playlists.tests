@@ -1,3 +1,4 @@
+import json
 import server/scenarios { becomes_true, stored_rows }
 import ./players { host_playlist, Player, sign_up, with_server, word_in }
 
@@ -48,5 +49,33 @@ test "a playlist outlasts a friend's account, but not its host's" with scenarios
     expect ann.client.delete("/me").status() == 204
     expect becomes_true(1m, () => cy.fetch().status() == 404)
     expect stored_rows("tracks").is_empty()
+  })
+}
+
+test "no request that's repeated under its key shows a song once the sharing has ended"
+    with scenarios {
+  with_server(() => {
+    ann = host_playlist("ann", "")
+    (bo, song) = (ann.invite("bo"), "Moon River")
+    list = json.object().put("version", ann.version()).put("songs", [song]).finish()
+    var requests: List<(Text, Text, Text)> = [
+      ("PUT", "songs", list),
+      ("GET", "songs", ""),
+      ("GET", "entries", ""),
+    ]
+    for order in ["ordered", "shuffled"] {
+      requests.append([("POST", "rounds/{order}/next", ""), ("GET", "rounds/{order}", "")])
+    }
+
+    for is_shared in [true, false] {
+      if not is_shared {
+        expect ann.client.delete(each("{ann.path}/friends/bo", ann.path)).status() == 204
+      }
+
+      for key, (method, path, body) in requests {
+        keyed = bo.client.with_header("idempotency-key", "{key}")
+        expect keyed.call(method, "{bo.path}/{path}", body).contains(song) == is_shared
+      }
+    }
   })
 }
