@@ -32,6 +32,9 @@ fn show(caller: SignedIn<Text>, request: Request, id: Str, order: Order) -> Roun
 }
 
 fn play_next(caller: SignedIn<Text>, request: Request, id: Str, order: Order) -> Response {
+  // A repeated idempotency key gets its first reply, without the check in the change.
+  _ = access.viewer_for(database.state(), caller.id, id)
+
   database.write(request, caller, (state, tx) => {
     viewer = access.viewer_for(state, tx.user_id, id)
     tracks = viewer.tracks(state)
