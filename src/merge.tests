@@ -1,3 +1,4 @@
+import random
 import ./letters { send, spelled, tracks_of }
 import ./tracks { Entry }
 
@@ -66,6 +67,15 @@ test "a player that goes on from its old version doesn't add its songs twice" {
     send(edit tracks, "ann", 1, letters)
     expect spelled(tracks) == letters
   }
+}
+
+test "nor does it if the member's other player has added many songs in the same place" {
+  var tracks = Tracks(), rng = random.new(1)
+  [mine, other] =
+    [0, 1].map(_ => List.filled_by(3_000, _ => ["a", "b"][rng.below(2)]).join("")) else return
+  send(edit tracks, "ann", 0, mine)
+  send(edit tracks, "ann", 0, other)
+  expect send(edit tracks, "ann", 0, mine + "x") == Changes { added: 1 }
 }
 
 test "a song is added even where its sender has since moved another entry of it" {
