@@ -78,6 +78,20 @@ test "nor does it if the member's other player has added many songs in the same 
   expect send(edit tracks, "ann", 0, mine + "x") == Changes { added: 1 }
 }
 
+test "however much has been added since, going on from an upload adds only what's new" (seed: u64) {
+  var tracks = tracks_of("yz"), rng = random.new(seed), words = List<Text>()
+  (variety, longest) = (2 + rng.below(20), [5, 100, 3_000][rng.below(3)])
+  for sender in ["ann", "bo", "ann"] {
+    added = List.filled_by(rng.below(longest), _ => "{Char(u8(97 + rng.below(variety)))}")
+    words.push("y{added.join("")}z")
+    send(edit tracks, sender, 1, words[words.size - 1])
+  }
+
+  var word = copy words[2 * rng.below(2)]
+  word.insert(rng.below(word.size + 1), "x")
+  expect send(edit tracks, "ann", 1, word) == Changes { added: 1 }
+}
+
 test "a song is added even where its sender has since moved another entry of it" {
   var tracks = tracks_of("abc")
   send(edit tracks, each("bo", "ann"), 1, "abcx")
