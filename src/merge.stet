@@ -1,9 +1,9 @@
 // Applies what a player did to the version that it fetched to today's list.
 part merge_terms, proofs/merge
 
-import diff
 import ./conflicts { Conflict, reports, reports_undoing }
 import ./inference { Fetched, Song, Standing, Step, is_orderly, is_thrifty, spells }
+import ./pairing
 import ./tracks {
   Changes, Entry, Plan, Slot, Spot, Tracks, after_the_new_slots, holds, is_before, was_filled,
 }
@@ -280,12 +280,10 @@ fn find_anchors(tracks: Tracks, seen: [Size], upload: Upload) -> List<Size?> {
       }
     }
 
-    for change in diff.items(done, upload.steps[gap.first_step..gap.end_step]) {
-      if change is :same(earlier, step) {
-        position = gap.first_step + step
-        if done[earlier] != upload.steps[position] { panic("the diff only pairs equal steps") }
-        anchors[position] = done_at[earlier]
-      }
+    for (earlier, step) in pairing.longest(done, upload.steps[gap.first_step..gap.end_step]) {
+      position = gap.first_step + step
+      if done[earlier] != upload.steps[position] { panic("only equal steps are paired") }
+      anchors[position] = done_at[earlier]
     }
   }
 

@@ -1,0 +1,51 @@
+// Finds a longest common subsequence, which the library's diff only does for similar lists.
+//
+// It runs while other writers wait, so it fills the usual table 64 cells at a time, by Hyyrö's
+// method. There's a row for each prefix of the first list, with a bit for each item of the second.
+// The bit is set if the longest subsequence is no longer with that item than without it.
+
+// Returns the positions of as many pairs of equal items as can be in order in both lists, last
+// first. Where there's a choice, it pairs the earlier items.
+pub fn longest<T: Key + Copy>(first: [T], second: [T]) -> List<(Size, Size)> {
+  word_count = second.size.ceil_div(64)
+  var places = Map<T, List<u64>>()
+  for at, item in second {
+    edit bits = places.get_or_insert_by(item, () => List.filled(word_count, u64(0)))
+    bits[at / 64] |= u64(1) << (at % 64)
+  }
+
+  var rows: List<List<u64>> = [List.filled(word_count, u64.max_value())]
+  for at, item in first {
+    rows.push(if places.get(item) is some(bits) { next_row(rows[at], bits) } else { rows[at] })
+  }
+
+  var pairs = List<(Size, Size)>(), row = first.size, column = second.size - 1
+  while row > 0 and column >= 0 {
+    if is_set(rows[row], column) {
+      column -= 1
+      continue
+    }
+
+    row -= 1
+    if is_set(rows[row], column) {
+      pairs.push((row, column))
+      column -= 1
+    }
+  }
+
+  pairs
+}
+
+fn is_set(bits: [u64], at: Size) -> Bool { (bits[at / 64] >> (at % 64)) & 1 == 1 }
+
+// It's `(above + (above & matches)) | (above & ~matches)`, where each row is one long number.
+fn next_row(above: [u64], matches: [u64]) -> List<u64> {
+  var row = List<u64>(), carry: u64 = 0
+  for at, word in above {
+    sum = word +% (word & matches[at]) +% carry
+    carry = if sum < word or (sum == word and carry == 1) { 1 } else { 0 }
+    row.push(sum | (word & ~matches[at]))
+  }
+
+  row
+}
