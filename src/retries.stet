@@ -28,6 +28,10 @@ spec fn Receipts.knows(self, base: Int, digest: u64) -> Bool {
   any receipt in @latest { receipt.base == base and receipt.digest == digest }
 }
 
+spec fn Receipts.predate(self, version: Int) -> Bool {
+  every receipt in @latest { receipt.base < version }
+}
+
 // Merges the upload, unless it's a retry. `digest` is that of its songs.
 pub fn Receipts.merge_once(edit self, edit tracks: Tracks, upload: Upload, digest: u64) -> Outcome {
   require tracks.has_version(upload.base)
@@ -46,6 +50,11 @@ pub fn Receipts.merge_once(edit self, edit tracks: Tracks, upload: Upload, diges
   // No other upload will be.
   claim every receipt in @latest {
     (old @latest).has(receipt) or receipt == Receipt { base: upload.base, digest }
+  }
+
+  // No receipt is ever for the latest version, so an upload of that is never taken for a retry.
+  claim if (old tracks).is_valid() and (old self).predate(old tracks.version) {
+    @predate(tracks.version)
   }
 
   claim identical(tracks.pinned, old tracks.pinned)
