@@ -99,6 +99,18 @@ test "a retry is known after a friend's upload and a power failure" with scenari
   })
 }
 
+test "so is one whose move a friend had made first, and has undone since" with scenarios {
+  with_server(() => {
+    ann = host_playlist("ann", "abcd")
+    (bo, fetched) = (ann.invite("bo"), ann.version())
+    for player in [ann, bo] { expect word_in(player.upload(fetched, "bcda")) == "bcda" }
+    ann.set_list("abcd")
+    power_loss()
+    start([])
+    expect word_in(bo.upload(fetched, "bcda")) == "abcd" and ann.report().is_empty()
+  })
+}
+
 test "an upload that races its own retries is merged and reported once" with scenarios {
   with_server(() => {
     ann = host_playlist("ann", "abcdef")
