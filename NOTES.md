@@ -2,10 +2,15 @@
 
 ## Open questions about the spec
 
-- **What does a pin hold?** Here, no upload can remove or move a pinned entry. It doesn't hold a position: other tracks may be added, removed or moved around it.
+- **What does a pin hold?** Here, no upload can remove or move a pinned entry. It doesn't hold a position: other tracks may be added, removed or moved around it. So a friend can take a pinned first track to the end, by one swap at a time.
 - **Who wins when moves contradict each other?** Here, the later upload, and the host is told.
 - **In order, what of a track that lands behind a listener?** Here, they hear it once they've reached the end of the list, so that a move never costs them a track.
 - **How does the service know which version a player fetched?** Here, the player sends back the `version` that came with its list. Remembering each player's last fetch would go wrong whenever a reply was lost.
+- **Are a member's uploads from one version separate edits, or does each replace the last?** Here, separate, since they may come from two players. So if a player misses its reply to `a b a` → `a b`, and then sends `b a` from the same version, both `a`s go. If it adds a song, and then sends it in another place, the song is added twice. Telling players apart would need an id from each.
+- **Should a retry take effect once a pin has been lifted?** Here it does, if the first reply gave the same version back, since it looks just like a friend who's trying again. That's an exception to rule 8.
+- **Do moves of different tracks contradict each other if they only end in an order that nobody had?** Here, only if one of the friends had the two side by side. From `a b c d e f g`, the uploads `a b c d e g f` and `a b d e c f g` give `a b d e g c f`, with no report, though both had `c` before `g`.
+- **Is the choice between equally short readings good enough?** It removes the fewest tracks that it can, except where two or more songs have each lost more appearances to friends than the upload lacks, and still have some. There it may remove an entry that another reading would spare. An exact choice would need a search, and the alternative is to refuse such uploads.
+- **When may the first release's version tags be refused?** They're still accepted, and aren't tied to a playlist, so one also works on another playlist with the same songs and version number.
 
 ## Rules that must always hold
 
@@ -36,12 +41,12 @@ Uploads:
 
 Listening:
 - Each member has one round in order and one shuffled, which all their players share.
-- In order too, an entry plays once in a round. A listener follows their track if it's moved, and goes on from where it was if it's removed.
+- In order too, an entry plays once in a round. A listener follows their track if it's moved, and goes on from where it was if it's removed. Once that removal is too old to be remembered, they go on from the track that they heard before it.
 - A new entry joins the rounds that are under way, or that have finished. A round never starts again by itself.
 
 Sharing:
 - A host adds a friend by name, without asking them. To anyone else, the playlist gives 404.
-- A friend who leaves or is removed loses their rounds, and their songs stay. Deleting an account deletes the playlists that it hosts.
+- A friend who leaves or is removed loses their rounds, and their songs stay. If they're added again, their earlier uploads are no longer known by their version and songs. Deleting an account deletes the playlists that it hosts.
 
 Limits:
 - A playlist has at most 10,000 entries and 200 friends, and a member hosts at most 20. A song's identifier and a playlist's name are 1 to 200 bytes, and identifiers are compared exactly.
