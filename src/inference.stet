@@ -114,13 +114,6 @@ fn spare_positions(fetched: [Fetched], kept: Set<Size>) -> Map<Text, Deque<Size>
 
   var spare = Map<Text, Deque<Size>>()
   for pass in 0..Standing.all.size {
-    invariant every song: Text {
-      every from: Size {
-        queue(spare, song).count_of(from)
-          == Int(is_spare(fetched, kept, song, from) and Int(fetched[from].standing) < pass)
-      }
-    }
-
     for at, item in fetched {
       invariant every song: Text {
         every from: Size {
