@@ -2,14 +2,7 @@
 
 ## Open questions about the spec
 
-- **What does a pin hold?** Here, no upload can remove or move a pinned entry. It doesn't hold a position: other tracks may be added, removed or moved around it. So a friend can take a pinned first track to the end, by one swap at a time.
-- **Who wins when moves contradict each other?** Here, the later upload, and the host is told.
-- **In order, what of a track that lands behind a listener?** Here, they hear it once they've reached the end of the list, so that a move never costs them a track.
-- **How does the service know which version a player fetched?** Here, the player sends back the `version` that came with its list. Remembering each player's last fetch would go wrong whenever a reply was lost.
 - **Are a member's uploads from one version separate edits, or does each replace the last?** Here, separate, since they may come from two players. So if a player misses its reply to `a b a` → `a b`, and then sends `b a` from the same version, both `a`s go. If it adds a song, and then sends it in another place, the song is added twice. Telling players apart would need an id from each.
-- **Should a retry take effect once a pin has been lifted?** Here it does, if the first reply gave the same version back, since it looks just like a friend who's trying again. That's an exception to rule 8.
-- **Do moves of different tracks contradict each other if they only end in an order that nobody had?** Here, only if one of the friends had the two side by side. From `a b c d e f g`, the uploads `a b c d e g f` and `a b d e c f g` give `a b d e g c f`, with no report, though both had `c` before `g`.
-- **Is the choice between equally short readings good enough?** It removes the fewest tracks that it can, except where two or more songs have each lost more appearances to friends than the upload lacks, and still have some. There it may remove an entry that another reading would spare. An exact choice would need a search, and the alternative is to refuse such uploads.
 - **When may the first release's version tags be refused?** They're still accepted, and aren't tied to a playlist, so one also works on another playlist with the same songs and version number.
 
 ## Rules that must always hold
@@ -23,11 +16,12 @@ An *entry* is one appearance of a song in a playlist.
 5. No upload removes or moves a pinned entry.
 6. The host is told of moves that contradicted each other.
 7. Only the host and their friends see or change a playlist, and only I move my place in it.
-8. A retry of my upload changes nothing, and tells the host nothing twice.
+8. A retry of my upload changes nothing, and tells the host nothing twice. The exception is an upload whose reply gave its own version back: a retry of that may take effect once a pin has been lifted.
 
 ## Other rules
 
 Uploads:
+- A player sends back the `version` that came with its list.
 - A song that leaves one place and turns up in another in the same upload was moved. One that's removed, and added again by a later upload, is a new entry, which plays again.
 - Where two readings of an upload need equally few moves, the service takes a removal as being of an entry that's already gone, and after that it leaves pinned entries alone. Otherwise, of two appearances side by side, the second is the one added or removed.
 - An added or moved track goes where its neighbors were in the sender's version, even if they've since moved or gone, and after anything that others have put there.
@@ -35,13 +29,16 @@ Uploads:
 - In any other upload, if a member adds a song or makes a move in the same place as they already have since that version, it's taken for a retry and does nothing, even if a friend has undone it. The same song from two members is two entries.
 - An upload needs no idempotency key. If it's repeated under one and its reply was too long to store, the repeat gets 409 `already_done`.
 - A playlist's uploads and pins take turns. One that has waited for 25 seconds gets 503 `busy`, and has done nothing.
-- A conflict doesn't refuse an upload: the rest of it is applied. Pins hold against the host's uploads too.
+- A conflict doesn't refuse an upload: the rest of it is applied. Of two moves that contradict each other, the later wins.
+- A pin holds an entry, and not a position, so other tracks may be added, removed or moved around it. Pins hold against the host's uploads too.
+- Moves of different tracks that only end in an order that nobody had are reported if one of the friends had the two side by side, and otherwise aren't.
 - A move or removal that was refused is reported once, however often that member asks for it from that version. A move to another position counts as another move.
 - A version can be uploaded until over 20,000 entries have been moved or removed since. After that, or for a version that the playlist never had, the reply is 409 `unknown_version`, and the player has to fetch again.
 
 Listening:
 - Each member has one round in order and one shuffled, which all their players share.
 - In order too, an entry plays once in a round. A listener follows their track if it's moved, and goes on from where it was if it's removed. Once that removal is too old to be remembered, they go on from the track that they heard before it.
+- In order, a track that lands behind a listener plays once they've reached the end of the list.
 - A new entry joins the rounds that are under way, or that have finished. A round never starts again by itself.
 
 Sharing:
