@@ -3,7 +3,6 @@
 ## Open questions about the spec
 
 - **Are a member's uploads from one version separate edits, or does each replace the last?** Here, separate, since they may come from two players. So if a player misses its reply to `a b a` → `a b`, and then sends `b a` from the same version, both `a`s go. If it adds a song, and then sends it in another place, the song is added twice. Telling players apart would need an id from each.
-- **When may the first release's version tags be refused?** They're still accepted, and aren't tied to a playlist, so one also works on another playlist with the same songs and version number.
 
 ## Rules that must always hold
 
@@ -33,7 +32,7 @@ Uploads:
 - A pin holds an entry, and not a position, so other tracks may be added, removed or moved around it. Pins hold against the host's uploads too.
 - Moves of different tracks that only end in an order that nobody had are reported if one of the friends had the two side by side, and otherwise aren't.
 - A move or removal that was refused is reported once, however often that member asks for it from that version. A move to another position counts as another move.
-- A version can be uploaded until over 20,000 entries have been moved or removed since. After that, or for a version that the playlist never had, the reply is 409 `unknown_version`, and the player has to fetch again.
+- A version can be uploaded until over 20,000 entries have been moved or removed since. After that, for a version that the playlist never had, or for a tag from the first release, the reply is 409 `unknown_version`, and the player has to fetch again.
 
 Listening:
 - Each member has one round in order and one shuffled, which all their players share.

@@ -27,21 +27,15 @@ pub fn add_routes(edit router: http.Router<Text>) {
 // What players know a version by. Beside its number it has a hash of its songs and its playlist's
 // id, so a tag that was miscounted, is another playlist's or is newer than a restored backup can't
 // pass for a list that the player never saw.
-fn version_tag(version: Int, songs: [Song], seed: u64) -> Text {
-  "{version}-{xxh.xxh64(json.encode(songs), seed).hex(16)}"
+fn version_tag(playlist_id: Str, version: Int, songs: [Song]) -> Text {
+  "{version}-{xxh.xxh64(json.encode(songs), xxh.xxh64(playlist_id)).hex(16)}"
 }
 
-fn seed_of(playlist_id: Str) -> u64 { xxh.xxh64(playlist_id) }
-
-// Players may still hold tags from the first release, which left the playlist's id out.
-const first_releases_seed: u64 = 0
-
 fn tagged_version(playlist_id: Str, tracks: Tracks, tag: Str) -> Int {
-  if tag.cut('-').0.to_int() is some(version) and tracks.has_version(version) {
-    songs = tracks.songs_in(version)
-    for seed in [seed_of(playlist_id), first_releases_seed] {
-      if tag == version_tag(version, songs, seed) { return version }
-    }
+  if tag.cut('-').0.to_int() is some(version)
+      and tracks.has_version(version)
+      and tag == version_tag(playlist_id, version, tracks.songs_in(version)) {
+    return version
   }
 
   fail error.conflict("That version isn't known. Fetch the list again.", code: "unknown_version")
@@ -53,7 +47,7 @@ data WholeList is Json { version: Text, songs: Songs }
 
 fn latest_list(playlist_id: Str, tracks: Tracks) -> WholeList {
   songs = tracks.songs_in(tracks.version)
-  WholeList { version: version_tag(tracks.version, songs, seed_of(playlist_id)), songs }
+  WholeList { version: version_tag(playlist_id, tracks.version, songs), songs }
 }
 
 fn fetch(caller: SignedIn<Text>, request: Request, id: Str) -> WholeList {

@@ -39,10 +39,18 @@ test "so is another playlist's, even if it has the same songs" with scenarios {
   })
 }
 
-test "a version that the first release handed out can still be uploaded" with scenarios {
+test "so is one in the first release's form, which left the playlist's id out" with scenarios {
   with_server(() => {
-    expect word_in(host_playlist("ann", "abc").upload("1-9a3aa8b34355c324", "ac")) == "ac"
+    ann = host_playlist("ann", "abc")
+    before = ann.fetch().body
+    reply = ann.upload("1-9a3aa8b34355c324", "ac")
+    expect reply.status() == 409 and reply.contains("unknown_version")
+    expect ann.fetch().body == before
   })
+}
+
+test "a tag keeps its form, since players hold theirs across a release" {
+  expect version_tag("trip", 1, ["a", "b", "c"]) == "1-f854bb97ac9ea782"
 }
 
 test "a reply can be uploaded as it is, but missing songs aren't taken for an empty list"
