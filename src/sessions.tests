@@ -11,10 +11,12 @@ type Action = added | moved | removed
 data Deed { version: Int, by: Text, action: Action, entry: Entry }
 
 // One upload, with all that's known of it from outside. `since` is what was done after the version
-// that the sender had `seen`, oldest first.
+// `base`, which is the list that the sender had `seen`, oldest first.
 data Turn {
   sender: Text,
+  base: Int,
   seen: List<Entry>,
+  sent: List<Song>,
   steps: List<Step>,
   since: List<Deed>,
   pinned: Set<Int>,
@@ -170,8 +172,9 @@ fn index_in(entries: [Entry], entry: Entry) -> Size {
 
 const alphabet = "abcde"
 
-fn edited(edit rng: random.Rng, seen: [Entry]) -> List<Song> {
-  var list = seen.map(entry => entry.song)
+fn songs_of(entries: [Entry]) -> List<Song> { entries.map(entry => entry.song) }
+
+fn edited(edit rng: random.Rng, take list: List<Song>) -> List<Song> {
   for _ in 0..rng.below(4) {
     if list.is_empty() or rng.below(list.size + 4) < 3 {
       list.insert(rng.below(list.size + 1), songs(alphabet)[rng.below(alphabet.size)])
@@ -207,7 +210,9 @@ fn Session.upload(edit self, sender: Str, base: Int, list: [Song]) -> Turn {
   outcome = merge.merge(edit @tracks, merge.interpret(@tracks, sender, base, list))
   turn = Turn {
     sender,
+    base,
     seen,
+    sent: list,
     steps: inference.infer(fetched, list),
     since: @deeds.filter(deed => deed.version > base),
     pinned: @pinned,
@@ -248,7 +253,7 @@ fn Session.expect_history(self) {
 }
 
 // Three friends upload edits of recent versions, while pins come and go and versions are forgotten.
-fn drawn_turns(seed: u64) -> List<Turn> {
+fn turns_from_recent_versions(seed: u64) -> List<Turn> {
   var rng = random.new(seed), session = Session("abacbdae"), turns = List<Turn>()
   for _ in 0..30 {
     if rng.below(4) == 0 and rng.choice(session.tracks.entries()) is some(entry) {
@@ -259,13 +264,71 @@ fn drawn_turns(seed: u64) -> List<Turn> {
     base = session.tracks.version - rng.below(6)
     if session.tracks.has_version(base) {
       sender = ["ann", "bo", "cy"][rng.below(3)]
-      turns.push(session.upload(sender, base, edited(edit rng, session.versions[base])))
+      list = edited(edit rng, songs_of(session.versions[base]))
+      turns.push(session.upload(sender, base, list))
     }
 
     session.expect_history()
   }
 
   turns
+}
+
+data Player { member: Text, base: Int, list: List<Song> }
+
+// Players miss most of their replies, and go on editing the list that they have. Bo has two.
+fn turns_with_lost_replies(seed: u64) -> List<Turn> {
+  var rng = random.new(seed), session = Session("abacbaba"), turns = List<Turn>()
+  var players = ["ann", "bo", "bo"].map(member => {
+    Player { member, base: 1, list: songs_of(session.versions[1]) }
+  })
+
+  for _ in 0..30 {
+    if rng.below(8) == 0 and rng.choice(session.tracks.entries()) is some(entry) {
+      session.toggle_pin(entry)
+    }
+
+    edit player = players[rng.below(players.size)]
+    player.list = edited(edit rng, player.list)
+    turn = session.upload(player.member, player.base, player.list)
+    if rng.below(4) == 0 {
+      (player.base, player.list) = (session.tracks.version, songs_of(turn.after))
+    }
+
+    turns.push(turn)
+    session.expect_history()
+  }
+
+  turns
+}
+
+fn drawn_turns(seed: u64) -> List<Turn> {
+  turns_from_recent_versions(seed) + turns_with_lost_replies(seed)
+}
+
+// Each member's uploads from each version.
+fn drawn_series(seed: u64) -> List<List<Turn>> {
+  [turns_from_recent_versions(seed), turns_with_lost_replies(seed)].flat_map(turns => {
+    turns.group_by(turn => (turn.sender, turn.base)).values()
+  })
+}
+
+fn appearances(entries: [Entry], song: Song) -> Int { entries.count(entry => entry.song == song) }
+
+// How many more appearances of the song the upload has than its version.
+fn Turn.growth(self, song: Song) -> Int { @sent.count(it => it == song) - appearances(@seen, song) }
+
+test "a member's uploads from one version remove no more than the one that lacks most" (seed: u64) {
+  for series in drawn_series(seed) {
+    for song in songs(alphabet) {
+      var removed = 0, most_lacked = 0
+      for turn in series {
+        removed += appearances(turn.removed(), song)
+        most_lacked = max(most_lacked, -turn.growth(song))
+        expect removed <= most_lacked
+      }
+    }
+  }
 }
 
 test "an upload of any version takes effect, and disturbs nothing else" (seed: u64) {
