@@ -1,14 +1,16 @@
 // Works out what a player did, from the list that it fetched and the list that it uploaded.
 //
 // As many appearances as possible keep their order. Of the rest, a song that left one place and
-// turned up in another was moved, and only what's left over was added or removed.
+// turned up in another was moved, and only what's left over was added or removed. But where the
+// upload lacks a song, the appearances that its sender has removed already are the missing ones.
 import diff
 
 pub type Song = Text where 1 <= it.size <= 200
 
-// What has become of a fetched entry since. If some of a song's appearances were moved and others
-// removed, those that were moved are taken in this order.
-pub type Standing = listed | pinned | gone
+// What has become of a fetched entry since. It's `withdrawn` if the sender removed it, and `gone`
+// if a friend did. If some of a song's appearances were moved and others removed, those that were
+// moved are taken in this order.
+pub type Standing = listed | pinned | gone | withdrawn
 
 pub data Fetched { song: Song, standing: Standing = :listed }
 
@@ -47,8 +49,47 @@ pub spec fn is_thrifty(steps: [Step], fetched: [Song]) -> Bool {
   every at, song in fetched { names(steps, at) or not steps.has(:add(song)) }
 }
 
-// Returns a step for each uploaded song, with the fewest moves that can explain the upload.
+// Returns a step for each uploaded song, with the fewest moves that can explain the upload once its
+// withdrawn entries are accounted for.
 pub fn infer(fetched: [Fetched], uploaded: [Song]) -> List<Step> {
+  claim spells(result, fetched.map(item => item.song), uploaded)
+  claim is_orderly(result)
+  claim is_thrifty(result, fetched.map(item => item.song))
+
+  shortest_reading(limit_withdrawn(fetched, uploaded), uploaded)
+}
+
+// Leaves no more of a song's entries withdrawn than the upload lacks. The upload sends the others
+// back, so they count as gone.
+fn limit_withdrawn(fetched: [Fetched], uploaded: [Song]) -> List<Fetched> {
+  claim result.map(item => item.song) == fetched.map(item => item.song)
+
+  tallies = tallies_of(fetched, uploaded)
+  var limited = copy fetched, undecided = List<Size>()
+  for at, item in fetched {
+    tally = tallies[item.song]
+    if item.standing is :withdrawn and tally.withdrawn > tally.lacking() {
+      limited[at].standing = :gone
+      if tally.lacking() > 0 { undecided.push(at) }
+    }
+  }
+
+  if undecided.is_empty() { return limited }
+
+  // The missing ones are first those that the upload has no place for anyway.
+  kept = Set.of(align(limited, uploaded).filter_map(from => from))
+  var missing = Map<Text, Int>()
+  for at in undecided.sorted_by(at => kept.has(at)) {
+    song = fetched[at].song
+    missing.increment(song)
+    if missing[song] <= tallies[song].lacking() { limited[at].standing = :withdrawn }
+  }
+
+  limited
+}
+
+// It keeps no withdrawn entry, and only moves one if its song has no other to spare.
+fn shortest_reading(fetched: [Fetched], uploaded: [Song]) -> List<Step> {
   claim spells(result, fetched.map(item => item.song), uploaded)
   claim is_orderly(result)
   claim is_thrifty(result, fetched.map(item => item.song))
@@ -134,7 +175,7 @@ fn spare_positions(fetched: [Fetched], kept: Set<Size>) -> Map<Text, Deque<Size>
 }
 
 // For each uploaded song, returns its position in `fetched` if it's in the heaviest of the two
-// lists' longest common subsequences.
+// lists' longest common subsequences. Withdrawn entries are left out.
 fn align(fetched: [Fetched], uploaded: [Song]) -> List<Size?> {
   claim result.size == uploaded.size
   claim every at, item in result {
@@ -171,26 +212,37 @@ fn align(fetched: [Fetched], uploaded: [Song]) -> List<Size?> {
   kept
 }
 
-// How often a song is in the upload, and how many of its fetched entries are still there or gone.
-data Tally { uploaded: Int = 0, still_there: Int = 0, gone: Int = 0 }
+// How often a song is in the upload, and what has become of its fetched entries.
+data Tally { uploaded: Int = 0, still_there: Int = 0, gone: Int = 0, withdrawn: Int = 0 }
+
+fn Tally.lacking(self) -> Int { @still_there + @gone + @withdrawn - @uploaded }
+
+fn tallies_of(fetched: [Fetched], uploaded: [Song]) -> Map<Text, Tally> {
+  var tallies = Map<Text, Tally>()
+  for song in uploaded { tallies.get_or_insert(song, Tally {}).uploaded += 1 }
+  for item in fetched {
+    edit tally = tallies.get_or_insert(item.song, Tally {})
+    match item.standing {
+      :listed | :pinned => tally.still_there += 1
+      :gone => tally.gone += 1
+      :withdrawn => tally.withdrawn += 1
+    }
+  }
+
+  tallies
+}
 
 // What it's worth to keep each fetched entry in its place, where readings need equally few moves.
 //
 // To keep an entry that's gone can mean removing another appearance of its song instead, which is
 // worse than running into a pin. So each weight counts for more than all the lesser ones together.
 fn weigh(fetched: [Fetched], uploaded: [Song]) -> List<Int> {
-  var tallies = Map<Text, Tally>()
-  for song in uploaded { tallies.get_or_insert(song, Tally {}).uploaded += 1 }
-  for item in fetched {
-    edit tally = tallies.get_or_insert(item.song, Tally {})
-    if item.standing is :gone { tally.gone += 1 } else { tally.still_there += 1 }
-  }
-
+  tallies = tallies_of(fetched, uploaded)
   (will_cost_a_track, may_cost_a_track) = (-fetched.size * fetched.size, -fetched.size)
   fetched.map(item => {
     tally = tallies[item.song]
     match item.standing {
-      :listed => 0
+      :listed | :withdrawn => 0
       :pinned => 1
       :gone if tally.still_there == 0 or tally.uploaded >= tally.still_there + tally.gone => 0
       :gone if tally.uploaded > tally.still_there => may_cost_a_track
@@ -209,7 +261,8 @@ type Band { behind: Size, ahead: Size, cells: List<u8> }
 // The library's diff may not be the shortest, and can't weigh ties. But the best alignment skips no
 // more songs than it does, so a small edit of a long list only needs a narrow band.
 fn Band.new(fetched: [Fetched], uploaded: [Song]) -> Band {
-  same = diff.items(fetched.map(item => item.song), uploaded).count(change => change is :same(_, _))
+  pairable = fetched.filter(item => item.standing is not :withdrawn).map(item => item.song)
+  same = diff.items(pairable, uploaded).count(change => change is :same(_, _))
   (behind, ahead) = (fetched.size - same, uploaded.size - same)
   cell_count = fetched.size * (behind + ahead + 1)
   Band { behind, ahead, cells: List.filled(cell_count.ceil_div(4), u8(0)) }
@@ -246,7 +299,7 @@ fn fill_band(fetched: [Fetched], uploaded: [Song]) -> Band {
   // The best score so far on each diagonal.
   var scores = List.filled(band.width(), 0) + [outside]
   for row, item in fetched {
-    number = numbers.get(item.song)
+    number = if item.standing is :withdrawn { none } else { numbers.get(item.song) }
     gain = pair_score + weights[row]
     var left = if row < band.behind { 0 } else { outside }
     for column in max(row - band.behind, 0)..min(row + band.ahead + 1, columns.size) {

@@ -35,6 +35,19 @@ test "so is one that could be of a pinned entry instead" {
   expect infer(fetched + listed("bc"), songs("bca")) == [:keep(2), :keep(3), :move(1)]
 }
 
+test "an entry that the sender has removed is the missing one, even if that needs more moves" {
+  fetched = listed("abc") + [Fetched { song: "a", standing: :withdrawn }]
+  expect infer(fetched, songs("bca")) == [:keep(1), :keep(2), :move(0)]
+  expect infer(fetched, songs("abca")) == [:keep(0), :keep(1), :keep(2), :keep(3)]
+}
+
+test "if they've removed more than the upload lacks, it sends back those that it has in place" {
+  withdrawn = [Fetched { song: "a", standing: :withdrawn }]
+  fetched = withdrawn + listed("b") + withdrawn + listed("ca")
+  expect infer(fetched, songs("abca")) == [:keep(0), :keep(1), :keep(3), :keep(4)]
+  expect infer(fetched, songs("baca")) == [:keep(1), :keep(2), :keep(3), :keep(4)]
+}
+
 // The most songs that can keep their order, and the most that they can weigh, from the whole table.
 fn best_kept(fetched: [Fetched], uploaded: [Song]) -> (Int, Int) {
   weights = weigh(fetched, uploaded)
@@ -44,7 +57,7 @@ fn best_kept(fetched: [Fetched], uploaded: [Song]) -> (Int, Int) {
     for at, song in uploaded {
       var best = if row[at] < above[at + 1] { above[at + 1] } else { row[at] }
       paired = (above[at].0 + 1, above[at].1 + weights[from])
-      if song == item.song and best < paired { best = paired }
+      if song == item.song and item.standing is not :withdrawn and best < paired { best = paired }
       row.push(best)
     }
 
@@ -71,8 +84,20 @@ fn expect_best_reading(fetched: [Fetched], uploaded: [Song]) {
   }
 
   expect spelled == uploaded and kept.is_sorted()
-  weights = weigh(fetched, uploaded)
-  expect (kept.size, kept.sum(at => weights[at])) == best_kept(fetched, uploaded)
+
+  // What the sender has removed is missing first. The reading is the best that leaves those out.
+  var rest = copy fetched
+  for at, item in fetched {
+    if item.standing is not :withdrawn {
+      expect used.has(at)
+        or not used.any(other => fetched[other] == Fetched { ..item, standing: :withdrawn })
+    } else if used.has(at) {
+      rest[at].standing = :gone
+    }
+  }
+
+  weights = weigh(rest, uploaded)
+  expect (kept.size, kept.sum(at => weights[at])) == best_kept(rest, uploaded)
 
   // No song is both removed and added, so it loses no more appearances than the upload lacks.
   for at, item in fetched { expect used.has(at) or not added.has(item.song) }

@@ -15,7 +15,7 @@ const max_history = 20_000
 pub data Upload { sender: Text, base: Int, steps: List<Step> }
 
 // This is the slow part of an upload. Where it can be read in several ways, the choice depends on
-// which entries are pinned or gone today.
+// which entries are pinned or gone today, and on what the sender has done since.
 pub fn interpret(tracks: Tracks, sender: Str, base: Int, songs: [Song]) -> Upload {
   require tracks.has_version(base)
 
@@ -25,15 +25,12 @@ pub fn interpret(tracks: Tracks, sender: Str, base: Int, songs: [Song]) -> Uploa
     and is_orderly(result.steps)
     and is_thrifty(result.steps, seen)
 
-  listed = Set.of(tracks.entries().map(entry => entry.id))
+  latest = tracks.latest_slots()
   fetched = tracks.slots.filter(slot => slot.is_in(base)).map(slot => {
     id = slot.entry.id
-    standing: Standing = if tracks.pinned.has(id) {
-      :pinned
-    } else if listed.has(id) {
-      :listed
-    } else {
-      :gone
+    standing: Standing = match tracks.slots[latest[id]].vacated {
+      some(removal) => if removal.by == sender { :withdrawn } else { :gone }
+      none => if tracks.pinned.has(id) { :pinned } else { :listed }
     }
 
     Fetched { song: slot.entry.song, standing }

@@ -199,14 +199,16 @@ fn Session.new(word: Str) -> Session {
   Session { tracks, versions: [[], tracks.entries()] }
 }
 
-fn Session.standing(self, entry: Entry) -> Standing {
+fn Session.standing(self, entry: Entry, sender: Str) -> Standing {
   if @pinned.has(entry.id) { return :pinned }
-  if @versions[@versions.size - 1].has(entry) { :listed } else { :gone }
+  removal =
+    @deeds.first_where(deed => deed.action == :removed and deed.entry == entry) else return :listed
+  if removal.by == sender { :withdrawn } else { :gone }
 }
 
 fn Session.upload(edit self, sender: Str, base: Int, list: [Song]) -> Turn {
   (seen, before) = (@versions[base], @versions[@versions.size - 1])
-  fetched = seen.map(entry => Fetched { song: entry.song, standing: @standing(entry) })
+  fetched = seen.map(entry => Fetched { song: entry.song, standing: @standing(entry, sender) })
   outcome = merge.merge(edit @tracks, merge.interpret(@tracks, sender, base, list))
   turn = Turn {
     sender,
