@@ -1,7 +1,7 @@
 // A player that loses an upload's reply still holds its old version, and sends its next edit from
 // that. What its member has done since counts toward the upload.
 import server/scenarios
-import ./players { host_playlist, with_server, word_in }
+import ./players { host_playlist, Player, with_server, word_in }
 
 test "an appearance that the sender has removed is the one that's missing" with scenarios {
   with_server(() => {
@@ -28,5 +28,48 @@ test "an upload that lacks more appearances removes the rest" with scenarios {
     ann = host_playlist("ann", "abcad")
     (bo, fetched) = (ann.invite("bo"), ann.version())
     for word in ["bcad", "bcd"] { expect word_in(bo.upload(fetched, word)) == word }
+  })
+}
+
+// A line for each conflict in the host's report, with both members' names.
+fn Player.rivalries(self) -> List<Text> {
+  reply = @client.get("{@path}/conflicts")
+  List.filled_by(reply.int_at("conflicts.size"), at => {
+    ["kind", "sender", "rival"].map(field => reply.text_at("conflicts.{at}.{field}")).join(" ")
+  })
+}
+
+test "a member isn't their own rival in the report, though the reply tells them" with scenarios {
+  with_server(() => {
+    ann = host_playlist("ann", "abcde")
+    (bo, cy, fetched) = (ann.invite("bo"), ann.invite("cy"), ann.version())
+    expect word_in(bo.upload(fetched, "bcade")) == "bcade"
+    reply = bo.upload(fetched, "bcdea")
+    expect word_in(reply) == "bcdea" and reply.text_at("conflicts.0.kind") == "moved_twice"
+    expect ann.report().is_empty()
+
+    expect word_in(cy.upload(fetched, "bcade")) == "bcade"
+    expect ann.rivalries() == ["moved_twice cy bo"]
+  })
+}
+
+test "a move that crosses a friend's is reported, though its sender had moved that entry"
+    with scenarios {
+  with_server(() => {
+    ann = host_playlist("ann", "abcdef")
+    (bo, cy, fetched) = (ann.invite("bo"), ann.invite("cy"), ann.version())
+    expect word_in(bo.upload(fetched, "cabdef")) == "cabdef"
+    expect word_in(cy.upload(fetched, "abcfde")) == "cabfde"
+    expect word_in(bo.upload(fetched, "abdefc")) == "abfdec"
+    expect ann.rivalries() == ["crossed bo cy"]
+  })
+}
+
+test "a pin's refusal is reported even if the host ran into it" with scenarios {
+  with_server(() => {
+    ann = host_playlist("ann", "abc")
+    expect ann.client.put("{ann.path}/entries/1/pin", "").status() == 204
+    for word in ["bca", "bc"] { expect word_in(ann.upload(ann.version(), word)) == "abc" }
+    expect ann.report() == ["moved_pinned a by ann", "removed_pinned a by ann"]
   })
 }
