@@ -79,3 +79,30 @@ test "dragging the same tracks in opposite directions is reported, however it's 
     }
   }
 }
+
+// Whether the host hears of Bo and Cy, if all of these are sent from the same version.
+fn is_host_told(uploads: [(Str, Str)]) -> Bool {
+  var tracks = tracks_of("abcdef")
+  uploads.any(((sender, word)) => {
+    found = merge.merge(edit tracks, merge.interpret(tracks, sender, 1, songs(word))).conflicts
+    found.any(conflict => conflict.rival != sender)
+  })
+}
+
+test "a move that contradicts a friend's is reported, whatever its sender had moved before" {
+  var drags = Set<Text>()
+  for from in 0..6 {
+    for to in 0..6 { drags.add(dragged(from, 1, to)) }
+  }
+
+  for cys in drags {
+    for second in drags {
+      if not is_host_told([("cy", cys), ("bo", second)]) { continue }
+      for first in drags {
+        // A move that Bo has made already isn't made by Cy.
+        expect is_host_told([("cy", cys), ("bo", first), ("bo", second)])
+        expect first == cys or is_host_told([("bo", first), ("cy", cys), ("bo", second)])
+      }
+    }
+  }
+}

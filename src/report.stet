@@ -59,6 +59,9 @@ pub fn Report.unreported(self, found: [Conflict], sender: Str, base: Int) -> Lis
 
 // The oldest incidents make way, so that a host who never reads them doesn't block uploads.
 pub fn Report.add(edit self, found: [Conflict], sender: Str, base: Int, at: Moment) {
+  // Nobody is reported as their own rival.
+  proved require every conflict in found { conflict.rival != sender }
+
   // It has the latest 10,000 conflicts, in order, and these are known by their sender and version.
   spec all = (old @incidents).map(it => it.conflict) + found
   claim @incidents.map(it => it.conflict) == all[max(all.size - 10_000, 0)..]
