@@ -13,7 +13,7 @@ An *entry* is one appearance of a song in a playlist.
 3. If the list hasn't changed since I fetched it and no pin is in the way, it becomes just what I uploaded, by the fewest moves.
 4. Within one shuffle, I hear no entry twice and miss none that's still in the list, however it changes.
 5. No upload removes or moves a pinned entry.
-6. The host is told of moves that contradicted each other.
+6. The host is told whenever two different members' moves contradict each other, and never that a member contradicted themselves.
 7. Only the host and their friends see or change a playlist, and only I move my place in it.
 8. A retry of my upload changes nothing, and tells the host nothing twice. The exception is an upload whose reply gave its own version back: a retry of that may take effect once a pin has been lifted.
 
@@ -30,6 +30,7 @@ Uploads:
 - An upload needs no idempotency key. If it's repeated under one and its reply was too long to store, the repeat gets 409 `already_done`.
 - A playlist's uploads and pins take turns. One that has waited for 25 seconds gets 503 `busy`, and has done nothing.
 - A conflict doesn't refuse an upload: the rest of it is applied. Of two moves that contradict each other, the later wins.
+- A conflict between a member and themselves is only in the upload's reply. If the same move crosses a friend's too, the reply has both.
 - A pin holds an entry, and not a position, so other tracks may be added, removed or moved around it. Pins hold against the host's uploads too.
 - Moves of different tracks that only end in an order that nobody had are reported if one of the friends had the two side by side, and otherwise aren't.
 - A move or removal that was refused is reported once, however often that member asks for it from that version. A move to another position counts as another move.

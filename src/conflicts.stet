@@ -1,6 +1,6 @@
 // Finds where an upload contradicts a pin, or something that its sender hadn't seen. This only
 // reports: it has no say in what the merge does.
-import ./tracks { Entry, Plan, Slot, Spot, Tracks }
+import ./tracks { Entry, Plan, Slot, Spot, Stamp, Tracks }
 
 // - `moved_twice`: two uploads moved one entry to different places.
 // - `crossed`: two uploads moved different entries, and one put its entry right beside the other.
@@ -37,7 +37,7 @@ pub spec fn reports_undoing(found: [Conflict], slot: Slot) -> Bool {
 
 // `tracks` is as it was before `plan`, which came from an upload of the version `base`. `sent` has
 // the ids of the entries that the upload kept or moved, in its order.
-pub fn find(tracks: Tracks, plan: Plan, base: Int, sent: [Int]) -> List<Conflict> {
+pub fn find(tracks: Tracks, plan: Plan, sender: Str, base: Int, sent: [Int]) -> List<Conflict> {
   claim every slot in tracks.slots {
     id = slot.entry.id
     if tracks.is_valid()
@@ -62,76 +62,125 @@ pub fn find(tracks: Tracks, plan: Plan, base: Int, sent: [Int]) -> List<Conflict
   }
 
   (uploaded, today) = (Ranking(sent), Ranking(tracks.entries().map(entry => entry.id)))
+  (latest, wanted) = (tracks.latest_slots(), uploaded.shared_with(today))
+  found = today.shared_with(uploaded).ids.map(id => latest[id])
+  found_by_friends = found.filter(at => {
+    tracks.slots[at].filled.version <= base or tracks.slots[at].filled.by != sender
+  })
+
   comparison = Comparison {
     tracks,
     plan,
+    sender,
     base,
-    latest: tracks.latest_slots(),
-    wanted: uploaded.shared_with(today),
-    found: today.shared_with(uploaded),
+    latest,
+    places: places_of_moved(tracks, plan),
+    wanted,
+    found: [found, found_by_friends],
   }
 
   prove every at, slot in tracks.slots {
     if tracks.is_valid() and slot.vacated is none { comparison.latest.get(slot.entry.id) == at }
   }
 
-  comparison.latest.filter_map((id, at) => {
+  var all = List<Conflict>()
+  for id, at in comparison.latest {
     slot = tracks.slots[at]
-    Cause { kind, rival, crossed } = try comparison.cause(slot)
     (found_at, wanted_at) = (today.ranks.get(id), plan.moves.get(id)?.position)
-    Conflict { kind, entry: slot.entry, crossed, rival, found_at, wanted_at }
-  })
+    for Cause { kind, rival, crossed } in comparison.causes(slot) {
+      all.push(Conflict { kind, entry: slot.entry, crossed, rival, found_at, wanted_at })
+    }
+  }
+
+  all
 }
 
-// `wanted` and `found` rank the same entries, as the upload has them and as today's list does.
+// For each entry that the plan moves, the index of each slot that it has had.
+fn places_of_moved(tracks: Tracks, plan: Plan) -> Map<Int, List<Size>> {
+  var places = Map<Int, List<Size>>()
+  for at, slot in tracks.slots {
+    if plan.moves.has(slot.entry.id) { places.get_or_insert(slot.entry.id, []).push(at) }
+  }
+
+  places
+}
+
+// `wanted` ranks the entries that are in
+// both the upload and today's list, and `found` has their slots, in order. It has them again
+// without those that the sender has filled since, which may have come between two that a friend put
+// side by side.
 type Comparison {
   tracks: read Tracks,
   plan: read Plan,
+  sender: Str,
   base: Int,
   latest: Map<Int, Size>,
+  places: Map<Int, List<Size>>,
   wanted: Ranking,
-  found: Ranking,
+  found: List<List<Size>>,
 }
 
 data Cause { kind: Kind, rival: Text? = none, crossed: Entry? = none }
 
-// What the plan runs into for one entry, given that entry's latest slot.
-fn Comparison.cause(self, slot: Slot) -> Cause? {
+// What the plan runs into for one entry, given that entry's latest slot. The host isn't told of a
+// conflict with the sender's own move, so that mustn't take the place of one with a friend's.
+fn Comparison.causes(self, slot: Slot) -> List<Cause> {
   id = slot.entry.id
-  (is_pinned, was_moved) = (@tracks.pinned.has(id), slot.filled.version > @base)
+  (is_pinned, mover) = (@tracks.pinned.has(id), @move_to(slot)?.by)
   if @plan.moves.get(id) is some(spot) {
-    if is_pinned { return Cause { kind: :moved_pinned } }
-    if slot.vacated is some(stamp) { return Cause { kind: :moved_after_removal, rival: stamp.by } }
-    if was_moved { return Cause { kind: :moved_twice, rival: slot.filled.by } }
-    return @crossing(id, spot)
+    if is_pinned { return [Cause { kind: :moved_pinned }] }
+    if slot.vacated is some(stamp) {
+      return [Cause { kind: :moved_after_removal, rival: stamp.by }]
+    }
+
+    var causes = @crossings(id, spot)
+    if mover is not none { causes.insert(0, Cause { kind: :moved_twice, rival: mover }) }
+    own = causes.first_where(cause => cause.rival == @sender)
+    return [own, causes.first_where(cause => cause.rival != @sender)].filter_map(cause => cause)
   }
 
   if @plan.removals.has(id) and slot.is_current() {
-    if is_pinned { return Cause { kind: :removed_pinned } }
-    if was_moved {
-      return Cause { kind: :removed_after_move, rival: slot.filled.by }
-    }
+    if is_pinned { return [Cause { kind: :removed_pinned }] }
+    if mover is not none { return [Cause { kind: :removed_after_move, rival: mover }] }
   }
 
-  none
+  []
+}
+
+// The upload that moved the entry to this slot, if that was after the sender's version.
+fn Comparison.move_to(self, slot: Slot) -> Stamp? {
+  if slot.filled.version > @base { slot.filled } else { none }
 }
 
 // Dragging tracks up can be read as moving their neighbor down. So two friends who drag the same
 // tracks opposite ways may seem to have moved different entries, and only this finds them.
-fn Comparison.crossing(self, id: Int, spot: Spot) -> Cause? {
-  for neighbor in @wanted.neighbors(id) + @found.neighbors(id) {
-    at = @latest[neighbor]
-    slot = @tracks.slots[at]
-    if slot.filled.version <= @base or @plan.moves.has(neighbor) { continue }
+//
+// If this entry has been moved already, what counts is the place in which the rival saw it.
+fn Comparison.crossings(self, id: Int, spot: Spot) -> List<Cause> {
+  var causes = List<Cause>()
+  for place in @places[id] {
+    wanted_beside = @wanted.neighbors(id).map(neighbor => @latest[neighbor])
+    for at in wanted_beside + @found.flat_map(slots => beside(place, slots)) {
+      slot = @tracks.slots[at]
+      rival = @move_to(slot) else continue
+      seen = max(rival.base else rival.version - 1, @base)
+      if @plan.moves.has(slot.entry.id) or not @tracks.slots[place].is_in(seen) { continue }
 
-    will_precede = spot.before <= at
-    if will_precede != @wanted.precedes(id, neighbor)
-        or will_precede != @found.precedes(id, neighbor) {
-      return Cause { kind: :crossed, rival: slot.filled.by, crossed: slot.entry }
+      will_precede = spot.before <= at
+      if will_precede != @wanted.precedes(id, slot.entry.id) or will_precede != (place < at) {
+        causes.push(Cause { kind: :crossed, rival: rival.by, crossed: slot.entry })
+      }
     }
   }
 
-  none
+  causes
+}
+
+// The nearest of `slots` on either side of the one at `place`.
+fn beside(place: Size, slots: [Size]) -> List<Size> {
+  (before, after) =
+    (slots.partition_point(at => at < place), slots.partition_point(at => at <= place))
+  [before - 1, after].filter_map(nth => slots.get(nth))
 }
 
 // Entries' ids in some order, and the position of each.

@@ -99,10 +99,17 @@ test "a move that contradicts a friend's is reported, whatever its sender had mo
     for second in drags {
       if not is_host_told([("cy", cys), ("bo", second)]) { continue }
       for first in drags {
-        // A move that Bo has made already isn't made by Cy.
         expect is_host_told([("cy", cys), ("bo", first), ("bo", second)])
         expect first == cys or is_host_told([("bo", first), ("cy", cys), ("bo", second)])
       }
     }
   }
+}
+
+test "a friend's move only crosses an entry in the place where they saw it" {
+  (cys_base, cys, rivals) = each((1, "bacdef", "bo"), (2, "dbacef", "bo cy"))
+  var tracks = tracks_of("abcdef")
+  send(edit tracks, "bo", 1, "dabcef")
+  send(edit tracks, "cy", cys_base, cys)
+  expect conflicts_of(edit tracks, 1, "abdcef").filter_map(it => it.rival).join(" ") == rivals
 }

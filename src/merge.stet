@@ -146,8 +146,8 @@ pub fn merge(edit tracks: Tracks, upload: Upload) -> Outcome {
   var plan = Plan { removals: left_out(tracks, upload.base, sent) }
   place_arrivals(edit plan, tracks, seen, upload.steps, anchors, spots)
   proof plan_follows_steps(tracks, upload, seen, anchors, spots, plan)
-  found = conflicts.find(tracks, plan, upload.base, sent)
-  changes = tracks.apply(plan, upload.sender)
+  found = conflicts.find(tracks, plan, upload.sender, upload.base, sent)
+  changes = tracks.apply(plan, upload.sender, upload.base)
   tracks.forget_old_versions(max_history)
   Outcome { changes, conflicts: found }
 }

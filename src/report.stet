@@ -2,7 +2,6 @@
 import server/store
 import ./conflicts { Conflict, Kind }
 
-// An upload has at most one conflict for each entry, so the latest upload's always fit.
 const max_incidents = 10_000
 
 // A playlist's incidents are numbered from 1. `sender` is the id of the member who sent the later
@@ -38,11 +37,19 @@ spec fn Report.tells_of(self, conflict: Conflict, sender: Str, base: Int) -> Boo
   }
 }
 
-// The conflicts in `found` that the host hasn't been told of yet.
+// The conflicts in `found` that the host hasn't been told of yet. One between a member and
+// themselves isn't the host's concern.
 pub fn Report.unreported(self, found: [Conflict], sender: Str, base: Int) -> List<Conflict> {
-  // One is only left out if the report has it already, and a refusal that it has is always left
-  // out.
-  claim every conflict in found { result.has(conflict) or @tells_of(conflict, sender, base) }
+  // Any other is only left out if the report has it already, and a refusal that it has is always
+  // left out.
+  claim every conflict in found {
+    if conflict.rival == sender {
+      not result.has(conflict)
+    } else {
+      result.has(conflict) or @tells_of(conflict, sender, base)
+    }
+  }
+
   claim every conflict in result {
     found.has(conflict) and not (is_refusal(conflict.kind) and @tells_of(conflict, sender, base))
   }
@@ -54,7 +61,9 @@ pub fn Report.unreported(self, found: [Conflict], sender: Str, base: Int) -> Lis
     }
   }
 
-  found.filter(conflict => not (is_refusal(conflict.kind) and told.has(attempt_in(conflict))))
+  found.filter(conflict => {
+    conflict.rival != sender and not (is_refusal(conflict.kind) and told.has(attempt_in(conflict)))
+  })
 }
 
 // The oldest incidents make way, so that a host who never reads them doesn't block uploads.

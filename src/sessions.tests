@@ -8,7 +8,7 @@ import ./merge
 import ./tracks { Changes, Entry, Tracks }
 
 type Action = added | moved | removed
-data Deed { version: Int, by: Text, action: Action, entry: Entry }
+data Deed { version: Int, base: Int, by: Text, action: Action, entry: Entry }
 
 // One upload, with all that's known of it from outside. `since` is what was done after the version
 // `base`, which is the list that the sender had `seen`, oldest first.
@@ -33,9 +33,11 @@ fn Turn.leaves_out(self, entry: Entry) -> Bool { @seen.has(entry) and @step_for(
 
 fn Turn.is_free(self, entry: Entry) -> Bool { @before.has(entry) and not @pinned.has(entry.id) }
 
-fn Turn.last_to(self, action: Action, entry: Entry) -> Text? {
-  @since.last_where(deed => deed.action == action and deed.entry == entry)?.by
+fn Turn.last(self, action: Action, entry: Entry) -> Deed? {
+  @since.last_where(deed => deed.action == action and deed.entry == entry)
 }
+
+fn Turn.last_to(self, action: Action, entry: Entry) -> Text? { @last(action, entry)?.by }
 
 fn Turn.own_deeds(self, action: Action) -> List<Entry> {
   @since.filter(deed => deed.by == @sender and deed.action == action).map(deed => deed.entry)
@@ -131,38 +133,62 @@ fn Turn.may_repeat(self, entry: Entry) -> Bool {
       or (@before.has(entry) and @last_to(:moved, entry) is not none))
 }
 
-// The entries that others have moved, and whose order with this one isn't what both friends wanted.
+// The entries that were moved by someone who saw this one where it is, and whose order with it
+// isn't what both wanted. In today's list, what the sender has moved doesn't part it from a
+// friend's.
 fn Turn.crossed_by(self, entry: Entry) -> List<Entry> {
   sent =
     @steps.filter_map(step => if step is :keep(from) | :move(from) { @seen[from] } else { none })
-  (wanted, found) = (sent.filter(it => @before.has(it)), @before.filter(it => sent.has(it)))
+  wanted = sent.filter(it => @before.has(it))
   wanted.filter(other => {
+    found = @before.filter(it => {
+      is_parting = @last_to(:moved, it) != @sender or @last_to(:moved, other) == @sender
+      sent.has(it) and (it == entry or is_parting)
+    })
+
     gaps = [wanted, found, @after].map(list => index_in(list, other) - index_in(list, entry))
-    @last_to(:moved, other) is not none
+    @last(:moved, other) is some(move)
+      and max(move.base, @base) >= @moved_in(entry)
       and @conflict_on(other) is none
       and (gaps[0].abs() == 1 or gaps[1].abs() == 1)
       and not gaps.all(gap => gap.sign() == gaps[0].sign())
   })
 }
 
+// The version in which the entry came to its place, or the sender's if that's later.
+fn Turn.moved_in(self, entry: Entry) -> Int { @last(:moved, entry)?.version else @base }
+
 fn Turn.expect_conflicts(self) {
-  expect @conflicts.size == @seen.count(entry => @conflict_on(entry) is not none)
-  for entry in @seen {
-    obstacle = @obstacle(entry)
-    crossed = if obstacle is none and @moves(entry) { @crossed_by(entry) } else { List<Entry>() }
-    if @conflict_on(entry) is some(conflict) {
-      step = @step_for(entry)
-      expect conflict.found_at == @before.find(entry)
-      expect conflict.wanted_at == @steps.find_where(it => step == it)
-      if conflict.crossed is some(other) {
-        expect conflict.kind == :crossed and crossed.has(other)
-        expect conflict.rival == @last_to(:moved, other)
-      } else {
-        expect obstacle == (conflict.kind, conflict.rival)
-      }
+  expect @conflicts.all(conflict => @seen.has(conflict.entry))
+  for entry in @seen { @expect_conflicts_on(entry) }
+}
+
+fn Turn.expect_conflicts_on(self, entry: Entry) {
+  (step, obstacle) = (@step_for(entry), @obstacle(entry))
+  found = @conflicts.filter(conflict => conflict.entry == entry)
+  crossed = if @moves(entry) { @crossed_by(entry) } else { List<Entry>() }
+  for conflict in found {
+    expect conflict.found_at == @before.find(entry)
+    expect conflict.wanted_at == @steps.find_where(it => step == it)
+    if conflict.crossed is some(other) {
+      expect conflict.kind == :crossed and conflict.rival == @last_to(:moved, other)
+
+      // The record doesn't know what's beside the places that an entry has left.
+      expect crossed.has(other) or (@moves(entry) and @moved_in(entry) > @base)
     } else {
-      expect crossed.is_empty() and (obstacle is none or @may_repeat(entry))
+      expect obstacle == (conflict.kind, conflict.rival)
     }
+  }
+
+  if obstacle is not none and not found.any(it => obstacle == (it.kind, it.rival)) {
+    expect found.is_empty() and @may_repeat(entry)
+  }
+
+  // A conflict with the sender doesn't take the place of one with anyone else.
+  for is_own in [true, false] {
+    count = found.count(conflict => (conflict.rival == @sender) == is_own)
+    is_crossed = crossed.any(other => (@last_to(:moved, other) == @sender) == is_own)
+    expect Int(is_crossed) <= count <= 1
   }
 }
 
@@ -231,7 +257,7 @@ fn Session.upload(edit self, sender: Str, base: Int, list: [Song]) -> Turn {
     (Action.moved, moved),
   ] {
     for entry in entries {
-      @deeds.push(Deed { version: @versions.size, by: sender, action, entry })
+      @deeds.push(Deed { version: @versions.size, base, by: sender, action, entry })
     }
   }
 

@@ -11,8 +11,9 @@ import ./inference { Song }
 // One appearance of a song. It keeps its id when it moves, and no other entry ever gets that id.
 pub data Entry { id: Int, song: Song }
 
-// A version, and the id of the member whose upload made it.
-pub data Stamp { version: Int, by: Text }
+// A version, the id of the member whose upload made it, and the version that they had fetched,
+// which earlier releases didn't save.
+pub data Stamp { version: Int, by: Text, base: Int? = none }
 
 pub data Slot { entry: Entry, filled: Stamp, vacated: Stamp? = none }
 
@@ -128,7 +129,7 @@ pub data Changes { added: Int = 0, removed: Int = 0, moved: Int = 0 }
 
 // Carries out the plan, except for entries that are pinned or gone. If that changes anything, it
 // makes a new version.
-pub fn Tracks.apply(edit self, plan: Plan, sender: Str) -> Changes {
+pub fn Tracks.apply(edit self, plan: Plan, sender: Str, base: Int) -> Changes {
   // Only what the plan removes can leave the list.
   claim every slot in old @slots {
     if slot.vacated is none and not plan.removals.has(slot.entry.id) { @lists(slot.entry) }
@@ -165,7 +166,7 @@ pub fn Tracks.apply(edit self, plan: Plan, sender: Str) -> Changes {
   claim (result == Changes {}) == (@version == old @version)
 
   spec was = self
-  stamp = Stamp { version: @version + 1, by: sender }
+  stamp = Stamp { version: @version + 1, by: sender, base }
   var placed = List<(Spot, Slot)>(), changes = Changes { added: plan.additions.size }
   for at, (song, spot) in plan.additions {
     invariant @next_id == was.next_id + at and placed.size == at
