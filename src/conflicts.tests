@@ -100,7 +100,7 @@ test "a move that contradicts a friend's is reported, whatever its sender had mo
       if not is_host_told([("cy", cys), ("bo", second)]) { continue }
       for first in drags {
         expect is_host_told([("cy", cys), ("bo", first), ("bo", second)])
-        expect first == cys or is_host_told([("bo", first), ("cy", cys), ("bo", second)])
+        expect is_host_told([("bo", first), ("cy", cys), ("bo", second)])
       }
     }
   }

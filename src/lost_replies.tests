@@ -65,6 +65,19 @@ test "a move that crosses a friend's is reported, though its sender had moved th
   })
 }
 
+test "so is one that undoes the sender's own move, if a friend had made that too" with scenarios {
+  with_server(() => {
+    ann = host_playlist("ann", "abcde")
+    (bo, cy, fetched) = (ann.invite("bo"), ann.invite("cy"), ann.version())
+    for player in [bo, cy] { expect word_in(player.upload(fetched, "bcade")) == "bcade" }
+    scenarios.power_loss()
+    scenarios.start([])
+
+    (word, line) = each(("bcdea", "moved_twice bo cy"), ("bcde", "removed_after_move bo cy"))
+    expect word_in(bo.upload(fetched, word)) == word and ann.rivalries() == [line]
+  })
+}
+
 test "a pin's refusal is reported even if the host ran into it" with scenarios {
   with_server(() => {
     ann = host_playlist("ann", "abc")
