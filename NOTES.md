@@ -30,7 +30,7 @@ Uploads:
 - An upload needs no idempotency key. If it's repeated under one and its reply was too long to store, the repeat gets 409 `already_done`.
 - A playlist's uploads and pins take turns. One that has waited for 25 seconds gets 503 `busy`, and has done nothing.
 - A conflict doesn't refuse an upload: the rest of it is applied. Of two moves that contradict each other, the later wins.
-- A conflict between a member and themselves is only in the upload's reply. If the same move crosses a friend's too, the reply has both.
+- A conflict between a member and themselves is only in the upload's reply. If the same move crosses a friend's too, the reply has both. If a friend had made the same move as the one that it contradicts, the friend is the rival.
 - A pin holds an entry, and not a position, so other tracks may be added, removed or moved around it. Pins hold against the host's uploads too.
 - Moves of different tracks that only end in an order that nobody had are reported if one of the friends had the two side by side, and otherwise aren't.
 - A move or removal that was refused is reported once, however often that member asks for it from that version. A move to another position counts as another move.

@@ -27,11 +27,16 @@ pub spec fn reports(found: [Conflict], kind: Kind, entry: Entry) -> Bool {
 }
 
 // Whether it's reported that the upload undid the move which filled this slot, and whose that was.
-pub spec fn reports_undoing(found: [Conflict], slot: Slot) -> Bool {
+// If it was the sender's own, and a friend had made it too, it counts as the friend's.
+pub spec fn reports_undoing(found: [Conflict], tracks: Tracks, slot: Slot, sender: Str) -> Bool {
   any conflict in found {
     conflict.kind is :moved_twice | :removed_after_move
       and conflict.entry == slot.entry
-      and conflict.rival == slot.filled.by
+      and if slot.filled.by == sender and tracks.seconded.get(slot.entry.id) is some(friend) {
+        conflict.rival == friend.by
+      } else {
+        conflict.rival == slot.filled.by
+      }
   }
 }
 
@@ -50,7 +55,7 @@ pub fn find(tracks: Tracks, plan: Plan, sender: Str, base: Int, sent: [Int]) -> 
           slot.entry,
         )
       } else if slot.filled.version > base {
-        reports_undoing(result, slot)
+        reports_undoing(result, tracks, slot, sender)
       }
     }
   }
@@ -64,20 +69,10 @@ pub fn find(tracks: Tracks, plan: Plan, sender: Str, base: Int, sent: [Int]) -> 
   (uploaded, today) = (Ranking(sent), Ranking(tracks.entries().map(entry => entry.id)))
   (latest, wanted) = (tracks.latest_slots(), uploaded.shared_with(today))
   found = today.shared_with(uploaded).ids.map(id => latest[id])
-  found_by_friends = found.filter(at => {
-    tracks.slots[at].filled.version <= base or tracks.slots[at].filled.by != sender
-  })
-
-  comparison = Comparison {
-    tracks,
-    plan,
-    sender,
-    base,
-    latest,
-    places: places_of_moved(tracks, plan),
-    wanted,
-    found: [found, found_by_friends],
-  }
+  places = places_of_moved(tracks, plan)
+  var comparison = Comparison { tracks, plan, sender, base, latest, places, wanted, found: [found] }
+  found_by_friends = found.filter(at => comparison.move_to(tracks.slots[at])?.by != sender)
+  comparison.found.push(found_by_friends)
 
   prove every at, slot in tracks.slots {
     if tracks.is_valid() and slot.vacated is none { comparison.latest.get(slot.entry.id) == at }
@@ -147,9 +142,12 @@ fn Comparison.causes(self, slot: Slot) -> List<Cause> {
   []
 }
 
-// The upload that moved the entry to this slot, if that was after the sender's version.
+// The upload that moved an entry to its latest slot, if that was after the sender's version. A
+// friend's is preferred to the sender's own.
 fn Comparison.move_to(self, slot: Slot) -> Stamp? {
-  if slot.filled.version > @base { slot.filled } else { none }
+  if slot.filled.version <= @base { return none }
+  if slot.filled.by != @sender { return slot.filled }
+  @tracks.seconded.get(slot.entry.id) else slot.filled
 }
 
 // Dragging tracks up can be read as moving their neighbor down. So two friends who drag the same

@@ -88,7 +88,8 @@ fn read_and_merge(
 
   database.write(request, caller, (state, tx) => {
     viewer = access.viewer_for(state, tx.user_id, id)
-    var tracks = viewer.tracks(state).value, receipts = viewer.receipts(state)
+    stored = viewer.tracks(state)
+    var tracks = stored.value, receipts = viewer.receipts(state)
     merge.Outcome { changes, conflicts: found } = receipts.merge_once(edit tracks, inferred, digest)
     if tracks.entries().size > max_entries {
       fail error.conflict("With what others have added, the list would be too long.", code: "full")
@@ -96,7 +97,10 @@ fn read_and_merge(
 
     WholeList { version, songs } = latest_list(id, tracks)
     if tracks.version != inferred.base { viewer.save_receipts(edit state, receipts) }
-    if changes != Changes {} { viewer.save_tracks(edit state, turn, tracks) }
+    if changes != Changes {} or tracks.seconded != stored.seconded {
+      viewer.save_tracks(edit state, turn, tracks)
+    }
+
     if not found.is_empty() {
       viewer.add_to_report(edit state, found, inferred.base, tx.now)
     }

@@ -112,7 +112,7 @@ pub fn merge(edit tracks: Tracks, upload: Upload) -> Outcome {
   // No move that the sender hadn't seen is undone without a report.
   claim every slot in old tracks.slots {
     if (old tracks).is_valid() and slot.vacated is none and slot.filled.version > upload.base {
-      tracks.slots.has(slot) or reports_undoing(result.conflicts, slot)
+      tracks.slots.has(slot) or reports_undoing(result.conflicts, old tracks, slot, upload.sender)
     }
   }
 
@@ -147,7 +147,9 @@ pub fn merge(edit tracks: Tracks, upload: Upload) -> Outcome {
   place_arrivals(edit plan, tracks, seen, upload.steps, anchors, spots)
   proof plan_follows_steps(tracks, upload, seen, anchors, spots, plan)
   found = conflicts.find(tracks, plan, upload.sender, upload.base, sent)
+  repeated = repeated_ids(tracks, anchors, upload.base)
   changes = tracks.apply(plan, upload.sender, upload.base)
+  tracks.second_moves(repeated, upload.sender, upload.base)
   tracks.forget_old_versions(max_history)
   Outcome { changes, conflicts: found }
 }
@@ -285,6 +287,14 @@ fn find_anchors(tracks: Tracks, seen: [Size], upload: Upload) -> List<Size?> {
   }
 
   anchors
+}
+
+// The ids of the entries that a step would move or add to where they are today.
+fn repeated_ids(tracks: Tracks, anchors: [Size?], base: Int) -> Set<Int> {
+  Set.of(anchors.filter_map(anchor => {
+    slot = tracks.slots[try anchor]
+    if slot.is_current() and slot.filled.version > base { slot.entry.id } else { none }
+  }))
 }
 
 fn positions_by_id(tracks: Tracks, seen: [Size]) -> Map<Int, Size> {

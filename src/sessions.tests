@@ -5,7 +5,7 @@ import ./conflicts { Conflict, Kind }
 import ./inference { Fetched, Song, Standing, Step }
 import ./letters { songs, tracks_of }
 import ./merge
-import ./tracks { Changes, Entry, Tracks }
+import ./tracks { Changes, Entry, Stamp, Tracks }
 
 type Action = added | moved | removed
 data Deed { version: Int, base: Int, by: Text, action: Action, entry: Entry }
@@ -20,6 +20,7 @@ data Turn {
   steps: List<Step>,
   since: List<Deed>,
   pinned: Set<Int>,
+  seconded: Map<Int, Stamp>,
   before: List<Entry>,
   after: List<Entry>,
   conflicts: List<Conflict>,
@@ -33,8 +34,14 @@ fn Turn.leaves_out(self, entry: Entry) -> Bool { @seen.has(entry) and @step_for(
 
 fn Turn.is_free(self, entry: Entry) -> Bool { @before.has(entry) and not @pinned.has(entry.id) }
 
+// A move of the sender's that a friend has made too counts as the friend's.
 fn Turn.last(self, action: Action, entry: Entry) -> Deed? {
-  @since.last_where(deed => deed.action == action and deed.entry == entry)
+  deed = try @since.last_where(it => it.action == action and it.entry == entry)
+  if action == :moved and deed.by == @sender and @seconded.get(entry.id) is some(friend) {
+    return Deed { ..deed, by: friend.by, base: try friend.base }
+  }
+
+  deed
 }
 
 fn Turn.last_to(self, action: Action, entry: Entry) -> Text? { @last(action, entry)?.by }
@@ -131,6 +138,21 @@ fn Turn.may_repeat(self, entry: Entry) -> Bool {
   @step_for(entry) is some(:move(_))
     and (@own_deeds(:moved).has(entry)
       or (@before.has(entry) and @last_to(:moved, entry) is not none))
+}
+
+// The first to repeat a friend's move is remembered for as long as the entry stays there.
+fn Turn.expect_seconded(self, now: Map<Int, Stamp>) {
+  stayed = @before.filter(entry => @after.has(entry) and not @moves(entry))
+  expect now.all((id, _) => stayed.any(entry => entry.id == id))
+  for entry in stayed {
+    is_repeat =
+      @may_repeat(entry) and @conflict_on(entry) is none and @last_to(:moved, entry) != @sender
+    match (@seconded.get(entry.id), now.get(entry.id)) {
+      (some(first), kept) => expect kept == first
+      (none, some(stamp)) => expect is_repeat and stamp.by == @sender and stamp.base == @base
+      (none, none) => expect not is_repeat or @own_deeds(:moved).has(entry)
+    }
+  }
 }
 
 // The entries that were moved by someone who saw this one where it is, and whose order with it
@@ -235,6 +257,7 @@ fn Session.standing(self, entry: Entry, sender: Str) -> Standing {
 fn Session.upload(edit self, sender: Str, base: Int, list: [Song]) -> Turn {
   (seen, before) = (@versions[base], @versions[@versions.size - 1])
   fetched = seen.map(entry => Fetched { song: entry.song, standing: @standing(entry, sender) })
+  seconded = @tracks.seconded
   outcome = merge.merge(edit @tracks, merge.interpret(@tracks, sender, base, list))
   turn = Turn {
     sender,
@@ -244,6 +267,7 @@ fn Session.upload(edit self, sender: Str, base: Int, list: [Song]) -> Turn {
     steps: inference.infer(fetched, list),
     since: @deeds.filter(deed => deed.version > base),
     pinned: @pinned,
+    seconded,
     before,
     after: @tracks.entries(),
     conflicts: outcome.conflicts,
@@ -251,6 +275,7 @@ fn Session.upload(edit self, sender: Str, base: Int, list: [Song]) -> Turn {
 
   (added, removed, moved) = (turn.added(), turn.removed(), turn.moved())
   expect outcome.changes == Changes { added: added.size, removed: removed.size, moved: moved.size }
+  turn.expect_seconded(@tracks.seconded)
   for (action, entries) in [
     (Action.added, added),
     (Action.removed, removed),

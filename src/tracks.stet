@@ -33,6 +33,9 @@ pub type Tracks {
   oldest_version: Int = 0,
   next_id: Int = 1,
   pub readonly pinned: Set<Int> = Set(),  // Entries' ids.
+
+  // By an entry's id, the first friend to have repeated the move that put it where it is.
+  pub readonly seconded: Map<Int, Stamp> = Map(),
 }
   // `is_valid` isn't claimed outright, since a reader would then test every two slots of each row.
   claim every method {
@@ -111,6 +114,25 @@ pub fn Tracks.set_pinned(edit self, id: Int, is_pinned: Bool) -> Bool {
   if not @slots.any(slot => slot.is_current() and slot.entry.id == id) { return false }
   if is_pinned { @pinned.add(id) } else { @pinned.swap_remove(id) }
   true
+}
+
+// Notes that the sender has put these entries where they already are. That makes no version, but
+// it's a move of theirs that a later upload may contradict.
+pub fn Tracks.second_moves(edit self, ids: Set<Int>, sender: Str, base: Int) {
+  claim identical(self, Tracks { ..old self, seconded: @seconded })
+
+  var seconded = Map<Int, Stamp>()
+  for slot in @slots {
+    (id, version) = (slot.entry.id, slot.filled.version)
+    if not slot.is_current() { continue }
+    if @seconded.get(id) is some(stamp) and stamp.version == version {
+      seconded[id] = stamp
+    } else if ids.has(id) and slot.filled.by != sender {
+      seconded[id] = Stamp { version, by: sender, base }
+    }
+  }
+
+  @seconded = seconded
 }
 
 // Where a new slot goes: just before the slot at `before`, or at the end if there's none. Those
