@@ -31,6 +31,63 @@ test "an upload that lacks more appearances removes the rest" with scenarios {
   })
 }
 
+// Bo has sent "abcx" from "abc", and missed the reply. The scene gets Ann, Bo, Cy and Bo's version.
+fn after_adding_x(scene: fn(Player, Player, Player, Str)) {
+  with_server(() => {
+    ann = host_playlist("ann", "abc")
+    (bo, cy, fetched) = (ann.invite("bo"), ann.invite("cy"), ann.version())
+    expect word_in(bo.upload(fetched, "abcx")) == "abcx"
+    scene(ann, bo, cy, fetched)
+  })
+}
+
+fn Player.ids(self) -> List<Int> {
+  reply = @client.get("{@path}/entries")
+  List.filled_by(reply.int_at("entries.size"), at => reply.int_at("entries.{at}.id"))
+}
+
+test "a song that the sender has added in another place is moved" with scenarios {
+  after_adding_x((ann, bo, cy, fetched) => {
+    for _ in 0..4 { expect cy.next(:shuffled).json_at("playing") != "null" }
+    scenarios.power_loss()
+    scenarios.start([])
+
+    reply = bo.upload(fetched, "xabc")
+    expect word_in(reply) == "xabc" and ann.ids() == [4, 1, 2, 3]
+    expect reply.json_at("changes") == `{"added":0,"removed":0,"moved":1}`
+    expect reply.json_at("conflicts") == "[]" and cy.next(:shuffled).json_at("playing") == "null"
+  })
+}
+
+test "only further appearances are new, and what the upload leaves out stays" with scenarios {
+  after_adding_x((ann, bo, _, fetched) => {
+    (word, list, ids) =
+      each(("xabcx", "xabcx", [5, 1, 2, 3, 4]), ("abcy", "abcxy", [1, 2, 3, 4, 5]))
+    expect word_in(bo.upload(fetched, word)) == list and ann.ids() == ids
+  })
+}
+
+test "different members' additions count separately" with scenarios {
+  after_adding_x((_, _, cy, fetched) => { expect word_in(cy.upload(fetched, "xabc")) == "xabcx" })
+}
+
+test "moving an added song can meet a friend's removal or move" with scenarios {
+  after_adding_x((ann, bo, cy, fetched) => {
+    (cys, list, line) =
+      each(("abc", "abc", "moved_after_removal bo cy"), ("axbc", "xabc", "moved_twice bo cy"))
+    cy.set_list(cys)
+    expect word_in(bo.upload(fetched, "xabc")) == list and ann.rivalries() == [line]
+  })
+}
+
+test "or a pin" with scenarios {
+  after_adding_x((ann, bo, _, fetched) => {
+    expect ann.client.put("{ann.path}/entries/4/pin", "").status() == 204
+    expect word_in(bo.upload(fetched, "xabc")) == "abcx"
+    expect ann.report() == ["moved_pinned x by bo"]
+  })
+}
+
 // A line for each conflict in the host's report, with both members' names.
 fn Player.rivalries(self) -> List<Text> {
   reply = @client.get("{@path}/conflicts")
