@@ -73,7 +73,7 @@ fn Turn.expect_removals_and_additions(self) {
   for song in songs(alphabet) {
     asked = @steps.count(step => step == :add(song))
     made = @added().count(entry => entry.song == song)
-    expect asked - @own_deeds(:added).count(entry => entry.song == song) <= made <= asked
+    expect made == max(asked - appearances(@own_deeds(:added), song), 0)
   }
 }
 
@@ -379,6 +379,19 @@ test "a member's uploads from one version remove no more than the one that lacks
         removed += appearances(turn.removed(), song)
         most_lacked = max(most_lacked, -turn.growth(song))
         expect removed <= most_lacked
+      }
+    }
+  }
+}
+
+test "nor do they add more than the one that adds most" (seed: u64) {
+  for series in drawn_series(seed) {
+    for song in songs(alphabet) {
+      var added = 0, most_added = 0
+      for turn in series {
+        added += appearances(turn.added(), song)
+        most_added = max(most_added, turn.growth(song))
+        expect added <= most_added
       }
     }
   }
