@@ -8,7 +8,7 @@
 
 An *entry* is one appearance of a song in a playlist.
 
-1. When I remove one appearance of a song, its other appearances stay. Between them, my uploads from one version never remove more appearances of a song than the one that lacks most.
+1. When I remove one appearance of a song, its other appearances stay. Between them, my uploads from one version never remove more appearances of a song than the one that lacks most, or add more than the one that adds most.
 2. My upload never removes a track that I hadn't seen.
 3. If the list hasn't changed since I fetched it and no pin is in the way, it becomes just what I uploaded, by the fewest moves.
 4. Within one shuffle, I hear no entry twice and miss none that's still in the list, however it changes.
@@ -22,7 +22,9 @@ An *entry* is one appearance of a song in a playlist.
 Uploads:
 - A player sends back the `version` that came with its list.
 - A song that leaves one place and turns up in another in the same upload was moved. One that's removed, and added again by a later upload, is a new entry, which plays again.
-- If an upload lacks appearances of a song, the fetched ones that its sender has already removed are the missing ones first, even if that needs more moves. That's so for all of a member's players. Different members' uploads count separately.
+- If an upload lacks appearances of a song, the fetched ones that its sender has already removed are the missing ones first, even if that needs more moves.
+- If it has extra appearances, the ones that its sender has already added are those first, and only the rest are new. One in another place is moved and keeps its id, and can meet a pin, a move or a removal like any other. Those that are still in the list are moved first.
+- Both of those count what any of the member's players has done since the version that's sent, and nothing that another member has.
 - Where two readings of an upload need equally few moves, the service takes a removal as being of an entry that's already gone, and after that it leaves pinned entries alone. Otherwise, of two appearances side by side, the second is the one added or removed.
 - An added or moved track goes where its neighbors were in the sender's version, even if they've since moved or gone, and after anything that others have put there.
 - A member's upload of the same songs from the same version is a retry, for their latest 100 uploads. Its reply has today's list, and no changes or conflicts. But if the first reply gave that same version back, the upload is tried afresh, since a pin may have been lifted.

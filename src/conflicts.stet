@@ -1,6 +1,6 @@
 // Finds where an upload contradicts a pin, or something that its sender hadn't seen. This only
 // reports: it has no say in what the merge does.
-import ./tracks { Entry, Plan, Slot, Spot, Stamp, Tracks }
+import ./tracks { Entry, Plan, Slot, Spot, Stamp, Tracks, is_first_slot }
 
 // - `moved_twice`: two uploads moved one entry to different places.
 // - `crossed`: two uploads moved different entries, and one put its entry right beside the other.
@@ -41,7 +41,7 @@ pub spec fn reports_undoing(found: [Conflict], tracks: Tracks, slot: Slot, sende
 }
 
 // `tracks` is as it was before `plan`, which came from an upload of the version `base`. `sent` has
-// the ids of the entries that the upload kept or moved, in its order.
+// the ids of the entries in the upload that aren't new, in its order.
 pub fn find(tracks: Tracks, plan: Plan, sender: Str, base: Int, sent: [Int]) -> List<Conflict> {
   claim every slot in tracks.slots {
     id = slot.entry.id
@@ -54,7 +54,7 @@ pub fn find(tracks: Tracks, plan: Plan, sender: Str, base: Int, sent: [Int]) -> 
           if plan.moves.has(id) { :moved_pinned } else { :removed_pinned },
           slot.entry,
         )
-      } else if slot.filled.version > base {
+      } else if slot.filled.version > base and not is_first_slot(tracks, slot) {
         reports_undoing(result, tracks, slot, sender)
       }
     }
@@ -66,13 +66,24 @@ pub fn find(tracks: Tracks, plan: Plan, sender: Str, base: Int, sent: [Int]) -> 
     }
   }
 
-  (uploaded, today) = (Ranking(sent), Ranking(tracks.entries().map(entry => entry.id)))
-  (latest, wanted) = (tracks.latest_slots(), uploaded.shared_with(today))
-  found = today.shared_with(uploaded).ids.map(id => latest[id])
-  places = places_of_moved(tracks, plan)
-  var comparison = Comparison { tracks, plan, sender, base, latest, places, wanted, found: [found] }
-  found_by_friends = found.filter(at => comparison.move_to(tracks.slots[at])?.by != sender)
-  comparison.found.push(found_by_friends)
+  (first, latest) = (tracks.first_slots(), tracks.latest_slots())
+  comparison = Comparison {
+    tracks,
+    plan,
+    sender,
+    base,
+    first,
+    latest,
+    places: places_of_moved(tracks, plan),
+  }
+
+  today = Ranking(tracks.entries().map(entry => entry.id))
+
+  // A song that the sender has added may have come between two that they fetched.
+  shared = sent.filter(id => today.ranks.has(id))
+  fetched = shared.filter(id => tracks.slots[comparison.first[id]].filled.version <= base)
+  var views = [comparison.view_of(shared)].list()
+  if fetched.size < shared.size { views.push(comparison.view_of(fetched)) }
 
   prove every at, slot in tracks.slots {
     if tracks.is_valid() and slot.vacated is none { comparison.latest.get(slot.entry.id) == at }
@@ -82,7 +93,7 @@ pub fn find(tracks: Tracks, plan: Plan, sender: Str, base: Int, sent: [Int]) -> 
   for id, at in comparison.latest {
     slot = tracks.slots[at]
     (found_at, wanted_at) = (today.ranks.get(id), plan.moves.get(id)?.position)
-    for Cause { kind, rival, crossed } in comparison.causes(slot) {
+    for Cause { kind, rival, crossed } in comparison.causes(slot, views) {
       all.push(Conflict { kind, entry: slot.entry, crossed, rival, found_at, wanted_at })
     }
   }
@@ -100,26 +111,32 @@ fn places_of_moved(tracks: Tracks, plan: Plan) -> Map<Int, List<Size>> {
   places
 }
 
-// `wanted` ranks the entries that are in
-// both the upload and today's list, and `found` has their slots, in order. It has them again
-// without those that the sender has filled since, which may have come between two that a friend put
-// side by side.
 type Comparison {
   tracks: read Tracks,
   plan: read Plan,
   sender: Str,
   base: Int,
+  first: Map<Int, Size>,
   latest: Map<Int, Size>,
   places: Map<Int, List<Size>>,
-  wanted: Ranking,
-  found: List<List<Size>>,
+}
+
+// Some of today's entries, as the upload ranks them, and their slots in order. What the sender has
+// moved since may have come between two that a friend put side by side, so `found_by_friends`
+// leaves that out.
+data View { wanted: Ranking, found: List<Size>, found_by_friends: List<Size> }
+
+fn Comparison.view_of(self, ids: [Int]) -> View {
+  found = ids.map(id => @latest[id]).sorted()
+  found_by_friends = found.filter(at => @move_to(@tracks.slots[at])?.by != @sender)
+  View { wanted: Ranking(ids), found, found_by_friends }
 }
 
 data Cause { kind: Kind, rival: Text? = none, crossed: Entry? = none }
 
 // What the plan runs into for one entry, given that entry's latest slot. The host isn't told of a
 // conflict with the sender's own move, so that mustn't take the place of one with a friend's.
-fn Comparison.causes(self, slot: Slot) -> List<Cause> {
+fn Comparison.causes(self, slot: Slot, views: [View]) -> List<Cause> {
   id = slot.entry.id
   (is_pinned, mover) = (@tracks.pinned.has(id), @move_to(slot)?.by)
   if @plan.moves.get(id) is some(spot) {
@@ -128,7 +145,7 @@ fn Comparison.causes(self, slot: Slot) -> List<Cause> {
       return [Cause { kind: :moved_after_removal, rival: stamp.by }]
     }
 
-    var causes = @crossings(id, spot)
+    var causes = views.flat_map(view => @crossings(id, spot, view))
     if mover is not none { causes.insert(0, Cause { kind: :moved_twice, rival: mover }) }
     own = causes.first_where(cause => cause.rival == @sender)
     return [own, causes.first_where(cause => cause.rival != @sender)].filter_map(cause => cause)
@@ -145,7 +162,8 @@ fn Comparison.causes(self, slot: Slot) -> List<Cause> {
 // The upload that moved an entry to its latest slot, if that was after the sender's version. A
 // friend's is preferred to the sender's own.
 fn Comparison.move_to(self, slot: Slot) -> Stamp? {
-  if slot.filled.version <= @base { return none }
+  added = @tracks.slots[@first[slot.entry.id]].filled
+  if slot.filled.version <= max(@base, added.version) { return none }
   if slot.filled.by != @sender { return slot.filled }
   @tracks.seconded.get(slot.entry.id) else slot.filled
 }
@@ -154,18 +172,20 @@ fn Comparison.move_to(self, slot: Slot) -> Stamp? {
 // tracks opposite ways may seem to have moved different entries, and only this finds them.
 //
 // If this entry has been moved already, what counts is the place in which the rival saw it.
-fn Comparison.crossings(self, id: Int, spot: Spot) -> List<Cause> {
+fn Comparison.crossings(self, id: Int, spot: Spot, view: View) -> List<Cause> {
+  if not view.wanted.ranks.has(id) { return [] }
+
   var causes = List<Cause>()
   for place in @places[id] {
-    wanted_beside = @wanted.neighbors(id).map(neighbor => @latest[neighbor])
-    for at in wanted_beside + @found.flat_map(slots => beside(place, slots)) {
+    wanted_beside = view.wanted.neighbors(id).map(neighbor => @latest[neighbor])
+    for at in wanted_beside + beside(place, view.found) + beside(place, view.found_by_friends) {
       slot = @tracks.slots[at]
       rival = @move_to(slot) else continue
       seen = max(rival.base else rival.version - 1, @base)
       if @plan.moves.has(slot.entry.id) or not @tracks.slots[place].is_in(seen) { continue }
 
       will_precede = spot.before <= at
-      if will_precede != @wanted.precedes(id, slot.entry.id) or will_precede != (place < at) {
+      if will_precede != view.wanted.precedes(id, slot.entry.id) or will_precede != (place < at) {
         causes.push(Cause { kind: :crossed, rival: rival.by, crossed: slot.entry })
       }
     }
@@ -188,10 +208,6 @@ fn Ranking.new(ids: [Int]) -> Ranking {
   var ranks = Map<Int, Size>()
   for rank, id in ids { ranks[id] = rank }
   Ranking { ids, ranks }
-}
-
-fn Ranking.shared_with(self, other: Ranking) -> Ranking {
-  Ranking(@ids.filter(id => other.ranks.has(id)))
 }
 
 fn Ranking.neighbors(self, id: Int) -> List<Int> {

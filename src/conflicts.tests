@@ -113,3 +113,28 @@ test "a friend's move only crosses an entry in the place where they saw it" {
   send(edit tracks, "cy", cys_base, cys)
   expect conflicts_of(edit tracks, 1, "abdcef").filter_map(it => it.rival).join(" ") == rivals
 }
+
+test "a song that the sender has added meets a friend's move as if they had fetched it" {
+  for from in 0..6 {
+    for to in 0..6 {
+      var tracks = tracks_of("abdef")
+      send(edit tracks, "bo", 1, "abcdef")
+      send(edit tracks, "cy", 2, dragged(from, 1, to))
+
+      // From version 2, a drag by one place could be read as moving the neighbor.
+      for word in ["cabdef", "abdecf", "abdefc"] {
+        var missed = copy tracks, fetched = copy tracks
+        expect conflicts_of(edit missed, 1, word) == conflicts_of(edit fetched, 2, word)
+        expect missed.entries() == fetched.entries()
+      }
+    }
+  }
+}
+
+test "nor does it hide a contradiction between the tracks on either side of it" {
+  var tracks = tracks_of("abcdef")
+  send(edit tracks, "ann", 1, "abcfde")
+  send(edit tracks, "bo", 1, "abcxdef")
+  expect conflicts_of(edit tracks, 1, "abxdefyc").map(it => (it.kind, it.rival))
+    == [(:crossed, "ann")]
+}

@@ -5,7 +5,8 @@ import ./conflicts { Conflict, reports, reports_undoing }
 import ./inference { Fetched, Song, Standing, Step, is_orderly, is_thrifty, spells }
 import ./pairing
 import ./tracks {
-  Changes, Entry, Plan, Slot, Spot, Tracks, after_the_new_slots, holds, is_before, was_filled,
+  Changes, Entry, Plan, Slot, Spot, Tracks, after_the_new_slots, holds, is_before, is_first_slot,
+  was_filled,
 }
 
 // A version can be uploaded until more than this many entries have been moved or removed since.
@@ -27,16 +28,19 @@ pub fn interpret(tracks: Tracks, sender: Str, base: Int, songs: [Song]) -> Uploa
 
   latest = tracks.latest_slots()
   fetched = tracks.slots.filter(slot => slot.is_in(base)).map(slot => {
-    id = slot.entry.id
-    standing: Standing = match tracks.slots[latest[id]].vacated {
-      some(removal) => if removal.by == sender { :withdrawn } else { :gone }
-      none => if tracks.pinned.has(id) { :pinned } else { :listed }
-    }
-
-    Fetched { song: slot.entry.song, standing }
+    Fetched { song: slot.entry.song, standing: standing_of(tracks, latest[slot.entry.id], sender) }
   })
 
   Upload { sender, base, steps: inference.infer(fetched, songs) }
+}
+
+// What has become of an entry, given the index of its latest slot.
+fn standing_of(tracks: Tracks, latest: Size, sender: Str) -> Standing {
+  slot = tracks.slots[latest]
+  match slot.vacated {
+    some(removal) => if removal.by == sender { :withdrawn } else { :gone }
+    none => if tracks.pinned.has(slot.entry.id) { :pinned } else { :listed }
+  }
 }
 
 pub data Outcome { changes: Changes, conflicts: List<Conflict> }
@@ -109,10 +113,13 @@ pub fn merge(edit tracks: Tracks, upload: Upload) -> Outcome {
     }
   }
 
-  // No move that the sender hadn't seen is undone without a report.
+  // No move that the sender hadn't seen is undone without a report. An addition isn't a move, and
+  // only its own sender can disturb one.
   claim every slot in old tracks.slots {
     if (old tracks).is_valid() and slot.vacated is none and slot.filled.version > upload.base {
-      tracks.slots.has(slot) or reports_undoing(result.conflicts, old tracks, slot, upload.sender)
+      tracks.slots.has(slot)
+        or (is_first_slot(old tracks, slot) and may_repeat(old tracks, upload, slot.entry.id))
+        or reports_undoing(result.conflicts, old tracks, slot, upload.sender)
     }
   }
 
@@ -141,12 +148,14 @@ pub fn merge(edit tracks: Tracks, upload: Upload) -> Outcome {
   seen = seen_slots(tracks, upload.base)
   sent = sent_ids(tracks, seen, upload.steps)
   prove every id: Int { sent.has(id) == was_sent(tracks, upload, id) }
-  anchors = find_anchors(tracks, seen, upload)
+  added = own_additions(tracks, upload)
+  anchors = find_anchors(tracks, seen, upload, added)
+  ids = entry_ids(tracks, seen, upload, anchors, added)
   spots = find_spots(anchors, tracks.slots.size)
   var plan = Plan { removals: left_out(tracks, upload.base, sent) }
-  place_arrivals(edit plan, tracks, seen, upload.steps, anchors, spots)
-  proof plan_follows_steps(tracks, upload, seen, anchors, spots, plan)
-  found = conflicts.find(tracks, plan, upload.sender, upload.base, sent)
+  place_arrivals(edit plan, upload.steps, ids, anchors, spots)
+  proof plan_follows_steps(tracks, upload, seen, ids, anchors, spots, plan)
+  found = conflicts.find(tracks, plan, upload.sender, upload.base, ids.filter_map(id => id))
   repeated = repeated_ids(tracks, anchors, upload.base)
   changes = tracks.apply(plan, upload.sender, upload.base)
   tracks.second_moves(repeated, upload.sender, upload.base)
@@ -181,24 +190,17 @@ fn find_spots(anchors: [Size?], slot_count: Size) -> List<Spot> {
 }
 
 // Adds the moves and additions that have no anchor to the plan.
-fn place_arrivals(
-  edit plan: Plan,
-  tracks: Tracks,
-  seen: [Size],
-  steps: [Step],
-  anchors: [Size?],
-  spots: [Spot],
-) {
+fn place_arrivals(edit plan: Plan, steps: [Step], ids: [Int?], anchors: [Size?], spots: [Spot]) {
   proved require plan.moves.is_empty() and plan.additions.is_empty()
-  proved require anchors.size == steps.size and spots.size == steps.size
+  proved require ids.size == steps.size and anchors.size == steps.size and spots.size == steps.size
   claim identical(plan.removals, old plan.removals)
-  claim has_moves(plan, tracks, seen, steps, anchors, spots, steps.size)
-  claim has_additions(plan, steps, anchors, spots, steps.size)
+  claim has_moves(plan, ids, anchors, spots, steps.size)
+  claim has_additions(plan, steps, ids, anchors, spots, steps.size)
 
   for position, step in steps {
     if anchors[position] is not none { continue }
-    if step is :move(from) {
-      plan.moves[tracks.slots[seen[from]].entry.id] = spots[position]
+    if ids[position] is some(id) {
+      plan.moves[id] = spots[position]
     } else if step is :add(song) {
       plan.additions.push((song, spots[position]))
     }

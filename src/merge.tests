@@ -92,12 +92,13 @@ test "however much has been added since, going on from an upload adds only what'
   expect send(edit tracks, "ann", 1, word) == Changes { added: 1 }
 }
 
-test "a song is added even where its sender has since moved another entry of it" {
+test "a song is added even where its sender has since moved a friend's entry of it" {
   var tracks = tracks_of("abc")
-  send(edit tracks, each("bo", "ann"), 1, "abcx")
+  (adder, expected) = each(("bo", "xxabc"), ("ann", "xabc"))
+  send(edit tracks, adder, 1, "abcx")
   send(edit tracks, "ann", 2, "xabc")
   send(edit tracks, "ann", 1, "xabc")
-  expect spelled(tracks) == "xxabc"
+  expect spelled(tracks) == expected
 }
 
 test "one earlier addition doesn't stand for two, though it has been in both places" {
@@ -105,6 +106,35 @@ test "one earlier addition doesn't stand for two, though it has been in both pla
   send(edit tracks, "ann", 1, "abcx")
   send(edit tracks, "ann", 2, "xabc")
   expect send(edit tracks, "ann", 1, "xabcx") == Changes { added: 1 }
+}
+
+test "a player that misses every reply can go on adding songs and moving them" {
+  var tracks = tracks_of("abc")
+  for word in ["abcx", "xabc", "xabcx", "xabcxwy", "xabcyxw", "xabcxyw", "xxabcyw"] {
+    send(edit tracks, "ann", 1, word)
+    expect spelled(tracks) == word
+  }
+}
+
+test "a song that's sent in a place where its sender has put it before is a retry" {
+  var tracks = tracks_of("abc")
+  (last, expected) = each(("abcxyz", "axbcyz"), ("xabcyz", "axbcyz"), ("yabcx", "yaxbc"))
+  for word in ["abcxy", "xabcy", "axbcy", last] { send(edit tracks, "ann", 1, word) }
+  expect spelled(tracks) == expected
+}
+
+test "so is one that a friend has moved to the same place" {
+  var tracks = tracks_of("abc")
+  send(edit tracks, "ann", 1, "abcxyx")
+  send(edit tracks, "bo", 2, "xabcyx")
+  expect send(edit tracks, "ann", 1, "xabcyx") == Changes {}
+}
+
+test "of a song's added entries, one that's still there is moved first" {
+  var tracks = tracks_of("abc")
+  send(edit tracks, "ann", 1, "xabcx")
+  send(edit tracks, "bo", 2, each("abcx", "xabc"))
+  expect send(edit tracks, "ann", 1, "axbc") == Changes { moved: 1 }
 }
 
 test "a late retry doesn't redo what a friend has undone" {
@@ -149,24 +179,34 @@ fn appearances(entries: [Entry], song: Str) -> Int { entries.count(entry => entr
 
 test "any uploads from any versions keep the rules" (uploads: [Sent]) {
   var tracks = Tracks(), versions: List<List<Entry>> = [[]], used_ids = Set<Int>()
+  var additions = List<(Friend, Int, Text)>()
   for sent in uploads {
     _ = tracks.set_pinned(sent.pin, not tracks.pinned.has(sent.pin))
     base = tracks.version - Int(sent.age) % versions.size
     word = sent.letters.map(letter => letter.name).join("")
     (seen, before, was_latest) = (versions[base], tracks.entries(), base == tracks.version)
+    has_added = additions.any(
+      ((by, version, song)) => by == sent.sender and version > base and word.contains(song)
+    )
     changes = send(edit tracks, sent.sender.name, base, word)
     after = tracks.entries()
     if was_latest and tracks.pinned.is_empty() { expect spelled(tracks) == word }
     expect tracks.pinned.all(id => after.any(entry => entry.id == id))
 
-    // A retry changes nothing.
-    expect send(edit tracks, sent.sender.name, base, word) == Changes {}
+    // A retry changes nothing. But if its sender had added its songs before, it may match those in
+    // another way, and only its receipt keeps it from moving one.
+    var retried = copy tracks
+    again = send(edit retried, sent.sender.name, base, word)
+    expect again == Changes { moved: if has_added { again.moved } else { 0 } }
 
     removed = before.filter(entry => not after.has(entry))
     expect removed.size == changes.removed and removed.all(entry => seen.has(entry))
     added = after.filter(entry => not before.has(entry))
     expect added.size == changes.added and after.size == before.size + added.size - removed.size
-    for entry in added { expect used_ids.add(entry.id) }
+    for entry in added {
+      expect used_ids.add(entry.id)
+      additions.push((sent.sender, tracks.version, entry.song))
+    }
 
     for letter in Letter.all {
       growth = word.count(letter.name) - appearances(seen, letter.name)

@@ -28,9 +28,28 @@ pub spec fn was_left_out(tracks: Tracks, upload: Upload, id: Int) -> Bool {
   was_seen(tracks, upload.base, id) and not was_sent(tracks, upload, id)
 }
 
+// Whether the sender added an entry in this slot after their version.
+spec fn is_own_addition(tracks: Tracks, upload: Upload, slot: Slot) -> Bool {
+  slot.filled.version > upload.base
+    and slot.filled.by == upload.sender
+    and is_first_slot(tracks, slot)
+}
+
+// Whether the sender has added the entry since their version, and one of the steps adds its song.
+pub spec fn may_repeat(tracks: Tracks, upload: Upload, id: Int) -> Bool {
+  any slot in tracks.slots {
+    slot.entry.id == id
+      and is_own_addition(tracks, upload, slot)
+      and upload.steps.has(:add(slot.entry.song))
+  }
+}
+
 // Whether the upload has to leave the entry where it is.
 pub spec fn must_stay(tracks: Tracks, upload: Upload, id: Int) -> Bool {
-  tracks.pinned.has(id) or not (was_dragged(tracks, upload, id) or was_left_out(tracks, upload, id))
+  tracks.pinned.has(id)
+    or not (was_dragged(tracks, upload, id)
+      or was_left_out(tracks, upload, id)
+      or may_repeat(tracks, upload, id))
 }
 
 // The sender has added and moved nothing since their version, so no step can be taken for a retry.

@@ -1,39 +1,188 @@
 // Matches an upload's steps with what has been done since its version.
 part of merge
 
-// For each step that needs nothing done, returns the index of the slot that stands for it. Those
-// are the steps that keep an entry, and those that repeat what was done since the sender's version.
-fn find_anchors(tracks: Tracks, seen: [Size], upload: Upload) -> List<Size?> {
-  claim are_anchors(result, tracks, seen, upload)
-
-  (positions, left) = (positions_by_id(tracks, seen), departures(tracks, upload.base))
-  var anchors: List<Size?> = List.filled(upload.steps.size, none)
-  for position, step in upload.steps {
-    if step is :keep(from) { anchors[position] = seen[from] }
+// For each entry that the sender has added or moved since their version, the index of the last slot
+// that they put it in.
+fn own_places(tracks: Tracks, upload: Upload) -> Map<Int, Size> {
+  claim every id, at in result {
+    at < tracks.slots.size and tracks.slots[at].entry.id == id and is_own(tracks.slots[at], upload)
   }
 
-  for gap in gaps_between(anchors, tracks.slots.size) {
-    var done = List<Step>(), done_at = List<Size>()
-    for at in gap.first_slot..gap.end_slot {
-      invariant done.size == done_at.size
-      invariant every i, step in done {
-        stands_for(done_at[i], step, tracks, seen, upload) and step is not :keep(_)
-      }
+  var places = Map<Int, Size>()
+  for at, slot in tracks.slots {
+    if is_own(slot, upload) {
+      edit known = places.get_or_insert(slot.entry.id, at)
+      if tracks.slots[known].filled.version < slot.filled.version { known = at }
+    }
+  }
 
-      if repeatable_step(tracks.slots[at], upload, positions, left) is some(step) {
-        done.push(step)
-        done_at.push(at)
-      }
+  places
+}
+
+fn is_own(slot: Slot, upload: Upload) -> Bool {
+  slot.filled.version > upload.base and slot.filled.by == upload.sender
+}
+
+// The same, for just the entries that they added.
+fn own_additions(tracks: Tracks, upload: Upload) -> Map<Int, Size> {
+  claim are_additions(result, tracks, upload)
+
+  first = tracks.first_slots()
+  own_places(tracks, upload).filter((id, _) => is_own(tracks.slots[first[id]], upload))
+}
+
+// For each step that needs nothing done, returns the index of the slot that stands for it. Those
+// are the steps that keep an entry, and those that repeat what was done since the sender's version.
+//
+// That's a move that a friend has made too, or anything that the sender did, as when their player
+// missed the reply and tries again. Their own step counts even if it has been undone since, so a
+// retry doesn't redo it.
+fn find_anchors(
+  tracks: Tracks,
+  seen: [Size],
+  upload: Upload,
+  added: Map<Int, Size>,
+) -> List<Size?> {
+  proved require are_additions(added, tracks, upload)
+  claim are_anchors(result, tracks, seen, upload)
+
+  positions = positions_by_id(tracks, seen)
+  done = List.filled_by(tracks.slots.size, at => {
+    slot = tracks.slots[at]
+    if slot.filled.version <= upload.base or not (is_own(slot, upload) or slot.is_current()) {
+      return none
     }
 
-    for (earlier, step) in pairing.longest(done, upload.steps[gap.first_step..gap.end_step]) {
-      position = gap.first_step + step
-      if done[earlier] != upload.steps[position] { panic("only equal steps are paired") }
-      anchors[position] = done_at[earlier]
-    }
+    if positions.get(slot.entry.id) is some(from) { return some(Step.move(from)) }
+    if added.has(slot.entry.id) { Step.add(slot.entry.song) } else { none }
+  })
+
+  (repeats, kept) =
+    (Repeats { tracks, steps: upload.steps, done, added }, kept_slots(seen, upload.steps))
+  by_last = repeats.extend(kept, (id, at) => added[id] == at)
+  if not repeats.moves_an_addition(by_last) { return by_last }
+
+  // An added entry's other places count too. The best match of them all would take a search, so
+  // they only fill in, unless the upload goes on from the one that added the entries.
+  first = tracks.first_slots()
+  by_first = repeats.extend(kept, (id, at) => first[id] == at)
+  if repeats.moves_an_addition(by_first) {
+    repeats.extend(by_last, (_, _) => true)
+  } else {
+    by_first
+  }
+}
+
+fn kept_slots(seen: [Size], steps: [Step]) -> List<Size?> {
+  steps.map(step => if step is :keep(from) { seen[from] } else { none })
+}
+
+// `done` has the step that would fill each slot again, and `added` has the sender's own additions.
+type Repeats { tracks: read Tracks, steps: [Step], done: [Step?], added: read Map<Int, Size> }
+
+// Anchors as many more steps as it can. An added entry stands for one at most, and only by a slot
+// for whose id and index `is_place` is true.
+fn Repeats.extend(self, take anchors: List<Size?>, is_place: fn(Int, Size) -> Bool) -> List<Size?> {
+  var taken = anchored_ids(@tracks, anchors)
+  offered = List.filled_by(@done.size, at => {
+    id = @tracks.slots[at].entry.id
+    if @added.has(id) and (taken.has(id) or not is_place(id, at)) { none } else { @done[at] }
+  })
+
+  for (at, position) in pairs_in_gaps(anchors, offered, @steps) {
+    if @done[at] != @steps[position] { panic("only equal steps are paired") }
+    if taken.add(@tracks.slots[at].entry.id) { anchors[position] = at }
   }
 
   anchors
+}
+
+// Whether a step without an anchor adds a song of which the sender has added an entry to spare.
+fn Repeats.moves_an_addition(self, anchors: [Size?]) -> Bool {
+  spare = spare_additions(@tracks, anchors, @added)
+  for position, step in @steps {
+    if anchors[position] is none and step is :add(song) and spare.has(song) { return true }
+  }
+
+  false
+}
+
+fn anchored_ids(tracks: Tracks, anchors: [Size?]) -> Set<Int> {
+  Set.of(anchors.filter_map(anchor => tracks.slots[try anchor].entry.id))
+}
+
+// By song, the ids of the sender's added entries that have no anchor.
+fn spare_additions(
+  tracks: Tracks,
+  anchors: [Size?],
+  added: Map<Int, Size>,
+) -> Map<Song, List<Int>> {
+  taken = anchored_ids(tracks, anchors)
+  added.keys().filter(id => not taken.has(id)).group_by(id => tracks.slots[added[id]].entry.song)
+}
+
+// Pairs as many slots with equal steps as can be in order, between each two anchors.
+fn pairs_in_gaps<T: Key + Copy>(anchors: [Size?], slots: [T?], steps: [T]) -> List<(Size, Size)> {
+  var pairs = List<(Size, Size)>()
+  for gap in gaps_between(anchors, slots.size) {
+    var items = List<T>(), indexes = List<Size>()
+    for at in gap.first_slot..gap.end_slot {
+      items.push(slots[at] else continue)
+      indexes.push(at)
+    }
+
+    for (item, step) in pairing.longest(items, steps[gap.first_step..gap.end_step]) {
+      pairs.push((indexes[item], gap.first_step + step))
+    }
+  }
+
+  pairs
+}
+
+// A run of additions and moves, and the slots between the anchors on either side of it.
+data Gap { first_step: Size, end_step: Size, first_slot: Size, end_slot: Size }
+
+fn gaps_between(anchors: [Size?], slot_count: Size) -> List<Gap> {
+  var gaps = List<Gap>(), first_step = 0, first_slot = 0
+  for end_step in 0..=anchors.size {
+    end_slot = if end_step == anchors.size { slot_count } else { anchors[end_step] else continue }
+    if first_step < end_step {
+      gaps.push(Gap { first_step, end_step, first_slot, end_slot })
+    }
+
+    (first_step, first_slot) = (end_step + 1, end_slot + 1)
+  }
+
+  gaps
+}
+
+// The id of the entry that each step stands for, unless it's a new one. An addition without an
+// anchor moves an entry that the sender has added already, for as long as there's one to spare.
+fn entry_ids(
+  tracks: Tracks,
+  seen: [Size],
+  upload: Upload,
+  anchors: [Size?],
+  added: Map<Int, Size>,
+) -> List<Int?> {
+  claim are_ids(result, tracks, seen, upload, anchors)
+
+  latest = tracks.latest_slots()
+  var spare = spare_additions(tracks, anchors, added), ids = List<Int?>()
+  for _, edit queue in spare {
+    queue.sort_by(id => Int(standing_of(tracks, latest[id], upload.sender)))
+    queue.reverse()
+  }
+
+  for position, step in upload.steps {
+    ids.push(match step {
+      :keep(from) | :move(from) => tracks.slots[seen[from]].entry.id
+      :add(_) if anchors[position] is some(at) => tracks.slots[at].entry.id
+      :add(song) => if edit spare.get(song) is some(queue) { queue.pop() } else { none }
+    })
+  }
+
+  ids
 }
 
 // The ids of the entries that a step would move or add to where they are today.
@@ -52,53 +201,4 @@ fn positions_by_id(tracks: Tracks, seen: [Size]) -> Map<Int, Size> {
   var positions = Map<Int, Size>()
   for from, at in seen { positions[tracks.slots[at].entry.id] = from }
   positions
-}
-
-// The id and the version of each time that an entry has left a slot since the version `base`.
-fn departures(tracks: Tracks, base: Int) -> Set<(Int, Int)> {
-  var left = Set<(Int, Int)>()
-  for slot in tracks.slots {
-    if slot.vacated is some(stamp) and stamp.version > base {
-      left.add((slot.entry.id, stamp.version))
-    }
-  }
-
-  left
-}
-
-// A run of additions and moves, and the slots between the kept entries on either side of it.
-data Gap { first_step: Size, end_step: Size, first_slot: Size, end_slot: Size }
-
-fn gaps_between(kept: [Size?], slot_count: Size) -> List<Gap> {
-  var gaps = List<Gap>(), first_step = 0, first_slot = 0
-  for end_step in 0..=kept.size {
-    end_slot = if end_step == kept.size { slot_count } else { kept[end_step] else continue }
-    if first_step < end_step {
-      gaps.push(Gap { first_step, end_step, first_slot, end_slot })
-    }
-
-    (first_step, first_slot) = (end_step + 1, end_slot + 1)
-  }
-
-  gaps
-}
-
-// The step by which this upload would only fill the slot again, if there's one. That's a move that
-// a friend has made too, or anything that the sender did, as when their player missed the reply and
-// tries again. Their own step counts even if it has been undone since, so a retry doesn't redo it.
-fn repeatable_step(
-  slot: Slot,
-  upload: Upload,
-  positions: Map<Int, Size>,
-  left: Set<(Int, Int)>,
-) -> Step? {
-  if slot.filled.version <= upload.base { return none }
-
-  is_own = slot.filled.by == upload.sender
-  was_moved_here = left.has((slot.entry.id, slot.filled.version))
-  match positions.get(slot.entry.id) {
-    some(from) if is_own or slot.is_current() => :move(from)
-    none if is_own and not was_moved_here => :add(slot.entry.song)
-    else => none
-  }
 }

@@ -28,6 +28,13 @@ test "a late retry does nothing even if a friend had made its change first" {
   expect receipts.send(edit tracks, "ann", 1, "bcda") == nothing_done and spelled(tracks) == "abcd"
 }
 
+test "a retry doesn't move an added song that it could now match in another way" {
+  var tracks = tracks_of("cab"), receipts = Receipts()
+  send(edit tracks, "bo", 1, "bc")
+  receipts.send(edit tracks, "host", 0, "bbca")
+  expect receipts.send(edit tracks, "host", 0, "bbca") == nothing_done
+}
+
 test "other songs, or the same songs from another version, aren't a retry" {
   var tracks = tracks_of("a"), receipts = Receipts()
   for (base, word) in [(1, "ab"), (1, "abc"), (3, "ab")] {

@@ -23,6 +23,7 @@ data Turn {
   seconded: Map<Int, Stamp>,
   before: List<Entry>,
   after: List<Entry>,
+  arrived: List<Entry>,  // The entries that this upload gave a place.
   conflicts: List<Conflict>,
 }
 
@@ -54,9 +55,15 @@ fn Turn.conflict_on(self, entry: Entry) -> Conflict? {
   @conflicts.first_where(conflict => conflict.entry == entry)
 }
 
+// The record can't tell which of a song's added entries a step stands for.
+fn Turn.may_stand_for_addition(self, entry: Entry) -> Bool {
+  @own_deeds(:added).has(entry) and @steps.has(:add(entry.song))
+}
+
 // An entry that was moved since may only be moved again if that's reported. Otherwise it has to be
 // where the sender wants it already.
 fn Turn.moves(self, entry: Entry) -> Bool {
+  if @may_stand_for_addition(entry) { return @is_free(entry) and @arrived.has(entry) }
   @step_for(entry) is some(:move(_))
     and @is_free(entry)
     and (@last_to(:moved, entry) is none or @conflict_on(entry) is not none)
@@ -74,6 +81,9 @@ fn Turn.expect_removals_and_additions(self) {
     asked = @steps.count(step => step == :add(song))
     made = @added().count(entry => entry.song == song)
     expect made == max(asked - appearances(@own_deeds(:added), song), 0)
+    expect @own_deeds(:added).count(entry => {
+      entry.song == song and (@moves(entry) or @conflict_on(entry) is not none)
+    }) <= asked - made
   }
 }
 
@@ -107,6 +117,12 @@ fn Turn.expect_order(self) {
   wanted = placed.filter_map(entry => entry)
   expect @after.filter(entry => wanted.has(entry)) == wanted
 
+  // So are the songs that it has added again, or moved after adding them.
+  var rest = @sent[..]
+  for entry in @after.filter(entry => wanted.has(entry) or @arrived.has(entry)) {
+    rest = rest[(rest.find(entry.song) else panic("{entry.song} is out of order")) + 1..]
+  }
+
   // What arrives goes after whatever others have put in the same gap.
   for position, item in placed {
     if item is some(entry)
@@ -120,7 +136,7 @@ fn Turn.expect_order(self) {
 // What the sender's move or removal of this entry ran into, and whose change that was.
 fn Turn.obstacle(self, entry: Entry) -> (Kind, Text?)? {
   (is_pinned, mover) = (@pinned.has(entry.id), @last_to(:moved, entry))
-  if @step_for(entry) is some(:move(_)) {
+  if @step_for(entry) is some(:move(_)) or @may_stand_for_addition(entry) {
     if is_pinned { return (:moved_pinned, none) }
     if not @before.has(entry) { return (:moved_after_removal, @last_to(:removed, entry)) }
     if mover is not none { return (:moved_twice, mover) }
@@ -135,6 +151,7 @@ fn Turn.obstacle(self, entry: Entry) -> (Kind, Text?)? {
 // Whether the sender's move may have been made already: by them, or by whoever moved the entry
 // last. In the second case, `expect_order` holds it to the sender's place.
 fn Turn.may_repeat(self, entry: Entry) -> Bool {
+  if @may_stand_for_addition(entry) { return not @moves(entry) }
   @step_for(entry) is some(:move(_))
     and (@own_deeds(:moved).has(entry)
       or (@before.has(entry) and @last_to(:moved, entry) is not none))
@@ -150,7 +167,7 @@ fn Turn.expect_seconded(self, now: Map<Int, Stamp>) {
     match (@seconded.get(entry.id), now.get(entry.id)) {
       (some(first), kept) => expect kept == first
       (none, some(stamp)) => expect is_repeat and stamp.by == @sender and stamp.base == @base
-      (none, none) => expect not is_repeat or @own_deeds(:moved).has(entry)
+      (none, none) => expect not is_repeat or @own_deeds(:moved).has(entry) or not @seen.has(entry)
     }
   }
 }
@@ -181,22 +198,29 @@ fn Turn.crossed_by(self, entry: Entry) -> List<Entry> {
 fn Turn.moved_in(self, entry: Entry) -> Int { @last(:moved, entry)?.version else @base }
 
 fn Turn.expect_conflicts(self) {
-  expect @conflicts.all(conflict => @seen.has(conflict.entry))
-  for entry in @seen { @expect_conflicts_on(entry) }
+  entries = @seen + @own_deeds(:added)
+  expect @conflicts.all(conflict => entries.has(conflict.entry))
+  for entry in entries { @expect_conflicts_on(entry) }
 }
 
 fn Turn.expect_conflicts_on(self, entry: Entry) {
   (step, obstacle) = (@step_for(entry), @obstacle(entry))
   found = @conflicts.filter(conflict => conflict.entry == entry)
-  crossed = if @moves(entry) { @crossed_by(entry) } else { List<Entry>() }
+  crossed = if @moves(entry) and @seen.has(entry) { @crossed_by(entry) } else { List<Entry>() }
   for conflict in found {
     expect conflict.found_at == @before.find(entry)
-    expect conflict.wanted_at == @steps.find_where(it => step == it)
+    if @seen.has(entry) {
+      expect conflict.wanted_at == @steps.find_where(it => step == it)
+    } else {
+      expect conflict.wanted_at is some(at) and @steps[at] == :add(entry.song)
+    }
+
     if conflict.crossed is some(other) {
       expect conflict.kind == :crossed and conflict.rival == @last_to(:moved, other)
 
-      // The record doesn't know what's beside the places that an entry has left.
-      expect crossed.has(other) or (@moves(entry) and @moved_in(entry) > @base)
+      // The record doesn't know what's beside the places that an entry has left, or an added one.
+      is_unknown = @moved_in(entry) > @base or [entry, other].any(it => @may_stand_for_addition(it))
+      expect crossed.has(other) or (@moves(entry) and is_unknown)
     } else {
       expect obstacle == (conflict.kind, conflict.rival)
     }
@@ -270,6 +294,9 @@ fn Session.upload(edit self, sender: Str, base: Int, list: [Song]) -> Turn {
     seconded,
     before,
     after: @tracks.entries(),
+    arrived: @tracks.slots
+      .filter(slot => slot.filled.version == @versions.size)
+      .map(slot => slot.entry),
     conflicts: outcome.conflicts,
   }
 

@@ -101,6 +101,22 @@ pub fn Tracks.latest_slots(self) -> Map<Int, Size> {
   latest
 }
 
+// For each entry's id, the index of the slot that it was added in, or the oldest that's remembered.
+pub fn Tracks.first_slots(self) -> Map<Int, Size> {
+  claim every id, at in result { at < @slots.size and @slots[at].entry.id == id }
+  claim every slot in @slots {
+    result.get(slot.entry.id) is some(at) and @slots[at].filled.version <= slot.filled.version
+  }
+
+  var first = Map<Int, Size>()
+  for at, slot in @slots {
+    edit known = first.get_or_insert(slot.entry.id, at)
+    if @slots[known].filled.version > slot.filled.version { known = at }
+  }
+
+  first
+}
+
 // Returns false if today's list has no such entry.
 pub fn Tracks.set_pinned(edit self, id: Int, is_pinned: Bool) -> Bool {
   // It changes that entry's pin, and nothing else.

@@ -77,6 +77,13 @@ pub spec fn Tracks.precedes(self, first: Int, second: Int) -> Bool {
 
 pub spec fn holds(slot: Slot, id: Int) -> Bool { slot.vacated is none and slot.entry.id == id }
 
+// Whether the slot's entry had no earlier one, as far as is remembered.
+pub spec fn is_first_slot(tracks: Tracks, slot: Slot) -> Bool {
+  every other in tracks.slots {
+    if other.entry.id == slot.entry.id { slot.filled.version <= other.filled.version }
+  }
+}
+
 // The id that an entry gets if `count` others are added before it.
 pub spec fn Tracks.new_id(self, count: Int) -> Int { @next_id + count }
 

@@ -12,7 +12,7 @@ spec fn stands_for(at: Size, step: Step, tracks: Tracks, seen: [Size], upload: U
   if step is :keep(from) { return seen.get(from) == at }
   slot = tracks.slots.get(at) else return false
   slot.filled.version > upload.base
-    and (slot.filled.by == upload.sender
+    and (not is_first_try(tracks, upload)
       or (step is :move(from) and id_at(tracks, seen, from) is some(id) and holds(slot, id)))
 }
 
@@ -30,6 +30,35 @@ spec fn are_anchors(anchors: [Size?], tracks: Tracks, seen: [Size], upload: Uplo
   }
 }
 
+// Each is the id of an entry that the sender has added, with one of its slots.
+spec fn are_additions(added: Map<Int, Size>, tracks: Tracks, upload: Upload) -> Bool {
+  every id, at in added {
+    at < tracks.slots.size and tracks.slots[at].entry.id == id and any slot in tracks.slots {
+      slot.entry.id == id and is_own_addition(tracks, upload, slot)
+    }
+  }
+}
+
+spec fn are_ids(
+  ids: [Int?],
+  tracks: Tracks,
+  seen: [Size],
+  upload: Upload,
+  anchors: [Size?],
+) -> Bool {
+  ids.size == upload.steps.size
+    and anchors.size == ids.size
+    and every position, step in upload.steps {
+      match step {
+        :keep(from) | :move(from) =>
+          ids[position] is not none and ids[position] == id_at(tracks, seen, from)
+        :add(_) => if anchors[position] is none and ids[position] is some(id) {
+          may_repeat(tracks, upload, id)
+        }
+      }
+    }
+}
+
 // The spots are in order, and an anchor's is that of its own slot.
 spec fn are_spots(spots: [Spot], anchors: [Size?]) -> Bool {
   spots.size == anchors.size
@@ -43,38 +72,24 @@ spec fn are_spots(spots: [Spot], anchors: [Size?]) -> Bool {
     }
 }
 
-// The plan has just the moves of those of the first `count` steps that have no anchor.
-spec fn has_moves(
-  plan: Plan,
-  tracks: Tracks,
-  seen: [Size],
-  steps: [Step],
-  anchors: [Size?],
-  spots: [Spot],
-  count: Int,
-) -> Bool {
-  0 <= count <= steps.size
-    and anchors.size == steps.size
-    and spots.size == steps.size
+// The plan has just the moves of those of the first `count` steps that have an id and no anchor.
+spec fn has_moves(plan: Plan, ids: [Int?], anchors: [Size?], spots: [Spot], count: Int) -> Bool {
+  0 <= count <= ids.size
+    and anchors.size == ids.size
+    and spots.size == ids.size
     and (every i in 0..count {
-      if anchors[i] is none and steps[i] is :move(from) {
-        id_at(tracks, seen, from) is some(id) and plan.moves.has(id)
-      }
+      if anchors[i] is none and ids[i] is some(id) { plan.moves.has(id) }
     })
     and every id, spot in plan.moves {
-      any i in 0..count {
-        anchors[i] is none
-          and steps[i] is :move(from)
-          and id_at(tracks, seen, from) == id
-          and spots[i] == spot
-      }
+      any i in 0..count { anchors[i] is none and ids[i] == id and spots[i] == spot }
     }
 }
 
-// If no addition has an anchor, the plan has just those of the first `count` steps.
+// If each addition is new, the plan has just those of the first `count` steps.
 spec fn has_additions(
   plan: Plan,
   steps: [Step],
+  ids: [Int?],
   anchors: [Size?],
   spots: [Spot],
   count: Int,
@@ -82,7 +97,10 @@ spec fn has_additions(
   0 <= count <= steps.size
     and anchors.size == steps.size
     and spots.size == steps.size
-    and if every i, step in steps { step is not :add(_) or anchors[i] is none } {
+    and ids.size == steps.size
+    and if every i, step in steps {
+      step is not :add(_) or (anchors[i] is none and ids[i] is none)
+    } {
       plan.additions.size == additions_in(steps[..count])
         and (every i in 0..count {
           if steps[i] is :add(song) {
@@ -99,6 +117,7 @@ spec fn is_planned(
   tracks: Tracks,
   upload: Upload,
   seen: [Size],
+  ids: [Int?],
   anchors: [Size?],
   spots: [Spot],
   plan: Plan,
@@ -106,8 +125,9 @@ spec fn is_planned(
   are_seen(seen, tracks, upload.base)
     and are_anchors(anchors, tracks, seen, upload)
     and are_spots(spots, anchors)
-    and has_moves(plan, tracks, seen, upload.steps, anchors, spots, upload.steps.size)
-    and has_additions(plan, upload.steps, anchors, spots, upload.steps.size)
+    and are_ids(ids, tracks, seen, upload, anchors)
+    and has_moves(plan, ids, anchors, spots, upload.steps.size)
+    and has_additions(plan, upload.steps, ids, anchors, spots, upload.steps.size)
     and every id in plan.removals { not was_sent(tracks, upload, id) }
 }
 
@@ -136,13 +156,15 @@ proof fn step_is_planned(
   tracks: Tracks,
   upload: Upload,
   seen: [Size],
+  ids: [Int?],
   anchors: [Size?],
   spots: [Spot],
   plan: Plan,
   position: Int,
 ) {
   require tracks.is_valid(), is_orderly(upload.steps), is_first_try(tracks, upload)
-  require is_planned(tracks, upload, seen, anchors, spots, plan), 0 <= position < upload.steps.size
+  require is_planned(tracks, upload, seen, ids, anchors, spots, plan),
+    0 <= position < upload.steps.size
   claim if placed_by(tracks, upload, position) is some(id) {
     tracks.puts(plan, id, spots[position])
   }
@@ -155,16 +177,19 @@ proof fn plan_follows_steps(
   tracks: Tracks,
   upload: Upload,
   seen: [Size],
+  ids: [Int?],
   anchors: [Size?],
   spots: [Spot],
   plan: Plan,
 ) {
-  require is_planned(tracks, upload, seen, anchors, spots, plan)
+  require is_planned(tracks, upload, seen, ids, anchors, spots, plan)
   require every id in plan.removals { was_left_out(tracks, upload, id) }
 
   spec is_first = tracks.is_valid() and is_orderly(upload.steps) and is_first_try(tracks, upload)
   claim every id: Int {
-    if plan.moves.has(id) { was_dragged(tracks, upload, id) }
+    if plan.moves.has(id) {
+      was_dragged(tracks, upload, id) or may_repeat(tracks, upload, id)
+    }
   }
 
   claim every a: Int {
@@ -188,7 +213,7 @@ proof fn plan_follows_steps(
       tracks.puts(plan, id, spots[position])
     }
   } by {
-    step_is_planned(tracks, upload, seen, anchors, spots, plan, position)
+    step_is_planned(tracks, upload, seen, ids, anchors, spots, plan, position)
   }
 
   claim every entry: Entry {
