@@ -163,6 +163,15 @@ test "an upload that could have left a pin alone is read that way" {
   expect past_a_pin("ab", each(1, 2), "ba") == "ba"
 }
 
+test "so is one that reorders songs that its sender has added" {
+  (id, word, expected) = each((2, "ayxz", "ayxz"), (3, "ayxz", "ayxz"), (2, "ayzx", "axyz"))
+  var tracks = tracks_of("a")
+  send(edit tracks, "bo", 1, "axyz")
+  expect tracks.set_pinned(id, true)
+  send(edit tracks, "bo", 1, word)
+  expect spelled(tracks) == expected
+}
+
 test "it's read that way even if the pin's neighbors have gone" {
   var tracks = tracks_of("abcdef")
   expect tracks.set_pinned(1, true)

@@ -66,11 +66,18 @@ fn find_anchors(
   // they only fill in, unless the upload goes on from the one that added the entries.
   first = tracks.first_slots()
   by_first = repeats.extend(kept, (id, at) => first[id] == at)
-  if repeats.moves_an_addition(by_first) {
-    repeats.extend(by_last, (_, _) => true)
+  if not repeats.moves_an_addition(by_first) { return by_first }
+
+  // Pinned entries are left alone if that needs no more moves.
+  by_pins = repeats.extend(kept, (id, at) => added[id] == at and tracks.pinned.has(id))
+  around_pins = repeats.extend(by_pins, (id, at) => added[id] == at)
+  best = if around_pins.count(at => at is none) <= by_last.count(at => at is none) {
+    around_pins
   } else {
-    by_first
+    by_last
   }
+
+  repeats.extend(best, (_, _) => true)
 }
 
 fn kept_slots(seen: [Size], steps: [Step]) -> List<Size?> {
