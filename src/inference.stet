@@ -59,6 +59,36 @@ pub fn infer(fetched: [Fetched], uploaded: [Song]) -> List<Step> {
   shortest_reading(limit_withdrawn(fetched, uploaded), uploaded)
 }
 
+// If a song was both moved and added, either step could be either of its new appearances. This puts
+// its additions at these positions first.
+pub fn prefer_adding_at(positions: Set<Size>, steps: [Step], uploaded: [Song]) -> List<Step> {
+  claim every fetched: [Song] {
+    if spells(steps, fetched, uploaded) { spells(result, fetched, uploaded) }
+  }
+
+  claim every step: Step { result.has(step) == steps.has(step) }
+  claim if is_orderly(steps) { is_orderly(result) }
+
+  var elsewhere = Map<Text, Deque<Size>>()
+  for at, step in steps {
+    if step is :add(song) and not positions.has(at) {
+      elsewhere.get_or_insert(song, Deque()).push_back(at)
+    }
+  }
+
+  var swapped = copy steps
+  for at, song in uploaded {
+    if positions.has(at)
+        and swapped[at] is :move(_)
+        and edit elsewhere.get(song) is some(others)
+        and others.pop_front() is some(other) {
+      swapped.swap(at, other)
+    }
+  }
+
+  swapped
+}
+
 // Leaves no more of a song's entries withdrawn than the upload lacks. The upload sends the others
 // back, so they count as gone.
 fn limit_withdrawn(fetched: [Fetched], uploaded: [Song]) -> List<Fetched> {

@@ -31,7 +31,9 @@ pub fn interpret(tracks: Tracks, sender: Str, base: Int, songs: [Song]) -> Uploa
     Fetched { song: slot.entry.song, standing: standing_of(tracks, latest[slot.entry.id], sender) }
   })
 
-  Upload { sender, base, steps: inference.infer(fetched, songs) }
+  upload = Upload { sender, base, steps: inference.infer(fetched, songs) }
+  repeated = repeated_additions(tracks, upload, songs)
+  Upload { ..upload, steps: inference.prefer_adding_at(repeated, upload.steps, songs) }
 }
 
 // What has become of an entry, given the index of its latest slot.

@@ -130,6 +130,15 @@ test "so is one that a friend has moved to the same place" {
   expect send(edit tracks, "ann", 1, "xabcyx") == Changes {}
 }
 
+test "an added song stays in its place when a fetched appearance is moved past it" {
+  var tracks = tracks_of("abcd")
+  send(edit tracks, "ann", 1, "abcad")
+  expect tracks.set_pinned(5, each(false, true))
+  expect send(edit tracks, "ann", 1, "bcada") == Changes { moved: 1 }
+  expect send(edit tracks, "ann", 1, "bcadax") == Changes { added: 1 }
+  expect tracks.entries().map(entry => entry.id) == [2, 3, 5, 4, 1, 6]
+}
+
 test "of a song's added entries, one that's still there is moved first" {
   var tracks = tracks_of("abc")
   send(edit tracks, "ann", 1, "xabcx")

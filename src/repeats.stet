@@ -1,42 +1,72 @@
 // Matches an upload's steps with what has been done since its version.
 part of merge
 
-// For each entry that the sender has added or moved since their version, the index of the last slot
-// that they put it in.
-fn own_places(tracks: Tracks, upload: Upload) -> Map<Int, Size> {
-  claim every id, at in result {
-    at < tracks.slots.size and tracks.slots[at].entry.id == id and is_own(tracks.slots[at], upload)
-  }
+// For each entry that the sender has added since their version, the index of the last slot that
+// they put it in.
+fn own_additions(tracks: Tracks, upload: Upload) -> Map<Int, Size> {
+  claim are_additions(result, tracks, upload)
 
-  var places = Map<Int, Size>()
+  first = tracks.first_slots()
+  var added = Map<Int, Size>()
   for at, slot in tracks.slots {
-    if is_own(slot, upload) {
-      edit known = places.get_or_insert(slot.entry.id, at)
-      if tracks.slots[known].filled.version < slot.filled.version { known = at }
+    if is_own(slot, upload) and is_own(tracks.slots[first[slot.entry.id]], upload) {
+      edit last = added.get_or_insert(slot.entry.id, at)
+      if tracks.slots[last].filled.version < slot.filled.version { last = at }
     }
   }
 
-  places
+  added
 }
 
 fn is_own(slot: Slot, upload: Upload) -> Bool {
   slot.filled.version > upload.base and slot.filled.by == upload.sender
 }
 
-// The same, for just the entries that they added.
-fn own_additions(tracks: Tracks, upload: Upload) -> Map<Int, Size> {
-  claim are_additions(result, tracks, upload)
+// The positions at which the upload has a song just where its sender last put an entry that they
+// added.
+fn repeated_additions(tracks: Tracks, upload: Upload, songs: [Song]) -> Set<Size> {
+  added = own_additions(tracks, upload)
+  if added.is_empty() { return Set() }
 
-  first = tracks.first_slots()
-  own_places(tracks, upload).filter((id, _) => is_own(tracks.slots[first[id]], upload))
+  // Moves that have been made already are matched too, so that an addition can't take their place.
+  (seen, steps) = (seen_slots(tracks, upload.base), Set.of(upload.steps))
+  done = repeatable_steps(tracks, seen, upload, added)
+  placed = List.filled_by(done.size, at => {
+    Entry { id, song } = tracks.slots[at].entry
+    if steps.has(try done[at]) and (added.get(id) else at) == at { some(song) } else { none }
+  })
+
+  pairs = pairs_in_gaps(kept_slots(seen, upload.steps), placed, songs)
+  Set.of(pairs.filter_map(((at, position)) => if done[at] is some(:add(_)) {
+    position
+  } else {
+    none
+  }))
+}
+
+// For each slot, the step by which this upload would only fill it again, if there's one. That's a
+// move that a friend has made too, or anything that the sender did, as when their player missed the
+// reply and tries again. Their own step counts even if it has been undone since, so a retry doesn't
+// redo it.
+fn repeatable_steps(
+  tracks: Tracks,
+  seen: [Size],
+  upload: Upload,
+  added: Map<Int, Size>,
+) -> List<Step?> {
+  positions = positions_by_id(tracks, seen)
+  tracks.slots.map(slot => {
+    if slot.filled.version <= upload.base or not (is_own(slot, upload) or slot.is_current()) {
+      return none
+    }
+
+    if positions.get(slot.entry.id) is some(from) { return some(Step.move(from)) }
+    if added.has(slot.entry.id) { Step.add(slot.entry.song) } else { none }
+  })
 }
 
 // For each step that needs nothing done, returns the index of the slot that stands for it. Those
 // are the steps that keep an entry, and those that repeat what was done since the sender's version.
-//
-// That's a move that a friend has made too, or anything that the sender did, as when their player
-// missed the reply and tries again. Their own step counts even if it has been undone since, so a
-// retry doesn't redo it.
 fn find_anchors(
   tracks: Tracks,
   seen: [Size],
@@ -46,19 +76,9 @@ fn find_anchors(
   proved require are_additions(added, tracks, upload)
   claim are_anchors(result, tracks, seen, upload)
 
-  positions = positions_by_id(tracks, seen)
-  done = List.filled_by(tracks.slots.size, at => {
-    slot = tracks.slots[at]
-    if slot.filled.version <= upload.base or not (is_own(slot, upload) or slot.is_current()) {
-      return none
-    }
-
-    if positions.get(slot.entry.id) is some(from) { return some(Step.move(from)) }
-    if added.has(slot.entry.id) { Step.add(slot.entry.song) } else { none }
-  })
-
-  (repeats, kept) =
-    (Repeats { tracks, steps: upload.steps, done, added }, kept_slots(seen, upload.steps))
+  done = repeatable_steps(tracks, seen, upload, added)
+  repeats = Repeats { tracks, steps: upload.steps, done, added }
+  kept = kept_slots(seen, upload.steps)
   by_last = repeats.extend(kept, (id, at) => added[id] == at)
   if not repeats.moves_an_addition(by_last) { return by_last }
 

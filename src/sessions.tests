@@ -75,6 +75,16 @@ fn Turn.removed(self) -> List<Entry> { @before.filter(entry => not @after.has(en
 
 fn Turn.moved(self) -> List<Entry> { @before.filter(entry => @moves(entry)) }
 
+// If the sender has added a song already, its additions may have changed places with its moves.
+fn Turn.expect_reading(self, inferred: [Step]) {
+  for at, step in inferred {
+    expect @steps.count(it => it == step) == inferred.count(it => it == step)
+    if @steps[at] != step {
+      expect step is not :keep(_) and appearances(@own_deeds(:added), @sent[at]) > 0
+    }
+  }
+}
+
 fn Turn.expect_removals_and_additions(self) {
   expect @removed() == @before.filter(entry => @leaves_out(entry) and @is_free(entry))
   for song in songs(alphabet) {
@@ -282,13 +292,14 @@ fn Session.upload(edit self, sender: Str, base: Int, list: [Song]) -> Turn {
   (seen, before) = (@versions[base], @versions[@versions.size - 1])
   fetched = seen.map(entry => Fetched { song: entry.song, standing: @standing(entry, sender) })
   seconded = @tracks.seconded
-  outcome = merge.merge(edit @tracks, merge.interpret(@tracks, sender, base, list))
+  upload = merge.interpret(@tracks, sender, base, list)
+  outcome = merge.merge(edit @tracks, upload)
   turn = Turn {
     sender,
     base,
     seen,
     sent: list,
-    steps: inference.infer(fetched, list),
+    steps: upload.steps,
     since: @deeds.filter(deed => deed.version > base),
     pinned: @pinned,
     seconded,
@@ -300,6 +311,7 @@ fn Session.upload(edit self, sender: Str, base: Int, list: [Song]) -> Turn {
     conflicts: outcome.conflicts,
   }
 
+  turn.expect_reading(inference.infer(fetched, list))
   (added, removed, moved) = (turn.added(), turn.removed(), turn.moved())
   expect outcome.changes == Changes { added: added.size, removed: removed.size, moved: moved.size }
   turn.expect_seconded(@tracks.seconded)
