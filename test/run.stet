@@ -54,14 +54,44 @@ fn upload(api: web.Client, id: Str, version: Str, songs: [Text]) -> WholeList {
   }).parse_json<WholeList>()
 }
 
-fn main() {
+fn join(name: Str) -> web.Client {
   url = settings.url("URL") else panic("URL isn't set")
-  var api = web.Client { site: web.site(url) }, server = start()
-  login = Login { name: "ann", password: "a long password" }
+  var api = web.Client { site: web.site(url) }
+  login = Login { name, password: "a long password" }
   token = api.post_json<Joined>("/join", json.encode(login)).token
   api.auth = web.bearer_from_secret(copy token, url)
+  api
+}
+
+// Each upload is from the same version as the one before it, as if that one's reply had been lost.
+fn miss_replies(api: web.Client, variety: Int) {
+  id = api.post_json<Created>("/playlists", `{"name":"On the train"}`).id
+  var latest = fetch(api, id)
+  empty = latest.version
+  for seed in 0..3 {
+    songs = shuffled_songs(variety, seed)
+    latest = timed("adding {variety} different songs again", () => upload(api, id, empty, songs))
+    if latest.songs.sorted() != songs.sorted() { panic("a song was doubled") }
+  }
+
+  // The second lacks half as much as the first removed, so it's aligned twice.
+  _ = upload(api, id, latest.version, latest.songs[..longest_list / 2])
+  fewer = shuffled_songs(variety, 3)[..longest_list * 3 / 4]
+  left = timed("removing them again", () => upload(api, id, latest.version, fewer))
+  if variety < longest_list and left.songs.size != longest_list / 2 { panic("a song was lost") }
+}
+
+fn main() {
+  var server = start()
+  api = join("ann")
+  for variety in [2, longest_list] { miss_replies(api, variety) }
 
   id = api.post_json<Created>("/playlists", `{"name":"Road trip"}`).id
+  friends = ["bo", "cy", "di"].map(name => {
+    friend = join(name)
+    _ = api.request("/playlists/{id}/friends/{name}", web.Request { method: "PUT" })
+    friend
+  })
 
   // Complete reshuffles are the slowest to infer, and fill the history.
   var latest = fetch(api, id)
@@ -79,7 +109,7 @@ fn main() {
   timed("three uploads at once", () => {
     _ = tasks.map_index(
       3,
-      i => upload(api, id, latest.version, shuffled_songs(longest_list, i + 2)),
+      i => upload(friends[i], id, latest.version, shuffled_songs(longest_list, i + 2)),
     )
   })
 
