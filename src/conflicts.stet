@@ -91,11 +91,23 @@ pub fn find(tracks: Tracks, plan: Plan, sender: Str, base: Int, sent: [Int]) -> 
 
   var all = List<Conflict>()
   for id, at in comparison.latest {
+    invariant every other, done in comparison.latest {
+      slot = tracks.slots[done]
+      if not _rest.has(other) and comparison.obstacle(slot) is some(cause) {
+        any conflict in all {
+          conflict.entry == slot.entry
+            and conflict.kind == cause.kind
+            and conflict.rival == cause.rival
+        }
+      }
+    }
+
     slot = tracks.slots[at]
     (found_at, wanted_at) = (today.ranks.get(id), plan.moves.get(id)?.position)
-    for Cause { kind, rival, crossed } in comparison.causes(slot, views) {
-      all.push(Conflict { kind, entry: slot.entry, crossed, rival, found_at, wanted_at })
-    }
+    all.append(comparison.causes(slot, views).map(cause => {
+      Cause { kind, rival, crossed } = cause
+      Conflict { kind, entry: slot.entry, crossed, rival, found_at, wanted_at }
+    }))
   }
 
   all
@@ -137,26 +149,38 @@ data Cause { kind: Kind, rival: Text? = none, crossed: Entry? = none }
 // What the plan runs into for one entry, given that entry's latest slot. The host isn't told of a
 // conflict with the sender's own move, so that mustn't take the place of one with a friend's.
 fn Comparison.causes(self, slot: Slot, views: [View]) -> List<Cause> {
-  id = slot.entry.id
-  (is_pinned, mover) = (@tracks.pinned.has(id), @move_to(slot)?.by)
-  if @plan.moves.get(id) is some(spot) {
-    if is_pinned { return [Cause { kind: :moved_pinned }] }
-    if slot.vacated is some(stamp) {
-      return [Cause { kind: :moved_after_removal, rival: stamp.by }]
-    }
+  claim if @obstacle(slot) is some(cause) { result.has(cause) }
 
-    var causes = views.flat_map(view => @crossings(id, spot, view))
-    if mover is not none { causes.insert(0, Cause { kind: :moved_twice, rival: mover }) }
-    own = causes.first_where(cause => cause.rival == @sender)
-    return [own, causes.first_where(cause => cause.rival != @sender)].filter_map(cause => cause)
+  var causes = List<Cause>()
+  if @obstacle(slot) is some(cause) { causes.push(cause) }
+  id = slot.entry.id
+  if @plan.moves.get(id) is some(spot) and slot.is_current() and not @tracks.pinned.has(id) {
+    for crossing in views.flat_map(view => @crossings(id, spot, view)) {
+      if causes.all(cause => (cause.rival == @sender) != (crossing.rival == @sender)) {
+        causes.push(crossing)
+      }
+    }
+  }
+
+  causes
+}
+
+// What has happened to the entry itself, if the plan runs into that.
+fn Comparison.obstacle(self, slot: Slot) -> Cause? {
+  id = slot.entry.id
+  is_pinned = @tracks.pinned.has(id)
+  if @plan.moves.has(id) {
+    if is_pinned { return Cause { kind: :moved_pinned } }
+    if slot.vacated is some(stamp) { return Cause { kind: :moved_after_removal, rival: stamp.by } }
+    return Cause { kind: :moved_twice, rival: (try @move_to(slot)).by }
   }
 
   if @plan.removals.has(id) and slot.is_current() {
-    if is_pinned { return [Cause { kind: :removed_pinned }] }
-    if mover is not none { return [Cause { kind: :removed_after_move, rival: mover }] }
+    if is_pinned { return Cause { kind: :removed_pinned } }
+    return Cause { kind: :removed_after_move, rival: (try @move_to(slot)).by }
   }
 
-  []
+  none
 }
 
 // The upload that moved an entry to its latest slot, if that was after the sender's version. A

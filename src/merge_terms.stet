@@ -28,19 +28,20 @@ pub spec fn was_left_out(tracks: Tracks, upload: Upload, id: Int) -> Bool {
   was_seen(tracks, upload.base, id) and not was_sent(tracks, upload, id)
 }
 
-// Whether the sender added an entry in this slot after their version.
-spec fn is_own_addition(tracks: Tracks, upload: Upload, slot: Slot) -> Bool {
-  slot.filled.version > upload.base
-    and slot.filled.by == upload.sender
-    and is_first_slot(tracks, slot)
-}
-
-// Whether the sender has added the entry since their version, and one of the steps adds its song.
-pub spec fn may_repeat(tracks: Tracks, upload: Upload, id: Int) -> Bool {
+// Whether the sender added the entry after their version.
+spec fn is_own_addition(tracks: Tracks, upload: Upload, id: Int) -> Bool {
   any slot in tracks.slots {
     slot.entry.id == id
-      and is_own_addition(tracks, upload, slot)
-      and upload.steps.has(:add(slot.entry.song))
+      and is_first_slot(tracks, slot)
+      and slot.filled.version > upload.base
+      and slot.filled.by == upload.sender
+  }
+}
+
+// Whether they did, and one of the steps adds its song.
+pub spec fn may_repeat(tracks: Tracks, upload: Upload, id: Int) -> Bool {
+  is_own_addition(tracks, upload, id) and any slot in tracks.slots {
+    slot.entry.id == id and upload.steps.has(:add(slot.entry.song))
   }
 }
 

@@ -54,6 +54,14 @@ fn repeatable_steps(
   upload: Upload,
   added: Map<Int, Size>,
 ) -> List<Step?> {
+  proved require are_additions(added, tracks, upload)
+  claim result.size == tracks.slots.size
+  claim every at, done in result {
+    if done is some(step) {
+      step is not :keep(_) and stands_for(at, step, tracks, seen, upload)
+    }
+  }
+
   positions = positions_by_id(tracks, seen)
   tracks.slots.map(slot => {
     if slot.filled.version <= upload.base or not (is_own(slot, upload) or slot.is_current()) {
@@ -110,6 +118,15 @@ type Repeats { tracks: read Tracks, steps: [Step], done: [Step?], added: read Ma
 // Anchors as many more steps as it can. An added entry stands for one at most, and only by a slot
 // for whose id and index `is_place` is true.
 fn Repeats.extend(self, take anchors: List<Size?>, is_place: fn(Int, Size) -> Bool) -> List<Size?> {
+  claim result.size == (old anchors).size
+  claim every position, anchor in result {
+    anchor == (old anchors)[position]
+      or (anchor is some(at)
+        and at < @done.size
+        and position < @steps.size
+        and @done[at] == @steps[position])
+  }
+
   var taken = anchored_ids(@tracks, anchors)
   offered = List.filled_by(@done.size, at => {
     id = @tracks.slots[at].entry.id
@@ -144,6 +161,8 @@ fn spare_additions(
   anchors: [Size?],
   added: Map<Int, Size>,
 ) -> Map<Song, List<Int>> {
+  claim are_by_song(result, tracks, added)
+
   taken = anchored_ids(tracks, anchors)
   added.keys().filter(id => not taken.has(id)).group_by(id => tracks.slots[added[id]].entry.song)
 }
@@ -192,6 +211,7 @@ fn entry_ids(
   anchors: [Size?],
   added: Map<Int, Size>,
 ) -> List<Int?> {
+  proved require anchors.size == upload.steps.size and are_additions(added, tracks, upload)
   claim are_ids(result, tracks, seen, upload, anchors)
 
   latest = tracks.latest_slots()
@@ -202,6 +222,11 @@ fn entry_ids(
   }
 
   for position, step in upload.steps {
+    invariant are_by_song(spare, tracks, added) and ids.size == position
+    invariant every i, id in ids {
+      is_id_for(id, upload.steps[i], anchors[i], tracks, seen, upload)
+    }
+
     ids.push(match step {
       :keep(from) | :move(from) => tracks.slots[seen[from]].entry.id
       :add(_) if anchors[position] is some(at) => tracks.slots[at].entry.id

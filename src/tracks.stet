@@ -136,6 +136,9 @@ pub fn Tracks.set_pinned(edit self, id: Int, is_pinned: Bool) -> Bool {
 // it's a move of theirs that a later upload may contradict.
 pub fn Tracks.second_moves(edit self, ids: Set<Int>, sender: Str, base: Int) {
   claim identical(self, Tracks { ..old self, seconded: @seconded })
+  claim every a: Int {
+    every b: Int { @precedes(a, b) == (old self).precedes(a, b) }
+  }
 
   var seconded = Map<Int, Stamp>()
   for slot in @slots {

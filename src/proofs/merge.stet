@@ -33,9 +33,32 @@ spec fn are_anchors(anchors: [Size?], tracks: Tracks, seen: [Size], upload: Uplo
 // Each is the id of an entry that the sender has added, with one of its slots.
 spec fn are_additions(added: Map<Int, Size>, tracks: Tracks, upload: Upload) -> Bool {
   every id, at in added {
-    at < tracks.slots.size and tracks.slots[at].entry.id == id and any slot in tracks.slots {
-      slot.entry.id == id and is_own_addition(tracks, upload, slot)
+    at < tracks.slots.size
+      and tracks.slots[at].entry.id == id
+      and is_own_addition(tracks, upload, id)
+  }
+}
+
+// Each id is that of an added entry, under its song.
+spec fn are_by_song(ids: Map<Song, List<Int>>, tracks: Tracks, added: Map<Int, Size>) -> Bool {
+  every song, list in ids {
+    every id in list {
+      added.get(id) is some(at) and tracks.slots.get(at)?.entry.song == song
     }
+  }
+}
+
+spec fn is_id_for(
+  id: Int?,
+  step: Step,
+  anchor: Size?,
+  tracks: Tracks,
+  seen: [Size],
+  upload: Upload,
+) -> Bool {
+  match step {
+    :keep(from) | :move(from) => id is not none and id == id_at(tracks, seen, from)
+    :add(_) => if anchor is none and id is some(added) { may_repeat(tracks, upload, added) }
   }
 }
 
@@ -49,13 +72,7 @@ spec fn are_ids(
   ids.size == upload.steps.size
     and anchors.size == ids.size
     and every position, step in upload.steps {
-      match step {
-        :keep(from) | :move(from) =>
-          ids[position] is not none and ids[position] == id_at(tracks, seen, from)
-        :add(_) => if anchors[position] is none and ids[position] is some(id) {
-          may_repeat(tracks, upload, id)
-        }
-      }
+      is_id_for(ids[position], step, anchors[position], tracks, seen, upload)
     }
 }
 
