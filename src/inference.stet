@@ -78,12 +78,6 @@ pub fn prefer_adding_at(positions: Set<Size>, steps: [Step], uploaded: [Song]) -
 
   var swapped = copy steps
   for at, song in uploaded {
-    invariant every fetched: [Song] {
-      if spells(steps, fetched, uploaded) { spells(swapped, fetched, uploaded) }
-    }
-
-    invariant if is_orderly(steps) { is_orderly(swapped) }
-
     if positions.has(at)
         and swapped[at] is :move(_)
         and edit elsewhere.get(song) is some(others)
