@@ -2,7 +2,7 @@
 
 ## Open questions about the spec
 
-- **Are a member's uploads from one version separate edits, or does each replace the last?** Here, separate, since they may come from two players. So if a player misses its reply to `a b a` → `a b`, and then sends `b a` from the same version, both `a`s go. If it adds a song, and then sends it in another place, the song is added twice. Telling players apart would need an id from each.
+- **Should a player that has missed two replies be able to put a track back?** Here it can't, since a place where its member has already put the track is a retry. From `a b c`, the uploads `a b c x`, `x a b c` and `a b c x y` give `x a b c y`. The last could as well be from a second player, which never moved `x`.
 
 ## Rules that must always hold
 
@@ -23,8 +23,8 @@ Uploads:
 - A player sends back the `version` that came with its list.
 - A song that leaves one place and turns up in another in the same upload was moved. One that's removed, and added again by a later upload, is a new entry, which plays again.
 - If an upload lacks appearances of a song, the fetched ones that its sender has already removed are the missing ones first, even if that needs more moves.
-- If it has extra appearances, the ones that its sender has already added are those first, and only the rest are new. One in another place is moved and keeps its id, and can meet a pin, a move or a removal like any other. Those that are still in the list are moved first.
-- Both of those count what any of the member's players has done since the version that's sent, and nothing that another member has.
+- If it has extra appearances, the ones that its sender has already added are those first, and only the rest are new. One in another place is moved and keeps its id, and can meet a pin, a move or a removal like any other. Those that are still in the list are moved first, and adding an entry isn't moving it, so that alone is no conflict.
+- Both of those count what any of the member's players has done since the version that's sent, and nothing that another member has. A removal that a pin stopped, or that a friend had made first, isn't one of theirs.
 - Where two readings of an upload need equally few moves, the service takes a removal as being of an entry that's already gone, and after that it leaves pinned entries alone. Otherwise, of two appearances side by side, the second is the one added or removed.
 - An added or moved track goes where its neighbors were in the sender's version, even if they've since moved or gone, and after anything that others have put there.
 - A member's upload of the same songs from the same version is a retry, for their latest 100 uploads. Its reply has today's list, and no changes or conflicts. But if the first reply gave that same version back, the upload is tried afresh, since a pin may have been lifted.
