@@ -6,6 +6,7 @@ import ./conflicts { reports }
 import ./inference { Song, Step, is_orderly, is_thrifty, names, spells }
 import ./merge {
   Outcome, Upload, fetched_slots, is_added, is_first_try, placed_by, was_dragged, was_left_out,
+  was_seen,
 }
 import ./tracks { Entry, Tracks, holds, was_filled }
 
@@ -48,6 +49,10 @@ pub fn fetch_and_upload(
   proof was.version_has_distinct_ids(upload.base)
   proof was.version_has_distinct_ids(was.version)
   outcome = merge.merge(edit tracks, upload)
+  prove every entry: Entry {
+    if was.lists(entry) and was_seen(was, upload.base, entry.id) { fetched.has(entry) }
+  }
+
   prove every entry in was.today() {
     if not tracks.lists(entry) {
       any at in 0..fetched.size { fetched[at] == entry and not names(upload.steps, at) }

@@ -12,7 +12,8 @@ spec fn stands_for(at: Size, step: Step, tracks: Tracks, seen: [Size], upload: U
   if step is :keep(from) { return seen.get(from) == at }
   slot = tracks.slots.get(at) else return false
   slot.filled.version > upload.base
-    and (not is_first_try(tracks, upload)
+    and (slot.filled.by == upload.sender
+      or (step is :add(_) and is_own_addition(tracks, upload, slot.entry.id))
       or (step is :move(from) and id_at(tracks, seen, from) is some(id) and holds(slot, id)))
 }
 
