@@ -1,5 +1,6 @@
 // A player that loses an upload's reply still holds its old version, and sends its next edit from
 // that. What its member has done since counts toward the upload.
+import tasks
 import server/scenarios
 import ./players { host_playlist, Player, with_server, word_in }
 
@@ -85,6 +86,15 @@ test "or a pin" with scenarios {
     expect ann.client.put("{ann.path}/entries/4/pin", "").status() == 204
     expect word_in(bo.upload(fetched, "xabc")) == "abcx"
     expect ann.report() == ["moved_pinned x by bo"]
+  })
+}
+
+test "a member's two players count together, even if they upload at the same time" with scenarios {
+  with_server(() => {
+    ann = host_playlist("ann", "aba")
+    (fetched, words) = (ann.version(), ["abx", "xba"])
+    _ = simulate(only: [], () => tasks.map_index(2, i => ann.upload(fetched, words[i])))
+    expect word_in(ann.fetch()).char_list().sorted() == ['a', 'b', 'x'] and ann.report().is_empty()
   })
 }
 
