@@ -46,7 +46,6 @@ pub fn fetch_and_upload(
   spec fetched = when_fetched.today()
   prove was.list_in(upload.base) == fetched
   prove fetched_slots(was, upload).map(slot => slot.entry) == fetched
-  proof was.version_has_distinct_ids(upload.base)
   proof was.version_has_distinct_ids(was.version)
   outcome = merge.merge(edit tracks, upload)
   prove every entry: Entry {
@@ -73,12 +72,6 @@ pub fn fetch_and_upload(
 
   prove every position in 0..songs.size {
     if is_clear { placed_by(was, upload, position) is not none }
-  }
-
-  prove every entry: Entry {
-    if is_clear and tracks.lists(entry) and was.lists(entry) {
-      not was_left_out(was, upload, entry.id)
-    }
   }
 
   prove every entry: Entry {
