@@ -206,16 +206,23 @@ test "any uploads from any versions keep the rules" (uploads: [Sent]) {
     has_added = additions.any(
       ((by, version, song)) => by == sent.sender and version > base and word.contains(song)
     )
+    gone = seen.filter(entry => not before.has(entry))
+    is_contested = Letter.all.any(letter => {
+      0 < appearances(seen, letter.name) - word.count(letter.name) < appearances(gone, letter.name)
+    })
+
     changes = send(edit tracks, sent.sender.name, base, word)
     after = tracks.entries()
     if was_latest and tracks.pinned.is_empty() { expect spelled(tracks) == word }
     expect tracks.pinned.all(id => after.any(entry => entry.id == id))
 
-    // A retry changes nothing. But if its sender had added its songs before, it may match those in
-    // another way, and only its receipt keeps it from moving one.
+    // A retry changes nothing, even without its receipt. But it may be read in another way if its
+    // sender had added its songs before, or if more of one had gone than it lacks.
     var retried = copy tracks
     again = send(edit retried, sent.sender.name, base, word)
-    expect again == Changes { moved: if has_added { again.moved } else { 0 } }
+    expect again.added == 0
+    expect again.removed == 0 or is_contested
+    expect again.moved == 0 or is_contested or has_added
 
     removed = before.filter(entry => not after.has(entry))
     expect removed.size == changes.removed and removed.all(entry => seen.has(entry))
@@ -226,9 +233,11 @@ test "any uploads from any versions keep the rules" (uploads: [Sent]) {
       additions.push((sent.sender, tracks.version, entry.song))
     }
 
+    lost_by_retry = after.filter(entry => not retried.entries().has(entry))
     for letter in Letter.all {
       growth = word.count(letter.name) - appearances(seen, letter.name)
-      expect appearances(removed, letter.name) <= max(-growth, 0)
+      expect appearances(removed, letter.name) + appearances(lost_by_retry, letter.name)
+        <= max(-growth, 0)
       expect appearances(added, letter.name) <= max(growth, 0)
     }
 

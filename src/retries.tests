@@ -35,6 +35,14 @@ test "a retry doesn't move an added song that it could now match in another way"
   expect receipts.send(edit tracks, "host", 0, "bbca") == nothing_done
 }
 
+test "nor does it choose again among the appearances that its sender had removed" {
+  var tracks = tracks_of("aabbcaacb"), receipts = Receipts()
+  send(edit tracks, "bo", 1, "abbb")
+  expect tracks.set_pinned(1, true) and tracks.set_pinned(3, true)
+  receipts.send(edit tracks, "bo", 1, "acaba")
+  expect receipts.send(edit tracks, "bo", 1, "acaba") == nothing_done
+}
+
 test "other songs, or the same songs from another version, aren't a retry" {
   var tracks = tracks_of("a"), receipts = Receipts()
   for (base, word) in [(1, "ab"), (1, "abc"), (3, "ab")] {
