@@ -56,6 +56,10 @@ pub fn infer(fetched: [Fetched], uploaded: [Song]) -> List<Step> {
   claim is_orderly(result)
   claim is_thrifty(result, fetched.map(item => item.song))
 
+  if fetched.all(item => item.standing is not :withdrawn) {
+    return shortest_reading(fetched, uploaded)
+  }
+
   shortest_reading(limit_withdrawn(fetched, uploaded), uploaded)
 }
 

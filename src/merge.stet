@@ -33,6 +33,7 @@ pub fn interpret(tracks: Tracks, sender: Str, base: Int, songs: [Song]) -> Uploa
 
   upload = Upload { sender, base, steps: inference.infer(fetched, songs) }
   repeated = repeated_additions(tracks, upload, songs)
+  if repeated.is_empty() { return upload }
   Upload { ..upload, steps: inference.prefer_adding_at(repeated, upload.steps, songs) }
 }
 

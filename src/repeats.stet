@@ -6,8 +6,10 @@ part of merge
 fn own_additions(tracks: Tracks, upload: Upload) -> Map<Int, Size> {
   claim are_additions(result, tracks, upload)
 
-  first = tracks.first_slots()
   var added = Map<Int, Size>()
+  if not tracks.slots.any(slot => is_own(slot, upload)) { return added }
+
+  first = tracks.first_slots()
   for at, slot in tracks.slots {
     if is_own(slot, upload) and is_own(tracks.slots[first[slot.entry.id]], upload) {
       edit last = added.get_or_insert(slot.entry.id, at)
@@ -88,7 +90,7 @@ fn find_anchors(
   repeats = Repeats { tracks, steps: upload.steps, done, added }
   kept = kept_slots(seen, upload.steps)
   by_last = repeats.extend(kept, (id, at) => added[id] == at)
-  if not repeats.moves_an_addition(by_last) { return by_last }
+  if added.is_empty() or not repeats.moves_an_addition(by_last) { return by_last }
 
   // An added entry's other places count too. The best match of them all would take a search, so
   // they only fill in, unless the upload goes on from the one that added the entries.
@@ -214,11 +216,13 @@ fn entry_ids(
   proved require anchors.size == upload.steps.size and are_additions(added, tracks, upload)
   claim are_ids(result, tracks, seen, upload, anchors)
 
-  latest = tracks.latest_slots()
   var spare = spare_additions(tracks, anchors, added), ids = List<Int?>()
-  for _, edit queue in spare {
-    queue.sort_by(id => Int(standing_of(tracks, latest[id], upload.sender)))
-    queue.reverse()
+  if not spare.is_empty() {
+    latest = tracks.latest_slots()
+    for _, edit queue in spare {
+      queue.sort_by(id => Int(standing_of(tracks, latest[id], upload.sender)))
+      queue.reverse()
+    }
   }
 
   for position, step in upload.steps {
