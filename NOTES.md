@@ -2,20 +2,23 @@
 
 ## Open questions about the spec
 
-- **Should a player that has missed two replies be able to put a track back?** Here it can't, since a place where its member has already put the track is a retry. From `a b c`, the uploads `a b c x`, `x a b c` and `a b c x y` give `x a b c y`. The last could as well be from a second player, which never moved `x`.
+- **Should a long run of undos keep the changes that it's working back to?** Here it doesn't. Each undo is one of the history's 1,000 changes, and its moves and removals count toward the 20,000. So after two complete reshuffles of 10,000 entries, undoing the second puts the first out of reach, and it gives 404.
 
 ## Rules that must always hold
 
-An *entry* is one appearance of a song in a playlist.
+An *entry* is one appearance of a song in a playlist. A *change* is an upload or an undo that added, removed or moved an entry.
 
 1. When I remove one appearance of a song, its other appearances stay. Between them, my uploads from one version never remove more appearances of a song than the one that lacks most, or add more than the one that adds most.
 2. My upload never removes a track that I hadn't seen.
 3. If the list hasn't changed since I fetched it and no pin is in the way, it becomes just what I uploaded, by the fewest moves.
-4. Within one shuffle, I hear no entry twice and miss none that's still in the list, however it changes.
-5. No upload removes or moves a pinned entry.
+4. Within one shuffle, I hear no entry twice and miss none that's in the list, however it changes, undos included.
+5. No upload or undo removes or moves a pinned entry.
 6. The host is told whenever two different members' moves contradict each other, and never that a member contradicted themselves.
 7. Only the host and their friends see or change a playlist, and only I move my place in it.
 8. A retry of my upload changes nothing, and tells the host nothing twice. The exception is an upload whose reply gave its own version back: a retry of that may take effect once a pin has been lifted.
+9. If I undo the latest changes, newest first, and no pin is in the way, the list is just as it was before them, entry for entry.
+10. An undo touches no entry but those of its change, and never overrides a later change that still stands. Only an undo brings an entry back.
+11. The host may undo any change, and a friend only their own.
 
 ## Other rules
 
@@ -29,14 +32,26 @@ Uploads:
 - An added or moved track goes where its neighbors were in the sender's version, even if they've since moved or gone, and after anything that others have put there.
 - A member's upload of the same songs from the same version is a retry, for their latest 100 uploads. Its reply has today's list, and no changes or conflicts. But if the first reply gave that same version back, the upload is tried afresh, since a pin may have been lifted.
 - In any other upload, if a member adds a song or makes a move in the same place as they already have since that version, it's taken for a retry and does nothing, even if a friend has undone it. The same song from two members is two entries.
+- So a player that has missed two replies can't put a track back. From `a b c`, the uploads `a b c x`, `x a b c` and `a b c x y` give `x a b c y`.
 - An upload needs no idempotency key. If it's repeated under one and its reply was too long to store, the repeat gets 409 `already_done`.
-- A playlist's uploads and pins take turns. One that has waited for 25 seconds gets 503 `busy`, and has done nothing.
+- A playlist's uploads, undos and pins take turns. One that has waited for 25 seconds gets 503 `busy`, and has done nothing.
 - A conflict doesn't refuse an upload: the rest of it is applied. Of two moves that contradict each other, the later wins.
 - A conflict between a member and themselves is only in the upload's reply. If the same move crosses a friend's too, the reply has both. If a friend had made the same move as the one that it contradicts, the friend is the rival.
 - A pin holds an entry, and not a position, so other tracks may be added, removed or moved around it. Pins hold against the host's uploads too.
 - Moves of different tracks that only end in an order that nobody had are reported if one of the friends had the two side by side, and otherwise aren't.
 - A move or removal that was refused is reported once, however often that member asks for it from that version. A move to another position counts as another move.
-- A version can be uploaded until over 20,000 entries have been moved or removed since. After that, for a version that the playlist never had, or for a tag from the first release, the reply is 409 `unknown_version`, and the player has to fetch again.
+- A version can be uploaded until over 20,000 entries have been moved or removed since, by uploads or undos. After that, for a version that the playlist never had, or for a tag from the first release, the reply is 409 `unknown_version`, and the player has to fetch again.
+
+History and undo:
+- The history keeps the latest 1,000 changes, less those whose preceding version is too old to upload. It has none from before it was released, so an older playlist's numbers don't start at 1.
+- A move is a change even if the songs end in the same order, as when all that it passed has gone.
+- An undo removes the entries that its change added. Those that it removed or moved go back to the place that they left, even if their neighbors have since moved or gone, and before any track that someone put in that gap without seeing them there.
+- A restored entry counts as added, but keeps its id, so a round that has played it doesn't play it again.
+- An undo skips an entry that a later change has moved, removed or restored, unless undos have since put it back as its change left it. An entry that was restored, and then removed by another upload, isn't as the first removal left it. It skips a pinned entry too, and does the rest.
+- A removal or move that found the entry already gone, or already there, doesn't stop an undo and isn't made afterwards.
+- An undo is a change too, and can be undone. It adds nothing to the report. If the list would pass 10,000 entries, it gets 409 `full` and does nothing.
+- To an upload from an earlier version, an undo's moves and removals are those of the member who undid. Restoring isn't moving, but a move from before the entry was removed still counts. A restored entry can be moved or removed from any version that had it.
+- An undo doesn't count toward its maker's uploads. An undone upload still counts toward its sender's, so those from an earlier version don't repeat its additions, removals or moves.
 
 Listening:
 - Each member has one round in order and one shuffled, which all their players share.
@@ -46,7 +61,7 @@ Listening:
 
 Sharing:
 - A host adds a friend by name, without asking them. To anyone else, the playlist gives 404.
-- A friend who leaves or is removed loses their rounds, and their songs stay. If they're added again, their earlier uploads are no longer known by their version and songs. Deleting an account deletes the playlists that it hosts.
+- A friend who leaves or is removed loses their rounds, and their songs and their changes in the history stay. If they're added again, their earlier uploads are no longer known by their version and songs. Deleting an account deletes the playlists that it hosts.
 
 Limits:
 - A playlist has at most 10,000 entries and 200 friends, and a member hosts at most 20. A song's identifier and a playlist's name are 1 to 200 bytes, and identifiers are compared exactly.
