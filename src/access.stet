@@ -2,11 +2,12 @@
 import error
 import server/private_rows { Private, Reader }
 import ./conflicts { Conflict }
+import ./history { Change }
 import ./report { Report }
 import ./retries { Receipts }
 import ./round { Order, Round }
 import ./state { Playlist, State }
-import ./tracks { Tracks }
+import ./tracks { Changes, Tracks }
 import ./turns { Turn }
 
 // A member who shares a playlist.
@@ -57,6 +58,30 @@ pub fn Viewer.save_tracks(self, edit state: State, turn: Turn, take tracks: Trac
   require turn.playlist_id == @reader.owner
 
   state.tracks.put(@reader.owner, Private(@reader.owner, Frozen.of(tracks)))
+}
+
+// Records the viewer's change, which made the latest version of `tracks`.
+pub fn Viewer.add_to_history(
+  self,
+  edit state: State,
+  tracks: Tracks,
+  changes: Changes,
+  now: Moment,
+) {
+  id = @reader.owner
+  state.history.insert((id, tracks.version), Private(id, Change {
+    at: now,
+    by: @member_id,
+    changes,
+  }))
+
+  _ = state.history.remove_range(:between((id, 0), (id, history.first_kept(tracks))))
+}
+
+// Up to `limit` changes with their numbers, newest first.
+pub fn Viewer.changes_before(self, state: State, number: Int, limit: Int) -> List<(Int, Change)> {
+  rows = state.history.all().under(@reader.owner).before((@reader.owner, number))
+  rows.reversed().limit(limit).map(row => (row.key().1, @open(row.value())))
 }
 
 pub fn Viewer.report(self, state: State) -> Frozen<Report> {

@@ -60,7 +60,7 @@ fn set_pinned(
   })
 }
 
-type PageSize = Int where 1 <= it <= 1_000
+pub type PageSize = Int where 1 <= it <= 1_000
 data Wanted is http.Query { after: Int = 0, limit: PageSize = 100 }
 
 // `sender` and `rival` are names, which a member who has deleted their account no longer has.

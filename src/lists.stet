@@ -97,6 +97,7 @@ fn read_and_merge(
 
     WholeList { version, songs } = latest_list(id, tracks)
     if tracks.version != inferred.base { viewer.save_receipts(edit state, receipts) }
+    if changes != Changes {} { viewer.add_to_history(edit state, tracks, changes, tx.now) }
     if changes != Changes {} or tracks.seconded != stored.seconded {
       viewer.save_tracks(edit state, turn, tracks)
     }

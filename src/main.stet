@@ -16,6 +16,7 @@ import ./listening
 import ./lists
 import ./playlists
 import ./state { database }
+import ./undoing
 
 // A playlist's contents can only be read after checking who shares it.
 claim never uses private_rows.read_as except [access.viewer_for, access.have_same_pins]
@@ -26,6 +27,7 @@ fn add_routes(edit router: http.Router<Text>) {
   lists.add_routes(edit router)
   listening.add_routes(edit router)
   hosting.add_routes(edit router)
+  undoing.add_routes(edit router)
   router.health("/healthz", () => true)
 }
 

@@ -3,6 +3,7 @@ import server/private_rows { Private }
 import server/saved_state { Tx }
 import server/store
 import ./access
+import ./history { Change }
 import ./report { Report }
 import ./retries { Receipts }
 import ./round { Round }
@@ -49,6 +50,9 @@ pub type State {
 
   // By playlist and sender.
   pub receipts: store.Table<(Text, Text), Private<Receipts>> = store.Table(),
+
+  // By playlist and number.
+  pub history: store.Table<(Text, Int), Private<Change>> = store.Table(),
 }
 
 pub State is store.Tables
@@ -87,12 +91,13 @@ pub fn State.add_playlist(edit self, id: Str, take playlist: Playlist) {
 
 pub fn State.remove_playlist(edit self, id: Str) {
   // A new table won't compile until it's listed here.
-  State { playlists: _, tracks: _, reports: _, rounds: _, receipts: _ } = self
+  State { playlists: _, tracks: _, reports: _, rounds: _, receipts: _, history: _ } = self
   @playlists.remove(id)
   @tracks.remove(id)
   @reports.remove(id)
   _ = @rounds.remove_range(:under(id))
   _ = @receipts.remove_range(:under(id))
+  _ = @history.remove_range(:under(id))
 }
 
 pub fn State.add_friend(edit self, id: Str, member_id: Str) {
@@ -114,7 +119,7 @@ pub State is saved_state.Stored {
 
   fn rules(before: State, after: State, edit tx: Tx) {
     // A new table won't compile until it's listed here.
-    State { playlists, tracks, reports, rounds, receipts } = after
+    State { playlists, tracks, reports, rounds, receipts, history } = after
 
     by_host =
       playlists.all_changes(before.playlists, (_, was, now) => may_manage(tx.user_id, was, now))
@@ -136,6 +141,14 @@ pub State is saved_state.Stored {
     kept_reported_by_member =
       tx.keeps_rule("only those who share a playlist change its report", reported_by_member)
     proved require kept_reported_by_member
+
+    recorded_by_member = history.all_changes(before.history, ((id, _), _, _) => {
+      before.shares(id, tx.user_id) or after.shares(id, tx.user_id)
+    })
+
+    kept_recorded_by_member =
+      tx.keeps_rule("only those who share a playlist change its history", recorded_by_member)
+    proved require kept_recorded_by_member
 
     pinned_by_host = tracks.all_changes(before.tracks, (id, was, now) => {
       now is none or playlists.get(id)?.host == tx.user_id or access.have_same_pins(was, now)

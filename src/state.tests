@@ -2,6 +2,7 @@
 // would notice if a rule were weakened or removed.
 
 import ./letters { tracks_of }
+import ./tracks { Changes }
 
 // Returns whether the rules let `user_id` make this edit, when Ann shares "trip" with Bo.
 fn is_allowed(user_id: Str, make_edit: fn(edit State)) -> Bool {
@@ -50,6 +51,16 @@ test "only those who share a playlist change its tracks" {
 
 test "only those who share a playlist change its report" {
   expect not is_allowed("eve", state => state.reports.remove("trip"))
+}
+
+fn record_change(edit state: State, by: Str) {
+  change = Change { at: Moment.epoch(), by, changes: Changes { added: 1 } }
+  state.history.put(("trip", 1), Private("trip", change))
+}
+
+test "only those who share a playlist change its history" {
+  expect is_allowed("bo", state => record_change(edit state, "bo"))
+  expect not is_allowed("eve", state => record_change(edit state, "eve"))
 }
 
 test "only the host pins and unpins" {

@@ -30,7 +30,7 @@ fn Slot.is_vacated_by(self, version: Int) -> Bool {
 pub type Tracks {
   pub readonly slots: List<Slot> = [],
   pub readonly version: Int = 0,
-  oldest_version: Int = 0,
+  pub readonly oldest_version: Int = 0,
   next_id: Int = 1,
   pub readonly pinned: Set<Int> = Set(),  // Entries' ids.
 

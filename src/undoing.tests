@@ -1,0 +1,98 @@
+import server/scenarios { power_loss, start, stored_rows }
+import ./players { host_playlist, Player, with_server, word_in }
+
+// Ann has filled a playlist in change 1. The scene gets Ann, Bo, Cy and that version.
+fn starting_from(word: Str, scene: fn(Player, Player, Player, Str)) {
+  with_server(() => {
+    ann = host_playlist("ann", word)
+    scene(ann, ann.invite("bo"), ann.invite("cy"), ann.version())
+  })
+}
+
+// A line for each change on a page of the history, and a last one if there are more.
+fn Player.history(self, query: Str = "") -> List<Text> {
+  reply = @client.get("{@path}/history{query}")
+  var lines = List.filled_by(reply.int_at("history.size"), at => {
+    row = "history.{at}"
+    (number, undoes) = (reply.int_at("{row}.number"), reply.json_at("{row}.undoes"))
+    counts = ["added", "removed", "moved"].map(field => reply.int_at("{row}.changes.{field}"))
+    line = "{number} by {reply.text_at("{row}.by")}: +{counts[0]} -{counts[1]} ~{counts[2]}"
+    if undoes == "null" { line } else { "{line}, undoes {undoes}" }
+  })
+
+  if reply.json_at("more") != "false" { lines.push("more") }
+  lines
+}
+
+test "the history has each upload that altered the list, newest first" with scenarios {
+  starting_from("abcde", (ann, bo, cy, fetched) => {
+    for _ in 0..2 { expect word_in(bo.upload(fetched, "bcdax")) == "bcdax" }
+    expect ann.client.put("{ann.path}/entries/2/pin", "").status() == 204
+
+    // These find their work done already, or are stopped by the pin.
+    for word in ["bcda", "acde"] { expect word_in(cy.upload(fetched, word)) == "bcdax" }
+    power_loss()
+    start([])
+
+    (first, second) = ("1 by ann: +5 -0 ~0", "2 by bo: +1 -1 ~1")
+    expect cy.history() == [second, first] and cy.history("?before=&limit=2") == [second, first]
+    expect cy.history("?limit=1") == [second, "more"] and cy.history("?before=2") == [first]
+    expect cy.history("?before=1").is_empty() and cy.history("?before=-1").is_empty()
+    for limit in [0, 1_001] {
+      expect cy.client.get("{cy.path}/history?limit={limit}").status() == 400
+    }
+  })
+}
+
+test "a change has its time and its maker's name as the report gives them" with scenarios {
+  starting_from("abc", (ann, bo, _, fetched) => {
+    expect ann.client.put("{ann.path}/entries/1/pin", "").status() == 204
+    expect word_in(bo.upload(fetched, "")) == "a"
+    expect bo.client.delete("/me").status() == 204
+
+    at = ann.client.get("{ann.path}/conflicts").json_at("conflicts.0.at")
+    expect ann.client.get("{ann.path}/history").json_at("history.0")
+      == `{"number":2,"at":`
+        + at
+        + `,"by":null,`
+        + `"changes":{"added":0,"removed":2,"moved":0},"undoes":null}`
+  })
+}
+
+test "each playlist has a history of its own, which is deleted with it" with scenarios {
+  with_server(() => {
+    (ann, bo) = (host_playlist("ann", "a"), host_playlist("bo", "ab"))
+    expect ann.history() == ["1 by ann: +1 -0 ~0"] and bo.history() == ["1 by bo: +2 -0 ~0"]
+    expect ann.client.delete(ann.path).status() == 204
+    expect stored_rows("history").size == 1
+  })
+}
+
+test "the history keeps the latest 1,000 changes" with scenarios {
+  set_time_limit(120s)
+  with_server(() => {
+    ann = host_playlist("ann", "a")
+    var version = ann.version()
+    for number in 2..=1_002 {
+      version = ann.upload(version, ["", "a"][number % 2]).text_at("version")
+    }
+
+    expect ann.history("?before=5") == ["4 by ann: +0 -1 ~0", "3 by ann: +1 -0 ~0"]
+    expect stored_rows("history").size == 1_000 and ann.history().size == 101
+  })
+}
+
+test "but not one whose preceding version is too old to upload" with scenarios {
+  with_server(() => {
+    ann = host_playlist("ann", "x")
+    for _ in 0..2 {
+      ann.set_list("")
+      ann.set_list("a".repeat(10_000))
+    }
+
+    ann.set_list("a")
+    expect ann.history().size == 6
+    ann.set_list("")
+    expect ann.history("?before=4") == ["3 by ann: +10000 -0 ~0"]
+  })
+}
