@@ -78,6 +78,10 @@ pub fn Viewer.add_to_history(
   _ = state.history.remove_range(:between((id, 0), (id, history.first_kept(tracks))))
 }
 
+pub fn Viewer.change(self, state: State, number: Int) -> Change {
+  @open(error.found(state.history.get((@reader.owner, number))))
+}
+
 // Up to `limit` changes with their numbers, newest first.
 pub fn Viewer.changes_before(self, state: State, number: Int, limit: Int) -> List<(Int, Change)> {
   rows = state.history.all().under(@reader.owner).before((@reader.owner, number))

@@ -3,7 +3,7 @@
 // All the versions share one list of slots. An entry that's removed or moved leaves its old slot
 // behind, marked with the version that vacated it. So any version is a filter of the slots, and
 // "between these two tracks" still means something after both have gone.
-part tracks_terms, proofs/tracks
+part undo, tracks_terms, proofs/tracks
 
 import server/store
 import ./inference { Song }

@@ -1,16 +1,18 @@
 // The routes by which members look back at a playlist's changes.
+import format { Flat }
 import json { Json }
-import server/http { SignedIn }
+import server/http { Request, SignedIn }
 import server/verbs { Verbs }
 import ./access
 import ./accounts
 import ./history { Change }
 import ./hosting { PageSize }
 import ./state { database }
-import ./tracks { Changes }
+import ./tracks { Changes, Effect }
 
 pub fn add_routes(edit router: http.Router<Text>) {
   router.read("GET /playlists/:id/history", list_changes)
+  router.read("GET /playlists/:id/history/:number", show_change)
 }
 
 // `by` is a name, which a member who has deleted their account no longer has.
@@ -33,4 +35,16 @@ fn list_changes(caller: SignedIn<Text>, id: Str, wanted: Wanted) -> HistoryRespo
     history: found.first_items(wanted.limit).map(((number, change)) => describe(number, change)),
     more: found.size > wanted.limit,
   }
+}
+
+data DetailsResponse { change: Flat<ChangeResponse>, effect: Flat<Effect> }
+DetailsResponse is Json { writes_null = true }
+
+fn show_change(caller: SignedIn<Text>, request: Request, id: Str, number: Int) -> DetailsResponse {
+  (change, effect) = database.read(request, state => {
+    viewer = access.viewer_for(state, caller.id, id)
+    (viewer.change(state, number), viewer.tracks(state).effect_of(number))
+  })
+
+  DetailsResponse { change: Flat(describe(number, change)), effect: Flat(effect) }
 }

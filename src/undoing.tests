@@ -1,4 +1,4 @@
-import server/scenarios { power_loss, start, stored_rows }
+import server/scenarios { Reply, power_loss, start, stored_rows }
 import ./players { host_playlist, Player, with_server, word_in }
 
 // Ann has filled a playlist in change 1. The scene gets Ann, Bo, Cy and that version.
@@ -44,6 +44,25 @@ test "the history has each upload that altered the list, newest first" with scen
   })
 }
 
+fn Player.change(self, number: Int) -> Reply { @client.get("{@path}/history/{number}") }
+
+test "a change lists the entries that it added, removed and moved" with scenarios {
+  starting_from("abcde", (ann, bo, cy, fetched) => {
+    expect word_in(bo.upload(fetched, "bcdax")) == "bcdax"
+    ann.set_list("dcb")
+
+    summary = cy.client.get("{cy.path}/history").json_at("history.1")
+    expect cy.change(2).body
+      == summary.trim_suffix("}")
+        + `,"added":[{"id":6,"song":"x"}],"removed":[{"id":5,"song":"e"}],`
+        + `"moved":[{"id":1,"song":"a"}]}`
+    expect cy.change(1).int_at("added.size") == 5
+    for number in [Int.min_value(), 0, 4, Int.max_value()] {
+      expect cy.change(number).status() == 404
+    }
+  })
+}
+
 test "a change has its time and its maker's name as the report gives them" with scenarios {
   starting_from("abc", (ann, bo, _, fetched) => {
     expect ann.client.put("{ann.path}/entries/1/pin", "").status() == 204
@@ -79,6 +98,7 @@ test "the history keeps the latest 1,000 changes" with scenarios {
 
     expect ann.history("?before=5") == ["4 by ann: +0 -1 ~0", "3 by ann: +1 -0 ~0"]
     expect stored_rows("history").size == 1_000 and ann.history().size == 101
+    expect ann.change(2).status() == 404 and ann.change(3).int_at("added.size") == 1
   })
 }
 
@@ -94,5 +114,6 @@ test "but not one whose preceding version is too old to upload" with scenarios {
     expect ann.history().size == 6
     ann.set_list("")
     expect ann.history("?before=4") == ["3 by ann: +10000 -0 ~0"]
+    expect ann.change(2).status() == 404 and ann.change(3).int_at("added.size") == 10_000
   })
 }
