@@ -6,11 +6,8 @@ import ./inference { Fetched, Song, Standing, Step, is_orderly, is_thrifty, spel
 import ./pairing
 import ./tracks {
   Changes, Entry, Plan, Slot, Spot, Tracks, after_the_new_slots, holds, is_before, is_first_slot,
-  was_filled,
+  max_departures, was_filled,
 }
-
-// A version can be uploaded until more than this many entries have been moved or removed since.
-const max_history = 20_000
 
 // `sender` is a member's id, and `steps` say what they did to the version `base`.
 pub data Upload { sender: Text, base: Int, steps: List<Step> }
@@ -162,7 +159,7 @@ pub fn merge(edit tracks: Tracks, upload: Upload) -> Outcome {
   repeated = repeated_ids(tracks, anchors, upload.base)
   changes = tracks.apply(plan, upload.sender, upload.base)
   tracks.second_moves(repeated, upload.sender, upload.base)
-  tracks.forget_old_versions(max_history)
+  tracks.forget_old_versions(max_departures)
   Outcome { changes, conflicts: found }
 }
 

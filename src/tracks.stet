@@ -2,7 +2,8 @@
 //
 // All the versions share one list of slots. An entry that's removed or moved leaves its old slot
 // behind, marked with the version that vacated it. So any version is a filter of the slots, and
-// "between these two tracks" still means something after both have gone.
+// "between these two tracks" still means something after both have gone. Only an upload makes a
+// slot, and only an undo puts an entry back in one that it has left.
 part undo, tracks_terms, proofs/tracks
 
 import server/store
@@ -11,16 +12,26 @@ import ./inference { Song }
 // One appearance of a song. It keeps its id when it moves, and no other entry ever gets that id.
 pub data Entry { id: Int, song: Song }
 
-// A version, the id of the member whose upload made it, and the version that they had fetched,
-// which earlier releases didn't save.
-pub data Stamp { version: Int, by: Text, base: Int? = none }
+// A version, the id of the member whose change made it, and the version that they had fetched,
+// which earlier releases didn't save. An undo has an `origin` in place of that: the version of the
+// upload whose work it takes back or, by undoing an undo, does again.
+pub data Stamp { version: Int, by: Text, base: Int? = none, origin: Int? = none }
 
-pub data Slot { entry: Entry, filled: Stamp, vacated: Stamp? = none }
+// A time for which an entry was out of its slot, until an undo put it back. Unless it `was_moved`,
+// it was out of the list.
+pub data Absence { left: Stamp, returned: Stamp, was_moved: Bool }
+
+fn Absence.covers(self, version: Int) -> Bool { @left.version <= version < @returned.version }
+
+// `absences` are between `filled` and `vacated`, oldest first.
+pub data Slot { entry: Entry, filled: Stamp, vacated: Stamp? = none, absences: List<Absence> = [] }
 
 pub fn Slot.is_current(self) -> Bool { @vacated is none }
 
 pub fn Slot.is_in(self, version: Int) -> Bool {
-  @filled.version <= version and not @is_vacated_by(version)
+  @filled.version <= version
+    and not @is_vacated_by(version)
+    and not @absences.any(absence => absence.covers(version))
 }
 
 fn Slot.is_vacated_by(self, version: Int) -> Bool {
@@ -89,13 +100,14 @@ pub fn Tracks.songs_in(self, version: Int) -> List<Song> {
 pub fn Tracks.latest_slots(self) -> Map<Int, Size> {
   claim every id, at in result { at < @slots.size and @slots[at].entry.id == id }
   claim every slot in @slots {
-    result.get(slot.entry.id) is some(at) and @slots[at].filled.version >= slot.filled.version
+    result.get(slot.entry.id) is some(at)
+      and (@slots[at].vacated is none or slot.vacated is not none)
   }
 
   var latest = Map<Int, Size>()
   for at, slot in @slots {
     edit known = latest.get_or_insert(slot.entry.id, at)
-    if @slots[known].filled.version < slot.filled.version { known = at }
+    if @slots[known].vacated is some(stamp) and not slot.is_vacated_by(stamp.version) { known = at }
   }
 
   latest
@@ -312,8 +324,11 @@ fn in_order(take placed: List<(Spot, Slot)>) -> List<Slot> {
   placed.map(((_, slot)) => slot)
 }
 
-// Forgets as few of the oldest versions as will leave at most `max_vacated` vacated slots.
-pub fn Tracks.forget_old_versions(edit self, max_vacated: Size) {
+// A version can be uploaded until more than this many entries have been moved or removed since.
+pub const max_departures = 20_000
+
+// Forgets as few of the oldest versions as will leave at most `limit` moves and removals.
+pub fn Tracks.forget_old_versions(edit self, limit: Size) {
   claim every slot in old @slots {
     if slot.vacated is none { @slots.has(slot) }
   }
@@ -327,10 +342,14 @@ pub fn Tracks.forget_old_versions(edit self, max_vacated: Size) {
 
   claim @version == old @version and identical(@pinned, old @pinned)
 
-  vacated_in = @slots.filter_map(slot => slot.vacated?.version).sorted()
-  oldest = vacated_in.get(vacated_in.size - max_vacated - 1) else return
+  departures = @departures().filter(version => version > @oldest_version).sorted()
+  oldest = departures.get(departures.size - limit - 1) else return
   spec was = @slots
   @slots.retain(slot => not slot.is_vacated_by(oldest))
+  for edit slot in @slots {
+    slot.absences.retain(absence => absence.returned.version > oldest)
+  }
+
   @oldest_version = oldest
   prove every version: Int {
     if oldest <= version {
@@ -340,4 +359,10 @@ pub fn Tracks.forget_old_versions(edit self, max_vacated: Size) {
   } by {
     forgetting_keeps_version(was, oldest, version)
   }
+}
+
+// The version of each move or removal that the slots remember.
+fn Tracks.departures(self) -> List<Int> {
+  @slots.filter_map(slot => slot.vacated?.version)
+    + @slots.flat_map(slot => slot.absences.map(absence => absence.left.version))
 }

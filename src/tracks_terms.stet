@@ -8,7 +8,11 @@ pub spec fn Tracks.lists(self, entry: Entry) -> Bool {
 
 // This is kept apart from `Slot.is_in`, so that a slip there can't change the claims too.
 pub spec fn was_filled(slot: Slot, version: Int) -> Bool {
-  slot.filled.version <= version and (if slot.vacated is some(stamp) { version < stamp.version })
+  slot.filled.version <= version
+    and (if slot.vacated is some(stamp) { version < stamp.version })
+    and every absence in slot.absences {
+      version < absence.left.version or absence.returned.version <= version
+    }
 }
 
 pub spec fn Tracks.list_in(self, version: Int) -> [Entry] {
