@@ -67,14 +67,11 @@ pub fn Viewer.add_to_history(
   tracks: Tracks,
   changes: Changes,
   now: Moment,
+  undoes: Int? = none,
 ) {
   id = @reader.owner
-  state.history.insert((id, tracks.version), Private(id, Change {
-    at: now,
-    by: @member_id,
-    changes,
-  }))
-
+  change = Change { at: now, by: @member_id, changes, undoes }
+  state.history.insert((id, tracks.version), Private(id, change))
   _ = state.history.remove_range(:between((id, 0), (id, history.first_kept(tracks))))
 }
 

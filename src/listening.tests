@@ -2,11 +2,6 @@ import tasks
 import server/scenarios { power_loss, start, stored_rows }
 import ./players { host_playlist, Player, with_server }
 
-// Asks for `count` tracks, and spells them.
-fn Player.play(self, order: Order, count: Size) -> Text {
-  List.filled_by(count, _ => @next(order).text_at("playing.song")).join("")
-}
-
 test "each listener has a place in each order, which outlasts a power failure" with scenarios {
   with_server(() => {
     ann = host_playlist("ann", "abcd")

@@ -41,13 +41,20 @@ fn tagged_version(playlist_id: Str, tracks: Tracks, tag: Str) -> Int {
   fail error.conflict("That version isn't known. Fetch the list again.", code: "unknown_version")
 }
 
-type Songs = List<Song> where it.size <= max_entries
+pub type Songs = List<Song> where it.size <= max_entries
 
-data WholeList is Json { version: Text, songs: Songs }
+pub data WholeList is Json { version: Text, songs: Songs }
 
-fn latest_list(playlist_id: Str, tracks: Tracks) -> WholeList {
+pub fn latest_list(playlist_id: Str, tracks: Tracks) -> WholeList {
   songs = tracks.songs_in(tracks.version)
   WholeList { version: version_tag(playlist_id, tracks.version, songs), songs }
+}
+
+// Refuses a change that has made the list too long.
+pub fn require_room(tracks: Tracks) {
+  if tracks.entries().size > max_entries {
+    fail error.conflict("With what others have added, the list would be too long.", code: "full")
+  }
 }
 
 fn fetch(caller: SignedIn<Text>, request: Request, id: Str) -> WholeList {
@@ -91,9 +98,7 @@ fn read_and_merge(
     stored = viewer.tracks(state)
     var tracks = stored.value, receipts = viewer.receipts(state)
     merge.Outcome { changes, conflicts: found } = receipts.merge_once(edit tracks, inferred, digest)
-    if tracks.entries().size > max_entries {
-      fail error.conflict("With what others have added, the list would be too long.", code: "full")
-    }
+    require_room(tracks)
 
     WholeList { version, songs } = latest_list(id, tracks)
     if tracks.version != inferred.base { viewer.save_receipts(edit state, receipts) }

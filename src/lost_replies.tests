@@ -42,11 +42,6 @@ fn after_adding_x(scene: fn(Player, Player, Player, Str)) {
   })
 }
 
-fn Player.ids(self) -> List<Int> {
-  reply = @client.get("{@path}/entries")
-  List.filled_by(reply.int_at("entries.size"), at => reply.int_at("entries.{at}.id"))
-}
-
 test "a song that the sender has added in another place is moved" with scenarios {
   after_adding_x((ann, bo, cy, fetched) => {
     for _ in 0..4 { expect cy.next(:shuffled).json_at("playing") != "null" }

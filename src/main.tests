@@ -36,7 +36,8 @@ fn set_up_customer(name: Str) -> Customer {
   (friend, leaver) = (host.invite("{name}_friend"), host.invite("{name}_leaver"))
   for listener in [host, friend] { _ = listener.next(:shuffled) }
   _ = host.client.put("{host.path}/entries/1/pin", "")
-  _ = friend.upload(friend.version(), "ba")
+  _ = friend.upload(friend.version(), "bax")
+  _ = friend.undo(2)
   Customer {
     people: [host.client, friend.client],
     refused: [

@@ -1,6 +1,6 @@
 // Helpers for tests that run the real server on a simulated network, disk and clock. Each letter of
 // a word is a song.
-import json
+import json { Json }
 import server/scenarios { Reply, TestClient, anonymous, as_user }
 import ./letters
 import ./main
@@ -43,6 +43,20 @@ pub fn Player.set_list(self, word: Str) { expect word_in(@upload(@version(), wor
 pub fn Player.next(self, order: Order) -> Reply {
   @client.post("{@path}/rounds/{order.name}/next", "")
 }
+
+// Asks for `count` tracks, and spells them.
+pub fn Player.play(self, order: Order, count: Size) -> Text {
+  List.filled_by(count, _ => @next(order).text_at("playing.song")).join("")
+}
+
+data Numbered is Json { id: Int }
+
+pub fn Player.ids(self) -> List<Int> {
+  entries = @client.get("{@path}/entries").json_at("entries")
+  json.decode<List<Numbered>>(entries).map(entry => entry.id)
+}
+
+pub fn Player.undo(self, number: Int) -> Reply { @client.post("{@path}/history/{number}/undo", "") }
 
 pub fn word_in(reply: Reply) -> Text { json.decode<List<Text>>(reply.json_at("songs")).join("") }
 

@@ -1,18 +1,25 @@
-// The routes by which members look back at a playlist's changes.
+// The routes by which members look back at a playlist's changes, and undo them.
 import format { Flat }
 import json { Json }
-import server/http { Request, SignedIn }
+import server/http { Request, Response, SignedIn }
 import server/verbs { Verbs }
 import ./access
 import ./accounts
 import ./history { Change }
 import ./hosting { PageSize }
+import ./lists { Songs, WholeList }
 import ./state { database }
-import ./tracks { Changes, Effect }
+import ./tracks { Changes, Effect, Skipped, Undone }
+import ./turns { Turn }
 
 pub fn add_routes(edit router: http.Router<Text>) {
   router.read("GET /playlists/:id/history", list_changes)
-  router.read("GET /playlists/:id/history/:number", show_change)
+
+  // Their replies can be longer than the longest list.
+  router.with(http.Options { cpu: 2s }, group => {
+    group.read("GET /playlists/:id/history/:number", show_change)
+    group.write("POST /playlists/:id/history/:number/undo", undo)
+  })
 }
 
 // `by` is a name, which a member who has deleted their account no longer has.
@@ -47,4 +54,28 @@ fn show_change(caller: SignedIn<Text>, request: Request, id: Str, number: Int) -
   })
 
   DetailsResponse { change: Flat(describe(number, change)), effect: Flat(effect) }
+}
+
+data UndoResponse is Json { version: Text, songs: Songs, changes: Changes, skipped: List<Skipped> }
+
+fn undo(caller: SignedIn<Text>, request: Request, id: Str, number: Int) -> Response {
+  turns.take_turn(caller.id, id, turn => undo_in_turn(caller, request, turn, number))
+}
+
+fn undo_in_turn(caller: SignedIn<Text>, request: Request, turn: Turn, number: Int) -> Response {
+  database.write(request, caller, (state, tx) => {
+    viewer = access.viewer_for(state, tx.user_id, turn.playlist_id)
+    viewer.require_self_or_host(viewer.change(state, number).by)
+    var tracks = viewer.tracks(state).value
+    Undone { changes, skipped } = tracks.undo(number, tx.user_id)
+    lists.require_room(tracks)
+
+    WholeList { version, songs } = lists.latest_list(turn.playlist_id, tracks)
+    if changes != Changes {} {
+      viewer.add_to_history(edit state, tracks, changes, tx.now, undoes: number)
+      viewer.save_tracks(edit state, turn, tracks)
+    }
+
+    http.json_of(200, UndoResponse { version, songs, changes, skipped })
+  })
 }

@@ -1,5 +1,7 @@
-import server/scenarios { Reply, power_loss, start, stored_rows }
-import ./players { host_playlist, Player, with_server, word_in }
+import json
+import tasks
+import server/scenarios { Reply, kill, power_loss, start, stored_rows }
+import ./players { host_playlist, Player, sign_up, with_server, word_in }
 
 // Ann has filled a playlist in change 1. The scene gets Ann, Bo, Cy and that version.
 fn starting_from(word: Str, scene: fn(Player, Player, Player, Str)) {
@@ -99,6 +101,7 @@ test "the history keeps the latest 1,000 changes" with scenarios {
     expect ann.history("?before=5") == ["4 by ann: +0 -1 ~0", "3 by ann: +1 -0 ~0"]
     expect stored_rows("history").size == 1_000 and ann.history().size == 101
     expect ann.change(2).status() == 404 and ann.change(3).int_at("added.size") == 1
+    expect ann.undo(2).status() == 404
   })
 }
 
@@ -115,5 +118,128 @@ test "but not one whose preceding version is too old to upload" with scenarios {
     ann.set_list("")
     expect ann.history("?before=4") == ["3 by ann: +10000 -0 ~0"]
     expect ann.change(2).status() == 404 and ann.change(3).int_at("added.size") == 10_000
+    expect ann.undo(2).status() == 404 and ann.undo(3).status() == 200
+  })
+}
+
+// Spells the list that an undo gives, and then each entry that it skipped.
+fn Player.undone(self, number: Int) -> Text {
+  reply = @undo(number)
+  expect reply.text_at("version") == @version()
+  word_in(reply)
+    + List
+      .filled_by(reply.int_at("skipped.size"), at => {
+        ", {reply.text_at("skipped.{at}.entry.song")} {reply.text_at("skipped.{at}.reason")}"
+      })
+      .join("")
+}
+
+test "an undo is a change of its own, and repeating it does nothing" with scenarios {
+  starting_from("abcde", (ann, bo, cy, fetched) => {
+    for _ in 0..2 { expect word_in(bo.upload(fetched, "bcdax")) == "bcdax" }
+    expect ann.client.put("{ann.path}/entries/2/pin", "").status() == 204
+    expect bo.undone(2) == "abcde" and ann.ids() == [1, 2, 3, 4, 5]
+
+    (version, history) = (cy.version(), cy.history())
+    expect history == ["3 by bo: +1 -1 ~1, undoes 2", "2 by bo: +1 -1 ~1", "1 by ann: +5 -0 ~0"]
+    expect cy.change(3).body.ends_with(
+      `"undoes":2,"added":[{"id":5,"song":"e"}],"removed":[{"id":6,"song":"x"}],`
+        + `"moved":[{"id":1,"song":"a"}]}`
+    )
+
+    expect bo.undone(2) == "abcde, x changed_since, e changed_since, a changed_since"
+    expect cy.version() == version and cy.history() == history
+  })
+}
+
+test "a round plays a restored entry unless it has already, even after a restart" with scenarios {
+  starting_from("abcd", (ann, bo, cy, fetched) => {
+    shuffled = cy.play(:shuffled, 2)
+    expect cy.play(:ordered, 2) == "ab" and word_in(bo.upload(fetched, "")) == ""
+    ann.set_list("x")
+    kill()
+    start([])
+
+    reply = ann.undo(2)
+    expect word_in(reply) == "abcdx"
+    expect reply.json_at("changes") == `{"added":4,"removed":0,"moved":0}`
+    expect cy.play(:ordered, 3) == "cdx"
+    expect (shuffled + cy.play(:shuffled, 3)).bytes.sorted() == "abcdx".bytes
+    expect cy.next(:shuffled).json_at("playing") == "null"
+  })
+}
+
+test "an entry that a later change moved is left alone until that's undone" with scenarios {
+  starting_from("abcde", (ann, bo, cy, fetched) => {
+    expect word_in(bo.upload(fetched, "bcdaex")) == "bcdaex"
+    cy.set_list("bcdexa")
+    expect ann.undone(2) == "bcdea, a changed_since" and ann.undone(3) == "bcdae"
+    expect ann.undone(2) == "abcde, x changed_since" and ann.report().is_empty()
+  })
+}
+
+test "a pinned entry is left alone until the pin is lifted" with scenarios {
+  starting_from("abc", (ann, bo, _, fetched) => {
+    expect word_in(bo.upload(fetched, "abcxy")) == "abcxy"
+    expect ann.client.put("{ann.path}/entries/4/pin", "").status() == 204
+    reply = bo.undo(2)
+    expect word_in(reply) == "abcx" and ann.report().is_empty()
+    expect reply.json_at("skipped") == `[{"entry":{"id":4,"song":"x"},"reason":"pinned"}]`
+
+    expect ann.client.delete("{ann.path}/entries/4/pin").status() == 204
+    expect bo.undone(2) == "abc, y changed_since"
+  })
+}
+
+test "the host may undo any change, and a friend only their own" with scenarios {
+  starting_from("abc", (ann, bo, cy, fetched) => {
+    expect word_in(bo.upload(fetched, "ac")) == "ac"
+    expect cy.undo(2).status() == 403 and ann.undo(9).status() == 404
+    eve = Player { ..ann, client: sign_up("eve") }
+    for reply in [eve.client.get("{eve.path}/history"), eve.change(2), eve.undo(2)] {
+      expect reply.status() == 404
+    }
+
+    expect ann.undone(2) == "abc" and bo.undo(3).status() == 403
+    expect ann.undone(3) == "ac" and bo.undone(2) == "abc" and ann.ids() == [1, 2, 3]
+  })
+}
+
+test "an undo that would pass 10,000 entries changes nothing" with scenarios {
+  starting_from("", (ann, bo, cy, empty) => {
+    songs = List.filled_by(10_000, at => "song {at}")
+    body = json.object().put("version", empty).put("songs", songs).finish()
+    fetched = ann.client.put("{ann.path}/songs", body).text_at("version")
+    entries = ann.client.get("{ann.path}/entries").body
+    expect word_in(bo.upload(fetched, "")) == ""
+    cy.set_list("x")
+
+    before = ann.fetch().body
+    refusal = ann.undo(2)
+    expect refusal.status() == 409 and refusal.contains(`"full"`)
+    expect ann.fetch().body == before and ann.history().size == 3
+    expect ann.undone(3) == "" and ann.undo(2).int_at("changes.added") == 10_000
+    expect ann.client.get("{ann.path}/entries").body == entries
+  })
+}
+
+test "whatever fails, an undo is saved with its place in the history or not at all" with scenarios {
+  starting_from("abc", (ann, bo, _, fetched) => {
+    expect word_in(bo.upload(fetched, "cax")) == "cax"
+    first_try = simulate(() => ann.undo(2))
+    saved = (word_in(ann.fetch()), ann.history().size)
+    expect saved == ("abc", 3) or (saved == ("cax", 2) and first_try.end is not :status(200))
+    expect word_in(ann.undo(2)) == "abc" and ann.history().size == 3
+  })
+}
+
+test "undos of one change that race each other and an upload make one change" with scenarios {
+  starting_from("abc", (ann, bo, cy, fetched) => {
+    expect word_in(bo.upload(fetched, "")) == ""
+    _ = simulate(only: [], () => {
+      tasks.all(() => ann.undo(2), () => bo.undo(2), () => cy.upload(fetched, "axbc"))
+    })
+
+    expect word_in(ann.fetch()) == "axbc" and ann.history().size == 4
   })
 }
