@@ -1,6 +1,6 @@
 // Finds where an upload contradicts a pin, or something that its sender hadn't seen. This only
 // reports: it has no say in what the merge does.
-import ./tracks { Entry, Plan, Slot, Spot, Stamp, Tracks, is_first_slot }
+import ./tracks { Entry, Plan, Slot, Spot, Stamp, Tracks, is_as_added }
 
 // - `moved_twice`: two uploads moved one entry to different places.
 // - `crossed`: two uploads moved different entries, and one put its entry right beside the other.
@@ -17,7 +17,7 @@ pub data Conflict {
   kind: Kind,
   entry: Entry,
   crossed: Entry?,   // The entry that the rival moved, if it's another one.
-  rival: Text?,      // The id of the member who sent the earlier upload. A pin has none.
+  rival: Text?,      // The id of the member who made the earlier change. A pin has none.
   found_at: Size?,   // The entry's position just before this upload, unless it was gone.
   wanted_at: Size?,  // Its position in the uploaded list, unless that left it out.
 }
@@ -26,16 +26,16 @@ pub spec fn reports(found: [Conflict], kind: Kind, entry: Entry) -> Bool {
   any conflict in found { conflict.kind == kind and conflict.entry == entry }
 }
 
-// Whether it's reported that the upload undid the move which filled this slot, and whose that was.
-// If it was the sender's own, and a friend had made it too, it counts as the friend's.
+// Whether it's reported that the upload undid the move which brought this slot's entry, and whose
+// that was. If it was the sender's own, and a friend had made it too, it counts as the friend's.
 pub spec fn reports_undoing(found: [Conflict], tracks: Tracks, slot: Slot, sender: Str) -> Bool {
   any conflict in found {
     conflict.kind is :moved_twice | :removed_after_move
       and conflict.entry == slot.entry
-      and if slot.filled.by == sender and tracks.seconded.get(slot.entry.id) is some(friend) {
+      and if slot.placed().by == sender and tracks.seconded.get(slot.entry.id) is some(friend) {
         conflict.rival == friend.by
       } else {
-        conflict.rival == slot.filled.by
+        conflict.rival == slot.placed().by
       }
   }
 }
@@ -54,7 +54,7 @@ pub fn find(tracks: Tracks, plan: Plan, sender: Str, base: Int, sent: [Int]) -> 
           if plan.moves.has(id) { :moved_pinned } else { :removed_pinned },
           slot.entry,
         )
-      } else if slot.filled.version > base and not is_first_slot(tracks, slot) {
+      } else if slot.placed().version > base and not is_as_added(tracks, slot) {
         reports_undoing(result, tracks, slot, sender)
       }
     }
@@ -183,13 +183,13 @@ fn Comparison.obstacle(self, slot: Slot) -> Cause? {
   none
 }
 
-// The upload that moved an entry to its latest slot, if that was after the sender's version. A
+// The change that moved an entry to its latest slot, if that was after the sender's version. A
 // friend's is preferred to the sender's own.
 fn Comparison.move_to(self, slot: Slot) -> Stamp? {
-  added = @tracks.slots[@first[slot.entry.id]].filled
-  if slot.filled.version <= max(@base, added.version) { return none }
-  if slot.filled.by != @sender { return slot.filled }
-  @tracks.seconded.get(slot.entry.id) else slot.filled
+  (added, placed) = (@tracks.slots[@first[slot.entry.id]].filled, slot.placed())
+  if placed.version <= max(@base, added.version) { return none }
+  if placed.by != @sender { return placed }
+  @tracks.seconded.get(slot.entry.id) else placed
 }
 
 // Dragging tracks up can be read as moving their neighbor down. So two friends who drag the same

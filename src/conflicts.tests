@@ -1,5 +1,6 @@
 import ./letters { songs, send, spelled, tracks_of }
 import ./merge
+import ./tracks { Changes }
 
 fn conflicts_of(edit tracks: Tracks, base: Int, bo: Str) -> List<Conflict> {
   merge.merge(edit tracks, merge.interpret(tracks, "bo", base, songs(bo))).conflicts
@@ -137,4 +138,51 @@ test "nor does it hide a contradiction between the tracks on either side of it" 
   send(edit tracks, "bo", 1, "abcxdef")
   expect conflicts_of(edit tracks, 1, "abxdefyc").map(it => (it.kind, it.rival))
     == [(:crossed, "ann")]
+}
+
+fn rivalries_of(edit tracks: Tracks, base: Int, bo: Str) -> List<Text> {
+  conflicts_of(edit tracks, base, bo).map(it => "{it.kind.name} {it.rival else "pin"}")
+}
+
+// Cy has changed "abcdef" to this word, and Ann has undone that.
+fn after_undoing(cys: Str) -> Tracks {
+  var tracks = tracks_of("abcdef")
+  send(edit tracks, "cy", 1, cys)
+  expect tracks.undo(2, "ann").skipped.is_empty()
+  tracks
+}
+
+test "an undo's moves and removals meet the usual conflicts" {
+  (cys, base, bo, line) = each(
+    ("cabdef", 1, "abdefc", "moved_twice ann"),
+    ("cabdef", 2, "abdefc", "moved_twice ann"),
+    ("cabdef", 1, "abdef", "removed_after_move ann"),
+    ("bcdefa", 1, "dabcef", "crossed ann"),
+    ("abcdefx", 2, "xabcdef", "moved_after_removal ann"),
+  )
+
+  var tracks = after_undoing(cys)
+  expect rivalries_of(edit tracks, base, bo) == [line]
+}
+
+test "a move that an undo has made too changes nothing, and its sender can be the undoer's rival" {
+  var tracks = tracks_of("abcdef")
+  send(edit tracks, "cy", 1, "cabdef")
+  _ = tracks.undo(2, "bo")
+  expect send(edit tracks, "di", 2, "abcdef") == Changes {}
+  expect rivalries_of(edit tracks, 2, "abdefc") == ["moved_twice di"]
+}
+
+test "a restored entry can be moved or removed from an old version, with no conflict" {
+  var tracks = after_undoing("abdef")
+  word = each("abdefc", "abdef", "abfcde")
+  expect conflicts_of(edit tracks, 1, word).is_empty() and spelled(tracks) == word
+}
+
+test "a move from before an entry was removed and restored still counts, as does a repeat of it" {
+  var tracks = tracks_of("abcdef")
+  for sender in each(["cy", "di"], ["bo", "cy"]) { send(edit tracks, sender, 1, "cabdef") }
+  send(edit tracks, "di", 2, "abdef")
+  expect tracks.undo(3, "ann").changes.added == 1
+  expect rivalries_of(edit tracks, 1, "abdefc") == ["moved_twice cy"]
 }

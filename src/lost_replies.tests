@@ -93,14 +93,6 @@ test "a member's two players count together, even if they upload at the same tim
   })
 }
 
-// A line for each conflict in the host's report, with both members' names.
-fn Player.rivalries(self) -> List<Text> {
-  reply = @client.get("{@path}/conflicts")
-  List.filled_by(reply.int_at("conflicts.size"), at => {
-    ["kind", "sender", "rival"].map(field => reply.text_at("conflicts.{at}.{field}")).join(" ")
-  })
-}
-
 test "a member isn't their own rival in the report, though the reply tells them" with scenarios {
   with_server(() => {
     ann = host_playlist("ann", "abcde")

@@ -69,3 +69,11 @@ pub fn Player.report(self) -> List<Text> {
     "{kind} {song} by {reply.text_at("{row}.sender")}"
   })
 }
+
+// A line for each conflict in the host's report, with both members' names.
+pub fn Player.rivalries(self) -> List<Text> {
+  reply = @client.get("{@path}/conflicts")
+  List.filled_by(reply.int_at("conflicts.size"), at => {
+    ["kind", "sender", "rival"].map(field => reply.text_at("conflicts.{at}.{field}")).join(" ")
+  })
+}

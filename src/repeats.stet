@@ -47,9 +47,9 @@ fn repeated_additions(tracks: Tracks, upload: Upload, songs: [Song]) -> Set<Size
 }
 
 // For each slot, the step by which this upload would only fill it again, if there's one. That's a
-// move that a friend has made too, or anything that the sender did, as when their player missed the
-// reply and tries again. Their own step counts even if it has been undone since, so a retry doesn't
-// redo it.
+// move that a friend or an undo has made too, or anything that the sender did, as when their player
+// missed the reply and tries again. Their own step counts even if it has been undone since, so a
+// retry doesn't redo it.
 fn repeatable_steps(
   tracks: Tracks,
   seen: [Size],
@@ -66,9 +66,7 @@ fn repeatable_steps(
 
   positions = positions_by_id(tracks, seen)
   tracks.slots.map(slot => {
-    if slot.filled.version <= upload.base or not (is_own(slot, upload) or slot.is_current()) {
-      return none
-    }
+    if slot.is_in(upload.base) or not (is_own(slot, upload) or slot.is_current()) { return none }
 
     if positions.get(slot.entry.id) is some(from) { return some(Step.move(from)) }
     if added.has(slot.entry.id) { Step.add(slot.entry.song) } else { none }
@@ -245,7 +243,7 @@ fn entry_ids(
 fn repeated_ids(tracks: Tracks, anchors: [Size?], base: Int) -> Set<Int> {
   Set.of(anchors.filter_map(anchor => {
     slot = tracks.slots[try anchor]
-    if slot.is_current() and slot.filled.version > base { slot.entry.id } else { none }
+    if slot.is_current() and not slot.is_in(base) { slot.entry.id } else { none }
   }))
 }
 

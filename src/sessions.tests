@@ -167,10 +167,15 @@ fn Turn.may_repeat(self, entry: Entry) -> Bool {
       or (@before.has(entry) and @last_to(:moved, entry) is not none))
 }
 
-// The first to repeat a friend's move is remembered for as long as the entry stays there.
+// The first to repeat a friend's move is remembered until the entry is moved again.
 fn Turn.expect_seconded(self, now: Map<Int, Stamp>) {
   stayed = @before.filter(entry => @after.has(entry) and not @moves(entry))
-  expect now.all((id, _) => stayed.any(entry => entry.id == id))
+  expect now.all((id, stamp) => {
+    is_gone = @after.all(entry => entry.id != id)
+    stayed.any(entry => entry.id == id) or (is_gone and @seconded.get(id) == stamp)
+  })
+
+  for entry in @removed() { expect now.get(entry.id) == @seconded.get(entry.id) }
   for entry in stayed {
     is_repeat =
       @may_repeat(entry) and @conflict_on(entry) is none and @last_to(:moved, entry) != @sender

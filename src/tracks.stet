@@ -34,6 +34,11 @@ pub fn Slot.is_in(self, version: Int) -> Bool {
     and not @absences.any(absence => absence.covers(version))
 }
 
+// The change that added the entry here, or last moved it here. Restoring isn't moving.
+pub fn Slot.placed(self) -> Stamp {
+  @absences.last_where(absence => absence.was_moved)?.returned else @filled
+}
+
 fn Slot.is_vacated_by(self, version: Int) -> Bool {
   @vacated is some(stamp) and stamp.version <= version
 }
@@ -45,7 +50,8 @@ pub type Tracks {
   next_id: Int = 1,
   pub readonly pinned: Set<Int> = Set(),  // Entries' ids.
 
-  // By an entry's id, the first friend to have repeated the move that put it where it is.
+  // By an entry's id, the first friend to have repeated the move that put it where it is, or
+  // where it was removed from.
   pub readonly seconded: Map<Int, Stamp> = Map(),
 }
   // `is_valid` isn't claimed outright, since a reader would then test every two slots of each row.
@@ -152,14 +158,15 @@ pub fn Tracks.second_moves(edit self, ids: Set<Int>, sender: Str, base: Int) {
     every b: Int { @precedes(a, b) == (old self).precedes(a, b) }
   }
 
+  if ids.is_empty() and @seconded.is_empty() { return }
+
   var seconded = Map<Int, Stamp>()
-  for slot in @slots {
-    (id, version) = (slot.entry.id, slot.filled.version)
-    if not slot.is_current() { continue }
-    if @seconded.get(id) is some(stamp) and stamp.version == version {
+  for id, at in @latest_slots() {
+    placed = @slots[at].placed()
+    if @seconded.get(id) is some(stamp) and stamp.version == placed.version {
       seconded[id] = stamp
-    } else if ids.has(id) and slot.filled.by != sender {
-      seconded[id] = Stamp { version, by: sender, base }
+    } else if ids.has(id) and placed.by != sender {
+      seconded[id] = Stamp { version: placed.version, by: sender, base }
     }
   }
 

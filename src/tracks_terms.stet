@@ -88,6 +88,11 @@ pub spec fn is_first_slot(tracks: Tracks, slot: Slot) -> Bool {
   }
 }
 
+// Whether the slot's entry was added there, and hasn't been moved since.
+pub spec fn is_as_added(tracks: Tracks, slot: Slot) -> Bool {
+  is_first_slot(tracks, slot) and every absence in slot.absences { not absence.was_moved }
+}
+
 // The id that an entry gets if `count` others are added before it.
 pub spec fn Tracks.new_id(self, count: Int) -> Int { @next_id + count }
 

@@ -243,3 +243,13 @@ test "undos of one change that race each other and an upload make one change" wi
     expect word_in(ann.fetch()) == "axbc" and ann.history().size == 4
   })
 }
+
+test "to a player that hasn't seen it, an undo's move is that of the member who undid"
+    with scenarios {
+  starting_from("abcde", (ann, bo, cy, fetched) => {
+    expect word_in(bo.upload(fetched, "bcdea")) == "bcdea" and ann.undone(2) == "abcde"
+    expect word_in(bo.upload(fetched, "bcdeax")) == "abcdex"
+    expect word_in(cy.upload(fetched, "bcade")) == "bcadex"
+    expect ann.rivalries() == ["moved_twice cy ann"]
+  })
+}
