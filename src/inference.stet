@@ -7,12 +7,14 @@ import diff
 
 pub type Song = Text where 1 <= it.size <= 200
 
-// What has become of a fetched entry since. It's `withdrawn` if the sender removed it, and `gone`
-// if a friend did. If some of a song's appearances were moved and others removed, those that were
-// moved are taken in this order.
+// What has become of a fetched entry since. It's `withdrawn` if one of the sender's uploads removed
+// it, and `gone` if another change did. If some of a song's appearances were moved and others
+// removed, those that were moved are taken in this order.
 pub type Standing = listed | pinned | gone | withdrawn
 
-pub data Fetched { song: Song, standing: Standing = :listed }
+// `if_sent_back` is what a withdrawn entry counts as if the upload has it after all. That's `gone`,
+// unless an undo has restored it.
+pub data Fetched { song: Song, standing: Standing = :listed, if_sent_back: Standing = :gone }
 
 // Where one item of the uploaded list came from. The numbers are positions in the fetched list, and
 // a position that no step names was removed.
@@ -95,7 +97,7 @@ pub fn prefer_adding_at(positions: Set<Size>, steps: [Step], uploaded: [Song]) -
 }
 
 // Leaves no more of a song's entries withdrawn than the upload lacks. The upload sends the others
-// back, so they count as gone.
+// back.
 fn limit_withdrawn(fetched: [Fetched], uploaded: [Song]) -> List<Fetched> {
   claim result.map(item => item.song) == fetched.map(item => item.song)
 
@@ -104,17 +106,18 @@ fn limit_withdrawn(fetched: [Fetched], uploaded: [Song]) -> List<Fetched> {
   for at, item in fetched {
     tally = tallies[item.song]
     if item.standing is :withdrawn and tally.withdrawn > tally.lacking() {
-      limited[at].standing = :gone
+      limited[at].standing = item.if_sent_back
       if tally.lacking() > 0 { undecided.push(at) }
     }
   }
 
   if undecided.is_empty() { return limited }
 
-  // The missing ones are first those that the upload has no place for anyway.
+  // The missing ones are first those that the upload has no place for anyway, and of those the
+  // ones that are still gone.
   kept = Set.of(align(limited, uploaded).filter_map(from => from))
   var missing = Map<Text, Int>()
-  for at in undecided.sorted_by(at => kept.has(at)) {
+  for at in undecided.sorted_by(at => (kept.has(at), fetched[at].if_sent_back is not :gone)) {
     song = fetched[at].song
     missing.increment(song)
     if missing[song] <= tallies[song].lacking() { limited[at].standing = :withdrawn }

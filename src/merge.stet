@@ -23,9 +23,15 @@ pub fn interpret(tracks: Tracks, sender: Str, base: Int, songs: [Song]) -> Uploa
     and is_orderly(result.steps)
     and is_thrifty(result.steps, seen)
 
-  latest = tracks.latest_slots()
+  (latest, undone) = (tracks.latest_slots(), undone_removals(tracks, sender, base))
   fetched = tracks.slots.filter(slot => slot.is_in(base)).map(slot => {
-    Fetched { song: slot.entry.song, standing: standing_of(tracks, latest[slot.entry.id], sender) }
+    Entry { id, song } = slot.entry
+    standing = standing_of(tracks, latest[id], sender)
+    if undone.has(id) and standing is not :withdrawn {
+      Fetched { song, standing: :withdrawn, if_sent_back: standing }
+    } else {
+      Fetched { song, standing }
+    }
   })
 
   upload = Upload { sender, base, steps: inference.infer(fetched, songs) }
@@ -38,7 +44,7 @@ pub fn interpret(tracks: Tracks, sender: Str, base: Int, songs: [Song]) -> Uploa
 fn standing_of(tracks: Tracks, latest: Size, sender: Str) -> Standing {
   slot = tracks.slots[latest]
   match slot.vacated {
-    some(removal) => if removal.by == sender { :withdrawn } else { :gone }
+    some(removal) => if removal.is_upload_by(sender) { :withdrawn } else { :gone }
     none => if tracks.pinned.has(slot.entry.id) { :pinned } else { :listed }
   }
 }
@@ -67,7 +73,7 @@ pub fn merge(edit tracks: Tracks, upload: Upload) -> Outcome {
 
   claim identical(tracks.pinned, old tracks.pinned)
 
-  // An entry that the sender left out goes, unless it's pinned.
+  // An entry that the sender left out goes, unless it's pinned or that has been undone already.
   claim every entry: Entry {
     if (old tracks).is_valid()
         and was_left_out(old tracks, upload, entry.id)
@@ -152,7 +158,7 @@ pub fn merge(edit tracks: Tracks, upload: Upload) -> Outcome {
   anchors = find_anchors(tracks, seen, upload, added)
   ids = entry_ids(tracks, seen, upload, anchors, added)
   spots = find_spots(anchors, tracks.slots.size)
-  var plan = Plan { removals: left_out(tracks, upload.base, sent) }
+  var plan = Plan { removals: left_out(tracks, upload, sent) }
   place_arrivals(edit plan, upload.steps, ids, anchors, spots)
   proof plan_follows_steps(tracks, upload, seen, ids, anchors, spots, plan)
   found = conflicts.find(tracks, plan, upload.sender, upload.base, ids.filter_map(id => id))
@@ -241,16 +247,21 @@ fn sent_ids(tracks: Tracks, seen: [Size], steps: [Step]) -> List<Int> {
   })
 }
 
-// The ids of the entries that the sender saw in the version `base`, and didn't send back.
-fn left_out(tracks: Tracks, base: Int, sent: [Int]) -> Set<Int> {
+// The ids of the entries that the sender saw, and didn't send back. A removal that has been undone
+// isn't made again.
+fn left_out(tracks: Tracks, upload: Upload, sent: [Int]) -> Set<Int> {
   claim every id: Int {
-    result.has(id) == (was_seen(tracks, base, id) and not sent.has(id))
+    result.has(id)
+      == (was_seen(tracks, upload.base, id)
+        and not sent.has(id)
+        and not was_restored(tracks, upload.sender, upload.base, id))
   }
 
-  sent_back = Set.of(sent)
+  (sent_back, undone) = (Set.of(sent), undone_removals(tracks, upload.sender, upload.base))
   var ids = Set<Int>()
   for slot in tracks.slots {
-    if slot.is_in(base) and not sent_back.has(slot.entry.id) { ids.add(slot.entry.id) }
+    id = slot.entry.id
+    if slot.is_in(upload.base) and not sent_back.has(id) and not undone.has(id) { ids.add(id) }
   }
 
   ids

@@ -189,6 +189,59 @@ test "it's read that way even if the pin's neighbors have gone" {
   expect spelled(tracks) == "defa"
 }
 
+// Bo has changed `base` to `word`, and `undoer` has undone that.
+fn after_undo(base: Str, word: Str, undoer: Str) -> Tracks {
+  var tracks = tracks_of(base)
+  send(edit tracks, "bo", 1, word)
+  expect tracks.undo(2, undoer).skipped.is_empty()
+  tracks
+}
+
+test "a player that goes on from an undone upload doesn't repeat any of it" {
+  var tracks = after_undo("abcde", "cdaxb", each("ann", "bo"))
+  expect send(edit tracks, "bo", 1, "cdaxby") == Changes { added: 1 }
+    and spelled(tracks) == "abcdey"
+
+  // Once it has fetched the list, it means what it sends.
+  send(edit tracks, "bo", 4, "cdaxb")
+  expect spelled(tracks) == "cdaxb"
+}
+
+test "an appearance whose removal was undone is still the one that's missing" {
+  var tracks = after_undo("abca", "abc", "ann")
+  expect send(edit tracks, "bo", 1, "bca") == Changes { moved: 1 } and spelled(tracks) == "bcaa"
+}
+
+test "its sender can still move a restored entry, and is read as leaving a pin alone" {
+  var tracks = after_undo("ab", "", "ann")
+  expect tracks.set_pinned(each(1, 2), true)
+  send(edit tracks, "bo", 1, "ba")
+  expect spelled(tracks) == "ba"
+}
+
+test "of the appearances that its sender had removed, one that's still restored is moved first" {
+  var tracks = after_undo("abcdea", "bcde", "ann")
+  send(edit tracks, "cy", 3, each("abcde", "bcdea"))
+  send(edit tracks, "bo", 1, "bcade")
+  expect spelled(tracks) == "bcade"
+}
+
+test "what an undo removes doesn't count toward its maker's uploads" {
+  var tracks = after_undo("ab", "aba", "ann")
+  expect send(edit tracks, "ann", 2, "ba") == Changes { removed: 1 } and spelled(tracks) == "b"
+}
+
+test "nor does what it restores" {
+  var tracks = after_undo("ab", "a", "ann")
+  expect send(edit tracks, "ann", 2, "ab") == Changes { added: 1 } and spelled(tracks) == "abb"
+}
+
+test "nor does what it moves" {
+  var tracks = after_undo("abcd", "bcda", "ann")
+  send(edit tracks, "cy", 3, "bcad")
+  expect send(edit tracks, "ann", 2, "abcd") == Changes { moved: 1 } and spelled(tracks) == "abcd"
+}
+
 type Letter = a | b | c
 type Friend = ann | bo
 data Sent { sender: Friend, age: u8, letters: List<Letter>, pin: u8 }

@@ -24,8 +24,24 @@ pub spec fn was_dragged(tracks: Tracks, upload: Upload, id: Int) -> Bool {
   }
 }
 
+// Whether one of the sender's uploads has removed the entry since the version `base`, and an undo
+// has restored it.
+pub spec fn was_restored(tracks: Tracks, sender: Str, base: Int, id: Int) -> Bool {
+  any slot in tracks.slots {
+    slot.entry.id == id and any absence in slot.absences {
+      not absence.was_moved
+        and absence.left.version > base
+        and absence.left.by == sender
+        and absence.left.origin is none
+    }
+  }
+}
+
+// Whether the upload asks for the entry's removal, and isn't repeating one that was undone.
 pub spec fn was_left_out(tracks: Tracks, upload: Upload, id: Int) -> Bool {
-  was_seen(tracks, upload.base, id) and not was_sent(tracks, upload, id)
+  was_seen(tracks, upload.base, id)
+    and not was_sent(tracks, upload, id)
+    and not was_restored(tracks, upload.sender, upload.base, id)
 }
 
 // Whether the sender added the entry after their version.

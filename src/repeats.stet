@@ -24,6 +24,23 @@ fn is_own(slot: Slot, upload: Upload) -> Bool {
   slot.filled.version > upload.base and slot.filled.by == upload.sender
 }
 
+// The ids of the entries that the sender's uploads have removed since the version `base`, and that
+// an undo has restored.
+fn undone_removals(tracks: Tracks, sender: Str, base: Int) -> Set<Int> {
+  claim every id: Int { result.has(id) == was_restored(tracks, sender, base, id) }
+
+  var ids = Set<Int>()
+  for slot in tracks.slots {
+    is_undone = slot.absences.any(absence => {
+      not absence.was_moved and absence.left.version > base and absence.left.is_upload_by(sender)
+    })
+
+    if is_undone { ids.add(slot.entry.id) }
+  }
+
+  ids
+}
+
 // The positions at which the upload has a song just where its sender last put an entry that they
 // added.
 fn repeated_additions(tracks: Tracks, upload: Upload, songs: [Song]) -> Set<Size> {

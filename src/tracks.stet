@@ -17,6 +17,9 @@ pub data Entry { id: Int, song: Song }
 // upload whose work it takes back or, by undoing an undo, does again.
 pub data Stamp { version: Int, by: Text, base: Int? = none, origin: Int? = none }
 
+// An undo doesn't count toward its maker's uploads.
+pub fn Stamp.is_upload_by(self, member_id: Str) -> Bool { @origin is none and @by == member_id }
+
 // A time for which an entry was out of its slot, until an undo put it back. Unless it `was_moved`,
 // it was out of the list.
 pub data Absence { left: Stamp, returned: Stamp, was_moved: Bool }

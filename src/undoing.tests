@@ -253,3 +253,18 @@ test "to a player that hasn't seen it, an undo's move is that of the member who 
     expect ann.rivalries() == ["moved_twice cy ann"]
   })
 }
+
+test "an undone removal isn't made again by its sender's player, but a friend's is made"
+    with scenarios {
+  starting_from("abac", (ann, bo, cy, fetched) => {
+    expect word_in(bo.upload(fetched, "")) == ""
+    empty = cy.version()
+    expect ann.undone(2) == "abac"
+    power_loss()
+    start([])
+
+    expect word_in(bo.upload(fetched, "")) == "abac" and word_in(bo.upload(fetched, "y")) == "abacy"
+    expect word_in(cy.upload(empty, "z")) == "abacyz"
+    expect word_in(cy.upload(fetched, "abc")) == "abcyz" and ann.report().is_empty()
+  })
+}
