@@ -23,10 +23,29 @@ pub fn interpret(tracks: Tracks, sender: Str, base: Int, songs: [Song]) -> Uploa
     and is_orderly(result.steps)
     and is_thrifty(result.steps, seen)
 
+  upload = read_sparing(tracks.pinned, tracks, sender, base, songs)
+  moved_back = undone_moves(tracks, upload)
+  if moved_back.is_empty() or moves_to_make(tracks, upload) == 0 { return upload }
+
+  // Tracks that change places can be read as a move of either. So an undone move mustn't be made
+  // again by moving the other track, as when the host has pinned the first since.
+  others = Set.of(tracks.entries().map(entry => entry.id)).difference(moved_back)
+  as_before = read_sparing(others, tracks, sender, base, songs)
+  if moves_to_make(tracks, as_before) < moves_to_make(tracks, upload) { as_before } else { upload }
+}
+
+// Of the shortest readings, this prefers one that leaves the entries with these ids alone.
+fn read_sparing(spared: Set<Int>, tracks: Tracks, sender: Str, base: Int, songs: [Song]) -> Upload {
+  spec seen = tracks.list_in(base).map(entry => entry.song)
+  claim result.sender == sender and result.base == base
+  claim spells(result.steps, seen, songs)
+    and is_orderly(result.steps)
+    and is_thrifty(result.steps, seen)
+
   (latest, undone) = (tracks.latest_slots(), undone_removals(tracks, sender, base))
   fetched = tracks.slots.filter(slot => slot.is_in(base)).map(slot => {
     Entry { id, song } = slot.entry
-    standing = standing_of(tracks, latest[id], sender)
+    standing = standing_of(tracks.slots[latest[id]], sender, spared)
     if undone.has(id) and standing is not :withdrawn {
       Fetched { song, standing: :withdrawn, if_sent_back: standing }
     } else {
@@ -40,12 +59,11 @@ pub fn interpret(tracks: Tracks, sender: Str, base: Int, songs: [Song]) -> Uploa
   Upload { ..upload, steps: inference.prefer_adding_at(repeated, upload.steps, songs) }
 }
 
-// What has become of an entry, given the index of its latest slot.
-fn standing_of(tracks: Tracks, latest: Size, sender: Str) -> Standing {
-  slot = tracks.slots[latest]
+// What has become of an entry, given its latest slot.
+fn standing_of(slot: Slot, sender: Str, pinned: Set<Int>) -> Standing {
   match slot.vacated {
     some(removal) => if removal.is_upload_by(sender) { :withdrawn } else { :gone }
-    none => if tracks.pinned.has(slot.entry.id) { :pinned } else { :listed }
+    none => if pinned.has(slot.entry.id) { :pinned } else { :listed }
   }
 }
 

@@ -207,6 +207,23 @@ test "a player that goes on from an undone upload doesn't repeat any of it" {
   expect spelled(tracks) == "cdaxb"
 }
 
+test "nor does it if a pin has come or gone, so that its move could be read as another" {
+  (word, id, was_pinned) = (each("bacd", "cdab"), each(1..=4), each(false, true))
+  var tracks = tracks_of("abcd")
+  expect tracks.set_pinned(id, was_pinned)
+  send(edit tracks, "bo", 1, word)
+  expect tracks.undo(2, "ann").skipped.is_empty() and tracks.set_pinned(id, not was_pinned)
+  send(edit tracks, "bo", 1, "{word}x")
+  expect spelled(tracks) == "abcdx"
+}
+
+test "but a new move is still read as leaving a pin alone" {
+  var tracks = after_undo("abcd", "bcda", "ann")
+  expect tracks.set_pinned(1, true)
+  send(edit tracks, "bo", 1, "bacd")
+  expect spelled(tracks) == "bacd"
+}
+
 test "an appearance whose removal was undone is still the one that's missing" {
   var tracks = after_undo("abca", "abc", "ann")
   expect send(edit tracks, "bo", 1, "bca") == Changes { moved: 1 } and spelled(tracks) == "bcaa"

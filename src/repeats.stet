@@ -41,6 +41,23 @@ fn undone_removals(tracks: Tracks, sender: Str, base: Int) -> Set<Int> {
   ids
 }
 
+// The ids of the entries that an undo has taken from a slot in which the sender had put them.
+fn undone_moves(tracks: Tracks, upload: Upload) -> Set<Int> {
+  undone = tracks.slots.filter(slot => is_own(slot, upload) and slot.vacated?.origin is not none)
+  Set.of(undone.map(slot => slot.entry.id))
+}
+
+// How many of the upload's moves haven't been made already.
+fn moves_to_make(tracks: Tracks, upload: Upload) -> Size {
+  seen = seen_slots(tracks, upload.base)
+  var count = 0
+  for position, anchor in find_anchors(tracks, seen, upload, own_additions(tracks, upload)) {
+    if anchor is none and upload.steps[position] is :move(_) { count += 1 }
+  }
+
+  count
+}
+
 // The positions at which the upload has a song just where its sender last put an entry that they
 // added.
 fn repeated_additions(tracks: Tracks, upload: Upload, songs: [Song]) -> Set<Size> {
@@ -235,7 +252,7 @@ fn entry_ids(
   if not spare.is_empty() {
     latest = tracks.latest_slots()
     for _, edit queue in spare {
-      queue.sort_by(id => Int(standing_of(tracks, latest[id], upload.sender)))
+      queue.sort_by(id => Int(standing_of(tracks.slots[latest[id]], upload.sender, tracks.pinned)))
       queue.reverse()
     }
   }
