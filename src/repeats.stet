@@ -41,10 +41,13 @@ fn undone_removals(tracks: Tracks, sender: Str, base: Int) -> Set<Int> {
   ids
 }
 
-// The ids of the entries that an undo has taken from a slot in which the sender had put them.
+// The ids of the fetched entries that an undo has taken from where the sender had moved them.
 fn undone_moves(tracks: Tracks, upload: Upload) -> Set<Int> {
   undone = tracks.slots.filter(slot => is_own(slot, upload) and slot.vacated?.origin is not none)
-  Set.of(undone.map(slot => slot.entry.id))
+  if undone.is_empty() { return Set() }
+
+  positions = positions_by_id(tracks, seen_slots(tracks, upload.base))
+  Set.of(undone.map(slot => slot.entry.id).filter(id => positions.has(id)))
 }
 
 // How many of the upload's moves haven't been made already.

@@ -1,14 +1,14 @@
-// Friends edit old versions of a list with many repeated songs, and each upload is checked against
-// a plain record of every version and of who did what. The record knows nothing of slots.
+// Friends edit old versions of a list with many repeated songs, and each upload and undo is checked
+// against a plain record of every version and of who did what. The record knows nothing of slots.
 import random
 import ./conflicts { Conflict, Kind }
 import ./inference { Fetched, Song, Standing, Step }
 import ./letters { songs, tracks_of }
 import ./merge
-import ./tracks { Changes, Entry, Stamp, Tracks }
+import ./tracks { Changes, Effect, Entry, Skipped, Stamp, Tracks }
 
-type Action = added | moved | removed
-data Deed { version: Int, base: Int, by: Text, action: Action, entry: Entry }
+type Action = added | moved | removed | restored
+data Deed { version: Int, base: Int, by: Text, action: Action, entry: Entry, is_undo: Bool = false }
 
 // One upload, with all that's known of it from outside. `since` is what was done after the version
 // `base`, which is the list that the sender had `seen`, oldest first.
@@ -31,7 +31,9 @@ fn Turn.step_for(self, entry: Entry) -> Step? {
   @steps.first_where(step => step is :keep(from) | :move(from) and @seen[from] == entry)
 }
 
-fn Turn.leaves_out(self, entry: Entry) -> Bool { @seen.has(entry) and @step_for(entry) is none }
+fn Turn.leaves_out(self, entry: Entry) -> Bool {
+  @seen.has(entry) and @step_for(entry) is none and not @own_deeds(:removed).has(entry)
+}
 
 fn Turn.is_free(self, entry: Entry) -> Bool { @before.has(entry) and not @pinned.has(entry.id) }
 
@@ -48,7 +50,9 @@ fn Turn.last(self, action: Action, entry: Entry) -> Deed? {
 fn Turn.last_to(self, action: Action, entry: Entry) -> Text? { @last(action, entry)?.by }
 
 fn Turn.own_deeds(self, action: Action) -> List<Entry> {
-  @since.filter(deed => deed.by == @sender and deed.action == action).map(deed => deed.entry)
+  @since
+    .filter(deed => deed.by == @sender and deed.action == action and not deed.is_undo)
+    .map(deed => deed.entry)
 }
 
 fn Turn.conflict_on(self, entry: Entry) -> Conflict? {
@@ -76,13 +80,14 @@ fn Turn.removed(self) -> List<Entry> { @before.filter(entry => not @after.has(en
 fn Turn.moved(self) -> List<Entry> { @before.filter(entry => @moves(entry)) }
 
 // If the sender has added a song already, its additions may have changed places with its moves.
-fn Turn.expect_reading(self, inferred: [Step]) {
+fn Turn.is_read_as(self, inferred: [Step]) -> Bool {
   for at, step in inferred {
-    expect @steps.count(it => it == step) == inferred.count(it => it == step)
-    if @steps[at] != step {
-      expect step is not :keep(_) and appearances(@own_deeds(:added), @sent[at]) > 0
-    }
+    may_differ = step is not :keep(_) and appearances(@own_deeds(:added), @sent[at]) > 0
+    if @steps.count(it => it == step) != inferred.count(it => it == step) { return false }
+    if @steps[at] != step and not may_differ { return false }
   }
+
+  true
 }
 
 fn Turn.expect_removals_and_additions(self) {
@@ -203,10 +208,16 @@ fn Turn.crossed_by(self, entry: Entry) -> List<Entry> {
     gaps = [wanted, found, @after].map(list => index_in(list, other) - index_in(list, entry))
     @last(:moved, other) is some(move)
       and max(move.base, @base) >= @moved_in(entry)
+      and @was_listed(entry, max(move.base, @base))
       and @conflict_on(other) is none
       and (gaps[0].abs() == 1 or gaps[1].abs() == 1)
       and not gaps.all(gap => gap.sign() == gaps[0].sign())
   })
+}
+
+// Whether an entry that the sender saw was in this later version.
+fn Turn.was_listed(self, entry: Entry, version: Int) -> Bool {
+  @since.last_where(deed => deed.entry == entry and deed.version <= version)?.action != :removed
 }
 
 // The version in which the entry came to its place, or the sender's if that's later.
@@ -279,23 +290,79 @@ type Session {
   versions: List<List<Entry>>,
   deeds: List<Deed> = [],
   pinned: Set<Int> = Set(),
+
+  // For each version, by an entry's id, the last upload to have changed it that still stands.
+  marks: List<Map<Int, Int>>,
 }
 
 fn Session.new(word: Str) -> Session {
   tracks = tracks_of(word)
-  Session { tracks, versions: [[], tracks.entries()] }
+  var session = Session { tracks, versions: [[]], marks: [Map()] }
+  session.record(Effect { added: tracks.entries(), removed: [], moved: [] }, "host", 0)
+  session
 }
 
-fn Session.standing(self, entry: Entry, sender: Str) -> Standing {
-  if @pinned.has(entry.id) { return :pinned }
-  removal =
-    @deeds.first_where(deed => deed.action == :removed and deed.entry == entry) else return :listed
-  if removal.by == sender { :withdrawn } else { :gone }
+// Notes the change that has made the latest version, if it did anything. It's an undo if it
+// `undoes` a change, and otherwise an upload.
+fn Session.record(edit self, effect: Effect, by: Str, base: Int, undoes: Int? = none) {
+  (version, is_undo) = (@versions.size, undoes is not none)
+  var marks = @marks[version - 1]
+  for (action, entries) in [
+    (if is_undo { Action.restored } else { Action.added }, effect.added),
+    (Action.removed, effect.removed),
+    (Action.moved, effect.moved),
+  ] {
+    for entry in entries {
+      @deeds.push(Deed { version, base, by, action, entry, is_undo })
+      marks[entry.id] = if undoes is some(number) { @mark(entry, number - 1) } else { version }
+    }
+  }
+
+  if @deeds.last()?.version != version { return }
+  expect @tracks.effect_of(version) == effect
+  @versions.push(@tracks.entries())
+  @marks.push(marks)
+}
+
+fn Session.mark(self, entry: Entry, version: Int) -> Int { @marks[version].get(entry.id) else 0 }
+
+// What has become of each entry of the version `base`, if those in `spared` count as pinned.
+fn Session.fetched(self, sender: Str, base: Int, spared: fn(Entry) -> Bool) -> List<Fetched> {
+  @versions[base].map(entry => {
+    removals = @deeds.filter(deed => {
+      deed.action == :removed and deed.entry == entry and deed.version > base
+    })
+
+    standing: Standing = match (@tracks.entries().has(entry), spared(entry)) {
+      (false, _) => :gone
+      (true, true) => :pinned
+      (true, false) => :listed
+    }
+
+    if removals.any(deed => deed.by == sender and not deed.is_undo) {
+      Fetched { song: entry.song, standing: :withdrawn, if_sent_back: standing }
+    } else {
+      Fetched { song: entry.song, standing }
+    }
+  })
+}
+
+// Whether the entry is away from a place where the sender had moved it since `base`, and it was an
+// undo that took it from there.
+fn Session.was_moved_back(self, entry: Entry, sender: Str, base: Int) -> Bool {
+  deeds = @deeds.filter(deed => deed.entry == entry and deed.version > base)
+  moves = deeds.filter(deed => deed.action == :moved and deed.by == sender and not deed.is_undo)
+  moves.any(move => {
+    @mark(entry, @versions.size - 1) != move.version
+      and deeds.last_where(deed => @mark(entry, deed.version - 1) == move.version)?.is_undo == true
+  })
 }
 
 fn Session.upload(edit self, sender: Str, base: Int, list: [Song]) -> Turn {
   (seen, before) = (@versions[base], @versions[@versions.size - 1])
-  fetched = seen.map(entry => Fetched { song: entry.song, standing: @standing(entry, sender) })
+  fetched = @fetched(sender, base, entry => @pinned.has(entry.id))
+  as_before = @fetched(sender, base, entry => not @was_moved_back(entry, sender, base))
+  has_undone_move = seen.any(entry => @was_moved_back(entry, sender, base))
   seconded = @tracks.seconded
   upload = merge.interpret(@tracks, sender, base, list)
   outcome = merge.merge(edit @tracks, upload)
@@ -316,22 +383,57 @@ fn Session.upload(edit self, sender: Str, base: Int, list: [Song]) -> Turn {
     conflicts: outcome.conflicts,
   }
 
-  turn.expect_reading(inference.infer(fetched, list))
+  expect turn.is_read_as(inference.infer(fetched, list))
+    or (has_undone_move and turn.is_read_as(inference.infer(as_before, list)))
+
   (added, removed, moved) = (turn.added(), turn.removed(), turn.moved())
   expect outcome.changes == Changes { added: added.size, removed: removed.size, moved: moved.size }
   turn.expect_seconded(@tracks.seconded)
-  for (action, entries) in [
-    (Action.added, added),
-    (Action.removed, removed),
-    (Action.moved, moved),
-  ] {
-    for entry in entries {
-      @deeds.push(Deed { version: @versions.size, base, by: sender, action, entry })
+  @record(Effect { added, removed, moved: turn.after.filter(it => moved.has(it)) }, sender, base)
+  turn
+}
+
+// Undoes a change, and checks that against the record.
+fn Session.undo(edit self, number: Int, by: Str) -> List<Skipped> {
+  (latest, before) = (@versions.size - 1, @tracks.entries())
+  var skipped = List<Skipped>(), free = List<Entry>()
+  for Deed { entry, .. } in @deeds.filter(deed => deed.version == number) {
+    if @mark(entry, latest) != @mark(entry, number) {
+      skipped.push(Skipped { entry, reason: :changed_since })
+    } else if @pinned.has(entry.id) {
+      skipped.push(Skipped { entry, reason: :pinned })
+    } else {
+      free.push(entry)
     }
   }
 
-  if outcome.changes != Changes {} { @versions.push(turn.after) }
-  turn
+  undone = @tracks.undo(number, by)
+  after = @tracks.entries()
+  expect undone.skipped == skipped
+  expect after.filter(it => not free.has(it)) == before.filter(it => not free.has(it))
+  expect free.all(entry => after.has(entry) == @versions[number - 1].has(entry))
+
+  added = after.filter(entry => not before.has(entry))
+  removed = before.filter(entry => not after.has(entry))
+  moved = after.filter(entry => free.has(entry) and before.has(entry))
+  expect undone.changes == Changes { added: added.size, removed: removed.size, moved: moved.size }
+  @record(Effect { added, removed, moved }, by, latest, undoes: number)
+
+  // Entries that are as they were in some version are in the order that they had there.
+  for version, entries in @versions {
+    same = entries.filter(entry => @mark(entry, version) == @mark(entry, @versions.size - 1))
+    expect after.filter(entry => same.has(entry)) == same
+  }
+
+  skipped
+}
+
+// Now and then, someone undoes a recent change.
+fn Session.perhaps_undo(edit self, edit rng: random.Rng) {
+  while rng.below(3) == 0 {
+    number = @tracks.version - rng.below(5)
+    if @tracks.has_version(number - 1) { _ = @undo(number, ["ann", "bo"][rng.below(2)]) }
+  }
 }
 
 fn Session.toggle_pin(edit self, entry: Entry) {
@@ -350,7 +452,7 @@ fn Session.expect_history(self) {
 }
 
 // Three friends upload edits of recent versions, while pins come and go and versions are forgotten.
-fn turns_from_recent_versions(seed: u64) -> List<Turn> {
+fn turns_from_recent_versions(seed: u64, has_undos: Bool) -> (List<Turn>, Session) {
   var rng = random.new(seed), session = Session("abacbdae"), turns = List<Turn>()
   for _ in 0..30 {
     if rng.below(4) == 0 and rng.choice(session.tracks.entries()) is some(entry) {
@@ -365,16 +467,17 @@ fn turns_from_recent_versions(seed: u64) -> List<Turn> {
       turns.push(session.upload(sender, base, list))
     }
 
+    if has_undos { session.perhaps_undo(edit rng) }
     session.expect_history()
   }
 
-  turns
+  (turns, session)
 }
 
 data Player { member: Text, base: Int, list: List<Song> }
 
 // Players miss most of their replies, and go on editing the list that they have. Bo has two.
-fn turns_with_lost_replies(seed: u64) -> List<Turn> {
+fn turns_with_lost_replies(seed: u64, has_undos: Bool) -> (List<Turn>, Session) {
   var rng = random.new(seed), session = Session("abacbaba"), turns = List<Turn>()
   var players = ["ann", "bo", "bo"].map(member => {
     Player { member, base: 1, list: songs_of(session.versions[1]) }
@@ -393,21 +496,25 @@ fn turns_with_lost_replies(seed: u64) -> List<Turn> {
     }
 
     turns.push(turn)
+    if has_undos { session.perhaps_undo(edit rng) }
     session.expect_history()
   }
 
-  turns
+  (turns, session)
 }
 
-fn drawn_turns(seed: u64) -> List<Turn> {
-  turns_from_recent_versions(seed) + turns_with_lost_replies(seed)
+fn drawn_sessions(seed: u64) -> List<(List<Turn>, Session)> {
+  [false, true].flat_map(has_undos => {
+    [turns_from_recent_versions(seed, has_undos), turns_with_lost_replies(seed, has_undos)].list()
+  })
 }
+
+fn drawn_turns(seed: u64) -> List<Turn> { drawn_sessions(seed).flat_map(((turns, _)) => turns) }
 
 // Each member's uploads from each version.
 fn drawn_series(seed: u64) -> List<List<Turn>> {
-  [turns_from_recent_versions(seed), turns_with_lost_replies(seed)].flat_map(turns => {
-    turns.group_by(turn => (turn.sender, turn.base)).values()
-  })
+  drawn_sessions(seed)
+    .flat_map(((turns, _)) => { turns.group_by(turn => (turn.sender, turn.base)).values() })
 }
 
 fn appearances(entries: [Entry], song: Song) -> Int { entries.count(entry => entry.song == song) }
@@ -464,4 +571,38 @@ test "the drawn uploads meet each kind of conflict, on songs that are repeated" 
   }
 
   expect kinds == Set.of(Kind.all)
+}
+
+test "undoing the latest changes, newest first, gives each earlier list again" (seed: u64) {
+  for (_, drawn) in drawn_sessions(seed) {
+    var session = copy drawn
+    for entry in drawn.tracks.entries() {
+      if drawn.pinned.has(entry.id) { session.toggle_pin(entry) }
+    }
+
+    for number in reverse drawn.tracks.oldest_version + 1..drawn.versions.size {
+      expect session.undo(number, "ann").is_empty()
+      expect session.tracks.entries() == drawn.versions[number - 1]
+    }
+  }
+}
+
+test "a player that goes on from an undone upload only adds its new song" (seed: u64) {
+  var rng = random.new(seed)
+  for (_, drawn) in drawn_sessions(seed) {
+    var session = copy drawn
+    base = session.tracks.version
+    var list = edited(edit rng, edited(edit rng, songs_of(session.versions[base])))
+    if not session.upload("di", base, list).conflicts.is_empty() { continue }
+    if session.tracks.version == base { continue }
+    expect session.undo(base + 1, ["ann", "di"][rng.below(2)]).is_empty()
+    for entry in session.tracks.entries() {
+      if rng.below(4) == 0 { session.toggle_pin(entry) }
+    }
+
+    list.insert(rng.below(list.size + 1), "x")
+    turn = session.upload("di", base, list)
+    expect turn.after.filter(entry => entry.song != "x") == turn.before and turn.added().size == 1
+    expect turn.conflicts.is_empty()
+  }
 }

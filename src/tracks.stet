@@ -166,7 +166,7 @@ pub fn Tracks.second_moves(edit self, ids: Set<Int>, sender: Str, base: Int) {
   var seconded = Map<Int, Stamp>()
   for id, at in @latest_slots() {
     placed = @slots[at].placed()
-    if @seconded.get(id) is some(stamp) and stamp.version == placed.version {
+    if @seconded.get(id) is some(stamp) and stamp.version >= placed.version {
       seconded[id] = stamp
     } else if ids.has(id) and placed.by != sender {
       seconded[id] = Stamp { version: placed.version, by: sender, base }
