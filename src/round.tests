@@ -50,8 +50,16 @@ test "a track that was heard doesn't play again when it's moved ahead" {
   expect rest_after("abc", "de", "bcdae") == "de"
 }
 
+test "a listener follows their track when an undo moves it back" {
+  var tracks = tracks_of("abcde"), round = Round()
+  send(edit tracks, "bo", 1, "cabde")
+  expect round.play(tracks, :ordered, 1) == "c"
+  _ = tracks.undo(2, "ann")
+  expect round.play(tracks, :ordered, 9) == "deab"
+}
+
 type Letter = a | b | c
-type Event = next | upload(age: u8, letters: List<Letter>)
+type Event = next | upload(age: u8, letters: List<Letter>) | undo(age: u8)
 
 test "however the list changes, no entry plays twice and none that survives is skipped" (
   order: Order,
@@ -70,6 +78,7 @@ test "however the list changes, no entry plays twice and none that survives is s
         base = tracks.version - Int(age) % (tracks.version + 1)
         send(edit tracks, "ann", base, letters.map(letter => letter.name).join(""))
       }
+      :undo(age) => _ = tracks.undo(tracks.version - Int(age) % tracks.version, "ann")
     }
   }
 

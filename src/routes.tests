@@ -19,6 +19,7 @@ type Edit = insert(Letter, at: u8) | remove(at: u8) | drag(from: u8, to: u8)
 type Action =
   | upload(Friend, age: u8, Edit)
   | retry(nth: u8)
+  | undo(Friend, age: u8)
   | toggle_pin(at: u8)
   | next(Friend, Order)
   | power_failure
@@ -27,6 +28,7 @@ type Actions = List<Action> where it.size <= 24
 
 data Sent { sender: Friend, base: Int, word: Text }
 data Listed is Json { id: Int, song: Text, pinned: Bool }
+data Recorded is Json { number: Int, by: Text, undoes: Int? }
 
 type Mirror {
   players: List<Player>,
@@ -35,6 +37,7 @@ type Mirror {
   report: Report = Report(),
   receipts: List<Receipts> = [Receipts(), Receipts()],
   sent: List<Sent> = [],
+  history: List<(Friend, Int?)> = [(:ann, none)],  // Who made each change, and what it undoes.
   heard: Map<(Friend, Order), Set<Int>> = Map(),
 }
 
@@ -78,6 +81,20 @@ fn Mirror.upload(edit self, sent: Sent) {
   expect second.text_at("version") == first.text_at("version")
   @tags[@tracks.version] = first.text_at("version")
   @sent.push(sent)
+  if @tracks.version > @history.size { @history.push((sender, none)) }
+}
+
+fn Mirror.undo(edit self, maker: Friend, number: Int) {
+  reply = @players[Int(maker)].undo(number)
+  if maker != :ann and maker != @history[number - 1].0 {
+    expect reply.status() == 403
+    return
+  }
+
+  undone = @tracks.undo(number, maker.name)
+  expect word_in(reply) == spelled(@tracks) and reply.int_at("skipped.size") == undone.skipped.size
+  @tags[@tracks.version] = reply.text_at("version")
+  if @tracks.version > @history.size { @history.push((maker, number)) }
 }
 
 fn Mirror.toggle_pin(edit self, id: Int) {
@@ -111,6 +128,7 @@ fn Mirror.act(edit self, action: Action) {
       @upload(Sent { sender, base, word })
     }
     :retry(nth) => if not @sent.is_empty() { @upload(@sent[Int(nth) % @sent.size]) }
+    :undo(maker, age) => @undo(maker, @tracks.version - Int(age) % @tracks.version)
     :toggle_pin(at) => {
       entries = @tracks.entries()
       if not entries.is_empty() { @toggle_pin(entries[Int(at) % entries.size].id) }
@@ -138,6 +156,11 @@ fn Mirror.expect_same(self) {
   expect host.listed() == listed_in(@tracks)
   expect host.report() == @report.incidents.map(it => {
     "{it.conflict.kind.name} {it.conflict.entry.song} by {it.sender}"
+  })
+
+  recorded = json.decode<List<Recorded>>(host.client.get("{host.path}/history").json_at("history"))
+  expect recorded.reversed() == List.filled_by(@history.size, at => {
+    Recorded { number: at + 1, by: @history[at].0.name, undoes: @history[at].1 }
   })
 }
 

@@ -17,6 +17,9 @@ data Round is Json { remaining: Int }
 data Incident { number: Int }
 data Report is Json { conflicts: List<Incident> }
 
+data Change { number: Int }
+data History is Json { history: List<Change> }
+
 const longest_list = 10_000
 const longest_song = 200
 
@@ -81,10 +84,35 @@ fn miss_replies(api: web.Client, variety: Int) {
   if variety < longest_list and left.songs.size != longest_list / 2 { panic("a song was lost") }
 }
 
+fn undo(api: web.Client, id: Str, number: Int) -> WholeList {
+  api.post("/playlists/{id}/history/{number}/undo", :empty).parse_json<WholeList>()
+}
+
+// A change that replaces the whole list has the most entries that one can.
+fn undo_largest_changes(api: web.Client) {
+  id = api.post_json<Created>("/playlists", `{"name":"Cut off"}`).id
+  first = upload(api, id, fetch(api, id).version, shuffled_songs(longest_list, 0))
+  others = first.songs.map(song => "x{song[1..]}")
+  _ = upload(api, id, first.version, others)
+  _ = timed("a change of 20,000 entries", () => api.get("/playlists/{id}/history/2"))
+  if timed("undoing it", () => undo(api, id, 2)).songs != first.songs { panic("it isn't undone") }
+  restored = timed("skipping all of it", () => undo(api, id, 2))
+
+  reshuffled = shuffled_songs(longest_list, 1)
+  _ = upload(api, id, restored.version, reshuffled)
+  _ = timed("undoing a reshuffle", () => undo(api, id, 4))
+  latest = timed("going on from it", () => upload(api, id, restored.version, reshuffled[1..]))
+  if latest.songs.size != longest_list - 1 { panic("its new removal wasn't made") }
+
+  page = timed("history", () => api.get_json<History>("/playlists/{id}/history?limit=1000"))
+  if page.history.first()?.number != 6 { panic("the history lacks a change") }
+}
+
 fn main() {
   var server = start()
   api = join("ann")
   for variety in [2, longest_list] { miss_replies(api, variety) }
+  undo_largest_changes(api)
 
   id = api.post_json<Created>("/playlists", `{"name":"Road trip"}`).id
   friends = ["bo", "cy", "di"].map(name => {
@@ -117,7 +145,10 @@ fn main() {
   if merged.songs.sorted() != latest.songs.sorted() { panic("a move added or lost a song") }
 
   one_moved = merged.songs[1..] + merged.songs[..1]
-  latest = timed("upload with one move", () => upload(api, id, merged.version, one_moved))
+  _ = timed("upload with one move", () => upload(api, id, merged.version, one_moved))
+  number = api.get_json<History>("/playlists/{id}/history?limit=1").history[0].number
+  latest = timed("undoing that move", () => undo(api, id, number))
+  if latest.songs != merged.songs { panic("the move isn't undone") }
   entries = timed("entries", () => api.get("/playlists/{id}/entries"))
   first = entries.json().at("entries").item(0).at("id").int()
   _ = timed("pin", () => api.request("/playlists/{id}/entries/{first}/pin", web.Request {
