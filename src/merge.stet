@@ -5,8 +5,8 @@ import ./conflicts { Conflict, reports, reports_undoing }
 import ./inference { Fetched, Song, Standing, Step, is_orderly, is_thrifty, spells }
 import ./pairing
 import ./tracks {
-  Changes, Entry, Plan, Slot, Spot, Tracks, after_the_new_slots, holds, is_before, is_first_slot,
-  max_departures, was_filled,
+  Changes, Entry, Plan, Slot, Spot, Tracks, after_the_new_slots, holds, is_as_added, is_before,
+  is_first_slot, max_departures, was_filled,
 }
 
 // `sender` is a member's id, and `steps` say what they did to the version `base`.
@@ -84,9 +84,14 @@ pub fn merge(edit tracks: Tracks, upload: Upload) -> Outcome {
     if (old tracks).lists(entry) and was_sent(old tracks, upload, entry.id) { tracks.lists(entry) }
   }
 
+  // No entry comes back.
+  claim every entry: Entry {
+    if tracks.lists(entry) and entry.id < (old tracks).new_id(0) { (old tracks).lists(entry) }
+  }
+
   // A pinned entry stays in its slot, and stays pinned.
   claim every slot in old tracks.slots {
-    if slot.vacated is none and tracks.pinned.has(slot.entry.id) { tracks.slots.has(slot) }
+    if slot.vacated is none and tracks.pinned.has(slot.entry.id) { tracks.keeps(slot) }
   }
 
   claim identical(tracks.pinned, old tracks.pinned)
@@ -140,9 +145,9 @@ pub fn merge(edit tracks: Tracks, upload: Upload) -> Outcome {
   // No move that the sender hadn't seen is undone without a report. An addition isn't a move, and
   // only its own sender can disturb one.
   claim every slot in old tracks.slots {
-    if (old tracks).is_valid() and slot.vacated is none and slot.filled.version > upload.base {
-      tracks.slots.has(slot)
-        or (is_first_slot(old tracks, slot) and may_repeat(old tracks, upload, slot.entry.id))
+    if (old tracks).is_valid() and slot.vacated is none and slot.placed().version > upload.base {
+      tracks.keeps(slot)
+        or (is_as_added(old tracks, slot) and may_repeat(old tracks, upload, slot.entry.id))
         or reports_undoing(result.conflicts, old tracks, slot, upload.sender)
     }
   }
@@ -275,11 +280,21 @@ fn left_out(tracks: Tracks, upload: Upload, sent: [Int]) -> Set<Int> {
         and not was_restored(tracks, upload.sender, upload.base, id))
   }
 
-  (sent_back, undone) = (Set.of(sent), undone_removals(tracks, upload.sender, upload.base))
-  var ids = Set<Int>()
-  for slot in tracks.slots {
-    id = slot.entry.id
-    if slot.is_in(upload.base) and not sent_back.has(id) and not undone.has(id) { ids.add(id) }
+  var staying = undone_removals(tracks, upload.sender, upload.base), ids = Set<Int>()
+  staying.extend(sent)
+  prove every id: Int {
+    staying.has(id) == (sent.has(id) or was_restored(tracks, upload.sender, upload.base, id))
+  }
+
+  for at, slot in tracks.slots {
+    invariant every id: Int {
+      ids.has(id)
+        == (not staying.has(id) and any done in tracks.slots[..at] {
+          done.entry.id == id and was_filled(done, upload.base)
+        })
+    }
+
+    if slot.is_in(upload.base) and not staying.has(slot.entry.id) { ids.add(slot.entry.id) }
   }
 
   ids

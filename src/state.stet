@@ -75,6 +75,10 @@ pub fn State.remove_member(edit self, edit tx: Tx, _member_id: Str) {
           and identical(@reports.row(other), (old @reports).row(other)))
     }
 
+    invariant every key: (Text, Int) {
+      hosted.has(key.0) or identical(@history.row(key), (old @history).row(key))
+    }
+
     @remove_playlist(id)
   }
 

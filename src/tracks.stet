@@ -4,7 +4,7 @@
 // behind, marked with the version that vacated it. So any version is a filter of the slots, and
 // "between these two tracks" still means something after both have gone. Only an upload makes a
 // slot, and only an undo puts an entry back in one that it has left.
-part undo, tracks_terms, proofs/tracks
+part undo, tracks_terms, undo_terms, proofs/tracks, proofs/undo
 
 import server/store
 import ./inference { Song }
@@ -77,12 +77,12 @@ pub proof fn follows_is_transitive(first: Tracks, second: Tracks, third: Tracks)
   claim third.follows(first)
 }
 
-// An id that was once in the list never names another entry, and never comes back once it has gone.
-pub proof fn id_is_used_once(first: Tracks, second: Tracks, third: Tracks, was: Entry, now: Entry) {
-  require first.is_valid(), second.follows(first), third.follows(second)
-  require first.lists(was), third.lists(now), was.id == now.id
+// An id that was once in the list never names another entry.
+pub proof fn id_is_used_once(first: Tracks, later: Tracks, was: Entry, now: Entry) {
+  require first.is_valid(), later.follows(first)
+  require first.lists(was), later.lists(now), was.id == now.id
 
-  claim was == now and second.lists(was)
+  claim was == now
 }
 
 // Today's list.
@@ -247,7 +247,7 @@ pub fn Tracks.apply(edit self, plan: Plan, sender: Str, base: Int) -> Changes {
     }
 
     invariant if was.is_valid() {
-      are_compatible_items(placed) and keeps_old_order(placed, was.version)
+      are_compatible_items(placed, was.oldest_version) and keeps_old_order(placed, was.version)
     }
 
     invariant every version: Int {
@@ -311,7 +311,10 @@ fn in_order(take placed: List<(Spot, Slot)>) -> List<Slot> {
     }
   }
 
-  claim if are_compatible_items(old placed) { are_compatible(result) }
+  claim every oldest: Int {
+    if are_compatible_items(old placed, oldest) { are_compatible(result, oldest) }
+  }
+
   claim every latest: Int {
     every version: Int {
       if version <= latest and keeps_old_order(old placed, latest) {
@@ -340,7 +343,7 @@ pub const max_departures = 20_000
 // Forgets as few of the oldest versions as will leave at most `limit` moves and removals.
 pub fn Tracks.forget_old_versions(edit self, limit: Size) {
   claim every slot in old @slots {
-    if slot.vacated is none { @slots.has(slot) }
+    if slot.vacated is none { @keeps(slot) }
   }
 
   claim every entry: Entry { @lists(entry) == (old self).lists(entry) }
@@ -351,28 +354,49 @@ pub fn Tracks.forget_old_versions(edit self, limit: Size) {
   }
 
   claim @version == old @version and identical(@pinned, old @pinned)
+  claim every version: Int {
+    if @has_version(version) and (old self).is_back_at(version) { @is_back_at(version) }
+  }
 
   departures = @departures().filter(version => version > @oldest_version).sorted()
   oldest = departures.get(departures.size - limit - 1) else return
-  spec was = @slots
+  spec was = self
   @slots.retain(slot => not slot.is_vacated_by(oldest))
-  for edit slot in @slots {
-    slot.absences.retain(absence => absence.returned.version > oldest)
+  spec remaining = @slots
+  for at, edit slot in @slots {
+    invariant @slots.size == remaining.size and every i in 0..remaining.size {
+      if i < at {
+        has_forgotten(remaining[i], @slots[i], oldest)
+      } else {
+        @slots[i] == remaining[i]
+      }
+    }
+
+    slot.forget_absences(oldest)
   }
 
   @oldest_version = oldest
-  prove every version: Int {
-    if oldest <= version {
-      @slots.filter(slot => was_filled(slot, version))
-        == was.filter(slot => was_filled(slot, version))
-    }
-  } by {
-    forgetting_keeps_version(was, oldest, version)
-  }
+  proof forgetting_is_valid(was, remaining, self)
+  proof forgetting_stays_back(was, remaining, self)
+}
+
+fn Slot.forget_absences(edit self, oldest: Int) {
+  claim has_forgotten(old self, self, oldest)
+
+  @absences.retain(absence => absence.returned.version > oldest)
 }
 
 // The version of each move or removal that the slots remember.
 fn Tracks.departures(self) -> List<Int> {
-  @slots.filter_map(slot => slot.vacated?.version)
-    + @slots.flat_map(slot => slot.absences.map(absence => absence.left.version))
+  claim if @is_valid() {
+    every version in result { version <= @version }
+  }
+
+  var versions = List<Int>()
+  for slot in @slots {
+    if slot.vacated is some(stamp) { versions.push(stamp.version) }
+    for absence in slot.absences { versions.push(absence.left.version) }
+  }
+
+  versions
 }

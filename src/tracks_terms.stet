@@ -27,37 +27,49 @@ pub spec fn Tracks.is_valid(self) -> Bool {
     and (every slot in @slots {
       slot.entry.id < @next_id and is_dated(slot, @oldest_version, @version)
     })
-    and are_compatible(@slots)
+    and are_compatible(@slots, @oldest_version)
     and every id in @pinned {
       any slot in @slots { holds(slot, id) }
     }
 }
 
 spec fn is_dated(slot: Slot, oldest: Int, latest: Int) -> Bool {
-  slot.filled.version <= latest
-    and (if slot.vacated is some(stamp) {
-      max(slot.filled.version, oldest) < stamp.version <= latest
-    })
+  is_in_turn(slot, latest) and (if slot.vacated is some(stamp) { oldest < stamp.version })
 }
 
-spec fn are_compatible(slots: [Slot]) -> Bool {
+// The slot's entry has come and gone in turn, and each stay or absence was for a version or more.
+spec fn is_in_turn(slot: Slot, latest: Int) -> Bool {
+  last = if slot.vacated is some(stamp) { stamp.version - 1 } else { latest }
+  slot.filled.version <= last
+    and (if slot.vacated is some(stamp) { stamp.version <= latest })
+    and (every absence in slot.absences {
+      slot.filled.version < absence.left.version < absence.returned.version <= last
+    })
+    and every a in slot.absences {
+      every b in slot.absences {
+        a == b or a.returned.version < b.left.version or b.returned.version < a.left.version
+      }
+    }
+}
+
+spec fn are_compatible(slots: [Slot], oldest: Int) -> Bool {
   every j in 0..slots.size {
-    every i in 0..j { can_coexist(slots[i], slots[j]) }
+    every i in 0..j { can_coexist(slots[i], slots[j], oldest) }
   }
 }
 
-// Slots with the same id hold the same entry, and it left one before it filled the other.
-spec fn can_coexist(a: Slot, b: Slot) -> Bool {
-  if a.entry.id == b.entry.id { a.entry == b.entry and (led_to(a, b) or led_to(b, a)) }
-}
-
-spec fn led_to(earlier: Slot, later: Slot) -> Bool {
-  earlier.vacated is some(stamp) and stamp.version <= later.filled.version
+// Slots with the same id hold the same entry, and no version from `oldest` on has it in both.
+spec fn can_coexist(a: Slot, b: Slot, oldest: Int) -> Bool {
+  if a.entry.id == b.entry.id {
+    a.entry == b.entry and every version: Int {
+      version < oldest or not (was_filled(a, version) and was_filled(b, version))
+    }
+  }
 }
 
 // Whether these tracks are `earlier` after any number of changes. Each version that's remembered
 // holds just what it did then, and an entry with an id that had been used by then is one that was
-// still listed.
+// still remembered.
 pub spec fn Tracks.follows(self, earlier: Tracks) -> Bool {
   @oldest_version >= earlier.oldest_version
     and @version >= earlier.version
@@ -68,8 +80,19 @@ pub spec fn Tracks.follows(self, earlier: Tracks) -> Bool {
       }
     })
     and (every entry: Entry {
-      if @lists(entry) and entry.id < earlier.next_id { earlier.lists(entry) }
+      if @remembers(entry) and entry.id < earlier.next_id { earlier.remembers(entry) }
     })
+}
+
+spec fn Tracks.remembers(self, entry: Entry) -> Bool {
+  any slot in @slots { slot.entry == entry }
+}
+
+// Whether the slot's entry is still in it. The slot may have forgotten some of its past.
+pub spec fn Tracks.keeps(self, slot: Slot) -> Bool {
+  any now in @slots {
+    now.entry == slot.entry and now.filled == slot.filled and now.vacated is none
+  }
 }
 
 // Whether the entry with the id `first` comes before the one with the id `second` in today's list.

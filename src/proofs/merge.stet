@@ -11,8 +11,8 @@ spec fn are_seen(seen: [Size], tracks: Tracks, version: Int) -> Bool {
 spec fn stands_for(at: Size, step: Step, tracks: Tracks, seen: [Size], upload: Upload) -> Bool {
   if step is :keep(from) { return seen.get(from) == at }
   slot = tracks.slots.get(at) else return false
-  slot.filled.version > upload.base
-    and (slot.filled.by == upload.sender
+  not was_filled(slot, upload.base)
+    and ((slot.filled.version > upload.base and slot.filled.by == upload.sender)
       or (step is :add(_) and is_own_addition(tracks, upload, slot.entry.id))
       or (step is :move(from) and id_at(tracks, seen, from) is some(id) and holds(slot, id)))
 }
@@ -181,6 +181,7 @@ proof fn step_is_planned(
   position: Int,
 ) {
   require tracks.is_valid(), is_orderly(upload.steps), is_first_try(tracks, upload)
+  require tracks.has_version(upload.base)
   require is_planned(tracks, upload, seen, ids, anchors, spots, plan),
     0 <= position < upload.steps.size
   claim if placed_by(tracks, upload, position) is some(id) {
@@ -202,6 +203,7 @@ proof fn plan_follows_steps(
 ) {
   require is_planned(tracks, upload, seen, ids, anchors, spots, plan)
   require every id in plan.removals { was_left_out(tracks, upload, id) }
+  require tracks.has_version(upload.base)
 
   spec is_first = tracks.is_valid() and is_orderly(upload.steps) and is_first_try(tracks, upload)
   claim every id: Int {
@@ -246,5 +248,7 @@ proof fn plan_follows_steps(
         and (slot.vacated is none or not tracks.lists(slot.entry)) {
       plan.moves.has(slot.entry.id)
     }
+  } by {
+    if tracks.is_valid() { tracks.has_one_current_slot() }
   }
 }

@@ -8,6 +8,7 @@ spec fn is_addition(was: Tracks, plan: Plan, stamp: Stamp, at: Int, item: (Spot,
     and item.1.entry.song == plan.additions[at].0
     and item.1.filled == stamp
     and item.1.vacated is none
+    and item.1.absences.size == 0
 }
 
 spec fn is_free(was: Tracks, slot: Slot) -> Bool {
@@ -42,9 +43,9 @@ spec fn comes_from(was: Tracks, plan: Plan, stamp: Stamp, count: Int, item: (Spo
     or any at in 0..count { is_move(was, plan, stamp, at, item) }
 }
 
-spec fn are_compatible_items(items: [(Spot, Slot)]) -> Bool {
+spec fn are_compatible_items(items: [(Spot, Slot)], oldest: Int) -> Bool {
   every j in 0..items.size {
-    every i in 0..j { can_coexist(items[i].1, items[j].1) }
+    every i in 0..j { can_coexist(items[i].1, items[j].1, oldest) }
   }
 }
 
@@ -105,10 +106,94 @@ proof fn forgetting_keeps_version(slots: [Slot], oldest: Int, version: Int) {
     == slots.filter(slot => was_filled(slot, version))
 }
 
+// `now` is `was` without the absences that had ended by the version `oldest`.
+spec fn has_forgotten(was: Slot, now: Slot, oldest: Int) -> Bool {
+  now.entry == was.entry
+    and now.filled == was.filled
+    and now.vacated == was.vacated
+    and (every absence: Absence {
+      now.absences.has(absence) == (was.absences.has(absence) and absence.returned.version > oldest)
+    })
+    and every version: Int {
+      if oldest <= version { was_filled(now, version) == was_filled(was, version) }
+    }
+}
+
+// `now` is `was` without its oldest versions, and `remaining` has the slots that are still needed.
+spec fn is_forgotten(was: Tracks, remaining: [Slot], now: Tracks) -> Bool {
+  now.oldest_version > was.oldest_version
+    and now.version == was.version
+    and now.next_id == was.next_id
+    and identical(now.pinned, was.pinned)
+    and remaining == was.slots.filter(slot => not slot.is_vacated_by(now.oldest_version))
+    and now.slots.size == remaining.size
+    and every i in 0..remaining.size {
+      has_forgotten(remaining[i], now.slots[i], now.oldest_version)
+    }
+}
+
+proof fn forgetting_is_valid(was: Tracks, remaining: [Slot], now: Tracks) {
+  require is_forgotten(was, remaining, now)
+  require if was.is_valid() { now.oldest_version <= now.version }
+
+  claim if was.is_valid() { now.is_valid() and now.follows(was) }
+
+  oldest = now.oldest_version
+  prove every version: Int {
+    if oldest <= version {
+      entries_in(now.slots, version) == entries_in(was.slots, version)
+    }
+  } by {
+    forgetting_keeps_version(was.slots, oldest, version)
+    same_slots_same_list(remaining, version, now.slots, version)
+  }
+
+  if was.is_valid() {
+    prove are_compatible(remaining, was.oldest_version)
+    prove are_compatible(now.slots, oldest)
+    prove every slot in remaining {
+      slot.entry.id < now.next_id and is_dated(slot, oldest, now.version)
+    }
+
+    prove every i in 0..remaining.size { is_dated(now.slots[i], oldest, now.version) }
+  }
+}
+
+spec fn entries_in(slots: [Slot], version: Int) -> [Entry] {
+  slots.filter(slot => was_filled(slot, version)).map(slot => slot.entry)
+}
+
+proof fn same_slots_same_list(a: [Slot], in_a: Int, b: [Slot], in_b: Int) {
+  require a.size == b.size
+  require every i in 0..a.size {
+    a[i].entry == b[i].entry and was_filled(a[i], in_a) == was_filled(b[i], in_b)
+  }
+
+  claim entries_in(a, in_a) == entries_in(b, in_b)
+
+  if a.size > 0 {
+    last = a.size - 1
+    same_slots_same_list(a[..last], in_a, b[..last], in_b)
+    prove a == a[..last] + [a[last]] and b == b[..last] + [b[last]]
+  }
+}
+
 pub proof fn Tracks.version_has_distinct_ids(self, version: Int) {
-  require @is_valid()
+  require @is_valid(), @oldest_version <= version
 
   claim @slots.filter(slot => was_filled(slot, version)).all_distinct(slot => slot.entry.id)
+}
+
+pub proof fn Tracks.has_one_current_slot(self) {
+  require @is_valid()
+
+  claim every a in @slots {
+    every b in @slots {
+      if a.vacated is none and holds(b, a.entry.id) { a == b }
+    }
+  }
+
+  prove every slot in @slots { was_filled(slot, @version) == (slot.vacated is none) }
 }
 
 pub proof fn Tracks.today_is_in_order(self) {
