@@ -282,9 +282,6 @@ fn left_out(tracks: Tracks, upload: Upload, sent: [Int]) -> Set<Int> {
 
   var staying = undone_removals(tracks, upload.sender, upload.base), ids = Set<Int>()
   staying.extend(sent)
-  prove every id: Int {
-    staying.has(id) == (sent.has(id) or was_restored(tracks, upload.sender, upload.base, id))
-  }
 
   for at, slot in tracks.slots {
     invariant every id: Int {

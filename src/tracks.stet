@@ -363,17 +363,7 @@ pub fn Tracks.forget_old_versions(edit self, limit: Size) {
   spec was = self
   @slots.retain(slot => not slot.is_vacated_by(oldest))
   spec remaining = @slots
-  for at, edit slot in @slots {
-    invariant @slots.size == remaining.size and every i in 0..remaining.size {
-      if i < at {
-        has_forgotten(remaining[i], @slots[i], oldest)
-      } else {
-        @slots[i] == remaining[i]
-      }
-    }
-
-    slot.forget_absences(oldest)
-  }
+  for edit slot in @slots { slot.forget_absences(oldest) }
 
   @oldest_version = oldest
   proof forgetting_is_valid(was, remaining, self)

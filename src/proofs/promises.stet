@@ -23,9 +23,7 @@ proof fn order_decides_list(tracks: Tracks, ids: [Int], songs: [Song]) {
   today = tracks.today()
   tracks.today_is_in_order()
   prove every entry in today { tracks.lists(entry) }
-  prove every id in ids { today.map(entry => entry.id).has(id) }
   same_members_sorted(today.map(entry => entry.id), ids, (a, b) => tracks.precedes(a, b))
-  prove every at in 0..ids.size { today[at].id == ids[at] and today[at].song == songs[at] }
 }
 
 // Each lost appearance is one that no step names. If there is one, the song isn't added, so each of

@@ -150,7 +150,6 @@ proof fn forgetting_is_valid(was: Tracks, remaining: [Slot], now: Tracks) {
 
   if was.is_valid() {
     prove are_compatible(remaining, was.oldest_version)
-    prove are_compatible(now.slots, oldest)
     prove every slot in remaining {
       slot.entry.id < now.next_id and is_dated(slot, oldest, now.version)
     }

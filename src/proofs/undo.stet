@@ -16,13 +16,6 @@ spec fn is_reverted(was: Slot, now: Slot, number: Int, latest: Int) -> Bool {
     }
 }
 
-// A slot only changes by being filled or emptied.
-proof fn unchanged_slot_is_same(slot: Slot, number: Int, latest: Int) {
-  require is_in_turn(slot, latest), was_filled(slot, number) == was_filled(slot, number - 1)
-
-  claim is_same_in(slot, number, number - 1)
-}
-
 // `now` is `was` with a new version, in which the entries that can be undone have been.
 spec fn is_taken_back(was: Tracks, now: Tracks, number: Int) -> Bool {
   now.version == was.version + 1
@@ -67,8 +60,6 @@ proof fn taking_back_goes_back(was: Tracks, now: Tracks, number: Int) {
     if was.is_off_limits(number, was.slots[i].entry.id) {
       is_same_in(was.slots[i], number, number - 1)
     }
-  } by {
-    unchanged_slot_is_same(was.slots[i], number, was.version)
   }
 
   same_slots_same_list(now.slots, now.version, was.slots, number - 1)
@@ -83,7 +74,6 @@ proof fn empty_change_is_undone(tracks: Tracks, number: Int) {
 
   prove every slot in tracks.slots { is_same_in(slot, number, number - 1) } by {
     prove tracks.is_off_limits(number, slot.entry.id)
-    unchanged_slot_is_same(slot, number, tracks.version)
   }
 
   same_slots_same_list(tracks.slots, tracks.version, tracks.slots, number - 1)
