@@ -282,7 +282,6 @@ fn left_out(tracks: Tracks, upload: Upload, sent: [Int]) -> Set<Int> {
 
   var staying = undone_removals(tracks, upload.sender, upload.base), ids = Set<Int>()
   staying.extend(sent)
-
   for at, slot in tracks.slots {
     invariant every id: Int {
       ids.has(id)

@@ -110,7 +110,9 @@ pub fn Tracks.latest_slots(self) -> Map<Int, Size> {
   claim every id, at in result { at < @slots.size and @slots[at].entry.id == id }
   claim every slot in @slots {
     result.get(slot.entry.id) is some(at)
-      and (@slots[at].vacated is none or slot.vacated is not none)
+      and (if @slots[at].vacated is some(last) {
+        slot.vacated is some(stamp) and stamp.version <= last.version
+      })
   }
 
   var latest = Map<Int, Size>()
