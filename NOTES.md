@@ -28,12 +28,12 @@ Uploads:
 - If an upload lacks appearances of a song, the fetched ones that its sender has already removed are the missing ones first, even if that needs more moves.
 - If it has extra appearances, the ones that its sender has already added are those first, and only the rest are new. One in another place is moved and keeps its id, and can meet a pin, a move or a removal like any other. Those that are still in the list are moved first, and adding an entry isn't moving it, so that alone is no conflict.
 - Both of those count what any of the member's players has done since the version that's sent, and nothing that another member has. A removal that a pin stopped, or that a friend had made first, isn't one of theirs.
-- Where two readings of an upload need equally few moves, the service takes a removal as being of an entry that's already gone, and after that it leaves pinned entries alone. Otherwise, of two appearances side by side, the second is the one added or removed.
+- Where two readings of an upload need equally few moves, the service takes a removal as being of an entry that's already gone, and after that it leaves pinned entries alone, unless that would make an undone move of the sender's again by moving another track. Otherwise, of two appearances side by side, the second is the one added or removed.
 - An added or moved track goes where its neighbors were in the sender's version, even if they've since moved or gone, and after anything that others have put there.
 - A member's upload of the same songs from the same version is a retry, for their latest 100 uploads. Its reply has today's list, and no changes or conflicts. But if the first reply gave that same version back, the upload is tried afresh, since a pin may have been lifted.
 - In any other upload, if a member adds a song or makes a move in the same place as they already have since that version, it's taken for a retry and does nothing, even if a friend has undone it. The same song from two members is two entries.
 - So a player that has missed two replies can't put a track back. From `a b c`, the uploads `a b c x`, `x a b c` and `a b c x y` give `x a b c y`.
-- An upload needs no idempotency key. If it's repeated under one and its reply was too long to store, the repeat gets 409 `already_done`.
+- An upload needs no idempotency key. If it or an undo is repeated under one and its reply was too long to store, the repeat gets 409 `already_done`.
 - A playlist's uploads, undos and pins take turns. One that has waited for 25 seconds gets 503 `busy`, and has done nothing.
 - A conflict doesn't refuse an upload: the rest of it is applied. Of two moves that contradict each other, the later wins.
 - A conflict between a member and themselves is only in the upload's reply. If the same move crosses a friend's too, the reply has both. If a friend had made the same move as the one that it contradicts, the friend is the rival.

@@ -217,7 +217,12 @@ test "nor does it if a pin has come or gone, so that its move could be read as a
   expect spelled(tracks) == "abcdx"
 }
 
-test "but a new move is still read as leaving a pin alone" {
+test "an undone move isn't known again in an upload that can be read with fewer" {
+  var tracks = after_undo("abcde", "cdeab", "ann")
+  expect send(edit tracks, "bo", 1, "eab") == Changes { removed: 2, moved: 1 }
+}
+
+test "a new move is still read as leaving a pin alone" {
   var tracks = after_undo("abcd", "bcda", "ann")
   expect tracks.set_pinned(1, true)
   send(edit tracks, "bo", 1, "bacd")
