@@ -89,6 +89,16 @@ pub fn find(tracks: Tracks, plan: Plan, sender: Str, base: Int, sent: [Int]) -> 
     if tracks.is_valid() and slot.vacated is none { comparison.latest.get(slot.entry.id) == at }
   }
 
+  // This step only keeps the proof quick.
+  prove every slot in tracks.slots {
+    if tracks.is_valid() and not tracks.lists(slot.entry) {
+      not tracks.pinned.has(slot.entry.id)
+        and comparison.latest.get(slot.entry.id) is some(at)
+        and tracks.slots[at].entry == slot.entry
+        and tracks.slots[at].vacated is not none
+    }
+  }
+
   var all = List<Conflict>()
   for id, at in comparison.latest {
     invariant every other, done in comparison.latest {

@@ -53,6 +53,7 @@ fn read_sparing(spared: Set<Int>, tracks: Tracks, sender: Str, base: Int, songs:
     }
   })
 
+  prove fetched.map(item => item.song) == seen  // This step only keeps the proof quick.
   upload = Upload { sender, base, steps: inference.infer(fetched, songs) }
   repeated = repeated_additions(tracks, upload, songs)
   if repeated.is_empty() { return upload }
