@@ -2,7 +2,7 @@
 
 ## Open questions about the spec
 
-- **Should a long run of undos keep the changes that it's working back to?** Here it doesn't. Each undo is one of the history's 1,000 changes, and its moves and removals count toward the 20,000. So after two complete reshuffles of 10,000 entries, undoing the second puts the first out of reach, and it gives 404.
+- **Should a listener be able to pick an entry that their round in order has already played?** Here they can't, since an entry plays once in a round. It gets 409 `cannot_play`, so going back to a track takes a new round. In a shuffle, rule 4 forbids it.
 
 ## Rules that must always hold
 
@@ -11,7 +11,7 @@ An *entry* is one appearance of a song in a playlist. A *change* is an upload or
 1. When I remove one appearance of a song, its other appearances stay. Between them, my uploads from one version never remove more appearances of a song than the one that lacks most, or add more than the one that adds most.
 2. My upload never removes a track that I hadn't seen.
 3. If the list hasn't changed since I fetched it and no pin is in the way, it becomes just what I uploaded, by the fewest moves.
-4. Within one shuffle, I hear no entry twice and miss none that's in the list, however it changes, undos included.
+4. Within one shuffle, I hear no entry twice and miss none that's in the list, however it changes, undos and picks included.
 5. No upload or undo removes or moves a pinned entry.
 6. The host is told whenever two different members' moves contradict each other, and never that a member contradicted themselves.
 7. Only the host and their friends see or change a playlist, and only I move my place in it.
@@ -19,6 +19,8 @@ An *entry* is one appearance of a song in a playlist. A *change* is an upload or
 9. If I undo the latest changes, newest first, and no pin is in the way, the list is just as it was before them, entry for entry.
 10. An undo touches no entry but those of its change, and never overrides a later change that still stands. Only an undo brings an entry back.
 11. The host may undo any change, and a friend only their own.
+12. If my place shows a pick, and nothing changes meanwhile, that's the next track that I hear in that round.
+13. My pick changes nothing in the playlist, in my other round, or for anyone else.
 
 ## Other rules
 
@@ -44,6 +46,7 @@ Uploads:
 
 History and undo:
 - The history keeps the latest 1,000 changes, less those whose preceding version is too old to upload. It has none from before it was released, so an older playlist's numbers don't start at 1.
+- Undos count toward both of those limits: each is one of the 1,000 changes, and its moves and removals are among the 20,000. So a long run of them can push out the change that it's working back to, which then gives 404.
 - A move is a change even if the songs end in the same order, as when all that it passed has gone.
 - An undo removes the entries that its change added. Those that it removed or moved go back to the place that they left, even if their neighbors have since moved or gone, and before any track that someone put in that gap without seeing them there.
 - A restored entry counts as added, but keeps its id, so a round that has played it doesn't play it again.
@@ -56,8 +59,10 @@ History and undo:
 Listening:
 - Each member has one round in order and one shuffled, which all their players share.
 - In order too, an entry plays once in a round. A listener follows their track if it's moved, and goes on from where it was if it's removed. Once that removal is too old to be remembered, they go on from the track that they heard before it.
-- In order, a track that lands behind a listener plays once they've reached the end of the list.
+- In order, a track that lands behind a listener, or that their pick passed over, plays once they've reached the end of the list.
 - A new entry joins the rounds that are under way, or that have finished. A round never starts again by itself.
+- An entry can be picked if it's in the list and that round hasn't played it. So the one that's playing can't be, but another appearance of its song can. A refused pick leaves the earlier one as it was.
+- A pick whose entry is out of the list shows again if an undo restores that entry, unless it has been replaced, cleared or dropped by a `next`, even one that had nothing to play. Adding its song again doesn't bring it back.
 
 Sharing:
 - A host adds a friend by name, without asking them. To anyone else, the playlist gives 404.
