@@ -122,6 +122,16 @@ test "but not one whose preceding version is too old to upload" with scenarios {
   })
 }
 
+test "a run of undos can push out the change that it's working back to" with scenarios {
+  with_server(() => {
+    ann = host_playlist("ann", "a".repeat(10_000))
+    ann.set_list("b".repeat(10_000))
+    ann.set_list("c".repeat(10_000))
+    expect ann.change(2).status() == 200
+    expect ann.undo(3).status() == 200 and ann.undo(2).status() == 404
+  })
+}
+
 // Spells the list that an undo gives, and then each entry that it skipped.
 fn Player.undone(self, number: Int) -> Text {
   reply = @undo(number)
