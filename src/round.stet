@@ -1,7 +1,7 @@
 // One listener's way through a playlist, in which each entry plays once.
 //
-// A round stores what has been heard, and not what's to come. So nothing in it has to be mended
-// when the list changes.
+// A round stores what has been heard and what the listener has picked, and not what's to come. So
+// nothing in it has to be mended when the list changes.
 import json { Json }
 import server/store
 import ./tracks { Entry, Tracks }
@@ -12,13 +12,31 @@ pub Order is Json
 pub type Round {
   pub readonly heard: List<Int> = [],  // Entries' ids, in the order that they played.
   pub readonly playing: Entry? = none,
+  picked: Int? = none,  // An entry's id, which may since have left the list.
 }
 
 pub Round is store.Row
 
 pub fn Round.new() -> Round { Round {} }
 
-// Plays an entry that this round hasn't heard, or nothing if there's none left.
+// The listener's pick, while it's in the list.
+pub fn Round.pick(self, tracks: Tracks) -> Entry? { @playable(tracks, try @picked) }
+
+// Returns false if that entry can't be played.
+pub fn Round.set_pick(edit self, tracks: Tracks, id: Int) -> Bool {
+  if @playable(tracks, id) is none { return false }
+  @picked = id
+  true
+}
+
+pub fn Round.clear_pick(edit self) { @picked = none }
+
+fn Round.playable(self, tracks: Tracks, id: Int) -> Entry? {
+  if @heard.has(id) { return none }
+  tracks.slots.first_where(slot => slot.is_current() and slot.entry.id == id)?.entry
+}
+
+// Plays the pick, or else an entry that this round hasn't heard, or nothing if there's none left.
 pub fn Round.advance(edit self, tracks: Tracks, order: Order) {
   // What plays is in today's list and hasn't played before, and nothing heard is forgotten.
   claim if @playing is some(entry) {
@@ -32,24 +50,25 @@ pub fn Round.advance(edit self, tracks: Tracks, order: Order) {
     }
   }
 
-  unheard = @unheard_slots(tracks)
-  if unheard.is_empty() {
-    @playing = none
-    return
-  }
+  @playing = @pick(tracks) else @next_without_pick(tracks, order)
+  @picked = none
+  if @playing is some(entry) { @heard.push(entry.id) }
+}
 
-  pick = match order {
+fn Round.next_without_pick(self, tracks: Tracks, order: Order) -> Entry? {
+  unheard = @unheard_slots(tracks)
+  if unheard.is_empty() { return none }
+
+  nth = match order {
     :shuffled => Random.below(unheard.size)
     :ordered => {
-      // Past the end of the list, go back for what was added or moved behind the listener.
+      // Past the end of the list, go back for what's unheard behind the listener.
       place = @place(tracks)
       unheard.find_where(at => at >= place) else 0
     }
   }
 
-  entry = tracks.slots[unheard[pick]].entry
-  @heard.push(entry.id)
-  @playing = entry
+  tracks.slots[unheard[nth]].entry
 }
 
 pub fn Round.remaining(self, tracks: Tracks) -> Size { @unheard_slots(tracks).size }
