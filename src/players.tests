@@ -49,6 +49,16 @@ pub fn Player.play(self, order: Order, count: Size) -> Text {
   List.filled_by(count, _ => @next(order).text_at("playing.song")).join("")
 }
 
+pub fn Player.place(self, order: Order) -> Reply { @client.get("{@path}/rounds/{order.name}") }
+
+pub fn Player.pick(self, order: Order, id: Int) -> Reply {
+  @client.put("{@path}/rounds/{order.name}/pick", json.object().put("entry", id).finish())
+}
+
+pub fn Player.clear_pick(self, order: Order) -> Reply {
+  @client.delete("{@path}/rounds/{order.name}/pick")
+}
+
 data Numbered is Json { id: Int }
 
 pub fn Player.ids(self) -> List<Int> {

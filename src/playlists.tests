@@ -64,7 +64,9 @@ test "no request that's repeated under its key shows a song once the sharing has
       ("GET", "entries", ""),
     ]
     for order in ["ordered", "shuffled"] {
+      requests.push(("PUT", "rounds/{order}/pick", `{"entry":1}`))
       requests.append([("POST", "rounds/{order}/next", ""), ("GET", "rounds/{order}", "")])
+      requests.push(("DELETE", "rounds/{order}/pick", ""))
     }
 
     for is_shared in [true, false] {
