@@ -206,3 +206,38 @@ test "an entry that the round has played can't be picked until there's a new rou
     expect cy.pick(order, played[0]).int_at("pick.id") == played[0]
   })
 }
+
+test "two of a listener's players share a pick, and only one of them plays it" with scenarios {
+  with_server(() => {
+    ann = host_playlist("ann", "abcd")
+    expect ann.pick(:ordered, 3).status() == 200
+    (first, second) = simulate(only: [], () => {
+      tasks.all(() => ann.play(:ordered, 1), () => ann.play(:ordered, 1))
+    })
+
+    expect (first + second).bytes.sorted() == "cd".bytes and ann.play(:ordered, 2) == "ab"
+  })
+}
+
+test "a pick that races a next and an upload ends as if they had come one by one" with scenarios {
+  starting_from("abc", (_, bo, cy) => {
+    (picked, played, _) = simulate(only: [], () => {
+      tasks.all(() => cy.pick(:ordered, 3), () => cy.play(:ordered, 1), () => bo.set_list("acb"))
+    })
+
+    came_first = picked.int_at("heard") == 0
+    expect played + cy.play(:ordered, 2) == if came_first { "cba" } else { "acb" }
+    expect cy.next(:ordered).json_at("playing") == "null"
+  })
+}
+
+test "whatever fails, a pick that was confirmed is kept" with scenarios {
+  with_server(() => {
+    ann = host_playlist("ann", "abc")
+    expect ann.pick(:shuffled, 2).status() == 200
+    reply = simulate(() => ann.pick(:shuffled, 3))
+    shown = ann.place(:shuffled).text_at("pick.song")
+    expect shown == "c" or (shown == "b" and reply.end is not :status(200))
+    expect ann.play(:shuffled, 1) == shown
+  })
+}

@@ -96,15 +96,16 @@ test "nobody else can tell what's in Ann's playlist, even with its id and a vers
   })
 }
 
-test "even the host can't tell what a friend has heard" with scenarios {
+test "even the host can't tell what a friend has heard or picked" with scenarios {
+  is_pick = each(false, true)
   two_worlds.run(with_server, worlds => {
     ann = host_playlist("ann", "aba")
     (bo, cy) = (ann.invite("bo"), ann.invite("cy"))
-    _ = worlds.secretly(
-      owner: bo.client,
-      outsiders: [ann.client, cy.client],
-      () => bo.next(:ordered),
-    )
+    _ = worlds.secretly(owner: bo.client, outsiders: [ann.client, cy.client], () => if is_pick {
+      bo.pick(:ordered, 2)
+    } else {
+      bo.next(:ordered)
+    })
   })
 }
 

@@ -22,6 +22,8 @@ type Action =
   | undo(Friend, age: u8)
   | toggle_pin(at: u8)
   | next(Friend, Order)
+  | pick(Friend, Order, id: u8)
+  | clear_pick(Friend, Order)
   | power_failure
 
 type Actions = List<Action> where it.size <= 24
@@ -39,6 +41,7 @@ type Mirror {
   sent: List<Sent> = [],
   history: List<(Friend, Int?)> = [(:ann, none)],  // Who made each change, and what it undoes.
   heard: Map<(Friend, Order), Set<Int>> = Map(),
+  picks: Map<(Friend, Order), Int> = Map(),
 }
 
 fn Mirror.new(word: Str) -> Mirror {
@@ -105,8 +108,22 @@ fn Mirror.toggle_pin(edit self, id: Int) {
   expect @tracks.set_pinned(id, is_pinned)
 }
 
+fn Mirror.pick(edit self, listener: Friend, order: Order, id: Int) {
+  has_played = @heard.get((listener, order)) is some(heard) and heard.has(id)
+  can_play = @tracks.entries().any(entry => entry.id == id) and not has_played
+  expect @players[Int(listener)].pick(order, id).status() == if can_play { 200 } else { 409 }
+  if can_play { @picks[(listener, order)] = id }
+}
+
+fn Mirror.shown_pick(self, listener: Friend, order: Order) -> Int? {
+  id = try @picks.get((listener, order))
+  if @tracks.entries().any(entry => entry.id == id) { id } else { none }
+}
+
 // Returns false once the round has ended.
 fn Mirror.play(edit self, listener: Friend, order: Order) -> Bool {
+  pick = @shown_pick(listener, order)
+  _ = @picks.swap_remove((listener, order))
   edit heard = @heard.get_or_insert((listener, order), Set())
   unheard = @tracks.entries().map(entry => entry.id).filter(id => not heard.has(id))
   reply = @players[Int(listener)].next(order)
@@ -117,6 +134,7 @@ fn Mirror.play(edit self, listener: Friend, order: Order) -> Bool {
   }
 
   expect unheard.has(reply.int_at("playing.id"))
+  expect pick is none or pick == reply.int_at("playing.id")
   heard.add(reply.int_at("playing.id"))
 }
 
@@ -134,6 +152,11 @@ fn Mirror.act(edit self, action: Action) {
       if not entries.is_empty() { @toggle_pin(entries[Int(at) % entries.size].id) }
     }
     :next(listener, order) => _ = @play(listener, order)
+    :pick(listener, order, id) => @pick(listener, order, Int(id) % 8)
+    :clear_pick(listener, order) => {
+      expect @players[Int(listener)].clear_pick(order).status() == 200
+      _ = @picks.swap_remove((listener, order))
+    }
     :power_failure => {
       power_loss()
       start([])
@@ -162,6 +185,17 @@ fn Mirror.expect_same(self) {
   expect recorded.reversed() == List.filled_by(@history.size, at => {
     Recorded { number: at + 1, by: @history[at].0.name, undoes: @history[at].1 }
   })
+
+  for listener in Friend.all {
+    for order in Order.all {
+      place = @players[Int(listener)].place(order)
+      expect place.int_at("heard") == (@heard.get((listener, order))?.size else 0)
+      match @shown_pick(listener, order) {
+        some(id) => expect place.int_at("pick.id") == id
+        none => expect place.json_at("pick") == "null"
+      }
+    }
+  }
 }
 
 test "the server does what its logic does, and each round plays each entry once" (actions: Actions)

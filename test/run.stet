@@ -13,7 +13,8 @@ data Login is Json { name: Text, password: Text }
 data Joined is Json { token: Text }
 data Created is Json { id: Text }
 data WholeList is Json { version: Text, songs: List<Text> }
-data Round is Json { remaining: Int }
+data Entry { id: Int }
+data Round is Json { playing: Entry?, remaining: Int }
 data Incident { number: Int }
 data Report is Json { conflicts: List<Incident> }
 
@@ -159,12 +160,21 @@ fn main() {
     _ = timed("next, {order}", () => api.post("/playlists/{id}/rounds/{order}/next", :empty))
   }
 
+  // The last entry takes the longest to find.
+  last = entries.json().at("entries").item(longest_list - 1).at("id").int()
+  pick: Url = "/playlists/{id}/rounds/ordered/pick"
+  _ = timed("clearing a pick", () => api.request(pick, web.Request { method: "DELETE" }))
+  body = json.object().put("entry", last).finish()
+  _ = timed("pick", () => api.request(pick, web.Request { method: "PUT", body: :json(body) }))
+
   // All of it is really on the disk.
   _ = exec.stop(server, :kill, 0s)
   server = timed("restart", start)
   if fetch(api, id) != latest { panic("the list is lost") }
   round = api.get_json<Round>("/playlists/{id}/rounds/shuffled")
   if round.remaining != longest_list - 1 { panic("the listener's place is lost") }
+  picked = timed("playing the pick", () => api.post("/playlists/{id}/rounds/ordered/next", :empty))
+  if picked.parse_json<Round>().playing?.id != last { panic("the pick is lost") }
   report = timed("report", () => api.get_json<Report>("/playlists/{id}/conflicts?limit=1000"))
   if report.conflicts.size != 1_000 { panic("the report is lost") }
   _ = timed("delete", () => api.request("/playlists/{id}", web.Request { method: "DELETE" }))
