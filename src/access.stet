@@ -113,6 +113,14 @@ pub fn Viewer.round(self, state: State, order: Order) -> Round {
 }
 
 pub fn Viewer.save_round(self, edit state: State, order: Order, take round: Round) {
+  // It leaves the playlist, the viewer's other round and everyone else's as they were.
+  claim identical(state, State { ..old state, rounds: state.rounds })
+  claim every key: (Text, Text, Text) {
+    if key.0 != @reader.owner or key.1 != @member_id or key.2 != order.name {
+      identical(state.rounds.row(key), (old state).rounds.row(key))
+    }
+  }
+
   state.rounds.put(@round_key(order), Private(@reader.owner, round))
 }
 

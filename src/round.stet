@@ -4,7 +4,7 @@
 // nothing in it has to be mended when the list changes.
 import json { Json }
 import server/store
-import ./tracks { Entry, Tracks }
+import ./tracks { Entry, Tracks, holds }
 
 pub type Order = ordered | shuffled
 pub Order is Json
@@ -20,16 +20,32 @@ pub Round is store.Row
 pub fn Round.new() -> Round { Round {} }
 
 // The listener's pick, while it's in the list.
-pub fn Round.pick(self, tracks: Tracks) -> Entry? { @playable(tracks, try @picked) }
+pub fn Round.pick(self, tracks: Tracks) -> Entry? {
+  // It's the entry that was picked, wherever that is in today's list.
+  claim if result is some(entry) { tracks.lists(entry) and @picked == entry.id }
+  claim if @picked is some(id) and @can_play(tracks, id) { result is not none }
+
+  @playable(tracks, try @picked)
+}
 
 // Returns false if that entry can't be played.
 pub fn Round.set_pick(edit self, tracks: Tracks, id: Int) -> Bool {
+  claim result == (old self).can_play(tracks, id)
+
+  // Picking plays nothing, and a refusal changes nothing.
+  claim @heard == old @heard and @playing == old @playing
+  claim if result { @pick(tracks)?.id == id } else { identical(self, old self) }
+
   if @playable(tracks, id) is none { return false }
   @picked = id
   true
 }
 
 pub fn Round.clear_pick(edit self) { @picked = none }
+
+spec fn Round.can_play(self, tracks: Tracks, id: Int) -> Bool {
+  not @heard.has(id) and any slot in tracks.slots { holds(slot, id) }
+}
 
 fn Round.playable(self, tracks: Tracks, id: Int) -> Entry? {
   if @heard.has(id) { return none }
@@ -50,12 +66,22 @@ pub fn Round.advance(edit self, tracks: Tracks, order: Order) {
     }
   }
 
+  // A pick that shows is what plays, and none is left for later, whether it showed or not.
+  claim if (old self).pick(tracks) is some(entry) { @playing == entry }
+  claim @picked is none
+
   @playing = @pick(tracks) else @next_without_pick(tracks, order)
   @picked = none
   if @playing is some(entry) { @heard.push(entry.id) }
 }
 
 fn Round.next_without_pick(self, tracks: Tracks, order: Order) -> Entry? {
+  claim if result is none {
+    every slot in tracks.slots {
+      if slot.vacated is none { @heard.has(slot.entry.id) }
+    }
+  }
+
   unheard = @unheard_slots(tracks)
   if unheard.is_empty() { return none }
 
