@@ -140,3 +140,37 @@ test "a pin's refusal is reported even if the host ran into it" with scenarios {
     expect ann.report() == ["moved_pinned a by ann", "removed_pinned a by ann"]
   })
 }
+
+const one_addition = `{"added":1,"removed":0,"moved":0}`
+
+test "an order that's repeated after a pin stays as it is" with scenarios {
+  with_server(() => {
+    (start, word) = each(("abcd", "cadb"), ("baa", "aba"))
+    ann = host_playlist("ann", start)
+    (bo, cy, fetched) = (ann.invite("bo"), ann.invite("cy"), ann.version())
+    expect word_in(bo.upload(fetched, word)) == word
+    ann.pin(ann.ids()[0])
+    if each(true, false) {
+      reply = bo.upload(fetched, "{word}x")
+      expect word_in(reply) == "{word}x" and reply.json_at("changes") == one_addition
+      expect reply.json_at("conflicts") == "[]"
+    } else {
+      expect word_in(cy.upload(fetched, word)) == word
+    }
+
+    expect ann.report().is_empty()
+  })
+}
+
+test "nor does it override a later move" with scenarios {
+  with_server(() => {
+    ann = host_playlist("ann", "abc")
+    (bo, fetched) = (ann.invite("bo"), ann.version())
+    expect word_in(bo.upload(fetched, "bac")) == "bac"
+    ann.set_list("abc")
+    ann.pin(2)
+    reply = bo.upload(fetched, "bacx")
+    expect word_in(reply) == "abcx" and reply.json_at("changes") == one_addition
+    expect reply.json_at("conflicts") == "[]" and ann.report().is_empty()
+  })
+}

@@ -40,6 +40,10 @@ pub fn Player.upload(self, version: Str, word: Str) -> Reply {
 
 pub fn Player.set_list(self, word: Str) { expect word_in(@upload(@version(), word)) == word }
 
+pub fn Player.pin(self, id: Int) {
+  expect @client.put("{@path}/entries/{id}/pin", "").status() == 204
+}
+
 pub fn Player.next(self, order: Order) -> Reply {
   @client.post("{@path}/rounds/{order.name}/next", "")
 }
