@@ -11,8 +11,10 @@ type Action = added | moved | removed | restored
 data Deed { version: Int, base: Int, by: Text, action: Action, entry: Entry, is_undo: Bool = false }
 
 // One upload, with all that's known of it from outside. `since` is what was done after the version
-// `base`, which is the list that the sender had `seen`, oldest first.
+// `base`, which is the list that the sender had `seen`, oldest first. `tracks` are those that it
+// found, and are only for sending it again.
 data Turn {
+  tracks: Tracks,
   sender: Text,
   base: Int,
   seen: List<Entry>,
@@ -264,6 +266,25 @@ fn Turn.expect_conflicts_on(self, entry: Entry) {
   }
 }
 
+fn arrivals_after(version: Int, tracks: Tracks) -> List<Entry> {
+  tracks.slots.filter(slot => slot.filled.version > version).map(slot => slot.entry)
+}
+
+// How the upload would have gone if nothing were pinned.
+fn Turn.without_pins(self) -> Turn {
+  var tracks = copy @tracks
+  for id in @pinned { expect tracks.set_pinned(id, false) }
+  upload = merge.interpret(tracks, @sender, @base, @sent)
+  conflicts = merge.merge(edit tracks, upload).conflicts
+  (after, arrived) = (tracks.entries(), arrivals_after(@tracks.version, tracks))
+  Turn { ..self, pinned: Set(), steps: upload.steps, after, arrived, conflicts }
+}
+
+// Whether the upload neither gave the entry a new place, nor met a conflict over it.
+fn Turn.spares(self, entry: Entry) -> Bool {
+  not @arrived.has(entry) and @conflict_on(entry) is none
+}
+
 fn index_in(entries: [Entry], entry: Entry) -> Size {
   entries.find(entry) else panic("the list has no entry {entry.id}")
 }
@@ -363,10 +384,11 @@ fn Session.upload(edit self, sender: Str, base: Int, list: [Song]) -> Turn {
   fetched = @fetched(sender, base, entry => @pinned.has(entry.id))
   as_before = @fetched(sender, base, entry => not @was_moved_back(entry, sender, base))
   has_undone_move = seen.any(entry => @was_moved_back(entry, sender, base))
-  seconded = @tracks.seconded
+  tracks = @tracks
   upload = merge.interpret(@tracks, sender, base, list)
   outcome = merge.merge(edit @tracks, upload)
   turn = Turn {
+    tracks,
     sender,
     base,
     seen,
@@ -374,12 +396,10 @@ fn Session.upload(edit self, sender: Str, base: Int, list: [Song]) -> Turn {
     steps: upload.steps,
     since: @deeds.filter(deed => deed.version > base),
     pinned: @pinned,
-    seconded,
+    seconded: tracks.seconded,
     before,
     after: @tracks.entries(),
-    arrived: @tracks.slots
-      .filter(slot => slot.filled.version == @versions.size)
-      .map(slot => slot.entry),
+    arrived: arrivals_after(tracks.version, @tracks),
     conflicts: outcome.conflicts,
   }
 
@@ -557,6 +577,26 @@ test "an upload of any version takes effect, and disturbs nothing else" (seed: u
 
 test "each move or removal that was overruled is reported, and nothing else is" (seed: u64) {
   for turn in drawn_turns(seed) { turn.expect_conflicts() }
+}
+
+test "pins that aren't in an upload's way make no difference to it" (seed: u64) {
+  for turn in drawn_turns(seed) {
+    plain = turn.without_pins()
+    if (plain.arrived + plain.removed()).all(entry => not turn.pinned.has(entry.id)) {
+      expect turn.after == plain.after and turn.conflicts == plain.conflicts
+    }
+  }
+}
+
+test "no pin turns a move that its sender has made already into a new one" (seed: u64) {
+  for turn in drawn_turns(seed) {
+    plain = turn.without_pins()
+    for entry in turn.own_deeds(:moved) {
+      if plain.step_for(entry) is some(:move(_)) and plain.spares(entry) {
+        expect turn.spares(entry)
+      }
+    }
+  }
 }
 
 test "the drawn uploads meet each kind of conflict, on songs that are repeated" {
