@@ -21,6 +21,7 @@ An *entry* is one appearance of a song in a playlist. A *change* is an upload or
 11. The host may undo any change, and a friend only their own.
 12. If my place shows a pick, and nothing changes meanwhile, that's the next track that I hear in that round.
 13. My pick changes nothing in the playlist, in my other round, or for anyone else.
+14. A pin never turns a move that I've already made into a new one.
 
 ## Other rules
 
@@ -30,7 +31,8 @@ Uploads:
 - If an upload lacks appearances of a song, the fetched ones that its sender has already removed are the missing ones first, even if that needs more moves.
 - If it has extra appearances, the ones that its sender has already added are those first, and only the rest are new. One in another place is moved and keeps its id, and can meet a pin, a move or a removal like any other. Those that are still in the list are moved first, and adding an entry isn't moving it, so that alone is no conflict.
 - Both of those count what any of the member's players has done since the version that's sent, and nothing that another member has. A removal that a pin stopped, or that a friend had made first, isn't one of theirs.
-- Where two readings of an upload need equally few moves, the service takes a removal as being of an entry that's already gone, and after that it leaves pinned entries alone, unless that would make an undone move of the sender's again by moving another track. Otherwise, of two appearances side by side, the second is the one added or removed.
+- Where two readings of an upload need equally few moves, the service takes a removal as being of an entry that's already gone, and after that it leaves pinned entries alone. Otherwise, of two appearances side by side, the second is the one added or removed.
+- A move that has been made already, by anyone, leaves a pin alone. An upload isn't read as going around a pin if that would make one of its sender's earlier moves again, so the pin refuses the new move instead.
 - An added or moved track goes where its neighbors were in the sender's version, even if they've since moved or gone, and after anything that others have put there.
 - A member's upload of the same songs from the same version is a retry, for their latest 100 uploads. Its reply has today's list, and no changes or conflicts. But if the first reply gave that same version back, the upload is tried afresh, since a pin may have been lifted.
 - In any other upload, if a member adds a song or makes a move in the same place as they already have since that version, it's taken for a retry and does nothing, even if a friend has undone it. The same song from two members is two entries.

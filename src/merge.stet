@@ -23,12 +23,29 @@ pub fn interpret(tracks: Tracks, sender: Str, base: Int, songs: [Song]) -> Uploa
     and is_orderly(result.steps)
     and is_thrifty(result.steps, seen)
 
-  upload = read_sparing(tracks.pinned, tracks, sender, base, songs)
+  if tracks.slots.all(slot => slot.placed().version <= base) {
+    return read_sparing(tracks.pinned, tracks, sender, base, songs)
+  }
+
+  // Tracks that change places can be read as a move of either. A move that has been made already
+  // leaves a pin alone, and mustn't be made again by moving the other track.
+  plain = read_without_pins(tracks, sender, base, songs)
+  if tracks.pinned.is_empty() { return plain }
+  Moves { made, to_make } = moves_in(tracks, plain)
+  removals = left_out(tracks, plain, sent_ids(tracks, seen_slots(tracks, base), plain.steps))
+  if not tracks.pinned.has_any(to_make.union(removals)) { return plain }
+
+  sparing = read_sparing(tracks.pinned, tracks, sender, base, songs)
+  repeated = made.intersection(own_moves(tracks, sender, base))
+  if moves_in(tracks, sparing).made.has_all(repeated) { sparing } else { plain }
+}
+
+fn read_without_pins(tracks: Tracks, sender: Str, base: Int, songs: [Song]) -> Upload {
+  upload = read_sparing(Set(), tracks, sender, base, songs)
   moved_back = undone_moves(tracks, upload)
   if moved_back.is_empty() or moves_to_make(tracks, upload) == 0 { return upload }
 
-  // Tracks that change places can be read as a move of either. So an undone move mustn't be made
-  // again by moving the other track, as when the host has pinned the first since.
+  // Nor must an undone move.
   others = Set.of(tracks.entries().map(entry => entry.id)).difference(moved_back)
   as_before = read_sparing(others, tracks, sender, base, songs)
   if moves_to_make(tracks, as_before) < moves_to_make(tracks, upload) { as_before } else { upload }

@@ -50,16 +50,31 @@ fn undone_moves(tracks: Tracks, upload: Upload) -> Set<Int> {
   Set.of(undone.map(slot => slot.entry.id).filter(id => positions.has(id)))
 }
 
-// How many of the upload's moves haven't been made already.
-fn moves_to_make(tracks: Tracks, upload: Upload) -> Size {
+// The ids of the entries that the sender's uploads have put somewhere since the version `base`,
+// even if that has been undone, or they found a friend's move to the same place.
+fn own_moves(tracks: Tracks, sender: Str, base: Int) -> Set<Int> {
+  stamps = tracks.slots.map(slot => (slot.entry.id, slot.filled))
+    + tracks.seconded.map((id, stamp) => (id, stamp))
+  own = stamps.filter(((_, stamp)) => stamp.version > base and stamp.by == sender)
+  Set.of(own.map(((id, _)) => id))
+}
+
+// The ids of the fetched entries that an upload moves, by whether that has been done already.
+data Moves { made: Set<Int> = Set(), to_make: Set<Int> = Set() }
+
+fn moves_in(tracks: Tracks, upload: Upload) -> Moves {
   seen = seen_slots(tracks, upload.base)
-  var count = 0
+  var moves = Moves {}
   for position, anchor in find_anchors(tracks, seen, upload, own_additions(tracks, upload)) {
-    if anchor is none and upload.steps[position] is :move(_) { count += 1 }
+    :move(from) = upload.steps[position] else continue
+    id = tracks.slots[seen[from]].entry.id
+    if anchor is none { moves.to_make.add(id) } else { moves.made.add(id) }
   }
 
-  count
+  moves
 }
+
+fn moves_to_make(tracks: Tracks, upload: Upload) -> Size { moves_in(tracks, upload).to_make.size }
 
 // The positions at which the upload has a song just where its sender last put an entry that they
 // added.
@@ -133,16 +148,15 @@ fn find_anchors(
   by_first = repeats.extend(kept, (id, at) => first[id] == at)
   if not repeats.moves_an_addition(by_first) { return by_first }
 
+  plain = repeats.extend(by_last, (_, _) => true)
+  ids = entry_ids(tracks, seen, upload, plain, added)
+  if not moves_pinned_addition(tracks, upload, plain, ids) { return plain }
+
   // Pinned entries are left alone if that needs no more moves.
   by_pins = repeats.extend(kept, (id, at) => added[id] == at and tracks.pinned.has(id))
   around_pins = repeats.extend(by_pins, (id, at) => added[id] == at)
-  best = if around_pins.count(at => at is none) <= by_last.count(at => at is none) {
-    around_pins
-  } else {
-    by_last
-  }
-
-  repeats.extend(best, (_, _) => true)
+  if around_pins.count(at => at is none) > by_last.count(at => at is none) { return plain }
+  repeats.extend(around_pins, (_, _) => true)
 }
 
 fn kept_slots(seen: [Size], steps: [Step]) -> List<Size?> {
@@ -183,6 +197,20 @@ fn Repeats.moves_an_addition(self, anchors: [Size?]) -> Bool {
   spare = spare_additions(@tracks, anchors, @added)
   for position, step in @steps {
     if anchors[position] is none and step is :add(song) and spare.has(song) { return true }
+  }
+
+  false
+}
+
+// Whether a step without an anchor moves a pinned entry that the sender has added.
+fn moves_pinned_addition(tracks: Tracks, upload: Upload, anchors: [Size?], ids: [Int?]) -> Bool {
+  for position, step in upload.steps {
+    if anchors[position] is none
+        and step is :add(_)
+        and ids[position] is some(id)
+        and tracks.pinned.has(id) {
+      return true
+    }
   }
 
   false

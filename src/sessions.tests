@@ -382,6 +382,7 @@ fn Session.was_moved_back(self, entry: Entry, sender: Str, base: Int) -> Bool {
 fn Session.upload(edit self, sender: Str, base: Int, list: [Song]) -> Turn {
   (seen, before) = (@versions[base], @versions[@versions.size - 1])
   fetched = @fetched(sender, base, entry => @pinned.has(entry.id))
+  plain = @fetched(sender, base, _ => false)
   as_before = @fetched(sender, base, entry => not @was_moved_back(entry, sender, base))
   has_undone_move = seen.any(entry => @was_moved_back(entry, sender, base))
   tracks = @tracks
@@ -404,6 +405,7 @@ fn Session.upload(edit self, sender: Str, base: Int, list: [Song]) -> Turn {
   }
 
   expect turn.is_read_as(inference.infer(fetched, list))
+    or turn.is_read_as(inference.infer(plain, list))
     or (has_undone_move and turn.is_read_as(inference.infer(as_before, list)))
 
   (added, removed, moved) = (turn.added(), turn.removed(), turn.moved())
