@@ -174,3 +174,20 @@ test "nor does it override a later move" with scenarios {
     expect reply.json_at("conflicts") == "[]" and ann.report().is_empty()
   })
 }
+
+test "a second drag is read along with the first, where that's as short" with scenarios {
+  with_server(() => {
+    (first, second, list) = each(
+      ("acdeb", "adebc", "adebc"),
+      ("acdbe", "acbed", "acbed"),
+      ("bcdea", "bacde", "bacde"),
+      ("bcdea", "abdce", "bdcea"),
+      ("bcdea", "abcde", "bcdea"),
+    )
+
+    ann = host_playlist("ann", "abcde")
+    (bo, fetched) = (ann.invite("bo"), ann.version())
+    expect word_in(bo.upload(fetched, first)) == first
+    expect word_in(bo.upload(fetched, second)) == list and ann.report().is_empty()
+  })
+}
