@@ -1,5 +1,5 @@
 import random
-import ./letters { send, spelled, tracks_of }
+import ./letters { send, songs, spelled, tracks_of }
 import ./tracks { Entry }
 
 // Ann and Bo both fetch `base`, and Ann's upload arrives first.
@@ -262,6 +262,43 @@ test "nor does what it moves" {
   var tracks = after_undo("abcd", "bcda", "ann")
   send(edit tracks, "cy", 3, "bcad")
   expect send(edit tracks, "ann", 2, "abcd") == Changes { moved: 1 } and spelled(tracks) == "abcd"
+}
+
+// The songs that keep their order, in each shortest reading of a shuffle of the alphabet.
+fn shortest_readings(word: Str) -> List<Text> {
+  var readings: List<Text> = [""]
+  for song in songs(word) {
+    readings.append(readings.map(kept => kept + song).filter(kept => kept.bytes.is_sorted()))
+  }
+
+  most = readings.map(kept => kept.size).max()
+  readings.filter(kept => kept.size == most)
+}
+
+fn after_drags(edit rng: random.Rng, word: Str) -> Text {
+  var list = songs(word)
+  for _ in 0..=rng.below(2) {
+    song = list.remove(rng.below(list.size))
+    list.insert(rng.below(list.size + 1), song)
+  }
+
+  list.map(song => Text(song)).join("")
+}
+
+test "a second edit gives just its list, unless forgetting the first is shorter" (seed: u64) {
+  var rng = random.new(seed)
+  for _ in 0..30 {
+    base = "abcdefg"[..3 + rng.below(5)]
+    first = after_drags(edit rng, base)
+    second = after_drags(edit rng, first)
+    var tracks = tracks_of(base)
+    if send(edit tracks, "bo", 1, first) == Changes {} { continue }
+    moved = tracks.effect_of(2).moved
+    send(edit tracks, "bo", 1, second)
+    if shortest_readings(second).any(kept => moved.all(it => not kept.contains(it.song))) {
+      expect spelled(tracks) == second
+    }
+  }
 }
 
 type Letter = a | b | c
