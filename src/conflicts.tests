@@ -1,3 +1,4 @@
+import ./inference { Step }
 import ./letters { songs, send, spelled, tracks_of }
 import ./merge
 import ./tracks { Changes }
@@ -81,27 +82,60 @@ test "dragging the same tracks in opposite directions is reported, however it's 
   }
 }
 
-// Whether the host hears of Bo and Cy, if all of these are sent from the same version.
-fn is_host_told(uploads: [(Str, Str)]) -> Bool {
-  var tracks = tracks_of("abcdef")
-  uploads.any(((sender, word)) => {
-    found = merge.merge(edit tracks, merge.interpret(tracks, sender, 1, songs(word))).conflicts
-    found.any(conflict => conflict.rival != sender)
-  })
+// Sends each of these from the same version. Returns how the last was read, and whether the host
+// hears of Bo and Cy.
+fn send_all(uploads: [(Str, Str)]) -> (List<Step>, Bool) {
+  var tracks = tracks_of("abcdef"), steps = List<Step>(), is_told = false
+  for (sender, word) in uploads {
+    upload = merge.interpret(tracks, sender, 1, songs(word))
+    if merge.merge(edit tracks, upload).conflicts.any(it => it.rival != sender) { is_told = true }
+    steps = upload.steps
+  }
+
+  (steps, is_told)
 }
 
-test "a move that contradicts a friend's is reported, whatever its sender had moved before" {
+fn all_drags() -> Set<Text> {
   var drags = Set<Text>()
   for from in 0..6 {
     for to in 0..6 { drags.add(dragged(from, 1, to)) }
   }
 
+  drags
+}
+
+test "a move that contradicts a friend's is reported, whatever its sender had moved before" {
+  drags = all_drags()
   for cys in drags {
+    var alone = tracks_of("abcdef")
+    send(edit alone, "cy", 1, cys)
     for second in drags {
-      if not is_host_told([("cy", cys), ("bo", second)]) { continue }
       for first in drags {
-        expect is_host_told([("cy", cys), ("bo", first), ("bo", second)])
-        expect is_host_told([("bo", first), ("cy", cys), ("bo", second)])
+        by_cy = ("cy", cys[..])
+        by_bo = ("bo", first[..])
+        for (earlier, later) in [(by_cy, by_bo), (by_bo, by_cy)] {
+          // Where two neighbors change places, Bo's first drag decides which one he has moved.
+          (steps, is_told) = send_all([earlier, later, ("bo", second)])
+          var tracks = copy alone
+          upload = merge.Upload { sender: "bo", base: 1, steps }
+          expect is_told or merge.merge(edit tracks, upload).conflicts.is_empty()
+        }
+      }
+    }
+  }
+}
+
+test "so is dragging a track the opposite way to a friend" {
+  for from in 1..5 {
+    for up in 0..from {
+      for down in from + 1..6 {
+        (raised, lowered) = (dragged(from, 1, up), dragged(from, 1, down))
+        for first in all_drags() {
+          for (cys, bos) in [(raised, lowered), (lowered, raised)] {
+            expect send_all([("cy", cys), ("bo", first), ("bo", bos)]).1
+            expect send_all([("bo", first), ("cy", cys), ("bo", bos)]).1
+          }
+        }
       }
     }
   }

@@ -8,13 +8,17 @@ import diff
 pub type Song = Text where 1 <= it.size <= 200
 
 // What has become of a fetched entry since. It's `withdrawn` if one of the sender's uploads removed
-// it, and `gone` if another change did. If some of a song's appearances were moved and others
-// removed, those that were moved are taken in this order.
+// it, and `gone` if another change did.
 pub type Standing = listed | pinned | gone | withdrawn
 
 // `if_sent_back` is what a withdrawn entry counts as if the upload has it after all. That's `gone`,
-// unless an undo has restored it.
-pub data Fetched { song: Song, standing: Standing = :listed, if_sent_back: Standing = :gone }
+// unless an undo has restored it. An entry `was_moved` if the sender has moved it since.
+pub data Fetched {
+  song: Song,
+  standing: Standing = :listed,
+  if_sent_back: Standing = :gone,
+  was_moved: Bool = false,
+}
 
 // Where one item of the uploaded list came from. The numbers are positions in the fetched list, and
 // a position that no step names was removed.
@@ -183,7 +187,23 @@ spec fn is_spare(fetched: [Fetched], kept: Set<Size>, song: Str, at: Size) -> Bo
   at < fetched.size and fetched[at].song == song and not kept.has(at)
 }
 
-// Each song's appearances that didn't keep their order, by their standing.
+const pass_count = 7
+
+// If some of a song's appearances were moved and others removed, those that were moved are taken in
+// this order.
+table pass_for(standing: Standing, was_moved: Bool) -> Int {
+  :listed    | true  => 0
+  :pinned    | true  => 1
+  :listed    | false => 2
+  :pinned    | false => 3
+  :gone      | true  => 4
+  :gone      | false => 5
+  :withdrawn | _     => 6
+}
+
+fn Fetched.pass(self) -> Int { pass_for(@standing, @was_moved) }
+
+// Each song's appearances that didn't keep their order, by their pass.
 fn spare_positions(fetched: [Fetched], kept: Set<Size>) -> Map<Text, Deque<Size>> {
   claim every song: Text {
     every from: Size {
@@ -192,18 +212,18 @@ fn spare_positions(fetched: [Fetched], kept: Set<Size>) -> Map<Text, Deque<Size>
   }
 
   var spare = Map<Text, Deque<Size>>()
-  for pass in 0..Standing.all.size {
+  for pass in 0..pass_count {
     for at, item in fetched {
       invariant every song: Text {
         every from: Size {
           queue(spare, song).count_of(from) == Int(
             is_spare(fetched, kept, song, from)
-              and Int(fetched[from].standing) < (if from < at { pass + 1 } else { pass })
+              and fetched[from].pass() < (if from < at { pass + 1 } else { pass })
           )
         }
       }
 
-      if not kept.has(at) and Int(item.standing) == pass {
+      if not kept.has(at) and item.pass() == pass {
         spare.get_or_insert(item.song, Deque()).push_back(at)
       }
     }
@@ -270,24 +290,42 @@ fn tallies_of(fetched: [Fetched], uploaded: [Song]) -> Map<Text, Tally> {
   tallies
 }
 
+// What may follow from keeping a fetched entry in its place, from what matters least. To keep one
+// that's gone can mean removing another appearance of its song instead.
+type Concern = spares_a_pin | forgets_a_move | may_cost_a_track | will_cost_a_track
+
+fn Concern.applies_to(self, item: Fetched, tally: Tally) -> Bool {
+  is_costly = item.standing is :gone and tally.still_there > 0 and tally.lacking() > tally.withdrawn
+  match self {
+    :spares_a_pin => item.standing is :pinned
+
+    // Where the upload lacks a song, not keeping a pinned entry may remove it instead of moving it.
+    :forgets_a_move =>
+      item.was_moved and not (item.standing is :pinned and tally.lacking() > tally.withdrawn)
+    :may_cost_a_track => is_costly and tally.uploaded > tally.still_there
+    :will_cost_a_track => is_costly and tally.uploaded <= tally.still_there
+  }
+}
+
 // What it's worth to keep each fetched entry in its place, where readings need equally few moves.
-//
-// To keep an entry that's gone can mean removing another appearance of its song instead, which is
-// worse than running into a pin. So each weight counts for more than all the lesser ones together.
+// Each concern counts for more than all the lesser ones together. Only `forgets_a_move` shares its
+// entries with another, so with 10,000 entries a reading's score is under 2^62.
 fn weigh(fetched: [Fetched], uploaded: [Song]) -> List<Int> {
   tallies = tallies_of(fetched, uploaded)
-  (will_cost_a_track, may_cost_a_track) = (-fetched.size * fetched.size, -fetched.size)
-  fetched.map(item => {
-    tally = tallies[item.song]
-    match item.standing {
-      :listed | :withdrawn => 0
-      :pinned => 1
-      :gone if tally.still_there == 0 or tally.uploaded >= tally.still_there + tally.gone => 0
-      :gone if tally.uploaded > tally.still_there => may_cost_a_track
-      :gone => will_cost_a_track
+  var weights = List.filled(fetched.size, 0)
+  for concern in Concern.all {
+    worth = outweighing(weights)
+    for at, item in fetched {
+      if concern.applies_to(item, tallies[item.song]) {
+        weights[at] += if concern is :spares_a_pin { worth } else { -worth }
+      }
     }
-  })
+  }
+
+  weights
 }
+
+fn outweighing(weights: [Int]) -> Int { weights.sum(weight => weight.abs()) + 1 }
 
 type Choice = skip_fetched | skip_uploaded | pair
 
@@ -332,7 +370,7 @@ fn fill_band(fetched: [Fetched], uploaded: [Song]) -> Band {
 
   // One more pair is worth more than all the weights together.
   weights = weigh(fetched, uploaded)
-  pair_score = weights.sum(weight => weight.abs()) + 1
+  pair_score = outweighing(weights)
 
   // The best score so far on each diagonal.
   var scores = List.filled(band.width(), 0) + [outside]

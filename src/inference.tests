@@ -35,6 +35,43 @@ test "so is one that could be of a pinned entry instead" {
   expect infer(fetched + listed("bc"), songs("bca")) == [:keep(2), :keep(3), :move(1)]
 }
 
+test "a track that the sender has moved is the one that's moved, even if it's pinned" {
+  (a, b) = (Fetched { song: "a" }, Fetched { song: "b" })
+  moved = Fetched { song: "m", standing: each(:listed, :pinned, :gone), was_moved: true }
+  expect infer([moved, a], songs("am")) == [:keep(1), :move(0)]
+  expect infer([a, moved], songs("ma")) == [:move(1), :keep(0)]
+
+  // But not if that needs more moves.
+  expect infer([moved, a, b], songs("mba")) == [:keep(0), :move(2), :keep(1)]
+}
+
+test "a removal of an entry that's already gone counts for more than that" {
+  fetched = [Fetched { song: "a", standing: :gone }, Fetched { song: "a", was_moved: true }]
+  expect infer(fetched, songs("a")) == [:keep(1)]
+}
+
+test "a pinned appearance isn't removed just because the sender has moved it" {
+  fetched = [Fetched { song: "a" }, Fetched { song: "a", standing: :pinned, was_moved: true }]
+  expect infer(fetched, songs("a")) == [:keep(1)]
+}
+
+test "the longest list can have every concern at once" {
+  fetched = List.filled_by(10_000, at => {
+    standing: Standing = if at == 1 or at == 2 {
+      :listed
+    } else if at % 3 == 0 {
+      :pinned
+    } else {
+      :gone
+    }
+
+    Fetched { song: "{at % 3}", standing, was_moved: true }
+  })
+
+  uploaded = songs("{"0".repeat(3_334)}22")
+  expect outweighing(weigh(fetched, uploaded)) * 10_000 < 1 << 62
+}
+
 test "an entry that the sender has removed is the missing one, even if that needs more moves" {
   fetched = listed("abc") + [Fetched { song: "a", standing: :withdrawn }]
   expect infer(fetched, songs("bca")) == [:keep(1), :keep(2), :move(0)]
@@ -90,7 +127,7 @@ fn expect_best_reading(fetched: [Fetched], uploaded: [Song]) {
   for at, item in fetched {
     if item.standing is not :withdrawn {
       expect used.has(at)
-        or not used.any(other => fetched[other] == Fetched { ..item, standing: :withdrawn })
+        or not used.any(it => fetched[it].song == item.song and fetched[it].standing is :withdrawn)
     } else if used.has(at) {
       rest[at].standing = :gone
     }
@@ -105,8 +142,12 @@ fn expect_best_reading(fetched: [Fetched], uploaded: [Song]) {
 
 type Letter = a | b | c | d
 
-test "any upload is explained by the fewest moves" (before: [(Letter, Standing)], after: [Letter]) {
-  fetched = before.map(((letter, standing)) => Fetched { song: letter.name, standing })
+test "any upload is explained by the fewest moves" (
+  before: [(Letter, Standing, Bool)],
+  after: [Letter],
+) {
+  fetched =
+    before.map(((it, standing, was_moved)) => Fetched { song: it.name, standing, was_moved })
   expect_best_reading(fetched, after.map(letter => Song(letter.name)))
 }
 
@@ -209,4 +250,21 @@ test "no equally short reading would remove fewer tracks, or run into fewer pins
     if contested <= 1 { expect harm.1 == least.1 }
     if contested == 0 { expect harm.2 == least.2 }
   }
+}
+
+// A song that the upload lacks would take a search too, so these lists lack none.
+test "none would move more of the tracks that the sender has, or then fewer pins" (seed: u64) {
+  var rng = random.new(seed)
+  for _ in 0..50 {
+    fetched = drawn_case(edit rng).fetched.map(it => Fetched { ..it, was_moved: rng.below(2) == 0 })
+    var uploaded = fetched.map(item => item.song)
+    rng.shuffle(edit uploaded)
+    kept = infer(fetched, uploaded)
+      .filter_map(it => if it is :keep(from) { fetched[from] } else { none })
+    expect misfit(kept) == Case { fetched, uploaded }.shortest_readings().map(misfit).sorted()[0]
+  }
+}
+
+fn misfit(kept: [Fetched]) -> (Int, Int) {
+  (kept.count(item => item.was_moved), -kept.count(item => item.standing is :pinned))
 }

@@ -29,7 +29,7 @@ pub fn interpret(tracks: Tracks, sender: Str, base: Int, songs: [Song]) -> Uploa
 
   // Tracks that change places can be read as a move of either. A move that has been made already
   // leaves a pin alone, and mustn't be made again by moving the other track.
-  plain = read_without_pins(tracks, sender, base, songs)
+  plain = read_sparing(Set(), tracks, sender, base, songs)
   if tracks.pinned.is_empty() { return plain }
   Moves { made, to_make } = moves_in(tracks, plain)
   removals = left_out(tracks, plain, sent_ids(tracks, seen_slots(tracks, base), plain.steps))
@@ -38,17 +38,6 @@ pub fn interpret(tracks: Tracks, sender: Str, base: Int, songs: [Song]) -> Uploa
   sparing = read_sparing(tracks.pinned, tracks, sender, base, songs)
   repeated = made.intersection(own_moves(tracks, sender, base))
   if moves_in(tracks, sparing).made.has_all(repeated) { sparing } else { plain }
-}
-
-fn read_without_pins(tracks: Tracks, sender: Str, base: Int, songs: [Song]) -> Upload {
-  upload = read_sparing(Set(), tracks, sender, base, songs)
-  moved_back = undone_moves(tracks, upload)
-  if moved_back.is_empty() or moves_to_make(tracks, upload) == 0 { return upload }
-
-  // Nor must an undone move.
-  others = Set.of(tracks.entries().map(entry => entry.id)).difference(moved_back)
-  as_before = read_sparing(others, tracks, sender, base, songs)
-  if moves_to_make(tracks, as_before) < moves_to_make(tracks, upload) { as_before } else { upload }
 }
 
 // Of the shortest readings, this prefers one that leaves the entries with these ids alone.
@@ -60,13 +49,14 @@ fn read_sparing(spared: Set<Int>, tracks: Tracks, sender: Str, base: Int, songs:
     and is_thrifty(result.steps, seen)
 
   (latest, undone) = (tracks.latest_slots(), undone_removals(tracks, sender, base))
+  moved = own_moves(tracks, sender, base)
   fetched = tracks.slots.filter(slot => slot.is_in(base)).map(slot => {
     Entry { id, song } = slot.entry
-    standing = standing_of(tracks.slots[latest[id]], sender, spared)
+    (standing, was_moved) = (standing_of(tracks.slots[latest[id]], sender, spared), moved.has(id))
     if undone.has(id) and standing is not :withdrawn {
-      Fetched { song, standing: :withdrawn, if_sent_back: standing }
+      Fetched { song, standing: :withdrawn, if_sent_back: standing, was_moved }
     } else {
-      Fetched { song, standing }
+      Fetched { song, standing, was_moved }
     }
   })
 

@@ -222,11 +222,19 @@ test "an undone move isn't known again in an upload that can be read with fewer"
   expect send(edit tracks, "bo", 1, "eab") == Changes { removed: 2, moved: 1 }
 }
 
-test "a new move is still read as leaving a pin alone" {
-  var tracks = after_undo("abcd", "bcda", "ann")
+test "a new move is read as leaving a pin alone, unless its sender has moved the pinned track" {
+  (first, expected) = each(("abdc", "bacd"), ("bcda", "abcd"))
+  var tracks = after_undo("abcd", first, "ann")
   expect tracks.set_pinned(1, true)
   send(edit tracks, "bo", 1, "bacd")
-  expect spelled(tracks) == "bacd"
+  expect spelled(tracks) == expected
+}
+
+test "a drag that a friend had made first counts as the sender's too" {
+  var tracks = tracks_of("abcde")
+  for sender in ["cy", "bo"] { send(edit tracks, sender, 1, "acdeb") }
+  send(edit tracks, "bo", 1, "adebc")
+  expect spelled(tracks) == "adebc"
 }
 
 test "an appearance whose removal was undone is still the one that's missing" {

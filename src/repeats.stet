@@ -41,15 +41,6 @@ fn undone_removals(tracks: Tracks, sender: Str, base: Int) -> Set<Int> {
   ids
 }
 
-// The ids of the fetched entries that an undo has taken from where the sender had moved them.
-fn undone_moves(tracks: Tracks, upload: Upload) -> Set<Int> {
-  undone = tracks.slots.filter(slot => is_own(slot, upload) and slot.vacated?.origin is not none)
-  if undone.is_empty() { return Set() }
-
-  positions = positions_by_id(tracks, seen_slots(tracks, upload.base))
-  Set.of(undone.map(slot => slot.entry.id).filter(id => positions.has(id)))
-}
-
 // The ids of the entries that the sender's uploads have put somewhere since the version `base`,
 // even if that has been undone, or they found a friend's move to the same place.
 fn own_moves(tracks: Tracks, sender: Str, base: Int) -> Set<Int> {
@@ -73,8 +64,6 @@ fn moves_in(tracks: Tracks, upload: Upload) -> Moves {
 
   moves
 }
-
-fn moves_to_make(tracks: Tracks, upload: Upload) -> Size { moves_in(tracks, upload).to_make.size }
 
 // The positions at which the upload has a song just where its sender last put an entry that they
 // added.

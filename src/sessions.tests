@@ -360,31 +360,27 @@ fn Session.fetched(self, sender: Str, base: Int, spared: fn(Entry) -> Bool) -> L
       (true, false) => :listed
     }
 
+    was_moved = @has_moved(sender, entry, base)
     if removals.any(deed => deed.by == sender and not deed.is_undo) {
-      Fetched { song: entry.song, standing: :withdrawn, if_sent_back: standing }
+      Fetched { song: entry.song, standing: :withdrawn, if_sent_back: standing, was_moved }
     } else {
-      Fetched { song: entry.song, standing }
+      Fetched { song: entry.song, standing, was_moved }
     }
   })
 }
 
-// Whether the entry is away from a place where the sender had moved it since `base`, and it was an
-// undo that took it from there.
-fn Session.was_moved_back(self, entry: Entry, sender: Str, base: Int) -> Bool {
-  deeds = @deeds.filter(deed => deed.entry == entry and deed.version > base)
-  moves = deeds.filter(deed => deed.action == :moved and deed.by == sender and not deed.is_undo)
-  moves.any(move => {
-    @mark(entry, @versions.size - 1) != move.version
-      and deeds.last_where(deed => @mark(entry, deed.version - 1) == move.version)?.is_undo == true
-  })
+// Whether the sender has moved the entry since `base`, or was the first to repeat its last move.
+fn Session.has_moved(self, sender: Str, entry: Entry, base: Int) -> Bool {
+  moves =
+    @deeds.filter(deed => deed.entry == entry and deed.action == :moved and deed.version > base)
+  moves.any(deed => deed.by == sender and not deed.is_undo)
+    or (not moves.is_empty() and @tracks.seconded.get(entry.id)?.by == sender)
 }
 
 fn Session.upload(edit self, sender: Str, base: Int, list: [Song]) -> Turn {
   (seen, before) = (@versions[base], @versions[@versions.size - 1])
   fetched = @fetched(sender, base, entry => @pinned.has(entry.id))
   plain = @fetched(sender, base, _ => false)
-  as_before = @fetched(sender, base, entry => not @was_moved_back(entry, sender, base))
-  has_undone_move = seen.any(entry => @was_moved_back(entry, sender, base))
   tracks = @tracks
   upload = merge.interpret(@tracks, sender, base, list)
   outcome = merge.merge(edit @tracks, upload)
@@ -406,7 +402,6 @@ fn Session.upload(edit self, sender: Str, base: Int, list: [Song]) -> Turn {
 
   expect turn.is_read_as(inference.infer(fetched, list))
     or turn.is_read_as(inference.infer(plain, list))
-    or (has_undone_move and turn.is_read_as(inference.infer(as_before, list)))
 
   (added, removed, moved) = (turn.added(), turn.removed(), turn.moved())
   expect outcome.changes == Changes { added: added.size, removed: removed.size, moved: moved.size }
