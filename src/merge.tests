@@ -230,6 +230,25 @@ test "a new move is read as leaving a pin alone, unless its sender has moved the
   expect spelled(tracks) == expected
 }
 
+test "a move isn't made again when its sender drags a track beside it" {
+  var tracks = tracks_of("abcde")
+  send(edit tracks, "bo", 1, "acdbe")
+  send(edit tracks, "ann", 2, "bacde")
+  expect send(edit tracks, "bo", 1, "acbed") == Changes { moved: 1 } and spelled(tracks) == "baced"
+}
+
+test "nor when they add or move another appearance of its song" {
+  (base, first, second, changes) = each(
+    ("abc", "bca", "baca", Changes { added: 1 }),
+    ("aabcd", "abcda", "bcada", Changes { moved: 1 }),
+  )
+
+  var tracks = tracks_of(base)
+  send(edit tracks, "bo", 1, first)
+  expect tracks.set_pinned(tracks.effect_of(2).moved[0].id, each(false, true))
+  expect send(edit tracks, "bo", 1, second) == changes and spelled(tracks) == second
+}
+
 test "a drag that a friend had made first counts as the sender's too" {
   var tracks = tracks_of("abcde")
   for sender in ["cy", "bo"] { send(edit tracks, sender, 1, "acdeb") }
