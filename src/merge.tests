@@ -328,6 +328,57 @@ test "a second edit gives just its list, unless forgetting the first is shorter"
   }
 }
 
+// Each list that one drag makes of `word`, with the song that was dragged.
+fn drags_of(word: Str) -> List<(Song, Text)> {
+  var drags = List<(Song, Text)>()
+  for from, song in songs(word) {
+    rest = word[..from] + word[from + 1..]
+    for to in 0..word.size {
+      if to != from { drags.push((song, rest[..to] + song + rest[to..])) }
+    }
+  }
+
+  drags
+}
+
+test "a drag that has been undone isn't made again along with any drag of another track" {
+  for (_, first) in drags_of("abcdef") {
+    undone = after_undo("abcdef", first, "ann")
+    moved = undone.effect_of(2).moved[0]
+    for (song, second) in drags_of(first) {
+      if song == moved.song or shortest_readings(second)[0].size > 4 { continue }
+      var tracks = copy undone
+      expect send(edit tracks, "bo", 1, second) == Changes { moved: 1 }
+      expect not tracks.effect_of(4).moved.has(moved)
+    }
+  }
+}
+
+test "after any two drags among repeated songs, going on from them moves nothing" {
+  base = each("abacb", "aabab", "abcada")
+  for (_, first) in drags_of(base) {
+    for (_, second) in drags_of(first) {
+      var tracks = tracks_of(base)
+      for word in [first, second] { send(edit tracks, "bo", 1, word) }
+      expect send(edit tracks, "bo", 1, "{second}x") == Changes { added: 1 }
+    }
+  }
+}
+
+test "nor does going on from any one upload, whatever the host has done since" (seed: u64) {
+  var rng = random.new(seed)
+  for _ in 0..100 {
+    base = List.filled_by(2 + rng.below(7), _ => Text(["a", "b", "c"][rng.below(3)])).join("")
+    var tracks = tracks_of(base)
+    word = after_drags(edit rng, after_drags(edit rng, base))
+    send(edit tracks, "bo", 1, word)
+    send(edit tracks, "ann", tracks.version, after_drags(edit rng, word)[rng.below(2)..])
+    for entry in tracks.entries() { expect tracks.set_pinned(entry.id, rng.below(3) == 0) }
+    outcome = merge(edit tracks, interpret(tracks, "bo", 1, songs("{word}x")))
+    expect outcome == Outcome { changes: Changes { added: 1 }, conflicts: [] }
+  }
+}
+
 type Letter = a | b | c
 type Friend = ann | bo
 data Sent { sender: Friend, age: u8, letters: List<Letter>, pin: u8 }
