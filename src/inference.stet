@@ -69,9 +69,9 @@ pub fn infer(fetched: [Fetched], uploaded: [Song]) -> List<Step> {
   shortest_reading(limit_withdrawn(fetched, uploaded), uploaded)
 }
 
-// If a song was both moved and added, either step could be either of its new appearances. This puts
-// its additions at these positions first.
-pub fn prefer_adding_at(positions: Set<Size>, steps: [Step], uploaded: [Song]) -> List<Step> {
+// If a song has several moves and additions, any of them could stand for any of its appearances
+// that aren't kept. This puts as many as it can at the positions where they're `wanted`.
+pub fn prefer_at(wanted: Map<Size, Step>, steps: [Step], uploaded: [Song]) -> List<Step> {
   claim every fetched: [Song] {
     if spells(steps, fetched, uploaded) { spells(result, fetched, uploaded) }
   }
@@ -79,21 +79,24 @@ pub fn prefer_adding_at(positions: Set<Size>, steps: [Step], uploaded: [Song]) -
   claim every step: Step { result.has(step) == steps.has(step) }
   claim if is_orderly(steps) { is_orderly(result) }
 
-  var elsewhere = Map<Text, Deque<Size>>()
+  // Where each step is, or has been, without being wanted there.
+  var elsewhere = Map<Step, Deque<Size>>()
   for at, step in steps {
-    if step is :add(song) and not positions.has(at) {
-      elsewhere.get_or_insert(song, Deque()).push_back(at)
-    }
+    if wanted.get(at) != step { elsewhere.get_or_insert(step, Deque()).push_back(at) }
   }
 
   var swapped = copy steps
-  for at, song in uploaded {
-    if positions.has(at)
-        and swapped[at] is :move(_)
-        and edit elsewhere.get(song) is some(others)
+  for at, step in wanted {
+    while swapped[at] != step
+        and edit elsewhere.get(step) is some(others)
         and others.pop_front() is some(other) {
-      if swapped[other] != :add(song) { panic("each addition is swapped once at most") }
+      if swapped[other] != step or wanted.get(other) == step { continue }
+      if uploaded[other] != uploaded[at] or step is :keep(_) or swapped[at] is :keep(_) {
+        panic("only the moves and additions of one song change places")
+      }
+
       swapped.swap(at, other)
+      elsewhere.get_or_insert(swapped[other], Deque()).push_back(other)
     }
   }
 

@@ -62,9 +62,9 @@ fn read_sparing(spared: Set<Int>, tracks: Tracks, sender: Str, base: Int, songs:
 
   prove fetched.map(item => item.song) == seen  // This step only keeps the proof quick.
   upload = Upload { sender, base, steps: inference.infer(fetched, songs) }
-  repeated = repeated_additions(tracks, upload, songs)
+  repeated = repeated_steps(tracks, upload, songs, moved)
   if repeated.is_empty() { return upload }
-  Upload { ..upload, steps: inference.prefer_adding_at(repeated, upload.steps, songs) }
+  Upload { ..upload, steps: inference.prefer_at(repeated, upload.steps, songs) }
 }
 
 // What has become of an entry, given its latest slot.

@@ -65,26 +65,26 @@ fn moves_in(tracks: Tracks, upload: Upload) -> Moves {
   moves
 }
 
-// The positions at which the upload has a song just where its sender last put an entry that they
-// added.
-fn repeated_additions(tracks: Tracks, upload: Upload, songs: [Song]) -> Set<Size> {
-  added = own_additions(tracks, upload)
-  if added.is_empty() { return Set() }
+// By position, the steps that would put a song just where its sender has put it before. `own` has
+// the ids of the entries that they've added or moved.
+fn repeated_steps(tracks: Tracks, upload: Upload, songs: [Song], own: Set<Int>) -> Map<Size, Step> {
+  if own.is_empty() { return Map() }
 
-  // Moves that have been made already are matched too, so that an addition can't take their place.
+  // Friends' moves are matched too, so that a step of the sender's can't take their place.
   (seen, steps) = (seen_slots(tracks, upload.base), Set.of(upload.steps))
+  added = own_additions(tracks, upload)
   done = repeatable_steps(tracks, seen, upload, added)
   placed = List.filled_by(done.size, at => {
     Entry { id, song } = tracks.slots[at].entry
     if steps.has(try done[at]) and (added.get(id) else at) == at { some(song) } else { none }
   })
 
-  pairs = pairs_in_gaps(kept_slots(seen, upload.steps), placed, songs)
-  Set.of(pairs.filter_map(((at, position)) => if done[at] is some(:add(_)) {
-    position
-  } else {
-    none
-  }))
+  var repeated = Map<Size, Step>()
+  for (at, position) in pairs_in_gaps(kept_slots(seen, upload.steps), placed, songs) {
+    if own.has(tracks.slots[at].entry.id) and done[at] is some(step) { repeated[position] = step }
+  }
+
+  repeated
 }
 
 // For each slot, the step by which this upload would only fill it again, if there's one. That's a

@@ -81,10 +81,13 @@ fn Turn.removed(self) -> List<Entry> { @before.filter(entry => not @after.has(en
 
 fn Turn.moved(self) -> List<Entry> { @before.filter(entry => @moves(entry)) }
 
-// If the sender has added a song already, its additions may have changed places with its moves.
-fn Turn.is_read_as(self, inferred: [Step]) -> Bool {
+// If the sender has added or moved a song already, its additions and moves may have changed places.
+fn Turn.is_read_as(self, fetched: [Fetched]) -> Bool {
+  inferred = inference.infer(fetched, @sent)
   for at, step in inferred {
-    may_differ = step is not :keep(_) and appearances(@own_deeds(:added), @sent[at]) > 0
+    is_own = appearances(@own_deeds(:added), @sent[at]) > 0
+      or fetched.any(item => item.was_moved and item.song == @sent[at])
+    may_differ = step is not :keep(_) and is_own
     if @steps.count(it => it == step) != inferred.count(it => it == step) { return false }
     if @steps[at] != step and not may_differ { return false }
   }
@@ -400,8 +403,7 @@ fn Session.upload(edit self, sender: Str, base: Int, list: [Song]) -> Turn {
     conflicts: outcome.conflicts,
   }
 
-  expect turn.is_read_as(inference.infer(fetched, list))
-    or turn.is_read_as(inference.infer(plain, list))
+  expect turn.is_read_as(fetched) or turn.is_read_as(plain)
 
   (added, removed, moved) = (turn.added(), turn.removed(), turn.moved())
   expect outcome.changes == Changes { added: added.size, removed: removed.size, moved: moved.size }
