@@ -31,7 +31,7 @@ Uploads:
 - If an upload lacks appearances of a song, the fetched ones that its sender has already removed are the missing ones first, even if that needs more moves.
 - If it has extra appearances, the ones that its sender has already added are those first, and only the rest are new. One in another place is moved and keeps its id, and can meet a pin, a move or a removal like any other. Those that are still in the list are moved first, and adding an entry isn't moving it, so that alone is no conflict.
 - Both of those count what any of the member's players has done since the version that's sent, and nothing that another member has. A removal that a pin stopped, or that a friend had made first, isn't one of theirs.
-- Where two readings of an upload need equally few moves, the service takes a removal as being of an entry that's already gone. After that it takes as moved the tracks that the sender has already moved since their version, even if that was undone, and after that it leaves pinned entries alone. Otherwise, of two appearances side by side, the second is the one added or removed.
+- Where two readings of an upload need equally few moves, the service takes a removal as being of an entry that's already gone. After that it takes as moved the tracks that the sender has already moved since their version, even if that was undone, and after that it leaves pinned entries alone. Then it looks for one that has the sender's moves where they made them. Otherwise, of two appearances side by side, the second is the one added or removed.
 - A move that has been made already, by anyone, leaves a pin alone. An upload isn't read as going around a pin if that would make one of its sender's earlier moves again, so the pin refuses the new move instead.
 - An added or moved track goes where its neighbors were in the sender's version, even if they've since moved or gone, and after anything that others have put there.
 - A member's upload of the same songs from the same version is a retry, for their latest 100 uploads. Its reply has today's list, and no changes or conflicts. But if the first reply gave that same version back, the upload is tried afresh, since a pin may have been lifted.

@@ -12,12 +12,14 @@ pub type Song = Text where 1 <= it.size <= 200
 pub type Standing = listed | pinned | gone | withdrawn
 
 // `if_sent_back` is what a withdrawn entry counts as if the upload has it after all. That's `gone`,
-// unless an undo has restored it. An entry `was_moved` if the sender has moved it since.
+// unless an undo has restored it. An entry `was_moved` if the sender has moved it since, and it
+// `fits` if keeping it lets those moves stand as they were made.
 pub data Fetched {
   song: Song,
   standing: Standing = :listed,
   if_sent_back: Standing = :gone,
   was_moved: Bool = false,
+  fits: Bool = false,
 }
 
 // Where one item of the uploaded list came from. The numbers are positions in the fetched list, and
@@ -295,11 +297,12 @@ fn tallies_of(fetched: [Fetched], uploaded: [Song]) -> Map<Text, Tally> {
 
 // What may follow from keeping a fetched entry in its place, from what matters least. To keep one
 // that's gone can mean removing another appearance of its song instead.
-type Concern = spares_a_pin | forgets_a_move | may_cost_a_track | will_cost_a_track
+type Concern = fits | spares_a_pin | forgets_a_move | may_cost_a_track | will_cost_a_track
 
 fn Concern.applies_to(self, item: Fetched, tally: Tally) -> Bool {
   is_costly = item.standing is :gone and tally.still_there > 0 and tally.lacking() > tally.withdrawn
   match self {
+    :fits => item.fits
     :spares_a_pin => item.standing is :pinned
 
     // Where the upload lacks a song, not keeping a pinned entry may remove it instead of moving it.
@@ -310,17 +313,19 @@ fn Concern.applies_to(self, item: Fetched, tally: Tally) -> Bool {
   }
 }
 
+// In the longest list, a reading's score can pass 2^63.
+type Score = i128
+
 // What it's worth to keep each fetched entry in its place, where readings need equally few moves.
-// Each concern counts for more than all the lesser ones together. Only `forgets_a_move` shares its
-// entries with another, so with 10,000 entries a reading's score is under 2^62.
-fn weigh(fetched: [Fetched], uploaded: [Song]) -> List<Int> {
+// Each concern counts for more than all the lesser ones together.
+fn weigh(fetched: [Fetched], uploaded: [Song]) -> List<Score> {
   tallies = tallies_of(fetched, uploaded)
-  var weights = List.filled(fetched.size, 0)
+  var weights = List.filled(fetched.size, Score(0))
   for concern in Concern.all {
     worth = outweighing(weights)
     for at, item in fetched {
       if concern.applies_to(item, tallies[item.song]) {
-        weights[at] += if concern is :spares_a_pin { worth } else { -worth }
+        weights[at] += if concern is :fits | :spares_a_pin { worth } else { -worth }
       }
     }
   }
@@ -328,7 +333,7 @@ fn weigh(fetched: [Fetched], uploaded: [Song]) -> List<Int> {
   weights
 }
 
-fn outweighing(weights: [Int]) -> Int { weights.sum(weight => weight.abs()) + 1 }
+fn outweighing(weights: [Score]) -> Score { weights.sum(weight => weight.abs()) + 1 }
 
 type Choice = skip_fetched | skip_uploaded | pair
 
@@ -362,7 +367,7 @@ fn Band.choose(edit self, row: Int, column: Int, choice: Choice) {
 }
 
 // The score of a cell that's outside the band, which is never chosen.
-const outside = -1
+const outside: Score = -1
 
 fn fill_band(fetched: [Fetched], uploaded: [Song]) -> Band {
   var band = Band(fetched, uploaded)
@@ -376,11 +381,11 @@ fn fill_band(fetched: [Fetched], uploaded: [Song]) -> Band {
   pair_score = outweighing(weights)
 
   // The best score so far on each diagonal.
-  var scores = List.filled(band.width(), 0) + [outside]
+  var scores = List.filled(band.width(), Score(0)) + [outside]
   for row, item in fetched {
     number = if item.standing is :withdrawn { none } else { numbers.get(item.song) }
     gain = pair_score + weights[row]
-    var left = if row < band.behind { 0 } else { outside }
+    var left: Score = if row < band.behind { 0 } else { outside }
     for column in max(row - band.behind, 0)..min(row + band.ahead + 1, columns.size) {
       diagonal = band.diagonal(row, column)
       var best = scores[diagonal + 1], choice = Choice.skip_fetched

@@ -56,20 +56,19 @@ test "a pinned appearance isn't removed just because the sender has moved it" {
 }
 
 test "the longest list can have every concern at once" {
+  standings: List<Standing> = [:pinned, :listed, :gone, :gone]
   fetched = List.filled_by(10_000, at => {
-    standing: Standing = if at == 1 or at == 2 {
-      :listed
-    } else if at % 3 == 0 {
-      :pinned
+    item = if at == 2 or at == 3 {
+      Fetched { song: "{at}" }
     } else {
-      :gone
+      Fetched { song: "{at % 4}", standing: standings[at % 4] }
     }
 
-    Fetched { song: "{at % 3}", standing, was_moved: true }
+    Fetched { ..item, was_moved: true, fits: true }
   })
 
-  uploaded = songs("{"0".repeat(3_334)}22")
-  expect outweighing(weigh(fetched, uploaded)) * 10_000 < 1 << 62
+  uploaded = songs("0123" + "013".repeat(2_498))
+  expect infer(fetched, uploaded).all(step => step is :keep(_))
 }
 
 test "an entry that the sender has removed is the missing one, even if that needs more moves" {
@@ -86,11 +85,11 @@ test "if they've removed more than the upload lacks, it sends back those that it
 }
 
 // The most songs that can keep their order, and the most that they can weigh, from the whole table.
-fn best_kept(fetched: [Fetched], uploaded: [Song]) -> (Int, Int) {
+fn best_kept(fetched: [Fetched], uploaded: [Song]) -> (Int, Score) {
   weights = weigh(fetched, uploaded)
-  var above = List.filled(uploaded.size + 1, (0, 0))
+  var above = List.filled(uploaded.size + 1, (0, Score(0)))
   for from, item in fetched {
-    var row: List<(Int, Int)> = [(0, 0)]
+    var row: List<(Int, Score)> = [(0, 0)]
     for at, song in uploaded {
       var best = if row[at] < above[at + 1] { above[at + 1] } else { row[at] }
       paired = (above[at].0 + 1, above[at].1 + weights[from])
@@ -143,11 +142,16 @@ fn expect_best_reading(fetched: [Fetched], uploaded: [Song]) {
 type Letter = a | b | c | d
 
 test "any upload is explained by the fewest moves" (
-  before: [(Letter, Standing, Bool)],
+  before: [(Letter, Standing, Bool, Bool)],
   after: [Letter],
 ) {
-  fetched =
-    before.map(((it, standing, was_moved)) => Fetched { song: it.name, standing, was_moved })
+  fetched = before.map(((it, standing, was_moved, fits)) => Fetched {
+    song: it.name,
+    standing,
+    was_moved,
+    fits,
+  })
+
   expect_best_reading(fetched, after.map(letter => Song(letter.name)))
 }
 
@@ -256,7 +260,8 @@ test "no equally short reading would remove fewer tracks, or run into fewer pins
 test "none would move more of the tracks that the sender has, or then fewer pins" (seed: u64) {
   var rng = random.new(seed)
   for _ in 0..50 {
-    fetched = drawn_case(edit rng).fetched.map(it => Fetched { ..it, was_moved: rng.below(2) == 0 })
+    fetched = drawn_case(edit rng).fetched
+      .map(it => Fetched { ..it, was_moved: rng.below(2) == 0, fits: rng.below(2) == 0 })
     var uploaded = fetched.map(item => item.song)
     rng.shuffle(edit uploaded)
     kept = infer(fetched, uploaded)

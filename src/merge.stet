@@ -49,14 +49,15 @@ fn read_sparing(spared: Set<Int>, tracks: Tracks, sender: Str, base: Int, songs:
     and is_thrifty(result.steps, seen)
 
   (latest, undone) = (tracks.latest_slots(), undone_removals(tracks, sender, base))
-  moved = own_moves(tracks, sender, base)
+  (moved, fitting) = (own_moves(tracks, sender, base), fitting_ids(tracks, sender, base, songs))
   fetched = tracks.slots.filter(slot => slot.is_in(base)).map(slot => {
     Entry { id, song } = slot.entry
-    (standing, was_moved) = (standing_of(tracks.slots[latest[id]], sender, spared), moved.has(id))
+    standing = standing_of(tracks.slots[latest[id]], sender, spared)
+    item = Fetched { song, standing, was_moved: moved.has(id), fits: fitting.has(id) }
     if undone.has(id) and standing is not :withdrawn {
-      Fetched { song, standing: :withdrawn, if_sent_back: standing, was_moved }
+      Fetched { ..item, standing: :withdrawn, if_sent_back: standing }
     } else {
-      Fetched { song, standing, was_moved }
+      item
     }
   })
 

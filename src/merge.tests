@@ -249,6 +249,14 @@ test "nor when they add or move another appearance of its song" {
   expect send(edit tracks, "bo", 1, second) == changes and spelled(tracks) == second
 }
 
+test "a pin refuses a new move that could only get around it by making an earlier one again" {
+  var tracks = tracks_of("abcde")
+  send(edit tracks, "bo", 1, "acdbe")
+  send(edit tracks, "ann", 2, "bacde")
+  expect tracks.set_pinned(4, true)
+  expect send(edit tracks, "bo", 1, "acbed") == Changes {}
+}
+
 test "a drag that a friend had made first counts as the sender's too" {
   var tracks = tracks_of("abcde")
   for sender in ["cy", "bo"] { send(edit tracks, sender, 1, "acdeb") }

@@ -41,13 +41,36 @@ fn undone_removals(tracks: Tracks, sender: Str, base: Int) -> Set<Int> {
   ids
 }
 
-// The ids of the entries that the sender's uploads have put somewhere since the version `base`,
-// even if that has been undone, or they found a friend's move to the same place.
+// Whether one of the sender's uploads has put the slot's entry there since the version `base`. It
+// counts even if that has been undone, or if it only repeated a friend's move.
+fn is_own_place(tracks: Tracks, slot: Slot, sender: Str, base: Int) -> Bool {
+  stamp = match tracks.seconded.get(slot.entry.id) {
+    some(second) if second.by == sender and second.version == slot.placed().version => second
+    else => slot.filled
+  }
+
+  stamp.version > base and stamp.by == sender
+}
+
+// The ids of the entries that the sender has added or moved since the version `base`.
 fn own_moves(tracks: Tracks, sender: Str, base: Int) -> Set<Int> {
-  stamps = tracks.slots.map(slot => (slot.entry.id, slot.filled))
-    + tracks.seconded.map((id, stamp) => (id, stamp))
-  own = stamps.filter(((_, stamp)) => stamp.version > base and stamp.by == sender)
-  Set.of(own.map(((id, _)) => id))
+  own = tracks.slots.filter(slot => is_own_place(tracks, slot, sender, base))
+  Set.of(own.map(slot => slot.entry.id))
+}
+
+// If the sender has moved any fetched entry, this matches as many of the songs as it can with where
+// they fetched them or have put them since. It returns the ids of those that are where they were.
+pub fn fitting_ids(tracks: Tracks, sender: Str, base: Int, songs: [Song]) -> Set<Int> {
+  moved = own_moves(tracks, sender, base)
+  if not tracks.slots.any(slot => slot.is_in(base) and moved.has(slot.entry.id)) { return Set() }
+
+  places = tracks.slots.filter(slot => slot.is_in(base) or is_own_place(tracks, slot, sender, base))
+  pairs = pairing.longest(songs, places.map(slot => slot.entry.song))
+  Set.of(pairs.filter_map(((_, at)) => if places[at].is_in(base) {
+    places[at].entry.id
+  } else {
+    none
+  }))
 }
 
 // The ids of the fetched entries that an upload moves, by whether that has been done already.

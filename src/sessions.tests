@@ -350,24 +350,26 @@ fn Session.record(edit self, effect: Effect, by: Str, base: Int, undoes: Int? = 
 
 fn Session.mark(self, entry: Entry, version: Int) -> Int { @marks[version].get(entry.id) else 0 }
 
-// What has become of each entry of the version `base`, if those in `spared` count as pinned.
-fn Session.fetched(self, sender: Str, base: Int, spared: fn(Entry) -> Bool) -> List<Fetched> {
+// What has become of each entry of the version `base`, if those in `spared` count as pinned. Which
+// ones fit the sender's earlier moves depends on the slots, so the record takes that as given.
+fn Session.fetched(self, sender: Str, base: Int, list: [Song], spared: Set<Int>) -> List<Fetched> {
+  fitting = merge.fitting_ids(@tracks, sender, base, list)
   @versions[base].map(entry => {
     removals = @deeds.filter(deed => {
       deed.action == :removed and deed.entry == entry and deed.version > base
     })
 
-    standing: Standing = match (@tracks.entries().has(entry), spared(entry)) {
+    standing: Standing = match (@tracks.entries().has(entry), spared.has(entry.id)) {
       (false, _) => :gone
       (true, true) => :pinned
       (true, false) => :listed
     }
 
-    was_moved = @has_moved(sender, entry, base)
+    (was_moved, fits) = (@has_moved(sender, entry, base), fitting.has(entry.id))
     if removals.any(deed => deed.by == sender and not deed.is_undo) {
-      Fetched { song: entry.song, standing: :withdrawn, if_sent_back: standing, was_moved }
+      Fetched { song: entry.song, standing: :withdrawn, if_sent_back: standing, was_moved, fits }
     } else {
-      Fetched { song: entry.song, standing, was_moved }
+      Fetched { song: entry.song, standing, was_moved, fits }
     }
   })
 }
@@ -382,8 +384,7 @@ fn Session.has_moved(self, sender: Str, entry: Entry, base: Int) -> Bool {
 
 fn Session.upload(edit self, sender: Str, base: Int, list: [Song]) -> Turn {
   (seen, before) = (@versions[base], @versions[@versions.size - 1])
-  fetched = @fetched(sender, base, entry => @pinned.has(entry.id))
-  plain = @fetched(sender, base, _ => false)
+  (fetched, plain) = (@fetched(sender, base, list, @pinned), @fetched(sender, base, list, Set()))
   tracks = @tracks
   upload = merge.interpret(@tracks, sender, base, list)
   outcome = merge.merge(edit @tracks, upload)
