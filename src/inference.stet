@@ -366,37 +366,44 @@ fn Band.choose(edit self, row: Int, column: Int, choice: Choice) {
   @cells[cell / 4] |= u8(Int(choice)) << (cell % 4 * 2)
 }
 
-// The score of a cell that's outside the band, which is never chosen.
+// The score of a column that the band hasn't reached.
 const outside: Score = -1
 
+// A cell is as good as the one above it, and so skips its fetched song, unless a pair in its own
+// row does better. So only those cells are visited, which is few unless a song is often repeated.
 fn fill_band(fetched: [Fetched], uploaded: [Song]) -> Band {
-  var band = Band(fetched, uploaded)
-
-  // The inner loop compares numbers in place of texts.
-  var numbers = Map<Text, Int>()
-  columns = uploaded.map(song => numbers.get_or_insert(song, numbers.size))
+  var band = Band(fetched, uploaded), columns = Map<Text, List<Size>>()
+  for column, song in uploaded { columns.get_or_insert(song, []).push(column) }
 
   // One more pair is worth more than all the weights together.
   weights = weigh(fetched, uploaded)
   pair_score = outweighing(weights)
 
-  // The best score so far on each diagonal.
-  var scores = List.filled(band.width(), Score(0)) + [outside]
+  // The best score so far for each number of uploaded songs.
+  var scores =
+    List.filled_by(uploaded.size + 1, count => if count <= band.ahead { Score(0) } else { outside })
   for row, item in fetched {
-    number = if item.standing is :withdrawn { none } else { numbers.get(item.song) }
-    gain = pair_score + weights[row]
-    var left: Score = if row < band.behind { 0 } else { outside }
-    for column in max(row - band.behind, 0)..min(row + band.ahead + 1, columns.size) {
-      diagonal = band.diagonal(row, column)
-      var best = scores[diagonal + 1], choice = Choice.skip_fetched
-      if left > best { (best, choice) = (left, :skip_uploaded) }
-      if number == columns[column] and scores[diagonal] + gain > best {
-        (best, choice) = (scores[diagonal] + gain, :pair)
-      }
+    end = min(row + band.ahead + 1, uploaded.size)
+    if item.standing is not :withdrawn and columns.get(item.song) is some(all) {
+      matches =
+        all[all.partition_point(at => at < row - band.behind)..all.partition_point(at => at < end)]
+      gain = pair_score + weights[row]
+      for nth, column in reverse matches {
+        // Of two pairs that are as good, the earlier is taken.
+        if nth > 0 and scores[matches[nth - 1]] == scores[column] { continue }
 
-      band.choose(row, column, choice)
-      scores[diagonal] = best
-      left = best
+        score = scores[column] + gain
+        for at in column..end {
+          if scores[at + 1] >= score { break }
+          scores[at + 1] = score
+          band.choose(row, at, if at == column { :pair } else { :skip_uploaded })
+        }
+      }
+    }
+
+    if scores[end] == outside {
+      scores[end] = scores[end - 1]
+      band.choose(row, end - 1, :skip_uploaded)
     }
   }
 

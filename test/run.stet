@@ -85,6 +85,21 @@ fn miss_replies(api: web.Client, variety: Int) {
   if variety < longest_list and left.songs.size != longest_list / 2 { panic("a song was lost") }
 }
 
+// A new order that meets a pin is read twice, once without the pin.
+fn go_on_past_a_pin(api: web.Client, variety: Int) {
+  id = api.post_json<Created>("/playlists", `{"name":"In the tunnel"}`).id
+  fetched = upload(api, id, fetch(api, id).version, shuffled_songs(variety, 0)).version
+  songs = shuffled_songs(variety, 1)[1..] + ["x"]
+  _ = upload(api, id, fetched, songs[..longest_list - 1])
+  for entry in 1..=10 {
+    _ = api.request("/playlists/{id}/entries/{entry}/pin", web.Request { method: "PUT" })
+  }
+
+  repeated = timed("repeating an order after a pin", () => upload(api, id, fetched, songs))
+  if repeated.songs != songs { panic("a repeated order has changed") }
+  _ = timed("another order", () => upload(api, id, fetched, shuffled_songs(variety, 2)))
+}
+
 fn undo(api: web.Client, id: Str, number: Int) -> WholeList {
   api.post("/playlists/{id}/history/{number}/undo", :empty).parse_json<WholeList>()
 }
@@ -112,7 +127,11 @@ fn undo_largest_changes(api: web.Client) {
 fn main() {
   var server = start()
   api = join("ann")
-  for variety in [2, longest_list] { miss_replies(api, variety) }
+  for variety in [2, longest_list] {
+    miss_replies(api, variety)
+    go_on_past_a_pin(api, variety)
+  }
+
   undo_largest_changes(api)
 
   id = api.post_json<Created>("/playlists", `{"name":"Road trip"}`).id
