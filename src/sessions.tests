@@ -75,6 +75,23 @@ fn Turn.moves(self, entry: Entry) -> Bool {
     and (@last_to(:moved, entry) is none or @conflict_on(entry) is not none)
 }
 
+// Today's entries that the upload has. It may not have all of those that its sender added.
+fn Turn.shared(self) -> List<Entry> {
+  @before.filter(entry => @step_for(entry) is not none or @may_stand_for_addition(entry))
+}
+
+// Whether the upload has these entries' songs in this order, apart from its fetched entries that
+// have gone.
+fn Turn.has_in_order(self, entries: [Entry]) -> Bool {
+  var found = 0
+  for at, step in @steps {
+    if step is :keep(from) | :move(from) and not @before.has(@seen[from]) { continue }
+    if entries.get(found)?.song == @sent[at] { found += 1 }
+  }
+
+  found == entries.size
+}
+
 fn Turn.added(self) -> List<Entry> { @after.filter(entry => not @before.has(entry)) }
 
 fn Turn.removed(self) -> List<Entry> { @before.filter(entry => not @after.has(entry)) }
@@ -523,9 +540,55 @@ fn turns_with_lost_replies(seed: u64, has_undos: Bool) -> (List<Turn>, Session) 
   (turns, session)
 }
 
+// Today's order of what the sender has fetched or added, give or take a few songs. Those that have
+// gone are anywhere.
+fn Session.agreeing_list(self, edit rng: random.Rng, sender: Str, base: Int) -> List<Song> {
+  (seen, today) = (@versions[base], @tracks.entries())
+  var list = songs_of(today.filter(entry => {
+    is_own = @deeds.any(deed => {
+      deed.entry == entry and deed.action == :added and deed.by == sender and deed.version > base
+    })
+
+    (is_own or seen.has(entry)) and rng.below(8) > 0
+  }))
+
+  others = songs_of(seen.filter(entry => not today.has(entry)))
+    + songs(alphabet).filter(_ => rng.below(8) == 0)
+  for song in others { list.insert(rng.below(list.size + 1), song) }
+  list
+}
+
+// Every other upload is from an older version, but has the order that the list has now.
+fn turns_that_agree(seed: u64, has_undos: Bool) -> (List<Turn>, Session) {
+  var rng = random.new(seed), turns = List<Turn>()
+  var session = Session(["abcde", "abacbdae"][rng.below(2)])
+  for round in 0..20 {
+    if rng.below(4) == 0 and rng.choice(session.tracks.entries()) is some(entry) {
+      session.toggle_pin(entry)
+    }
+
+    (sender, latest) = (["ann", "bo", "cy"][rng.below(3)], session.tracks.version)
+    base = if round % 2 == 0 { latest } else { max(latest - 1 - rng.below(3), 1) }
+    list = if round % 2 == 0 {
+      edited(edit rng, edited(edit rng, songs_of(session.versions[base])))
+    } else {
+      session.agreeing_list(edit rng, sender, base)
+    }
+
+    turns.push(session.upload(sender, base, list))
+    if has_undos { session.perhaps_undo(edit rng) }
+  }
+
+  (turns, session)
+}
+
 fn drawn_sessions(seed: u64) -> List<(List<Turn>, Session)> {
   [false, true].flat_map(has_undos => {
-    [turns_from_recent_versions(seed, has_undos), turns_with_lost_replies(seed, has_undos)].list()
+    [
+      turns_from_recent_versions(seed, has_undos),
+      turns_with_lost_replies(seed, has_undos),
+      turns_that_agree(seed, has_undos),
+    ].list()
   })
 }
 
@@ -577,6 +640,20 @@ test "an upload of any version takes effect, and disturbs nothing else" (seed: u
 
 test "each move or removal that was overruled is reported, and nothing else is" (seed: u64) {
   for turn in drawn_turns(seed) { turn.expect_conflicts() }
+}
+
+test "tracks that are in an upload's order already stay in it, and no move is contradicted" (
+  seed: u64,
+) {
+  for turn in drawn_turns(seed) {
+    // The record can't tell where the upload has an added entry that has gone.
+    lost = turn.own_deeds(:added).filter(entry => not turn.before.has(entry))
+    shared = turn.shared()
+    if turn.has_in_order(shared) and not lost.any(entry => turn.may_stand_for_addition(entry)) {
+      expect songs_of(turn.after.filter(entry => shared.has(entry))) == songs_of(shared)
+      expect not turn.conflicts.any(conflict => conflict.kind is :moved_twice | :crossed)
+    }
+  }
 }
 
 test "pins that aren't in an upload's way make no difference to it" (seed: u64) {
