@@ -22,6 +22,7 @@ An *entry* is one appearance of a song in a playlist. A *change* is an upload or
 12. If my place shows a pick, and nothing changes meanwhile, that's the next track that I hear in that round.
 13. My pick changes nothing in the playlist, in my other round, or for anyone else.
 14. A pin never turns a move that I've already made into a new one.
+15. If the tracks that my upload shares with today's list are already in my order, they stay in it, and nobody is told that our moves contradicted each other.
 
 ## Other rules
 
@@ -34,6 +35,8 @@ Uploads:
 - Where two readings of an upload need equally few moves, the service takes a removal as being of an entry that's already gone. After that it takes as moved the tracks that the sender has already moved since their version, even if that was undone, and after that it leaves pinned entries alone. Then it looks for one that has the sender's moves where they made them. Otherwise, of two appearances side by side, the second is the one added or removed.
 - A move that has been made already, by anyone, leaves a pin alone. An upload isn't read as going around a pin if that would make one of its sender's earlier moves again, so the pin refuses the new move instead.
 - An added or moved track goes where its neighbors were in the sender's version, even if they've since moved or gone, and after anything that others have put there.
+- Which appearances an upload lacks, and how many are new, is decided first. If it has the rest in today's order, counting any appearance of a song as good as another, it moves none of them. Its additions go among them as they are now, and its conflicts with a removal are still reported. Its sender counts as having repeated the moves that gave that order.
+- But if nobody has moved any of them, a move that only passes tracks that have gone is still made, and may pass ones that its sender hasn't seen. If a pin refuses one such move, none is made.
 - A member's upload of the same songs from the same version is a retry, for their latest 100 uploads. Its reply has today's list, and no changes or conflicts. But if the first reply gave that same version back, the upload is tried afresh, since a pin may have been lifted.
 - In any other upload, if a member adds a song or makes a move in the same place as they already have since that version, it's taken for a retry and does nothing, even if a friend has undone it. The same song from two members is two entries.
 - So a player that has missed two replies can't put a track back. From `a b c`, the uploads `a b c x`, `x a b c` and `a b c x y` give `x a b c y`.

@@ -44,6 +44,13 @@ test "changes that agree, or have nothing to do with each other, aren't reported
   expect between("fedcba", "abcxdef").is_empty()
 }
 
+test "a friend who agreed with an order is the rival of whoever then contradicts it" {
+  var tracks = tracks_of("abcd")
+  send(edit tracks, "bo", 1, "dbca")
+  expect send(edit tracks, "cy", 1, "dca") == Changes { removed: 1 }
+  expect rivalries_of(edit tracks, 1, "bca") == ["removed_after_move cy"]
+}
+
 test "undoing a move that one has seen isn't a contradiction" {
   var tracks = tracks_of("abcd")
   send(edit tracks, "ann", 1, "dabc")

@@ -1,5 +1,5 @@
 // Applies what a player did to the version that it fetched to today's list.
-part repeats, merge_terms, proofs/merge
+part repeats, agreement, merge_terms, proofs/merge
 
 import ./conflicts { Conflict, reports, reports_undoing }
 import ./inference { Fetched, Song, Standing, Step, is_orderly, is_thrifty, spells }
@@ -31,13 +31,14 @@ pub fn interpret(tracks: Tracks, sender: Str, base: Int, songs: [Song]) -> Uploa
   // leaves a pin alone, and mustn't be made again by moving the other track.
   plain = read_sparing(Set(), tracks, sender, base, songs)
   if tracks.pinned.is_empty() { return plain }
-  Moves { made, to_make } = moves_in(tracks, plain)
-  removals = left_out(tracks, plain, sent_ids(tracks, seen_slots(tracks, base), plain.steps))
-  if not tracks.pinned.has_any(to_make.union(removals)) { return plain }
+  drafted = draft(tracks, plain)
+  Plan { removals, moves, .. } = drafted.plan
+  if not tracks.pinned.any(id => removals.has(id) or moves.has(id)) { return plain }
 
-  sparing = read_sparing(tracks.pinned, tracks, sender, base, songs)
+  made = drafted.moves_made(plain.steps)
+  sparing = read_sparing(tracks.pinned.difference(made), tracks, sender, base, songs)
   repeated = made.intersection(own_moves(tracks, sender, base))
-  if moves_in(tracks, sparing).made.has_all(repeated) { sparing } else { plain }
+  if draft(tracks, sparing).moves_made(sparing.steps).has_all(repeated) { sparing } else { plain }
 }
 
 // Of the shortest readings, this prefers one that leaves the entries with these ids alone.
@@ -183,6 +184,20 @@ pub fn merge(edit tracks: Tracks, upload: Upload) -> Outcome {
 
   claim if (old tracks).is_valid() { tracks.is_valid() and tracks.follows(old tracks) }
 
+  Draft { plan, ids, anchors } = draft(tracks, upload)
+  found = conflicts.find(tracks, plan, upload.sender, upload.base, ids.filter_map(id => id))
+  repeated = repeated_ids(tracks, anchors, upload.base)
+  changes = tracks.apply(plan, upload.sender, upload.base)
+  tracks.second_moves(repeated, upload.sender, upload.base)
+  tracks.forget_old_versions(max_departures)
+  Outcome { changes, conflicts: found }
+}
+
+// What an upload would do to today's list. For each step, `ids` has its entry unless that's new,
+// and `anchors` has the index of a slot that stands for it if it needs nothing done.
+data Draft { plan: Plan, ids: List<Int?>, anchors: List<Size?> }
+
+fn draft(tracks: Tracks, upload: Upload) -> Draft {
   seen = seen_slots(tracks, upload.base)
   sent = sent_ids(tracks, seen, upload.steps)
   prove every id: Int { sent.has(id) == was_sent(tracks, upload, id) }
@@ -193,12 +208,16 @@ pub fn merge(edit tracks: Tracks, upload: Upload) -> Outcome {
   var plan = Plan { removals: left_out(tracks, upload, sent) }
   place_arrivals(edit plan, upload.steps, ids, anchors, spots)
   proof plan_follows_steps(tracks, upload, seen, ids, anchors, spots, plan)
-  found = conflicts.find(tracks, plan, upload.sender, upload.base, ids.filter_map(id => id))
-  repeated = repeated_ids(tracks, anchors, upload.base)
-  changes = tracks.apply(plan, upload.sender, upload.base)
-  tracks.second_moves(repeated, upload.sender, upload.base)
-  tracks.forget_old_versions(max_departures)
-  Outcome { changes, conflicts: found }
+
+  var drafted = Draft { plan, ids, anchors }
+  if upload.base < tracks.version {
+    drafted.keep_agreed_order(tracks, upload.base, upload.steps.map(step => match step {
+      :keep(from) | :move(from) => tracks.slots[seen[from]].entry.song
+      :add(song) => song
+    }))
+  }
+
+  drafted
 }
 
 // Where each step's entry goes. A track goes just before the next one that stays. So it follows

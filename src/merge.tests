@@ -61,6 +61,51 @@ test "a move that a friend has made too changes nothing" {
   expect send(edit tracks, "bo", 1, "bcda") == Changes {} and tracks.version == 2
 }
 
+test "an upload in today's order has its additions among the tracks as they are now" {
+  (bo, expected) =
+    each(("xcaeb", "xcaeb"), ("caxeb", "caxeb"), ("caexb", "caexb"), ("cacebc", "cacebc"))
+  expect merged("abcde", "cdaeb", bo) == expected
+  expect merged("abc", "cab", "cacb") == "cacb"
+}
+
+test "they still go by a neighbor that has gone, if its place is in that order" {
+  var tracks = tracks_of("abcdefg")
+  send(edit tracks, "ann", 1, "cdaebfg")
+  send(edit tracks, "ann", 2, "cdaebyg")
+  send(edit tracks, "bo", 1, "caebxfg")
+  expect spelled(tracks) == "caebxyg"
+}
+
+test "a move that only passes tracks that have gone is still made" {
+  expect merged("abcd", "xyd", "dabc") == "dxy"
+}
+
+test "but it doesn't pass a pinned track whose own move is refused" {
+  var tracks = tracks_of("abcde")
+  send(edit tracks, "ann", 1, "de")
+  expect tracks.set_pinned(4, true)
+  outcome = merge(edit tracks, interpret(tracks, "bo", 1, songs("deabc")))
+  expect spelled(tracks) == "de" and outcome.conflicts.map(it => it.kind) == [:moved_pinned]
+}
+
+test "going on from an upload that agreed moves nothing either" {
+  var tracks = tracks_of("abbbc")
+  send(edit tracks, "ann", 1, "ba")
+  send(edit tracks, "bo", 1, "ccbbcacb")
+  expect send(edit tracks, "bo", 1, "ccbbcacbx") == Changes { added: 1 }
+}
+
+test "nor does going on from one that moved entries which had gone" {
+  var tracks = tracks_of("cbaaaa")
+  send(edit tracks, "ann", 1, "ab")
+  send(edit tracks, "bo", 1, "aabcaaa")
+  expect send(edit tracks, "bo", 1, "aabcaaax") == Changes { added: 1 }
+}
+
+test "a move of a song isn't lost because an appearance that has gone was there" {
+  expect merged("abacd", "acd", "bacda") == "cda"
+}
+
 test "a player that goes on from its old version doesn't add its songs twice" {
   var tracks = tracks_of("a")
   for letters in ["axy", "axyx", "ayxyx"] {
@@ -409,18 +454,21 @@ test "any uploads from any versions keep the rules" (uploads: [Sent]) {
       0 < appearances(seen, letter.name) - word.count(letter.name) < appearances(gone, letter.name)
     })
 
-    changes = send(edit tracks, sent.sender.name, base, word)
+    Outcome { changes, conflicts: found } =
+      merge(edit tracks, interpret(tracks, sent.sender.name, base, songs(word)))
+    was_refused = found.any(conflict => conflict.kind is :moved_pinned | :removed_pinned)
     after = tracks.entries()
     if was_latest and tracks.pinned.is_empty() { expect spelled(tracks) == word }
     expect tracks.pinned.all(id => after.any(entry => entry.id == id))
 
     // A retry changes nothing, even without its receipt. But it may be read in another way if its
-    // sender had added its songs before, or if more of one had gone than it lacks.
+    // sender had added its songs before, if more of one had gone than it lacks, or if a pin refused
+    // part of it and the moves that were made now decide a tie.
     var retried = copy tracks
     again = send(edit retried, sent.sender.name, base, word)
     expect again.added == 0
-    expect again.removed == 0 or is_contested
-    expect again.moved == 0 or is_contested or has_added
+    expect again.removed == 0 or is_contested or was_refused
+    expect again.moved == 0 or is_contested or has_added or was_refused
 
     removed = before.filter(entry => not after.has(entry))
     expect removed.size == changes.removed and removed.all(entry => seen.has(entry))

@@ -64,7 +64,12 @@ pub fn fitting_ids(tracks: Tracks, sender: Str, base: Int, songs: [Song]) -> Set
   moved = own_moves(tracks, sender, base)
   if not tracks.slots.any(slot => slot.is_in(base) and moved.has(slot.entry.id)) { return Set() }
 
-  places = tracks.slots.filter(slot => slot.is_in(base) or is_own_place(tracks, slot, sender, base))
+  // An entry that's gone is left out, since a move of it leaves no trace.
+  listed = Set.of(tracks.entries().map(entry => entry.id))
+  places = tracks.slots.filter(slot => {
+    listed.has(slot.entry.id) and (slot.is_in(base) or is_own_place(tracks, slot, sender, base))
+  })
+
   pairs = pairing.longest(songs, places.map(slot => slot.entry.song))
   Set.of(pairs.filter_map(((_, at)) => if places[at].is_in(base) {
     places[at].entry.id
@@ -73,19 +78,14 @@ pub fn fitting_ids(tracks: Tracks, sender: Str, base: Int, songs: [Song]) -> Set
   }))
 }
 
-// The ids of the fetched entries that an upload moves, by whether that has been done already.
-data Moves { made: Set<Int> = Set(), to_make: Set<Int> = Set() }
-
-fn moves_in(tracks: Tracks, upload: Upload) -> Moves {
-  seen = seen_slots(tracks, upload.base)
-  var moves = Moves {}
-  for position, anchor in find_anchors(tracks, seen, upload, own_additions(tracks, upload)) {
-    :move(from) = upload.steps[position] else continue
-    id = tracks.slots[seen[from]].entry.id
-    if anchor is none { moves.to_make.add(id) } else { moves.made.add(id) }
+// The ids of the fetched entries that the steps move, but that need no moving.
+fn Draft.moves_made(self, steps: [Step]) -> Set<Int> {
+  var made = Set<Int>()
+  for position, step in steps {
+    if step is :move(_) and @ids[position] is some(id) and not @plan.moves.has(id) { made.add(id) }
   }
 
-  moves
+  made
 }
 
 // By position, the steps that would put a song just where its sender has put it before. `own` has

@@ -73,6 +73,7 @@ fn Turn.moves(self, entry: Entry) -> Bool {
   @step_for(entry) is some(:move(_))
     and @is_free(entry)
     and (@last_to(:moved, entry) is none or @conflict_on(entry) is not none)
+    and not @is_settled()
 }
 
 // Today's entries that the upload has. It may not have all of those that its sender added.
@@ -80,16 +81,24 @@ fn Turn.shared(self) -> List<Entry> {
   @before.filter(entry => @step_for(entry) is not none or @may_stand_for_addition(entry))
 }
 
-// Whether the upload has these entries' songs in this order, apart from its fetched entries that
-// have gone.
+// Whether the upload has these entries' songs in this order.
 fn Turn.has_in_order(self, entries: [Entry]) -> Bool {
   var found = 0
-  for at, step in @steps {
-    if step is :keep(from) | :move(from) and not @before.has(@seen[from]) { continue }
-    if entries.get(found)?.song == @sent[at] { found += 1 }
+  for song in @sent {
+    if entries.get(found)?.song == song { found += 1 }
   }
 
   found == entries.size
+}
+
+// Whether the upload agreed with today's order, and moved nothing.
+fn Turn.is_settled(self) -> Bool {
+  not @arrived.any(entry => @before.has(entry))
+    and @has_in_order(@before.filter(entry => @step_for(entry) is not none))
+}
+
+fn Turn.agrees_with_moves(self) -> Bool {
+  @is_settled() and @shared().any(entry => @last_to(:moved, entry) is not none)
 }
 
 fn Turn.added(self) -> List<Entry> { @after.filter(entry => not @before.has(entry)) }
@@ -126,6 +135,12 @@ fn Turn.expect_removals_and_additions(self) {
 
 // The entry that has to be where the step at `position` put it, if there is one.
 fn Turn.placed_by(self, position: Size) -> Entry? {
+  // An order that's agreed may have a song's appearances in other places than the steps do.
+  has_moves = @steps.any(step => step is :move(_)) or @before.any(it => @may_stand_for_addition(it))
+  if @sent.count(song => song == @sent[position]) > 1 and has_moves and @is_settled() {
+    return none
+  }
+
   match @steps[position] {
     :keep(from) => if @after.has(@seen[from]) and @last_to(:moved, @seen[from]) is none {
       @seen[from]
@@ -194,7 +209,8 @@ fn Turn.may_repeat(self, entry: Entry) -> Bool {
       or (@before.has(entry) and @last_to(:moved, entry) is not none))
 }
 
-// The first to repeat a friend's move is remembered until the entry is moved again.
+// The first to repeat a friend's move, or to agree with the order that it gave, is remembered until
+// the entry is moved again.
 fn Turn.expect_seconded(self, now: Map<Int, Stamp>) {
   stayed = @before.filter(entry => @after.has(entry) and not @moves(entry))
   expect now.all((id, stamp) => {
@@ -208,8 +224,15 @@ fn Turn.expect_seconded(self, now: Map<Int, Stamp>) {
       @may_repeat(entry) and @conflict_on(entry) is none and @last_to(:moved, entry) != @sender
     match (@seconded.get(entry.id), now.get(entry.id)) {
       (some(first), kept) => expect kept == first
-      (none, some(stamp)) => expect is_repeat and stamp.by == @sender and stamp.base == @base
-      (none, none) => expect not is_repeat or @own_deeds(:moved).has(entry) or not @seen.has(entry)
+      (none, some(stamp)) => {
+        expect is_repeat or (@agrees_with_moves() and @shared().has(entry))
+        expect stamp.by == @sender and stamp.base == @base
+      }
+      (none, none) => {
+        // An undo may have put it back where the sender saw it.
+        may_be_back = @agrees_with_moves() and @last(:moved, entry)?.is_undo == true
+        expect not is_repeat or @own_deeds(:moved).has(entry) or not @seen.has(entry) or may_be_back
+      }
     }
   }
 }
@@ -275,7 +298,8 @@ fn Turn.expect_conflicts_on(self, entry: Entry) {
   }
 
   if obstacle is not none and not found.any(it => obstacle == (it.kind, it.rival)) {
-    expect found.is_empty() and @may_repeat(entry)
+    is_agreed = obstacle is some((:moved_pinned, _)) and @agrees_with_moves()
+    expect found.is_empty() and (@may_repeat(entry) or is_agreed)
   }
 
   // A conflict with the sender doesn't take the place of one with anyone else.
@@ -303,6 +327,10 @@ fn Turn.without_pins(self) -> Turn {
 // Whether the upload neither gave the entry a new place, nor met a conflict over it.
 fn Turn.spares(self, entry: Entry) -> Bool {
   not @arrived.has(entry) and @conflict_on(entry) is none
+}
+
+fn Turn.repeats_move(self, entry: Entry) -> Bool {
+  @step_for(entry) is some(:move(_)) and @spares(entry)
 }
 
 fn index_in(entries: [Entry], entry: Entry) -> Size {
@@ -401,8 +429,8 @@ fn Session.has_moved(self, sender: Str, entry: Entry, base: Int) -> Bool {
 
 fn Session.upload(edit self, sender: Str, base: Int, list: [Song]) -> Turn {
   (seen, before) = (@versions[base], @versions[@versions.size - 1])
-  (fetched, plain) = (@fetched(sender, base, list, @pinned), @fetched(sender, base, list, Set()))
-  tracks = @tracks
+  fetched = @fetched(sender, base, list, Set())
+  (session, tracks) = (self, @tracks)
   upload = merge.interpret(@tracks, sender, base, list)
   outcome = merge.merge(edit @tracks, upload)
   turn = Turn {
@@ -421,7 +449,11 @@ fn Session.upload(edit self, sender: Str, base: Int, list: [Song]) -> Turn {
     conflicts: outcome.conflicts,
   }
 
-  expect turn.is_read_as(fetched) or turn.is_read_as(plain)
+  if not turn.is_read_as(fetched) {
+    plain = turn.without_pins()
+    spared = seen.filter(entry => @pinned.has(entry.id) and not plain.repeats_move(entry))
+    expect turn.is_read_as(session.fetched(sender, base, list, Set.of(spared.map(it => it.id))))
+  }
 
   (added, removed, moved) = (turn.added(), turn.removed(), turn.moved())
   expect outcome.changes == Changes { added: added.size, removed: removed.size, moved: moved.size }
@@ -646,11 +678,17 @@ test "tracks that are in an upload's order already stay in it, and no move is co
   seed: u64,
 ) {
   for turn in drawn_turns(seed) {
-    // The record can't tell where the upload has an added entry that has gone.
-    lost = turn.own_deeds(:added).filter(entry => not turn.before.has(entry))
     shared = turn.shared()
-    if turn.has_in_order(shared) and not lost.any(entry => turn.may_stand_for_addition(entry)) {
-      expect songs_of(turn.after.filter(entry => shared.has(entry))) == songs_of(shared)
+    if turn.has_in_order(shared) {
+      // Until someone has moved them, the reading decides which of a song's appearances they are.
+      if shared.any(entry => turn.last_to(:moved, entry) is not none) {
+        expect turn.after.filter(entry => shared.has(entry)) == shared
+      } else if shared.all(
+        it => appearances(shared, it.song) == turn.sent.count(song => song == it.song)
+      ) {
+        expect songs_of(turn.after.filter(entry => shared.has(entry))) == songs_of(shared)
+      }
+
       expect not turn.conflicts.any(conflict => conflict.kind is :moved_twice | :crossed)
     }
   }
@@ -658,6 +696,10 @@ test "tracks that are in an upload's order already stay in it, and no move is co
 
 test "pins that aren't in an upload's way make no difference to it" (seed: u64) {
   for turn in drawn_turns(seed) {
+    // If the sender has added a song twice, a step stands for an entry that isn't pinned first.
+    added = turn.own_deeds(:added)
+    if added.any(it => turn.pinned.has(it.id) and appearances(added, it.song) > 1) { continue }
+
     plain = turn.without_pins()
     if (plain.arrived + plain.removed()).all(entry => not turn.pinned.has(entry.id)) {
       expect turn.after == plain.after and turn.conflicts == plain.conflicts
@@ -669,9 +711,7 @@ test "no pin turns a move that its sender has made already into a new one" (seed
   for turn in drawn_turns(seed) {
     plain = turn.without_pins()
     for entry in turn.own_deeds(:moved) {
-      if plain.step_for(entry) is some(:move(_)) and plain.spares(entry) {
-        expect turn.spares(entry)
-      }
+      if plain.repeats_move(entry) { expect turn.spares(entry) }
     }
   }
 }
