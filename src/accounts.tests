@@ -23,3 +23,37 @@ test "one that begins with an @ can join, and be added as a friend" with scenari
     expect word_in(host_playlist("ann", "ab").invite(each("@ed", "@ed@home")).fetch()) == "ab"
   })
 }
+
+type NamePart = letter | at | dot | other(Char)
+
+fn NamePart.text(self) -> Text {
+  match self {
+    :letter => "e"
+    :at => "@"
+    :dot => "."
+    :other(char) => "{char}"
+  }
+}
+
+type Name = List<NamePart> where it.size <= 6
+type Names = List<Name> where it.size <= 12
+
+test "anyone who can join can be added as a friend by that name, and removed" (names: Names)
+    with scenarios {
+  with_server(() => {
+    ann = host_playlist("ann", "ab")
+    for parts in names {
+      name = parts.map(part => part.text()).join("")
+      joined = send_name("/join", name)
+      if joined.status() != 200 {
+        expect joined.text_at("error") is "bad_name" | "taken"
+        continue
+      }
+
+      friend = Player { client: as_user("friend").with_login(joined), path: ann.path }
+      path = "{ann.path}/friends/{name.percent_encode()}"
+      expect ann.client.put(path, "").status() == 204 and friend.fetch().status() == 200
+      expect ann.client.delete(path).status() == 204 and friend.fetch().status() == 404
+    }
+  })
+}
