@@ -23,6 +23,7 @@ An *entry* is one appearance of a song in a playlist. A *change* is an upload or
 13. My pick changes nothing in the playlist, in my other round, or for anyone else.
 14. A pin never turns a move that I've already made into a new one.
 15. If the tracks that my upload shares with today's list are already in my order, they stay in it, and nobody is told that our moves contradicted each other.
+16. Anyone who joins can be added as a friend, by the name that they joined with.
 
 ## Other rules
 

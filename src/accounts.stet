@@ -1,4 +1,5 @@
 // Signing up, logging in and leaving.
+import error
 import server/account
 import server/http { Anyone, NoLimit, Request, Response, SignedIn }
 import server/members
@@ -21,6 +22,16 @@ pub fn add_routes(edit router: http.Router<Text>) {
 // server/members limits these two itself. Give any other route that lets anyone write a rate limit
 // (`stet doc http.Limit`).
 fn join(_: Anyone<NoLimit>, request: Request) -> Response {
+  // The library takes such a name for an email address, and won't find its member by it until it's
+  // confirmed.
+  name = account.text_in(request, "name")
+  if name.has('@') and not name.starts_with("@") {
+    fail error.bad_request(
+      "A name with an @ has to begin with one, since we can't check whose an email address is.",
+      code: "bad_name",
+    )
+  }
+
   members.sign_up_by_name(request, database)
 }
 

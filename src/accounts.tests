@@ -1,5 +1,7 @@
 import json
+import server/saved_state
 import server/scenarios { Reply, anonymous, as_user }
+import ./main
 import ./players { host_playlist, Player, with_server, word_in }
 
 fn send_name(path: Str, name: Str) -> Reply {
@@ -21,6 +23,49 @@ test "a name that looks like an email address is refused, and makes no account" 
 test "one that begins with an @ can join, and be added as a friend" with scenarios {
   with_server(() => {
     expect word_in(host_playlist("ann", "ab").invite(each("@ed", "@ed@home")).fetch()) == "ab"
+  })
+}
+
+fn either_server() -> u8 {
+  if Env.get("OLD") != "yes" { return main.main() }
+  old_server() catch _ { return 1 }
+  0
+}
+
+// It only lets people join, by any name that earlier releases took.
+fn old_server() {
+  with saved_state.Store = database.open() {
+    http.serve(
+      "127.0.0.1",
+      8090,
+      http.Config {},
+      request => members.identify_caller(request, database.members()),
+      http.coded_errors,
+      add_old_route,
+      store: database.upkeep(),
+    )
+  }
+}
+
+fn add_old_route(edit router: http.Router<Text>) {
+  router.write(
+    "POST /join",
+    (_: Anyone<NoLimit>, request: Request) => members.sign_up_by_name(request, database),
+  )
+}
+
+test "a member who joined by an email address earlier can still log in, and host" with scenarios {
+  scenarios.run(either_server, settings: ["OLD=yes"], () => {
+    expect send_name("/join", "old@example.com").status() == 200
+    scenarios.kill()
+    scenarios.start(["OLD=no"])
+    expect send_name("/join", "old@example.com").status() == 400
+
+    client = as_user("old").with_login(send_name("/login", "old@example.com"))
+    id = client.post("/playlists", `{"name":"Trip"}`).text_at("id")
+    host = Player { client, path: "/playlists/{id}" }
+    host.set_list("ab")
+    expect word_in(host.invite("bo").fetch()) == "ab"
   })
 }
 
