@@ -7,49 +7,74 @@ part of merge
 // If the entries that the upload shares with today's list are in its order already, this takes
 // their moves out of the plan, and puts its additions among them as they are now.
 fn Draft.keep_agreed_order(edit self, tracks: Tracks, base: Int, songs: [Song]) {
-  listed = Set.of(@ids.filter_map(id => id)).intersection(Set.of(tracks.entries().map(it => it.id)))
+  claim only_moves_less(old @plan, @plan, tracks)
+  claim identical(@plan, old @plan) or can_agree(old self, tracks, songs)
+
+  listed = still_listed(tracks, @ids)
   if not listed.any(id => @plan.moves.has(id)) { return }
 
   // Any appearance of a song can stand for an entry, but one that's read as gone is tried last.
   is_gone = @ids.map(id => id is some(it) and not listed.has(it))
-  places = match_in_order(tracks, listed, songs, is_gone)
-    else match_in_order(tracks, listed, songs, is_gone.map(_ => false))
+  places = match_in_order(tracks, @ids, songs, is_gone)
+    else match_in_order(tracks, @ids, songs, is_gone.map(_ => false))
     else return
 
-  // If nobody has moved these entries, the moves give the same order, and may still pass tracks
-  // that the sender hasn't seen. So they're made, unless a pin refuses one and the rest would pass
-  // that.
+  // If nobody has moved these entries, the moves give the same order, and may pass tracks that the
+  // sender hasn't seen. So they're made, unless a pin refuses one, which the rest could then pass.
   was_moved = has_any_moved(tracks, base, listed)
   if not was_moved and not tracks.pinned.any(id => @plan.moves.has(id)) { return }
   @plan.moves.retain((id, _) => not listed.has(id) or (tracks.pinned.has(id) and not was_moved))
 
+  // An addition still goes by a neighbor that has gone, if that's in order with the rest.
   gone = List.filled_by(songs.size, at => if is_gone[at] { @anchors[at] } else { none })
   @anchors = filled_in(places, gone, tracks.slots.size)
 
   // A song's new appearances are those that no listed entry was matched with.
-  var spots = Map<Song, Deque<Spot>>()
-  for position, spot in find_spots(@anchors, tracks.slots.size) {
-    if places[position] is none and not is_gone[position] {
-      spots.get_or_insert(songs[position], Deque()).push_back(spot)
-    }
+  spots = find_spots(@anchors, tracks.slots.size)
+  unmatched =
+    List.filled_by(songs.size, at => at).filter(at => places[at] is none and not is_gone[at])
+  respot(edit @plan.additions, unmatched.map(at => (songs[at], spots[at])))
+}
+
+fn still_listed(tracks: Tracks, ids: [Int?]) -> Set<Int> {
+  claim every id in result {
+    any slot in tracks.slots { holds(slot, id) }
   }
 
-  for edit addition in @plan.additions {
-    addition.1 = spots[addition.0].pop_front() else panic("each addition has a place")
+  sent = Set.of(ids)
+  Set.of(
+    tracks.slots
+      .filter(slot => slot.is_current() and sent.has(slot.entry.id))
+      .map(slot => slot.entry.id)
+  )
+}
+
+// Gives the additions of each song the first of its `spots`.
+fn respot(edit additions: List<(Song, Spot)>, spots: [(Song, Spot)]) {
+  claim additions.size == (old additions).size
+  claim every nth, addition in old additions { additions[nth].0 == addition.0 }
+
+  var free = Map<Song, Deque<Spot>>()
+  for (song, spot) in spots { free.get_or_insert(song, Deque()).push_back(spot) }
+  for edit addition in additions {
+    addition.1 = free[addition.0].pop_front() else panic("each addition has a spot")
   }
 }
 
-// For each song, the index of the slot that has it today. Returns none unless each of the `listed`
-// entries is matched with one, in order, and with none that's skipped.
-fn match_in_order(
-  tracks: Tracks,
-  listed: Set<Int>,
-  songs: [Song],
-  is_skipped: [Bool],
-) -> List<Size?>? {
+// For each song, the index of the slot that has it today. Returns none unless each listed entry
+// with one of these `ids` is matched with one, in order, and with none that's skipped.
+fn match_in_order(tracks: Tracks, ids: [Int?], songs: [Song], is_skipped: [Bool]) -> List<Size?>? {
+  claim if result is some(places) { are_matched(places, tracks.slots, ids, songs) }
+
+  sent = Set.of(ids)
   var places: List<Size?> = List.filled(songs.size, none), position = 0
   for at, slot in tracks.slots {
-    if not slot.is_current() or not listed.has(slot.entry.id) { continue }
+    invariant are_matched(places, tracks.slots[..at], ids, songs)
+    invariant every i, place in places {
+      if place is some(earlier) { i < position and earlier < at }
+    }
+
+    if not slot.is_current() or not sent.has(slot.entry.id) { continue }
     while (try songs.get(position)) != slot.entry.song or is_skipped[position] { position += 1 }
     places[position] = at
     position += 1

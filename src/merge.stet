@@ -127,7 +127,7 @@ pub fn merge(edit tracks: Tracks, upload: Upload) -> Outcome {
   }
 
   // On a first try, the new entries are just those that the steps add, and all that the steps
-  // place is listed, in the order of the upload.
+  // place is listed. It's in the order of the upload, unless the list had that order already.
   spec is_first =
     (old tracks).is_valid() and is_orderly(upload.steps) and is_first_try(old tracks, upload)
   claim every entry: Entry {
@@ -145,6 +145,7 @@ pub fn merge(edit tracks: Tracks, upload: Upload) -> Outcome {
   claim every j in 0..upload.steps.size {
     every i in 0..j {
       if is_first
+          and not is_agreed(old tracks, upload)
           and placed_by(old tracks, upload, i) is some(a)
           and placed_by(old tracks, upload, j) is some(b) {
         tracks.precedes(a, b)
@@ -163,7 +164,7 @@ pub fn merge(edit tracks: Tracks, upload: Upload) -> Outcome {
   }
 
   // Nor is one of their removals or moves refused without one. A move that has been made already,
-  // by them or by a friend, isn't refused.
+  // by them or by a friend, isn't refused, and nor is one that today's order doesn't need.
   claim every entry: Entry {
     if (old tracks).is_valid()
         and was_left_out(old tracks, upload, entry.id)
@@ -177,7 +178,7 @@ pub fn merge(edit tracks: Tracks, upload: Upload) -> Outcome {
       if not (old tracks).lists(slot.entry) {
         reports(result.conflicts, :moved_after_removal, slot.entry)
       } else if tracks.pinned.has(slot.entry.id) and slot.vacated is none {
-        reports(result.conflicts, :moved_pinned, slot.entry)
+        reports(result.conflicts, :moved_pinned, slot.entry) or is_agreed(old tracks, upload)
       }
     }
   }
@@ -185,6 +186,7 @@ pub fn merge(edit tracks: Tracks, upload: Upload) -> Outcome {
   claim if (old tracks).is_valid() { tracks.is_valid() and tracks.follows(old tracks) }
 
   Draft { plan, ids, anchors } = draft(tracks, upload)
+  proof others_keep_order(tracks, upload, plan)
   found = conflicts.find(tracks, plan, upload.sender, upload.base, ids.filter_map(id => id))
   repeated = repeated_ids(tracks, anchors, upload.base)
   changes = tracks.apply(plan, upload.sender, upload.base)
@@ -198,6 +200,10 @@ pub fn merge(edit tracks: Tracks, upload: Upload) -> Outcome {
 data Draft { plan: Plan, ids: List<Int?>, anchors: List<Size?> }
 
 fn draft(tracks: Tracks, upload: Upload) -> Draft {
+  proved require tracks.has_version(upload.base)
+  claim carries_out(result.plan, tracks, upload)
+  claim keeps_upload_order(result.plan, tracks, upload) or is_agreed(tracks, upload)
+
   seen = seen_slots(tracks, upload.base)
   sent = sent_ids(tracks, seen, upload.steps)
   prove every id: Int { sent.has(id) == was_sent(tracks, upload, id) }
@@ -210,13 +216,17 @@ fn draft(tracks: Tracks, upload: Upload) -> Draft {
   proof plan_follows_steps(tracks, upload, seen, ids, anchors, spots, plan)
 
   var drafted = Draft { plan, ids, anchors }
-  if upload.base < tracks.version {
-    drafted.keep_agreed_order(tracks, upload.base, upload.steps.map(step => match step {
-      :keep(from) | :move(from) => tracks.slots[seen[from]].entry.song
-      :add(song) => song
-    }))
-  }
+  if upload.base == tracks.version { return drafted }
 
+  spec was = drafted
+  songs = upload.steps.map(step => match step {
+    :keep(from) | :move(from) => tracks.slots[seen[from]].entry.song
+    :add(song) => song
+  })
+
+  drafted.keep_agreed_order(tracks, upload.base, songs)
+  proof agreement_carries_out(tracks, upload, was.plan, drafted.plan)
+  proof agreement_is_agreed(tracks, upload, seen, was, songs)
   drafted
 }
 

@@ -101,3 +101,39 @@ pub spec fn is_added(tracks: Tracks, upload: Upload, entry: Entry) -> Bool {
     step == :add(entry.song) and placed_by(tracks, upload, position) == entry.id
   }
 }
+
+// Whether the list has changed since the sender's version, and the steps move one of its entries,
+// though the upload has the songs of all that it shares with the list in today's order.
+pub spec fn is_agreed(tracks: Tracks, upload: Upload) -> Bool {
+  upload.base < tracks.version
+    and (any slot in tracks.slots {
+      slot.vacated is none and was_dragged(tracks, upload, slot.entry.id)
+    })
+    and any places: [Size?] { has_todays_order(places, tracks, upload) }
+}
+
+// `places` has, for some of the steps, the index of a slot with the same song.
+spec fn has_todays_order(places: [Size?], tracks: Tracks, upload: Upload) -> Bool {
+  are_in_order(places) and every at, slot in tracks.slots {
+    if slot.vacated is none and was_sent(tracks, upload, slot.entry.id) {
+      any position, place in places {
+        place == at and song_at(tracks, upload, position) == slot.entry.song
+      }
+    }
+  }
+}
+
+spec fn are_in_order(places: [Size?]) -> Bool {
+  every j in 0..places.size {
+    every i in 0..j {
+      if places[i] is some(a) and places[j] is some(b) { a < b }
+    }
+  }
+}
+
+spec fn song_at(tracks: Tracks, upload: Upload, position: Int) -> Song? {
+  match try upload.steps.get(position) {
+    :keep(from) | :move(from) => (try fetched_slots(tracks, upload).get(from)).entry.song
+    :add(song) => song
+  }
+}

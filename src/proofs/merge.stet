@@ -149,15 +149,19 @@ spec fn is_planned(
     and every id in plan.removals { not was_sent(tracks, upload, id) }
 }
 
-proof fn stayers_keep_order(tracks: Tracks, plan: Plan, a: Int, b: Int) {
-  require tracks.precedes(a, b)
-  require tracks.pinned.has(a) or not (plan.removals.has(a) or plan.moves.has(a))
-  require tracks.pinned.has(b) or not (plan.removals.has(b) or plan.moves.has(b))
-  claim any first: Spot {
+spec fn puts_in_order(tracks: Tracks, plan: Plan, a: Int, b: Int) -> Bool {
+  any first: Spot {
     any second: Spot {
       tracks.puts(plan, a, first) and tracks.puts(plan, b, second) and is_before(first, second)
     }
   }
+}
+
+proof fn stayers_keep_order(tracks: Tracks, plan: Plan, a: Int, b: Int) {
+  require tracks.precedes(a, b)
+  require tracks.pinned.has(a) or not (plan.removals.has(a) or plan.moves.has(a))
+  require tracks.pinned.has(b) or not (plan.removals.has(b) or plan.moves.has(b))
+  claim puts_in_order(tracks, plan, a, b)
 
   prove every j in 0..tracks.slots.size {
     every i in 0..j {
@@ -191,7 +195,56 @@ proof fn step_is_planned(
   tracks.version_has_distinct_ids(upload.base)
 }
 
-// All that `merge` needs to know of its plan.
+spec fn is_plain_first_try(tracks: Tracks, upload: Upload) -> Bool {
+  tracks.is_valid() and is_orderly(upload.steps) and is_first_try(tracks, upload)
+}
+
+// What `merge` needs to know of its plan, whether or not today's order is agreed.
+spec fn carries_out(plan: Plan, tracks: Tracks, upload: Upload) -> Bool {
+  (every id: Int { plan.removals.has(id) == was_left_out(tracks, upload, id) })
+    and (every id: Int {
+      if plan.moves.has(id) {
+        was_dragged(tracks, upload, id) or may_repeat(tracks, upload, id)
+      }
+    })
+    and if is_plain_first_try(tracks, upload) {
+      (every position in 0..upload.steps.size {
+        if placed_by(tracks, upload, position) is some(id) {
+          0 <= id - tracks.new_id(0) < plan.additions.size
+            or (not plan.removals.has(id) and any slot in tracks.slots { holds(slot, id) })
+        }
+      })
+        and (every entry: Entry {
+          if not tracks.lists(entry) {
+            tracks.will_list(plan, entry) == is_added(tracks, upload, entry)
+          }
+        })
+        and every slot in fetched_slots(tracks, upload) {
+          if was_dragged(tracks, upload, slot.entry.id) and not tracks.lists(slot.entry) {
+            plan.moves.has(slot.entry.id)
+          }
+        }
+    }
+}
+
+// And what it needs to know if that isn't.
+spec fn keeps_upload_order(plan: Plan, tracks: Tracks, upload: Upload) -> Bool {
+  if is_plain_first_try(tracks, upload) {
+    (every j in 0..upload.steps.size {
+      every i in 0..j {
+        if placed_by(tracks, upload, i) is some(a) and placed_by(tracks, upload, j) is some(b) {
+          puts_in_order(tracks, plan, a, b)
+        }
+      }
+    })
+      and every slot in fetched_slots(tracks, upload) {
+        if was_dragged(tracks, upload, slot.entry.id) and slot.vacated is none {
+          plan.moves.has(slot.entry.id)
+        }
+      }
+  }
+}
+
 proof fn plan_follows_steps(
   tracks: Tracks,
   upload: Upload,
@@ -202,33 +255,14 @@ proof fn plan_follows_steps(
   plan: Plan,
 ) {
   require is_planned(tracks, upload, seen, ids, anchors, spots, plan)
-  require every id in plan.removals { was_left_out(tracks, upload, id) }
+  require every id: Int { plan.removals.has(id) == was_left_out(tracks, upload, id) }
   require tracks.has_version(upload.base)
 
-  spec is_first = tracks.is_valid() and is_orderly(upload.steps) and is_first_try(tracks, upload)
-  claim every id: Int {
-    if plan.moves.has(id) {
-      was_dragged(tracks, upload, id) or may_repeat(tracks, upload, id)
-    }
-  }
+  claim carries_out(plan, tracks, upload)
+  claim keeps_upload_order(plan, tracks, upload)
 
-  claim every a: Int {
-    every b: Int {
-      if tracks.precedes(a, b) and must_stay(tracks, upload, a) and must_stay(tracks, upload, b) {
-        any first: Spot {
-          any second: Spot {
-            tracks.puts(plan, a, first)
-              and tracks.puts(plan, b, second)
-              and is_before(first, second)
-          }
-        }
-      }
-    }
-  } by {
-    stayers_keep_order(tracks, plan, a, b)
-  }
-
-  claim every position in 0..upload.steps.size {
+  spec is_first = is_plain_first_try(tracks, upload)
+  prove every position in 0..upload.steps.size {
     if is_first and placed_by(tracks, upload, position) is some(id) {
       tracks.puts(plan, id, spots[position])
     }
@@ -236,13 +270,13 @@ proof fn plan_follows_steps(
     step_is_planned(tracks, upload, seen, ids, anchors, spots, plan, position)
   }
 
-  claim every entry: Entry {
+  prove every entry: Entry {
     if is_first and not tracks.lists(entry) {
       tracks.will_list(plan, entry) == is_added(tracks, upload, entry)
     }
   }
 
-  claim every slot in fetched_slots(tracks, upload) {
+  prove every slot in fetched_slots(tracks, upload) {
     if is_first
         and was_dragged(tracks, upload, slot.entry.id)
         and (slot.vacated is none or not tracks.lists(slot.entry)) {
@@ -250,5 +284,80 @@ proof fn plan_follows_steps(
     }
   } by {
     if tracks.is_valid() { tracks.has_one_current_slot() }
+  }
+}
+
+// The plans differ only in where additions go, and in that `now` may lack moves of listed entries.
+spec fn only_moves_less(was: Plan, now: Plan, tracks: Tracks) -> Bool {
+  identical(now.removals, was.removals)
+    and now.additions.size == was.additions.size
+    and (every nth, addition in was.additions { now.additions[nth].0 == addition.0 })
+    and (every id: Int {
+      if now.moves.has(id) {
+        was.moves.has(id)
+      } else if was.moves.has(id) {
+        any slot in tracks.slots { holds(slot, id) }
+      }
+    })
+}
+
+proof fn agreement_carries_out(tracks: Tracks, upload: Upload, was: Plan, now: Plan) {
+  require carries_out(was, tracks, upload), only_moves_less(was, now, tracks)
+  claim carries_out(now, tracks, upload)
+}
+
+proof fn others_keep_order(tracks: Tracks, upload: Upload, plan: Plan) {
+  require carries_out(plan, tracks, upload)
+  claim every a: Int {
+    every b: Int {
+      if tracks.precedes(a, b) and must_stay(tracks, upload, a) and must_stay(tracks, upload, b) {
+        puts_in_order(tracks, plan, a, b)
+      }
+    }
+  } by {
+    stayers_keep_order(tracks, plan, a, b)
+  }
+}
+
+// `places` has the index of each slot that holds one of the `ids`, beside its song.
+spec fn are_matched(places: [Size?], slots: [Slot], ids: [Int?], songs: [Song]) -> Bool {
+  places.size == songs.size and are_in_order(places) and every at, slot in slots {
+    if slot.vacated is none and ids.has(slot.entry.id) {
+      any position, place in places { place == at and songs[position] == slot.entry.song }
+    }
+  }
+}
+
+spec fn can_agree(drafted: Draft, tracks: Tracks, songs: [Song]) -> Bool {
+  (any slot in tracks.slots {
+    slot.vacated is none and drafted.plan.moves.has(slot.entry.id)
+  }) and any places: [Size?] { are_matched(places, tracks.slots, drafted.ids, songs) }
+}
+
+proof fn agreement_is_agreed(
+  tracks: Tracks,
+  upload: Upload,
+  seen: [Size],
+  drafted: Draft,
+  songs: [Song],
+) {
+  require carries_out(drafted.plan, tracks, upload), upload.base < tracks.version
+  require are_seen(seen, tracks, upload.base),
+    are_ids(drafted.ids, tracks, seen, upload, drafted.anchors)
+  require songs.size == upload.steps.size
+  require every position, song in songs { song_at(tracks, upload, position) == song }
+
+  claim if is_first_try(tracks, upload) and can_agree(drafted, tracks, songs) {
+    is_agreed(tracks, upload)
+  }
+
+  prove every id: Int {
+    if was_sent(tracks, upload, id) { drafted.ids.has(id) }
+  }
+
+  prove every places: [Size?] {
+    if are_matched(places, tracks.slots, drafted.ids, songs) {
+      has_todays_order(places, tracks, upload)
+    }
   }
 }
