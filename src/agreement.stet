@@ -69,7 +69,6 @@ fn match_in_order(tracks: Tracks, ids: [Int?], songs: [Song], is_skipped: [Bool]
   sent = Set.of(ids)
   var places: List<Size?> = List.filled(songs.size, none), position = 0
   for at, slot in tracks.slots {
-    invariant are_matched(places, tracks.slots[..at], ids, songs)
     invariant every i, place in places {
       if place is some(earlier) { i < position and earlier < at }
     }

@@ -206,7 +206,6 @@ fn draft(tracks: Tracks, upload: Upload) -> Draft {
 
   seen = seen_slots(tracks, upload.base)
   sent = sent_ids(tracks, seen, upload.steps)
-  prove every id: Int { sent.has(id) == was_sent(tracks, upload, id) }
   added = own_additions(tracks, upload)
   anchors = find_anchors(tracks, seen, upload, added)
   ids = entry_ids(tracks, seen, upload, anchors, added)

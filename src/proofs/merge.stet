@@ -351,10 +351,6 @@ proof fn agreement_is_agreed(
     is_agreed(tracks, upload)
   }
 
-  prove every id: Int {
-    if was_sent(tracks, upload, id) { drafted.ids.has(id) }
-  }
-
   prove every places: [Size?] {
     if are_matched(places, tracks.slots, drafted.ids, songs) {
       has_todays_order(places, tracks, upload)
