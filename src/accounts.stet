@@ -24,7 +24,7 @@ pub fn add_routes(edit router: http.Router<Text>) {
 fn join(_: Anyone<NoLimit>, request: Request) -> Response {
   // The library takes such a name for an email address, and won't find its member by it until it's
   // confirmed.
-  name = account.text_in(request, "name")
+  name = members.login_in(request, "name").name
   if name.has('@') and not name.starts_with("@") {
     fail error.bad_request(
       "A name with an @ has to begin with one, since we can't check whose an email address is.",

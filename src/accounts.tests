@@ -20,7 +20,14 @@ test "a name that looks like an email address is refused, and makes no account" 
   })
 }
 
-test "one that begins with an @ can join, and be added as a friend" with scenarios {
+test "so is a request with no name" with scenarios {
+  with_server(() => {
+    expect anonymous().post("/join", `{"password":"a long password"}`).text_at("error")
+      == "bad_name"
+  })
+}
+
+test "a name that begins with an @ can join, and be added as a friend" with scenarios {
   with_server(() => {
     expect word_in(host_playlist("ann", "ab").invite(each("@ed", "@ed@home")).fetch()) == "ab"
   })
