@@ -302,6 +302,14 @@ test "a pin refuses a new move that could only get around it by making an earlie
   expect send(edit tracks, "bo", 1, "acbed") == Changes {}
 }
 
+test "a move that today's order made needless isn't made later, over one of the host's" {
+  (first, second, anns) = each(("bdace", "bdce", "bced"), ("cdaeb", "caeb", "bcae"))
+  var tracks = tracks_of("abcde")
+  for word in [first, second] { send(edit tracks, "bo", 1, word) }
+  send(edit tracks, "ann", 3, anns)
+  expect send(edit tracks, "bo", 1, "{second}x") == Changes { added: 1 }
+}
+
 test "a drag that a friend had made first counts as the sender's too" {
   var tracks = tracks_of("abcde")
   for sender in ["cy", "bo"] { send(edit tracks, sender, 1, "acdeb") }
@@ -415,6 +423,18 @@ test "after any two drags among repeated songs, going on from them moves nothing
       for word in [first, second] { send(edit tracks, "bo", 1, word) }
       expect send(edit tracks, "bo", 1, "{second}x") == Changes { added: 1 }
     }
+  }
+}
+
+test "nor does going on from any shuffle and a removal, after a move of the host's" (seed: u64) {
+  var rng = random.new(seed)
+  for _ in 0..100 {
+    var tracks = tracks_of("abcdef")
+    first = after_drags(edit rng, after_drags(edit rng, "abcdef"))
+    second = first.replace(["a", "b", "c", "d", "e", "f"][rng.below(6)], "")
+    for word in [first, second] { send(edit tracks, "bo", 1, word) }
+    send(edit tracks, "ann", tracks.version, after_drags(edit rng, second))
+    expect send(edit tracks, "bo", 1, "{second}x") == Changes { added: 1 }
   }
 }
 
