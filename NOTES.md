@@ -38,6 +38,7 @@ Uploads:
 - An added or moved track goes where its neighbors were in the sender's version, even if they've since moved or gone, and after anything that others have put there.
 - Which appearances an upload lacks, and how many are new, is decided first. If it has the rest in today's order, counting any appearance of a song as good as another, it moves none of them. Its additions go among them as they are now, and its conflicts with a removal are still reported. Its sender counts as having repeated the moves that gave that order.
 - But if nobody has moved any of them, a move that only passes tracks that have gone is still made, and may pass ones that its sender hasn't seen. If a pin refuses one such move, none is made.
+- An upload that removes nothing more, and has its tracks in the order in which its sender's uploads since that version left them, moves nothing either.
 - A member's upload of the same songs from the same version is a retry, for their latest 100 uploads. Its reply has today's list, and no changes or conflicts. But if the first reply gave that same version back, the upload is tried afresh, since a pin may have been lifted.
 - In any other upload, if a member adds a song or makes a move in the same place as they already have since that version, it's taken for a retry and does nothing, even if a friend has undone it. The same song from two members is two entries.
 - So a player that has missed two replies can't put a track back. From `a b c`, the uploads `a b c x`, `x a b c` and `a b c x y` give `x a b c y`.

@@ -1,39 +1,84 @@
-// Leaves today's order alone if an upload agrees with it.
+// Moves nothing if an upload agrees with the order that's there.
 //
 // One order can be read as different moves in two uploads, as when one of them also removes a
 // track. Making the second's moves on top of the first's would give an order that neither sent.
 part of merge
 
-// If the entries that the upload shares with today's list are in its order already, this takes
-// their moves out of the plan, and puts its additions among them as they are now.
-fn Draft.keep_agreed_order(edit self, tracks: Tracks, base: Int, songs: [Song]) {
+// If the upload is in an order that needs no moves, this takes those of listed entries out of the
+// plan. That's today's order, or the one that the sender's earlier uploads have given it.
+fn Draft.keep_agreed_order(edit self, tracks: Tracks, upload: Upload, songs: [Song]) {
   claim only_moves_less(old @plan, @plan, tracks)
-  claim identical(@plan, old @plan) or can_agree(old self, tracks, songs)
+  claim identical(@plan, old @plan)
+    or can_agree(old self, tracks, songs)
+    or not is_first_try(tracks, upload)
 
+  sent = Set.of(@ids)
+  is_shared = tracks.slots.map(slot => slot.is_current() and sent.has(slot.entry.id))
   listed = still_listed(tracks, @ids)
   if not listed.any(id => @plan.moves.has(id)) { return }
 
   // Any appearance of a song can stand for an entry, but one that's read as gone is tried last.
   is_gone = @ids.map(id => id is some(it) and not listed.has(it))
-  places = match_in_order(tracks, @ids, songs, is_gone)
-    else match_in_order(tracks, @ids, songs, is_gone.map(_ => false))
-    else return
+  none_gone = is_gone.map(_ => false)
+  in_todays_order = match_in_order(tracks, is_shared, songs, is_gone)
+    else match_in_order(tracks, is_shared, songs, none_gone)
+  if in_todays_order is some(places) {
+    // If nobody has moved these entries, the moves give the same order, and may pass tracks that
+    // the sender hasn't seen. So they're made, unless a pin refuses one, which the rest could then
+    // pass.
+    was_moved = has_any_moved(tracks, upload.base, listed)
+    if not was_moved and not tracks.pinned.any(id => @plan.moves.has(id)) { return }
+    @plan.moves.retain((id, _) => not listed.has(id) or (tracks.pinned.has(id) and not was_moved))
+    @anchor_at(places, is_gone, songs, tracks.slots.size)
+  } else if @goes_on(tracks, upload)
+      and match_in_order(tracks, last_places(tracks, upload, sent), songs, none_gone)
+        is some(places) {
+    @plan.moves.retain((id, _) => not listed.has(id))
+    @anchor_at(places, none_gone, songs, tracks.slots.size)
+  }
+}
 
-  // If nobody has moved these entries, the moves give the same order, and may pass tracks that the
-  // sender hasn't seen. So they're made, unless a pin refuses one, which the rest could then pass.
-  was_moved = has_any_moved(tracks, base, listed)
-  if not was_moved and not tracks.pinned.any(id => @plan.moves.has(id)) { return }
-  @plan.moves.retain((id, _) => not listed.has(id) or (tracks.pinned.has(id) and not was_moved))
+// Puts the additions among the slots that the other songs have been matched with.
+fn Draft.anchor_at(edit self, places: [Size?], is_gone: [Bool], songs: [Song], slot_count: Size) {
+  claim identical(@plan, Plan { ..old @plan, additions: @plan.additions })
+  claim @plan.additions.size == (old @plan).additions.size
+  claim every nth, addition in (old @plan).additions { @plan.additions[nth].0 == addition.0 }
 
   // An addition still goes by a neighbor that has gone, if that's in order with the rest.
   gone = List.filled_by(songs.size, at => if is_gone[at] { @anchors[at] } else { none })
-  @anchors = filled_in(places, gone, tracks.slots.size)
+  @anchors = filled_in(places, gone, slot_count)
 
-  // A song's new appearances are those that no listed entry was matched with.
-  spots = find_spots(@anchors, tracks.slots.size)
-  unmatched =
-    List.filled_by(songs.size, at => at).filter(at => places[at] is none and not is_gone[at])
-  respot(edit @plan.additions, unmatched.map(at => (songs[at], spots[at])))
+  // A song's new appearances are those that no entry was matched with.
+  var spots = Map<Song, Deque<Spot>>()
+  for position, spot in find_spots(@anchors, slot_count) {
+    if places[position] is none and not is_gone[position] {
+      spots.get_or_insert(songs[position], Deque()).push_back(spot)
+    }
+  }
+
+  for edit addition in @plan.additions {
+    addition.1 = spots[addition.0].pop_front() else panic("each addition has a spot")
+  }
+}
+
+// Whether the sender has added or moved something since their version, and removes nothing more.
+fn Draft.goes_on(self, tracks: Tracks, upload: Upload) -> Bool {
+  tracks.slots.any(slot => is_own(slot, upload))
+    and not tracks.slots.any(slot => slot.is_current() and @plan.removals.has(slot.entry.id))
+}
+
+// For each slot, whether it's where the sender last put one of the `sent` entries, or else where
+// they fetched it.
+fn last_places(tracks: Tracks, upload: Upload, sent: Set<Int?>) -> List<Bool> {
+  var last = Map<Int, Size>()
+  for at, slot in tracks.slots {
+    if sent.has(slot.entry.id) and (slot.is_in(upload.base) or is_own(slot, upload)) {
+      edit known = last.get_or_insert(slot.entry.id, at)
+      if tracks.slots[known].filled.version < slot.filled.version { known = at }
+    }
+  }
+
+  List.filled_by(tracks.slots.size, at => last.get(tracks.slots[at].entry.id) == at)
 }
 
 fn still_listed(tracks: Tracks, ids: [Int?]) -> Set<Int> {
@@ -49,31 +94,29 @@ fn still_listed(tracks: Tracks, ids: [Int?]) -> Set<Int> {
   )
 }
 
-// Gives the additions of each song the first of its `spots`.
-fn respot(edit additions: List<(Song, Spot)>, spots: [(Song, Spot)]) {
-  claim additions.size == (old additions).size
-  claim every nth, addition in old additions { additions[nth].0 == addition.0 }
-
-  var free = Map<Song, Deque<Spot>>()
-  for (song, spot) in spots { free.get_or_insert(song, Deque()).push_back(spot) }
-  for edit addition in additions {
-    addition.1 = free[addition.0].pop_front() else panic("each addition has a spot")
+// For each song, the index of a slot that has it. Returns none unless each slot that `is_wanted` is
+// matched with a song, in order, and with none that `is_skipped`.
+fn match_in_order(
+  tracks: Tracks,
+  is_wanted: [Bool],
+  songs: [Song],
+  is_skipped: [Bool],
+) -> List<Size?>? {
+  claim if result is some(places) {
+    places.size == songs.size and are_in_order(places) and every at, slot in tracks.slots {
+      if is_wanted.get(at) == true {
+        any position, place in places { place == at and songs[position] == slot.entry.song }
+      }
+    }
   }
-}
 
-// For each song, the index of the slot that has it today. Returns none unless each listed entry
-// with one of these `ids` is matched with one, in order, and with none that's skipped.
-fn match_in_order(tracks: Tracks, ids: [Int?], songs: [Song], is_skipped: [Bool]) -> List<Size?>? {
-  claim if result is some(places) { are_matched(places, tracks.slots, ids, songs) }
-
-  sent = Set.of(ids)
   var places: List<Size?> = List.filled(songs.size, none), position = 0
   for at, slot in tracks.slots {
     invariant every i, place in places {
       if place is some(earlier) { i < position and earlier < at }
     }
 
-    if not slot.is_current() or not sent.has(slot.entry.id) { continue }
+    if not is_wanted[at] { continue }
     while (try songs.get(position)) != slot.entry.song or is_skipped[position] { position += 1 }
     places[position] = at
     position += 1

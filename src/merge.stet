@@ -223,7 +223,7 @@ fn draft(tracks: Tracks, upload: Upload) -> Draft {
     :add(song) => song
   })
 
-  drafted.keep_agreed_order(tracks, upload.base, songs)
+  drafted.keep_agreed_order(tracks, upload, songs)
   proof agreement_carries_out(tracks, upload, was.plan, drafted.plan)
   proof agreement_is_agreed(tracks, upload, seen, was, songs)
   drafted

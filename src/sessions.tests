@@ -91,10 +91,25 @@ fn Turn.has_in_order(self, entries: [Entry]) -> Bool {
   found == entries.size
 }
 
-// Whether the upload agreed with today's order, and moved nothing.
+// Whether the upload agreed with today's order or with its sender's own, and moved nothing.
 fn Turn.is_settled(self) -> Bool {
   not @arrived.any(entry => @before.has(entry))
-    and @has_in_order(@before.filter(entry => @step_for(entry) is not none))
+    and (@has_in_order(@before.filter(entry => @step_for(entry) is not none)) or @goes_on())
+}
+
+// Whether it removes nothing more, and has its fetched entries in the order in which the sender
+// last left them. Only the slots can tell that.
+fn Turn.goes_on(self) -> Bool {
+  if (@own_deeds(:moved) + @own_deeds(:added)).is_empty() { return false }
+  had = @tracks.slots.filter(slot => {
+    @step_for(slot.entry) is not none
+      and (slot.is_in(@base) or (slot.filled.version > @base and slot.filled.by == @sender))
+  })
+
+  last = had.filter(
+    slot => had.all(it => it.entry != slot.entry or it.filled.version <= slot.filled.version)
+  )
+  @removed().is_empty() and @has_in_order(last.map(slot => slot.entry))
 }
 
 fn Turn.agrees_with_moves(self) -> Bool {
@@ -149,7 +164,9 @@ fn Turn.placed_by(self, position: Size) -> Entry? {
     }
     :move(from) => {
       entry = @seen[from]
-      is_agreed = @conflict_on(entry) is none and not @own_deeds(:moved).has(entry)
+      is_agreed = @conflict_on(entry) is none
+        and not @own_deeds(:moved).has(entry)
+        and not (@last_to(:moved, entry) is not none and @goes_on())
       if @moves(entry) or is_agreed { entry } else { none }
     }
     :add(song) => {
@@ -229,9 +246,13 @@ fn Turn.expect_seconded(self, now: Map<Int, Stamp>) {
         expect stamp.by == @sender and stamp.base == @base
       }
       (none, none) => {
-        // An undo may have put it back where the sender saw it.
-        may_be_back = @agrees_with_moves() and @last(:moved, entry)?.is_undo == true
-        expect not is_repeat or @own_deeds(:moved).has(entry) or not @seen.has(entry) or may_be_back
+        // An undo may have put it back where the sender saw it, or the order may be their own.
+        is_elsewhere =
+          (@agrees_with_moves() and @last(:moved, entry)?.is_undo == true) or @goes_on()
+        expect not is_repeat
+          or @own_deeds(:moved).has(entry)
+          or not @seen.has(entry)
+          or is_elsewhere
       }
     }
   }
@@ -678,8 +699,15 @@ test "tracks that are in an upload's order already stay in it, and no move is co
   seed: u64,
 ) {
   for turn in drawn_turns(seed) {
+    // If it has only some of the sender's added entries of a song, the record can't tell which.
     shared = turn.shared()
-    if turn.has_in_order(shared) {
+    is_known = shared.all(entry => {
+      turn.seen.has(entry)
+        or turn.steps.count(step => step == :add(entry.song))
+          >= appearances(turn.own_deeds(:added), entry.song)
+    })
+
+    if is_known and turn.has_in_order(shared) {
       // Until someone has moved them, the reading decides which of a song's appearances they are.
       if shared.any(entry => turn.last_to(:moved, entry) is not none) {
         expect turn.after.filter(entry => shared.has(entry)) == shared
