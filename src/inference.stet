@@ -3,7 +3,7 @@
 // As many appearances as possible keep their order. Of the rest, a song that left one place and
 // turned up in another was moved, and only what's left over was added or removed. But where the
 // upload lacks a song, the appearances that its sender has removed already are the missing ones.
-import diff
+import ./pairing
 
 pub type Song = Text where 1 <= it.size <= 200
 
@@ -342,11 +342,9 @@ type Choice = skip_fetched | skip_uploaded | pair
 // columns after it. A complete reshuffle needs them all, so four are packed into each byte.
 type Band { behind: Size, ahead: Size, cells: List<u8> }
 
-// The library's diff may not be the shortest, and can't weigh ties. But the best alignment skips no
-// more songs than it does, so a small edit of a long list only needs a narrow band.
-fn Band.new(fetched: [Fetched], uploaded: [Song]) -> Band {
-  pairable = fetched.filter(item => item.standing is not :withdrawn).map(item => item.song)
-  same = diff.items(pairable, uploaded).count(change => change is :same(_, _))
+// The best alignment keeps `same` songs and skips the rest, so a small edit of a long list only
+// needs a narrow band.
+fn Band.new(fetched: [Fetched], uploaded: [Song], same: Size) -> Band {
   (behind, ahead) = (fetched.size - same, uploaded.size - same)
   cell_count = fetched.size * (behind + ahead + 1)
   Band { behind, ahead, cells: List.filled(cell_count.ceil_div(4), u8(0)) }
@@ -370,10 +368,22 @@ fn Band.choose(edit self, row: Int, column: Int, choice: Choice) {
 const outside: Score = -1
 
 // A cell is as good as the one above it, and so skips its fetched song, unless a pair in its own
-// row does better. So only those cells are visited, which is few unless a song is often repeated.
+// row does better. So only those cells are visited.
 fn fill_band(fetched: [Fetched], uploaded: [Song]) -> Band {
-  var band = Band(fetched, uploaded), columns = Map<Text, List<Size>>()
-  for column, song in uploaded { columns.get_or_insert(song, []).push(column) }
+  // Songs are compared by number, and a withdrawn entry matches none.
+  var numbers = Map<Text, Int>()
+  across = uploaded.map(song => numbers.get_or_insert(song, numbers.size))
+  down = fetched.map(item => if item.standing is :withdrawn {
+    -1
+  } else {
+    numbers.get(item.song) else -1
+  })
+
+  columns = List.filled_by(across.size, at => at).group_by(at => across[at])
+
+  // Every longest subsequence lies between these two, so no pair outside them need be tried.
+  (left, right) = (pairing.edge(down, across), pairing.edge(across, down))
+  var band = Band(fetched, uploaded, left.size)
 
   // One more pair is worth more than all the weights together.
   weights = weigh(fetched, uploaded)
@@ -382,11 +392,13 @@ fn fill_band(fetched: [Fetched], uploaded: [Song]) -> Band {
   // The best score so far for each number of uploaded songs.
   var scores =
     List.filled_by(uploaded.size + 1, count => if count <= band.ahead { Score(0) } else { outside })
-  for row, item in fetched {
+  for row, number in down {
     end = min(row + band.ahead + 1, uploaded.size)
-    if item.standing is not :withdrawn and columns.get(item.song) is some(all) {
-      matches =
-        all[all.partition_point(at => at < row - band.behind)..all.partition_point(at => at < end)]
+    if columns.get(number) is some(all)
+        and left.get(left.partition_point(pair => pair.0 < row)) is some((_, first))
+        and right.get(right.partition_point(pair => pair.1 <= row) - 1) is some((last, _))
+        and first <= last {
+      matches = all[all.partition_point(at => at < first)..all.partition_point(at => at <= last)]
       gain = pair_score + weights[row]
       for nth, column in reverse matches {
         // Of two pairs that are as good, the earlier is taken.

@@ -155,7 +155,7 @@ test "any upload is explained by the fewest moves" (
   expect_best_reading(fetched, after.map(letter => Song(letter.name)))
 }
 
-test "so is one that's too different for the library's diff to be exact" {
+test "so is a long one that has little in common with its version" {
   var rng = random.new(each(1, 2))
   variety = each(3, 40, 2_000)
   fetched = List.filled_by(900, _ => Fetched { song: "{rng.below(variety)}" })

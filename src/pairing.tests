@@ -38,6 +38,23 @@ test "it pairs equal items in order, and as many as the plain table does" (seed:
   }
 }
 
+test "no pair of a longest subsequence lies beyond its edge" (seed: u64) {
+  var rng = random.new(seed)
+  variety = 1 + rng.below(4)
+  [first, second] =
+    [0, 1].map(_ => List.filled_by(rng.below(12), _ => rng.below(variety))) else return
+  pairs = edge(first, second)
+  expect pairs.size == most_pairs(first, second) and pairs.all(((i, j)) => first[i] == second[j])
+  for i, item in first {
+    for j, other in second {
+      nth = most_pairs(first[..i], second[..j])
+      if item == other and nth + 1 + most_pairs(first[i + 1..], second[j + 1..]) == pairs.size {
+        expect i <= pairs[nth].0 and j >= pairs[nth].1
+      }
+    }
+  }
+}
+
 test "of equal items, the earlier one is paired" {
   expect longest([7], [7, 7]) == [(0, 0)] and longest([7, 7], [7]) == [(0, 0)]
 }
