@@ -13,19 +13,18 @@ fn Draft.keep_agreed_order(edit self, tracks: Tracks, upload: Upload, songs: [So
     or not is_first_try(tracks, upload)
 
   sent = Set.of(@ids)
-  is_shared = tracks.slots.map(slot => slot.is_current() and sent.has(slot.entry.id))
-  listed = still_listed(tracks, @ids)
+  listed = still_listed(tracks, sent)
   if not listed.any(id => @plan.moves.has(id)) { return }
 
   // Any appearance of a song can stand for an entry, but one that's read as gone is tried last.
+  is_shared = tracks.slots.map(slot => slot.is_current() and sent.has(slot.entry.id))
   is_gone = @ids.map(id => id is some(it) and not listed.has(it))
   none_gone = is_gone.map(_ => false)
   in_todays_order = match_in_order(tracks, is_shared, songs, is_gone)
     else match_in_order(tracks, is_shared, songs, none_gone)
   if in_todays_order is some(places) {
     // If nobody has moved these entries, the moves give the same order, and may pass tracks that
-    // the sender hasn't seen. So they're made, unless a pin refuses one, which the rest could then
-    // pass.
+    // the sender hasn't seen. So they're made, unless the rest could pass one that a pin refuses.
     was_moved = has_any_moved(tracks, upload.base, listed)
     if not was_moved and not tracks.pinned.any(id => @plan.moves.has(id)) { return }
     @plan.moves.retain((id, _) => not listed.has(id) or (tracks.pinned.has(id) and not was_moved))
@@ -81,17 +80,13 @@ fn last_places(tracks: Tracks, upload: Upload, sent: Set<Int?>) -> List<Bool> {
   List.filled_by(tracks.slots.size, at => last.get(tracks.slots[at].entry.id) == at)
 }
 
-fn still_listed(tracks: Tracks, ids: [Int?]) -> Set<Int> {
+fn still_listed(tracks: Tracks, sent: Set<Int?>) -> Set<Int> {
   claim every id in result {
     any slot in tracks.slots { holds(slot, id) }
   }
 
-  sent = Set.of(ids)
-  Set.of(
-    tracks.slots
-      .filter(slot => slot.is_current() and sent.has(slot.entry.id))
-      .map(slot => slot.entry.id)
-  )
+  shared = tracks.slots.filter(slot => slot.is_current() and sent.has(slot.entry.id))
+  Set.of(shared.map(slot => slot.entry.id))
 }
 
 // For each song, the index of a slot that has it. Returns none unless each slot that `is_wanted` is

@@ -195,7 +195,7 @@ proof fn step_is_planned(
   tracks.version_has_distinct_ids(upload.base)
 }
 
-spec fn is_plain_first_try(tracks: Tracks, upload: Upload) -> Bool {
+spec fn is_orderly_first_try(tracks: Tracks, upload: Upload) -> Bool {
   tracks.is_valid() and is_orderly(upload.steps) and is_first_try(tracks, upload)
 }
 
@@ -207,7 +207,7 @@ spec fn carries_out(plan: Plan, tracks: Tracks, upload: Upload) -> Bool {
         was_dragged(tracks, upload, id) or may_repeat(tracks, upload, id)
       }
     })
-    and if is_plain_first_try(tracks, upload) {
+    and if is_orderly_first_try(tracks, upload) {
       (every position in 0..upload.steps.size {
         if placed_by(tracks, upload, position) is some(id) {
           0 <= id - tracks.new_id(0) < plan.additions.size
@@ -227,9 +227,9 @@ spec fn carries_out(plan: Plan, tracks: Tracks, upload: Upload) -> Bool {
     }
 }
 
-// And what it needs to know if that isn't.
+// What else it needs to know, unless the order is agreed.
 spec fn keeps_upload_order(plan: Plan, tracks: Tracks, upload: Upload) -> Bool {
-  if is_plain_first_try(tracks, upload) {
+  if is_orderly_first_try(tracks, upload) {
     (every j in 0..upload.steps.size {
       every i in 0..j {
         if placed_by(tracks, upload, i) is some(a) and placed_by(tracks, upload, j) is some(b) {
@@ -261,7 +261,7 @@ proof fn plan_follows_steps(
   claim carries_out(plan, tracks, upload)
   claim keeps_upload_order(plan, tracks, upload)
 
-  spec is_first = is_plain_first_try(tracks, upload)
+  spec is_first = is_orderly_first_try(tracks, upload)
   prove every position in 0..upload.steps.size {
     if is_first and placed_by(tracks, upload, position) is some(id) {
       tracks.puts(plan, id, spots[position])
