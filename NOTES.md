@@ -2,7 +2,7 @@
 
 ## Open questions about the spec
 
-- **Should a listener be able to pick an entry that their round in order has already played?** Here they can't, since an entry plays once in a round. It gets 409 `cannot_play`, so going back to a track takes a new round. In a shuffle, rule 4 forbids it.
+There are none.
 
 ## Rules that must always hold
 
@@ -24,6 +24,7 @@ An *entry* is one appearance of a song in a playlist. A *change* is an upload or
 14. A pin never turns a move that I've already made into a new one.
 15. If the tracks that my upload shares with today's list are already in my order, they stay in it, and nobody is told that our moves contradicted each other.
 16. Anyone who joins can be added as a friend, by the name that they joined with.
+17. I can't pick an entry that my round has played, even in order. Going back to a track takes a new round.
 
 ## Other rules
 
@@ -33,7 +34,7 @@ Uploads:
 - If an upload lacks appearances of a song, the fetched ones that its sender has already removed are the missing ones first, even if that needs more moves.
 - If it has extra appearances, the ones that its sender has already added are those first, and only the rest are new. One in another place is moved and keeps its id, and can meet a pin, a move or a removal like any other. Those that are still in the list are moved first, and adding an entry isn't moving it, so that alone is no conflict.
 - Both of those count what any of the member's players has done since the version that's sent, and nothing that another member has. A removal that a pin stopped, or that a friend had made first, isn't one of theirs.
-- Where two readings of an upload need equally few moves, the service takes a removal as being of an entry that's already gone. After that it takes as moved the tracks that the sender has already moved since their version, even if that was undone, and after that it leaves pinned entries alone. Then it looks for one that has the sender's moves where they made them. Otherwise, of two appearances side by side, the second is the one added or removed.
+- Where two readings of an upload need equally few moves, the service takes a removal as being of an entry that's already gone. After that it takes as moved the tracks that the sender has already moved since their version, even if that was undone or they were the first to repeat a friend's move, and after that it leaves pinned entries alone. Then it looks for one that has the sender's moves where they made them. Otherwise, of two appearances side by side, the second is the one added or removed.
 - A move that has been made already, by anyone, leaves a pin alone. An upload isn't read as going around a pin if that would make one of its sender's earlier moves again, so the pin refuses the new move instead.
 - An added or moved track goes where its neighbors were in the sender's version, even if they've since moved or gone, and after anything that others have put there.
 - Which appearances an upload lacks, and how many are new, is decided first. If it has the rest in today's order, counting any appearance of a song as good as another, it moves none of them. Its additions go among them as they are now, and its conflicts with a removal are still reported. Its sender counts as having repeated the moves that gave that order.
@@ -54,7 +55,7 @@ Uploads:
 History and undo:
 - The history keeps the latest 1,000 changes, less those whose preceding version is too old to upload. It has none from before it was released, so an older playlist's numbers don't start at 1.
 - Undos count toward both of those limits: each is one of the 1,000 changes, and its moves and removals are among the 20,000. So a long run of them can push out the change that it's working back to, which then gives 404.
-- A move is a change even if the songs end in the same order, as when all that it passed has gone.
+- A move that's made is a change even if the songs end in the same order, as when all that it passed has gone.
 - An undo removes the entries that its change added. Those that it removed or moved go back to the place that they left, even if their neighbors have since moved or gone, and before any track that someone put in that gap without seeing them there.
 - A restored entry counts as added, but keeps its id, so a round that has played it doesn't play it again.
 - An undo skips an entry that a later change has moved, removed or restored, unless undos have since put it back as its change left it. An entry that was restored, and then removed by another upload, isn't as the first removal left it. It skips a pinned entry too, and does the rest.
