@@ -1,14 +1,13 @@
 import server/scenarios
-import ./players { host_playlist, with_server, word_in }
+import ./players { host_playlist, starting_from, with_server, word_in }
 
 test "a pin holds against every upload until the host lifts it" with scenarios {
   with_server(() => {
     ann = host_playlist("ann", "aba")
     bo = ann.invite("bo")
-    pin_path = "{ann.path}/entries/3/pin"
-    expect bo.client.put(pin_path, "").status() == 403
-    expect ann.client.put(pin_path, "").status() == 204
-    expect bo.client.delete(pin_path).status() == 403
+    expect bo.ask_to_pin(3).status() == 403
+    ann.pin(3)
+    expect bo.ask_to_unpin(3).status() == 403
 
     for player in [bo, ann] {
       reply = player.upload(player.version(), "")
@@ -18,16 +17,14 @@ test "a pin holds against every upload until the host lifts it" with scenarios {
     expect bo.client.get("{bo.path}/entries").json_at("entries")
       == `[{"id":3,"song":"a","pinned":true}]`
 
-    expect ann.client.delete(pin_path).status() == 204
+    ann.unpin(3)
     bo.set_list("")
-    expect ann.client.put(pin_path, "").status() == 404
+    expect ann.ask_to_pin(3).status() == 404
   })
 }
 
 test "the host, and only the host, gets a report of who contradicted whom" with scenarios {
-  with_server(() => {
-    ann = host_playlist("ann", "abcde")
-    (bo, cy, fetched) = (ann.invite("bo"), ann.invite("cy"), ann.version())
+  starting_from("abcde", (ann, bo, cy, fetched) => {
     report_path = "{ann.path}/conflicts"
     expect word_in(bo.upload(fetched, "cabde")) == "cabde"
     expect ann.client.get(report_path).body == `{"conflicts":[],"more":false}`
@@ -53,21 +50,20 @@ test "the host, and only the host, gets a report of who contradicted whom" with 
 }
 
 test "a retry doesn't report its conflict again, even after a power failure" with scenarios {
-  with_server(() => {
-    ann = host_playlist("ann", "abcdef")
-    (bo, cy, fetched) = (ann.invite("bo"), ann.invite("cy"), ann.version())
+  starting_from("abcdef", (ann, bo, cy, fetched) => {
     expect word_in(bo.upload(fetched, "abdef")) == "abdef"
     for _ in 0..2 { expect word_in(cy.upload(fetched, "abdefc")) == "abdef" }
     scenarios.power_loss()
     scenarios.start([])
 
     expect word_in(cy.upload(fetched, "abdefc")) == "abdef"
-    expect ann.report() == ["moved_after_removal c by cy"]
+    expect ann.report() == ["moved_after_removal c by cy against bo"]
 
     // Nor does a player that goes on from its old version, but another friend's move is news.
     expect word_in(cy.upload(fetched, "abdefcx")) == "abdefx"
     expect word_in(ann.upload(fetched, "abdefc")) == "abdefx"
-    expect ann.report() == ["moved_after_removal c by cy", "moved_after_removal c by ann"]
+    expect ann.report()
+      == ["moved_after_removal c by cy against bo", "moved_after_removal c by ann against bo"]
   })
 }
 
@@ -76,7 +72,7 @@ test "a change that a pin stops is reported once for each version" with scenario
     ann = host_playlist("ann", "abc")
     bo = ann.invite("bo")
     (word, line) = each(("bc", "removed_pinned a by bo"), ("bca", "moved_pinned a by bo"))
-    expect ann.client.put("{ann.path}/entries/1/pin", "").status() == 204
+    ann.pin(1)
     for _ in 0..3 {
       expect bo.upload(bo.version(), word).int_at("conflicts.size") == 1
     }

@@ -1,6 +1,6 @@
 import tasks
 import server/scenarios { kill, power_loss, start, stored_rows }
-import ./players { host_playlist, Player, sign_up, with_server }
+import ./players { host_playlist, starting_from, Player, sign_up, with_server }
 
 test "each listener has a place in each order, which outlasts a power failure" with scenarios {
   with_server(() => {
@@ -89,17 +89,8 @@ test "a listener's rounds are deleted with their share in the playlist" with sce
   })
 }
 
-// Ann has filled a playlist, whose entries have the ids 1, 2, 3 and so on. The scene gets Ann, Bo
-// and Cy.
-fn starting_from(word: Str, scene: fn(Player, Player, Player)) {
-  with_server(() => {
-    ann = host_playlist("ann", word)
-    scene(ann, ann.invite("bo"), ann.invite("cy"))
-  })
-}
-
 test "a pick plays next, and the listener goes on from it" with scenarios {
-  starting_from("abcde", (_, _, cy) => {
+  starting_from("abcde", (_, _, cy, _) => {
     expect cy.play(:ordered, 1) == "a"
     place = `{"playing":{"id":1,"song":"a"},"heard":1,"remaining":4,"pick":{"id":4,"song":"d"}}`
     expect cy.pick(:ordered, 4).body == place and cy.place(:ordered).body == place
@@ -110,7 +101,7 @@ test "a pick plays next, and the listener goes on from it" with scenarios {
 }
 
 test "a pick is of one appearance of a song, and outlasts a restart" with scenarios {
-  starting_from("abac", (_, _, cy) => {
+  starting_from("abac", (_, _, cy, _) => {
     expect cy.pick(:shuffled, 3).status() == 200
     kill()
     start([])
@@ -123,7 +114,7 @@ test "a pick is of one appearance of a song, and outlasts a restart" with scenar
 }
 
 test "a pick can be replaced or cleared, and a new round has none" with scenarios {
-  starting_from("abcde", (ann, bo, cy) => {
+  starting_from("abcde", (ann, bo, cy, _) => {
     for id in [3, 5] { expect cy.pick(:ordered, id).int_at("pick.id") == id }
     expect cy.play(:ordered, 1) == "e"
 
@@ -142,7 +133,7 @@ test "a pick can be replaced or cleared, and a new round has none" with scenario
 
 test "a pick changes nothing in the playlist, in the other round or for anyone else"
     with scenarios {
-  starting_from("abcde", (ann, bo, cy) => {
+  starting_from("abcde", (ann, bo, cy, _) => {
     (list, history) = (ann.fetch().body, ann.client.get("{ann.path}/history").body)
     expect cy.pick(:shuffled, 3).status() == 200
     expect bo.place(:shuffled).json_at("pick") == "null"
@@ -153,7 +144,7 @@ test "a pick changes nothing in the playlist, in the other round or for anyone e
 }
 
 test "a pick follows its entry when that's moved" with scenarios {
-  starting_from("abcde", (_, bo, cy) => {
+  starting_from("abcde", (_, bo, cy, _) => {
     expect cy.pick(:ordered, 5).status() == 200
     bo.set_list("aebcd")
     expect cy.play(:ordered, 2) == "eb"
@@ -162,7 +153,7 @@ test "a pick follows its entry when that's moved" with scenarios {
 
 test "a pick is hidden while its entry is out of the list, and a next then drops it"
     with scenarios {
-  starting_from("abcde", (ann, bo, cy) => {
+  starting_from("abcde", (ann, bo, cy, _) => {
     expect cy.pick(:ordered, 4).status() == 200
     bo.set_list("abce")
     expect cy.place(:ordered).json_at("pick") == "null"
@@ -174,7 +165,7 @@ test "a pick is hidden while its entry is out of the list, and a next then drops
 }
 
 test "a pick that's refused changes nothing" with scenarios {
-  starting_from("abcde", (ann, _, cy) => {
+  starting_from("abcde", (ann, _, cy, _) => {
     place = cy.pick(:ordered, 3).body
     for id in [99, 0, Int.min_value(), Int.max_value()] {
       refusal = cy.pick(:ordered, id)
@@ -194,7 +185,7 @@ test "a pick that's refused changes nothing" with scenarios {
 }
 
 test "an entry that the round has played can't be picked until there's a new round" with scenarios {
-  starting_from("abc", (_, _, cy) => {
+  starting_from("abc", (_, _, cy, _) => {
     order = each(Order.all)
     played = [0, 1].map(_ => cy.next(order).int_at("playing.id"))
     for id in played {
@@ -220,7 +211,7 @@ test "two of a listener's players share a pick, and only one of them plays it" w
 }
 
 test "a pick that races a next and an upload ends as if they had come one by one" with scenarios {
-  starting_from("abc", (_, bo, cy) => {
+  starting_from("abc", (_, bo, cy, _) => {
     (picked, played, _) = simulate(only: [], () => {
       tasks.all(() => cy.pick(:ordered, 3), () => cy.play(:ordered, 1), () => bo.set_list("acb"))
     })

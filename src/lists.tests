@@ -1,7 +1,7 @@
 import json
 import tasks
 import server/scenarios { power_loss, start, stored_rows }
-import ./players { host_playlist, with_server, word_in }
+import ./players { host_playlist, starting_from, with_server, word_in }
 
 test "a version that was fetched before a power failure can be uploaded after it" with scenarios {
   with_server(() => {
@@ -90,9 +90,7 @@ test "whatever fails, an acknowledged upload is kept and a retry adds nothing tw
 }
 
 test "a retry is known after a friend's upload and a power failure" with scenarios {
-  with_server(() => {
-    ann = host_playlist("ann", "abcdea")
-    (bo, fetched) = (ann.invite("bo"), ann.version())
+  starting_from("abcdea", (ann, bo, _, fetched) => {
     expect word_in(bo.upload(fetched, "deabc")) == "deabc"
     ann.set_list("dea")
     power_loss()
@@ -108,9 +106,7 @@ test "a retry is known after a friend's upload and a power failure" with scenari
 }
 
 test "so is one whose move a friend had made first, and has undone since" with scenarios {
-  with_server(() => {
-    ann = host_playlist("ann", "abcd")
-    (bo, fetched) = (ann.invite("bo"), ann.version())
+  starting_from("abcd", (ann, bo, _, fetched) => {
     for player in [ann, bo] { expect word_in(player.upload(fetched, "bcda")) == "bcda" }
     ann.set_list("abcd")
     power_loss()
@@ -120,13 +116,11 @@ test "so is one whose move a friend had made first, and has undone since" with s
 }
 
 test "an upload that races its own retries is merged and reported once" with scenarios {
-  with_server(() => {
-    ann = host_playlist("ann", "abcdef")
-    (bo, fetched) = (ann.invite("bo"), ann.version())
+  starting_from("abcdef", (ann, bo, _, fetched) => {
     ann.set_list("abdef")
     replies = simulate(only: [], () => tasks.map_index(3, _ => bo.upload(fetched, "xabdefc")))
     expect replies.all(reply => word_in(reply) == "xabdef")
-    expect ann.report() == ["moved_after_removal c by bo"]
+    expect ann.report() == ["moved_after_removal c by bo against ann"]
   })
 }
 
@@ -143,11 +137,9 @@ test "friends who upload at the same time all get their changes" with scenarios 
 }
 
 test "an upload that races a pin ends as if one of them had come first" with scenarios {
-  with_server(() => {
-    ann = host_playlist("ann", "aa")
-    (bo, fetched) = (ann.invite("bo"), ann.version())
+  starting_from("aa", (ann, bo, _, fetched) => {
     _ = simulate(only: [], () => {
-      tasks.all(() => bo.upload(fetched, "a"), () => ann.client.put("{ann.path}/entries/2/pin", ""))
+      tasks.all(() => bo.upload(fetched, "a"), () => ann.ask_to_pin(2))
     })
 
     expect word_in(ann.fetch()) == "a"

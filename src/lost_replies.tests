@@ -2,12 +2,10 @@
 // that. What its member has done since counts toward the upload.
 import tasks
 import server/scenarios
-import ./players { host_playlist, Player, with_server, word_in }
+import ./players { host_playlist, starting_from, Player, with_server, word_in }
 
 test "an appearance that the sender has removed is the one that's missing" with scenarios {
-  with_server(() => {
-    ann = host_playlist("ann", "aba")
-    (bo, fetched) = (ann.invite("bo"), ann.version())
+  starting_from("aba", (ann, bo, _, fetched) => {
     expect word_in(bo.upload(fetched, "ab")) == "ab"
     reply = bo.upload(fetched, "ba")
     expect word_in(reply) == "ba"
@@ -17,26 +15,20 @@ test "an appearance that the sender has removed is the one that's missing" with 
 }
 
 test "different members' removals count separately" with scenarios {
-  with_server(() => {
-    ann = host_playlist("ann", "aba")
-    (bo, cy, fetched) = (ann.invite("bo"), ann.invite("cy"), ann.version())
+  starting_from("aba", (ann, bo, cy, fetched) => {
     expect word_in(bo.upload(fetched, "ab")) == "ab" and word_in(cy.upload(fetched, "ba")) == "b"
   })
 }
 
 test "an upload that lacks more appearances removes the rest" with scenarios {
-  with_server(() => {
-    ann = host_playlist("ann", "abcad")
-    (bo, fetched) = (ann.invite("bo"), ann.version())
+  starting_from("abcad", (ann, bo, _, fetched) => {
     for word in ["bcad", "bcd"] { expect word_in(bo.upload(fetched, word)) == word }
   })
 }
 
 // Bo has sent "abcx" from "abc", and missed the reply. The scene gets Ann, Bo, Cy and Bo's version.
 fn after_adding_x(scene: fn(Player, Player, Player, Str)) {
-  with_server(() => {
-    ann = host_playlist("ann", "abc")
-    (bo, cy, fetched) = (ann.invite("bo"), ann.invite("cy"), ann.version())
+  starting_from("abc", (ann, bo, cy, fetched) => {
     expect word_in(bo.upload(fetched, "abcx")) == "abcx"
     scene(ann, bo, cy, fetched)
   })
@@ -69,16 +61,18 @@ test "different members' additions count separately" with scenarios {
 
 test "moving an added song can meet a friend's removal or move" with scenarios {
   after_adding_x((ann, bo, cy, fetched) => {
-    (cys, list, line) =
-      each(("abc", "abc", "moved_after_removal bo cy"), ("axbc", "xabc", "moved_twice bo cy"))
+    (cys, list, line) = each(
+      ("abc", "abc", "moved_after_removal x by bo against cy"),
+      ("axbc", "xabc", "moved_twice x by bo against cy"),
+    )
     cy.set_list(cys)
-    expect word_in(bo.upload(fetched, "xabc")) == list and ann.rivalries() == [line]
+    expect word_in(bo.upload(fetched, "xabc")) == list and ann.report() == [line]
   })
 }
 
 test "or a pin" with scenarios {
   after_adding_x((ann, bo, _, fetched) => {
-    expect ann.client.put("{ann.path}/entries/4/pin", "").status() == 204
+    ann.pin(4)
     expect word_in(bo.upload(fetched, "xabc")) == "abcx"
     expect ann.report() == ["moved_pinned x by bo"]
   })
@@ -94,48 +88,45 @@ test "a member's two players count together, even if they upload at the same tim
 }
 
 test "a member isn't their own rival in the report, though the reply tells them" with scenarios {
-  with_server(() => {
-    ann = host_playlist("ann", "abcde")
-    (bo, cy, fetched) = (ann.invite("bo"), ann.invite("cy"), ann.version())
+  starting_from("abcde", (ann, bo, cy, fetched) => {
     expect word_in(bo.upload(fetched, "bcade")) == "bcade"
     reply = bo.upload(fetched, "bcdea")
     expect word_in(reply) == "bcdea" and reply.text_at("conflicts.0.kind") == "moved_twice"
     expect ann.report().is_empty()
 
     expect word_in(cy.upload(fetched, "bcade")) == "bcade"
-    expect ann.rivalries() == ["moved_twice cy bo"]
+    expect ann.report() == ["moved_twice a by cy against bo"]
   })
 }
 
 test "a move that crosses a friend's is reported, though its sender had moved that entry"
     with scenarios {
-  with_server(() => {
-    ann = host_playlist("ann", "abcdef")
-    (bo, cy, fetched) = (ann.invite("bo"), ann.invite("cy"), ann.version())
+  starting_from("abcdef", (ann, bo, cy, fetched) => {
     expect word_in(bo.upload(fetched, "cabdef")) == "cabdef"
     expect word_in(cy.upload(fetched, "abcfde")) == "cabfde"
     expect word_in(bo.upload(fetched, "abdefc")) == "abfdec"
-    expect ann.rivalries() == ["crossed bo cy"]
+    expect ann.report() == ["crossed c by bo against cy"]
   })
 }
 
 test "so is one that undoes the sender's own move, if a friend had made that too" with scenarios {
-  with_server(() => {
-    ann = host_playlist("ann", "abcde")
-    (bo, cy, fetched) = (ann.invite("bo"), ann.invite("cy"), ann.version())
+  starting_from("abcde", (ann, bo, cy, fetched) => {
     for player in [bo, cy] { expect word_in(player.upload(fetched, "bcade")) == "bcade" }
     scenarios.power_loss()
     scenarios.start([])
 
-    (word, line) = each(("bcdea", "moved_twice bo cy"), ("bcde", "removed_after_move bo cy"))
-    expect word_in(bo.upload(fetched, word)) == word and ann.rivalries() == [line]
+    (word, line) = each(
+      ("bcdea", "moved_twice a by bo against cy"),
+      ("bcde", "removed_after_move a by bo against cy"),
+    )
+    expect word_in(bo.upload(fetched, word)) == word and ann.report() == [line]
   })
 }
 
 test "a pin's refusal is reported even if the host ran into it" with scenarios {
   with_server(() => {
     ann = host_playlist("ann", "abc")
-    expect ann.client.put("{ann.path}/entries/1/pin", "").status() == 204
+    ann.pin(1)
     for word in ["bca", "bc"] { expect word_in(ann.upload(ann.version(), word)) == "abc" }
     expect ann.report() == ["moved_pinned a by ann", "removed_pinned a by ann"]
   })
@@ -144,10 +135,8 @@ test "a pin's refusal is reported even if the host ran into it" with scenarios {
 const one_addition = `{"added":1,"removed":0,"moved":0}`
 
 test "an order that's repeated after a pin stays as it is" with scenarios {
-  with_server(() => {
-    (start, word) = each(("abcd", "cadb"), ("baa", "aba"))
-    ann = host_playlist("ann", start)
-    (bo, cy, fetched) = (ann.invite("bo"), ann.invite("cy"), ann.version())
+  (start, word) = each(("abcd", "cadb"), ("baa", "aba"))
+  starting_from(start, (ann, bo, cy, fetched) => {
     expect word_in(bo.upload(fetched, word)) == word
     ann.pin(ann.ids()[0])
     if each(true, false) {
@@ -163,9 +152,7 @@ test "an order that's repeated after a pin stays as it is" with scenarios {
 }
 
 test "nor does it override a later move" with scenarios {
-  with_server(() => {
-    ann = host_playlist("ann", "abc")
-    (bo, fetched) = (ann.invite("bo"), ann.version())
+  starting_from("abc", (ann, bo, _, fetched) => {
     expect word_in(bo.upload(fetched, "bac")) == "bac"
     ann.set_list("abc")
     ann.pin(2)
@@ -176,7 +163,7 @@ test "nor does it override a later move" with scenarios {
 }
 
 test "a second drag is read along with the first, where that's as short" with scenarios {
-  with_server(() => {
+  starting_from("abcde", (ann, bo, _, fetched) => {
     (first, second, list) = each(
       ("acdeb", "adebc", "adebc"),
       ("acdbe", "acbed", "acbed"),
@@ -185,8 +172,6 @@ test "a second drag is read along with the first, where that's as short" with sc
       ("bcdea", "abcde", "bcdea"),
     )
 
-    ann = host_playlist("ann", "abcde")
-    (bo, fetched) = (ann.invite("bo"), ann.version())
     expect word_in(bo.upload(fetched, first)) == first
     expect word_in(bo.upload(fetched, second)) == list and ann.report().is_empty()
   })

@@ -35,7 +35,7 @@ fn set_up_customer(name: Str) -> Customer {
   (host, spare) = (host_playlist(name, "aba"), log_in(name))
   (friend, leaver) = (host.invite("{name}_friend"), host.invite("{name}_leaver"))
   for listener in [host, friend] { _ = listener.next(:shuffled) }
-  _ = host.client.put("{host.path}/entries/1/pin", "")
+  _ = host.ask_to_pin(1)
   _ = friend.upload(friend.version(), "bax")
   _ = friend.undo(2)
   Customer {
@@ -113,7 +113,7 @@ test "a friend can't tell what's in the host's report" with scenarios {
   two_worlds.run(with_server, worlds => {
     ann = host_playlist("ann", "aba")
     (bo, fetched) = (ann.invite("bo"), ann.version())
-    expect ann.client.put("{ann.path}/entries/2/pin", "").status() == 204
+    ann.pin(2)
     _ = worlds.secretly(owner: ann.client, outsiders: [bo.client], () => ann.upload(fetched, "aa"))
     expect bo.upload(fetched, "aa").int_at("conflicts.size") == 1
   })

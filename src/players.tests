@@ -29,6 +29,15 @@ pub fn Player.invite(self, name: Str) -> Player {
   Player { client, path: @path }
 }
 
+// Ann has filled a playlist in change 1, so its entries have the ids 1, 2, 3 and so on. The scene
+// gets Ann, her friends Bo and Cy, and that version.
+pub fn starting_from(word: Str, scene: fn(Player, Player, Player, Str)) {
+  with_server(() => {
+    ann = host_playlist("ann", word)
+    scene(ann, ann.invite("bo"), ann.invite("cy"), ann.version())
+  })
+}
+
 pub fn Player.fetch(self) -> Reply { @client.get("{@path}/songs") }
 
 pub fn Player.version(self) -> Text { @fetch().text_at("version") }
@@ -40,9 +49,13 @@ pub fn Player.upload(self, version: Str, word: Str) -> Reply {
 
 pub fn Player.set_list(self, word: Str) { expect word_in(@upload(@version(), word)) == word }
 
-pub fn Player.pin(self, id: Int) {
-  expect @client.put("{@path}/entries/{id}/pin", "").status() == 204
-}
+pub fn Player.ask_to_pin(self, id: Int) -> Reply { @client.put("{@path}/entries/{id}/pin", "") }
+
+pub fn Player.ask_to_unpin(self, id: Int) -> Reply { @client.delete("{@path}/entries/{id}/pin") }
+
+pub fn Player.pin(self, id: Int) { expect @ask_to_pin(id).status() == 204 }
+
+pub fn Player.unpin(self, id: Int) { expect @ask_to_unpin(id).status() == 204 }
 
 pub fn Player.next(self, order: Order) -> Reply {
   @client.post("{@path}/rounds/{order.name}/next", "")
@@ -74,20 +87,14 @@ pub fn Player.undo(self, number: Int) -> Reply { @client.post("{@path}/history/{
 
 pub fn word_in(reply: Reply) -> Text { json.decode<List<Text>>(reply.json_at("songs")).join("") }
 
-// A line for each conflict in the host's report.
+// A line for each conflict in the host's report, such as "moved_twice a by cy against bo".
 pub fn Player.report(self) -> List<Text> {
   reply = @client.get("{@path}/conflicts")
   List.filled_by(reply.int_at("conflicts.size"), at => {
     row = "conflicts.{at}"
     (kind, song) = (reply.text_at("{row}.kind"), reply.text_at("{row}.entry.song"))
-    "{kind} {song} by {reply.text_at("{row}.sender")}"
-  })
-}
-
-// A line for each conflict in the host's report, with both members' names.
-pub fn Player.rivalries(self) -> List<Text> {
-  reply = @client.get("{@path}/conflicts")
-  List.filled_by(reply.int_at("conflicts.size"), at => {
-    ["kind", "sender", "rival"].map(field => reply.text_at("conflicts.{at}.{field}")).join(" ")
+    line = "{kind} {song} by {reply.text_at("{row}.sender")}"
+    has_rival = reply.json_at("{row}.rival") != "null"
+    if has_rival { "{line} against {reply.text_at("{row}.rival")}" } else { line }
   })
 }

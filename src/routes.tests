@@ -102,9 +102,7 @@ fn Mirror.undo(edit self, maker: Friend, number: Int) {
 
 fn Mirror.toggle_pin(edit self, id: Int) {
   (host, is_pinned) = (@players[0], not @tracks.pinned.has(id))
-  path = "{host.path}/entries/{id}/pin"
-  expect (if is_pinned { host.client.put(path, "") } else { host.client.delete(path) }).status()
-    == 204
+  if is_pinned { host.pin(id) } else { host.unpin(id) }
   expect @tracks.set_pinned(id, is_pinned)
 }
 
@@ -178,7 +176,8 @@ fn Mirror.expect_same(self) {
   host = @players[0]
   expect host.listed() == listed_in(@tracks)
   expect host.report() == @report.incidents.map(it => {
-    "{it.conflict.kind.name} {it.conflict.entry.song} by {it.sender}"
+    line = "{it.conflict.kind.name} {it.conflict.entry.song} by {it.sender}"
+    if it.conflict.rival is some(rival) { "{line} against {rival}" } else { line }
   })
 
   recorded = json.decode<List<Recorded>>(host.client.get("{host.path}/history").json_at("history"))
@@ -225,7 +224,7 @@ fn drawn_upload(edit rng: random.Rng, word: Str) -> Racer {
 fn Player.race(self, version: Str, racer: Racer) -> Int {
   match racer {
     :upload(word) => @upload(version, word).status()
-    :pin(id) => @client.put("{@path}/entries/{id}/pin", "").status()
+    :pin(id) => @ask_to_pin(id).status()
   }
 }
 

@@ -1,15 +1,7 @@
 import json
 import tasks
 import server/scenarios { Reply, kill, power_loss, start, stored_rows }
-import ./players { host_playlist, Player, sign_up, with_server, word_in }
-
-// Ann has filled a playlist in change 1. The scene gets Ann, Bo, Cy and that version.
-fn starting_from(word: Str, scene: fn(Player, Player, Player, Str)) {
-  with_server(() => {
-    ann = host_playlist("ann", word)
-    scene(ann, ann.invite("bo"), ann.invite("cy"), ann.version())
-  })
-}
+import ./players { host_playlist, starting_from, Player, sign_up, with_server, word_in }
 
 // A line for each change on a page of the history, and a last one if there are more.
 fn Player.history(self, query: Str = "") -> List<Text> {
@@ -29,7 +21,7 @@ fn Player.history(self, query: Str = "") -> List<Text> {
 test "the history has each upload that altered the list, newest first" with scenarios {
   starting_from("abcde", (ann, bo, cy, fetched) => {
     for _ in 0..2 { expect word_in(bo.upload(fetched, "bcdax")) == "bcdax" }
-    expect ann.client.put("{ann.path}/entries/2/pin", "").status() == 204
+    ann.pin(2)
 
     // These find their work done already, or are stopped by the pin.
     for word in ["bcda", "acde"] { expect word_in(cy.upload(fetched, word)) == "bcdax" }
@@ -67,7 +59,7 @@ test "a change lists the entries that it added, removed and moved" with scenario
 
 test "a change has its time and its maker's name as the report gives them" with scenarios {
   starting_from("abc", (ann, bo, _, fetched) => {
-    expect ann.client.put("{ann.path}/entries/1/pin", "").status() == 204
+    ann.pin(1)
     expect word_in(bo.upload(fetched, "")) == "a"
     expect bo.client.delete("/me").status() == 204
 
@@ -147,7 +139,7 @@ fn Player.undone(self, number: Int) -> Text {
 test "an undo is a change of its own, and repeating it does nothing" with scenarios {
   starting_from("abcde", (ann, bo, cy, fetched) => {
     for _ in 0..2 { expect word_in(bo.upload(fetched, "bcdax")) == "bcdax" }
-    expect ann.client.put("{ann.path}/entries/2/pin", "").status() == 204
+    ann.pin(2)
     expect bo.undone(2) == "abcde" and ann.ids() == [1, 2, 3, 4, 5]
 
     (version, history) = (cy.version(), cy.history())
@@ -191,12 +183,12 @@ test "an entry that a later change moved is left alone until that's undone" with
 test "a pinned entry is left alone until the pin is lifted" with scenarios {
   starting_from("abc", (ann, bo, _, fetched) => {
     expect word_in(bo.upload(fetched, "abcxy")) == "abcxy"
-    expect ann.client.put("{ann.path}/entries/4/pin", "").status() == 204
+    ann.pin(4)
     reply = bo.undo(2)
     expect word_in(reply) == "abcx" and ann.report().is_empty()
     expect reply.json_at("skipped") == `[{"entry":{"id":4,"song":"x"},"reason":"pinned"}]`
 
-    expect ann.client.delete("{ann.path}/entries/4/pin").status() == 204
+    ann.unpin(4)
     expect bo.undone(2) == "abc, y changed_since"
   })
 }
@@ -260,7 +252,7 @@ test "to a player that hasn't seen it, an undo's move is that of the member who 
     expect word_in(bo.upload(fetched, "bcdea")) == "bcdea" and ann.undone(2) == "abcde"
     expect word_in(bo.upload(fetched, "bcdeax")) == "abcdex"
     expect word_in(cy.upload(fetched, "bcade")) == "bcadex"
-    expect ann.rivalries() == ["moved_twice cy ann"]
+    expect ann.report() == ["moved_twice a by cy against ann"]
   })
 }
 
