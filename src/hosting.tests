@@ -49,6 +49,19 @@ test "the host, and only the host, gets a report of who contradicted whom" with 
   })
 }
 
+test "the report names both entries of moves that crossed" with scenarios {
+  starting_from("abcdef", (ann, bo, cy, fetched) => {
+    expect word_in(bo.upload(fetched, "abcfde")) == "abcfde"
+    expect word_in(cy.upload(fetched, "abdefc")) == "abfdec"
+    report = ann.client.get("{ann.path}/conflicts")
+    expect report.int_at("conflicts.size") == 1
+    expect report.json_at("conflicts.0").ends_with(
+      `"kind":"crossed","entry":{"id":3,"song":"c"},"crossed":{"id":6,"song":"f"},`
+        + `"sender":"cy","rival":"bo","found_at":2,"wanted_at":5}`
+    )
+  })
+}
+
 test "a retry doesn't report its conflict again, even after a power failure" with scenarios {
   starting_from("abcdef", (ann, bo, cy, fetched) => {
     expect word_in(bo.upload(fetched, "abdef")) == "abdef"

@@ -66,6 +66,23 @@ test "a reply can be uploaded as it is, but missing songs aren't taken for an em
   })
 }
 
+test "songs that differ only in case are different songs" with scenarios {
+  starting_from("ab", (ann, bo, _, fetched) => {
+    expect bo.upload(fetched, "Ab").json_at("changes") == `{"added":1,"removed":1,"moved":0}`
+    expect ann.ids() == [3, 2]
+  })
+}
+
+test "a song has at most 200 bytes, however few letters that is" with scenarios {
+  starting_from("ab", (_, bo, _, fetched) => {
+    longest = "é".repeat(100)
+    for (song, status) in [(longest, 200), (longest + "a", 400), (longest + "é", 400)] {
+      body = json.object().put("version", fetched).put("songs", [song]).finish()
+      expect bo.client.put("{bo.path}/songs", body).status() == status
+    }
+  })
+}
+
 test "a list has at most 10,000 entries, counting what others have added" with scenarios {
   with_server(() => {
     ann = host_playlist("ann", "")

@@ -176,3 +176,16 @@ test "a second drag is read along with the first, where that's as short" with sc
     expect word_in(bo.upload(fetched, second)) == list and ann.report().is_empty()
   })
 }
+
+// README.md gives this as a limit.
+test "a move that only repeated a friend's is forgotten once its track is moved again"
+    with scenarios {
+  starting_from("abcd", (ann, bo, cy, fetched) => {
+    for player in [cy, bo] { expect word_in(player.upload(fetched, "bcda")) == "bcda" }
+    ann.set_list("abcd")
+    reply = bo.upload(fetched, "bcdax")
+    expect word_in(reply) == "bcdax"
+    expect reply.json_at("changes") == `{"added":1,"removed":0,"moved":1}`
+    expect ann.report() == ["moved_twice a by bo against ann"]
+  })
+}

@@ -1,6 +1,6 @@
 import json
 import server/scenarios { becomes_true, stored_rows }
-import ./players { host_playlist, Player, sign_up, with_server, word_in }
+import ./players { host_playlist, Player, sign_up, starting_from, with_server, word_in }
 
 test "a friend shares the playlist from when they're added until they're removed" with scenarios {
   with_server(() => {
@@ -20,6 +20,36 @@ test "a friend shares the playlist from when they're added until they're removed
     expect bo.upload(ann.version(), "").status() == 404
     expect bo.client.get("/playlists").int_at("playlists.size") == 0
     expect word_in(ann.fetch()) == "abc"
+  })
+}
+
+test "a friend who is added again has a new round, and may undo their earlier change"
+    with scenarios {
+  starting_from("abcd", (ann, bo, _, fetched) => {
+    expect word_in(bo.upload(fetched, "abcdx")) == "abcdx"
+    expect bo.play(:ordered, 1) == "a" and bo.pick(:ordered, 3).status() == 200
+    expect ann.client.delete("{ann.path}/friends/bo").status() == 204
+    expect bo.undo(2).status() == 404
+
+    expect ann.client.put("{ann.path}/friends/bo", "").status() == 204
+    expect bo.place(:ordered).body == `{"playing":null,"heard":0,"remaining":5,"pick":null}`
+    expect word_in(bo.undo(2)) == "abcd"
+  })
+}
+
+test "a member's playlists come in pages of at most 200" with scenarios {
+  with_server(() => {
+    ann = sign_up("ann")
+    ids = [0, 1, 2].map(_ => ann.post("/playlists", `{"name":"Trip"}`).text_at("id"))
+    first = ann.get("/playlists?limit=2")
+    last = ann.get("/playlists?limit=2&from={first.text_at("next")}")
+    expect first.int_at("playlists.size") == 2
+    expect last.int_at("playlists.size") == 1 and last.json_at("next") == "null"
+    listed = [0, 1].map(at => first.text_at("playlists.{at}.id")) + [last.text_at("playlists.0.id")]
+    expect listed.sorted() == ids.sorted()
+
+    expect ann.get("/playlists?limit=200").int_at("playlists.size") == 3
+    for limit in [0, 201] { expect ann.get("/playlists?limit={limit}").status() == 400 }
   })
 }
 

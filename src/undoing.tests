@@ -180,6 +180,15 @@ test "an entry that a later change moved is left alone until that's undone" with
   })
 }
 
+test "an upload that agreed with an order has no moves to show, or to undo" with scenarios {
+  starting_from("abcde", (ann, bo, cy, fetched) => {
+    expect word_in(bo.upload(fetched, "cdaeb")) == "cdaeb"
+    expect word_in(cy.upload(fetched, "caeb")) == "caeb"
+    expect ann.change(3).body.ends_with(`"added":[],"removed":[{"id":4,"song":"d"}],"moved":[]}`)
+    expect ann.undone(2) == "abce" and ann.undone(3) == "abcde" and ann.ids() == [1, 2, 3, 4, 5]
+  })
+}
+
 test "a pinned entry is left alone until the pin is lifted" with scenarios {
   starting_from("abc", (ann, bo, _, fetched) => {
     expect word_in(bo.upload(fetched, "abcxy")) == "abcxy"
