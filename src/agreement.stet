@@ -6,7 +6,14 @@ part of merge
 
 // If the upload is in an order that needs no moves, this takes those of listed entries out of the
 // plan. That's today's order, or the one that the sender's earlier uploads have given it.
-fn Draft.keep_agreed_order(edit self, tracks: Tracks, upload: Upload, songs: [Song]) {
+fn Draft.keep_agreed_order(
+  edit self,
+  tracks: Tracks,
+  own: OwnChanges,
+  upload: Upload,
+  songs: [Song],
+) {
+  proved require own.are_of(tracks, upload.sender, upload.base)
   claim only_moves_less(old @plan, @plan, tracks)
   claim identical(@plan, old @plan)
     or can_agree(old self, tracks, songs)
@@ -29,9 +36,8 @@ fn Draft.keep_agreed_order(edit self, tracks: Tracks, upload: Upload, songs: [So
     if not was_moved and not tracks.pinned.any(id => @plan.moves.has(id)) { return }
     @plan.moves.retain((id, _) => not listed.has(id) or (tracks.pinned.has(id) and not was_moved))
     @anchor_at(places, is_gone, songs, tracks.slots.size)
-  } else if @goes_on(tracks, upload)
-      and match_in_order(tracks, last_places(tracks, upload, sent), songs, none_gone)
-        is some(places) {
+  } else if @goes_on(tracks, own)
+      and match_in_order(tracks, own_order(tracks, own, sent), songs, none_gone) is some(places) {
     @plan.moves.retain((id, _) => not listed.has(id))
     @anchor_at(places, none_gone, songs, tracks.slots.size)
   }
@@ -61,23 +67,17 @@ fn Draft.anchor_at(edit self, places: [Size?], is_gone: [Bool], songs: [Song], s
 }
 
 // Whether the sender has added or moved something since their version, and removes nothing more.
-fn Draft.goes_on(self, tracks: Tracks, upload: Upload) -> Bool {
-  tracks.slots.any(slot => is_own(slot, upload))
+fn Draft.goes_on(self, tracks: Tracks, own: OwnChanges) -> Bool {
+  not own.last_places.is_empty()
     and not tracks.slots.any(slot => slot.is_current() and @plan.removals.has(slot.entry.id))
 }
 
 // For each slot, whether it's where the sender last put one of the `sent` entries, or else where
 // they fetched it.
-fn last_places(tracks: Tracks, upload: Upload, sent: Set<Int?>) -> List<Bool> {
-  var last = Map<Int, Size>()
-  for at, slot in tracks.slots {
-    if sent.has(slot.entry.id) and (slot.is_in(upload.base) or is_own(slot, upload)) {
-      edit known = last.get_or_insert(slot.entry.id, at)
-      if tracks.slots[known].filled.version < slot.filled.version { known = at }
-    }
-  }
-
-  List.filled_by(tracks.slots.size, at => last.get(tracks.slots[at].entry.id) == at)
+fn own_order(tracks: Tracks, own: OwnChanges, sent: Set<Int?>) -> List<Bool> {
+  List.filled_by(tracks.slots.size, at => {
+    sent.has(tracks.slots[at].entry.id) and own.is_last_place(tracks.slots[at], at)
+  })
 }
 
 fn still_listed(tracks: Tracks, sent: Set<Int?>) -> Set<Int> {

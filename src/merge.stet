@@ -1,5 +1,5 @@
 // Applies what a player did to the version that it fetched to today's list.
-part repeats, agreement, merge_terms, proofs/merge
+part own_changes, repeats, agreement, merge_terms, proofs/merge
 
 import ./conflicts { Conflict, reports, reports_undoing }
 import ./inference { Fetched, Song, Standing, Step, is_orderly, is_thrifty, spells }
@@ -23,39 +23,40 @@ pub fn interpret(tracks: Tracks, sender: Str, base: Int, songs: [Song]) -> Uploa
     and is_orderly(result.steps)
     and is_thrifty(result.steps, seen)
 
+  own = OwnChanges(tracks, sender, base)
   if tracks.slots.all(slot => slot.placed().version <= base) {
-    return read_sparing(tracks.pinned, tracks, sender, base, songs)
+    return read_sparing(tracks.pinned, tracks, own, songs)
   }
 
   // Tracks that change places can be read as a move of either. A move that has been made already
   // leaves a pin alone, and mustn't be made again by moving the other track.
-  plain = read_sparing(Set(), tracks, sender, base, songs)
+  plain = read_sparing(Set(), tracks, own, songs)
   if tracks.pinned.is_empty() { return plain }
-  drafted = draft(tracks, plain)
+  drafted = draft(tracks, own, plain)
   Plan { removals, moves, .. } = drafted.plan
   if not tracks.pinned.any(id => removals.has(id) or moves.has(id)) { return plain }
 
   made = drafted.moves_made(plain.steps)
-  sparing = read_sparing(tracks.pinned.difference(made), tracks, sender, base, songs)
-  repeated = made.intersection(own_moves(tracks, sender, base))
-  if draft(tracks, sparing).moves_made(sparing.steps).has_all(repeated) { sparing } else { plain }
+  sparing = read_sparing(tracks.pinned.difference(made), tracks, own, songs)
+  still_made = draft(tracks, own, sparing).moves_made(sparing.steps)
+  if made.all(id => still_made.has(id) or not own.has_placed(id)) { sparing } else { plain }
 }
 
 // Of the shortest readings, this prefers one that leaves the entries with these ids alone.
-fn read_sparing(spared: Set<Int>, tracks: Tracks, sender: Str, base: Int, songs: [Song]) -> Upload {
-  spec seen = tracks.list_in(base).map(entry => entry.song)
-  claim result.sender == sender and result.base == base
+fn read_sparing(spared: Set<Int>, tracks: Tracks, own: OwnChanges, songs: [Song]) -> Upload {
+  proved require own.are_of(tracks, own.sender, own.base)
+  spec seen = tracks.list_in(own.base).map(entry => entry.song)
+  claim result.sender == own.sender and result.base == own.base
   claim spells(result.steps, seen, songs)
     and is_orderly(result.steps)
     and is_thrifty(result.steps, seen)
 
-  (latest, undone) = (tracks.latest_slots(), undone_removals(tracks, sender, base))
-  (moved, fitting) = (own_moves(tracks, sender, base), fitting_ids(tracks, sender, base, songs))
-  fetched = tracks.slots.filter(slot => slot.is_in(base)).map(slot => {
+  (latest, fitting) = (tracks.latest_slots(), fitting_ids(tracks, own, songs))
+  fetched = tracks.slots.filter(slot => slot.is_in(own.base)).map(slot => {
     Entry { id, song } = slot.entry
-    standing = standing_of(tracks.slots[latest[id]], sender, spared)
-    item = Fetched { song, standing, was_moved: moved.has(id), fits: fitting.has(id) }
-    if undone.has(id) and standing is not :withdrawn {
+    standing = own.standing_of(tracks.slots[latest[id]], spared)
+    item = Fetched { song, standing, was_moved: own.has_placed(id), fits: fitting.has(id) }
+    if own.undone_removals.has(id) and standing is not :withdrawn {
       Fetched { ..item, standing: :withdrawn, if_sent_back: standing }
     } else {
       item
@@ -63,18 +64,10 @@ fn read_sparing(spared: Set<Int>, tracks: Tracks, sender: Str, base: Int, songs:
   })
 
   prove fetched.map(item => item.song) == seen  // This step only keeps the proof quick.
-  upload = Upload { sender, base, steps: inference.infer(fetched, songs) }
-  repeated = repeated_steps(tracks, upload, songs, moved)
+  upload = Upload { sender: own.sender, base: own.base, steps: inference.infer(fetched, songs) }
+  repeated = repeated_steps(tracks, own, upload, songs)
   if repeated.is_empty() { return upload }
   Upload { ..upload, steps: inference.prefer_at(repeated, upload.steps, songs) }
-}
-
-// What has become of an entry, given its latest slot.
-fn standing_of(slot: Slot, sender: Str, pinned: Set<Int>) -> Standing {
-  match slot.vacated {
-    some(removal) => if removal.is_upload_by(sender) { :withdrawn } else { :gone }
-    none => if pinned.has(slot.entry.id) { :pinned } else { :listed }
-  }
 }
 
 pub data Outcome { changes: Changes, conflicts: List<Conflict> }
@@ -185,7 +178,8 @@ pub fn merge(edit tracks: Tracks, upload: Upload) -> Outcome {
 
   claim if (old tracks).is_valid() { tracks.is_valid() and tracks.follows(old tracks) }
 
-  Draft { plan, ids, anchors } = draft(tracks, upload)
+  own = OwnChanges(tracks, upload.sender, upload.base)
+  Draft { plan, ids, anchors } = draft(tracks, own, upload)
   proof others_keep_order(tracks, upload, plan)
   found = conflicts.find(tracks, plan, upload.sender, upload.base, ids.filter_map(id => id))
   repeated = repeated_ids(tracks, anchors, upload.base)
@@ -199,18 +193,17 @@ pub fn merge(edit tracks: Tracks, upload: Upload) -> Outcome {
 // and `anchors` has the index of a slot that stands for it if it needs nothing done.
 data Draft { plan: Plan, ids: List<Int?>, anchors: List<Size?> }
 
-fn draft(tracks: Tracks, upload: Upload) -> Draft {
-  proved require tracks.has_version(upload.base)
+fn draft(tracks: Tracks, own: OwnChanges, upload: Upload) -> Draft {
+  proved require tracks.has_version(upload.base) and own.are_of(tracks, upload.sender, upload.base)
   claim carries_out(result.plan, tracks, upload)
   claim keeps_upload_order(result.plan, tracks, upload) or is_agreed(tracks, upload)
 
   seen = seen_slots(tracks, upload.base)
   sent = sent_ids(tracks, seen, upload.steps)
-  added = own_additions(tracks, upload)
-  anchors = find_anchors(tracks, seen, upload, added)
-  ids = entry_ids(tracks, seen, upload, anchors, added)
+  anchors = find_anchors(tracks, own, seen, upload)
+  ids = entry_ids(tracks, own, seen, upload, anchors)
   spots = find_spots(anchors, tracks.slots.size)
-  var plan = Plan { removals: left_out(tracks, upload, sent) }
+  var plan = Plan { removals: left_out(tracks, own, sent) }
   place_arrivals(edit plan, upload.steps, ids, anchors, spots)
   proof plan_follows_steps(tracks, upload, seen, ids, anchors, spots, plan)
 
@@ -223,7 +216,7 @@ fn draft(tracks: Tracks, upload: Upload) -> Draft {
     :add(song) => song
   })
 
-  drafted.keep_agreed_order(tracks, upload, songs)
+  drafted.keep_agreed_order(tracks, own, upload, songs)
   proof agreement_carries_out(tracks, upload, was.plan, drafted.plan)
   proof agreement_is_agreed(tracks, upload, seen, was, songs)
   drafted
@@ -309,25 +302,25 @@ fn sent_ids(tracks: Tracks, seen: [Size], steps: [Step]) -> List<Int> {
 
 // The ids of the entries that the sender saw, and didn't send back. A removal that has been undone
 // isn't made again.
-fn left_out(tracks: Tracks, upload: Upload, sent: [Int]) -> Set<Int> {
+fn left_out(tracks: Tracks, own: OwnChanges, sent: [Int]) -> Set<Int> {
+  proved require own.are_of(tracks, own.sender, own.base)
   claim every id: Int {
     result.has(id)
-      == (was_seen(tracks, upload.base, id)
+      == (was_seen(tracks, own.base, id)
         and not sent.has(id)
-        and not was_restored(tracks, upload.sender, upload.base, id))
+        and not was_restored(tracks, own.sender, own.base, id))
   }
 
-  var staying = undone_removals(tracks, upload.sender, upload.base), ids = Set<Int>()
+  var staying = copy own.undone_removals, ids = Set<Int>()
   staying.extend(sent)
   for at, slot in tracks.slots {
     invariant every id: Int {
       ids.has(id)
-        == (not staying.has(id) and any done in tracks.slots[..at] {
-          done.entry.id == id and was_filled(done, upload.base)
-        })
+        == (not staying.has(id)
+          and any done in tracks.slots[..at] { done.entry.id == id and was_filled(done, own.base) })
     }
 
-    if slot.is_in(upload.base) and not staying.has(slot.entry.id) { ids.add(slot.entry.id) }
+    if slot.is_in(own.base) and not staying.has(slot.entry.id) { ids.add(slot.entry.id) }
   }
 
   ids

@@ -44,19 +44,19 @@ pub spec fn was_left_out(tracks: Tracks, upload: Upload, id: Int) -> Bool {
     and not was_restored(tracks, upload.sender, upload.base, id)
 }
 
-// Whether the sender added the entry after their version.
-spec fn is_own_addition(tracks: Tracks, upload: Upload, id: Int) -> Bool {
+// Whether the sender added the entry after the version `base`.
+spec fn is_own_addition(tracks: Tracks, sender: Str, base: Int, id: Int) -> Bool {
   any slot in tracks.slots {
     slot.entry.id == id
       and is_first_slot(tracks, slot)
-      and slot.filled.version > upload.base
-      and slot.filled.by == upload.sender
+      and slot.filled.version > base
+      and slot.filled.by == sender
   }
 }
 
 // Whether they did, and one of the steps adds its song.
 pub spec fn may_repeat(tracks: Tracks, upload: Upload, id: Int) -> Bool {
-  is_own_addition(tracks, upload, id) and any slot in tracks.slots {
+  is_own_addition(tracks, upload.sender, upload.base, id) and any slot in tracks.slots {
     slot.entry.id == id and upload.steps.has(:add(slot.entry.song))
   }
 }

@@ -1,74 +1,22 @@
 // Matches an upload's steps with what has been done since its version.
 part of merge
 
-// For each entry that the sender has added since their version, the index of the last slot that
-// they put it in.
-fn own_additions(tracks: Tracks, upload: Upload) -> Map<Int, Size> {
-  claim are_additions(result, tracks, upload)
-
-  var added = Map<Int, Size>()
-  if not tracks.slots.any(slot => is_own(slot, upload)) { return added }
-
-  first = tracks.first_slots()
-  for at, slot in tracks.slots {
-    if is_own(slot, upload) and is_own(tracks.slots[first[slot.entry.id]], upload) {
-      edit last = added.get_or_insert(slot.entry.id, at)
-      if tracks.slots[last].filled.version < slot.filled.version { last = at }
-    }
-  }
-
-  added
-}
-
-fn is_own(slot: Slot, upload: Upload) -> Bool {
-  slot.filled.version > upload.base and slot.filled.by == upload.sender
-}
-
-// The ids of the entries that the sender's uploads have removed since the version `base`, and that
-// an undo has restored.
-fn undone_removals(tracks: Tracks, sender: Str, base: Int) -> Set<Int> {
-  claim every id: Int { result.has(id) == was_restored(tracks, sender, base, id) }
-
-  var ids = Set<Int>()
-  for slot in tracks.slots {
-    is_undone = slot.absences.any(absence => {
-      not absence.was_moved and absence.left.version > base and absence.left.is_upload_by(sender)
-    })
-
-    if is_undone { ids.add(slot.entry.id) }
-  }
-
-  ids
-}
-
-// Whether one of the sender's uploads has put the slot's entry there since the version `base`. It
-// counts even if that has been undone, or if it only repeated a friend's move.
-fn is_own_place(tracks: Tracks, slot: Slot, sender: Str, base: Int) -> Bool {
-  stamp = match tracks.seconded.get(slot.entry.id) {
-    some(second) if second.by == sender and second.version == slot.placed().version => second
-    else => slot.filled
-  }
-
-  stamp.version > base and stamp.by == sender
-}
-
-// The ids of the entries that the sender has added or moved since the version `base`.
-fn own_moves(tracks: Tracks, sender: Str, base: Int) -> Set<Int> {
-  own = tracks.slots.filter(slot => is_own_place(tracks, slot, sender, base))
-  Set.of(own.map(slot => slot.entry.id))
-}
-
 // If the sender has moved any fetched entry, this matches as many of the songs as it can with where
 // they fetched them or have put them since. It returns the ids of those that are where they were.
-pub fn fitting_ids(tracks: Tracks, sender: Str, base: Int, songs: [Song]) -> Set<Int> {
-  moved = own_moves(tracks, sender, base)
-  if not tracks.slots.any(slot => slot.is_in(base) and moved.has(slot.entry.id)) { return Set() }
+pub fn fitting_ids(tracks: Tracks, own: OwnChanges, songs: [Song]) -> Set<Int> {
+  base = own.base
+  if not tracks.slots.any(slot => slot.is_in(base) and own.has_placed(slot.entry.id)) {
+    return Set()
+  }
 
   // An entry that's gone is left out, since a move of it leaves no trace.
   listed = Set.of(tracks.entries().map(entry => entry.id))
-  places = tracks.slots.filter(slot => {
-    listed.has(slot.entry.id) and (slot.is_in(base) or is_own_place(tracks, slot, sender, base))
-  })
+  var places = List<read Slot>()
+  for at, slot in tracks.slots {
+    if listed.has(slot.entry.id) and (slot.is_in(base) or own.has_placed_in(slot, at)) {
+      places.push(slot)
+    }
+  }
 
   pairs = pairing.longest(songs, places.map(slot => slot.entry.song))
   Set.of(pairs.filter_map(((_, at)) => if places[at].is_in(base) {
@@ -88,23 +36,31 @@ fn Draft.moves_made(self, steps: [Step]) -> Set<Int> {
   made
 }
 
-// By position, the steps that would put a song just where its sender has put it before. `own` has
-// the ids of the entries that they've added or moved.
-fn repeated_steps(tracks: Tracks, upload: Upload, songs: [Song], own: Set<Int>) -> Map<Size, Step> {
-  if own.is_empty() { return Map() }
+// By position, the steps that would put a song just where its sender has put it before.
+fn repeated_steps(
+  tracks: Tracks,
+  own: OwnChanges,
+  upload: Upload,
+  songs: [Song],
+) -> Map<Size, Step> {
+  proved require own.are_of(tracks, upload.sender, upload.base)
+
+  if own.last_places.is_empty() and own.seconded.is_empty() { return Map() }
 
   // Friends' moves are matched too, so that a step of the sender's can't take their place.
   (seen, steps) = (seen_slots(tracks, upload.base), Set.of(upload.steps))
-  added = own_additions(tracks, upload)
-  done = repeatable_steps(tracks, seen, upload, added)
+  done = repeatable_steps(tracks, own, seen, upload)
   placed = List.filled_by(done.size, at => {
-    Entry { id, song } = tracks.slots[at].entry
-    if steps.has(try done[at]) and (added.get(id) else at) == at { some(song) } else { none }
+    slot = tracks.slots[at]
+    is_left_behind = own.added.has(slot.entry.id) and not own.is_last_place(slot, at)
+    if steps.has(try done[at]) and not is_left_behind { some(slot.entry.song) } else { none }
   })
 
   var repeated = Map<Size, Step>()
   for (at, position) in pairs_in_gaps(kept_slots(seen, upload.steps), placed, songs) {
-    if own.has(tracks.slots[at].entry.id) and done[at] is some(step) { repeated[position] = step }
+    if own.has_placed(tracks.slots[at].entry.id) and done[at] is some(step) {
+      repeated[position] = step
+    }
   }
 
   repeated
@@ -114,13 +70,8 @@ fn repeated_steps(tracks: Tracks, upload: Upload, songs: [Song], own: Set<Int>) 
 // move that a friend or an undo has made too, or anything that the sender did, as when their player
 // missed the reply and tries again. Their own step counts even if it has been undone since, so a
 // retry doesn't redo it.
-fn repeatable_steps(
-  tracks: Tracks,
-  seen: [Size],
-  upload: Upload,
-  added: Map<Int, Size>,
-) -> List<Step?> {
-  proved require are_additions(added, tracks, upload)
+fn repeatable_steps(tracks: Tracks, own: OwnChanges, seen: [Size], upload: Upload) -> List<Step?> {
+  proved require own.are_of(tracks, upload.sender, upload.base)
   claim result.size == tracks.slots.size
   claim every at, done in result {
     if done is some(step) {
@@ -130,29 +81,24 @@ fn repeatable_steps(
 
   positions = positions_by_id(tracks, seen)
   tracks.slots.map(slot => {
-    if slot.is_in(upload.base) or not (is_own(slot, upload) or slot.is_current()) { return none }
+    if slot.is_in(upload.base) or not (own.has_filled(slot) or slot.is_current()) { return none }
 
     if positions.get(slot.entry.id) is some(from) { return some(Step.move(from)) }
-    if added.has(slot.entry.id) { Step.add(slot.entry.song) } else { none }
+    if own.added.has(slot.entry.id) { Step.add(slot.entry.song) } else { none }
   })
 }
 
 // For each step that needs nothing done, returns the index of the slot that stands for it. Those
 // are the steps that keep an entry, and those that repeat what was done since the sender's version.
-fn find_anchors(
-  tracks: Tracks,
-  seen: [Size],
-  upload: Upload,
-  added: Map<Int, Size>,
-) -> List<Size?> {
-  proved require are_additions(added, tracks, upload)
+fn find_anchors(tracks: Tracks, own: OwnChanges, seen: [Size], upload: Upload) -> List<Size?> {
+  proved require own.are_of(tracks, upload.sender, upload.base)
   claim are_anchors(result, tracks, seen, upload)
 
-  done = repeatable_steps(tracks, seen, upload, added)
-  repeats = Repeats { tracks, steps: upload.steps, done, added }
+  done = repeatable_steps(tracks, own, seen, upload)
+  repeats = Repeats { tracks, own, steps: upload.steps, done }
   kept = kept_slots(seen, upload.steps)
-  by_last = repeats.extend(kept, (id, at) => added[id] == at)
-  if added.is_empty() or not repeats.moves_an_addition(by_last) { return by_last }
+  by_last = repeats.extend(kept, (id, at) => own.last_places[id] == at)
+  if own.added.is_empty() or not repeats.moves_an_addition(by_last) { return by_last }
 
   // An added entry's other places count too. The best match of them all would take a search, so
   // they only fill in, unless the upload goes on from the one that added the entries.
@@ -161,12 +107,12 @@ fn find_anchors(
   if not repeats.moves_an_addition(by_first) { return by_first }
 
   plain = repeats.extend(by_last, (_, _) => true)
-  ids = entry_ids(tracks, seen, upload, plain, added)
+  ids = entry_ids(tracks, own, seen, upload, plain)
   if not moves_pinned_addition(tracks, upload, plain, ids) { return plain }
 
   // Pinned entries are left alone if that needs no more moves.
-  by_pins = repeats.extend(kept, (id, at) => added[id] == at and tracks.pinned.has(id))
-  around_pins = repeats.extend(by_pins, (id, at) => added[id] == at)
+  by_pins = repeats.extend(kept, (id, at) => own.last_places[id] == at and tracks.pinned.has(id))
+  around_pins = repeats.extend(by_pins, (id, at) => own.last_places[id] == at)
   if around_pins.count(at => at is none) > by_last.count(at => at is none) { return plain }
   repeats.extend(around_pins, (_, _) => true)
 }
@@ -175,8 +121,8 @@ fn kept_slots(seen: [Size], steps: [Step]) -> List<Size?> {
   steps.map(step => if step is :keep(from) { seen[from] } else { none })
 }
 
-// `done` has the step that would fill each slot again, and `added` has the sender's own additions.
-type Repeats { tracks: read Tracks, steps: [Step], done: [Step?], added: read Map<Int, Size> }
+// `done` has the step that would fill each slot again.
+type Repeats { tracks: read Tracks, own: read OwnChanges, steps: [Step], done: [Step?] }
 
 // Anchors as many more steps as it can. An added entry stands for one at most, and only by a slot
 // for whose id and index `is_place` is true.
@@ -193,7 +139,7 @@ fn Repeats.extend(self, take anchors: List<Size?>, is_place: fn(Int, Size) -> Bo
   var taken = anchored_ids(@tracks, anchors)
   offered = List.filled_by(@done.size, at => {
     id = @tracks.slots[at].entry.id
-    if @added.has(id) and (taken.has(id) or not is_place(id, at)) { none } else { @done[at] }
+    if @own.added.has(id) and (taken.has(id) or not is_place(id, at)) { none } else { @done[at] }
   })
 
   for (at, position) in pairs_in_gaps(anchors, offered, @steps) {
@@ -206,7 +152,7 @@ fn Repeats.extend(self, take anchors: List<Size?>, is_place: fn(Int, Size) -> Bo
 
 // Whether a step without an anchor adds a song of which the sender has added an entry to spare.
 fn Repeats.moves_an_addition(self, anchors: [Size?]) -> Bool {
-  spare = spare_additions(@tracks, anchors, @added)
+  spare = spare_additions(@tracks, @own, anchors)
   for position, step in @steps {
     if anchors[position] is none and step is :add(song) and spare.has(song) { return true }
   }
@@ -233,15 +179,12 @@ fn anchored_ids(tracks: Tracks, anchors: [Size?]) -> Set<Int> {
 }
 
 // By song, the ids of the sender's added entries that have no anchor.
-fn spare_additions(
-  tracks: Tracks,
-  anchors: [Size?],
-  added: Map<Int, Size>,
-) -> Map<Song, List<Int>> {
-  claim are_by_song(result, tracks, added)
+fn spare_additions(tracks: Tracks, own: OwnChanges, anchors: [Size?]) -> Map<Song, List<Int>> {
+  claim are_by_song(result, tracks, own)
 
   taken = anchored_ids(tracks, anchors)
-  added.keys().filter(id => not taken.has(id)).group_by(id => tracks.slots[added[id]].entry.song)
+  spare = own.added.keys().filter(id => not taken.has(id))
+  spare.group_by(id => tracks.slots[own.last_places[id]].entry.song)
 }
 
 // Pairs as many slots with equal steps as can be in order, between each two anchors.
@@ -283,25 +226,26 @@ fn gaps_between(anchors: [Size?], slot_count: Size) -> List<Gap> {
 // anchor moves an entry that the sender has added already, for as long as there's one to spare.
 fn entry_ids(
   tracks: Tracks,
+  own: OwnChanges,
   seen: [Size],
   upload: Upload,
   anchors: [Size?],
-  added: Map<Int, Size>,
 ) -> List<Int?> {
-  proved require anchors.size == upload.steps.size and are_additions(added, tracks, upload)
+  proved require anchors.size == upload.steps.size
+    and own.are_of(tracks, upload.sender, upload.base)
   claim are_ids(result, tracks, seen, upload, anchors)
 
-  var spare = spare_additions(tracks, anchors, added), ids = List<Int?>()
+  var spare = spare_additions(tracks, own, anchors), ids = List<Int?>()
   if not spare.is_empty() {
     latest = tracks.latest_slots()
     for _, edit queue in spare {
-      queue.sort_by(id => Int(standing_of(tracks.slots[latest[id]], upload.sender, tracks.pinned)))
+      queue.sort_by(id => Int(own.standing_of(tracks.slots[latest[id]], tracks.pinned)))
       queue.reverse()
     }
   }
 
   for position, step in upload.steps {
-    invariant are_by_song(spare, tracks, added) and ids.size == position
+    invariant are_by_song(spare, tracks, own) and ids.size == position
     invariant every i, id in ids {
       is_id_for(id, upload.steps[i], anchors[i], tracks, seen, upload)
     }

@@ -419,7 +419,7 @@ fn Session.mark(self, entry: Entry, version: Int) -> Int { @marks[version].get(e
 // What has become of each entry of the version `base`, if those in `spared` count as pinned. Which
 // ones fit the sender's earlier moves depends on the slots, so the record takes that as given.
 fn Session.fetched(self, sender: Str, base: Int, list: [Song], spared: Set<Int>) -> List<Fetched> {
-  fitting = merge.fitting_ids(@tracks, sender, base, list)
+  fitting = merge.fitting_ids(@tracks, merge.OwnChanges(@tracks, sender, base), list)
   @versions[base].map(entry => {
     removals = @deeds.filter(deed => {
       deed.action == :removed and deed.entry == entry and deed.version > base

@@ -13,7 +13,7 @@ spec fn stands_for(at: Size, step: Step, tracks: Tracks, seen: [Size], upload: U
   slot = tracks.slots.get(at) else return false
   not was_filled(slot, upload.base)
     and ((slot.filled.version > upload.base and slot.filled.by == upload.sender)
-      or (step is :add(_) and is_own_addition(tracks, upload, slot.entry.id))
+      or (step is :add(_) and is_own_addition(tracks, upload.sender, upload.base, slot.entry.id))
       or (step is :move(from) and id_at(tracks, seen, from) is some(id) and holds(slot, id)))
 }
 
@@ -31,20 +31,32 @@ spec fn are_anchors(anchors: [Size?], tracks: Tracks, seen: [Size], upload: Uplo
   }
 }
 
-// Each is the id of an entry that the sender has added, with one of its slots.
-spec fn are_additions(added: Map<Int, Size>, tracks: Tracks, upload: Upload) -> Bool {
-  every id, at in added {
-    at < tracks.slots.size
-      and tracks.slots[at].entry.id == id
-      and is_own_addition(tracks, upload, id)
-  }
+// Whether these are the sender's changes since the version `base`, as far as the claims rest on
+// them.
+spec fn OwnChanges.are_of(self, tracks: Tracks, sender: Str, base: Int) -> Bool {
+  @sender == sender
+    and @base == base
+    and (every id, at in @last_places {
+      tracks.slots.get(at) is some(slot)
+        and slot.entry.id == id
+        and slot.filled.version > base
+        and slot.filled.by == sender
+    })
+    and (every id in @added {
+      @last_places.has(id) and is_own_addition(tracks, sender, base, id)
+    })
+    and every id: Int {
+      @undone_removals.has(id) == was_restored(tracks, sender, base, id)
+    }
 }
 
 // Each id is that of an added entry, under its song.
-spec fn are_by_song(ids: Map<Song, List<Int>>, tracks: Tracks, added: Map<Int, Size>) -> Bool {
+spec fn are_by_song(ids: Map<Song, List<Int>>, tracks: Tracks, own: OwnChanges) -> Bool {
   every song, list in ids {
     every id in list {
-      added.get(id) is some(at) and tracks.slots.get(at)?.entry.song == song
+      own.added.has(id)
+        and own.last_places.get(id) is some(at)
+        and tracks.slots.get(at)?.entry.song == song
     }
   }
 }
