@@ -1,5 +1,5 @@
 // Applies what a player did to the version that it fetched to today's list.
-part own_changes, repeats, agreement, merge_terms, proofs/merge
+part own_changes, reading, repeats, pins, agreement, merge_terms, proofs/merge
 
 import ./conflicts { Conflict, reports, reports_undoing }
 import ./inference { Fetched, Song, Standing, Step, is_orderly, is_thrifty, spells }
@@ -11,64 +11,6 @@ import ./tracks {
 
 // `sender` is a member's id, and `steps` say what they did to the version `base`.
 pub data Upload { sender: Text, base: Int, steps: List<Step> }
-
-// This is the slow part of an upload. Where it can be read in several ways, the choice depends on
-// which entries are pinned or gone today, and on what the sender has done since.
-pub fn interpret(tracks: Tracks, sender: Str, base: Int, songs: [Song]) -> Upload {
-  require tracks.has_version(base)
-
-  spec seen = tracks.list_in(base).map(entry => entry.song)
-  claim result.sender == sender and result.base == base
-  claim spells(result.steps, seen, songs)
-    and is_orderly(result.steps)
-    and is_thrifty(result.steps, seen)
-
-  own = OwnChanges(tracks, sender, base)
-  if tracks.slots.all(slot => slot.placed().version <= base) {
-    return read_sparing(tracks.pinned, tracks, own, songs)
-  }
-
-  // Tracks that change places can be read as a move of either. A move that has been made already
-  // leaves a pin alone, and mustn't be made again by moving the other track.
-  plain = read_sparing(Set(), tracks, own, songs)
-  if tracks.pinned.is_empty() { return plain }
-  drafted = draft(tracks, own, plain)
-  Plan { removals, moves, .. } = drafted.plan
-  if not tracks.pinned.any(id => removals.has(id) or moves.has(id)) { return plain }
-
-  made = drafted.moves_made(plain.steps)
-  sparing = read_sparing(tracks.pinned.difference(made), tracks, own, songs)
-  still_made = draft(tracks, own, sparing).moves_made(sparing.steps)
-  if made.all(id => still_made.has(id) or not own.has_placed(id)) { sparing } else { plain }
-}
-
-// Of the shortest readings, this prefers one that leaves the entries with these ids alone.
-fn read_sparing(spared: Set<Int>, tracks: Tracks, own: OwnChanges, songs: [Song]) -> Upload {
-  proved require own.are_of(tracks, own.sender, own.base)
-  spec seen = tracks.list_in(own.base).map(entry => entry.song)
-  claim result.sender == own.sender and result.base == own.base
-  claim spells(result.steps, seen, songs)
-    and is_orderly(result.steps)
-    and is_thrifty(result.steps, seen)
-
-  (latest, fitting) = (tracks.latest_slots(), fitting_ids(tracks, own, songs))
-  fetched = tracks.slots.filter(slot => slot.is_in(own.base)).map(slot => {
-    Entry { id, song } = slot.entry
-    standing = own.standing_of(tracks.slots[latest[id]], spared)
-    item = Fetched { song, standing, was_moved: own.has_placed(id), fits: fitting.has(id) }
-    if own.undone_removals.has(id) and standing is not :withdrawn {
-      Fetched { ..item, standing: :withdrawn, if_sent_back: standing }
-    } else {
-      item
-    }
-  })
-
-  prove fetched.map(item => item.song) == seen  // This step only keeps the proof quick.
-  upload = Upload { sender: own.sender, base: own.base, steps: inference.infer(fetched, songs) }
-  repeated = repeated_steps(tracks, own, upload, songs)
-  if repeated.is_empty() { return upload }
-  Upload { ..upload, steps: inference.prefer_at(repeated, upload.steps, songs) }
-}
 
 pub data Outcome { changes: Changes, conflicts: List<Conflict> }
 

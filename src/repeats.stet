@@ -1,71 +1,6 @@
 // Matches an upload's steps with what has been done since its version.
 part of merge
 
-// If the sender has moved any fetched entry, this matches as many of the songs as it can with where
-// they fetched them or have put them since. It returns the ids of those that are where they were.
-pub fn fitting_ids(tracks: Tracks, own: OwnChanges, songs: [Song]) -> Set<Int> {
-  base = own.base
-  if not tracks.slots.any(slot => slot.is_in(base) and own.has_placed(slot.entry.id)) {
-    return Set()
-  }
-
-  // An entry that's gone is left out, since a move of it leaves no trace.
-  listed = Set.of(tracks.entries().map(entry => entry.id))
-  var places = List<read Slot>()
-  for at, slot in tracks.slots {
-    if listed.has(slot.entry.id) and (slot.is_in(base) or own.has_placed_in(slot, at)) {
-      places.push(slot)
-    }
-  }
-
-  pairs = pairing.longest(songs, places.map(slot => slot.entry.song))
-  Set.of(pairs.filter_map(((_, at)) => if places[at].is_in(base) {
-    places[at].entry.id
-  } else {
-    none
-  }))
-}
-
-// The ids of the fetched entries that the steps move, but that need no moving.
-fn Draft.moves_made(self, steps: [Step]) -> Set<Int> {
-  var made = Set<Int>()
-  for position, step in steps {
-    if step is :move(_) and @ids[position] is some(id) and not @plan.moves.has(id) { made.add(id) }
-  }
-
-  made
-}
-
-// By position, the steps that would put a song just where its sender has put it before.
-fn repeated_steps(
-  tracks: Tracks,
-  own: OwnChanges,
-  upload: Upload,
-  songs: [Song],
-) -> Map<Size, Step> {
-  proved require own.are_of(tracks, upload.sender, upload.base)
-
-  if own.last_places.is_empty() and own.seconded.is_empty() { return Map() }
-
-  // Friends' moves are matched too, so that a step of the sender's can't take their place.
-  (seen, steps) = (seen_slots(tracks, upload.base), Set.of(upload.steps))
-  done = repeatable_steps(tracks, own, seen, upload)
-  placed = List.filled_by(done.size, at => {
-    slot = tracks.slots[at]
-    is_left_behind = own.added.has(slot.entry.id) and not own.is_last_place(slot, at)
-    if steps.has(try done[at]) and not is_left_behind { some(slot.entry.song) } else { none }
-  })
-
-  var repeated = Map<Size, Step>()
-  for (at, position) in pairs_in_gaps(kept_slots(seen, upload.steps), placed, songs) {
-    if own.has_placed(tracks.slots[at].entry.id) and done[at] is some(step) {
-      repeated[position] = step
-    }
-  }
-
-  repeated
-}
-
 // For each slot, the step by which this upload would only fill it again, if there's one. That's a
 // move that a friend or an undo has made too, or anything that the sender did, as when their player
 // missed the reply and tries again. Their own step counts even if it has been undone since, so a
