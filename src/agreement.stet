@@ -51,7 +51,7 @@ fn Draft.anchor_at(edit self, places: [Size?], is_gone: [Bool], songs: [Song], s
 
   // An addition still goes by a neighbor that has gone, if that's in order with the rest.
   gone = List.filled_by(songs.size, at => if is_gone[at] { @anchors[at] } else { none })
-  @anchors = filled_in(places, gone, slot_count)
+  @anchors = gaps.filled_in(places, gone, slot_count)
 
   // A song's new appearances are those that no entry was matched with.
   var spots = Map<Song, Deque<Spot>>()
@@ -126,17 +126,4 @@ fn has_any_moved(tracks: Tracks, base: Int, ids: Set<Int>) -> Bool {
   ids.any(id => {
     tracks.slots[latest[id]].placed().version > max(base, tracks.slots[first[id]].filled.version)
   })
-}
-
-// Adds those of the `others` that are in order with the anchors.
-fn filled_in(take anchors: List<Size?>, others: [Size?], slot_count: Size) -> List<Size?> {
-  for gap in gaps_between(anchors, slot_count) {
-    for position in gap.first_step..gap.end_step {
-      if others[position] is some(at) and gap.first_slot <= at < gap.end_slot {
-        anchors[position] = at
-      }
-    }
-  }
-
-  anchors
 }

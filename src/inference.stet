@@ -196,7 +196,7 @@ const pass_count = 7
 
 // If some of a song's appearances were moved and others removed, those that were moved are taken in
 // this order.
-table pass_for(standing: Standing, was_moved: Bool) -> Int {
+pub table move_rank(standing: Standing, was_moved: Bool) -> Int {
   :listed    | true  => 0
   :pinned    | true  => 1
   :listed    | false => 2
@@ -206,7 +206,7 @@ table pass_for(standing: Standing, was_moved: Bool) -> Int {
   :withdrawn | _     => 6
 }
 
-fn Fetched.pass(self) -> Int { pass_for(@standing, @was_moved) }
+fn Fetched.pass(self) -> Int { move_rank(@standing, @was_moved) }
 
 // Each song's appearances that didn't keep their order, by their pass.
 fn spare_positions(fetched: [Fetched], kept: Set<Size>) -> Map<Text, Deque<Size>> {

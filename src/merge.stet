@@ -1,7 +1,8 @@
 // Applies what a player did to the version that it fetched to today's list.
-part own_changes, reading, repeats, pins, agreement, merge_terms, proofs/merge
+part own_changes, reading, matching, pins, agreement, merge_terms, proofs/merge
 
 import ./conflicts { Conflict, reports, reports_undoing }
+import ./gaps
 import ./inference { Fetched, Song, Standing, Step, is_orderly, is_thrifty, spells }
 import ./pairing
 import ./tracks {
@@ -124,9 +125,9 @@ pub fn merge(edit tracks: Tracks, upload: Upload) -> Outcome {
   Draft { plan, ids, anchors } = draft(tracks, own, upload)
   proof others_keep_order(tracks, upload, plan)
   found = conflicts.find(tracks, plan, upload.sender, upload.base, ids.filter_map(id => id))
-  repeated = repeated_ids(tracks, anchors, upload.base)
+  seconded = ids_to_second(tracks, anchors, upload.base)
   changes = tracks.apply(plan, upload.sender, upload.base)
-  tracks.second_moves(repeated, upload.sender, upload.base)
+  tracks.second_moves(seconded, upload.sender, upload.base)
   tracks.forget_old_versions(max_departures)
   Outcome { changes, conflicts: found }
 }
@@ -142,8 +143,7 @@ fn draft(tracks: Tracks, own: OwnChanges, upload: Upload) -> Draft {
 
   seen = seen_slots(tracks, upload.base)
   sent = sent_ids(tracks, seen, upload.steps)
-  anchors = find_anchors(tracks, own, seen, upload)
-  ids = entry_ids(tracks, own, seen, upload, anchors)
+  Matching { ids, anchors } = match_steps(tracks, own, seen, upload)
   spots = find_spots(anchors, tracks.slots.size)
   var plan = Plan { removals: left_out(tracks, own, sent) }
   place_arrivals(edit plan, upload.steps, ids, anchors, spots)
@@ -266,4 +266,12 @@ fn left_out(tracks: Tracks, own: OwnChanges, sent: [Int]) -> Set<Int> {
   }
 
   ids
+}
+
+// The ids of the entries that a step would move or add to where they are today.
+fn ids_to_second(tracks: Tracks, anchors: [Size?], base: Int) -> Set<Int> {
+  Set.of(anchors.filter_map(anchor => {
+    slot = tracks.slots[try anchor]
+    if slot.is_current() and not slot.is_in(base) { slot.entry.id } else { none }
+  }))
 }

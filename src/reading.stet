@@ -121,16 +121,16 @@ fn steps_in_own_places(
 
   // Friends' moves are matched too, so that a step of the sender's can't take their place.
   (seen, steps) = (seen_slots(tracks, upload.base), Set.of(upload.steps))
-  done = repeatable_steps(tracks, own, seen, upload)
-  placed = List.filled_by(done.size, at => {
+  taken = steps_taken(tracks, own, seen, upload)
+  placed = List.filled_by(taken.size, at => {
     slot = tracks.slots[at]
     is_left_behind = own.added.has(slot.entry.id) and not own.is_last_place(slot, at)
-    if steps.has(try done[at]) and not is_left_behind { some(slot.entry.song) } else { none }
+    if steps.has(try taken[at]) and not is_left_behind { some(slot.entry.song) } else { none }
   })
 
   var wanted = Map<Size, Step>()
-  for (at, position) in pairs_in_gaps(kept_slots(seen, upload.steps), placed, songs) {
-    if own.has_placed(tracks.slots[at].entry.id) and done[at] is some(step) {
+  for (at, position) in gaps.pair_up(kept_slots(seen, upload.steps), placed, songs) {
+    if own.has_placed(tracks.slots[at].entry.id) and taken[at] is some(step) {
       wanted[position] = step
     }
   }

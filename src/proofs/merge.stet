@@ -50,6 +50,19 @@ spec fn OwnChanges.are_of(self, tracks: Tracks, sender: Str, base: Int) -> Bool 
     }
 }
 
+// Each step that's been taken is one that its slot stands for.
+spec fn are_taken(taken: [Step?], tracks: Tracks, seen: [Size], upload: Upload) -> Bool {
+  taken.size == tracks.slots.size and every at, item in taken {
+    if item is some(step) {
+      step is not :keep(_) and stands_for(at, step, tracks, seen, upload)
+    }
+  }
+}
+
+spec fn Matcher.is_sound(self) -> Bool {
+  @own.are_of(@tracks, @upload.sender, @upload.base) and are_taken(@taken, @tracks, @seen, @upload)
+}
+
 // Each id is that of an added entry, under its song.
 spec fn are_by_song(ids: Map<Song, List<Int>>, tracks: Tracks, own: OwnChanges) -> Bool {
   every song, list in ids {
