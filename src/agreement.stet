@@ -4,86 +4,123 @@
 // track. Making the second's moves on top of the first's would give an order that neither sent.
 part of merge
 
-// If the upload is in an order that needs no moves, this takes those of listed entries out of the
-// plan. That's today's order, or the one that the sender's earlier uploads have given it.
-fn Draft.keep_agreed_order(
-  edit self,
+// If the upload moves a listed entry, but is in an order that needs no moves, this lays it out by
+// that order. That's today's, or the one that the sender's earlier uploads have given it.
+fn agreed_layout(
   tracks: Tracks,
   own: OwnChanges,
+  seen: [Size],
   upload: Upload,
-  songs: [Song],
-) {
-  proved require own.are_of(tracks, upload.sender, upload.base)
-  claim only_moves_less(old @plan, @plan, tracks)
-  claim identical(@plan, old @plan)
-    or can_agree(old self, tracks, songs)
-    or not is_first_try(tracks, upload)
+  matching: Matching,
+  removals: Set<Int>,
+) -> Layout? {
+  proved require own.are_of(tracks, upload.sender, upload.base) and tracks.has_version(upload.base)
+  proved require is_matched(tracks, upload, seen, matching)
+  claim if result is some(layout) {
+    layout.spots.size == upload.steps.size
+      and are_listed(layout.settled, tracks)
+      and (if is_first_try(tracks, upload) { is_agreed(tracks, upload) })
+  }
 
-  sent = Set.of(@ids)
+  if upload.base == tracks.version { return none }
+
+  (sent, moving) = (Set.of(matching.ids), matching.moving_ids())
   listed = still_listed(tracks, sent)
-  if not listed.any(id => @plan.moves.has(id)) { return }
+  if not listed.has_any(moving) { return none }
 
-  // Any appearance of a song can stand for an entry, but one that's read as gone is tried last.
-  is_shared = tracks.slots.map(slot => slot.is_current() and sent.has(slot.entry.id))
-  is_gone = @ids.map(id => id is some(it) and not listed.has(it))
-  none_gone = is_gone.map(_ => false)
-  in_todays_order = match_in_order(tracks, is_shared, songs, is_gone)
-    else match_in_order(tracks, is_shared, songs, none_gone)
-  if in_todays_order is some(places) {
-    // If nobody has moved these entries, the moves give the same order, and may pass tracks that
-    // the sender hasn't seen. So they're made, unless the rest could pass one that a pin refuses.
-    was_moved = has_any_moved(tracks, upload.base, listed)
-    if not was_moved and not tracks.pinned.any(id => @plan.moves.has(id)) { return }
-    @plan.moves.retain((id, _) => not listed.has(id) or (tracks.pinned.has(id) and not was_moved))
-    @anchor_at(places, is_gone, songs, tracks.slots.size)
-  } else if @goes_on(tracks, own)
-      and match_in_order(tracks, own_order(tracks, own, sent), songs, none_gone) is some(places) {
-    @plan.moves.retain((id, _) => not listed.has(id))
-    @anchor_at(places, none_gone, songs, tracks.slots.size)
+  songs = songs_of(tracks, seen, upload.steps)
+  proof agreement_is_agreed(tracks, upload, seen, matching, songs)
+  is_gone = matching.ids.map(id => id is some(it) and not listed.has(it))
+  overlap = Overlap { tracks, matching, songs, sent, listed, is_gone }
+  match overlap.match_todays_order() {
+    some(places) if has_any_moved(tracks, upload.base, listed) => overlap.keep_todays_order(places)
+    some(places) => overlap.stop_at_a_pin(places, moving)
+    none => overlap.keep_own_order(own, removals)
   }
 }
 
-// Puts the additions among the slots that the other songs have been matched with.
-fn Draft.anchor_at(edit self, places: [Size?], is_gone: [Bool], songs: [Song], slot_count: Size) {
-  claim identical(@plan, Plan { ..old @plan, additions: @plan.additions })
-  claim @plan.additions.size == (old @plan).additions.size
-  claim every nth, addition in (old @plan).additions { @plan.additions[nth].0 == addition.0 }
+// What an upload shares with today's list. `sent` has the ids of its entries, and `listed` those of
+// them that are in the list. `songs` and `is_gone` have an item for each step.
+type Overlap {
+  tracks: read Tracks,
+  matching: read Matching,
+  songs: List<Song>,
+  sent: Set<Int?>,
+  listed: Set<Int>,
+  is_gone: List<Bool>,
+}
+
+// Any appearance of a song can stand for an entry, but one that's read as gone is tried last.
+fn Overlap.match_todays_order(self) -> List<Size?>? {
+  is_shared = @tracks.slots.map(slot => slot.is_current() and @sent.has(slot.entry.id))
+  match_in_order(@tracks, is_shared, @songs, @is_gone)
+    else match_in_order(@tracks, is_shared, @songs, @is_gone.map(_ => false))
+}
+
+// The upload has today's order, which moves since its version have made. So it moves nothing.
+fn Overlap.keep_todays_order(self, places: [Size?]) -> Layout {
+  @lay_out(places, @is_gone, @listed)
+}
+
+// The upload has today's order, and nobody has moved these entries. Its moves give the same order,
+// and may pass tracks that its sender hasn't seen, so they're made. But if a pin refuses one, the
+// rest could pass that entry. Then none is made, and the refused one is left to be reported.
+fn Overlap.stop_at_a_pin(self, places: [Size?], moving: Set<Int>) -> Layout? {
+  if not @tracks.pinned.has_any(moving) { return none }
+  @lay_out(places, @is_gone, @listed.difference(@tracks.pinned))
+}
+
+// The upload isn't in today's order. It still moves nothing if it only goes on from its sender's
+// earlier ones: it removes nothing more, and has its entries in the order that those left them in.
+fn Overlap.keep_own_order(self, own: OwnChanges, removals: Set<Int>) -> Layout? {
+  slots = @tracks.slots
+  if own.last_places.is_empty() { return none }
+  if slots.any(slot => slot.is_current() and removals.has(slot.entry.id)) { return none }
+
+  is_last = List.filled_by(slots.size, at => {
+    @sent.has(slots[at].entry.id) and own.is_last_place(slots[at], at)
+  })
+
+  none_gone = @is_gone.map(_ => false)
+  @lay_out(try match_in_order(@tracks, is_last, @songs, none_gone), none_gone, @listed)
+}
+
+// Puts the additions among the `places` that the other songs have been matched with.
+fn Overlap.lay_out(self, places: [Size?], is_gone: [Bool], take settled: Set<Int>) -> Layout {
+  claim result.spots.size == @matching.anchors.size and identical(result.settled, old settled)
 
   // An addition still goes by a neighbor that has gone, if that's in order with the rest.
-  gone = List.filled_by(songs.size, at => if is_gone[at] { @anchors[at] } else { none })
-  @anchors = gaps.filled_in(places, gone, slot_count)
+  slot_count = @tracks.slots.size
+  gone = List.filled_by(@songs.size, at => if is_gone[at] { @matching.anchors[at] } else { none })
+  anchors = gaps.filled_in(places, gone, slot_count)
 
   // A song's new appearances are those that no entry was matched with.
-  var spots = Map<Song, Deque<Spot>>()
-  for position, spot in find_spots(@anchors, slot_count) {
+  var unmatched = Map<Song, Deque<Spot>>()
+  for position, spot in find_spots(anchors, slot_count) {
     if places[position] is none and not is_gone[position] {
-      spots.get_or_insert(songs[position], Deque()).push_back(spot)
+      unmatched.get_or_insert(@songs[position], Deque()).push_back(spot)
     }
   }
 
-  for edit addition in @plan.additions {
-    addition.1 = spots[addition.0].pop_front() else panic("each addition has a spot")
+  // A move that isn't settled is refused, and its spot only tells the report where it was to go.
+  var spots = find_spots(@matching.anchors, slot_count)
+  for position, id in @matching.ids {
+    if id is not none { continue }
+    spots[position] = unmatched[@songs[position]].pop_front() else panic("each addition has a spot")
   }
+
+  Layout { anchors, spots, settled }
 }
 
-// Whether the sender has added or moved something since their version, and removes nothing more.
-fn Draft.goes_on(self, tracks: Tracks, own: OwnChanges) -> Bool {
-  not own.last_places.is_empty()
-    and not tracks.slots.any(slot => slot.is_current() and @plan.removals.has(slot.entry.id))
-}
-
-// For each slot, whether it's where the sender last put one of the `sent` entries, or else where
-// they fetched it.
-fn own_order(tracks: Tracks, own: OwnChanges, sent: Set<Int?>) -> List<Bool> {
-  List.filled_by(tracks.slots.size, at => {
-    sent.has(tracks.slots[at].entry.id) and own.is_last_place(tracks.slots[at], at)
+fn songs_of(tracks: Tracks, seen: [Size], steps: [Step]) -> List<Song> {
+  steps.map(step => match step {
+    :keep(from) | :move(from) => tracks.slots[seen[from]].entry.song
+    :add(song) => song
   })
 }
 
 fn still_listed(tracks: Tracks, sent: Set<Int?>) -> Set<Int> {
-  claim every id in result {
-    any slot in tracks.slots { holds(slot, id) }
-  }
+  claim are_listed(result, tracks)
 
   shared = tracks.slots.filter(slot => slot.is_current() and sent.has(slot.entry.id))
   Set.of(shared.map(slot => slot.entry.id))

@@ -6,6 +6,16 @@ part of merge
 // stands for the step if it needs nothing done: it keeps an entry, or it has been taken already.
 data Matching { ids: List<Int?>, anchors: List<Size?> }
 
+// The ids of the entries that the steps still have to move.
+fn Matching.moving_ids(self) -> Set<Int> {
+  var moving = Set<Int>()
+  for position, anchor in @anchors {
+    if anchor is none and @ids[position] is some(id) { moving.add(id) }
+  }
+
+  moving
+}
+
 fn match_steps(tracks: Tracks, own: OwnChanges, seen: [Size], upload: Upload) -> Matching {
   proved require own.are_of(tracks, upload.sender, upload.base)
   claim are_anchors(result.anchors, tracks, seen, upload)
@@ -79,7 +89,7 @@ fn Matcher.fill_in(self, kept: [Size?], by_last: [Size?]) -> List<Size?> {
   proved require @is_sound()
 
   plain = @with_any_places(by_last)
-  moved = @moved_additions(plain)
+  moved = Matching { ids: @entry_ids(plain), anchors: plain }.moving_ids().intersection(@own.added)
   detour_if_pinned(plain, @tracks.pinned, disturbs: id => moved.has(id), detour: () => {
     pinned_first = @with_last_places(@with_pinned_places(kept))
     is_longer = pinned_first.count(at => at is none) > by_last.count(at => at is none)
@@ -140,18 +150,6 @@ fn Matcher.moves_an_addition(self, anchors: [Size?]) -> Bool {
   }
 
   false
-}
-
-// The ids of the sender's added entries that a step without an anchor would move.
-fn Matcher.moved_additions(self, anchors: [Size?]) -> Set<Int> {
-  proved require @is_sound() and anchors.size == @upload.steps.size
-
-  var moved = Set<Int>()
-  for position, entry_id in @entry_ids(anchors) {
-    if anchors[position] is none and entry_id is some(id) and @own.added.has(id) { moved.add(id) }
-  }
-
-  moved
 }
 
 // The id of the entry that each step stands for, unless it's a new one. An addition without an

@@ -1,5 +1,15 @@
-// Applies what a player did to the version that it fetched to today's list.
-part own_changes, reading, matching, pins, agreement, merge_terms, proofs/merge
+// Merges what a player did to the version that it fetched into today's list.
+//
+// An upload goes through these stages. `interpret` takes it as far as the second, and `merge` does
+// the rest. Each of the two works out the first for itself.
+//
+// 1. own_changes.stet sums up what its sender has done since their version.
+// 2. reading.stet reads it as steps, each of which keeps, moves or adds a song.
+// 3. matching.stet finds each step's entry, and the steps that have been taken already.
+// 4. agreement.stet finds whether it's in an order that needs no moves.
+// 5. planning.stet turns what's left to do into a plan.
+// 6. `merge` finds the plan's conflicts, and applies it.
+part own_changes, reading, matching, agreement, planning, pins, merge_terms, proofs/merge
 
 import ./conflicts { Conflict, reports, reports_undoing }
 import ./gaps
@@ -122,156 +132,13 @@ pub fn merge(edit tracks: Tracks, upload: Upload) -> Outcome {
   claim if (old tracks).is_valid() { tracks.is_valid() and tracks.follows(old tracks) }
 
   own = OwnChanges(tracks, upload.sender, upload.base)
-  Draft { plan, ids, anchors } = draft(tracks, own, upload)
-  proof others_keep_order(tracks, upload, plan)
-  found = conflicts.find(tracks, plan, upload.sender, upload.base, ids.filter_map(id => id))
-  seconded = ids_to_second(tracks, anchors, upload.base)
-  changes = tracks.apply(plan, upload.sender, upload.base)
+  drafted = draft(tracks, own, upload)
+  proof others_keep_order(tracks, upload, drafted.plan)
+  sent = drafted.ids.filter_map(id => id)
+  found = conflicts.find(tracks, drafted.plan, upload.sender, upload.base, sent)
+  seconded = drafted.ids_to_second(tracks, upload.base)
+  changes = tracks.apply(drafted.plan, upload.sender, upload.base)
   tracks.second_moves(seconded, upload.sender, upload.base)
   tracks.forget_old_versions(max_departures)
   Outcome { changes, conflicts: found }
-}
-
-// What an upload would do to today's list. For each step, `ids` has its entry unless that's new,
-// and `anchors` has the index of a slot that stands for it if it needs nothing done.
-data Draft { plan: Plan, ids: List<Int?>, anchors: List<Size?> }
-
-fn draft(tracks: Tracks, own: OwnChanges, upload: Upload) -> Draft {
-  proved require tracks.has_version(upload.base) and own.are_of(tracks, upload.sender, upload.base)
-  claim carries_out(result.plan, tracks, upload)
-  claim keeps_upload_order(result.plan, tracks, upload) or is_agreed(tracks, upload)
-
-  seen = seen_slots(tracks, upload.base)
-  sent = sent_ids(tracks, seen, upload.steps)
-  Matching { ids, anchors } = match_steps(tracks, own, seen, upload)
-  spots = find_spots(anchors, tracks.slots.size)
-  var plan = Plan { removals: left_out(tracks, own, sent) }
-  place_arrivals(edit plan, upload.steps, ids, anchors, spots)
-  proof plan_follows_steps(tracks, upload, seen, ids, anchors, spots, plan)
-
-  var drafted = Draft { plan, ids, anchors }
-  if upload.base == tracks.version { return drafted }
-
-  spec was = drafted
-  songs = upload.steps.map(step => match step {
-    :keep(from) | :move(from) => tracks.slots[seen[from]].entry.song
-    :add(song) => song
-  })
-
-  drafted.keep_agreed_order(tracks, own, upload, songs)
-  proof agreement_carries_out(tracks, upload, was.plan, drafted.plan)
-  proof agreement_is_agreed(tracks, upload, seen, was, songs)
-  drafted
-}
-
-// Where each step's entry goes. A track goes just before the next one that stays. So it follows
-// whatever others have put in the same gap, and songs that friends append at the same time are in
-// the order that they arrived.
-fn find_spots(anchors: [Size?], slot_count: Size) -> List<Spot> {
-  claim are_spots(result, anchors)
-
-  var spots = List.filled(anchors.size, Spot { before: 0, position: 0 }), before = slot_count
-  for position, anchor in reverse anchors {
-    invariant every i in position..anchors.size {
-      spots[i].before > before or (spots[i].before == before and spots[i].position >= position)
-    }
-
-    if anchor is some(at) {
-      if at >= before { panic("the anchors are in the order of their slots") }
-      before = at
-    }
-
-    spots[position] = Spot {
-      before,
-      position: if anchor is none { position } else { after_the_new_slots },
-    }
-  }
-
-  spots
-}
-
-// Adds the moves and additions that have no anchor to the plan.
-fn place_arrivals(edit plan: Plan, steps: [Step], ids: [Int?], anchors: [Size?], spots: [Spot]) {
-  proved require plan.moves.is_empty() and plan.additions.is_empty()
-  proved require ids.size == steps.size and anchors.size == steps.size and spots.size == steps.size
-  claim identical(plan.removals, old plan.removals)
-  claim has_moves(plan, ids, anchors, spots, steps.size)
-  claim has_additions(plan, steps, ids, anchors, spots, steps.size)
-
-  for position, step in steps {
-    if anchors[position] is not none { continue }
-    if ids[position] is some(id) {
-      plan.moves[id] = spots[position]
-    } else if step is :add(song) {
-      plan.additions.push((song, spots[position]))
-    }
-  }
-}
-
-// The index of the slot at each position of a version.
-fn seen_slots(tracks: Tracks, version: Int) -> List<Size> {
-  claim are_seen(result, tracks, version)
-
-  var seen = List<Size>()
-  for at, slot in tracks.slots {
-    if slot.is_in(version) { seen.push(at) }
-  }
-
-  seen
-}
-
-// The ids of the entries that the steps keep or move, in their order.
-fn sent_ids(tracks: Tracks, seen: [Size], steps: [Step]) -> List<Int> {
-  claim every step in steps {
-    if step is :keep(from) | :move(from) { result.has(tracks.slots[seen[from]].entry.id) }
-  }
-
-  claim every step in steps {
-    if step is :keep(from) | :move(from) { from < seen.size }
-  }
-
-  claim every id in result {
-    any step in steps {
-      step is :keep(from) | :move(from) and tracks.slots[seen[from]].entry.id == id
-    }
-  }
-
-  steps.filter_map(step => match step {
-    :keep(from) | :move(from) => some(tracks.slots[seen[from]].entry.id)
-    :add(_) => none
-  })
-}
-
-// The ids of the entries that the sender saw, and didn't send back. A removal that has been undone
-// isn't made again.
-fn left_out(tracks: Tracks, own: OwnChanges, sent: [Int]) -> Set<Int> {
-  proved require own.are_of(tracks, own.sender, own.base)
-  claim every id: Int {
-    result.has(id)
-      == (was_seen(tracks, own.base, id)
-        and not sent.has(id)
-        and not was_restored(tracks, own.sender, own.base, id))
-  }
-
-  var staying = copy own.undone_removals, ids = Set<Int>()
-  staying.extend(sent)
-  for at, slot in tracks.slots {
-    invariant every id: Int {
-      ids.has(id)
-        == (not staying.has(id)
-          and any done in tracks.slots[..at] { done.entry.id == id and was_filled(done, own.base) })
-    }
-
-    if slot.is_in(own.base) and not staying.has(slot.entry.id) { ids.add(slot.entry.id) }
-  }
-
-  ids
-}
-
-// The ids of the entries that a step would move or add to where they are today.
-fn ids_to_second(tracks: Tracks, anchors: [Size?], base: Int) -> Set<Int> {
-  Set.of(anchors.filter_map(anchor => {
-    slot = tracks.slots[try anchor]
-    if slot.is_current() and not slot.is_in(base) { slot.entry.id } else { none }
-  }))
 }

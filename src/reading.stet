@@ -137,13 +137,3 @@ fn steps_in_own_places(
 
   wanted
 }
-
-// The ids of the fetched entries that the steps move, but that need no moving.
-fn Draft.moves_made(self, steps: [Step]) -> Set<Int> {
-  var made = Set<Int>()
-  for position, step in steps {
-    if step is :move(_) and @ids[position] is some(id) and not @plan.moves.has(id) { made.add(id) }
-  }
-
-  made
-}

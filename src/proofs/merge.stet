@@ -115,16 +115,20 @@ spec fn are_spots(spots: [Spot], anchors: [Size?]) -> Bool {
     }
 }
 
-// The plan has just the moves of those of the first `count` steps that have an id and no anchor.
-spec fn has_moves(plan: Plan, ids: [Int?], anchors: [Size?], spots: [Spot], count: Int) -> Bool {
+// The plan has just the moves of those of the first `count` steps that have no anchor, and an id
+// that isn't settled.
+spec fn has_moves(plan: Plan, matching: Matching, layout: Layout, count: Int) -> Bool {
+  Matching { ids, anchors } = matching
   0 <= count <= ids.size
     and anchors.size == ids.size
-    and spots.size == ids.size
+    and layout.spots.size == ids.size
     and (every i in 0..count {
-      if anchors[i] is none and ids[i] is some(id) { plan.moves.has(id) }
+      if anchors[i] is none and ids[i] is some(id) { plan.moves.has(id) or layout.settled.has(id) }
     })
     and every id, spot in plan.moves {
-      any i in 0..count { anchors[i] is none and ids[i] == id and spots[i] == spot }
+      any i in 0..count {
+        anchors[i] is none and ids[i] == id and layout.spots[i] == spot
+      }
     }
 }
 
@@ -156,22 +160,36 @@ spec fn has_additions(
     }
 }
 
+spec fn are_listed(ids: Set<Int>, tracks: Tracks) -> Bool {
+  every id in ids {
+    any slot in tracks.slots { holds(slot, id) }
+  }
+}
+
+spec fn is_matched(tracks: Tracks, upload: Upload, seen: [Size], matching: Matching) -> Bool {
+  are_seen(seen, tracks, upload.base)
+    and are_anchors(matching.anchors, tracks, seen, upload)
+    and are_ids(matching.ids, tracks, seen, upload, matching.anchors)
+}
+
 spec fn is_planned(
   tracks: Tracks,
   upload: Upload,
   seen: [Size],
-  ids: [Int?],
-  anchors: [Size?],
-  spots: [Spot],
+  matching: Matching,
+  layout: Layout,
   plan: Plan,
 ) -> Bool {
-  are_seen(seen, tracks, upload.base)
-    and are_anchors(anchors, tracks, seen, upload)
-    and are_spots(spots, anchors)
-    and are_ids(ids, tracks, seen, upload, anchors)
-    and has_moves(plan, ids, anchors, spots, upload.steps.size)
-    and has_additions(plan, upload.steps, ids, anchors, spots, upload.steps.size)
+  count = upload.steps.size
+  is_matched(tracks, upload, seen, matching)
+    and has_moves(plan, matching, layout, count)
+    and has_additions(plan, upload.steps, matching.ids, matching.anchors, layout.spots, count)
     and every id in plan.removals { not was_sent(tracks, upload, id) }
+}
+
+// Whether the layout is just the one that the steps ask for.
+spec fn follows_steps(layout: Layout, matching: Matching) -> Bool {
+  layout.settled.is_empty() and are_spots(layout.spots, matching.anchors)
 }
 
 spec fn puts_in_order(tracks: Tracks, plan: Plan, a: Int, b: Int) -> Bool {
@@ -203,18 +221,17 @@ proof fn step_is_planned(
   tracks: Tracks,
   upload: Upload,
   seen: [Size],
-  ids: [Int?],
-  anchors: [Size?],
-  spots: [Spot],
+  matching: Matching,
+  layout: Layout,
   plan: Plan,
   position: Int,
 ) {
   require tracks.is_valid(), is_orderly(upload.steps), is_first_try(tracks, upload)
   require tracks.has_version(upload.base)
-  require is_planned(tracks, upload, seen, ids, anchors, spots, plan),
-    0 <= position < upload.steps.size
+  require is_planned(tracks, upload, seen, matching, layout, plan), follows_steps(layout, matching)
+  require 0 <= position < upload.steps.size
   claim if placed_by(tracks, upload, position) is some(id) {
-    tracks.puts(plan, id, spots[position])
+    tracks.puts(plan, id, layout.spots[position])
   }
 
   tracks.version_has_distinct_ids(upload.base)
@@ -270,31 +287,21 @@ spec fn keeps_upload_order(plan: Plan, tracks: Tracks, upload: Upload) -> Bool {
   }
 }
 
-proof fn plan_follows_steps(
+proof fn plan_carries_out(
   tracks: Tracks,
   upload: Upload,
   seen: [Size],
-  ids: [Int?],
-  anchors: [Size?],
-  spots: [Spot],
+  matching: Matching,
+  layout: Layout,
   plan: Plan,
 ) {
-  require is_planned(tracks, upload, seen, ids, anchors, spots, plan)
+  require is_planned(tracks, upload, seen, matching, layout, plan), tracks.has_version(upload.base)
   require every id: Int { plan.removals.has(id) == was_left_out(tracks, upload, id) }
-  require tracks.has_version(upload.base)
+  require are_listed(layout.settled, tracks)
 
   claim carries_out(plan, tracks, upload)
-  claim keeps_upload_order(plan, tracks, upload)
 
   spec is_first = is_orderly_first_try(tracks, upload)
-  prove every position in 0..upload.steps.size {
-    if is_first and placed_by(tracks, upload, position) is some(id) {
-      tracks.puts(plan, id, spots[position])
-    }
-  } by {
-    step_is_planned(tracks, upload, seen, ids, anchors, spots, plan, position)
-  }
-
   prove every entry: Entry {
     if is_first and not tracks.lists(entry) {
       tracks.will_list(plan, entry) == is_added(tracks, upload, entry)
@@ -302,33 +309,40 @@ proof fn plan_follows_steps(
   }
 
   prove every slot in fetched_slots(tracks, upload) {
-    if is_first
-        and was_dragged(tracks, upload, slot.entry.id)
-        and (slot.vacated is none or not tracks.lists(slot.entry)) {
+    if is_first and was_dragged(tracks, upload, slot.entry.id) and not tracks.lists(slot.entry) {
+      plan.moves.has(slot.entry.id)
+    }
+  }
+}
+
+proof fn plan_keeps_order(
+  tracks: Tracks,
+  upload: Upload,
+  seen: [Size],
+  matching: Matching,
+  layout: Layout,
+  plan: Plan,
+) {
+  require is_planned(tracks, upload, seen, matching, layout, plan), tracks.has_version(upload.base)
+
+  claim if follows_steps(layout, matching) { keeps_upload_order(plan, tracks, upload) }
+
+  spec is_first = is_orderly_first_try(tracks, upload) and follows_steps(layout, matching)
+  prove every position in 0..upload.steps.size {
+    if is_first and placed_by(tracks, upload, position) is some(id) {
+      tracks.puts(plan, id, layout.spots[position])
+    }
+  } by {
+    step_is_planned(tracks, upload, seen, matching, layout, plan, position)
+  }
+
+  prove every slot in fetched_slots(tracks, upload) {
+    if is_first and was_dragged(tracks, upload, slot.entry.id) and slot.vacated is none {
       plan.moves.has(slot.entry.id)
     }
   } by {
     if tracks.is_valid() { tracks.has_one_current_slot() }
   }
-}
-
-// The plans differ only in where additions go, and in that `now` may lack moves of listed entries.
-spec fn only_moves_less(was: Plan, now: Plan, tracks: Tracks) -> Bool {
-  identical(now.removals, was.removals)
-    and now.additions.size == was.additions.size
-    and (every nth, addition in was.additions { now.additions[nth].0 == addition.0 })
-    and (every id: Int {
-      if now.moves.has(id) {
-        was.moves.has(id)
-      } else if was.moves.has(id) {
-        any slot in tracks.slots { holds(slot, id) }
-      }
-    })
-}
-
-proof fn agreement_carries_out(tracks: Tracks, upload: Upload, was: Plan, now: Plan) {
-  require carries_out(was, tracks, upload), only_moves_less(was, now, tracks)
-  claim carries_out(now, tracks, upload)
 }
 
 proof fn others_keep_order(tracks: Tracks, upload: Upload, plan: Plan) {
@@ -353,31 +367,31 @@ spec fn are_matched(places: [Size?], slots: [Slot], ids: [Int?], songs: [Song]) 
   }
 }
 
-spec fn can_agree(drafted: Draft, tracks: Tracks, songs: [Song]) -> Bool {
+spec fn can_agree(matching: Matching, tracks: Tracks, songs: [Song]) -> Bool {
   (any slot in tracks.slots {
-    slot.vacated is none and drafted.plan.moves.has(slot.entry.id)
-  }) and any places: [Size?] { are_matched(places, tracks.slots, drafted.ids, songs) }
+    slot.vacated is none and any position, id in matching.ids {
+      id == slot.entry.id and matching.anchors.get(position) == some(none)
+    }
+  }) and any places: [Size?] { are_matched(places, tracks.slots, matching.ids, songs) }
 }
 
 proof fn agreement_is_agreed(
   tracks: Tracks,
   upload: Upload,
   seen: [Size],
-  drafted: Draft,
+  matching: Matching,
   songs: [Song],
 ) {
-  require carries_out(drafted.plan, tracks, upload), upload.base < tracks.version
-  require are_seen(seen, tracks, upload.base),
-    are_ids(drafted.ids, tracks, seen, upload, drafted.anchors)
+  require is_matched(tracks, upload, seen, matching), upload.base < tracks.version
   require songs.size == upload.steps.size
   require every position, song in songs { song_at(tracks, upload, position) == song }
 
-  claim if is_first_try(tracks, upload) and can_agree(drafted, tracks, songs) {
+  claim if is_first_try(tracks, upload) and can_agree(matching, tracks, songs) {
     is_agreed(tracks, upload)
   }
 
   prove every places: [Size?] {
-    if are_matched(places, tracks.slots, drafted.ids, songs) {
+    if are_matched(places, tracks.slots, matching.ids, songs) {
       has_todays_order(places, tracks, upload)
     }
   }
