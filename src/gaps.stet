@@ -20,7 +20,8 @@ fn between(anchors: [Size?], slot_count: Size) -> List<Gap> {
   gaps
 }
 
-// Pairs as many slots with equal steps as can be in order, between each two anchors.
+// Pairs as many slots with equal steps as can be in order, between each two anchors. A gap's
+// last pair comes first, and so wins where a caller can use only one of two.
 pub fn pair_up<T: Key + Copy>(anchors: [Size?], slots: [T?], steps: [T]) -> List<(Size, Size)> {
   var pairs = List<(Size, Size)>()
   for gap in between(anchors, slots.size) {
@@ -30,7 +31,7 @@ pub fn pair_up<T: Key + Copy>(anchors: [Size?], slots: [T?], steps: [T]) -> List
       indexes.push(at)
     }
 
-    for (item, step) in pairing.longest(items, steps[gap.first_step..gap.end_step]) {
+    for (item, step) in reverse pairing.longest(items, steps[gap.first_step..gap.end_step]) {
       pairs.push((indexes[item], gap.first_step + step))
     }
   }

@@ -4,30 +4,23 @@
 // method. There's a row for each prefix of the first list, with a bit for each item of the second.
 // The bit is set if the longest subsequence is no longer with that item than without it.
 
-// Returns the positions of as many pairs of equal items as can be in order in both lists, last
-// first. Where there's a choice, it pairs the earlier items.
+// Returns the positions of as many pairs of equal items as can be in order in both lists, in that
+// order. Where there's a choice, it pairs the earlier items.
 pub fn longest<T: Key + Copy>(first: [T], second: [T]) -> List<(Size, Size)> {
-  rows = fill_table(first, second)
-  var pairs = List<(Size, Size)>(), row = first.size, column = second.size - 1
-  while row > 0 and column >= 0 {
-    if is_set(rows[row], column) {
-      column -= 1
-      continue
-    }
-
-    row -= 1
-    if is_set(rows[row], column) {
-      pairs.push((row, column))
-      column -= 1
-    }
-  }
-
-  pairs
+  trace_back(first, second, :earliest)
 }
 
 // Returns one edge of the longest subsequences, in order. No other's nth pair has an earlier item
 // of `second`, or a later one of `first`.
 pub fn edge<T: Key + Copy>(first: [T], second: [T]) -> List<(Size, Size)> {
+  trace_back(first, second, :latest)
+}
+
+// Which of the first list's items is paired, where several would do.
+type Partner = earliest | latest
+
+// Follows the table from its last cell, and pairs the earliest items of `second` that it can.
+fn trace_back<T: Key + Copy>(first: [T], second: [T], partner: Partner) -> List<(Size, Size)> {
   rows = fill_table(first, second)
   var pairs = List<(Size, Size)>(), row = first.size, column = second.size - 1
   while row > 0 and column >= 0 {
@@ -36,14 +29,21 @@ pub fn edge<T: Key + Copy>(first: [T], second: [T]) -> List<(Size, Size)> {
       continue
     }
 
+    // The column's item is needed. If it's no use without this row's, no earlier one would do.
     row -= 1
-    if first[row] == second[column] {
+    is_pair = match partner {
+      :earliest => is_set(rows[row], column)
+      :latest => first[row] == second[column]
+    }
+
+    if is_pair {
       pairs.push((row, column))
       column -= 1
     }
   }
 
-  pairs.reversed()
+  pairs.reverse()
+  pairs
 }
 
 fn fill_table<T: Key + Copy>(first: [T], second: [T]) -> List<List<u64>> {

@@ -32,7 +32,7 @@ test "it pairs equal items in order, and as many as the plain table does" (seed:
   expect pairs.size == most_pairs(first, second)
 
   var later = (first.size, second.size)
-  for (i, j) in pairs {
+  for (i, j) in reverse pairs {
     expect first[i] == second[j] and i < later.0 and j < later.1
     later = (i, j)
   }
