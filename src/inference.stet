@@ -3,7 +3,9 @@
 // As many appearances as possible keep their order. Of the rest, a song that left one place and
 // turned up in another was moved, and only what's left over was added or removed. But where the
 // upload lacks a song, the appearances that its sender has removed already are the missing ones.
-import ./pairing
+part preferences
+
+import ./alignment { Score }
 
 pub type Song = Text where 1 <= it.size <= 200
 
@@ -192,23 +194,7 @@ spec fn is_spare(fetched: [Fetched], kept: Set<Size>, song: Str, at: Size) -> Bo
   at < fetched.size and fetched[at].song == song and not kept.has(at)
 }
 
-const pass_count = 7
-
-// If some of a song's appearances were moved and others removed, those that were moved are taken in
-// this order.
-pub table move_rank(standing: Standing, was_moved: Bool) -> Int {
-  :listed    | true  => 0
-  :pinned    | true  => 1
-  :listed    | false => 2
-  :pinned    | false => 3
-  :gone      | true  => 4
-  :gone      | false => 5
-  :withdrawn | _     => 6
-}
-
-fn Fetched.pass(self) -> Int { move_rank(@standing, @was_moved) }
-
-// Each song's appearances that didn't keep their order, by their pass.
+// Each song's appearances that didn't keep their order, by their rank.
 fn spare_positions(fetched: [Fetched], kept: Set<Size>) -> Map<Text, Deque<Size>> {
   claim every song: Text {
     every from: Size {
@@ -217,18 +203,18 @@ fn spare_positions(fetched: [Fetched], kept: Set<Size>) -> Map<Text, Deque<Size>
   }
 
   var spare = Map<Text, Deque<Size>>()
-  for pass in 0..pass_count {
+  for rank in 0..rank_count {
     for at, item in fetched {
       invariant every song: Text {
         every from: Size {
           queue(spare, song).count_of(from) == Int(
             is_spare(fetched, kept, song, from)
-              and fetched[from].pass() < (if from < at { pass + 1 } else { pass })
+              and fetched[from].rank() < (if from < at { rank + 1 } else { rank })
           )
         }
       }
 
-      if not kept.has(at) and item.pass() == pass {
+      if not kept.has(at) and item.rank() == rank {
         spare.get_or_insert(item.song, Deque()).push_back(at)
       }
     }
@@ -251,173 +237,6 @@ fn align(fetched: [Fetched], uploaded: [Song]) -> List<Size?> {
     }
   }
 
-  band = fill_band(fetched, uploaded)
-  var kept: List<Size?> = List.filled(uploaded.size, none)
-  var row = fetched.size - 1, column = uploaded.size - 1
-  while row >= 0 and column >= 0 {
-    invariant every at, item in kept {
-      if item is some(from) { at > column and from > row }
-    }
-
-    match band.choice(row, column) {
-      :skip_fetched => row -= 1
-      :skip_uploaded => column -= 1
-      :pair => {
-        // With this check, nothing that's claimed of a reading rests on the table.
-        if fetched[row].song != uploaded[column] { panic("only equal songs are paired") }
-        kept[column] = row
-        row -= 1
-        column -= 1
-      }
-    }
-  }
-
-  kept
-}
-
-// How often a song is in the upload, and what has become of its fetched entries.
-data Tally { uploaded: Int = 0, still_there: Int = 0, gone: Int = 0, withdrawn: Int = 0 }
-
-fn Tally.lacking(self) -> Int { @still_there + @gone + @withdrawn - @uploaded }
-
-fn tallies_of(fetched: [Fetched], uploaded: [Song]) -> Map<Text, Tally> {
-  var tallies = Map<Text, Tally>()
-  for song in uploaded { tallies.get_or_insert(song, Tally {}).uploaded += 1 }
-  for item in fetched {
-    edit tally = tallies.get_or_insert(item.song, Tally {})
-    match item.standing {
-      :listed | :pinned => tally.still_there += 1
-      :gone => tally.gone += 1
-      :withdrawn => tally.withdrawn += 1
-    }
-  }
-
-  tallies
-}
-
-// What may follow from keeping a fetched entry in its place, from what matters least. To keep one
-// that's gone can mean removing another appearance of its song instead.
-type Concern = fits | spares_a_pin | forgets_a_move | may_cost_a_track | will_cost_a_track
-
-fn Concern.applies_to(self, item: Fetched, tally: Tally) -> Bool {
-  is_costly = item.standing is :gone and tally.still_there > 0 and tally.lacking() > tally.withdrawn
-  match self {
-    :fits => item.fits
-    :spares_a_pin => item.standing is :pinned
-
-    // Where the upload lacks a song, not keeping a pinned entry may remove it instead of moving it.
-    :forgets_a_move =>
-      item.was_moved and not (item.standing is :pinned and tally.lacking() > tally.withdrawn)
-    :may_cost_a_track => is_costly and tally.uploaded > tally.still_there
-    :will_cost_a_track => is_costly and tally.uploaded <= tally.still_there
-  }
-}
-
-// In the longest list, a reading's score can pass 2^63.
-type Score = i128
-
-// What it's worth to keep each fetched entry in its place, where readings need equally few moves.
-// Each concern counts for more than all the lesser ones together.
-fn weigh(fetched: [Fetched], uploaded: [Song]) -> List<Score> {
-  tallies = tallies_of(fetched, uploaded)
-  var weights = List.filled(fetched.size, Score(0))
-  for concern in Concern.all {
-    worth = outweighing(weights)
-    for at, item in fetched {
-      if concern.applies_to(item, tallies[item.song]) {
-        weights[at] += if concern is :fits | :spares_a_pin { worth } else { -worth }
-      }
-    }
-  }
-
-  weights
-}
-
-fn outweighing(weights: [Score]) -> Score { weights.sum(weight => weight.abs()) + 1 }
-
-type Choice = skip_fetched | skip_uploaded | pair
-
-// The usual table for a longest common subsequence, with a row for each fetched song and a column
-// for each uploaded one. It only has the cells from `behind` columns before the diagonal to `ahead`
-// columns after it. A complete reshuffle needs them all, so four are packed into each byte.
-type Band { behind: Size, ahead: Size, cells: List<u8> }
-
-// The best alignment keeps `same` songs and skips the rest, so a small edit of a long list only
-// needs a narrow band.
-fn Band.new(fetched: [Fetched], uploaded: [Song], same: Size) -> Band {
-  (behind, ahead) = (fetched.size - same, uploaded.size - same)
-  cell_count = fetched.size * (behind + ahead + 1)
-  Band { behind, ahead, cells: List.filled(cell_count.ceil_div(4), u8(0)) }
-}
-
-fn Band.width(self) -> Int { @behind + @ahead + 1 }
-
-fn Band.diagonal(self, row: Int, column: Int) -> Int { column - row + @behind }
-
-fn Band.choice(self, row: Int, column: Int) -> Choice {
-  cell: Size = row * @width() + @diagonal(row, column)
-  Choice.all[(@cells[cell / 4] >> (cell % 4 * 2)) & 3]
-}
-
-fn Band.choose(edit self, row: Int, column: Int, choice: Choice) {
-  cell: Size = row * @width() + @diagonal(row, column)
-  @cells[cell / 4] |= u8(Int(choice)) << (cell % 4 * 2)
-}
-
-// The score of a column that the band hasn't reached.
-const outside: Score = -1
-
-// A cell is as good as the one above it, and so skips its fetched song, unless a pair in its own
-// row does better. So only those cells are visited.
-fn fill_band(fetched: [Fetched], uploaded: [Song]) -> Band {
-  // Songs are compared by number, and a withdrawn entry matches none.
-  var numbers = Map<Text, Int>()
-  across = uploaded.map(song => numbers.get_or_insert(song, numbers.size))
-  down = fetched.map(item => if item.standing is :withdrawn {
-    -1
-  } else {
-    numbers.get(item.song) else -1
-  })
-
-  columns = List.filled_by(across.size, at => at).group_by(at => across[at])
-
-  // Every longest subsequence lies between these two, so no pair outside them need be tried.
-  (left, right) = (pairing.edge(down, across), pairing.edge(across, down))
-  var band = Band(fetched, uploaded, left.size)
-
-  // One more pair is worth more than all the weights together.
-  weights = weigh(fetched, uploaded)
-  pair_score = outweighing(weights)
-
-  // The best score so far for each number of uploaded songs.
-  var scores =
-    List.filled_by(uploaded.size + 1, count => if count <= band.ahead { Score(0) } else { outside })
-  for row, number in down {
-    end = min(row + band.ahead + 1, uploaded.size)
-    if columns.get(number) is some(all)
-        and left.get(left.partition_point(pair => pair.0 < row)) is some((_, first))
-        and right.get(right.partition_point(pair => pair.1 <= row) - 1) is some((last, _))
-        and first <= last {
-      matches = all[all.partition_point(at => at < first)..all.partition_point(at => at <= last)]
-      gain = pair_score + weights[row]
-      for nth, column in reverse matches {
-        // Of two pairs that are as good, the earlier is taken.
-        if nth > 0 and scores[matches[nth - 1]] == scores[column] { continue }
-
-        score = scores[column] + gain
-        for at in column..end {
-          if scores[at + 1] >= score { break }
-          scores[at + 1] = score
-          band.choose(row, at, if at == column { :pair } else { :skip_uploaded })
-        }
-      }
-    }
-
-    if scores[end] == outside {
-      scores[end] = scores[end - 1]
-      band.choose(row, end - 1, :skip_uploaded)
-    }
-  }
-
-  band
+  songs = fetched.map(item => if item.standing is :withdrawn { none } else { some(item.song[..]) })
+  alignment.heaviest(songs, uploaded, weigh(fetched, uploaded))
 }

@@ -168,7 +168,8 @@ data Case { fetched: List<Fetched>, uploaded: List<Song> }
 fn drawn_case(edit rng: random.Rng) -> Case {
   alphabet = songs("abcdef").first_items(2 + rng.below(5))
   fetched = List.filled_by(3 + rng.below(6), _ => {
-    Fetched { song: alphabet[rng.below(alphabet.size)], standing: Standing.all[rng.below(3)] }
+    song = alphabet[rng.below(alphabet.size)]
+    Fetched { song, standing: [Standing.listed, :pinned, :gone][rng.below(3)] }
   })
 
   var uploaded = fetched.map(item => item.song)

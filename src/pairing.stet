@@ -29,7 +29,7 @@ fn trace_back<T: Key + Copy>(first: [T], second: [T], partner: Partner) -> List<
       continue
     }
 
-    // The column's item is needed. If it's no use without this row's, no earlier one would do.
+    // The column's item is needed. If its bit is set in the row above, so is this row's item.
     row -= 1
     is_pair = match partner {
       :earliest => is_set(rows[row], column)
