@@ -7,7 +7,7 @@ import ./report { Report }
 import ./retries { Receipts }
 import ./round { Order, Round }
 import ./state { Playlist, State }
-import ./tracks { Changes, Tracks }
+import ./tracks { Changes, Tracks, max_entries }
 import ./turns { Turn }
 
 // A member who shares a playlist.
@@ -54,25 +54,39 @@ pub fn Viewer.tracks(self, state: State) -> Frozen<Tracks> {
   @open(state.tracks.get(@reader.owner) else panic("every playlist has tracks"))
 }
 
-pub fn Viewer.save_tracks(self, edit state: State, turn: Turn, take tracks: Tracks) {
-  require turn.playlist_id == @reader.owner
-
-  state.tracks.put(@reader.owner, Private(@reader.owner, Frozen.of(tracks)))
-}
-
-// Records the viewer's change, which made the latest version of `tracks`.
-pub fn Viewer.add_to_history(
+// Saves the version that the viewer's upload or undo has made, and adds it to the history. It
+// refuses one that has made the list too long.
+pub fn Viewer.save_version(
   self,
   edit state: State,
-  tracks: Tracks,
+  turn: Turn,
+  tracks: Frozen<Tracks>,
   changes: Changes,
   now: Moment,
   undoes: Int? = none,
 ) {
+  if tracks.entries().size > max_entries {
+    fail error.conflict("With what others have added, the list would be too long.", code: "full")
+  }
+
   id = @reader.owner
   change = Change { at: now, by: @member_id, changes, undoes }
   state.history.insert((id, tracks.version), Private(id, change))
   _ = state.history.remove_range(:between((id, 0), (id, history.first_kept(tracks))))
+  @save_tracks(edit state, turn, tracks)
+}
+
+// Saves a pin or a seconded move, which makes no version and so isn't in the history.
+pub fn Viewer.save_same_version(self, edit state: State, turn: Turn, tracks: Frozen<Tracks>) {
+  require tracks.version == @tracks(state).version
+
+  @save_tracks(edit state, turn, tracks)
+}
+
+fn Viewer.save_tracks(self, edit state: State, turn: Turn, tracks: Frozen<Tracks>) {
+  require turn.playlist_id == @reader.owner
+
+  state.tracks.put(@reader.owner, Private(@reader.owner, tracks))
 }
 
 pub fn Viewer.change(self, state: State, number: Int) -> Change {

@@ -54,7 +54,7 @@ fn set_pinned(
       viewer.require_host()
       var tracks = viewer.tracks(state).value
       if not tracks.set_pinned(entry, is_pinned) { fail error.not_found() }
-      viewer.save_tracks(edit state, turn, tracks)
+      viewer.save_same_version(edit state, turn, Frozen.of(tracks))
       http.empty(204)
     })
   })

@@ -10,10 +10,8 @@ import ./inference { Song }
 import ./merge
 import ./retries
 import ./state { database }
-import ./tracks { Changes, Entry, Tracks }
+import ./tracks { Changes, Entry, Tracks, max_entries }
 import ./turns { Turn }
-
-const max_entries = 10_000
 
 pub fn add_routes(edit router: http.Router<Text>) {
   router.read("GET /playlists/:id/songs", fetch)
@@ -48,13 +46,6 @@ pub data WholeList is Json { version: Text, songs: Songs }
 pub fn latest_list(playlist_id: Str, tracks: Tracks) -> WholeList {
   songs = tracks.songs_in(tracks.version)
   WholeList { version: version_tag(playlist_id, tracks.version, songs), songs }
-}
-
-// Refuses a change that has made the list too long.
-pub fn require_room(tracks: Tracks) {
-  if tracks.entries().size > max_entries {
-    fail error.conflict("With what others have added, the list would be too long.", code: "full")
-  }
 }
 
 fn fetch(caller: SignedIn<Text>, request: Request, id: Str) -> WholeList {
@@ -98,19 +89,19 @@ fn read_and_merge(
     stored = viewer.tracks(state)
     var tracks = stored.value, receipts = viewer.receipts(state)
     merge.Outcome { changes, conflicts: found } = receipts.merge_once(edit tracks, inferred, digest)
-    require_room(tracks)
-
-    WholeList { version, songs } = latest_list(id, tracks)
-    if tracks.version != inferred.base { viewer.save_receipts(edit state, receipts) }
-    if changes != Changes {} { viewer.add_to_history(edit state, tracks, changes, tx.now) }
-    if changes != Changes {} or tracks.seconded != stored.seconded {
-      viewer.save_tracks(edit state, turn, tracks)
+    merged = Frozen.of(tracks)
+    if changes != Changes {} {
+      viewer.save_version(edit state, turn, merged, changes, tx.now)
+    } else if merged.seconded != stored.seconded {
+      viewer.save_same_version(edit state, turn, merged)
     }
 
+    if merged.version != inferred.base { viewer.save_receipts(edit state, receipts) }
     if not found.is_empty() {
       viewer.add_to_report(edit state, found, inferred.base, tx.now)
     }
 
+    WholeList { version, songs } = latest_list(id, merged)
     summaries = found.map(it => ConflictSummary { kind: it.kind, entry: it.entry })
     http.json_of(200, UploadResponse { version, songs, changes, conflicts: summaries })
   })

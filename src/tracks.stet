@@ -46,6 +46,9 @@ fn Slot.is_vacated_by(self, version: Int) -> Bool {
   @vacated is some(stamp) and stamp.version <= version
 }
 
+// The most entries that today's list may have.
+pub const max_entries = 10_000
+
 pub type Tracks {
   pub readonly slots: List<Slot> = [],
   pub readonly version: Int = 0,

@@ -68,14 +68,12 @@ fn undo_in_turn(caller: SignedIn<Text>, request: Request, turn: Turn, number: In
     viewer.require_self_or_host(viewer.change(state, number).by)
     var tracks = viewer.tracks(state).value
     Undone { changes, skipped } = tracks.undo(number, tx.user_id)
-    lists.require_room(tracks)
-
-    WholeList { version, songs } = lists.latest_list(turn.playlist_id, tracks)
+    undone = Frozen.of(tracks)
     if changes != Changes {} {
-      viewer.add_to_history(edit state, tracks, changes, tx.now, undoes: number)
-      viewer.save_tracks(edit state, turn, tracks)
+      viewer.save_version(edit state, turn, undone, changes, tx.now, undoes: number)
     }
 
+    WholeList { version, songs } = lists.latest_list(turn.playlist_id, undone)
     http.json_of(200, UndoResponse { version, songs, changes, skipped })
   })
 }
