@@ -6,6 +6,7 @@ import server/verbs { Verbs }
 import ./access
 import ./accounts
 import ./conflicts { Conflict, Kind }
+import ./paging { EventsPerPage }
 import ./report { Incident }
 import ./state { database }
 import ./tracks { Entry }
@@ -60,8 +61,7 @@ fn set_pinned(
   })
 }
 
-pub type PageSize = Int where 1 <= it <= 1_000
-data Wanted is http.Query { after: Int = 0, limit: PageSize = 100 }
+data Wanted is http.Query { after: Int = 0, limit: EventsPerPage = 100 }
 
 // `sender` and `rival` are names, which a member who has deleted their account no longer has.
 data IncidentResponse {

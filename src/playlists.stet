@@ -5,6 +5,7 @@ import server/http { Created, Reply, Request, Response, SignedIn }
 import server/verbs { Verbs }
 import ./access
 import ./accounts
+import ./paging { PlaylistsPerPage }
 import ./state { database, Name, Playlist }
 
 pub fn add_routes(edit router: http.Router<Text>) {
@@ -27,8 +28,7 @@ fn create(caller: SignedIn<Text>, request: Request, new: NewPlaylist) -> Respons
   })
 }
 
-type PageSize = Int where 1 <= it <= 200
-data Wanted is http.Query { from: Text = "", limit: PageSize = 50 }
+data Wanted is http.Query { from: Text = "", limit: PlaylistsPerPage = 50 }
 
 data PlaylistsResponse { playlists: List<PlaylistResponse>, next: Text? }
 PlaylistsResponse is Json { writes_null = true }

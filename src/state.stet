@@ -125,58 +125,56 @@ pub State is saved_state.Stored {
     // A new table won't compile until it's listed here.
     State { playlists, tracks, reports, rounds, receipts, history } = after
 
-    by_host =
-      playlists.all_changes(before.playlists, (_, was, now) => may_manage(tx.user_id, was, now))
-    kept_by_host =
-      tx.keeps_rule("only its host manages a playlist, though a friend may leave", by_host)
-    proved require kept_by_host
+    user = tx.user_id
+    playlists_rule = tx.keeps_rule(
+      "only its host manages a playlist, though a friend may leave",
+      playlists.all_changes(before.playlists, (_, was, now) => may_manage(user, was, now)),
+    )
+    proved require playlists_rule
 
-    by_member = tracks.all_changes(before.tracks, (id, _, _) => {
-      before.shares(id, tx.user_id) or after.shares(id, tx.user_id)
-    })
+    tracks_rule = tx.keeps_rule(
+      "only those who share a playlist change its tracks",
+      tracks.all_changes(before.tracks, (id, _, _) => may_edit(user, id, before, after)),
+    )
+    proved require tracks_rule
 
-    kept_by_member = tx.keeps_rule("only those who share a playlist change its tracks", by_member)
-    proved require kept_by_member
+    report_rule = tx.keeps_rule(
+      "only those who share a playlist change its report",
+      reports.all_changes(before.reports, (id, _, _) => may_edit(user, id, before, after)),
+    )
+    proved require report_rule
 
-    reported_by_member = reports.all_changes(before.reports, (id, _, _) => {
-      before.shares(id, tx.user_id) or after.shares(id, tx.user_id)
-    })
-
-    kept_reported_by_member =
-      tx.keeps_rule("only those who share a playlist change its report", reported_by_member)
-    proved require kept_reported_by_member
-
-    recorded_by_member = history.all_changes(before.history, ((id, _), _, _) => {
-      before.shares(id, tx.user_id) or after.shares(id, tx.user_id)
-    })
-
-    kept_recorded_by_member =
-      tx.keeps_rule("only those who share a playlist change its history", recorded_by_member)
-    proved require kept_recorded_by_member
+    history_rule = tx.keeps_rule(
+      "only those who share a playlist change its history",
+      history.all_changes(before.history, ((id, _), _, _) => may_edit(user, id, before, after)),
+    )
+    proved require history_rule
 
     pinned_by_host = tracks.all_changes(before.tracks, (id, was, now) => {
-      now is none or playlists.get(id)?.host == tx.user_id or access.have_same_pins(was, now)
+      now is none or playlists.get(id)?.host == user or access.have_same_pins(was, now)
     })
 
     tx.guard_rule("only the host pins and unpins", pinned_by_host)
 
-    by_listener = rounds.all_changes(before.rounds, ((id, listener, _), _, now) => {
-      if after.shares(id, listener) { listener == tx.user_id } else { now is none }
-    })
+    rounds_rule = tx.keeps_rule(
+      "only a listener moves their own place",
+      rounds.all_changes(before.rounds, ((id, listener, _), _, now) => {
+        may_edit_personal(user, id, listener, after, is_removal: now is none)
+      }),
+    )
+    proved require rounds_rule
 
-    kept_by_listener = tx.keeps_rule("only a listener moves their own place", by_listener)
-    proved require kept_by_listener
-
-    by_sender = receipts.all_changes(before.receipts, ((id, sender), _, now) => {
-      if after.shares(id, sender) { sender == tx.user_id } else { now is none }
-    })
-
-    kept_by_sender = tx.keeps_rule("only a sender changes their own receipts", by_sender)
-    proved require kept_by_sender
+    receipts_rule = tx.keeps_rule(
+      "only a sender changes their own receipts",
+      receipts.all_changes(before.receipts, ((id, sender), _, now) => {
+        may_edit_personal(user, id, sender, after, is_removal: now is none)
+      }),
+    )
+    proved require receipts_rule
 
     tx.guard_rule(
       "a member hosts a limited number of playlists",
-      playlists.count_by(it => it.host, tx.user_id) <= max_hosted,
+      playlists.count_by(it => it.host, user) <= max_hosted,
       message: "You host too many playlists.",
     )
 
@@ -196,4 +194,21 @@ fn may_manage(member_id: Str, was: Playlist?, now: Playlist?) -> Bool {
   playlist = was else return now?.host == member_id
   if playlist.host == member_id { return now is none or now?.host == member_id }
   now == Playlist { ..playlist, friends: playlist.friends.filter(friend => friend != member_id) }
+}
+
+// A playlist's contents are made and deleted with it, so it may be shared on either side of a
+// change.
+fn may_edit(member_id: Str, playlist_id: Str, before: State, after: State) -> Bool {
+  before.shares(playlist_id, member_id) or after.shares(playlist_id, member_id)
+}
+
+// A member's own row is theirs to change while they share the playlist, and then can only go.
+fn may_edit_personal(
+  member_id: Str,
+  playlist_id: Str,
+  owner_id: Str,
+  after: State,
+  is_removal: Bool,
+) -> Bool {
+  if after.shares(playlist_id, owner_id) { owner_id == member_id } else { is_removal }
 }

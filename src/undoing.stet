@@ -6,8 +6,8 @@ import server/verbs { Verbs }
 import ./access
 import ./accounts
 import ./history { Change }
-import ./hosting { PageSize }
 import ./lists { Songs, WholeList }
+import ./paging { EventsPerPage }
 import ./state { database }
 import ./tracks { Changes, Effect, Skipped, Undone }
 import ./turns { Turn }
@@ -31,7 +31,7 @@ fn describe(number: Int, change: Change) -> ChangeResponse {
   ChangeResponse { number, at, by: accounts.name_of(by), changes, undoes }
 }
 
-data Wanted is http.Query { before: Int? = none, limit: PageSize = 100 }
+data Wanted is http.Query { before: Int? = none, limit: EventsPerPage = 100 }
 data HistoryResponse is Json { history: List<ChangeResponse>, more: Bool }
 
 fn list_changes(caller: SignedIn<Text>, id: Str, wanted: Wanted) -> HistoryResponse {
