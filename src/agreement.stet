@@ -28,6 +28,7 @@ fn agreed_layout(
   listed = still_listed(tracks, sent)
   if not listed.has_any(moving) { return none }
 
+  prove moves_a_listed_entry(matching, tracks)
   songs = songs_of(tracks, seen, upload.steps)
   proof agreement_is_agreed(tracks, upload, seen, matching, songs)
   is_gone = matching.ids.map(id => id is some(it) and not listed.has(it))
@@ -35,7 +36,10 @@ fn agreed_layout(
   match overlap.match_todays_order() {
     some(places) if has_any_moved(tracks, upload.base, listed) => overlap.keep_todays_order(places)
     some(places) => overlap.stop_at_a_pin(places, moving)
-    none => overlap.keep_own_order(own, removals)
+    none => {
+      proof first_try_has_no_places(tracks, own, upload)
+      overlap.keep_own_order(own, removals)
+    }
   }
 }
 
@@ -52,6 +56,9 @@ type Overlap {
 
 // Any appearance of a song can stand for an entry, but one that's read as gone is tried last.
 fn Overlap.match_todays_order(self) -> List<Size?>? {
+  proved require every id in @matching.ids { @sent.has(id) }
+  claim if result is some(places) { are_matched(places, @tracks.slots, @matching.ids, @songs) }
+
   is_shared = @tracks.slots.map(slot => slot.is_current() and @sent.has(slot.entry.id))
   match_in_order(@tracks, is_shared, @songs, @is_gone)
     else match_in_order(@tracks, is_shared, @songs, @is_gone.map(_ => false))
@@ -66,6 +73,8 @@ fn Overlap.keep_todays_order(self, places: [Size?]) -> Layout {
 // and may pass tracks that its sender hasn't seen, so they're made. But if a pin refuses one, the
 // rest could pass that entry. Then none is made, and the refused one is left to be reported.
 fn Overlap.stop_at_a_pin(self, places: [Size?], moving: Set<Int>) -> Layout? {
+  claim if result is some(layout) { @settles(layout) }
+
   if not @tracks.pinned.has_any(moving) { return none }
   @lay_out(places, @is_gone, @listed.difference(@tracks.pinned))
 }
@@ -73,6 +82,8 @@ fn Overlap.stop_at_a_pin(self, places: [Size?], moving: Set<Int>) -> Layout? {
 // The upload isn't in today's order. It still moves nothing if it only goes on from its sender's
 // earlier ones: it removes nothing more, and has its entries in the order that those left them in.
 fn Overlap.keep_own_order(self, own: OwnChanges, removals: Set<Int>) -> Layout? {
+  claim if result is some(layout) { @settles(layout) and not own.last_places.is_empty() }
+
   slots = @tracks.slots
   if own.last_places.is_empty() { return none }
   if slots.any(slot => slot.is_current() and removals.has(slot.entry.id)) { return none }

@@ -8,6 +8,8 @@ data Matching { ids: List<Int?>, anchors: List<Size?> }
 
 // The ids of the entries that the steps still have to move.
 fn Matching.moving_ids(self) -> Set<Int> {
+  claim every id in result { is_moving(self, id) }
+
   var moving = Set<Int>()
   for position, anchor in @anchors {
     if anchor is none and @ids[position] is some(id) { moving.add(id) }
@@ -86,7 +88,7 @@ fn Matcher.find_anchors(self) -> List<Size?> {
 // Fills in the anchors `by_last` with the added entries' other places. If that would move a pinned
 // one, the pinned ones are matched first, so long as that needs no more moves.
 fn Matcher.fill_in(self, kept: [Size?], by_last: [Size?]) -> List<Size?> {
-  proved require @is_sound()
+  proved require @is_sound() and by_last.size == @upload.steps.size
 
   plain = @with_any_places(by_last)
   moved = Matching { ids: @entry_ids(plain), anchors: plain }.moving_ids().intersection(@own.added)

@@ -71,8 +71,8 @@ fn describe_fetched(
   claim result.map(item => item.song) == tracks.list_in(own.base).map(entry => entry.song)
 
   (latest, fitting) = (tracks.latest_slots(), fitting_ids(tracks, own, songs))
-  tracks.slots.filter(slot => slot.is_in(own.base)).map(slot => {
-    Entry { id, song } = slot.entry
+  seen_slots(tracks, own.base).map(at => {
+    Entry { id, song } = tracks.slots[at].entry
     standing = own.standing_of(tracks.slots[latest[id]], spared)
     item = Fetched { song, standing, was_moved: own.has_placed(id), fits: fitting.has(id) }
     if own.undone_removals.has(id) and standing is not :withdrawn {

@@ -367,12 +367,31 @@ spec fn are_matched(places: [Size?], slots: [Slot], ids: [Int?], songs: [Song]) 
   }
 }
 
+spec fn is_moving(matching: Matching, id: Int) -> Bool {
+  any position, anchor in matching.anchors {
+    anchor is none and (matching.ids.get(position) else none) == id
+  }
+}
+
+spec fn moves_a_listed_entry(matching: Matching, tracks: Tracks) -> Bool {
+  any slot in tracks.slots { slot.vacated is none and is_moving(matching, slot.entry.id) }
+}
+
+// The layout has a spot for each step, and only settles listed entries.
+spec fn Overlap.settles(self, layout: Layout) -> Bool {
+  layout.spots.size == @matching.anchors.size and every id in layout.settled { @listed.has(id) }
+}
+
 spec fn can_agree(matching: Matching, tracks: Tracks, songs: [Song]) -> Bool {
-  (any slot in tracks.slots {
-    slot.vacated is none and any position, id in matching.ids {
-      id == slot.entry.id and matching.anchors.get(position) == some(none)
-    }
-  }) and any places: [Size?] { are_matched(places, tracks.slots, matching.ids, songs) }
+  moves_a_listed_entry(matching, tracks)
+    and any places: [Size?] { are_matched(places, tracks.slots, matching.ids, songs) }
+}
+
+proof fn first_try_has_no_places(tracks: Tracks, own: OwnChanges, upload: Upload) {
+  require own.are_of(tracks, upload.sender, upload.base)
+  claim if is_first_try(tracks, upload) { own.last_places.is_empty() }
+
+  prove if not own.last_places.is_empty() { own.last_places.has(own.last_places.key_at(0)) }
 }
 
 proof fn agreement_is_agreed(
