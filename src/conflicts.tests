@@ -1,10 +1,11 @@
+import ./drags { drags_of }
 import ./inference { Step }
-import ./letters { songs, send, spelled, tracks_of }
+import ./letters { after_undo, outcome_of, send, songs, spelled, tracks_of }
 import ./merge
 import ./tracks { Changes }
 
 fn conflicts_of(edit tracks: Tracks, base: Int, bo: Str) -> List<Conflict> {
-  merge.merge(edit tracks, merge.interpret(tracks, "bo", base, songs(bo))).conflicts
+  outcome_of(edit tracks, "bo", base, bo).conflicts
 }
 
 // Ann and Bo both fetch "abcdef", and Ann's upload arrives first.
@@ -70,24 +71,21 @@ test "a change that a pin stopped is reported" {
   expect conflicts_of(edit tracks, 1, "bc").map(it => it.kind) == [:removed_pinned]
 }
 
-fn dragged(from: Size, count: Size, to: Size) -> Text {
-  word = "abcdef"
-  rest = word[..from] + word[from + count..]
-  rest[..to] + word[from..from + count] + rest[to..]
+// What dragging the same `count` tracks of "abcdef" up and down can give, in both orders.
+fn opposite_drags(count: Size) -> List<(Text, Text)> {
+  all = drags_of("abcdef", count)
+  all.flat_map(one => {
+    others = all.filter(it => it.from == one.from and (it.to < it.from) != (one.to < one.from))
+    others.map(other => (one.word, other.word))
+  })
 }
 
 test "dragging the same tracks in opposite directions is reported, however it's inferred" {
-  for count in 1..=2 {
-    for from in 0..=6 - count {
-      for up in 0..from {
-        for down in from + 1..=6 - count {
-          (raised, lowered) = (dragged(from, count, up), dragged(from, count, down))
-          expect not between(raised, lowered).is_empty() and not between(lowered, raised).is_empty()
-        }
-      }
-    }
-  }
+  for (ann, bo) in opposite_drags(each(1, 2)) { expect not between(ann, bo).is_empty() }
 }
+
+// What one drag at most can make of "abcdef".
+const near_words = Set.of(drags_of("abcdef").map(drag => drag.word) + ["abcdef"])
 
 // Sends each of these from the same version. Returns how the last was read, and whether the host
 // hears of Bo and Cy.
@@ -102,22 +100,12 @@ fn send_all(uploads: [(Str, Str)]) -> (List<Step>, Bool) {
   (steps, is_told)
 }
 
-fn all_drags() -> Set<Text> {
-  var drags = Set<Text>()
-  for from in 0..6 {
-    for to in 0..6 { drags.add(dragged(from, 1, to)) }
-  }
-
-  drags
-}
-
 test "a move that contradicts a friend's is reported, whatever its sender had moved before" {
-  drags = all_drags()
-  for cys in drags {
+  for cys in near_words {
     var alone = tracks_of("abcdef")
     send(edit alone, "cy", 1, cys)
-    for second in drags {
-      for first in drags {
+    for second in near_words {
+      for first in near_words {
         by_cy = ("cy", cys[..])
         by_bo = ("bo", first[..])
         for (earlier, later) in [(by_cy, by_bo), (by_bo, by_cy)] {
@@ -133,17 +121,10 @@ test "a move that contradicts a friend's is reported, whatever its sender had mo
 }
 
 test "so is dragging a track the opposite way to a friend" {
-  for from in 1..5 {
-    for up in 0..from {
-      for down in from + 1..6 {
-        (raised, lowered) = (dragged(from, 1, up), dragged(from, 1, down))
-        for first in all_drags() {
-          for (cys, bos) in [(raised, lowered), (lowered, raised)] {
-            expect send_all([("cy", cys), ("bo", first), ("bo", bos)]).1
-            expect send_all([("bo", first), ("cy", cys), ("bo", bos)]).1
-          }
-        }
-      }
+  for (cys, bos) in opposite_drags(1) {
+    for first in near_words {
+      expect send_all([("cy", cys), ("bo", first), ("bo", bos)]).1
+      expect send_all([("bo", first), ("cy", cys), ("bo", bos)]).1
     }
   }
 }
@@ -157,18 +138,16 @@ test "a friend's move only crosses an entry in the place where they saw it" {
 }
 
 test "a song that the sender has added meets a friend's move as if they had fetched it" {
-  for from in 0..6 {
-    for to in 0..6 {
-      var tracks = tracks_of("abdef")
-      send(edit tracks, "bo", 1, "abcdef")
-      send(edit tracks, "cy", 2, dragged(from, 1, to))
+  for cys in near_words {
+    var tracks = tracks_of("abdef")
+    send(edit tracks, "bo", 1, "abcdef")
+    send(edit tracks, "cy", 2, cys)
 
-      // From version 2, a drag by one place could be read as moving the neighbor.
-      for word in ["cabdef", "abdecf", "abdefc"] {
-        var missed = copy tracks, fetched = copy tracks
-        expect conflicts_of(edit missed, 1, word) == conflicts_of(edit fetched, 2, word)
-        expect missed.entries() == fetched.entries()
-      }
+    // From version 2, a drag by one place could be read as moving the neighbor.
+    for word in ["cabdef", "abdecf", "abdefc"] {
+      var missed = copy tracks, fetched = copy tracks
+      expect conflicts_of(edit missed, 1, word) == conflicts_of(edit fetched, 2, word)
+      expect missed.entries() == fetched.entries()
     }
   }
 }
@@ -185,14 +164,6 @@ fn rivalries_of(edit tracks: Tracks, base: Int, bo: Str) -> List<Text> {
   conflicts_of(edit tracks, base, bo).map(it => "{it.kind.name} {it.rival else "pin"}")
 }
 
-// Cy has changed "abcdef" to this word, and Ann has undone that.
-fn after_undoing(cys: Str) -> Tracks {
-  var tracks = tracks_of("abcdef")
-  send(edit tracks, "cy", 1, cys)
-  expect tracks.undo(2, "ann").skipped.is_empty()
-  tracks
-}
-
 test "an undo's moves and removals meet the usual conflicts" {
   (cys, base, bo, line) = each(
     ("cabdef", 1, "abdefc", "moved_twice ann"),
@@ -202,7 +173,7 @@ test "an undo's moves and removals meet the usual conflicts" {
     ("abcdefx", 2, "xabcdef", "moved_after_removal ann"),
   )
 
-  var tracks = after_undoing(cys)
+  var tracks = after_undo("abcdef", cys, sender: "cy")
   expect rivalries_of(edit tracks, base, bo) == [line]
 }
 
@@ -215,7 +186,7 @@ test "a move that an undo has made too changes nothing, and its sender can be th
 }
 
 test "a restored entry can be moved or removed from an old version, with no conflict" {
-  var tracks = after_undoing("abdef")
+  var tracks = after_undo("abcdef", "abdef", sender: "cy")
   word = each("abdefc", "abdef", "abfcde")
   expect conflicts_of(edit tracks, 1, word).is_empty() and spelled(tracks) == word
 }

@@ -1,14 +1,7 @@
 import random
-import ./letters { send, songs, spelled, tracks_of }
+import ./drags { Drag, after_drags, drags_of, shortest_readings }
+import ./letters { after_undo, appearances, merged, outcome_of, send, spelled, tracks_of }
 import ./tracks { Entry }
-
-// Ann and Bo both fetch `base`, and Ann's upload arrives first.
-fn merged(base: Str, ann: Str, bo: Str) -> Text {
-  var tracks = tracks_of(base)
-  send(edit tracks, "ann", 1, ann)
-  send(edit tracks, "bo", 1, bo)
-  spelled(tracks)
-}
 
 test "an upload leaves the tracks that its sender hadn't seen" {
   expect merged("abc", "axbc", "") == "x"
@@ -84,7 +77,7 @@ test "but it doesn't pass a pinned track whose own move is refused" {
   var tracks = tracks_of("abcde")
   send(edit tracks, "ann", 1, "de")
   expect tracks.set_pinned(4, true)
-  outcome = merge(edit tracks, interpret(tracks, "bo", 1, songs("deabc")))
+  outcome = outcome_of(edit tracks, "bo", 1, "deabc")
   expect spelled(tracks) == "de" and outcome.conflicts.map(it => it.kind) == [:moved_pinned]
 }
 
@@ -234,16 +227,8 @@ test "it's read that way even if the pin's neighbors have gone" {
   expect spelled(tracks) == "defa"
 }
 
-// Bo has changed `base` to `word`, and `undoer` has undone that.
-fn after_undo(base: Str, word: Str, undoer: Str) -> Tracks {
-  var tracks = tracks_of(base)
-  send(edit tracks, "bo", 1, word)
-  expect tracks.undo(2, undoer).skipped.is_empty()
-  tracks
-}
-
 test "a player that goes on from an undone upload doesn't repeat any of it" {
-  var tracks = after_undo("abcde", "cdaxb", each("ann", "bo"))
+  var tracks = after_undo("abcde", "cdaxb", undoer: each("ann", "bo"))
   expect send(edit tracks, "bo", 1, "cdaxby") == Changes { added: 1 }
     and spelled(tracks) == "abcdey"
 
@@ -263,13 +248,13 @@ test "nor does it if a pin has come or gone, so that its move could be read as a
 }
 
 test "an undone move isn't known again in an upload that can be read with fewer" {
-  var tracks = after_undo("abcde", "cdeab", "ann")
+  var tracks = after_undo("abcde", "cdeab")
   expect send(edit tracks, "bo", 1, "eab") == Changes { removed: 2, moved: 1 }
 }
 
 test "a new move is read as leaving a pin alone, unless its sender has moved the pinned track" {
   (first, expected) = each(("abdc", "bacd"), ("bcda", "abcd"))
-  var tracks = after_undo("abcd", first, "ann")
+  var tracks = after_undo("abcd", first)
   expect tracks.set_pinned(1, true)
   send(edit tracks, "bo", 1, "bacd")
   expect spelled(tracks) == expected
@@ -318,59 +303,38 @@ test "a drag that a friend had made first counts as the sender's too" {
 }
 
 test "an appearance whose removal was undone is still the one that's missing" {
-  var tracks = after_undo("abca", "abc", "ann")
+  var tracks = after_undo("abca", "abc")
   expect send(edit tracks, "bo", 1, "bca") == Changes { moved: 1 } and spelled(tracks) == "bcaa"
 }
 
 test "its sender can still move a restored entry, and is read as leaving a pin alone" {
-  var tracks = after_undo("ab", "", "ann")
+  var tracks = after_undo("ab", "")
   expect tracks.set_pinned(each(1, 2), true)
   send(edit tracks, "bo", 1, "ba")
   expect spelled(tracks) == "ba"
 }
 
 test "of the appearances that its sender had removed, one that's still restored is moved first" {
-  var tracks = after_undo("abcdea", "bcde", "ann")
+  var tracks = after_undo("abcdea", "bcde")
   send(edit tracks, "cy", 3, each("abcde", "bcdea"))
   send(edit tracks, "bo", 1, "bcade")
   expect spelled(tracks) == "bcade"
 }
 
 test "what an undo removes doesn't count toward its maker's uploads" {
-  var tracks = after_undo("ab", "aba", "ann")
+  var tracks = after_undo("ab", "aba")
   expect send(edit tracks, "ann", 2, "ba") == Changes { removed: 1 } and spelled(tracks) == "b"
 }
 
 test "nor does what it restores" {
-  var tracks = after_undo("ab", "a", "ann")
+  var tracks = after_undo("ab", "a")
   expect send(edit tracks, "ann", 2, "ab") == Changes { added: 1 } and spelled(tracks) == "abb"
 }
 
 test "nor does what it moves" {
-  var tracks = after_undo("abcd", "bcda", "ann")
+  var tracks = after_undo("abcd", "bcda")
   send(edit tracks, "cy", 3, "bcad")
   expect send(edit tracks, "ann", 2, "abcd") == Changes { moved: 1 } and spelled(tracks) == "abcd"
-}
-
-// The songs that keep their order, in each shortest reading of a shuffle of the alphabet.
-fn shortest_readings(word: Str) -> List<Text> {
-  var readings: List<Text> = [""]
-  for song in songs(word) {
-    readings.append(readings.map(kept => kept + song).filter(kept => kept.bytes.is_sorted()))
-  }
-
-  most = readings.map(kept => kept.size).max()
-  readings.filter(kept => kept.size == most)
-}
-
-fn after_drags(edit rng: random.Rng, word: Str) -> Text {
-  var list = songs(word)
-  for _ in 0..=rng.below(2) {
-    song = list.remove(rng.below(list.size))
-    list.insert(rng.below(list.size + 1), song)
-  }
-
-  list.map(song => Text(song)).join("")
 }
 
 test "a second edit gives just its list, unless forgetting the first is shorter" (seed: u64) {
@@ -389,25 +353,12 @@ test "a second edit gives just its list, unless forgetting the first is shorter"
   }
 }
 
-// Each list that one drag makes of `word`, with the song that was dragged.
-fn drags_of(word: Str) -> List<(Song, Text)> {
-  var drags = List<(Song, Text)>()
-  for from, song in songs(word) {
-    rest = word[..from] + word[from + 1..]
-    for to in 0..word.size {
-      if to != from { drags.push((song, rest[..to] + song + rest[to..])) }
-    }
-  }
-
-  drags
-}
-
 test "a drag that has been undone isn't made again along with any drag of another track" {
-  for (_, first) in drags_of("abcdef") {
-    undone = after_undo("abcdef", first, "ann")
+  for Drag { word: first, .. } in drags_of("abcdef") {
+    undone = after_undo("abcdef", first)
     moved = undone.effect_of(2).moved[0]
-    for (song, second) in drags_of(first) {
-      if song == moved.song or shortest_readings(second)[0].size > 4 { continue }
+    for Drag { dragged, word: second, .. } in drags_of(first) {
+      if dragged == moved.song or shortest_readings(second)[0].size > 4 { continue }
       var tracks = copy undone
       expect send(edit tracks, "bo", 1, second) == Changes { moved: 1 }
       expect not tracks.effect_of(4).moved.has(moved)
@@ -417,8 +368,8 @@ test "a drag that has been undone isn't made again along with any drag of anothe
 
 test "after any two drags among repeated songs, going on from them moves nothing" {
   base = each("abacb", "aabab", "abcada")
-  for (_, first) in drags_of(base) {
-    for (_, second) in drags_of(first) {
+  for Drag { word: first, .. } in drags_of(base) {
+    for Drag { word: second, .. } in drags_of(first) {
       var tracks = tracks_of(base)
       for word in [first, second] { send(edit tracks, "bo", 1, word) }
       expect send(edit tracks, "bo", 1, "{second}x") == Changes { added: 1 }
@@ -447,7 +398,7 @@ test "nor does going on from any one upload, whatever the host has done since" (
     send(edit tracks, "bo", 1, word)
     send(edit tracks, "ann", tracks.version, after_drags(edit rng, word)[rng.below(2)..])
     for entry in tracks.entries() { expect tracks.set_pinned(entry.id, rng.below(3) == 0) }
-    outcome = merge(edit tracks, interpret(tracks, "bo", 1, songs("{word}x")))
+    outcome = outcome_of(edit tracks, "bo", 1, "{word}x")
     expect outcome == Outcome { changes: Changes { added: 1 }, conflicts: [] }
   }
 }
@@ -455,8 +406,6 @@ test "nor does going on from any one upload, whatever the host has done since" (
 type Letter = a | b | c
 type Friend = ann | bo
 data Sent { sender: Friend, age: u8, letters: List<Letter>, pin: u8 }
-
-fn appearances(entries: [Entry], song: Str) -> Int { entries.count(entry => entry.song == song) }
 
 test "any uploads from any versions keep the rules" (uploads: [Sent]) {
   var tracks = Tracks(), versions: List<List<Entry>> = [[]], used_ids = Set<Int>()
@@ -474,8 +423,7 @@ test "any uploads from any versions keep the rules" (uploads: [Sent]) {
       0 < appearances(seen, letter.name) - word.count(letter.name) < appearances(gone, letter.name)
     })
 
-    Outcome { changes, conflicts: found } =
-      merge(edit tracks, interpret(tracks, sent.sender.name, base, songs(word)))
+    Outcome { changes, conflicts: found } = outcome_of(edit tracks, sent.sender.name, base, word)
     was_refused = found.any(conflict => conflict.kind is :moved_pinned | :removed_pinned)
     after = tracks.entries()
     if was_latest and tracks.pinned.is_empty() { expect spelled(tracks) == word }

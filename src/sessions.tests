@@ -3,7 +3,7 @@
 import random
 import ./conflicts { Conflict, Kind }
 import ./inference { Fetched, Song, Standing, Step }
-import ./letters { songs, tracks_of }
+import ./letters { appearances, songs, tracks_of }
 import ./merge
 import ./tracks { Changes, Effect, Entry, Skipped, Stamp, Tracks }
 
@@ -652,8 +652,6 @@ fn drawn_series(seed: u64) -> List<List<Turn>> {
   drawn_sessions(seed)
     .flat_map(((turns, _)) => { turns.group_by(turn => (turn.sender, turn.base)).values() })
 }
-
-fn appearances(entries: [Entry], song: Song) -> Int { entries.count(entry => entry.song == song) }
 
 // How many more appearances of the song the upload has than its version.
 fn Turn.growth(self, song: Song) -> Int { @sent.count(it => it == song) - appearances(@seen, song) }
