@@ -1,75 +1,70 @@
 // Friends edit old versions of a list with many repeated songs, and each upload and undo is checked
-// against a plain record of every version and of who did what. The record knows nothing of slots.
+// against the plain record in sessions/record.tests. What that can't tell is taken from the code,
+// by sessions/from_code.tests.
 import random
 import ./conflicts { Conflict, Kind }
-import ./inference { Fetched, Song, Standing, Step }
+import ./inference { Fetched, Song, Step }
 import ./letters { appearances, songs, tracks_of }
-import ./merge
+import ./sessions/from_code { FromCode, entries_in, run_upload }
+import ./sessions/record { Action, Deed, Record }
 import ./tracks { Changes, Effect, Entry, Skipped, Stamp, Tracks }
 
-type Action = added | moved | removed | restored
-data Deed { version: Int, base: Int, by: Text, action: Action, entry: Entry, is_undo: Bool = false }
-
-// One upload, with all that's known of it from outside. `since` is what was done after the version
-// `base`, which is the list that the sender had `seen`, oldest first. `tracks` are those that it
-// found, and are only for sending it again.
-data Turn {
-  tracks: Tracks,
+// One upload, and what came of it. `since` is what was done after the version `base`, which is the
+// list that the sender had `seen`, oldest first. All but `code` is known from outside.
+data Trial {
   sender: Text,
   base: Int,
   seen: List<Entry>,
   sent: List<Song>,
-  steps: List<Step>,
   since: List<Deed>,
   pinned: Set<Int>,
-  seconded: Map<Int, Stamp>,
   before: List<Entry>,
   after: List<Entry>,
-  arrived: List<Entry>,  // The entries that this upload gave a place.
   conflicts: List<Conflict>,
+  code: FromCode,
 }
 
-fn Turn.step_for(self, entry: Entry) -> Step? {
-  @steps.first_where(step => step is :keep(from) | :move(from) and @seen[from] == entry)
+fn Trial.step_for(self, entry: Entry) -> Step? {
+  @code.steps.first_where(step => step is :keep(from) | :move(from) and @seen[from] == entry)
 }
 
-fn Turn.leaves_out(self, entry: Entry) -> Bool {
+fn Trial.leaves_out(self, entry: Entry) -> Bool {
   @seen.has(entry) and @step_for(entry) is none and not @own_deeds(:removed).has(entry)
 }
 
-fn Turn.is_free(self, entry: Entry) -> Bool { @before.has(entry) and not @pinned.has(entry.id) }
+fn Trial.is_free(self, entry: Entry) -> Bool { @before.has(entry) and not @pinned.has(entry.id) }
 
 // A move of the sender's that a friend has made too counts as the friend's.
-fn Turn.last(self, action: Action, entry: Entry) -> Deed? {
+fn Trial.last(self, action: Action, entry: Entry) -> Deed? {
   deed = try @since.last_where(it => it.action == action and it.entry == entry)
-  if action == :moved and deed.by == @sender and @seconded.get(entry.id) is some(friend) {
+  if action == :moved and deed.by == @sender and @code.seconded.get(entry.id) is some(friend) {
     return Deed { ..deed, by: friend.by, base: try friend.base }
   }
 
   deed
 }
 
-fn Turn.last_to(self, action: Action, entry: Entry) -> Text? { @last(action, entry)?.by }
+fn Trial.last_to(self, action: Action, entry: Entry) -> Text? { @last(action, entry)?.by }
 
-fn Turn.own_deeds(self, action: Action) -> List<Entry> {
+fn Trial.own_deeds(self, action: Action) -> List<Entry> {
   @since
     .filter(deed => deed.by == @sender and deed.action == action and not deed.is_undo)
     .map(deed => deed.entry)
 }
 
-fn Turn.conflict_on(self, entry: Entry) -> Conflict? {
+fn Trial.conflict_on(self, entry: Entry) -> Conflict? {
   @conflicts.first_where(conflict => conflict.entry == entry)
 }
 
 // The record can't tell which of a song's added entries a step stands for.
-fn Turn.may_stand_for_addition(self, entry: Entry) -> Bool {
-  @own_deeds(:added).has(entry) and @steps.has(:add(entry.song))
+fn Trial.may_stand_for_addition(self, entry: Entry) -> Bool {
+  @own_deeds(:added).has(entry) and @code.steps.has(:add(entry.song))
 }
 
 // An entry that was moved since may only be moved again if that's reported. Otherwise it has to be
 // where the sender wants it already.
-fn Turn.moves(self, entry: Entry) -> Bool {
-  if @may_stand_for_addition(entry) { return @is_free(entry) and @arrived.has(entry) }
+fn Trial.moves(self, entry: Entry) -> Bool {
+  if @may_stand_for_addition(entry) { return @is_free(entry) and @code.arrived.has(entry) }
   @step_for(entry) is some(:move(_))
     and @is_free(entry)
     and (@last_to(:moved, entry) is none or @conflict_on(entry) is not none)
@@ -77,12 +72,12 @@ fn Turn.moves(self, entry: Entry) -> Bool {
 }
 
 // Today's entries that the upload has. It may not have all of those that its sender added.
-fn Turn.shared(self) -> List<Entry> {
+fn Trial.shared(self) -> List<Entry> {
   @before.filter(entry => @step_for(entry) is not none or @may_stand_for_addition(entry))
 }
 
 // Whether the upload has these entries' songs in this order.
-fn Turn.has_in_order(self, entries: [Entry]) -> Bool {
+fn Trial.has_in_order(self, entries: [Entry]) -> Bool {
   var found = 0
   for song in @sent {
     if entries.get(found)?.song == song { found += 1 }
@@ -92,54 +87,57 @@ fn Turn.has_in_order(self, entries: [Entry]) -> Bool {
 }
 
 // Whether the upload agreed with today's order or with its sender's own, and moved nothing.
-fn Turn.is_settled(self) -> Bool {
-  not @arrived.any(entry => @before.has(entry))
+fn Trial.is_settled(self) -> Bool {
+  not @code.arrived.any(entry => @before.has(entry))
     and (@has_in_order(@before.filter(entry => @step_for(entry) is not none)) or @goes_on())
 }
 
 // Whether it removes nothing more, and has its fetched entries in the order in which the sender
-// last left them. Only the slots can tell that.
-fn Turn.goes_on(self) -> Bool {
-  if (@own_deeds(:moved) + @own_deeds(:added)).is_empty() { return false }
-  had = @tracks.slots.filter(slot => {
-    @step_for(slot.entry) is not none
-      and (slot.is_in(@base) or (slot.filled.version > @base and slot.filled.by == @sender))
-  })
-
-  last = had.filter(
-    slot => had.all(it => it.entry != slot.entry or it.filled.version <= slot.filled.version)
-  )
-  @removed().is_empty() and @has_in_order(last.map(slot => slot.entry))
+// last left them.
+fn Trial.goes_on(self) -> Bool {
+  not (@own_deeds(:moved) + @own_deeds(:added)).is_empty()
+    and @removed().is_empty()
+    and @has_in_order(@code.own_order.filter(entry => @step_for(entry) is not none))
 }
 
-fn Turn.agrees_with_moves(self) -> Bool {
+fn Trial.agrees_with_moves(self) -> Bool {
   @is_settled() and @shared().any(entry => @last_to(:moved, entry) is not none)
 }
 
-fn Turn.added(self) -> List<Entry> { @after.filter(entry => not @before.has(entry)) }
+fn Trial.added(self) -> List<Entry> { @after.filter(entry => not @before.has(entry)) }
 
-fn Turn.removed(self) -> List<Entry> { @before.filter(entry => not @after.has(entry)) }
+fn Trial.removed(self) -> List<Entry> { @before.filter(entry => not @after.has(entry)) }
 
-fn Turn.moved(self) -> List<Entry> { @before.filter(entry => @moves(entry)) }
+fn Trial.moved(self) -> List<Entry> { @before.filter(entry => @moves(entry)) }
+
+// It's read as if nothing were pinned, or else as sparing the pins whose moves are still to be
+// made.
+fn Trial.expect_reading(self, record: Record) {
+  if @is_read_sparing(Set(), record) { return }
+  plain = @without_pins()
+  spared = @seen.filter(entry => @pinned.has(entry.id) and not plain.repeats_move(entry))
+  expect @is_read_sparing(Set.of(spared.map(entry => entry.id)), record)
+}
 
 // If the sender has added or moved a song already, its additions and moves may have changed places.
-fn Turn.is_read_as(self, fetched: [Fetched]) -> Bool {
+fn Trial.is_read_sparing(self, spared: Set<Int>, record: Record) -> Bool {
+  fetched = record.fetched(@sender, @base, spared, @code.fitting, @code.seconded)
   inferred = inference.infer(fetched, @sent)
   for at, step in inferred {
     is_own = appearances(@own_deeds(:added), @sent[at]) > 0
       or fetched.any(item => item.was_moved and item.song == @sent[at])
     may_differ = step is not :keep(_) and is_own
-    if @steps.count(it => it == step) != inferred.count(it => it == step) { return false }
-    if @steps[at] != step and not may_differ { return false }
+    if @code.steps.count(it => it == step) != inferred.count(it => it == step) { return false }
+    if @code.steps[at] != step and not may_differ { return false }
   }
 
   true
 }
 
-fn Turn.expect_removals_and_additions(self) {
+fn Trial.expect_removals_and_additions(self) {
   expect @removed() == @before.filter(entry => @leaves_out(entry) and @is_free(entry))
   for song in songs(alphabet) {
-    asked = @steps.count(step => step == :add(song))
+    asked = @code.steps.count(step => step == :add(song))
     made = @added().count(entry => entry.song == song)
     expect made == max(asked - appearances(@own_deeds(:added), song), 0)
     expect @own_deeds(:added).count(entry => {
@@ -149,14 +147,15 @@ fn Turn.expect_removals_and_additions(self) {
 }
 
 // The entry that has to be where the step at `position` put it, if there is one.
-fn Turn.placed_by(self, position: Size) -> Entry? {
+fn Trial.placed_by(self, position: Size) -> Entry? {
   // An order that's agreed may have a song's appearances in other places than the steps do.
-  has_moves = @steps.any(step => step is :move(_)) or @before.any(it => @may_stand_for_addition(it))
+  has_moves =
+    @code.steps.any(step => step is :move(_)) or @before.any(it => @may_stand_for_addition(it))
   if @sent.count(song => song == @sent[position]) > 1 and has_moves and @is_settled() {
     return none
   }
 
-  match @steps[position] {
+  match @code.steps[position] {
     :keep(from) => if @after.has(@seen[from]) and @last_to(:moved, @seen[from]) is none {
       @seen[from]
     } else {
@@ -171,24 +170,24 @@ fn Turn.placed_by(self, position: Size) -> Entry? {
     }
     :add(song) => {
       if @own_deeds(:added).any(entry => entry.song == song) { return none }
-      earlier = @steps[..position].count(step => step == :add(song))
+      earlier = @code.steps[..position].count(step => step == :add(song))
       @added().filter(entry => entry.song == song)[earlier]
     }
   }
 }
 
-fn Turn.expect_order(self) {
+fn Trial.expect_order(self) {
   // What the upload didn't move, which includes whatever is pinned, keeps its order.
   unmoved = @before.filter(entry => @after.has(entry) and not @moves(entry))
   expect @after.filter(entry => unmoved.has(entry)) == unmoved
 
-  placed = List.filled_by(@steps.size, position => @placed_by(position))
+  placed = List.filled_by(@code.steps.size, position => @placed_by(position))
   wanted = placed.filter_map(entry => entry)
   expect @after.filter(entry => wanted.has(entry)) == wanted
 
   // So are the songs that it has added again, or moved after adding them.
   var rest = @sent[..]
-  for entry in @after.filter(entry => wanted.has(entry) or @arrived.has(entry)) {
+  for entry in @after.filter(entry => wanted.has(entry) or @code.arrived.has(entry)) {
     rest = rest[(rest.find(entry.song) else panic("{entry.song} is out of order")) + 1..]
   }
 
@@ -203,7 +202,7 @@ fn Turn.expect_order(self) {
 }
 
 // What the sender's move or removal of this entry ran into, and whose change that was.
-fn Turn.obstacle(self, entry: Entry) -> (Kind, Text?)? {
+fn Trial.obstacle(self, entry: Entry) -> (Kind, Text?)? {
   (is_pinned, mover) = (@pinned.has(entry.id), @last_to(:moved, entry))
   if @step_for(entry) is some(:move(_)) or @may_stand_for_addition(entry) {
     if is_pinned { return (:moved_pinned, none) }
@@ -219,7 +218,7 @@ fn Turn.obstacle(self, entry: Entry) -> (Kind, Text?)? {
 
 // Whether the sender's move may have been made already: by them, or by whoever moved the entry
 // last. In the second case, `expect_order` holds it to the sender's place.
-fn Turn.may_repeat(self, entry: Entry) -> Bool {
+fn Trial.may_repeat(self, entry: Entry) -> Bool {
   if @may_stand_for_addition(entry) { return not @moves(entry) }
   @step_for(entry) is some(:move(_))
     and (@own_deeds(:moved).has(entry)
@@ -228,18 +227,18 @@ fn Turn.may_repeat(self, entry: Entry) -> Bool {
 
 // The first to repeat a friend's move, or to agree with the order that it gave, is remembered until
 // the entry is moved again.
-fn Turn.expect_seconded(self, now: Map<Int, Stamp>) {
+fn Trial.expect_seconded(self, now: Map<Int, Stamp>) {
   stayed = @before.filter(entry => @after.has(entry) and not @moves(entry))
   expect now.all((id, stamp) => {
     is_gone = @after.all(entry => entry.id != id)
-    stayed.any(entry => entry.id == id) or (is_gone and @seconded.get(id) == stamp)
+    stayed.any(entry => entry.id == id) or (is_gone and @code.seconded.get(id) == stamp)
   })
 
-  for entry in @removed() { expect now.get(entry.id) == @seconded.get(entry.id) }
+  for entry in @removed() { expect now.get(entry.id) == @code.seconded.get(entry.id) }
   for entry in stayed {
     is_repeat =
       @may_repeat(entry) and @conflict_on(entry) is none and @last_to(:moved, entry) != @sender
-    match (@seconded.get(entry.id), now.get(entry.id)) {
+    match (@code.seconded.get(entry.id), now.get(entry.id)) {
       (some(first), kept) => expect kept == first
       (none, some(stamp)) => {
         expect is_repeat or (@agrees_with_moves() and @shared().has(entry))
@@ -261,9 +260,13 @@ fn Turn.expect_seconded(self, now: Map<Int, Stamp>) {
 // The entries that were moved by someone who saw this one where it is, and whose order with it
 // isn't what both wanted. In today's list, what the sender has moved doesn't part it from a
 // friend's.
-fn Turn.crossed_by(self, entry: Entry) -> List<Entry> {
-  sent =
-    @steps.filter_map(step => if step is :keep(from) | :move(from) { @seen[from] } else { none })
+fn Trial.crossed_by(self, entry: Entry) -> List<Entry> {
+  sent = @code.steps.filter_map(step => if step is :keep(from) | :move(from) {
+    @seen[from]
+  } else {
+    none
+  })
+
   wanted = sent.filter(it => @before.has(it))
   wanted.filter(other => {
     found = @before.filter(it => {
@@ -282,29 +285,29 @@ fn Turn.crossed_by(self, entry: Entry) -> List<Entry> {
 }
 
 // Whether an entry that the sender saw was in this later version.
-fn Turn.was_listed(self, entry: Entry, version: Int) -> Bool {
+fn Trial.was_listed(self, entry: Entry, version: Int) -> Bool {
   @since.last_where(deed => deed.entry == entry and deed.version <= version)?.action != :removed
 }
 
 // The version in which the entry came to its place, or the sender's if that's later.
-fn Turn.moved_in(self, entry: Entry) -> Int { @last(:moved, entry)?.version else @base }
+fn Trial.moved_in(self, entry: Entry) -> Int { @last(:moved, entry)?.version else @base }
 
-fn Turn.expect_conflicts(self) {
+fn Trial.expect_conflicts(self) {
   entries = @seen + @own_deeds(:added)
   expect @conflicts.all(conflict => entries.has(conflict.entry))
   for entry in entries { @expect_conflicts_on(entry) }
 }
 
-fn Turn.expect_conflicts_on(self, entry: Entry) {
+fn Trial.expect_conflicts_on(self, entry: Entry) {
   (step, obstacle) = (@step_for(entry), @obstacle(entry))
   found = @conflicts.filter(conflict => conflict.entry == entry)
   crossed = if @moves(entry) and @seen.has(entry) { @crossed_by(entry) } else { List<Entry>() }
   for conflict in found {
     expect conflict.found_at == @before.find(entry)
     if @seen.has(entry) {
-      expect conflict.wanted_at == @steps.find_where(it => step == it)
+      expect conflict.wanted_at == @code.steps.find_where(it => step == it)
     } else {
-      expect conflict.wanted_at is some(at) and @steps[at] == :add(entry.song)
+      expect conflict.wanted_at is some(at) and @code.steps[at] == :add(entry.song)
     }
 
     if conflict.crossed is some(other) {
@@ -331,26 +334,20 @@ fn Turn.expect_conflicts_on(self, entry: Entry) {
   }
 }
 
-fn arrivals_after(version: Int, tracks: Tracks) -> List<Entry> {
-  tracks.slots.filter(slot => slot.filled.version > version).map(slot => slot.entry)
-}
-
 // How the upload would have gone if nothing were pinned.
-fn Turn.without_pins(self) -> Turn {
-  var tracks = copy @tracks
+fn Trial.without_pins(self) -> Trial {
+  var tracks = copy @code.tracks
   for id in @pinned { expect tracks.set_pinned(id, false) }
-  upload = merge.interpret(tracks, @sender, @base, @sent)
-  conflicts = merge.merge(edit tracks, upload).conflicts
-  (after, arrived) = (tracks.entries(), arrivals_after(@tracks.version, tracks))
-  Turn { ..self, pinned: Set(), steps: upload.steps, after, arrived, conflicts }
+  (outcome, code) = run_upload(edit tracks, @sender, @base, @sent)
+  Trial { ..self, pinned: Set(), after: tracks.entries(), conflicts: outcome.conflicts, code }
 }
 
 // Whether the upload neither gave the entry a new place, nor met a conflict over it.
-fn Turn.spares(self, entry: Entry) -> Bool {
-  not @arrived.has(entry) and @conflict_on(entry) is none
+fn Trial.spares(self, entry: Entry) -> Bool {
+  not @code.arrived.has(entry) and @conflict_on(entry) is none
 }
 
-fn Turn.repeats_move(self, entry: Entry) -> Bool {
+fn Trial.repeats_move(self, entry: Entry) -> Bool {
   @step_for(entry) is some(:move(_)) and @spares(entry)
 }
 
@@ -375,122 +372,55 @@ fn edited(edit rng: random.Rng, take list: List<Song>) -> List<Song> {
   list
 }
 
-type Session {
-  tracks: Tracks,
-  versions: List<List<Entry>>,
-  deeds: List<Deed> = [],
-  pinned: Set<Int> = Set(),
-
-  // For each version, by an entry's id, the last upload to have changed it that still stands.
-  marks: List<Map<Int, Int>>,
-}
+// The code and the record, side by side.
+data Session { tracks: Tracks, record: Record = Record {} }
 
 fn Session.new(word: Str) -> Session {
   tracks = tracks_of(word)
-  var session = Session { tracks, versions: [[]], marks: [Map()] }
-  session.record(Effect { added: tracks.entries(), removed: [], moved: [] }, "host", 0)
+  var session = Session { tracks }
+  session.note(Effect { added: tracks.entries(), removed: [], moved: [] }, "host", 0)
   session
 }
 
-// Notes the change that has made the latest version, if it did anything. It's an undo if it
-// `undoes` a change, and otherwise an upload.
-fn Session.record(edit self, effect: Effect, by: Str, base: Int, undoes: Int? = none) {
-  (version, is_undo) = (@versions.size, undoes is not none)
-  var marks = @marks[version - 1]
-  for (action, entries) in [
-    (if is_undo { Action.restored } else { Action.added }, effect.added),
-    (Action.removed, effect.removed),
-    (Action.moved, effect.moved),
-  ] {
-    for entry in entries {
-      @deeds.push(Deed { version, base, by, action, entry, is_undo })
-      marks[entry.id] = if undoes is some(number) { @mark(entry, number - 1) } else { version }
-    }
-  }
-
-  if @deeds.last()?.version != version { return }
-  expect @tracks.effect_of(version) == effect
-  @versions.push(@tracks.entries())
-  @marks.push(marks)
+// Adds the latest change to the record, if it did anything.
+fn Session.note(edit self, effect: Effect, by: Str, base: Int, undoes: Int? = none) {
+  if effect == Effect { added: [], removed: [], moved: [] } { return }
+  @record.add(@tracks.entries(), effect, by, base, undoes)
+  expect @tracks.effect_of(@record.latest()) == effect
 }
 
-fn Session.mark(self, entry: Entry, version: Int) -> Int { @marks[version].get(entry.id) else 0 }
-
-// What has become of each entry of the version `base`, if those in `spared` count as pinned. Which
-// ones fit the sender's earlier moves depends on the slots, so the record takes that as given.
-fn Session.fetched(self, sender: Str, base: Int, list: [Song], spared: Set<Int>) -> List<Fetched> {
-  fitting = merge.fitting_ids(@tracks, merge.OwnChanges(@tracks, sender, base), list)
-  @versions[base].map(entry => {
-    removals = @deeds.filter(deed => {
-      deed.action == :removed and deed.entry == entry and deed.version > base
-    })
-
-    standing: Standing = match (@tracks.entries().has(entry), spared.has(entry.id)) {
-      (false, _) => :gone
-      (true, true) => :pinned
-      (true, false) => :listed
-    }
-
-    (was_moved, fits) = (@has_moved(sender, entry, base), fitting.has(entry.id))
-    if removals.any(deed => deed.by == sender and not deed.is_undo) {
-      Fetched { song: entry.song, standing: :withdrawn, if_sent_back: standing, was_moved, fits }
-    } else {
-      Fetched { song: entry.song, standing, was_moved, fits }
-    }
-  })
-}
-
-// Whether the sender has moved the entry since `base`, or was the first to repeat its last move.
-fn Session.has_moved(self, sender: Str, entry: Entry, base: Int) -> Bool {
-  moves =
-    @deeds.filter(deed => deed.entry == entry and deed.action == :moved and deed.version > base)
-  moves.any(deed => deed.by == sender and not deed.is_undo)
-    or (not moves.is_empty() and @tracks.seconded.get(entry.id)?.by == sender)
-}
-
-fn Session.upload(edit self, sender: Str, base: Int, list: [Song]) -> Turn {
-  (seen, before) = (@versions[base], @versions[@versions.size - 1])
-  fetched = @fetched(sender, base, list, Set())
-  (session, tracks) = (self, @tracks)
-  upload = merge.interpret(@tracks, sender, base, list)
-  outcome = merge.merge(edit @tracks, upload)
-  turn = Turn {
-    tracks,
+// Sends an upload, and checks how it's read and counted.
+fn Session.upload(edit self, sender: Str, base: Int, list: [Song]) -> Trial {
+  (outcome, code) = run_upload(edit @tracks, sender, base, list)
+  trial = Trial {
     sender,
     base,
-    seen,
+    seen: @record.versions[base],
     sent: list,
-    steps: upload.steps,
-    since: @deeds.filter(deed => deed.version > base),
-    pinned: @pinned,
-    seconded: tracks.seconded,
-    before,
+    since: @record.deeds.filter(deed => deed.version > base),
+    pinned: @record.pinned,
+    before: @record.today(),
     after: @tracks.entries(),
-    arrived: arrivals_after(tracks.version, @tracks),
     conflicts: outcome.conflicts,
+    code,
   }
 
-  if not turn.is_read_as(fetched) {
-    plain = turn.without_pins()
-    spared = seen.filter(entry => @pinned.has(entry.id) and not plain.repeats_move(entry))
-    expect turn.is_read_as(session.fetched(sender, base, list, Set.of(spared.map(it => it.id))))
-  }
-
-  (added, removed, moved) = (turn.added(), turn.removed(), turn.moved())
+  trial.expect_reading(@record)
+  (added, removed, moved) = (trial.added(), trial.removed(), trial.moved())
   expect outcome.changes == Changes { added: added.size, removed: removed.size, moved: moved.size }
-  turn.expect_seconded(@tracks.seconded)
-  @record(Effect { added, removed, moved: turn.after.filter(it => moved.has(it)) }, sender, base)
-  turn
+  trial.expect_seconded(@tracks.seconded)
+  @note(Effect { added, removed, moved: trial.after.filter(it => moved.has(it)) }, sender, base)
+  trial
 }
 
 // Undoes a change, and checks that against the record.
 fn Session.undo(edit self, number: Int, by: Str) -> List<Skipped> {
-  (latest, before) = (@versions.size - 1, @tracks.entries())
+  (latest, before) = (@record.latest(), @tracks.entries())
   var skipped = List<Skipped>(), free = List<Entry>()
-  for Deed { entry, .. } in @deeds.filter(deed => deed.version == number) {
-    if @mark(entry, latest) != @mark(entry, number) {
+  for Deed { entry, .. } in @record.deeds.filter(deed => deed.version == number) {
+    if @record.mark(entry, latest) != @record.mark(entry, number) {
       skipped.push(Skipped { entry, reason: :changed_since })
-    } else if @pinned.has(entry.id) {
+    } else if @record.pinned.has(entry.id) {
       skipped.push(Skipped { entry, reason: :pinned })
     } else {
       free.push(entry)
@@ -501,17 +431,18 @@ fn Session.undo(edit self, number: Int, by: Str) -> List<Skipped> {
   after = @tracks.entries()
   expect undone.skipped == skipped
   expect after.filter(it => not free.has(it)) == before.filter(it => not free.has(it))
-  expect free.all(entry => after.has(entry) == @versions[number - 1].has(entry))
+  expect free.all(entry => after.has(entry) == @record.versions[number - 1].has(entry))
 
   added = after.filter(entry => not before.has(entry))
   removed = before.filter(entry => not after.has(entry))
   moved = after.filter(entry => free.has(entry) and before.has(entry))
   expect undone.changes == Changes { added: added.size, removed: removed.size, moved: moved.size }
-  @record(Effect { added, removed, moved }, by, latest, undoes: number)
+  @note(Effect { added, removed, moved }, by, latest, undoes: number)
 
   // Entries that are as they were in some version are in the order that they had there.
-  for version, entries in @versions {
-    same = entries.filter(entry => @mark(entry, version) == @mark(entry, @versions.size - 1))
+  for version, entries in @record.versions {
+    same =
+      entries.filter(entry => @record.mark(entry, version) == @record.mark(entry, @record.latest()))
     expect after.filter(entry => same.has(entry)) == same
   }
 
@@ -527,23 +458,21 @@ fn Session.perhaps_undo(edit self, edit rng: random.Rng) {
 }
 
 fn Session.toggle_pin(edit self, entry: Entry) {
-  is_pinned = @pinned.add(entry.id)
-  if not is_pinned { @pinned.swap_remove(entry.id) }
+  is_pinned = @record.pinned.add(entry.id)
+  if not is_pinned { @record.pinned.swap_remove(entry.id) }
   expect @tracks.set_pinned(entry.id, is_pinned)
 }
 
 fn Session.expect_history(self) {
-  expect @tracks.version == @versions.size - 1 and @tracks.has_version(@tracks.version)
-  for version, entries in @versions {
-    if @tracks.has_version(version) {
-      expect @tracks.slots.filter(slot => slot.is_in(version)).map(slot => slot.entry) == entries
-    }
+  expect @tracks.version == @record.latest() and @tracks.has_version(@tracks.version)
+  for version, entries in @record.versions {
+    if @tracks.has_version(version) { expect entries_in(@tracks, version) == entries }
   }
 }
 
 // Three friends upload edits of recent versions, while pins come and go and versions are forgotten.
-fn turns_from_recent_versions(seed: u64, has_undos: Bool) -> (List<Turn>, Session) {
-  var rng = random.new(seed), session = Session("abacbdae"), turns = List<Turn>()
+fn trials_from_recent_versions(seed: u64, has_undos: Bool) -> (List<Trial>, Session) {
+  var rng = random.new(seed), session = Session("abacbdae"), trials = List<Trial>()
   for _ in 0..30 {
     if rng.below(4) == 0 and rng.choice(session.tracks.entries()) is some(entry) {
       session.toggle_pin(entry)
@@ -553,24 +482,25 @@ fn turns_from_recent_versions(seed: u64, has_undos: Bool) -> (List<Turn>, Sessio
     base = session.tracks.version - rng.below(6)
     if session.tracks.has_version(base) {
       sender = ["ann", "bo", "cy"][rng.below(3)]
-      list = edited(edit rng, songs_of(session.versions[base]))
-      turns.push(session.upload(sender, base, list))
+      list = edited(edit rng, songs_of(session.record.versions[base]))
+      trials.push(session.upload(sender, base, list))
     }
 
     if has_undos { session.perhaps_undo(edit rng) }
     session.expect_history()
   }
 
-  (turns, session)
+  (trials, session)
 }
 
-data Player { member: Text, base: Int, list: List<Song> }
+// What a player holds.
+data Device { member: Text, base: Int, list: List<Song> }
 
 // Players miss most of their replies, and go on editing the list that they have. Bo has two.
-fn turns_with_lost_replies(seed: u64, has_undos: Bool) -> (List<Turn>, Session) {
-  var rng = random.new(seed), session = Session("abacbaba"), turns = List<Turn>()
-  var players = ["ann", "bo", "bo"].map(member => {
-    Player { member, base: 1, list: songs_of(session.versions[1]) }
+fn trials_with_lost_replies(seed: u64, has_undos: Bool) -> (List<Trial>, Session) {
+  var rng = random.new(seed), session = Session("abacbaba"), trials = List<Trial>()
+  var devices = ["ann", "bo", "bo"].map(member => {
+    Device { member, base: 1, list: songs_of(session.record.versions[1]) }
   })
 
   for _ in 0..30 {
@@ -578,27 +508,27 @@ fn turns_with_lost_replies(seed: u64, has_undos: Bool) -> (List<Turn>, Session) 
       session.toggle_pin(entry)
     }
 
-    edit player = players[rng.below(players.size)]
-    player.list = edited(edit rng, player.list)
-    turn = session.upload(player.member, player.base, player.list)
+    edit device = devices[rng.below(devices.size)]
+    device.list = edited(edit rng, device.list)
+    trial = session.upload(device.member, device.base, device.list)
     if rng.below(4) == 0 {
-      (player.base, player.list) = (session.tracks.version, songs_of(turn.after))
+      (device.base, device.list) = (session.tracks.version, songs_of(trial.after))
     }
 
-    turns.push(turn)
+    trials.push(trial)
     if has_undos { session.perhaps_undo(edit rng) }
     session.expect_history()
   }
 
-  (turns, session)
+  (trials, session)
 }
 
 // Today's order of what the sender has fetched or added, give or take a few songs. Those that have
 // gone are anywhere.
 fn Session.agreeing_list(self, edit rng: random.Rng, sender: Str, base: Int) -> List<Song> {
-  (seen, today) = (@versions[base], @tracks.entries())
+  (seen, today) = (@record.versions[base], @tracks.entries())
   var list = songs_of(today.filter(entry => {
-    is_own = @deeds.any(deed => {
+    is_own = @record.deeds.any(deed => {
       deed.entry == entry and deed.action == :added and deed.by == sender and deed.version > base
     })
 
@@ -612,8 +542,8 @@ fn Session.agreeing_list(self, edit rng: random.Rng, sender: Str, base: Int) -> 
 }
 
 // Every other upload is from an older version, but has the order that the list has now.
-fn turns_that_agree(seed: u64, has_undos: Bool) -> (List<Turn>, Session) {
-  var rng = random.new(seed), turns = List<Turn>()
+fn trials_that_agree(seed: u64, has_undos: Bool) -> (List<Trial>, Session) {
+  var rng = random.new(seed), trials = List<Trial>()
   var session = Session(["abcde", "abacbdae"][rng.below(2)])
   for round in 0..20 {
     if rng.below(4) == 0 and rng.choice(session.tracks.entries()) is some(entry) {
@@ -623,46 +553,49 @@ fn turns_that_agree(seed: u64, has_undos: Bool) -> (List<Turn>, Session) {
     (sender, latest) = (["ann", "bo", "cy"][rng.below(3)], session.tracks.version)
     base = if round % 2 == 0 { latest } else { max(latest - 1 - rng.below(3), 1) }
     list = if round % 2 == 0 {
-      edited(edit rng, edited(edit rng, songs_of(session.versions[base])))
+      edited(edit rng, edited(edit rng, songs_of(session.record.versions[base])))
     } else {
       session.agreeing_list(edit rng, sender, base)
     }
 
-    turns.push(session.upload(sender, base, list))
+    trials.push(session.upload(sender, base, list))
     if has_undos { session.perhaps_undo(edit rng) }
   }
 
-  (turns, session)
+  (trials, session)
 }
 
-fn drawn_sessions(seed: u64) -> List<(List<Turn>, Session)> {
+fn drawn_sessions(seed: u64) -> List<(List<Trial>, Session)> {
   [false, true].flat_map(has_undos => {
     [
-      turns_from_recent_versions(seed, has_undos),
-      turns_with_lost_replies(seed, has_undos),
-      turns_that_agree(seed, has_undos),
+      trials_from_recent_versions(seed, has_undos),
+      trials_with_lost_replies(seed, has_undos),
+      trials_that_agree(seed, has_undos),
     ].list()
   })
 }
 
-fn drawn_turns(seed: u64) -> List<Turn> { drawn_sessions(seed).flat_map(((turns, _)) => turns) }
+fn drawn_trials(seed: u64) -> List<Trial> { drawn_sessions(seed).flat_map(((trials, _)) => trials) }
 
 // Each member's uploads from each version.
-fn drawn_series(seed: u64) -> List<List<Turn>> {
-  drawn_sessions(seed)
-    .flat_map(((turns, _)) => { turns.group_by(turn => (turn.sender, turn.base)).values() })
+fn drawn_series(seed: u64) -> List<List<Trial>> {
+  drawn_sessions(seed).flat_map(((trials, _)) => {
+    trials.group_by(trial => (trial.sender, trial.base)).values()
+  })
 }
 
 // How many more appearances of the song the upload has than its version.
-fn Turn.growth(self, song: Song) -> Int { @sent.count(it => it == song) - appearances(@seen, song) }
+fn Trial.growth(self, song: Song) -> Int {
+  @sent.count(it => it == song) - appearances(@seen, song)
+}
 
 test "a member's uploads from one version remove no more than the one that lacks most" (seed: u64) {
   for series in drawn_series(seed) {
     for song in songs(alphabet) {
       var removed = 0, most_lacked = 0
-      for turn in series {
-        removed += appearances(turn.removed(), song)
-        most_lacked = max(most_lacked, -turn.growth(song))
+      for trial in series {
+        removed += appearances(trial.removed(), song)
+        most_lacked = max(most_lacked, -trial.growth(song))
         expect removed <= most_lacked
       }
     }
@@ -673,9 +606,9 @@ test "nor do they add more than the one that adds most" (seed: u64) {
   for series in drawn_series(seed) {
     for song in songs(alphabet) {
       var added = 0, most_added = 0
-      for turn in series {
-        added += appearances(turn.added(), song)
-        most_added = max(most_added, turn.growth(song))
+      for trial in series {
+        added += appearances(trial.added(), song)
+        most_added = max(most_added, trial.growth(song))
         expect added <= most_added
       }
     }
@@ -683,61 +616,61 @@ test "nor do they add more than the one that adds most" (seed: u64) {
 }
 
 test "an upload of any version takes effect, and disturbs nothing else" (seed: u64) {
-  for turn in drawn_turns(seed) {
-    turn.expect_removals_and_additions()
-    turn.expect_order()
+  for trial in drawn_trials(seed) {
+    trial.expect_removals_and_additions()
+    trial.expect_order()
   }
 }
 
 test "each move or removal that was overruled is reported, and nothing else is" (seed: u64) {
-  for turn in drawn_turns(seed) { turn.expect_conflicts() }
+  for trial in drawn_trials(seed) { trial.expect_conflicts() }
 }
 
 test "tracks that are in an upload's order already stay in it, and no move is contradicted" (
   seed: u64,
 ) {
-  for turn in drawn_turns(seed) {
+  for trial in drawn_trials(seed) {
     // If it has only some of the sender's added entries of a song, the record can't tell which.
-    shared = turn.shared()
+    shared = trial.shared()
     is_known = shared.all(entry => {
-      turn.seen.has(entry)
-        or turn.steps.count(step => step == :add(entry.song))
-          >= appearances(turn.own_deeds(:added), entry.song)
+      trial.seen.has(entry)
+        or trial.code.steps.count(step => step == :add(entry.song))
+          >= appearances(trial.own_deeds(:added), entry.song)
     })
 
-    if is_known and turn.has_in_order(shared) {
+    if is_known and trial.has_in_order(shared) {
       // Until someone has moved them, the reading decides which of a song's appearances they are.
-      if shared.any(entry => turn.last_to(:moved, entry) is not none) {
-        expect turn.after.filter(entry => shared.has(entry)) == shared
+      if shared.any(entry => trial.last_to(:moved, entry) is not none) {
+        expect trial.after.filter(entry => shared.has(entry)) == shared
       } else if shared.all(
-        it => appearances(shared, it.song) == turn.sent.count(song => song == it.song)
+        it => appearances(shared, it.song) == trial.sent.count(song => song == it.song)
       ) {
-        expect songs_of(turn.after.filter(entry => shared.has(entry))) == songs_of(shared)
+        expect songs_of(trial.after.filter(entry => shared.has(entry))) == songs_of(shared)
       }
 
-      expect not turn.conflicts.any(conflict => conflict.kind is :moved_twice | :crossed)
+      expect not trial.conflicts.any(conflict => conflict.kind is :moved_twice | :crossed)
     }
   }
 }
 
 test "pins that aren't in an upload's way make no difference to it" (seed: u64) {
-  for turn in drawn_turns(seed) {
+  for trial in drawn_trials(seed) {
     // If the sender has added a song twice, a step stands for an entry that isn't pinned first.
-    added = turn.own_deeds(:added)
-    if added.any(it => turn.pinned.has(it.id) and appearances(added, it.song) > 1) { continue }
+    added = trial.own_deeds(:added)
+    if added.any(it => trial.pinned.has(it.id) and appearances(added, it.song) > 1) { continue }
 
-    plain = turn.without_pins()
-    if (plain.arrived + plain.removed()).all(entry => not turn.pinned.has(entry.id)) {
-      expect turn.after == plain.after and turn.conflicts == plain.conflicts
+    plain = trial.without_pins()
+    if (plain.code.arrived + plain.removed()).all(entry => not trial.pinned.has(entry.id)) {
+      expect trial.after == plain.after and trial.conflicts == plain.conflicts
     }
   }
 }
 
 test "no pin turns a move that its sender has made already into a new one" (seed: u64) {
-  for turn in drawn_turns(seed) {
-    plain = turn.without_pins()
-    for entry in turn.own_deeds(:moved) {
-      if plain.repeats_move(entry) { expect turn.spares(entry) }
+  for trial in drawn_trials(seed) {
+    plain = trial.without_pins()
+    for entry in trial.own_deeds(:moved) {
+      if plain.repeats_move(entry) { expect trial.spares(entry) }
     }
   }
 }
@@ -745,10 +678,10 @@ test "no pin turns a move that its sender has made already into a new one" (seed
 test "the drawn uploads meet each kind of conflict, on songs that are repeated" {
   var kinds = Set<Kind>()
   for seed in 0..100 {
-    for turn in drawn_turns(u64(seed)) {
-      turn.expect_conflicts()
-      for conflict in turn.conflicts {
-        if turn.seen.count(it => it.song == conflict.entry.song) > 1 { kinds.add(conflict.kind) }
+    for trial in drawn_trials(u64(seed)) {
+      trial.expect_conflicts()
+      for conflict in trial.conflicts {
+        if trial.seen.count(it => it.song == conflict.entry.song) > 1 { kinds.add(conflict.kind) }
       }
     }
   }
@@ -760,12 +693,12 @@ test "undoing the latest changes, newest first, gives each earlier list again" (
   for (_, drawn) in drawn_sessions(seed) {
     var session = copy drawn
     for entry in drawn.tracks.entries() {
-      if drawn.pinned.has(entry.id) { session.toggle_pin(entry) }
+      if drawn.record.pinned.has(entry.id) { session.toggle_pin(entry) }
     }
 
-    for number in reverse drawn.tracks.oldest_version + 1..drawn.versions.size {
+    for number in reverse drawn.tracks.oldest_version + 1..drawn.record.versions.size {
       expect session.undo(number, "ann").is_empty()
-      expect session.tracks.entries() == drawn.versions[number - 1]
+      expect session.tracks.entries() == drawn.record.versions[number - 1]
     }
   }
 }
@@ -775,7 +708,7 @@ test "a player that goes on from an undone upload only adds its new song" (seed:
   for (_, drawn) in drawn_sessions(seed) {
     var session = copy drawn
     base = session.tracks.version
-    var list = edited(edit rng, edited(edit rng, songs_of(session.versions[base])))
+    var list = edited(edit rng, edited(edit rng, songs_of(session.record.versions[base])))
     if not session.upload("di", base, list).conflicts.is_empty() { continue }
     if session.tracks.version == base { continue }
     expect session.undo(base + 1, ["ann", "di"][rng.below(2)]).is_empty()
@@ -784,8 +717,9 @@ test "a player that goes on from an undone upload only adds its new song" (seed:
     }
 
     list.insert(rng.below(list.size + 1), "x")
-    turn = session.upload("di", base, list)
-    expect turn.after.filter(entry => entry.song != "x") == turn.before and turn.added().size == 1
-    expect turn.conflicts.is_empty()
+    trial = session.upload("di", base, list)
+    expect trial.after.filter(entry => entry.song != "x") == trial.before
+      and trial.added().size == 1
+    expect trial.conflicts.is_empty()
   }
 }
