@@ -20,7 +20,7 @@ test "a name that looks like an email address is refused, and makes no account" 
   })
 }
 
-test "so is a request with no name" with scenarios {
+test "a request to join that has no name is refused as a bad name" with scenarios {
   with_server(() => {
     expect anonymous().post("/join", `{"password":"a long password"}`).text_at("error")
       == "bad_name"

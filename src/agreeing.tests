@@ -10,7 +10,7 @@ test "friends who agree get their order, and aren't reported" with scenarios {
   })
 }
 
-test "it's the same if the one who removed a track is first" with scenarios {
+test "friends who agree get their order if the one who removed a track is first" with scenarios {
   starting_from("abcde", (ann, bo, cy, fetched) => {
     expect word_in(bo.upload(fetched, "caeb")) == "caeb"
       and cy.upload(fetched, "cdaeb").status() == 200
@@ -19,7 +19,8 @@ test "it's the same if the one who removed a track is first" with scenarios {
   })
 }
 
-test "a different order, or the removal of a moved track, is still reported" with scenarios {
+test "an order that differs from a friend's, or a removal of their moved track, is reported"
+    with scenarios {
   (cys, line) = each(
     ("bdca", "moved_twice d by cy against bo"),
     ("bca", "removed_after_move d by cy against bo"),

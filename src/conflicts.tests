@@ -32,7 +32,7 @@ test "putting each of two entries after the other is a contradiction" {
   expect between("abcfde", "abdefc") == [Conflict { ..with_ann(:crossed, 2, 5), crossed }]
 }
 
-test "so are moves that together give an order that neither friend wanted" {
+test "moves that together give an order that neither friend wanted are a contradiction" {
   expect between("bcadef", "adbcef").map(it => it.kind) == [:crossed]
 }
 
@@ -120,7 +120,7 @@ test "a move that contradicts a friend's is reported, whatever its sender had mo
   }
 }
 
-test "so is dragging a track the opposite way to a friend" {
+test "a drag the opposite way to a friend's is reported, whatever its sender had moved before" {
   for (cys, bos) in opposite_drags(1) {
     for first in near_words {
       expect send_all([("cy", cys), ("bo", first), ("bo", bos)]).1
@@ -152,7 +152,7 @@ test "a song that the sender has added meets a friend's move as if they had fetc
   }
 }
 
-test "nor does it hide a contradiction between the tracks on either side of it" {
+test "a song that the sender has added hides no contradiction between the tracks beside it" {
   var tracks = tracks_of("abcdef")
   send(edit tracks, "ann", 1, "abcfde")
   send(edit tracks, "bo", 1, "abcxdef")

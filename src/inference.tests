@@ -30,7 +30,7 @@ test "a removal that could be of an entry that's already gone is read that way" 
   expect infer(fetched + listed("bc"), songs("bca")) == [:keep(2), :keep(3), :move(1)]
 }
 
-test "so is one that could be of a pinned entry instead" {
+test "a removal is read as of an entry that's already gone, rather than of a pinned one" {
   fetched = [Fetched { song: "a", standing: :gone }, Fetched { song: "a", standing: :pinned }]
   expect infer(fetched + listed("bc"), songs("bca")) == [:keep(2), :keep(3), :move(1)]
 }
@@ -45,7 +45,7 @@ test "a track that the sender has moved is the one that's moved, even if it's pi
   expect infer([moved, a, b], songs("mba")) == [:keep(0), :move(2), :keep(1)]
 }
 
-test "a removal of an entry that's already gone counts for more than that" {
+test "removing an entry that's already gone counts for more than moving what the sender has moved" {
   fetched = [Fetched { song: "a", standing: :gone }, Fetched { song: "a", was_moved: true }]
   expect infer(fetched, songs("a")) == [:keep(1)]
 }
@@ -77,7 +77,7 @@ test "an entry that the sender has removed is the missing one, even if that need
   expect infer(fetched, songs("abca")) == [:keep(0), :keep(1), :keep(2), :keep(3)]
 }
 
-test "if they've removed more than the upload lacks, it sends back those that it has in place" {
+test "if its sender has removed more than it lacks, an upload sends back those that it has in place" {
   withdrawn = [Fetched { song: "a", standing: :withdrawn }]
   fetched = withdrawn + listed("b") + withdrawn + listed("ca")
   expect infer(fetched, songs("abca")) == [:keep(0), :keep(1), :keep(3), :keep(4)]
@@ -155,7 +155,7 @@ test "any upload is explained by the fewest moves" (
   expect_best_reading(fetched, after.map(letter => Song(letter.name)))
 }
 
-test "so is a long one that has little in common with its version" {
+test "a long upload that has little in common with its version is explained by the fewest moves" {
   var rng = random.new(each(1, 2))
   variety = each(3, 40, 2_000)
   fetched = List.filled_by(900, _ => Fetched { song: "{rng.below(variety)}" })
@@ -258,7 +258,9 @@ test "no equally short reading would remove fewer tracks, or run into fewer pins
 }
 
 // A song that the upload lacks would take a search too, so these lists lack none.
-test "none would move more of the tracks that the sender has, or then fewer pins" (seed: u64) {
+test "no equally short reading moves more of what the sender has moved, or then fewer pins" (
+  seed: u64,
+) {
   var rng = random.new(seed)
   for _ in 0..50 {
     fetched = drawn_case(edit rng).fetched

@@ -32,14 +32,15 @@ test "a version that was never handed out is refused" with scenarios {
   })
 }
 
-test "so is another playlist's, even if it has the same songs" with scenarios {
+test "another playlist's version is refused, even if it has the same songs" with scenarios {
   with_server(() => {
     (ann, bo) = (host_playlist("ann", "ab"), host_playlist("bo", "ab"))
     expect ann.upload(bo.version(), "a").contains("unknown_version")
   })
 }
 
-test "so is one in the first release's form, which left the playlist's id out" with scenarios {
+test "a version in the first release's form, which left the playlist's id out, is refused"
+    with scenarios {
   with_server(() => {
     ann = host_playlist("ann", "abc")
     before = ann.fetch().body
@@ -122,7 +123,8 @@ test "a retry is known after a friend's upload and a power failure" with scenari
   })
 }
 
-test "so is one whose move a friend had made first, and has undone since" with scenarios {
+test "a retry is known though a friend had made its move first, and has taken it back since"
+    with scenarios {
   starting_from("abcd", (ann, bo, _, fetched) => {
     for player in [ann, bo] { expect word_in(player.upload(fetched, "bcda")) == "bcda" }
     ann.set_list("abcd")

@@ -47,7 +47,8 @@ test "a song that the sender has added in another place is moved" with scenarios
   })
 }
 
-test "only further appearances are new, and what the upload leaves out stays" with scenarios {
+test "an added song's further appearances are new, and it stays if the next upload leaves it out"
+    with scenarios {
   after_adding_x((ann, bo, _, fetched) => {
     (word, list, ids) =
       each(("xabcx", "xabcx", [5, 1, 2, 3, 4]), ("abcy", "abcxy", [1, 2, 3, 4, 5]))
@@ -70,7 +71,7 @@ test "moving an added song can meet a friend's removal or move" with scenarios {
   })
 }
 
-test "or a pin" with scenarios {
+test "moving a song that the sender has added can meet a pin" with scenarios {
   after_adding_x((ann, bo, _, fetched) => {
     ann.pin(4)
     expect word_in(bo.upload(fetched, "xabc")) == "abcx"
@@ -109,7 +110,7 @@ test "a move that crosses a friend's is reported, though its sender had moved th
   })
 }
 
-test "so is one that undoes the sender's own move, if a friend had made that too" with scenarios {
+test "overruling one's own move is reported if a friend had made that move too" with scenarios {
   starting_from("abcde", (ann, bo, cy, fetched) => {
     for player in [bo, cy] { expect word_in(player.upload(fetched, "bcade")) == "bcade" }
     scenarios.power_loss()
@@ -151,7 +152,7 @@ test "an order that's repeated after a pin stays as it is" with scenarios {
   })
 }
 
-test "nor does it override a later move" with scenarios {
+test "an order that's repeated after a pin doesn't override a later move" with scenarios {
   starting_from("abc", (ann, bo, _, fetched) => {
     expect word_in(bo.upload(fetched, "bac")) == "bac"
     ann.set_list("abc")

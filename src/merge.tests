@@ -61,7 +61,7 @@ test "an upload in today's order has its additions among the tracks as they are 
   expect merged("abc", "cab", "cacb") == "cacb"
 }
 
-test "they still go by a neighbor that has gone, if its place is in that order" {
+test "an addition goes by a neighbor that has gone, if that fits the agreed order" {
   var tracks = tracks_of("abcdefg")
   send(edit tracks, "ann", 1, "cdaebfg")
   send(edit tracks, "ann", 2, "cdaebyg")
@@ -73,7 +73,7 @@ test "a move that only passes tracks that have gone is still made" {
   expect merged("abcd", "xyd", "dabc") == "dxy"
 }
 
-test "but it doesn't pass a pinned track whose own move is refused" {
+test "a move past tracks that have gone doesn't pass a pinned one whose own move is refused" {
   var tracks = tracks_of("abcde")
   send(edit tracks, "ann", 1, "de")
   expect tracks.set_pinned(4, true)
@@ -81,14 +81,14 @@ test "but it doesn't pass a pinned track whose own move is refused" {
   expect spelled(tracks) == "de" and outcome.conflicts.map(it => it.kind) == [:moved_pinned]
 }
 
-test "going on from an upload that agreed moves nothing either" {
+test "going on from an upload that agreed with today's order moves nothing" {
   var tracks = tracks_of("abbbc")
   send(edit tracks, "ann", 1, "ba")
   send(edit tracks, "bo", 1, "ccbbcacb")
   expect send(edit tracks, "bo", 1, "ccbbcacbx") == Changes { added: 1 }
 }
 
-test "nor does going on from one that moved entries which had gone" {
+test "going on from an upload that moved entries which had gone moves nothing" {
   var tracks = tracks_of("cbaaaa")
   send(edit tracks, "ann", 1, "ab")
   send(edit tracks, "bo", 1, "aabcaaa")
@@ -107,7 +107,7 @@ test "a player that goes on from its old version doesn't add its songs twice" {
   }
 }
 
-test "nor does it if the member's other player has added many songs in the same place" {
+test "a player's songs aren't added twice if its member's other one has added many in that place" {
   var tracks = Tracks(), rng = random.new(1)
   [mine, other] =
     [0, 1].map(_ => List.filled_by(3_000, _ => ["a", "b"][rng.below(2)]).join("")) else return
@@ -161,7 +161,7 @@ test "a song that's sent in a place where its sender has put it before is a retr
   expect spelled(tracks) == expected
 }
 
-test "so is one that a friend has moved to the same place" {
+test "an added song that's sent where a friend has since moved it changes nothing" {
   var tracks = tracks_of("abc")
   send(edit tracks, "ann", 1, "abcxyx")
   send(edit tracks, "bo", 2, "xabcyx")
@@ -210,7 +210,7 @@ test "an upload that could have left a pin alone is read that way" {
   expect past_a_pin("ab", each(1, 2), "ba") == "ba"
 }
 
-test "so is one that reorders songs that its sender has added" {
+test "an upload that reorders its sender's added songs leaves a pin alone if it can" {
   (id, word, expected) = each((2, "ayxz", "ayxz"), (3, "ayxz", "ayxz"), (2, "ayzx", "axyz"))
   var tracks = tracks_of("a")
   send(edit tracks, "bo", 1, "axyz")
@@ -219,7 +219,7 @@ test "so is one that reorders songs that its sender has added" {
   expect spelled(tracks) == expected
 }
 
-test "it's read that way even if the pin's neighbors have gone" {
+test "an upload is read as leaving a pin alone even if the pin's neighbors have gone" {
   var tracks = tracks_of("abcdef")
   expect tracks.set_pinned(1, true)
   send(edit tracks, "ann", 1, "adef")
@@ -237,7 +237,7 @@ test "a player that goes on from an undone upload doesn't repeat any of it" {
   expect spelled(tracks) == "cdaxb"
 }
 
-test "nor does it if a pin has come or gone, so that its move could be read as another" {
+test "an undone move isn't made again when a pin has come or gone, and it could be read as another" {
   (word, id, was_pinned) = (each("bacd", "cdab"), each(1..=4), each(false, true))
   var tracks = tracks_of("abcd")
   expect tracks.set_pinned(id, was_pinned)
@@ -267,7 +267,7 @@ test "a move isn't made again when its sender drags a track beside it" {
   expect send(edit tracks, "bo", 1, "acbed") == Changes { moved: 1 } and spelled(tracks) == "baced"
 }
 
-test "nor when they add or move another appearance of its song" {
+test "a move isn't made again when its sender adds or moves another appearance of its song" {
   (base, first, second, changes) = each(
     ("abc", "bca", "baca", Changes { added: 1 }),
     ("aabcd", "abcda", "bcada", Changes { moved: 1 }),
@@ -307,7 +307,7 @@ test "an appearance whose removal was undone is still the one that's missing" {
   expect send(edit tracks, "bo", 1, "bca") == Changes { moved: 1 } and spelled(tracks) == "bcaa"
 }
 
-test "its sender can still move a restored entry, and is read as leaving a pin alone" {
+test "whoever had removed a restored entry can move it, and is read as leaving a pin alone" {
   var tracks = after_undo("ab", "")
   expect tracks.set_pinned(each(1, 2), true)
   send(edit tracks, "bo", 1, "ba")
@@ -326,12 +326,12 @@ test "what an undo removes doesn't count toward its maker's uploads" {
   expect send(edit tracks, "ann", 2, "ba") == Changes { removed: 1 } and spelled(tracks) == "b"
 }
 
-test "nor does what it restores" {
+test "what an undo restores doesn't count toward its maker's uploads" {
   var tracks = after_undo("ab", "a")
   expect send(edit tracks, "ann", 2, "ab") == Changes { added: 1 } and spelled(tracks) == "abb"
 }
 
-test "nor does what it moves" {
+test "what an undo moves doesn't count toward its maker's uploads" {
   var tracks = after_undo("abcd", "bcda")
   send(edit tracks, "cy", 3, "bcad")
   expect send(edit tracks, "ann", 2, "abcd") == Changes { moved: 1 } and spelled(tracks) == "abcd"
@@ -377,7 +377,9 @@ test "after any two drags among repeated songs, going on from them moves nothing
   }
 }
 
-test "nor does going on from any shuffle and a removal, after a move of the host's" (seed: u64) {
+test "going on from any shuffle and a removal moves nothing, after a move of the host's" (
+  seed: u64,
+) {
   var rng = random.new(seed)
   for _ in 0..100 {
     var tracks = tracks_of("abcdef")
@@ -389,7 +391,7 @@ test "nor does going on from any shuffle and a removal, after a move of the host
   }
 }
 
-test "nor does going on from any one upload, whatever the host has done since" (seed: u64) {
+test "going on from any one upload moves nothing, whatever the host has done since" (seed: u64) {
   var rng = random.new(seed)
   for _ in 0..100 {
     base = List.filled_by(2 + rng.below(7), _ => Text(["a", "b", "c"][rng.below(3)])).join("")

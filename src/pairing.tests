@@ -23,7 +23,9 @@ fn drawn_list(edit rng: random.Rng, variety: Int, longest_run: Int) -> List<Int>
   list
 }
 
-test "it pairs equal items in order, and as many as the plain table does" (seed: u64) {
+test "a longest subsequence pairs equal items in order, and as many as the plain table does" (
+  seed: u64,
+) {
   var rng = random.new(seed)
   (variety, longest_run) = ([2, 5, 200][rng.below(3)], [1, 150][rng.below(2)])
   first = drawn_list(edit rng, variety, longest_run)

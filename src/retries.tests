@@ -35,7 +35,7 @@ test "a retry doesn't move an added song that it could now match in another way"
   expect receipts.send(edit tracks, "host", 0, "bbca") == nothing_done
 }
 
-test "nor does it choose again among the appearances that its sender had removed" {
+test "a retry doesn't choose again among the appearances that its sender had removed" {
   var tracks = tracks_of("aabbcaacb"), receipts = Receipts()
   send(edit tracks, "bo", 1, "abbb")
   expect tracks.set_pinned(1, true) and tracks.set_pinned(3, true)

@@ -25,7 +25,7 @@ test "a member's uploads from one version remove no more than the one that lacks
   }
 }
 
-test "nor do they add more than the one that adds most" (seed: u64) {
+test "a member's uploads from one version add no more than the one that adds most" (seed: u64) {
   for series in drawn_series(seed) {
     for song in songs(alphabet) {
       var added = 0, most_added = 0

@@ -42,14 +42,14 @@ test "an entry goes back to its place, though its neighbors have moved or gone" 
   expect tracks.undone(2) == expected
 }
 
-test "a track that was put in its gap comes after it, unless its sender saw the entry there" {
+test "a track that was put in a restored entry's gap comes after it, unless its sender saw it there" {
   (base, word, expected) = each((2, "axc", "abxc"), (1, "axbc", "axbc"), (1, "abxc", "abxc"))
   var tracks = after_uploads("abc", ["ac"])
   send(edit tracks, "cy", base, word)
   expect tracks.undone(2) == expected
 }
 
-test "it's the same place however often the entry has left it" {
+test "an undo puts an entry back in the same place, however often it has left it" {
   var tracks = after_uploads("abc", ["ac"])
   expect tracks.undone(2) == "abc"
   send(edit tracks, "cy", 3, "axbc")

@@ -97,7 +97,7 @@ test "the history keeps the latest 1,000 changes" with scenarios {
   })
 }
 
-test "but not one whose preceding version is too old to upload" with scenarios {
+test "the history drops a change whose preceding version is too old to upload" with scenarios {
   with_server(() => {
     ann = host_playlist("ann", "x")
     for _ in 0..2 {

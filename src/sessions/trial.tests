@@ -11,8 +11,8 @@ import ./record { Action, Deed, Record }
 // The songs that a session draws from.
 pub const alphabet = "abcde"
 
-// `since` is what was done after the version `base`, which is the
-// list that the sender had `seen`, oldest first. All but `code` is known from outside.
+// `since` is what was done after the version `base`, which is the list that the sender had `seen`,
+// oldest first. All but `code` is known from outside.
 pub data Trial {
   sender: Text,
   base: Int,
