@@ -77,7 +77,7 @@ test "an entry that the sender has removed is the missing one, even if that need
   expect infer(fetched, songs("abca")) == [:keep(0), :keep(1), :keep(2), :keep(3)]
 }
 
-test "if its sender has removed more than it lacks, an upload sends back those that it has in place" {
+test "an upload that lacks fewer than its sender removed sends back those that it has in place" {
   withdrawn = [Fetched { song: "a", standing: :withdrawn }]
   fetched = withdrawn + listed("b") + withdrawn + listed("ca")
   expect infer(fetched, songs("abca")) == [:keep(0), :keep(1), :keep(3), :keep(4)]

@@ -30,7 +30,7 @@ test "a listener goes on from where their track was removed" {
   expect rest_after("abc", "de", "abxde") == "xde"
 }
 
-test "once their track's removal is forgotten, a listener goes on from the one that they heard before" {
+test "once their track's removal is forgotten, a listener goes on from the one heard before it" {
   var tracks = tracks_of("abcd"), round = Round()
   expect round.play(tracks, :ordered, 2) == "ab"
   send(edit tracks, "ann", 1, "xacd")

@@ -42,7 +42,7 @@ test "an entry goes back to its place, though its neighbors have moved or gone" 
   expect tracks.undone(2) == expected
 }
 
-test "a track that was put in a restored entry's gap comes after it, unless its sender saw it there" {
+test "a restored entry comes before a track put in its gap, unless that one's sender saw it there" {
   (base, word, expected) = each((2, "axc", "abxc"), (1, "axbc", "axbc"), (1, "abxc", "abxc"))
   var tracks = after_uploads("abc", ["ac"])
   send(edit tracks, "cy", base, word)

@@ -1,7 +1,11 @@
 import json
 import tasks
 import server/scenarios { Reply, kill, power_loss, start, stored_rows }
-import ./players { host_playlist, starting_from, Player, sign_up, with_server, word_in }
+import ./drags { Drag, drags_of, shortest_readings }
+import ./letters { after_undo, send, spelled, tracks_of }
+import ./players { host_playlist, Player, sign_up, starting_from, with_server, word_in }
+
+// The history.
 
 // A line for each change on a page of the history, and a last one if there are more.
 fn Player.history(self, query: Str = "") -> List<Text> {
@@ -123,6 +127,8 @@ test "a run of undos can push out the change that it's working back to" with sce
     expect ann.undo(3).status() == 200 and ann.undo(2).status() == 404
   })
 }
+
+// Undoing a change. tracks.tests has more on where its entries go.
 
 // Spells the list that an undo gives, and then each entry that it skipped.
 fn Player.undone(self, number: Int) -> Text {
@@ -255,6 +261,8 @@ test "undos of one change that race each other and an upload make one change" wi
   })
 }
 
+// Uploads from a version before an undo.
+
 test "to a player that hasn't seen it, an undo's move is that of the member who undid"
     with scenarios {
   starting_from("abcde", (ann, bo, cy, fetched) => {
@@ -278,4 +286,77 @@ test "an undone removal isn't made again by its sender's player, but a friend's 
     expect word_in(cy.upload(empty, "z")) == "abacyz"
     expect word_in(cy.upload(fetched, "abc")) == "abcyz" and ann.report().is_empty()
   })
+}
+
+test "a player that goes on from an undone upload doesn't repeat any of it" {
+  var tracks = after_undo("abcde", "cdaxb", undoer: each("ann", "bo"))
+  expect send(edit tracks, "bo", 1, "cdaxby") == Changes { added: 1 }
+    and spelled(tracks) == "abcdey"
+
+  // Once it has fetched the list, it means what it sends.
+  send(edit tracks, "bo", 4, "cdaxb")
+  expect spelled(tracks) == "cdaxb"
+}
+
+test "an undone move isn't made again though a pin has come or gone, and changes its reading" {
+  (word, id, was_pinned) = (each("bacd", "cdab"), each(1..=4), each(false, true))
+  var tracks = tracks_of("abcd")
+  expect tracks.set_pinned(id, was_pinned)
+  send(edit tracks, "bo", 1, word)
+  expect tracks.undo(2, "ann").skipped.is_empty() and tracks.set_pinned(id, not was_pinned)
+  send(edit tracks, "bo", 1, "{word}x")
+  expect spelled(tracks) == "abcdx"
+}
+
+test "an undone move isn't known again in an upload that can be read with fewer" {
+  var tracks = after_undo("abcde", "cdeab")
+  expect send(edit tracks, "bo", 1, "eab") == Changes { removed: 2, moved: 1 }
+}
+
+test "a drag that has been undone isn't made again along with any drag of another track" {
+  for Drag { word: first, .. } in drags_of("abcdef") {
+    undone = after_undo("abcdef", first)
+    moved = undone.effect_of(2).moved[0]
+    for Drag { dragged, word: second, .. } in drags_of(first) {
+      if dragged == moved.song or shortest_readings(second)[0].size > 4 { continue }
+      var tracks = copy undone
+      expect send(edit tracks, "bo", 1, second) == Changes { moved: 1 }
+      expect not tracks.effect_of(4).moved.has(moved)
+    }
+  }
+}
+
+test "an appearance whose removal was undone is still the one that's missing" {
+  var tracks = after_undo("abca", "abc")
+  expect send(edit tracks, "bo", 1, "bca") == Changes { moved: 1 } and spelled(tracks) == "bcaa"
+}
+
+test "whoever had removed a restored entry can move it, and is read as leaving a pin alone" {
+  var tracks = after_undo("ab", "")
+  expect tracks.set_pinned(each(1, 2), true)
+  send(edit tracks, "bo", 1, "ba")
+  expect spelled(tracks) == "ba"
+}
+
+test "of the appearances that its sender had removed, one that's still restored is moved first" {
+  var tracks = after_undo("abcdea", "bcde")
+  send(edit tracks, "cy", 3, each("abcde", "bcdea"))
+  send(edit tracks, "bo", 1, "bcade")
+  expect spelled(tracks) == "bcade"
+}
+
+test "what an undo removes doesn't count toward its maker's uploads" {
+  var tracks = after_undo("ab", "aba")
+  expect send(edit tracks, "ann", 2, "ba") == Changes { removed: 1 } and spelled(tracks) == "b"
+}
+
+test "what an undo restores doesn't count toward its maker's uploads" {
+  var tracks = after_undo("ab", "a")
+  expect send(edit tracks, "ann", 2, "ab") == Changes { added: 1 } and spelled(tracks) == "abb"
+}
+
+test "what an undo moves doesn't count toward its maker's uploads" {
+  var tracks = after_undo("abcd", "bcda")
+  send(edit tracks, "cy", 3, "bcad")
+  expect send(edit tracks, "ann", 2, "abcd") == Changes { moved: 1 } and spelled(tracks) == "abcd"
 }
