@@ -390,8 +390,6 @@ spec fn can_agree(matching: Matching, tracks: Tracks, songs: [Song]) -> Bool {
 proof fn first_try_has_no_places(tracks: Tracks, own: OwnChanges, upload: Upload) {
   require own.are_of(tracks, upload.sender, upload.base)
   claim if is_first_try(tracks, upload) { own.last_places.is_empty() }
-
-  prove if not own.last_places.is_empty() { own.last_places.has(own.last_places.key_at(0)) }
 }
 
 proof fn agreement_is_agreed(
