@@ -22,6 +22,7 @@ fn agreed_layout(
       and (if is_first_try(tracks, upload) { is_agreed(tracks, upload) })
   }
 
+  // Nothing has been done since the latest version, so all the moves of an upload of that are new.
   if upload.base == tracks.version { return none }
 
   (sent, moving) = (Set.of(matching.ids), matching.moving_ids())
