@@ -78,7 +78,7 @@ pub fn Viewer.save_version(
 
 // Saves a pin or a seconded move, which makes no version and so isn't in the history.
 pub fn Viewer.save_same_version(self, edit state: State, turn: Turn, tracks: Frozen<Tracks>) {
-  require tracks.version == @tracks(state).version
+  proved require tracks.version == @tracks(state).version
 
   @save_tracks(edit state, turn, tracks)
 }

@@ -90,7 +90,7 @@ fn read_and_merge(
     var tracks = stored.value, receipts = viewer.receipts(state)
     merge.Outcome { changes, conflicts: found } = receipts.merge_once(edit tracks, inferred, digest)
     merged = Frozen.of(tracks)
-    if changes != Changes {} {
+    if merged.version != stored.version {
       viewer.save_version(edit state, turn, merged, changes, tx.now)
     } else if merged.seconded != stored.seconded {
       viewer.save_same_version(edit state, turn, merged)
